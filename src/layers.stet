@@ -22,7 +22,7 @@ pub spec fn is_priced(draw: Draw, schedule: Schedule, on: Date) -> Bool {
   schedules.has_completed(draw.paid_on, on, draw.completed_years)
     and draw.rate
       == (if draw.completed_years < schedule.size { schedule[draw.completed_years] } else { 0 })
-    and money.is_rounded_down(draw.charge, draw.amount, draw.rate)
+    and money.is_rounded_down(draw.charge.units, draw.amount.units, draw.rate)
     and draw.charge <= draw.amount
 }
 

@@ -12,15 +12,15 @@ pub type Rate = Fraction where 0 <= it <= 1
 
 // Returns `amount` times `rate`, rounded down to the cent.
 pub fn share(amount: Money, rate: Rate) -> Money {
-  claim is_rounded_down(result, amount, rate)
+  claim is_rounded_down(result.units, amount.units, rate)
   claim result <= amount
 
   amount.mul(rate, :down) else panic("a share is no larger than the whole")
 }
 
-// The exact product is at least `rounded`, and is less than a cent more.
-pub spec fn is_rounded_down(rounded: Usd, amount: Usd, rate: Fraction) -> Bool {
-  rounded.units * 1_000_000 <= amount.units * rate.units < (rounded.units + 1) * 1_000_000
+// The exact product of `cents` and `rate` is at least `rounded`, and is less than a cent more.
+pub spec fn is_rounded_down(rounded: Int, cents: Int, rate: Fraction) -> Bool {
+  rounded * 1_000_000 <= cents * rate.units < (rounded + 1) * 1_000_000
 }
 
 expect share(100.00, 0.07) == 7.00

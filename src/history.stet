@@ -1,0 +1,186 @@
+// A contract's terms, deposits and withdrawals as one value, and what a withdrawal from it costs.
+import json { Json }
+import maps
+import sql { Row }
+import time { Date }
+import ./layers { Draw, Layer }
+import ./money { Amount, Money, Rate, Usd }
+import ./schedules { Schedule }
+
+// `schedule` is for a deposit that doesn't bring its own.
+pub data Terms is Row { issued_on: Date, free_rate: Rate, schedule: Schedule }
+
+// `drawn` is how much of it withdrawals have taken.
+pub data Deposit is Row { paid_on: Date, amount: Amount, drawn: Money, schedule: Schedule }
+  where drawn <= amount
+
+pub data Withdrawal is Row { taken_on: Date, gross: Amount, free: Money, charge: Money }
+
+// Deposits are numbered from 1 as they're recorded, and so are withdrawals.
+pub data History {
+  terms: Terms,
+  deposits: Map<Int, Deposit> = Map(),
+  withdrawals: Map<Int, Withdrawal> = Map(),
+}
+
+pub data Quote is Json {
+  on: Date,
+  gross: Amount,
+  allowance_left: Money,  // before this withdrawal
+  free: Money,
+  draws: List<Draw>,
+  charge: Money,
+  net: Money,
+}
+
+pub type Refusal = before_issue | before_last_withdrawal | over_balance
+
+// The first contract year is 1, and each anniversary of the issue begins the next.
+fn Terms.year_of(self, day: Date) -> Int {
+  claim if day >= @issued_on { schedules.has_completed(@issued_on, day, result - 1) }
+
+  if day < @issued_on { 0 } else { schedules.completed_years(@issued_on, day) + 1 }
+}
+
+// ## Totals, in cents
+
+fn History.paid_by(self, on: Date) -> i128 {
+  maps.sum(@deposits, deposit => if deposit.paid_on <= on { deposit.amount.units } else { 0 })
+}
+
+fn History.withdrawn(self) -> i128 { maps.sum(@withdrawals, taken => taken.gross.units) }
+
+// What was withdrawn free of charge in the contract year that has this day.
+fn History.free_in_year_of(self, on: Date) -> i128 {
+  maps.sum(@withdrawals, taken => if @terms.year_of(taken.taken_on) == @terms.year_of(on) {
+    taken.free.units
+  } else {
+    0
+  })
+}
+
+// ## The rules
+
+// Nothing may be dated before a recorded withdrawal, since that could change what it should have
+// cost.
+fn History.date_refusal(self, on: Date) -> Refusal? {
+  if on < @terms.issued_on { return :before_issue }
+  if @withdrawals.any((_, taken) => taken.taken_on > on) { return :before_last_withdrawal }
+  none
+}
+
+fn History.allowance_left(self, on: Date) -> Money {
+  // With what's already been used, it's the free rate's share of the premiums, to the cent below.
+  claim money.is_rounded_down(result.units + @free_in_year_of(on), @paid_by(on), @terms.free_rate)
+
+  allowance = money.share(Usd.units(Int(@paid_by(on))), @terms.free_rate)
+  allowance - Usd.units(Int(@free_in_year_of(on)))
+}
+
+// Deposits that were paid on one day are as old as the order in which they were recorded.
+spec fn is_older(paid_on: Date, number: Int, other_paid_on: Date, other_number: Int) -> Bool {
+  paid_on < other_paid_on or (paid_on == other_paid_on and number < other_number)
+}
+
+// The layers that can be drawn on that day, oldest first.
+fn History.open_layers(self, on: Date) -> List<Layer> {
+  claim every layer in result {
+    @deposits.get(layer.deposit) is some(deposit)
+      and layer.paid_on == deposit.paid_on
+      and layer.paid_on <= on
+      and layer.left == deposit.amount - deposit.drawn
+      and layer.schedule == deposit.schedule
+  }
+
+  claim every number, deposit in @deposits {
+    if deposit.paid_on <= on and deposit.drawn < deposit.amount {
+      any layer in result { layer.deposit == number }
+    }
+  }
+
+  claim every later in 0..result.size {
+    every earlier in 0..later {
+      is_older(
+        result[earlier].paid_on,
+        result[earlier].deposit,
+        result[later].paid_on,
+        result[later].deposit,
+      )
+    }
+  }
+
+  var open = List<Layer>()
+  for number, deposit in @deposits {
+    invariant every layer in open { not _rest.has(layer.deposit) }
+    invariant every later in 0..open.size {
+      every earlier in 0..later { open[earlier].deposit != open[later].deposit }
+    }
+
+    Deposit { paid_on, amount, drawn, schedule } = deposit
+    if paid_on <= on and drawn < amount {
+      open.push(Layer { deposit: number, paid_on, left: amount - drawn, schedule })
+    }
+  }
+
+  open.sort_by(layer => (layer.paid_on, layer.deposit))
+  open
+}
+
+// Says what it would cost to withdraw `gross` on the day `on`.
+pub fn History.quote(self, gross: Amount, on: Date) -> Quote {
+  // It's refused only for these reasons.
+  claim succeeds
+    == (@terms.issued_on <= on
+      and (every _, taken in @withdrawals { taken.taken_on <= on })
+      and @withdrawn() + gross.units <= @paid_by(on))
+  claim if succeeds { result.gross == gross and result.on == on }
+
+  // The allowance is used first, and is never exceeded.
+  claim if succeeds { result.allowance_left == @allowance_left(on) }
+  claim if succeeds { result.free == min(gross, result.allowance_left) }
+
+  // Every cent is accounted for.
+  claim if succeeds { result.free + result.draws.sum(draw => draw.amount) == gross }
+  claim if succeeds { result.charge == result.draws.sum(draw => draw.charge) }
+  claim if succeeds { result.net + result.charge == gross }
+
+  // Each draw is from a deposit that still holds it, and is priced by that deposit's own schedule.
+  claim if succeeds {
+    every draw in result.draws {
+      @deposits.get(draw.deposit) is some(deposit)
+        and draw.paid_on == deposit.paid_on
+        and draw.amount <= deposit.amount - deposit.drawn
+        and layers.is_priced(draw, deposit.schedule, on)
+    }
+  }
+
+  // No deposit is listed twice.
+  claim if succeeds {
+    every later in 0..result.draws.size {
+      every earlier in 0..later { result.draws[earlier].deposit != result.draws[later].deposit }
+    }
+  }
+
+  // A deposit is drawn only if every older one is empty, or is emptied by this withdrawal.
+  claim if succeeds {
+    every draw in result.draws {
+      every number, older in @deposits {
+        if is_older(older.paid_on, number, draw.paid_on, draw.deposit)
+            and older.drawn < older.amount {
+          any other in result.draws {
+            other.deposit == number and other.amount == older.amount - older.drawn
+          }
+        }
+      }
+    }
+  }
+
+  if @date_refusal(on) is some(refusal) { fail refusal }
+  if @withdrawn() + gross.units > @paid_by(on) { fail Refusal.over_balance }
+
+  allowance_left = @allowance_left(on)
+  free = min(gross, allowance_left)
+  draws = layers.draw_in_order(@open_layers(on), gross - free, on)
+  charge = draws.sum(draw => draw.charge)
+  Quote { on, gross, allowance_left, free, draws, charge, net: gross - charge }
+}
