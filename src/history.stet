@@ -1,4 +1,5 @@
-// A contract's terms, deposits and withdrawals as one value, and what a withdrawal from it costs.
+// A contract's terms, deposits and withdrawals as one value, with the rules for quoting and
+// changing it.
 import json { Json }
 import maps
 import sql { Row }
@@ -14,7 +15,16 @@ pub data Terms is Row { issued_on: Date, free_rate: Rate, schedule: Schedule }
 pub data Deposit is Row { paid_on: Date, amount: Amount, drawn: Money, schedule: Schedule }
   where drawn <= amount
 
-pub data Withdrawal is Row { taken_on: Date, gross: Amount, free: Money, charge: Money }
+pub type Draws = distinct List<Draw>
+pub Draws is Json { is_saved = true }
+
+pub data Withdrawal is Row {
+  taken_on: Date,
+  gross: Amount,
+  free: Money,
+  draws: json.AsText<Draws>,
+  charge: Money,
+}
 
 // Deposits are numbered from 1 as they're recorded, and so are withdrawals.
 pub data History {
@@ -33,7 +43,10 @@ pub data Quote is Json {
   net: Money,
 }
 
-pub type Refusal = before_issue | before_last_withdrawal | over_balance
+pub type Refusal = before_issue | before_last_withdrawal | over_balance | in_future | history_full
+
+// A contract may have this many deposits, and as many withdrawals. Each change loads them all.
+pub const max_entries = 5_000
 
 // The first contract year is 1, and each anniversary of the issue begins the next.
 fn Terms.year_of(self, day: Date) -> Int {
@@ -59,7 +72,7 @@ fn History.free_in_year_of(self, on: Date) -> i128 {
   })
 }
 
-// ## The rules
+// ## Quotes
 
 // Nothing may be dated before a recorded withdrawal, since that could change what it should have
 // cost.
@@ -183,4 +196,139 @@ pub fn History.quote(self, gross: Amount, on: Date) -> Quote {
   draws = layers.draw_in_order(@open_layers(on), gross - free, on)
   charge = draws.sum(draw => draw.charge)
   Quote { on, gross, allowance_left, free, draws, charge, net: gross - charge }
+}
+
+// ## Changes
+
+// No more has been withdrawn than was deposited, and the layers have lost just what was drawn.
+pub fn History.adds_up(self) -> Bool {
+  @withdrawn() <= maps.sum(@deposits, deposit => deposit.amount.units)
+    and maps.sum(@deposits, deposit => deposit.drawn.units)
+      == maps.sum(@withdrawals, taken => taken.gross.units - taken.free.units)
+}
+
+fn next_number<V>(entries: Map<Int, V>) -> Int {
+  claim if succeeds { not entries.has(result) }
+
+  if entries.size >= max_entries { fail Refusal.history_full }
+  number = entries.size + 1
+  if entries.has(number) { panic("entries are numbered from 1, with no gaps") }
+  number
+}
+
+// Adds a layer, and returns its number. Without a `schedule`, it gets the contract's.
+pub fn History.deposit(
+  edit self,
+  amount: Amount,
+  on: Date,
+  schedule: Schedule?,
+  today: Date,
+) -> Int {
+  claim if fails { identical(self, old self) }
+  claim if succeeds and (old self).adds_up() { @adds_up() }
+  claim if succeeds {
+    @deposits.get(result)
+      == Deposit { paid_on: on, amount, drawn: 0, schedule: schedule else @terms.schedule }
+  }
+
+  // It can't slip in ahead of a withdrawal that should then have drawn it.
+  claim if succeeds {
+    every _, taken in @withdrawals { taken.taken_on <= on }
+  }
+
+  if on > today { fail Refusal.in_future }
+  if @date_refusal(on) is some(refusal) { fail refusal }
+
+  number = next_number(@deposits)
+  @deposits[number] = Deposit {
+    paid_on: on,
+    amount,
+    drawn: 0,
+    schedule: schedule else @terms.schedule,
+  }
+
+  number
+}
+
+// Records a withdrawal just as it's quoted, and returns its number.
+pub fn History.withdraw(edit self, gross: Amount, on: Date, today: Date) -> Int {
+  claim if fails { identical(self, old self) }
+  claim if succeeds and (old self).adds_up() { @adds_up() }
+  claim if succeeds {
+    @withdrawals.get(result) == (old self).quote(gross, on).as_withdrawal()
+  }
+
+  // Each layer loses just what was drawn from it.
+  claim if succeeds {
+    every number, was in (old self).deposits {
+      is_drawn_by(
+        was,
+        @deposits.get(number),
+        drawn_from(@withdrawals[result].draws.value.value, number),
+      )
+    }
+  }
+
+  // The year's free withdrawals, with this one, are within its allowance.
+  claim if succeeds {
+    @free_in_year_of(on) * 1_000_000 <= (old self).paid_by(on) * @terms.free_rate.units
+  }
+
+  if on > today { fail Refusal.in_future }
+  quote = @quote(gross, on)
+  number = next_number(@withdrawals)
+
+  take_draws(edit @deposits, quote.draws)
+  @withdrawals[number] = quote.as_withdrawal()
+  number
+}
+
+fn Quote.as_withdrawal(self) -> Withdrawal {
+  Withdrawal {
+    taken_on: @on,
+    gross: @gross,
+    free: @free,
+    draws: json.AsText(Draws(@draws)),
+    charge: @charge,
+  }
+}
+
+spec fn drawn_from(draws: [Draw], number: Int) -> Int {
+  draws.sum(draw => if draw.deposit == number { draw.amount.units } else { 0 })
+}
+
+// `now` is the same deposit as `was`, with this many more cents drawn.
+spec fn is_drawn_by(was: Deposit, now: Deposit?, cents: Int) -> Bool {
+  now is some(deposit)
+    and deposit.paid_on == was.paid_on
+    and deposit.amount == was.amount
+    and deposit.schedule == was.schedule
+    and deposit.drawn.units == was.drawn.units + cents
+}
+
+fn take_draws(edit deposits: Map<Int, Deposit>, draws: [Draw]) {
+  claim every number, was in old deposits {
+    is_drawn_by(was, deposits.get(number), drawn_from(draws, number))
+  }
+
+  claim maps.sum(deposits, deposit => deposit.amount.units)
+    == maps.sum(old deposits, deposit => deposit.amount.units)
+  claim maps.sum(deposits, deposit => deposit.drawn.units)
+    == maps.sum(old deposits, deposit => deposit.drawn.units) + draws.sum(draw => draw.amount).units
+
+  for at, draw in draws {
+    invariant every number, was in old deposits {
+      is_drawn_by(was, deposits.get(number), drawn_from(draws[..at], number))
+    }
+
+    invariant maps.sum(deposits, deposit => deposit.amount.units)
+      == maps.sum(old deposits, deposit => deposit.amount.units)
+    invariant maps.sum(deposits, deposit => deposit.drawn.units)
+      == maps.sum(old deposits, deposit => deposit.drawn.units)
+        + draws[..at].sum(done => done.amount).units
+
+    edit deposit =
+      deposits.get(draw.deposit) else panic("a quote draws the contract's own deposits")
+    deposit.drawn += draw.amount
+  }
 }

@@ -6,17 +6,11 @@ const terms = Terms {
   schedule: [0.07, 0.07, 0.06, 0.06, 0.05, 0.05, 0.04, 0.03],
 }
 
+const today = Date { year: 2027, month: 3, day: 1 }
+
 fn with_deposits(deposits: [(Str, Amount)]) -> History {
   var history = History { terms }
-  for at, (paid_on, amount) in deposits {
-    history.deposits[at + 1] = Deposit {
-      paid_on: date(paid_on),
-      amount,
-      drawn: 0,
-      schedule: terms.schedule,
-    }
-  }
-
+  for (paid_on, amount) in deposits { _ = history.deposit(amount, date(paid_on), none, today) }
   history
 }
 
@@ -53,4 +47,45 @@ test "a quote needs an issued contract with money in it, and may be for any late
   history = with_deposits([("2019-06-15", 100.00)])
   expect history.quote(1.00, date("2019-06-14")) fails :before_issue
   expect history.quote(100.00, date("9999-12-31")).charge == 0
+}
+
+test "the allowance is used up within a contract year, and isn't carried into the next" {
+  var history = with_deposits([("2019-06-15", 1_000.00)])
+  _ = history.withdraw(60.00, date("2025-06-15"), today)
+  expect history.quote(50.00, date("2026-06-14")).summary() == "40.00 free, 10.00 from 1 costs 0.40"
+  expect history.quote(200.00, date("2026-06-15")).free == 100.00
+
+  _ = history.deposit(500.00, date("2026-01-01"), none, today)
+  expect history.quote(200.00, date("2026-06-14")).free == 90.00
+}
+
+test "a withdrawal goes on where the last one stopped, until the money is gone" {
+  var history = with_deposits([("2019-06-15", 1_000.00)])
+  _ = history.deposit(1_000.00, date("2026-05-01"), [0.09], today)
+  _ = history.withdraw(900.00, today, today)
+  expect history.quote(400.00, today).summary()
+    == "0.00 free, 300.00 from 1 costs 9.00, 100.00 from 2 costs 9.00"
+
+  expect history.withdraw(1_100.01, today, today) fails :over_balance
+  _ = history.withdraw(1_100.00, today, today)
+  expect history.quote(0.01, date("2030-01-01")) fails :over_balance
+}
+
+test "nothing is recorded in the future, or before a withdrawal" {
+  var history = with_deposits([("2019-06-15", 1_000.00)])
+  expect history.deposit(1.00, date("2027-03-02"), none, today) fails :in_future
+  expect history.withdraw(1.00, date("2027-03-02"), today) fails :in_future
+  expect history.deposit(1.00, date("2019-06-14"), none, today) fails :before_issue
+
+  _ = history.withdraw(1.00, date("2026-01-02"), today)
+  expect history.deposit(1.00, date("2026-01-01"), none, today) fails :before_last_withdrawal
+  expect history.withdraw(1.00, date("2026-01-01"), today) fails :before_last_withdrawal
+  expect history.deposit(1.00, date("2026-01-02"), none, today) == 2
+}
+
+test "a full history refuses another deposit, and can still be withdrawn" {
+  var history = History { terms }
+  for _ in 0..max_entries { _ = history.deposit(1_000_000_000.00, today, none, today) }
+  expect history.deposit(1.00, today, none, today) fails :history_full
+  expect history.withdraw(1_000_000_000.00, today, today) == 1
 }
