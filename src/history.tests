@@ -89,3 +89,93 @@ test "a full history refuses another deposit, and can still be withdrawn" {
   expect history.deposit(1.00, today, none, today) fails :history_full
   expect history.withdraw(1_000_000_000.00, today, today) == 1
 }
+
+// ## A plain model
+// It's written from the spec's words, in whole cents and percents, and shares no code with History.
+
+type Day { year: Int, month: Int, day: Int }
+type PlainLayer { number: Int, paid_on: Day, paid: Int, left: Int, percents: List<Int> }
+type PlainWithdrawal { on: Day, gross: Int, free: Int }
+type Model { layers: List<PlainLayer> = [], withdrawals: List<PlainWithdrawal> = [] }
+
+// As in 20270301, so that a year is 10,000.
+fn Day.stamp(self) -> Int { @year * 10_000 + @month * 100 + @day }
+fn years_between(since: Day, on: Day) -> Int { (on.stamp() - since.stamp()) / 10_000 }
+
+fn Model.is_too_early(self, on: Day) -> Bool {
+  on.stamp() < 20190615 or @withdrawals.any(taken => taken.on.stamp() > on.stamp())
+}
+
+// Returns the free amount and each draw's (number, cents, charge), or none if it's refused.
+fn Model.withdraw(edit self, gross: Int, on: Day) -> (Int, List<(Int, Int, Int)>)? {
+  paid = @layers.filter(layer => layer.paid_on.stamp() <= on.stamp()).sum(layer => layer.paid)
+  if @is_too_early(on) or gross > paid - @withdrawals.sum(taken => taken.gross) { return none }
+
+  issued = Day { year: 2019, month: 6, day: 15 }
+  used = @withdrawals
+    .filter(taken => years_between(issued, taken.on) == years_between(issued, on))
+    .sum(taken => taken.free)
+  free = min(gross, paid / 10 - used)
+
+  var unmet = gross - free, draws = List<(Int, Int, Int)>()
+  while unmet > 0 {
+    oldest = @layers.filter(layer => layer.left > 0).min_by(layer => layer.paid_on.stamp())?.number
+    edit layer = @layers[(oldest else panic("the layers hold the balance")) - 1]
+    cents = min(unmet, layer.left)
+    percent = layer.percents.get(years_between(layer.paid_on, on)) else 0
+    draws.push((layer.number, cents, cents * percent / 100))
+    layer.left -= cents
+    unmet -= cents
+  }
+
+  @withdrawals.push(PlainWithdrawal { on, gross, free })
+  (free, draws)
+}
+
+// Steps land on the days around the contract's anniversary and the end of February.
+const days_of_year = [(2, 28), (2, 29), (3, 1), (6, 14), (6, 15), (6, 16)]
+
+type DayOfYear = Int where 0 <= it < 6
+type Cents = Int where 1 <= it <= 100_000
+type Kind = deposit | deposit_with_schedule | withdrawal
+type Step { kind: Kind, cents: Cents, day: DayOfYear, starts_year: Bool }
+
+test "any deposits and withdrawals cost what a plain model says" (steps: List<Step>) {
+  var history = History { terms }, model = Model {}, year = 2019
+  never_future = date("9999-12-31")
+  for step in steps {
+    if step.starts_year { year += 1 }
+    (month, day_of_month) = days_of_year[step.day]
+    on = Date.of(year, month, day_of_month) else continue  // February 29 in a common year
+    day = Day { year, month, day: day_of_month }
+    amount = Usd.units(step.cents)
+
+    if step.kind == :withdrawal {
+      if model.withdraw(step.cents, day) is some((free, draws)) {
+        number = history.withdraw(amount, on, never_future)
+        taken = history.withdrawals[number]
+        expect taken.free.units == free and taken.charge.units == draws.sum(draw => draw.2)
+        expect draws == taken.draws.value.value.map(
+          draw => (draw.deposit, draw.amount.units, draw.charge.units)
+        )
+      } else {
+        expect history.withdraw(amount, on, never_future) fails _
+      }
+    } else if model.is_too_early(day) {
+      expect history.deposit(amount, on, none, never_future) fails _
+    } else {
+      has_own = step.kind == :deposit_with_schedule
+      number = history.deposit(amount, on, if has_own { [0.09, 0.02] } else { none }, never_future)
+      percents: List<Int> = if has_own { [9, 2] } else { [7, 7, 6, 6, 5, 5, 4, 3] }
+      model.layers.push(PlainLayer {
+        number,
+        paid_on: day,
+        paid: step.cents,
+        left: step.cents,
+        percents,
+      })
+    }
+
+    expect history.adds_up()
+  }
+}
