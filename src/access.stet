@@ -1,23 +1,35 @@
 // Who is calling, and which rows they may reach. A statement takes each table from one of these
 // functions, and the library adds the contract's condition, so a handler can't forget it.
 
-import keys
 import sql
 import server/auth
 import server/http { Staff }
+import server/members
+import server/members_sql
 import server/row_ids
 import server/tables
+import server/verbs
 
 // ## Callers
 
 pub const staff_role = 1
+pub const admin_role = 2
 
-pub fn sign_in(request: http.SignInRequest, admin_token: keys.Key) -> auth.SignIn<Text> {
-  proof = auth.verify_key("ADMIN_TOKEN", request.bearer(), admin_token) catch e {
-    return auth.key_unavailable(e)
+pub const accounts = members_sql.Accounts { options: members.Options { lifetime: 12h } }
+
+pub fn sign_in(request: http.SignInRequest) -> auth.SignIn<Text> {
+  members_sql.identify_caller(request, accounts)
+}
+
+// Staff who may also say who else gets in.
+pub check Admin { pub staff: Staff<Text> }
+
+pub Admin is verbs.Caller<Text> {
+  checks = ["admin"]
+  role = admin_role
+  fn admit(take by: Staff<Text>, _given: (), edit _tx: verbs.NoDatabase) -> Admin {
+    Admin { staff: by }
   }
-
-  auth.by_proof_lookup(proof, _ => :found("admin", staff_role))
 }
 
 // ## Tables

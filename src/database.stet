@@ -1,6 +1,8 @@
 // The tables. `stet test` checks every statement in the program against them.
 import server/db
 import server/idempotency_sql
+import server/members_sql
+import server/session_sql
 
 pub type Migrations {}
 
@@ -13,6 +15,8 @@ pub Migrations is db.Schema {
     // copy this project to begin a new app.
     db.app_id("9fc4d5e966c818e7"),
     idempotency_sql.create_table,
+    members_sql.create_table,
+    session_sql.create_table,
     db.step(
       "create_contract",
       """

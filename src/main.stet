@@ -2,17 +2,22 @@
 // NOTES.md lists the rules that must always hold, and README.md says what checks each of them.
 
 import cores
-import keys
 import settings
 import system
+import server/account
 import server/config
 import server/db { Db, Tx }
 import server/http
+import server/members
+import server/session
+import server/session_sql
 import ./access
 import ./contracts
 import ./database
+import ./staff
 
 fn add_routes(edit router: http.Router<Text>) {
+  staff.add_routes(edit router)
   contracts.add_routes(edit router)
   router.health("/healthz", () => true)
 }
@@ -22,34 +27,27 @@ fn main() {
   system.private_file_modes()  // so that this machine's other users can't read what it saves
   host = settings.host("HOST") else "127.0.0.1"
   port = settings.port("PORT") else 8080
-  admin_token = Keys.get("ADMIN_TOKEN") else fail config.invalid("ADMIN_TOKEN", "it isn't set")
-  if not keys.has_min_size(admin_token, 16) {
-    fail config.invalid("ADMIN_TOKEN", "it's under 16 bytes, so it could be guessed")
-  }
-
   http_config = http.Config { max_body: 65_536, staff_role: access.staff_role }
 
   // Check the settings first, since a migration can't be undone.
   http_config.validate(host)
+  session.bearer_only()
+  account.reserve_hash_memory()
 
   // Transactions behave as if they ran one at a time, across all copies of the server. So what a
   // handler has checked is still true when it commits.
   var opened = db.open_from_settings(db.all_serializable())
   opened.migrate<database.Migrations>()
 
+  with Db = opened {
+    members.add_admin_from_env("ADMIN_NAME", "ADMIN_PASSWORD", access.accounts, access.admin_role)
+  }
+
   // Up to four cores serve requests. They share what's created above, and the database's
-  // connections. Each has its own copy of anything that's created inside this call
-  // (`stet doc SERVICE.cores`).
+  // connections.
   cores.each(config.core_count(port), _ => {
-    with Db = opened {
-      http.serve(
-        host,
-        port,
-        http_config,
-        request => access.sign_in(request, admin_token),
-        http.json_errors,
-        add_routes,
-      )
+    with Db = opened, session.Sessions = session_sql.in_db() {
+      http.serve(host, port, http_config, access.sign_in, http.json_errors, add_routes)
     }
   })
 }

@@ -1,22 +1,66 @@
 // These tests run the real server beside an empty database, on a simulated network and clock. The
 // clock starts on 2027-03-01.
+import json
 import keys { FakeKeys }
 import server/db { Schema }
-import server/scenarios { Reply, TestClient, anonymous, as_user }
+import server/scenarios { Reply, TestClient, anonymous, as_user, wait }
 import server/test_db
 
 with scenarios
 
-const admin_token: Str = "the admin's token for tests"
-
 // The test database accepts any client, so its password is empty.
-with Keys, KeyChecks =
-  FakeKeys.with_keys([("DATABASE_URL", "".bytes), ("ADMIN_TOKEN", admin_token.bytes)])
+with Keys, KeyChecks = FakeKeys.with_keys([("DATABASE_URL", "".bytes)])
 
-fn with_server(scene: fn()) { test_db.run(main, database.Migrations.steps, scene) }
+fn with_server(scene: fn()) {
+  settings: [Str] = ["ADMIN_NAME=admin", "ADMIN_PASSWORD=admin's password"]
+  test_db.run(main, database.Migrations.steps, settings: settings, scene)
+}
 
-fn admin() -> TestClient {
-  as_user("admin").with_header("authorization", "Bearer {admin_token}")
+// ## Staff
+
+fn name_and_password(name: Str) -> Text {
+  json.object().put("name", name).put("password", "{name}'s password").finish()
+}
+
+fn log_in(name: Str) -> TestClient {
+  as_user(name).with_login(anonymous().post("/login", name_and_password(name)))
+}
+
+fn admin() -> TestClient { log_in("admin") }
+
+fn add_staff(name: Str) -> TestClient {
+  expect admin().post("/staff", name_and_password(name)).status() == 201
+  log_in(name)
+}
+
+test "only an admin adds and removes staff, and a removal ends their session" {
+  with_server(() => {
+    (boss, ann) = (admin(), add_staff("ann"))
+    id = boss.get("/staff").text_at("items.1.id")
+    expect ann.post("/staff", name_and_password("bo")).status() == 403
+    expect ann.get("/staff").status() == 403 and ann.delete("/staff/{id}").status() == 403
+    expect add_contract(ann, "A-1").status() == 201
+
+    expect boss.delete("/staff/{id}").status() == 204
+    expect add_contract(ann, "A-2").status() == 401
+  })
+}
+
+test "a session ends at a new password, at logout and after 12 hours" {
+  with_server(() => {
+    ann = add_staff("ann")
+    changed =
+      ann.put("/password", `{"old_password":"ann's password","new_password":"a better one"}`)
+    expect changed.status() == 200 and add_contract(ann, "A-1").status() == 401
+    expect anonymous().post("/login", name_and_password("ann")).status() == 401
+
+    again = as_user("ann").with_login(changed)
+    expect again.post("/logout", "").status() == 204 and add_contract(again, "A-1").status() == 401
+
+    boss = admin()
+    wait(12h + 1m)
+    expect boss.get("/staff").status() == 401
+  })
 }
 
 // ## Contracts
