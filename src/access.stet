@@ -1,11 +1,15 @@
 // Who is calling, and which rows they may reach. A statement takes each table from one of these
 // functions, and the library adds the contract's condition, so a handler can't forget it.
 
+import error
 import sql
 import server/auth
+import server/db { Tx }
+import server/db_group
 import server/http { Staff }
 import server/members
 import server/members_sql
+import server/owned
 import server/row_ids
 import server/tables
 import server/verbs
@@ -32,11 +36,29 @@ pub Admin is verbs.Caller<Text> {
   }
 }
 
+data InContract { id: Text }
+
+// Staff, at the contract in the path. Nobody else can change its history.
+pub check Keeper { pub readonly contract: Contract }
+
+pub Keeper is verbs.Caller<Text> {
+  checks = ["staff"]
+  fn admit(take _by: Staff<Text>, given: InContract, edit tx: Tx) -> Keeper {
+    Keeper { contract: find_contract(edit tx, given.id) }
+  }
+}
+
+// Contracts have no members, so whoever is let in at all may reach any of them.
+fn find_contract(edit tx: Tx, id: Str) -> Contract {
+  error.found(owned.owner_by_row_in(edit tx, Contracts.whole(), "id", id))
+}
+
 // ## Tables
 
 // Each contract is a tenant, which owns its rows.
 pub type OneContract {}
 pub OneContract is auth.TenantKind { name = "contract" }
+pub type Contract = owned.TenantOf<OneContract>
 
 pub type Contracts {}
 
@@ -50,6 +72,24 @@ pub Contracts is row_ids.Table {
   fn column() -> row_ids.Column { Contracts.whole().ids_in("id") }
 }
 
+pub type Deposits {}
+
+Deposits is tables.OfTenant {
+  Tenant = OneContract
+  name = "deposit"
+  tenant_column = "contract_id"
+}
+
 pub fn contracts_for_staff(staff: Staff<Text>) -> sql.Writable<Contracts, sql.Everyone> {
   Contracts.whole().for_staff(staff)
+}
+
+pub fn terms(contract: Contract) -> sql.Rows<Contracts> { Contracts.readable(contract) }
+pub fn deposits(contract: Contract) -> sql.Rows<Deposits> { Deposits.readable(contract) }
+
+// This is the only way to write a contract's history, so every change takes the contract's lock.
+pub fn Keeper.history_key(self) -> db_group.Key {
+  db_group.owned_tables(Contracts.writable(@contract))
+    .with_table(Deposits.writable(@contract))
+    .key([])
 }

@@ -5,13 +5,18 @@ import sql { Row }
 import time { Date }
 import server/db { Tx }
 import server/http { Created, Staff }
+import server/row
 import server/row_ids { Id }
 import server/verbs { Verbs }
-import ./access { Contracts }
+import ./access { Contracts, Keeper }
 import ./money { Rate }
+import ./refusals
 import ./schedules { Schedule }
 
-pub fn add_routes(edit router: http.Router<Text>) { router.change("POST /contracts", add_contract) }
+pub fn add_routes(edit router: http.Router<Text>) {
+  router.change("POST /contracts", add_contract)
+  router.query("GET /contracts/:id", show_contract)
+}
 
 // The administrator's own contract number, which has to fit in a path as it is.
 type ContractNumber = Text
@@ -29,20 +34,22 @@ data Contract is Json, Row {
   id: Id<Contracts>,
   issued_on: Date,
   free_rate: Rate,
-  schedule: Schedule,
+  schedule: json.AsText<Schedule>,
 }
 
 fn add_contract(staff: Staff<Text>, edit tx: Tx, new: NewContract) -> Created<Contract> {
-  if new.issued_on > time.date(Clock.now()) {
-    fail error.new(422, "A contract can't be issued in the future.", code: "in_future")
-  }
+  if new.issued_on > time.date(Clock.now()) { fail refusals.to_error(:in_future) }
 
   Created(
     tx.execute_one<Contract>("""
       insert into {access.contracts_for_staff(staff)} (id, issued_on, free_rate, schedule)
-      values ({new.id}, {new.issued_on}, {new.free_rate}, {new.schedule}::numeric[])
+      values ({new.id}, {new.issued_on}, {new.free_rate}, {json.AsText(new.schedule)})
       on conflict (id) do nothing returning *
       """)
       else fail error.conflict("That contract number is taken.", code: "taken")
   )
+}
+
+fn show_contract(keeper: Keeper, edit tx: Tx) -> Contract {
+  row.required(tx.one<Contract>("select * from {access.terms(keeper.contract)}"))
 }

@@ -1,5 +1,6 @@
 // The tables. `stet test` checks every statement in the program against them.
 import server/db
+import server/db_group
 import server/idempotency_sql
 import server/members_sql
 import server/session_sql
@@ -17,6 +18,7 @@ pub Migrations is db.Schema {
     idempotency_sql.create_table,
     members_sql.create_table,
     session_sql.create_table,
+    db_group.create_table,
     db.step(
       "create_contract",
       """
@@ -24,7 +26,20 @@ pub Migrations is db.Schema {
           id text primary key,
           issued_on date not null,
           free_rate numeric(7, 6) not null check (free_rate between 0 and 1),
-          schedule numeric(7, 6)[] not null)
+          schedule jsonb not null)
+        """,
+    ),
+    db.step(
+      "create_deposit",
+      """
+        create table deposit (
+          contract_id text not null references contract,
+          number bigint not null,
+          paid_on date not null,
+          amount numeric(12, 2) not null check (amount > 0),
+          drawn numeric(12, 2) not null check (drawn between 0 and amount),
+          schedule jsonb not null,
+          primary key (contract_id, number))
         """,
     ),
   ]

@@ -9,11 +9,15 @@ import ./money { Amount, Money, Rate, Usd }
 import ./schedules { Schedule }
 
 // `schedule` is for a deposit that doesn't bring its own.
-pub data Terms is Row { issued_on: Date, free_rate: Rate, schedule: Schedule }
+pub data Terms is Row { issued_on: Date, free_rate: Rate, schedule: json.AsText<Schedule> }
 
 // `drawn` is how much of it withdrawals have taken.
-pub data Deposit is Row { paid_on: Date, amount: Amount, drawn: Money, schedule: Schedule }
-  where drawn <= amount
+pub data Deposit is Json, Row {
+  paid_on: Date,
+  amount: Amount,
+  drawn: Money,
+  schedule: json.AsText<Schedule>,
+} where drawn <= amount
 
 pub type Draws = distinct List<Draw>
 pub Draws is Json { is_saved = true }
@@ -102,7 +106,7 @@ fn History.open_layers(self, on: Date) -> List<Layer> {
       and layer.paid_on == deposit.paid_on
       and layer.paid_on <= on
       and layer.left == deposit.amount - deposit.drawn
-      and layer.schedule == deposit.schedule
+      and layer.schedule == deposit.schedule.value
   }
 
   claim every number, deposit in @deposits {
@@ -131,7 +135,7 @@ fn History.open_layers(self, on: Date) -> List<Layer> {
 
     Deposit { paid_on, amount, drawn, schedule } = deposit
     if paid_on <= on and drawn < amount {
-      open.push(Layer { deposit: number, paid_on, left: amount - drawn, schedule })
+      open.push(Layer { deposit: number, paid_on, left: amount - drawn, schedule: schedule.value })
     }
   }
 
@@ -163,7 +167,7 @@ pub fn History.quote(self, gross: Amount, on: Date) -> Quote {
       @deposits.get(draw.deposit) is some(deposit)
         and draw.paid_on == deposit.paid_on
         and draw.amount <= deposit.amount - deposit.drawn
-        and layers.is_priced(draw, deposit.schedule, on)
+        and layers.is_priced(draw, deposit.schedule.value, on)
     }
   }
 
@@ -227,8 +231,12 @@ pub fn History.deposit(
   claim if fails { identical(self, old self) }
   claim if succeeds and (old self).adds_up() { @adds_up() }
   claim if succeeds {
-    @deposits.get(result)
-      == Deposit { paid_on: on, amount, drawn: 0, schedule: schedule else @terms.schedule }
+    @deposits.get(result) == Deposit {
+      paid_on: on,
+      amount,
+      drawn: 0,
+      schedule: json.AsText(schedule else @terms.schedule.value),
+    }
   }
 
   // It can't slip in ahead of a withdrawal that should then have drawn it.
@@ -244,7 +252,7 @@ pub fn History.deposit(
     paid_on: on,
     amount,
     drawn: 0,
-    schedule: schedule else @terms.schedule,
+    schedule: json.AsText(schedule else @terms.schedule.value),
   }
 
   number

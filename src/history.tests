@@ -3,7 +3,7 @@ import ./dates { date }
 const terms = Terms {
   issued_on: Date { year: 2019, month: 6, day: 15 },
   free_rate: 0.10,
-  schedule: [0.07, 0.07, 0.06, 0.06, 0.05, 0.05, 0.04, 0.03],
+  schedule: json.AsText([0.07, 0.07, 0.06, 0.06, 0.05, 0.05, 0.04, 0.03]),
 }
 
 const today = Date { year: 2027, month: 3, day: 1 }

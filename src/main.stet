@@ -14,11 +14,13 @@ import server/session_sql
 import ./access
 import ./contracts
 import ./database
+import ./deposits
 import ./staff
 
 fn add_routes(edit router: http.Router<Text>) {
   staff.add_routes(edit router)
   contracts.add_routes(edit router)
+  deposits.add_routes(edit router)
   router.health("/healthz", () => true)
 }
 
@@ -34,9 +36,9 @@ fn main() {
   session.bearer_only()
   account.reserve_hash_memory()
 
-  // Transactions behave as if they ran one at a time, across all copies of the server. So what a
-  // handler has checked is still true when it commits.
-  var opened = db.open_from_settings(db.all_serializable())
+  // Every change to a history holds its contract's lock, so a burst of them takes turns. If they
+  // were serializable, they would conflict and be run again.
+  var opened = db.open_from_settings(db.all_read_committed())
   opened.migrate<database.Migrations>()
 
   with Db = opened {

@@ -3,7 +3,7 @@
 import json
 import keys { FakeKeys }
 import server/db { Schema }
-import server/scenarios { Reply, TestClient, anonymous, as_user, wait }
+import server/scenarios { Reply, TestClient, anonymous, as_user, kill, start, wait }
 import server/test_db
 
 with scenarios
@@ -99,5 +99,46 @@ test "a contract's terms have to make sense" {
     expect add_contract(staff, "A/1").status() == 400
     expect add_contract(staff, "A-1", issued_on: "2027-03-02").status() == 422
     expect add_contract(staff, "A-1", issued_on: "2027-03-01", schedule: "[]").status() == 201
+  })
+}
+
+// ## Deposits
+
+fn deposit(staff: TestClient, id: Str, amount: Str, paid_on: Str = "2027-03-01") -> Reply {
+  staff.post("/contracts/{id}/deposits", "\{\"amount\":{amount},\"paid_on\":\"{paid_on}\"}")
+}
+
+test "a deposit is dated today and gets the contract's schedule, unless it says otherwise" {
+  with_server(() => {
+    staff = admin()
+    _ = add_contract(staff, "A-1", schedule: "[0.07]")
+    expect staff.get("/contracts/A-1").text_at("issued_on") == "2019-06-15"
+    expect staff.post("/contracts/A-1/deposits", `{"amount":100.5}`).body
+      == `{"number":1,"paid_on":"2027-03-01","amount":100.50,"drawn":0.00,"schedule":[0.070000]}`
+    own = staff.post("/contracts/A-1/deposits", `{"amount":1,"paid_on":"2020-01-01","schedule":[]}`)
+    expect own.body
+      == `{"number":2,"paid_on":"2020-01-01","amount":1.00,"drawn":0.00,"schedule":[]}`
+
+    kill()
+    start([])
+    page = staff.get("/contracts/A-1/deposits?limit=1")
+    expect staff.get("/contracts/A-1/deposits?after={page.text_at("next")}").json_at("items.0")
+      == own.body
+  })
+}
+
+test "a bad deposit is refused, and saves nothing" {
+  with_server(() => {
+    staff = admin()
+    _ = add_contract(staff, "A-1")
+    for amount in ["0", "-1", "0.001", "1000000000.01", "1e30", "null"] {
+      expect deposit(staff, "A-1", amount).status() == 400
+    }
+
+    expect deposit(staff, "A-1", "1", "2027-02-29").status() == 400
+    expect deposit(staff, "A-1", "1", "2027-03-02").contains("in_future")
+    expect deposit(staff, "A-1", "1", "2019-06-14").contains("before_issue")
+    expect deposit(staff, "A-2", "1").status() == 404
+    expect staff.get("/contracts/A-1/deposits").int_at("items.size") == 0
   })
 }

@@ -1,0 +1,36 @@
+// The routes by which staff record and list a contract's deposits.
+import format
+import json { Json }
+import sql { Row }
+import time { Date }
+import server/db { Page, Tx }
+import server/http { Created }
+import server/owned
+import server/verbs { Verbs }
+import ./access { Keeper }
+import ./history { Deposit }
+import ./money { Amount }
+import ./schedules { Schedule }
+import ./storage
+
+pub fn add_routes(edit router: http.Router<Text>) {
+  router.change("POST /contracts/:id/deposits", add_deposit)
+  router.query("GET /contracts/:id/deposits", list_deposits)
+}
+
+data NewDeposit is Json { amount: Amount, paid_on: Date? = none, schedule: Schedule? = none }
+
+fn add_deposit(keeper: Keeper, edit tx: Tx, new: NewDeposit) -> Created<Listed> {
+  today = time.date(Clock.now())
+  (number, saved) = storage.update(edit tx, keeper, stored => {
+    stored.deposit(new.amount, new.paid_on else today, new.schedule, today)
+  })
+
+  Created(Listed { number, deposit: format.Flat(saved.deposits[number]) })
+}
+
+data Listed is Json, Row { number: Int, deposit: format.Flat<Deposit> }
+
+fn list_deposits(keeper: Keeper, edit tx: Tx, paging: owned.Wanted<500>) -> Page<Listed> {
+  tx.page<Listed>(access.deposits(keeper.contract), "number", paging.page())
+}

@@ -1,0 +1,14 @@
+// How each of a history's refusals is worded for the caller.
+import error
+import ./history { Refusal }
+
+pub fn to_error(refusal: Refusal) -> error.Error {
+  match refusal {
+    :in_future => error.new(422, "That date is in the future.", code: "in_future")
+    :before_issue => error.new(422, "That's before the contract was issued.", code: "before_issue")
+    :before_last_withdrawal =>
+      error.conflict("A later withdrawal has been recorded.", code: "before_last_withdrawal")
+    :over_balance => error.conflict("That's more than the contract holds.", code: "over_balance")
+    :history_full => error.conflict("The contract's history is full.", code: "history_full")
+  }
+}

@@ -1,0 +1,34 @@
+// Keeps each contract's History in the database.
+import json
+import time
+import server/db { Tx }
+import server/db_group
+import ./access { Keeper }
+import ./history { History, Refusal, Terms }
+import ./refusals
+
+fn stored_in(edit stored: History, edit tables: db_group.Tables) {
+  tables.required_row("contract (id)", edit stored.terms)
+  tables.rows("deposit (contract_id, number)", edit stored.deposits)
+}
+
+// The contract's own row replaces these terms, or the change fails with 404.
+const not_loaded = History {
+  terms: Terms {
+    issued_on: time.Date { year: 0, month: 1, day: 1 },
+    free_rate: 0,
+    schedule: json.AsText([]),
+  },
+}
+
+// Locks the contract, calls `change` on its history, and saves the difference. Returns what
+// `change` does, and the history as it's now stored.
+pub fn update(
+  edit tx: Tx,
+  keeper: Keeper,
+  change: pure fn(edit History) -> Int fails Refusal,
+) -> (Int, History) {
+  db_group.update(edit tx, keeper.history_key(), not_loaded, stored_in, History.adds_up, stored => {
+    change(edit stored) catch refusal { fail refusals.to_error(refusal) }
+  })
+}
