@@ -80,16 +80,26 @@ Deposits is tables.OfTenant {
   tenant_column = "contract_id"
 }
 
+pub type Withdrawals {}
+
+Withdrawals is tables.OfTenant {
+  Tenant = OneContract
+  name = "withdrawal"
+  tenant_column = "contract_id"
+}
+
 pub fn contracts_for_staff(staff: Staff<Text>) -> sql.Writable<Contracts, sql.Everyone> {
   Contracts.whole().for_staff(staff)
 }
 
 pub fn terms(contract: Contract) -> sql.Rows<Contracts> { Contracts.readable(contract) }
 pub fn deposits(contract: Contract) -> sql.Rows<Deposits> { Deposits.readable(contract) }
+pub fn withdrawals(contract: Contract) -> sql.Rows<Withdrawals> { Withdrawals.readable(contract) }
 
 // This is the only way to write a contract's history, so every change takes the contract's lock.
 pub fn Keeper.history_key(self) -> db_group.Key {
   db_group.owned_tables(Contracts.writable(@contract))
     .with_table(Deposits.writable(@contract))
+    .with_table(Withdrawals.writable(@contract))
     .key([])
 }

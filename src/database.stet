@@ -1,6 +1,7 @@
 // The tables. `stet test` checks every statement in the program against them.
 import server/db
 import server/db_group
+import server/db_rules
 import server/idempotency_sql
 import server/members_sql
 import server/session_sql
@@ -40,6 +41,35 @@ pub Migrations is db.Schema {
           drawn numeric(12, 2) not null check (drawn between 0 and amount),
           schedule jsonb not null,
           primary key (contract_id, number))
+        """,
+    ),
+    db.step(
+      "create_withdrawal",
+      """
+        create table withdrawal (
+          contract_id text not null references contract,
+          number bigint not null,
+          taken_on date not null,
+          gross numeric(12, 2) not null check (gross > 0),
+          free numeric(12, 2) not null check (free between 0 and gross),
+          draws jsonb not null,
+          charge numeric(12, 2) not null check (charge between 0 and gross - free),
+          primary key (contract_id, number))
+        """,
+    ),
+
+    // What a withdrawal cost never changes, and nor does anything that it was priced from.
+    db_rules.on_update("terms_are_final", "contract", "false"),
+    db_rules.on_update("withdrawal_is_final", "withdrawal", "false"),
+    db_rules.on_delete("withdrawal_is_kept", "withdrawal", "false"),
+    db_rules.on_delete("deposit_is_kept", "deposit", "false"),
+    db_rules.on_update(
+      "deposit_is_only_drawn",
+      "deposit",
+      """
+        new.drawn >= old.drawn
+        and (new.contract_id, new.number, new.paid_on, new.amount, new.schedule)
+          = (old.contract_id, old.number, old.paid_on, old.amount, old.schedule)
         """,
     ),
   ]

@@ -22,7 +22,7 @@ pub data Deposit is Json, Row {
 pub type Draws = distinct List<Draw>
 pub Draws is Json { is_saved = true }
 
-pub data Withdrawal is Row {
+pub data Withdrawal is Json, Row {
   taken_on: Date,
   gross: Amount,
   free: Money,

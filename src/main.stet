@@ -16,11 +16,13 @@ import ./contracts
 import ./database
 import ./deposits
 import ./staff
+import ./withdrawals
 
 fn add_routes(edit router: http.Router<Text>) {
   staff.add_routes(edit router)
   contracts.add_routes(edit router)
   deposits.add_routes(edit router)
+  withdrawals.add_routes(edit router)
   router.health("/healthz", () => true)
 }
 

@@ -2,6 +2,7 @@
 // clock starts on 2027-03-01.
 import json
 import keys { FakeKeys }
+import tasks
 import server/db { Schema }
 import server/scenarios { Reply, TestClient, anonymous, as_user, kill, start, wait }
 import server/test_db
@@ -140,5 +141,76 @@ test "a bad deposit is refused, and saves nothing" {
     expect deposit(staff, "A-1", "1", "2019-06-14").contains("before_issue")
     expect deposit(staff, "A-2", "1").status() == 404
     expect staff.get("/contracts/A-1/deposits").int_at("items.size") == 0
+  })
+}
+
+// ## Withdrawals
+
+fn withdraw(staff: TestClient, id: Str, gross: Str) -> Reply {
+  staff.post("/contracts/{id}/withdrawals", "\{\"gross\":{gross}}")
+}
+
+// Today it has 1,500 free, then 10,000 at 3%, and then 5,000 at 7%.
+fn add_two_layers(staff: TestClient, id: Str) {
+  expect add_contract(staff, id).status() == 201
+  expect deposit(staff, id, "10000", "2019-06-15").status() == 201
+  expect deposit(staff, id, "5000", "2026-05-01").status() == 201
+}
+
+test "a withdrawal is saved with its draws, and changes only its own contract" {
+  with_server(() => {
+    staff = admin()
+    for id in ["A-1", "A-2"] { add_two_layers(staff, id) }
+    taken = withdraw(staff, "A-1", "12000")
+    expect taken.json_at("free") == "1500.00" and taken.json_at("charge") == "335.00"
+    expect taken.json_at("draws.1")
+      == `{"deposit":2,"paid_on":"2026-05-01","amount":500.00,"completed_years":0,"rate":0.070000,"charge":35.00}`
+
+    expect staff.get("/contracts/A-1/withdrawals").json_at("items.0") == taken.body
+    expect staff.get("/contracts/A-1/deposits").json_at("items.1.drawn") == "500.00"
+    expect withdraw(staff, "A-1", "3000.01").contains("over_balance")
+    expect deposit(staff, "A-1", "1", "2027-02-28").contains("before_last_withdrawal")
+    expect withdraw(staff, "A-2", "12000").body == taken.body
+  })
+}
+
+test "withdrawals at the same time share one allowance and one balance" {
+  with_server(() => {
+    staff = admin()
+    add_two_layers(staff, "A-1")
+    statuses = tasks.map_index(5, _ => withdraw(staff, "A-1", "4000").status())
+    expect statuses.sorted() == [201, 201, 201, 409, 409]
+    expect test_db.rows("select concat_ws(' ', sum(free), sum(charge)) from withdrawal")[0][0]
+      == "1500.00 335.00"
+  })
+}
+
+// This runs many times, and loses a different reply inside `simulate` each time.
+test "a retry doesn't withdraw twice, even if a reply is lost" {
+  with_server(() => {
+    staff = admin()
+    add_two_layers(staff, "A-1")
+    retrying = staff.with_header("idempotency-key", "k")
+    _ = simulate(only: [:lost_reply], () => withdraw(retrying, "A-1", "2000"))
+    expect withdraw(retrying, "A-1", "2000").json_at("charge") == "15.00"
+    expect staff.get("/contracts/A-1/withdrawals").int_at("items.size") == 1
+  })
+}
+
+test "the database refuses to rewrite a history" {
+  with_server(() => {
+    staff = admin()
+    add_two_layers(staff, "A-1")
+    _ = withdraw(staff, "A-1", "2000")
+    with db.Pool = db.new_pool(), Db = test_db.of_scene() {
+      _ = db.execute("update deposit set drawn = drawn")
+      expect db.execute("update contract set free_rate = 1") fails _
+      expect db.execute("update withdrawal set charge = 0") fails _
+      expect db.execute("delete from withdrawal") fails _
+      expect db.execute("delete from deposit") fails _
+      expect db.execute("update deposit set drawn = 0") fails _
+      expect db.execute("update deposit set drawn = amount + 1") fails _
+      expect db.execute("update deposit set paid_on = '2020-01-01'") fails _
+    }
   })
 }

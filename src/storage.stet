@@ -10,6 +10,7 @@ import ./refusals
 fn stored_in(edit stored: History, edit tables: db_group.Tables) {
   tables.required_row("contract (id)", edit stored.terms)
   tables.rows("deposit (contract_id, number)", edit stored.deposits)
+  tables.rows("withdrawal (contract_id, number)", edit stored.withdrawals)
 }
 
 // The contract's own row replaces these terms, or the change fails with 404.
