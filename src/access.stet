@@ -48,6 +48,17 @@ pub Keeper is verbs.Caller<Text> {
   }
 }
 
+// Someone who may ask for quotes, at the contract in the path.
+pub check Asker { pub readonly contract: Contract }
+
+pub Asker is verbs.Caller<Text> {
+  checks = ["staff"]
+  may_write = false
+  fn admit(take _by: Staff<Text>, given: InContract, edit tx: Tx) -> Asker {
+    Asker { contract: find_contract(edit tx, given.id) }
+  }
+}
+
 // Contracts have no members, so whoever is let in at all may reach any of them.
 fn find_contract(edit tx: Tx, id: Str) -> Contract {
   error.found(owned.owner_by_row_in(edit tx, Contracts.whole(), "id", id))

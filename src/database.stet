@@ -1,4 +1,5 @@
 // The tables. `stet test` checks every statement in the program against them.
+import server/cached
 import server/db
 import server/db_group
 import server/db_rules
@@ -20,6 +21,7 @@ pub Migrations is db.Schema {
     members_sql.create_table,
     session_sql.create_table,
     db_group.create_table,
+    cached.create_table,
     db.step(
       "create_contract",
       """

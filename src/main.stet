@@ -15,6 +15,7 @@ import ./access
 import ./contracts
 import ./database
 import ./deposits
+import ./quotes
 import ./staff
 import ./withdrawals
 
@@ -23,6 +24,7 @@ fn add_routes(edit router: http.Router<Text>) {
   contracts.add_routes(edit router)
   deposits.add_routes(edit router)
   withdrawals.add_routes(edit router)
+  quotes.add_routes(edit router)
   router.health("/healthz", () => true)
 }
 
@@ -41,6 +43,7 @@ fn main() {
   // Every change to a history holds its contract's lock, so a burst of them takes turns. If they
   // were serializable, they would conflict and be run again.
   var opened = db.open_from_settings(db.all_read_committed())
+  opened.track_changes()  // This is what drops a contract's quotes when it changes.
   opened.migrate<database.Migrations>()
 
   with Db = opened {

@@ -214,3 +214,80 @@ test "the database refuses to rewrite a history" {
     }
   })
 }
+
+// ## Quotes
+
+fn quote(client: TestClient, id: Str, gross: Str) -> Reply {
+  client.get("/contracts/{id}/quote?gross={gross}")
+}
+
+test "a quote saves nothing, and says what the withdrawal then costs" {
+  with_server(() => {
+    staff = admin()
+    add_two_layers(staff, "A-1")
+    quoted = quote(staff, "A-1", "12000")
+    expect quoted.text_at("on") == "2027-03-01" and quoted.json_at("net") == "11665.00"
+
+    taken = withdraw(staff, "A-1", "12000")
+    for field in ["gross", "free", "draws", "charge"] {
+      expect quoted.json_at(field) == taken.json_at(field)
+    }
+  })
+}
+
+test "a quote that can't be given says why" {
+  with_server(() => {
+    staff = admin()
+    add_two_layers(staff, "A-1")
+    for gross in ["", "0", "-5", "1.001", "ten"] {
+      expect quote(staff, "A-1", gross).status() == 400
+    }
+
+    expect quote(staff, "A-1", "15000.01").contains("over_balance")
+    expect quote(staff, "A-1", "1&on=2019-06-14").contains("before_issue")
+    expect quote(staff, "A-2", "1").status() == 404
+    expect quote(anonymous(), "A-1", "1").status() == 401
+  })
+}
+
+test "a deposit or a withdrawal drops the contract's quotes" {
+  with_server(() => {
+    staff = admin()
+    add_two_layers(staff, "A-1")
+    expect quote(staff, "A-1", "2000").json_at("charge") == "15.00"
+    _ = deposit(staff, "A-1", "1000")
+    expect quote(staff, "A-1", "2000").json_at("charge") == "12.00"
+    _ = withdraw(staff, "A-1", "1600")
+    expect quote(staff, "A-1", "2000").json_at("charge") == "60.00"
+  })
+}
+
+test "a quote is kept until its own contract changes" {
+  with_server(() => {
+    staff = admin()
+    for id in ["A-1", "A-2"] { add_two_layers(staff, id) }
+    expect quote(staff, "A-1", "2000").json_at("charge") == "15.00"
+
+    // The server isn't told of this edit, so only a quote that's worked out afresh shows it.
+    with db.Pool = db.new_pool(), Db = test_db.of_scene() {
+      _ = db.execute("update deposit set drawn = amount where contract_id = 'A-1' and number = 1")
+    }
+
+    expect withdraw(staff, "A-2", "100").status() == 201
+    wait(1h)
+    expect quote(staff, "A-1", "2000").json_at("charge") == "15.00"
+    expect quote(staff, "A-1", "2000.01").json_at("charge") == "35.00"
+  })
+}
+
+test "yesterday's quote isn't given on an anniversary" {
+  with_server(() => {
+    staff = admin()
+    _ = add_contract(staff, "A-1", free_rate: "0", schedule: "[0.07, 0.06]")
+    _ = deposit(staff, "A-1", "100", "2026-03-02")
+    expect quote(staff, "A-1", "100").json_at("charge") == "7.00"
+    expect quote(staff, "A-1", "100&on=2028-03-02").json_at("charge") == "0.00"
+    wait(15h)
+    expect quote(admin(), "A-1", "100").json_at("charge") == "6.00"
+  })
+}

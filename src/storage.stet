@@ -1,10 +1,12 @@
 // Keeps each contract's History in the database.
 import json
+import sql
 import time
 import server/db { Tx }
 import server/db_group
-import ./access { Keeper }
-import ./history { History, Refusal, Terms }
+import server/row
+import ./access { Contract, Keeper }
+import ./history { Deposit, History, Refusal, Terms, Withdrawal }
 import ./refusals
 
 fn stored_in(edit stored: History, edit tables: db_group.Tables) {
@@ -32,4 +34,20 @@ pub fn update(
   db_group.update(edit tx, keeper.history_key(), not_loaded, stored_in, History.adds_up, stored => {
     change(edit stored) catch refusal { fail refusals.to_error(refusal) }
   })
+}
+
+data Numbered<Entry> { number: Int, entry: Entry }
+
+Numbered<Entry: sql.Row> is sql.Row
+
+// Reads the contract's history without locking it, so `tx` has to be a snapshot.
+pub fn load(edit tx: Tx, contract: Contract) -> History {
+  terms = row.required(tx.one<Terms>("select * from {access.terms(contract)}"))
+  deposits = tx.all<Numbered<Deposit>>("select * from {access.deposits(contract)}")
+  withdrawals = tx.all<Numbered<Withdrawal>>("select * from {access.withdrawals(contract)}")
+  History {
+    terms,
+    deposits: Map.of(deposits, found => (found.number, found.entry)),
+    withdrawals: Map.of(withdrawals, found => (found.number, found.entry)),
+  }
 }

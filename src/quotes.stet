@@ -1,0 +1,38 @@
+// Serves quotes, and keeps each until its contract changes.
+import json { Json }
+import time { Date }
+import server/cached
+import server/db { Tx }
+import server/http
+import server/verbs { Verbs }
+import ./access { Asker, Contract }
+import ./history { Quote }
+import ./money { Amount }
+import ./refusals
+import ./storage
+
+pub fn add_routes(edit router: http.Router<Text>) {
+  router.query("GET /contracts/:id/quote", show_quote)
+}
+
+// A quote depends on the day, so that's part of what it's kept under.
+data Proposal is Json { gross: Amount, on: Date }
+
+// main calls `track_changes`, so the transaction that writes a contract's rows also ends its kept
+// quotes, in every copy of the server.
+Proposal is cached.Question<Contract> {
+  name = "quotes"
+  ttl = forever
+
+  fn answer(self, contract: Contract, edit tx: Tx) -> Quote {
+    stored = storage.load(edit tx, contract)
+    stored.quote(@gross, @on) catch refusal { fail refusals.to_error(refusal) }
+  }
+}
+
+data Asked is http.Query { gross: Amount, on: Date? = none }
+
+fn show_quote(asker: Asker, edit tx: Tx, asked: Asked) -> Quote {
+  proposal = Proposal { gross: asked.gross, on: asked.on else time.date(Clock.now()) }
+  cached.get(edit tx, asker.contract, proposal)
+}
