@@ -4,8 +4,11 @@ import json
 import keys { FakeKeys }
 import tasks
 import server/db { Schema }
+import server/owned
 import server/scenarios { Reply, TestClient, anonymous, as_user, kill, start, wait }
 import server/test_db
+import ./money { Usd }
+import ./storage
 
 with scenarios
 
@@ -289,5 +292,43 @@ test "yesterday's quote isn't given on an anniversary" {
     expect quote(staff, "A-1", "100&on=2028-03-02").json_at("charge") == "0.00"
     wait(15h)
     expect quote(admin(), "A-1", "100").json_at("charge") == "6.00"
+  })
+}
+
+test "an answer that's overtaken by a deposit or a withdrawal is worked out again" {
+  with_server(() => {
+    staff = admin()
+    add_two_layers(staff, "A-1")
+    var charges = List<Text>()
+    with db.Pool = db.new_pool(), Db = test_db.of_scene() {
+      charge = storage.read_current(owned.any_tenant<access.OneContract>("A-1"), () => {
+        worked_out = quote(staff, "A-1", "2000").json_at("charge")
+        charges.push(worked_out)
+        if charges.size == 1 { _ = deposit(staff, "A-1", "1000") }
+        if charges.size == 2 { _ = withdraw(staff, "A-1", "1600") }
+        worked_out
+      })
+
+      expect charges == ["15.00", "12.00", "60.00"] and charge == "60.00"
+    }
+  })
+}
+
+// With no allowance and a 100% rate on the first layer only, a quote's charge shows how much of
+// that layer is left.
+test "while withdrawals and quotes race, no quote is older than a withdrawal that was answered" {
+  with_server(() => {
+    staff = admin()
+    _ = add_contract(staff, "A-1", free_rate: "0", schedule: "[1]")
+    _ = deposit(staff, "A-1", "6")
+    _ = staff.post("/contracts/A-1/deposits", `{"amount":100,"schedule":[]}`)
+    _ = tasks.map_index(3, _ => {
+      for _ in 0..2 {
+        _ = quote(staff, "A-1", "50")
+        withdrawn = withdraw(staff, "A-1", "1").int_at("number")
+        charge = Usd.read(quote(staff, "A-1", "50").json_at("charge")) else panic("it's an amount")
+        expect charge <= Usd(6 - withdrawn)
+      }
+    })
   })
 }

@@ -12,7 +12,7 @@ import ./refusals
 import ./storage
 
 pub fn add_routes(edit router: http.Router<Text>) {
-  router.query("GET /contracts/:id/quote", show_quote)
+  router.read("GET /contracts/:id/quote", show_quote)
 }
 
 // A quote depends on the day, so that's part of what it's kept under.
@@ -32,7 +32,10 @@ Proposal is cached.Question<Contract> {
 
 data Asked is http.Query { gross: Amount, on: Date? = none }
 
-fn show_quote(asker: Asker, edit tx: Tx, asked: Asked) -> Quote {
+fn show_quote(asker: Asker, asked: Asked) -> Quote {
   proposal = Proposal { gross: asked.gross, on: asked.on else time.date(Clock.now()) }
-  cached.get(edit tx, asker.contract, proposal)
+  storage.read_current(
+    asker.contract,
+    () => db.snapshot(tx => cached.get(edit tx, asker.contract, proposal)),
+  )
 }

@@ -51,3 +51,23 @@ pub fn load(edit tx: Tx, contract: Contract) -> History {
     withdrawals: Map.of(withdrawals, found => (found.number, found.entry)),
   }
 }
+
+// This goes up with every deposit and withdrawal.
+fn revision(contract: Contract) -> Int {
+  row.required(db.one<Int>("""
+    select (select coalesce(max(number), 0) from {access.deposits(contract)})
+      + (select coalesce(max(number), 0) from {access.withdrawals(contract)})
+    """))
+}
+
+// Calls `work` until it gets through without the contract changing. A snapshot isn't enough, since
+// a change can commit while a long history is being worked through.
+pub fn read_current<T: Owned, E>(contract: Contract, work: fn() -> T fails E) -> T {
+  var before = revision(contract)
+  loop {
+    answer = work()
+    after = revision(contract)
+    if after == before { return answer }
+    before = after
+  }
+}
