@@ -3,13 +3,15 @@
 
 import error
 import sql
+import server/api_keys_sql
 import server/auth
 import server/db { Tx }
 import server/db_group
-import server/http { Staff }
+import server/http { SignedIn, Staff }
 import server/members
 import server/members_sql
 import server/owned
+import server/rate
 import server/row_ids
 import server/tables
 import server/verbs
@@ -21,8 +23,11 @@ pub const admin_role = 2
 
 pub const accounts = members_sql.Accounts { options: members.Options { lifetime: 12h } }
 
+// A client's key signs in only on a route that lists the kind "device".
 pub fn sign_in(request: http.SignInRequest) -> auth.SignIn<Text> {
-  members_sql.identify_caller(request, accounts)
+  by_session = members_sql.identify_caller(request, accounts)
+  if by_session is not :unknown { return by_session }
+  api_keys_sql.by_api_key(request.bearer(), members_sql.account_of)
 }
 
 // Staff who may also say who else gets in.
@@ -48,13 +53,22 @@ pub Keeper is verbs.Caller<Text> {
   }
 }
 
-// Someone who may ask for quotes, at the contract in the path.
+// Each new question loads a history, and pushes other quotes out of the cache.
+const quotes_per_key = rate.Rate { name: "quotes", n: 6_000, per: 1m }
+
+// Staff or a client, who may ask for quotes on the contract in the path.
 pub check Asker { pub readonly contract: Contract }
 
 pub Asker is verbs.Caller<Text> {
-  checks = ["staff"]
+  checks = ["staff or key"]
   may_write = false
-  fn admit(take _by: Staff<Text>, given: InContract, edit tx: Tx) -> Asker {
+
+  fn enter(by: SignedIn<Text>, _request: http.Request) {
+    if api_keys_sql.caller_key_id(by) is some(key_id) { rate.enforce(quotes_per_key, key_id) }
+  }
+
+  fn admit(take by: SignedIn<Text>, given: InContract, edit tx: Tx) -> Asker {
+    if by.role < staff_role and api_keys_sql.caller_key_id(by) is none { fail error.forbidden() }
     Asker { contract: find_contract(edit tx, given.id) }
   }
 }
@@ -97,6 +111,18 @@ Withdrawals is tables.OfTenant {
   Tenant = OneContract
   name = "withdrawal"
   tenant_column = "contract_id"
+}
+
+pub type Clients {}
+Clients is tables.Unowned { name = "client" }
+
+pub Clients is row_ids.Table {
+  Key = Int
+  fn column() -> row_ids.Column { Clients.whole().ids_in("id") }
+}
+
+pub fn clients(admin: Admin) -> sql.Writable<Clients, sql.Everyone> {
+  Clients.whole().for_staff(admin.staff)
 }
 
 pub fn contracts_for_staff(staff: Staff<Text>) -> sql.Writable<Contracts, sql.Everyone> {

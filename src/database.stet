@@ -1,4 +1,5 @@
 // The tables. `stet test` checks every statement in the program against them.
+import server/api_keys_sql
 import server/cached
 import server/db
 import server/db_group
@@ -73,6 +74,11 @@ pub Migrations is db.Schema {
         and (new.contract_id, new.number, new.paid_on, new.amount, new.schedule)
           = (old.contract_id, old.number, old.paid_on, old.amount, old.schedule)
         """,
+    ),
+    api_keys_sql.create_table,
+    db.step(
+      "create_client",
+      "create table client (id bigserial primary key, name text not null unique)",
     ),
   ]
 }

@@ -12,6 +12,7 @@ import server/members
 import server/session
 import server/session_sql
 import ./access
+import ./clients
 import ./contracts
 import ./database
 import ./deposits
@@ -21,6 +22,7 @@ import ./withdrawals
 
 fn add_routes(edit router: http.Router<Text>) {
   staff.add_routes(edit router)
+  clients.add_routes(edit router)
   contracts.add_routes(edit router)
   deposits.add_routes(edit router)
   withdrawals.add_routes(edit router)

@@ -3,6 +3,7 @@
 import json
 import keys { FakeKeys }
 import tasks
+import server/access_test { Customer }
 import server/db { Schema }
 import server/owned
 import server/scenarios { Reply, TestClient, anonymous, as_user, kill, start, wait }
@@ -331,4 +332,73 @@ test "while withdrawals and quotes race, no quote is older than a withdrawal tha
       }
     })
   })
+}
+
+// ## Clients and their keys
+
+// Adds a client, and returns the reply that has its key.
+fn add_client(boss: TestClient, name: Str) -> Reply {
+  id = boss.post("/clients", json.object().put("name", name).finish()).int_at("id")
+  boss.post("/clients/{id}/keys", `{"label":"live","password":"admin's password"}`)
+}
+
+fn with_key(name: Str, key: Str) -> TestClient {
+  as_user(name).with_header("authorization", "Bearer {key}")
+}
+
+test "a key gets quotes until it's revoked" {
+  with_server(() => {
+    boss = admin()
+    add_two_layers(boss, "A-1")
+    made = add_client(boss, "planner")
+    tool = with_key("planner", made.text_at("key"))
+    expect quote(tool, "A-1", "2000").json_at("charge") == "15.00"
+    expect quote(with_key("forger", "quote_0123456789abcdef"), "A-1", "2000").status() == 401
+
+    listed = boss.get("/clients/1/keys")
+    expect listed.text_at("items.0.id") == made.text_at("id")
+      and not listed.contains(made.text_at("key"))
+    expect boss.delete("/clients/1/keys/{made.text_at("id")}").status() == 204
+    expect quote(tool, "A-1", "2000").status() == 401
+  })
+}
+
+test "a key is made only with the admin's password, for a client that exists" {
+  with_server(() => {
+    boss = admin()
+    _ = add_client(boss, "planner")
+    expect boss.post("/clients", `{"name":"planner"}`).status() == 409
+    expect boss.post("/clients/1/keys", `{"label":"x","password":"a wrong guess"}`).status() == 403
+    expect boss.post("/clients/2/keys", `{"label":"x","password":"admin's password"}`).status()
+      == 404
+    expect boss.get("/clients/1/keys").int_at("items.size") == 1
+  })
+}
+
+fn set_up_office(name: Str) -> Customer {
+  change = json.object()
+    .put("old_password", "{name}'s password")
+    .put("new_password", "a better one")
+    .finish()
+  (boss, clerk) = (admin(), as_user(name).with_login(add_staff(name).put("/password", change)))
+  tool = with_key("{name}'s tool", add_client(boss, name).text_at("key"))
+  add_two_layers(clerk, name)
+  for gross in ["2000", "100"] { _ = withdraw(clerk, name, gross) }
+  next = clerk.get("/contracts/{name}/withdrawals?limit=1").text_at("next")
+  _ = clerk.get("/contracts/{name}/withdrawals?after={next}")
+  _ = quote(tool, name, "2000")
+  Customer {
+    people: [boss, clerk, tool],
+    refused: [
+      (clerk, "/staff/*"),
+      (clerk, "/clients/*"),
+      (tool, "/* except /contracts/:id/quote /login /healthz"),
+    ],
+  }
+}
+
+// This finds each route by itself, including any that are added later.
+test "a key can only ask for quotes, and only an admin says who gets in" {
+  set_time_limit(5m)
+  access_test.run(with_server, set_up_office, [:shared("/*")])
 }

@@ -12,7 +12,10 @@ import ./refusals
 import ./storage
 
 pub fn add_routes(edit router: http.Router<Text>) {
-  router.read("GET /contracts/:id/quote", show_quote)
+  // "_" is a staff session, and "device" is a client's key.
+  router.with(http.Options { caller_kinds: ["_", "device"] }, group => {
+    group.read("GET /contracts/:id/quote", show_quote)
+  })
 }
 
 // A quote depends on the day, so that's part of what it's kept under.
