@@ -24,9 +24,14 @@ fn add_routes(edit router: http.Router<Text>) {
   staff.add_routes(edit router)
   clients.add_routes(edit router)
   contracts.add_routes(edit router)
-  deposits.add_routes(edit router)
-  withdrawals.add_routes(edit router)
-  quotes.add_routes(edit router)
+
+  // These work through a whole history, and the longest needs more than the usual 250 ms.
+  router.with(http.Options { cpu: 5s }, group => {
+    deposits.add_routes(edit group)
+    withdrawals.add_routes(edit group)
+    quotes.add_routes(edit group)
+  })
+
   router.health("/healthz", () => true)
 }
 

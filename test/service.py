@@ -1,0 +1,56 @@
+"""Starts the built program and calls it, for the scripts beside this file."""
+import contextlib
+import decimal
+import http.client
+import json
+import os
+import subprocess
+import time
+
+PASSWORD = "the admin's password"
+
+
+class Service:
+    def __init__(self, port):
+        self.port = port
+        self.token = ""
+
+    def send(self, method, path, body=None):
+        """Returns the status and the JSON, whose amounts are exact."""
+        connection = http.client.HTTPConnection("127.0.0.1", self.port, timeout=60)
+        headers = {"content-type": "application/json"}
+        if self.token:
+            headers["authorization"] = f"Bearer {self.token}"
+        with contextlib.closing(connection):
+            connection.request(method, path, body and json.dumps(body), headers)
+            reply = connection.getresponse()
+            is_json = "json" in reply.getheader("content-type", "")
+            text = reply.read()
+        return reply.status, json.loads(text, parse_float=decimal.Decimal) if is_json else text
+
+    def call(self, method, path, body=None):
+        status, answer = self.send(method, path, body)
+        assert status in (200, 201), (method, path, status, answer)
+        return answer
+
+
+@contextlib.contextmanager
+def running(copy=0):
+    """Runs a copy of the program, with the admin logged in."""
+    service = Service(int(os.environ["PORT"]) + copy)
+    settings = {"PORT": str(service.port), "ADMIN_NAME": "admin", "ADMIN_PASSWORD": PASSWORD}
+    program = subprocess.Popen([os.environ["PROGRAM"]], env=os.environ | settings)
+    try:
+        deadline = time.monotonic() + 60
+        while True:
+            try:
+                service.call("GET", "/healthz")
+                break
+            except ConnectionError:
+                assert program.poll() is None and time.monotonic() < deadline, "it didn't start"
+                time.sleep(0.1)
+        service.token = service.call("POST", "/login", {"name": "admin", "password": PASSWORD})["token"]
+        yield service
+    finally:
+        program.terminate()
+        program.wait()

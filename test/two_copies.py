@@ -1,0 +1,39 @@
+#!/usr/bin/env python3
+"""Two copies of the program share a database, and race on one contract."""
+from concurrent.futures import ThreadPoolExecutor
+
+from service import running
+
+with running(0) as first, running(1) as second:
+    copies = [first, second]
+
+    # At a rate of 100%, a quote's charge is what's left of the first layer. Each withdrawal takes 1.
+    terms = {"id": "A", "issued_on": "2019-06-15", "free_rate": 0, "schedule": [1]}
+    first.call("POST", "/contracts", terms)
+    first.call("POST", "/contracts/A/deposits", {"amount": 80})
+    second.call("POST", "/contracts/A/deposits", {"amount": 1000, "schedule": []})
+
+    def withdraw_and_ask_the_other_copy(turn):
+        writer, reader = copies[turn % 2], copies[1 - turn % 2]
+        reader.call("GET", "/contracts/A/quote?gross=500")
+        number = writer.call("POST", "/contracts/A/withdrawals", {"gross": 1})["number"]
+        charge = reader.call("GET", "/contracts/A/quote?gross=500")["charge"]
+        assert charge <= 80 - number, f"a quote from before withdrawal {number} was returned"
+        return number
+
+    with ThreadPoolExecutor(8) as pool:
+        assert sorted(pool.map(withdraw_and_ask_the_other_copy, range(80))) == list(range(1, 81))
+
+    # Forty withdrawals of 30 compete for a balance of 1,000, and an allowance of 100.
+    first.call("POST", "/contracts", terms | {"id": "B", "free_rate": 0.1})
+    first.call("POST", "/contracts/B/deposits", {"amount": 1000})
+
+    def withdraw(turn):
+        return copies[turn % 2].send("POST", "/contracts/B/withdrawals", {"gross": 30})[0]
+
+    with ThreadPoolExecutor(8) as pool:
+        assert sorted(pool.map(withdraw, range(40))) == [201] * 33 + [409] * 7
+
+    taken = second.call("GET", "/contracts/B/withdrawals")["items"]
+    assert sum(withdrawal["free"] for withdrawal in taken) == 100
+    assert second.call("GET", "/contracts/B/deposits")["items"][0]["drawn"] == 890
