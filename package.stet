@@ -7,4 +7,11 @@ limits src/main.stet
 
   // One file says which rows a statement can reach. Plain SQL can reach any (stet doc POSTGRES).
   only src/access may use server/tables
-  nobody may use db.unchecked
+
+  // A history is written only under its contract's lock.
+  only src/storage may use db_group.update, src/access.Keeper.history_key
+
+  only src/access may use owned.owner_by_row_in
+  only src/clients may use api_keys_sql.device_key_rights, api_keys_sql.list_device_keys, api_keys_sql.revoke_device_keys
+  only src/clients, src/staff may use idempotency_sql.write
+  nobody may use other opt-outs
