@@ -21,4 +21,20 @@
    cent.
 5. Once a deposit or a withdrawal is saved, nobody is given a quote from before it.
 6. No money is withdrawn twice, and what I was charged never changes afterward.
-7. Only staff change a contract or read its history. A key can only ask for quotes.
+7. Only staff change a contract or list its history. A key can only ask for quotes.
+
+## Other rules
+- Days are in UTC. A quote may be for a future day, but nothing can be recorded for one.
+- A contract year begins on each anniversary of the issue. In a common year, February 29 has its
+  anniversary on March 1, for a contract and for a deposit.
+- Nothing can be quoted or recorded for a day before the contract's latest withdrawal. So load an old
+  contract's withdrawals in date order, each after the deposits that were paid by then.
+- A quote or a withdrawal counts only the deposits that were paid by its day.
+- Of two deposits on one day, the one that was recorded first is the older.
+- The charge comes out of the gross withdrawal, and `net` is what's left.
+- A schedule has at most 100 rates, and none is above the one before it.
+- A deposit or a withdrawal is from 0.01 to 1,000,000,000. A contract can have 5,000 of each.
+- A contract number is 1 to 64 ASCII letters, digits, hyphens or underscores, and its case matters.
+- A session lasts 12 hours. For a forgotten password, an admin removes the person and adds them again.
+- An admin is added only by starting the server with a new ADMIN_NAME, and can't remove another admin.
+- A key is shown once, works until it's revoked, and may ask each copy for 6,000 quotes a minute.

@@ -1,3 +1,89 @@
 # Layered Surrender Charges
 
-An HTTP service on Postgres that says what a withdrawal from a deferred annuity would cost.
+An HTTP service on Postgres that says what a withdrawal from a deferred annuity would cost. It uses
+the contract year's free allowance first, then draws the deposits oldest first, and prices each by
+its own schedule and completed years. A quote is kept until its contract gets a deposit or a
+withdrawal. NOTES.md has the choices that were made where SPEC.md is silent.
+
+## Running it
+
+Postgres 14 or later has to be installed, but needn't be running.
+
+    export ADMIN_NAME=admin ADMIN_PASSWORD=choose-a-long-secret
+    stet run        # serves http://127.0.0.1:8080, on a development database
+    stet release    # or writes a release to out/, which runs on the Postgres that DATABASE_URL names
+
+Any number of copies can share a database. Restart them if you restore it or edit it by hand, since
+they keep their quotes in memory.
+
+In another shell, log in, and add a contract with two deposits:
+
+    TOKEN=$(curl -s 127.0.0.1:8080/login --json '{"name": "admin", "password": "choose-a-long-secret"}' \
+      | sed 's/.*"token":"\([^"]*\)".*/\1/')
+    api() { path=$1; shift; curl -s "127.0.0.1:8080$path" -H "Authorization: Bearer $TOKEN" "$@"; echo; }
+
+    api /contracts --json '{"id": "A-1", "issued_on": "2019-06-15", "free_rate": 0.10,
+      "schedule": [0.07, 0.07, 0.06, 0.06, 0.05, 0.05, 0.04, 0.03]}'
+    api /contracts/A-1/deposits --json '{"amount": 10000, "paid_on": "2019-06-15"}'
+    api /contracts/A-1/deposits --json '{"amount": 5000, "paid_on": "2025-05-01"}'
+    api '/contracts/A-1/quote?gross=12000&on=2026-12-01'
+
+The quote is:
+
+    {"on":"2026-12-01","gross":12000.00,"allowance_left":1500.00,"free":1500.00,"draws":[
+     {"deposit":1,"paid_on":"2019-06-15","amount":10000.00,"completed_years":7,"rate":0.030000,"charge":300.00},
+     {"deposit":2,"paid_on":"2025-05-01","amount":500.00,"completed_years":1,"rate":0.070000,"charge":35.00}],
+     "charge":335.00,"net":11665.00}
+
+Record that withdrawal, and make a key for an adviser's tool, which sends it as its bearer token:
+
+    api /contracts/A-1/withdrawals --json '{"gross": 12000, "taken_on": "2026-12-01"}' -H 'Idempotency-Key: w-1'
+    api /clients --json '{"name": "Planner"}'
+    api /clients/1/keys --json '{"label": "live", "password": "choose-a-long-secret"}'
+
+## Routes
+
+| Who | Route | Body or query (`?` is optional) |
+|-|-|-|
+| Anyone | `POST /login`, `GET /healthz` | `name`, `password` |
+| Staff or a key | `GET /contracts/:id/quote` | `gross`, `on?` |
+| Staff | `POST /contracts`, `GET /contracts/:id` | `id`, `issued_on`, `free_rate`, `schedule` |
+| Staff | `POST`, `GET /contracts/:id/deposits` | `amount`, `paid_on?`, `schedule?` |
+| Staff | `POST`, `GET /contracts/:id/withdrawals` | `gross`, `taken_on?` |
+| Staff | `PUT /password`, `POST /logout` | `old_password`, `new_password` |
+| Admin | `POST`, `GET /staff`, `DELETE /staff/:id` | `name`, `password` |
+| Admin | `POST`, `GET /clients` | `name` |
+| Admin | `POST`, `GET /clients/:id/keys`, `DELETE /clients/:id/keys/:key_id` | `label`, `password` |
+
+- An amount has up to two places, and a rate is a fraction with up to six, so 0.07 is 7%.
+- A schedule lists the rates for 0, 1, 2… completed years, and after its last there's no charge. A
+  deposit without one gets the contract's.
+- A date that's left out is today.
+- Send an `Idempotency-Key` with a deposit or a withdrawal, and a retry within a day won't repeat it.
+- Lists of deposits, withdrawals and clients take `limit`, and `after` with the last page's `next`.
+- A refusal has a `code`. `in_future` and `before_issue` are 422. `over_balance`,
+  `before_last_withdrawal`, `history_full` and `taken` are 409.
+
+## What's checked
+
+**Proved,** for every history, of each quote or change that's completed (src/history.stet):
+- The free amount is all that's left of the year's allowance, or the whole withdrawal if that's less.
+- A deposit is drawn only if every older one is empty or is emptied, and never for more than it holds.
+- The free amount and the draws add up exactly to the gross withdrawal.
+- Each draw's charge is its amount times its own schedule's rate for its completed years, rounded
+  down to the cent, and the total charge is their sum. Waiting never raises a deposit's rate.
+- A withdrawal is recorded just as it's quoted, and each deposit loses just what was drawn from it.
+- No change lets more be withdrawn than was deposited.
+
+The claims share three short totals with the code: the premium paid by a day, the amount withdrawn,
+and the year's free withdrawals. Those are only tested, against a plain model, along with the rest.
+
+**Only tested:**
+- Loading and saving a history, its JSON, and that the calculation doesn't panic.
+- That quotes are kept, and that none from before a deposit or a withdrawal is returned, even by
+  another copy of the server. The contract is checked again just before each quote is sent, so only
+  a reply that's already on its way can cross with a commit.
+- That racing or retried withdrawals don't take the same money twice, and who may call each route.
+
+**Checked at run time:** each change is saved only if the history still adds up, and the database
+refuses to rewrite a contract's terms, a deposit or a withdrawal.
