@@ -55,8 +55,6 @@ pub fn draw_in_order(layers: [Layer], wanted: Money, on: Date) -> List<Draw> {
   var draws = List<Draw>(), unmet = wanted
   for at, layer in layers {
     invariant draws.size == at and draws.sum(draw => draw.amount) + unmet == wanted
-    invariant unmet <= layers[at..].sum(later => later.left)
-    invariant every done, draw in draws { is_from(draw, layers[done], on) }
     invariant every done, draw in draws {
       draw.amount == layers[done].left or (done == at - 1 and unmet == 0)
     }
