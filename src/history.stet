@@ -263,7 +263,7 @@ pub fn History.withdraw(edit self, gross: Amount, on: Date, today: Date) -> Int 
   claim if fails { identical(self, old self) }
   claim if succeeds and (old self).adds_up() { @adds_up() }
   claim if succeeds {
-    @withdrawals.get(result) == (old self).quote(gross, on).as_withdrawal()
+    @withdrawals.get(result) is some(taken) and is_as_quoted(taken, (old self).quote(gross, on))
   }
 
   // Each layer loses just what was drawn from it.
@@ -299,6 +299,14 @@ fn Quote.as_withdrawal(self) -> Withdrawal {
     draws: json.AsText(Draws(@draws)),
     charge: @charge,
   }
+}
+
+spec fn is_as_quoted(taken: Withdrawal, quote: Quote) -> Bool {
+  taken.taken_on == quote.on
+    and taken.gross == quote.gross
+    and taken.free == quote.free
+    and taken.draws.value.value == quote.draws
+    and taken.charge == quote.charge
 }
 
 spec fn drawn_from(draws: [Draw], number: Int) -> Int {
