@@ -1,5 +1,7 @@
 // A contract's terms, deposits and withdrawals as one value, with the rules for quoting and
 // changing it.
+part history_spec
+
 import json { Json }
 import maps
 import sql { Row }
@@ -62,13 +64,21 @@ fn Terms.year_of(self, day: Date) -> Int {
 // ## Totals, in cents
 
 fn History.paid_by(self, on: Date) -> i128 {
+  claim result == @premium_by(on)
+
   maps.sum(@deposits, deposit => if deposit.paid_on <= on { deposit.amount.units } else { 0 })
 }
 
-fn History.withdrawn(self) -> i128 { maps.sum(@withdrawals, taken => taken.gross.units) }
+fn History.withdrawn(self) -> i128 {
+  claim result == @total_gross()
+
+  maps.sum(@withdrawals, taken => taken.gross.units)
+}
 
 // What was withdrawn free of charge in the contract year that has this day.
 fn History.free_in_year_of(self, on: Date) -> i128 {
+  claim if @is_open_on(on) { result == @allowance_used_by(on) }
+
   maps.sum(@withdrawals, taken => if @terms.year_of(taken.taken_on) == @terms.year_of(on) {
     taken.free.units
   } else {
@@ -87,8 +97,7 @@ fn History.date_refusal(self, on: Date) -> Refusal? {
 }
 
 fn History.allowance_left(self, on: Date) -> Money {
-  // With what's already been used, it's the free rate's share of the premiums, to the cent below.
-  claim money.is_rounded_down(result.units + @free_in_year_of(on), @paid_by(on), @terms.free_rate)
+  claim if @is_open_on(on) { @is_allowance_left(result, on) }
 
   allowance = money.share(Usd.units(Int(@paid_by(on))), @terms.free_rate)
   allowance - Usd.units(Int(@free_in_year_of(on)))
@@ -146,14 +155,11 @@ fn History.open_layers(self, on: Date) -> List<Layer> {
 // Says what it would cost to withdraw `gross` on the day `on`.
 pub fn History.quote(self, gross: Amount, on: Date) -> Quote {
   // It's refused only for these reasons.
-  claim succeeds
-    == (@terms.issued_on <= on
-      and (every _, taken in @withdrawals { taken.taken_on <= on })
-      and @withdrawn() + gross.units <= @paid_by(on))
+  claim succeeds == (@is_open_on(on) and @total_gross() + gross.units <= @premium_by(on))
   claim if succeeds { result.gross == gross and result.on == on }
 
   // The allowance is used first, and is never exceeded.
-  claim if succeeds { result.allowance_left == @allowance_left(on) }
+  claim if succeeds { @is_allowance_left(result.allowance_left, on) }
   claim if succeeds { result.free == min(gross, result.allowance_left) }
 
   // Every cent is accounted for.
@@ -279,7 +285,7 @@ pub fn History.withdraw(edit self, gross: Amount, on: Date, today: Date) -> Int 
 
   // The year's free withdrawals, with this one, are within its allowance.
   claim if succeeds {
-    @free_in_year_of(on) * 1_000_000 <= (old self).paid_by(on) * @terms.free_rate.units
+    @allowance_used_by(on) * 1_000_000 <= @premium_by(on) * @terms.free_rate.units
   }
 
   if on > today { fail Refusal.in_future }
@@ -288,6 +294,8 @@ pub fn History.withdraw(edit self, gross: Amount, on: Date, today: Date) -> Int 
 
   take_draws(edit @deposits, quote.draws)
   @withdrawals[number] = quote.as_withdrawal()
+  prove @premium_by(on) == (old self).premium_by(on)
+  prove @allowance_used_by(on) == (old self).allowance_used_by(on) + quote.free.units
   number
 }
 
@@ -327,6 +335,7 @@ fn take_draws(edit deposits: Map<Int, Deposit>, draws: [Draw]) {
     is_drawn_by(was, deposits.get(number), drawn_from(draws, number))
   }
 
+  claim every day: Date { premium_in(deposits, day) == premium_in(old deposits, day) }
   claim maps.sum(deposits, deposit => deposit.amount.units)
     == maps.sum(old deposits, deposit => deposit.amount.units)
   claim maps.sum(deposits, deposit => deposit.drawn.units)
@@ -337,6 +346,7 @@ fn take_draws(edit deposits: Map<Int, Deposit>, draws: [Draw]) {
       is_drawn_by(was, deposits.get(number), drawn_from(draws[..at], number))
     }
 
+    invariant every day: Date { premium_in(deposits, day) == premium_in(old deposits, day) }
     invariant maps.sum(deposits, deposit => deposit.amount.units)
       == maps.sum(old deposits, deposit => deposit.amount.units)
     invariant maps.sum(deposits, deposit => deposit.drawn.units)

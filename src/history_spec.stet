@@ -1,0 +1,41 @@
+// The totals that history.stet's claims are stated in, in cents. They call none of the code that
+// they judge, so that one slip can't change both.
+part of history
+
+// The calendar year of the issue's latest anniversary, which names the contract year.
+spec fn year_began(issued_on: Date, day: Date) -> Int {
+  is_before_anniversary =
+    day.month < issued_on.month or (day.month == issued_on.month and day.day < issued_on.day)
+  if is_before_anniversary { day.year - 1 } else { day.year }
+}
+
+spec fn History.premium_by(self, day: Date) -> Int { premium_in(@deposits, day) }
+
+spec fn premium_in(deposits: Map<Int, Deposit>, day: Date) -> Int {
+  deposits.entry_list()
+    .sum(entry => if entry.value.paid_on <= day { entry.value.amount.units } else { 0 })
+}
+
+spec fn History.total_gross(self) -> Int {
+  @withdrawals.entry_list().sum(entry => entry.value.gross.units)
+}
+
+// What was withdrawn free of charge from the start of this day's contract year until this day.
+spec fn History.allowance_used_by(self, day: Date) -> Int {
+  @withdrawals.entry_list().sum(entry => free_by(entry.value, @terms.issued_on, day))
+}
+
+spec fn free_by(taken: Withdrawal, issued_on: Date, day: Date) -> Int {
+  is_same_year = year_began(issued_on, taken.taken_on) == year_began(issued_on, day)
+  if is_same_year and taken.taken_on <= day { taken.free.units } else { 0 }
+}
+
+// The contract has been issued by this day, and has no later withdrawal.
+spec fn History.is_open_on(self, day: Date) -> Bool {
+  @terms.issued_on <= day and every _, taken in @withdrawals { taken.taken_on <= day }
+}
+
+// With what's already been used, `left` is the free rate's share of the premium, to the cent below.
+spec fn History.is_allowance_left(self, left: Money, day: Date) -> Bool {
+  money.is_rounded_down(left.units + @allowance_used_by(day), @premium_by(day), @terms.free_rate)
+}
