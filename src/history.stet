@@ -217,6 +217,11 @@ pub fn History.adds_up(self) -> Bool {
       == maps.sum(@withdrawals, taken => taken.gross.units - taken.free.units)
 }
 
+// `number` is a new entry, and every other is as it was.
+spec fn adds_only<V: Equal>(was: Map<Int, V>, now: Map<Int, V>, number: Int) -> Bool {
+  not was.has(number) and every other: Int { other == number or now.get(other) == was.get(other) }
+}
+
 fn next_number<V>(entries: Map<Int, V>) -> Int {
   claim if succeeds { not entries.has(result) }
 
@@ -244,6 +249,10 @@ pub fn History.deposit(
       schedule: json.AsText(schedule else @terms.schedule.value),
     }
   }
+
+  // Nothing else changes.
+  claim @terms == old @terms and identical(@withdrawals, old @withdrawals)
+  claim if succeeds { adds_only(old @deposits, @deposits, result) }
 
   // It can't slip in ahead of a withdrawal that should then have drawn it.
   claim if succeeds {
@@ -283,6 +292,11 @@ pub fn History.withdraw(edit self, gross: Amount, on: Date, today: Date) -> Int 
     }
   }
 
+  // Nothing else changes.
+  claim @terms == old @terms
+  claim every number: Int { @deposits.has(number) == (old @deposits).has(number) }
+  claim if succeeds { adds_only(old @withdrawals, @withdrawals, result) }
+
   // The year's free withdrawals, with this one, are within its allowance.
   claim if succeeds {
     @allowance_used_by(on) * 1_000_000 <= @premium_by(on) * @terms.free_rate.units
@@ -309,7 +323,7 @@ fn Quote.as_withdrawal(self) -> Withdrawal {
   }
 }
 
-spec fn is_as_quoted(taken: Withdrawal, quote: Quote) -> Bool {
+pub spec fn is_as_quoted(taken: Withdrawal, quote: Quote) -> Bool {
   taken.taken_on == quote.on
     and taken.gross == quote.gross
     and taken.free == quote.free
@@ -335,6 +349,7 @@ fn take_draws(edit deposits: Map<Int, Deposit>, draws: [Draw]) {
     is_drawn_by(was, deposits.get(number), drawn_from(draws, number))
   }
 
+  claim every number: Int { deposits.has(number) == (old deposits).has(number) }
   claim every day: Date { premium_in(deposits, day) == premium_in(old deposits, day) }
   claim maps.sum(deposits, deposit => deposit.amount.units)
     == maps.sum(old deposits, deposit => deposit.amount.units)

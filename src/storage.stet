@@ -32,8 +32,36 @@ pub fn update(
   change: pure fn(edit History) -> Int fails Refusal,
 ) -> (Int, History) {
   db_group.update(edit tx, keeper.history_key(), not_loaded, stored_in, History.adds_up, stored => {
-    change(edit stored) catch refusal { fail refusals.to_error(refusal) }
+    keep_rules(edit stored, change) catch refusal { fail refusals.to_error(refusal) }
   })
+}
+
+// Every change to a history is made here, so these are proved of every route, and of any that's
+// added later.
+fn keep_rules(edit stored: History, change: pure fn(edit History) -> Int fails Refusal) -> Int {
+  claim if succeeds and (old stored).adds_up() { stored.adds_up() }
+
+  // What a withdrawal cost never changes, and nor does anything that it was priced from.
+  claim stored.terms == (old stored).terms
+  claim every number, was in (old stored).withdrawals { stored.withdrawals.get(number) == was }
+  claim every number, was in (old stored).deposits {
+    stored.deposits.get(number) is some(now)
+      and now.paid_on == was.paid_on
+      and now.amount == was.amount
+      and now.schedule == was.schedule
+      and now.drawn >= was.drawn
+  }
+
+  // A new withdrawal costs what a quote would have said.
+  claim every number, taken in stored.withdrawals {
+    if not (old stored).withdrawals.has(number) {
+      history.is_as_quoted(taken, (old stored).quote(taken.gross, taken.taken_on))
+    }
+  }
+
+  // A new field won't compile until it's listed here. Decide what its rules are then.
+  History { terms: _, deposits: _, withdrawals: _ } = stored
+  change(edit stored)
 }
 
 data Numbered<Entry> { number: Int, entry: Entry }
