@@ -1,6 +1,6 @@
 // A contract's terms, deposits and withdrawals as one value, with the rules for quoting and
 // changing it.
-part history_spec
+part history_spec, history_proofs
 
 import json { Json }
 import maps
@@ -212,6 +212,8 @@ pub fn History.quote(self, gross: Amount, on: Date) -> Quote {
 
 // No more has been withdrawn than was deposited, and the layers have lost just what was drawn.
 pub fn History.adds_up(self) -> Bool {
+  claim result == @is_balanced()
+
   @withdrawn() <= maps.sum(@deposits, deposit => deposit.amount.units)
     and maps.sum(@deposits, deposit => deposit.drawn.units)
       == maps.sum(@withdrawals, taken => taken.gross.units - taken.free.units)
@@ -240,7 +242,8 @@ pub fn History.deposit(
   today: Date,
 ) -> Int {
   claim if fails { identical(self, old self) }
-  claim if succeeds and (old self).adds_up() { @adds_up() }
+  claim if succeeds and (old self).is_balanced() { @is_balanced() }
+  claim if (old self).is_sound() { @is_sound() }
   claim if succeeds {
     @deposits.get(result) == Deposit {
       paid_on: on,
@@ -276,7 +279,8 @@ pub fn History.deposit(
 // Records a withdrawal just as it's quoted, and returns its number.
 pub fn History.withdraw(edit self, gross: Amount, on: Date, today: Date) -> Int {
   claim if fails { identical(self, old self) }
-  claim if succeeds and (old self).adds_up() { @adds_up() }
+  claim if succeeds and (old self).is_balanced() { @is_balanced() }
+  claim if (old self).is_sound() { @is_sound() }
   claim if succeeds {
     @withdrawals.get(result) is some(taken) and is_as_quoted(taken, (old self).quote(gross, on))
   }
@@ -309,7 +313,20 @@ pub fn History.withdraw(edit self, gross: Amount, on: Date, today: Date) -> Int 
   take_draws(edit @deposits, quote.draws)
   @withdrawals[number] = quote.as_withdrawal()
   prove @premium_by(on) == (old self).premium_by(on)
-  prove @allowance_used_by(on) == (old self).allowance_used_by(on) + quote.free.units
+  prove every day: Date {
+    @allowance_used_by(day)
+      == (old self).allowance_used_by(day) + free_by(@withdrawals[number], @terms.issued_on, day)
+  }
+
+  prove @is_within_allowance(on)
+  prove every day: Date {
+    if (old self).is_within_allowance(day) { @is_within_allowance(day) }
+  } by {
+    allowance_lasts(self, on, day)
+  }
+
+  prove is_numbered(@deposits) == is_numbered(old @deposits)
+  prove if is_numbered(old @withdrawals) { is_numbered(@withdrawals) }
   number
 }
 
@@ -350,11 +367,10 @@ fn take_draws(edit deposits: Map<Int, Deposit>, draws: [Draw]) {
   }
 
   claim every number: Int { deposits.has(number) == (old deposits).has(number) }
+  claim deposits.size == (old deposits).size
   claim every day: Date { premium_in(deposits, day) == premium_in(old deposits, day) }
-  claim maps.sum(deposits, deposit => deposit.amount.units)
-    == maps.sum(old deposits, deposit => deposit.amount.units)
-  claim maps.sum(deposits, deposit => deposit.drawn.units)
-    == maps.sum(old deposits, deposit => deposit.drawn.units) + draws.sum(draw => draw.amount).units
+  claim total_premium(deposits) == total_premium(old deposits)
+  claim total_drawn(deposits) == total_drawn(old deposits) + draws.sum(draw => draw.amount).units
 
   for at, draw in draws {
     invariant every number, was in old deposits {
@@ -362,11 +378,9 @@ fn take_draws(edit deposits: Map<Int, Deposit>, draws: [Draw]) {
     }
 
     invariant every day: Date { premium_in(deposits, day) == premium_in(old deposits, day) }
-    invariant maps.sum(deposits, deposit => deposit.amount.units)
-      == maps.sum(old deposits, deposit => deposit.amount.units)
-    invariant maps.sum(deposits, deposit => deposit.drawn.units)
-      == maps.sum(old deposits, deposit => deposit.drawn.units)
-        + draws[..at].sum(done => done.amount).units
+    invariant total_premium(deposits) == total_premium(old deposits)
+    invariant total_drawn(deposits)
+      == total_drawn(old deposits) + draws[..at].sum(done => done.amount).units
 
     edit deposit =
       deposits.get(draw.deposit) else panic("a quote draws the contract's own deposits")

@@ -16,6 +16,18 @@ spec fn premium_in(deposits: Map<Int, Deposit>, day: Date) -> Int {
     .sum(entry => if entry.value.paid_on <= day { entry.value.amount.units } else { 0 })
 }
 
+spec fn total_premium(deposits: Map<Int, Deposit>) -> Int {
+  deposits.entry_list().sum(entry => entry.value.amount.units)
+}
+
+spec fn total_drawn(deposits: Map<Int, Deposit>) -> Int {
+  deposits.entry_list().sum(entry => entry.value.drawn.units)
+}
+
+spec fn History.total_free(self) -> Int {
+  @withdrawals.entry_list().sum(entry => entry.value.free.units)
+}
+
 spec fn History.total_gross(self) -> Int {
   @withdrawals.entry_list().sum(entry => entry.value.gross.units)
 }
@@ -38,4 +50,28 @@ spec fn History.is_open_on(self, day: Date) -> Bool {
 // With what's already been used, `left` is the free rate's share of the premium, to the cent below.
 spec fn History.is_allowance_left(self, left: Money, day: Date) -> Bool {
   money.is_rounded_down(left.units + @allowance_used_by(day), @premium_by(day), @terms.free_rate)
+}
+
+// This holds of a new contract, and every change keeps it.
+pub spec fn History.is_sound(self) -> Bool {
+  is_numbered(@deposits)
+    and is_numbered(@withdrawals)
+    and @is_balanced()
+    and every day: Date { @is_within_allowance(day) }
+}
+
+spec fn is_numbered<V>(entries: Map<Int, V>) -> Bool {
+  entries.size <= 5_000 and every number, _ in entries { 1 <= number <= entries.size }
+}
+
+// No more has been withdrawn than was deposited, and each cent was either free or drawn from a
+// layer.
+spec fn History.is_balanced(self) -> Bool {
+  @total_gross() <= total_premium(@deposits)
+    and @total_gross() == total_drawn(@deposits) + @total_free()
+}
+
+// What's left of the allowance on this day isn't below zero.
+spec fn History.is_within_allowance(self, day: Date) -> Bool {
+  @allowance_used_by(day) * 1_000_000 <= @premium_by(day) * @terms.free_rate.units
 }

@@ -40,6 +40,7 @@ pub fn update(
 // added later.
 fn keep_rules(edit stored: History, change: pure fn(edit History) -> Int fails Refusal) -> Int {
   claim if succeeds and (old stored).adds_up() { stored.adds_up() }
+  claim if (old stored).is_sound() { stored.is_sound() }
 
   // What a withdrawal cost never changes, and nor does anything that it was priced from.
   claim stored.terms == (old stored).terms
