@@ -135,6 +135,9 @@ fn History.open_layers(self, on: Date) -> List<Layer> {
     }
   }
 
+  // Between them they hold all that was paid by that day and hasn't been drawn.
+  claim result.sum(layer => layer.left.units) == @undrawn_by(on)
+
   var open = List<Layer>()
   for number, deposit in @deposits {
     invariant every layer in open { not _rest.has(layer.deposit) }
@@ -204,6 +207,8 @@ pub fn History.quote(self, gross: Amount, on: Date) -> Quote {
   allowance_left = @allowance_left(on)
   free = min(gross, allowance_left)
   draws = layers.draw_in_order(@open_layers(on), gross - free, on)
+  prove draws.sum(draw => draw.charge) <= draws.sum(draw => draw.amount)
+  prove every count in 0..=draws.size { 0 <= draws[..count].sum(draw => draw.charge) <= gross }
   charge = draws.sum(draw => draw.charge)
   Quote { on, gross, allowance_left, free, draws, charge, net: gross - charge }
 }
@@ -362,6 +367,15 @@ spec fn is_drawn_by(was: Deposit, now: Deposit?, cents: Int) -> Bool {
 }
 
 fn take_draws(edit deposits: Map<Int, Deposit>, draws: [Draw]) {
+  proved require every draw in draws {
+    deposits.get(draw.deposit) is some(deposit) and draw.amount <= deposit.amount - deposit.drawn
+  }
+
+  proved require every later in 0..draws.size {
+    every earlier in 0..later { draws[earlier].deposit != draws[later].deposit }
+  }
+
+  claim never panics
   claim every number, was in old deposits {
     is_drawn_by(was, deposits.get(number), drawn_from(draws, number))
   }
@@ -378,6 +392,10 @@ fn take_draws(edit deposits: Map<Int, Deposit>, draws: [Draw]) {
     }
 
     invariant every day: Date { premium_in(deposits, day) == premium_in(old deposits, day) }
+    invariant every ahead in at..draws.size {
+      deposits.get(draws[ahead].deposit) == (old deposits).get(draws[ahead].deposit)
+    }
+
     invariant total_premium(deposits) == total_premium(old deposits)
     invariant total_drawn(deposits)
       == total_drawn(old deposits) + draws[..at].sum(done => done.amount).units

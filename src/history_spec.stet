@@ -16,6 +16,12 @@ spec fn premium_in(deposits: Map<Int, Deposit>, day: Date) -> Int {
     .sum(entry => if entry.value.paid_on <= day { entry.value.amount.units } else { 0 })
 }
 
+spec fn History.undrawn_by(self, day: Date) -> Int {
+  @deposits.entry_list().sum(entry => {
+    if entry.value.paid_on <= day { entry.value.amount.units - entry.value.drawn.units } else { 0 }
+  })
+}
+
 spec fn total_premium(deposits: Map<Int, Deposit>) -> Int {
   deposits.entry_list().sum(entry => entry.value.amount.units)
 }
