@@ -158,7 +158,7 @@ fn History.open_layers(self, on: Date) -> List<Layer> {
 // Says what it would cost to withdraw `gross` on the day `on`.
 pub fn History.quote(self, gross: Amount, on: Date) -> Quote {
   // It's refused only for these reasons.
-  claim succeeds == (@is_open_on(on) and @total_gross() + gross.units <= @premium_by(on))
+  claim succeeds == @can_give(gross, on)
   claim if succeeds { result.gross == gross and result.on == on }
 
   // The allowance is used first, and is never exceeded.
@@ -246,6 +246,8 @@ pub fn History.deposit(
   schedule: Schedule?,
   today: Date,
 ) -> Int {
+  // It's refused only for these reasons.
+  claim succeeds == (on <= today and (old self).is_open_on(on) and has_room(old @deposits))
   claim if fails { identical(self, old self) }
   claim if succeeds and (old self).is_balanced() { @is_balanced() }
   claim if (old self).is_sound() { @is_sound() }
@@ -283,6 +285,8 @@ pub fn History.deposit(
 
 // Records a withdrawal just as it's quoted, and returns its number.
 pub fn History.withdraw(edit self, gross: Amount, on: Date, today: Date) -> Int {
+  // It's refused only for these reasons.
+  claim succeeds == (on <= today and (old self).can_give(gross, on) and has_room(old @withdrawals))
   claim if fails { identical(self, old self) }
   claim if succeeds and (old self).is_balanced() { @is_balanced() }
   claim if (old self).is_sound() { @is_sound() }

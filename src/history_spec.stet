@@ -53,6 +53,13 @@ spec fn History.is_open_on(self, day: Date) -> Bool {
   @terms.issued_on <= day and every _, taken in @withdrawals { taken.taken_on <= day }
 }
 
+spec fn History.can_give(self, gross: Amount, day: Date) -> Bool {
+  @is_open_on(day) and @total_gross() + gross.units <= @premium_by(day)
+}
+
+// The limit is NOTES.md's, and is written out so that a change to `max_entries` is noticed.
+spec fn has_room<V>(entries: Map<Int, V>) -> Bool { entries.size < 5_000 }
+
 // With what's already been used, `left` is the free rate's share of the premium, to the cent below.
 spec fn History.is_allowance_left(self, left: Money, day: Date) -> Bool {
   money.is_rounded_down(left.units + @allowance_used_by(day), @premium_by(day), @terms.free_rate)

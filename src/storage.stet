@@ -60,6 +60,13 @@ fn keep_rules(edit stored: History, change: pure fn(edit History) -> Int fails R
     }
   }
 
+  // No deposit is slipped in ahead of a withdrawal that should then have drawn it.
+  claim every number, added in stored.deposits {
+    if not (old stored).deposits.has(number) {
+      every _, taken in (old stored).withdrawals { taken.taken_on <= added.paid_on }
+    }
+  }
+
   // A new field won't compile until it's listed here. Decide what its rules are then.
   History { terms: _, deposits: _, withdrawals: _ } = stored
   change(edit stored)
