@@ -59,6 +59,18 @@ test "the allowance is used up within a contract year, and isn't carried into th
   expect history.quote(200.00, date("2026-06-14")).free == 90.00
 }
 
+test "a contract issued on a leap day gets its next allowance on March 1" {
+  var history = History {
+    terms: Terms { ..terms, issued_on: date("2024-02-29"), free_rate: 0.123456 },
+  }
+
+  _ = history.deposit(1_000.00, date("2024-02-29"), none, today)
+  _ = history.withdraw(100.00, date("2024-12-31"), today)
+  expect history.quote(500.00, date("2025-01-01")).free == 23.45
+  expect history.quote(500.00, date("2025-02-28")).free == 23.45
+  expect history.quote(500.00, date("2025-03-01")).free == 123.45
+}
+
 test "a withdrawal goes on where the last one stopped, until the money is gone" {
   var history = with_deposits([("2019-06-15", 1_000.00)])
   _ = history.deposit(1_000.00, date("2026-05-01"), [0.09], today)
@@ -91,71 +103,105 @@ test "a full history refuses another deposit, and can still be withdrawn" {
 }
 
 // ## A plain model
-// It's written from the spec's words, in whole cents and percents, and shares no code with History.
+// It's written from the spec's words, in whole cents and millionths, and shares no code with
+// History.
 
+type Millionths = Int where 0 <= it <= 1_000_000
 type Day { year: Int, month: Int, day: Int }
-type PlainLayer { number: Int, paid_on: Day, paid: Int, left: Int, percents: List<Int> }
+type PlainLayer { number: Int, paid_on: Day, paid: Int, left: Int, rates: List<Millionths> }
 type PlainWithdrawal { on: Day, gross: Int, free: Int }
-type Model { layers: List<PlainLayer> = [], withdrawals: List<PlainWithdrawal> = [] }
+
+type Model {
+  issued_on: Day,
+  free_rate: Millionths,
+  rates: List<Millionths>,
+  layers: List<PlainLayer> = [],
+  withdrawals: List<PlainWithdrawal> = [],
+}
+
+// Each draw is a deposit's number, the cents taken from it, and their charge.
+type PlainCost { allowance_left: Int, free: Int, draws: List<(Int, Int, Int)> }
 
 // As in 20270301, so that a year is 10,000.
 fn Day.stamp(self) -> Int { @year * 10_000 + @month * 100 + @day }
 fn years_between(since: Day, on: Day) -> Int { (on.stamp() - since.stamp()) / 10_000 }
+fn part_of(cents: Int, rate: Millionths) -> Int { Int(i128(cents) * rate / 1_000_000) }
 
 fn Model.is_too_early(self, on: Day) -> Bool {
-  on.stamp() < 20190615 or @withdrawals.any(taken => taken.on.stamp() > on.stamp())
+  on.stamp() < @issued_on.stamp() or @withdrawals.any(taken => taken.on.stamp() > on.stamp())
 }
 
-// Returns the free amount and each draw's (number, cents, charge), or none if it's refused.
-fn Model.withdraw(edit self, gross: Int, on: Day) -> (Int, List<(Int, Int, Int)>)? {
+// Returns none if it's refused.
+fn Model.withdraw(edit self, gross: Int, on: Day) -> PlainCost? {
   paid = @layers.filter(layer => layer.paid_on.stamp() <= on.stamp()).sum(layer => layer.paid)
   if @is_too_early(on) or gross > paid - @withdrawals.sum(taken => taken.gross) { return none }
 
-  issued = Day { year: 2019, month: 6, day: 15 }
   used = @withdrawals
-    .filter(taken => years_between(issued, taken.on) == years_between(issued, on))
+    .filter(taken => years_between(@issued_on, taken.on) == years_between(@issued_on, on))
     .sum(taken => taken.free)
-  free = min(gross, paid / 10 - used)
+  allowance_left = part_of(paid, @free_rate) - used
+  free = min(gross, allowance_left)
 
   var unmet = gross - free, draws = List<(Int, Int, Int)>()
   while unmet > 0 {
     oldest = @layers.filter(layer => layer.left > 0).min_by(layer => layer.paid_on.stamp())?.number
     edit layer = @layers[(oldest else panic("the layers hold the balance")) - 1]
     cents = min(unmet, layer.left)
-    percent = layer.percents.get(years_between(layer.paid_on, on)) else 0
-    draws.push((layer.number, cents, cents * percent / 100))
+    rate = layer.rates.get(years_between(layer.paid_on, on)) else 0
+    draws.push((layer.number, cents, part_of(cents, rate)))
     layer.left -= cents
     unmet -= cents
   }
 
   @withdrawals.push(PlainWithdrawal { on, gross, free })
-  (free, draws)
+  PlainCost { allowance_left, free, draws }
 }
 
-// Steps land on the days around the contract's anniversary and the end of February.
-const days_of_year = [(2, 28), (2, 29), (3, 1), (6, 14), (6, 15), (6, 16)]
+// Contracts are issued, and steps land, around one day in June, the end of February and the new
+// year.
+const days_of_year = [(1, 1), (2, 28), (2, 29), (3, 1), (6, 14), (6, 15), (6, 16), (12, 31)]
 
-type DayOfYear = Int where 0 <= it < 6
+type DayOfYear = Int where 0 <= it < 8
 type Cents = Int where 1 <= it <= 100_000
 type Kind = deposit | deposit_with_schedule | withdrawal
 type Step { kind: Kind, cents: Cents, day: DayOfYear, starts_year: Bool }
 
-test "any deposits and withdrawals cost what a plain model says" (steps: List<Step>) {
-  var history = History { terms }, model = Model {}, year = 2019
+fn to_schedule(rates: [Millionths]) -> Schedule {
+  rates.map(rate => Rate(money.Fraction.units(rate)))
+}
+
+// Takes each step in both a History and the model, with its cents multiplied by `scale`.
+fn expect_agreement(take model: Model, own_rates: List<Millionths>, scale: Int, steps: [Step]) {
+  issued = model.issued_on
+  var history = History {
+    terms: Terms {
+      issued_on: Date { year: issued.year, month: issued.month, day: issued.day },
+      free_rate: money.Fraction.units(model.free_rate),
+      schedule: json.AsText(to_schedule(model.rates)),
+    },
+  }
+
+  var year = issued.year
   never_future = date("9999-12-31")
   for step in steps {
     if step.starts_year { year += 1 }
     (month, day_of_month) = days_of_year[step.day]
     on = Date.of(year, month, day_of_month) else continue  // February 29 in a common year
     day = Day { year, month, day: day_of_month }
-    amount = Usd.units(step.cents)
+    cents = step.cents * scale
+    amount = Usd.units(cents)
 
     if step.kind == :withdrawal {
-      if model.withdraw(step.cents, day) is some((free, draws)) {
+      if model.withdraw(cents, day) is some(cost) {
+        charge = cost.draws.sum(draw => draw.2)
+        quote = history.quote(amount, on)
+        expect quote.allowance_left.units == cost.allowance_left
+        expect quote.net.units == cents - charge
+
         number = history.withdraw(amount, on, never_future)
         taken = history.withdrawals[number]
-        expect taken.free.units == free and taken.charge.units == draws.sum(draw => draw.2)
-        expect draws == taken.draws.value.value.map(
+        expect taken.free.units == cost.free and taken.charge.units == charge
+        expect cost.draws == taken.draws.value.value.map(
           draw => (draw.deposit, draw.amount.units, draw.charge.units)
         )
       } else {
@@ -165,17 +211,43 @@ test "any deposits and withdrawals cost what a plain model says" (steps: List<St
       expect history.deposit(amount, on, none, never_future) fails _
     } else {
       has_own = step.kind == :deposit_with_schedule
-      number = history.deposit(amount, on, if has_own { [0.09, 0.02] } else { none }, never_future)
-      percents: List<Int> = if has_own { [9, 2] } else { [7, 7, 6, 6, 5, 5, 4, 3] }
-      model.layers.push(PlainLayer {
-        number,
-        paid_on: day,
-        paid: step.cents,
-        left: step.cents,
-        percents,
-      })
+      own = if has_own { some(to_schedule(own_rates)) } else { none }
+      number = history.deposit(amount, on, own, never_future)
+      rates = if has_own { own_rates } else { model.rates }
+      model.layers.push(PlainLayer { number, paid_on: day, paid: cents, left: cents, rates })
     }
 
     expect history.adds_up()
   }
+}
+
+test "any deposits and withdrawals cost what a plain model says" (steps: List<Step>) {
+  model = Model {
+    issued_on: Day { year: 2019, month: 6, day: 15 },
+    free_rate: 100_000,
+    rates: [70_000, 70_000, 60_000, 60_000, 50_000, 50_000, 40_000, 30_000],
+  }
+
+  expect_agreement(model, [90_000, 20_000], 1, steps)
+}
+
+type Rates = List<Millionths> where it.size <= 100
+
+test "the plain model agrees under any terms, up to the largest amounts" (
+  issued: DayOfYear,
+  free_rate: Millionths,
+  rates: Rates,
+  own_rates: Rates,
+  is_large: Bool,
+  steps: List<Step>,
+) {
+  (month, day) = days_of_year[issued]
+  model = Model {
+    issued_on: Day { year: 2020, month, day },
+    free_rate,
+    rates: rates.sorted().reversed(),
+  }
+
+  scale = if is_large { 1_000_000 } else { 1 }
+  expect_agreement(model, own_rates.sorted().reversed(), scale, steps)
 }
