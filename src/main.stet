@@ -16,9 +16,13 @@ import ./clients
 import ./contracts
 import ./database
 import ./deposits
+import ./history
 import ./quotes
 import ./staff
 import ./withdrawals
+
+// No other route works out a quote, so none can send one without checking its contract again.
+claim never uses history.History.quote except [quotes.show_quote, history.History.withdraw]
 
 fn add_routes(edit router: http.Router<Text>) {
   staff.add_routes(edit router)

@@ -315,6 +315,56 @@ test "an answer that's overtaken by a deposit or a withdrawal is worked out agai
   })
 }
 
+// Asks for a quote on A-1, and holds it inside its snapshot until `change` has been answered.
+fn overtaken_quote(staff: TestClient, gross: Str, change: fn() -> Reply) -> Reply {
+  with db.Pool = db.new_pool(), Db = test_db.of_scene() {
+    // This has a snapshot wait for a lock as it reads a deposit. Nothing else waits for it.
+    _ = db.execute("""
+      create policy held on deposit using (
+        case when current_setting('transaction_isolation') = 'repeatable read'
+          then pg_advisory_xact_lock_shared(1) is not null else true end)
+      """)
+    _ = db.execute("alter table deposit enable row level security, force row level security")
+
+    (_, reply) = tasks.all(
+      () => db.transaction_no_retry(tx => {
+        _ = tx.execute_and_count("select pg_advisory_xact_lock(1)")
+        wait(1s)
+        waiting = tx.one<Int>("""
+          select count(*) from pg_locks
+          where not granted and pg_backend_pid() = any(pg_blocking_pids(pid))
+          """)
+        expect waiting == 1
+        expect change().status() == 201
+      }),
+      () => {
+        wait(500ms)
+        quote(staff, "A-1", gross)
+      },
+    )
+
+    reply
+  }
+}
+
+test "the route doesn't send a quote that a deposit overtook" {
+  with_server(() => {
+    staff = admin()
+    add_two_layers(staff, "A-1")
+    reply = overtaken_quote(staff, "2000", () => deposit(staff, "A-1", "1000"))
+    expect reply.json_at("charge") == "12.00"
+  })
+}
+
+test "the route doesn't send a quote that a withdrawal overtook" {
+  with_server(() => {
+    staff = admin()
+    add_two_layers(staff, "A-1")
+    reply = overtaken_quote(staff, "2000", () => withdraw(staff, "A-1", "1500"))
+    expect reply.json_at("charge") == "60.00"
+  })
+}
+
 // With no allowance and a 100% rate on the first layer only, a quote's charge shows how much of
 // that layer is left.
 test "while withdrawals and quotes race, no quote is older than a withdrawal that was answered" {

@@ -36,6 +36,10 @@ Proposal is cached.Question<Contract> {
 data Asked is http.Query { gross: Amount, on: Date? = none }
 
 fn show_quote(asker: Asker, asked: Asked) -> Quote {
+  claim if succeeds {
+    last storage.read_current<Quote> returned checked and checked == result
+  }
+
   proposal = Proposal { gross: asked.gross, on: asked.on else time.date(Clock.now()) }
   storage.read_current(
     asker.contract,
