@@ -365,6 +365,15 @@ test "the route doesn't send a quote that a withdrawal overtook" {
   })
 }
 
+test "the route doesn't refuse a quote for want of a deposit that overtook it" {
+  with_server(() => {
+    staff = admin()
+    add_two_layers(staff, "A-1")
+    reply = overtaken_quote(staff, "16000", () => deposit(staff, "A-1", "1000"))
+    expect reply.status() == 200 and reply.json_at("charge") == "608.00"
+  })
+}
+
 // With no allowance and a 100% rate on the first layer only, a quote's charge shows how much of
 // that layer is left.
 test "while withdrawals and quotes race, no quote is older than a withdrawal that was answered" {

@@ -96,14 +96,23 @@ fn revision(contract: Contract) -> Int {
     """))
 }
 
-// Calls `work` until it gets through without the contract changing. A snapshot isn't enough, since
-// a change can commit while a long history is being worked through.
+// Whether the contract has changed since `seen`, which this brings up to date.
+fn has_changed(contract: Contract, edit seen: Int) -> Bool {
+  before = seen
+  seen = revision(contract)
+  seen != before
+}
+
+// Calls `work` until it answers or refuses without the contract changing. A snapshot isn't enough,
+// since a change can commit while a long history is being worked through.
 pub fn read_current<T: Owned, E>(contract: Contract, work: fn() -> T fails E) -> T {
-  var before = revision(contract)
+  var seen = revision(contract)
   loop {
-    answer = work()
-    after = revision(contract)
-    if after == before { return answer }
-    before = after
+    answer = work() catch failure {
+      if has_changed(contract, edit seen) { continue }
+      fail failure
+    }
+
+    if not has_changed(contract, edit seen) { return answer }
   }
 }
