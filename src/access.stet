@@ -114,19 +114,22 @@ Withdrawals is tables.OfTenant {
 }
 
 pub type Clients {}
-Clients is tables.Unowned { name = "client" }
+Clients is tables.Shared { name = "client" }
 
 pub Clients is row_ids.Table {
   Key = Int
   fn column() -> row_ids.Column { Clients.whole().ids_in("id") }
 }
 
-pub fn clients(admin: Admin) -> sql.Writable<Clients, sql.Everyone> {
-  Clients.whole().for_staff(admin.staff)
-}
+// Neither of these uses `for_staff`, since a write through that ends every contract's kept quotes.
+pub fn clients(_admin: Admin) -> sql.Writable<Clients, sql.Everyone> { Clients.rows() }
 
-pub fn contracts_for_staff(staff: Staff<Text>) -> sql.Writable<Contracts, sql.Everyone> {
-  Contracts.whole().for_staff(staff)
+pub fn add_contract(
+  edit tx: Tx,
+  _staff: Staff<Text>,
+  columns: sql.New<Contracts, sql.Everyone>,
+) -> Contract {
+  Contracts.add_tenant(edit tx, columns)
 }
 
 pub fn terms(contract: Contract) -> sql.Rows<Contracts> { Contracts.readable(contract) }

@@ -40,16 +40,20 @@ data Contract is Json, Row {
 fn add_contract(staff: Staff<Text>, edit tx: Tx, new: NewContract) -> Created<Contract> {
   if new.issued_on > time.date(Clock.now()) { fail refusals.to_error(:in_future) }
 
-  Created(
-    tx.execute_one<Contract>("""
-      insert into {access.contracts_for_staff(staff)} (id, issued_on, free_rate, schedule)
-      values ({new.id}, {new.issued_on}, {new.free_rate}, {json.AsText(new.schedule)})
-      on conflict (id) do nothing returning *
-      """)
-      else fail error.conflict("That contract number is taken.", code: "taken")
-  )
+  added = access.add_contract(edit tx, staff, """
+    id = {new.id}, issued_on = {new.issued_on}, free_rate = {new.free_rate},
+    schedule = {json.AsText(new.schedule)}
+    """) catch error.Error { status: 409, .. } {
+    fail error.conflict("That contract number is taken.", code: "taken")
+  }
+
+  Created(read_contract(edit tx, added))
 }
 
 fn show_contract(keeper: Keeper, edit tx: Tx) -> Contract {
-  row.required(tx.one<Contract>("select * from {access.terms(keeper.contract)}"))
+  read_contract(edit tx, keeper.contract)
+}
+
+fn read_contract(edit tx: Tx, contract: access.Contract) -> Contract {
+  row.required(tx.one<Contract>("select * from {access.terms(contract)}"))
 }

@@ -89,7 +89,13 @@ test "a contract number is used once" {
     expect add_contract(anonymous(), "A-1").status() == 401
     added = add_contract(staff, "A-1", schedule: "[0.07, 0.06125]")
     expect added.status() == 201 and added.json_at("schedule") == "[0.070000,0.061250]"
-    expect add_contract(staff, "A-1").status() == 409
+    again = add_contract(staff, "A-1")
+    expect again.status() == 409 and again.text_at("code") == "taken"
+    expect staff.get("/contracts/A-1").body == added.body
+
+    racing = tasks.map_index(3, _ => add_contract(staff, "A-2"))
+    expect racing.count(reply => reply.status() == 201) == 1
+    expect racing.count(reply => reply.status() == 409 and reply.text_at("code") == "taken") == 2
   })
 }
 
@@ -278,6 +284,8 @@ test "a quote is kept until its own contract changes" {
     }
 
     expect withdraw(staff, "A-2", "100").status() == 201
+    add_two_layers(staff, "A-3")
+    expect add_client(staff, "planner").status() == 201
     wait(1h)
     expect quote(staff, "A-1", "2000").json_at("charge") == "15.00"
     expect quote(staff, "A-1", "2000.01").json_at("charge") == "35.00"
