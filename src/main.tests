@@ -430,6 +430,28 @@ test "a key gets quotes until it's revoked" {
   })
 }
 
+test "a key gets 6,000 quotes a minute, which doesn't hold up staff or another key" {
+  set_time_limit(5m)
+  with_server(() => {
+    boss = admin()
+    add_two_layers(boss, "A-1")
+    busy = with_key("busy", add_client(boss, "busy").text_at("key"))
+    other = with_key("other", add_client(boss, "other").text_at("key"))
+
+    began = Clock.now()
+    statuses = tasks.map_index(6_001, max_tasks: 8, _ => quote(busy, "A-1", "2000").status())
+    expect statuses.count(status => status == 200) == 6_000 and statuses.has(429)
+    expect quote(other, "A-1", "2000").status() == 200
+    expect quote(boss, "A-1", "2000").status() == 200
+
+    ended = Clock.now()
+    wait(began + 59s - ended)
+    expect quote(busy, "A-1", "2000").status() == 429
+    wait(ended + 1m - Clock.now())
+    expect quote(busy, "A-1", "2000").status() == 200
+  })
+}
+
 test "a key is made only with the admin's password, for a client that exists" {
   with_server(() => {
     boss = admin()
