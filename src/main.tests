@@ -6,7 +6,7 @@ import tasks
 import server/access_test { Customer }
 import server/db { Schema }
 import server/owned
-import server/scenarios { Reply, TestClient, anonymous, as_user, kill, start, wait }
+import server/scenarios { Reply, TestClient, anonymous, as_user, kill, move_clock, start, wait }
 import server/test_db
 import ./money { Usd }
 import ./storage
@@ -184,6 +184,23 @@ test "a withdrawal is saved with its draws, and changes only its own contract" {
   })
 }
 
+test "a withdrawal is priced on the day that it names, which can't be in the future" {
+  with_server(() => {
+    staff = admin()
+    add_two_layers(staff, "A-1")
+    path = "/contracts/A-1/withdrawals"
+    early = staff.post(path, `{"gross":2000,"taken_on":"2027-03-02"}`)
+    expect early.status() == 422 and early.text_at("code") == "in_future"
+    expect staff.post(path, `{"gross":2000,"taken_on":"2021-06-15"}`).body
+      == `{"number":1,"taken_on":"2021-06-15","gross":2000.00,"free":1000.00,"draws":[{"deposit":1,"paid_on":"2019-06-15","amount":1000.00,"completed_years":2,"rate":0.060000,"charge":60.00}],"charge":60.00}`
+
+    late = staff.post(path, `{"gross":1,"taken_on":"2021-06-14"}`)
+    expect late.status() == 409 and late.text_at("code") == "before_last_withdrawal"
+    expect quote(staff, "A-1", "1&on=2022-06-14").json_at("allowance_left") == "0.00"
+    expect quote(staff, "A-1", "1&on=2022-06-15").json_at("allowance_left") == "1000.00"
+  })
+}
+
 test "withdrawals at the same time share one allowance and one balance" {
   with_server(() => {
     staff = admin()
@@ -207,6 +224,49 @@ test "a retry doesn't withdraw twice, even if a reply is lost" {
   })
 }
 
+// Until the retry, the withdrawal may or may not have been saved, and quotes have to go by which.
+test "whatever fails, a withdrawal is saved whole and once, and its old quote isn't sent" {
+  set_time_limit(5m)
+  with_server(() => {
+    staff = admin()
+    add_two_layers(staff, "A-1")
+    expect quote(staff, "A-1", "2000").json_at("charge") == "15.00"
+    retrying = staff.with_header("idempotency-key", "k")
+    first = simulate(() => withdraw(retrying, "A-1", "2000"))
+
+    is_saved = staff.get("/contracts/A-1/withdrawals").int_at("items.size") == 1
+    expect is_saved or first.end is not :status(201)
+    expect quote(staff, "A-1", "2000").json_at("charge") == if is_saved { "60.00" } else { "15.00" }
+
+    expect withdraw(retrying, "A-1", "2000").int_at("number") == 1
+    expect staff.get("/contracts/A-1/deposits").json_at("items.0.drawn") == "500.00"
+    expect quote(staff, "A-1", "2000").json_at("charge") == "60.00"
+  })
+}
+
+test "a deposit that's retried within a day is recorded once" {
+  with_server(() => {
+    _ = add_contract(admin(), "A-1")
+    first = deposit(admin().with_header("idempotency-key", "k"), "A-1", "100")
+    move_clock(23h + 59m)
+    expect deposit(admin().with_header("idempotency-key", "k"), "A-1", "100").body == first.body
+    expect admin().get("/contracts/A-1/deposits").int_at("items.size") == 1
+  })
+}
+
+test "a history that doesn't add up takes no change" {
+  with_server(() => {
+    staff = admin()
+    add_two_layers(staff, "A-1")
+    with db.Pool = db.new_pool(), Db = test_db.of_scene() {
+      _ = db.execute("update deposit set drawn = 0.01 where number = 1")
+    }
+
+    expect withdraw(staff, "A-1", "100").status() == 500
+    expect staff.get("/contracts/A-1/withdrawals").int_at("items.size") == 0
+  })
+}
+
 test "the database refuses to rewrite a history" {
   with_server(() => {
     staff = admin()
@@ -220,6 +280,9 @@ test "the database refuses to rewrite a history" {
       expect db.execute("delete from deposit") fails _
       expect db.execute("update deposit set drawn = 0") fails _
       expect db.execute("update deposit set drawn = amount + 1") fails _
+      expect db.execute("update deposit set amount = amount + 1") fails _
+      expect db.execute("update deposit set schedule = '[]'") fails _
+      expect db.execute("update deposit set number = number + 2") fails _
       expect db.execute("update deposit set paid_on = '2020-01-01'") fails _
     }
   })
@@ -236,7 +299,8 @@ test "a quote saves nothing, and says what the withdrawal then costs" {
     staff = admin()
     add_two_layers(staff, "A-1")
     quoted = quote(staff, "A-1", "12000")
-    expect quoted.text_at("on") == "2027-03-01" and quoted.json_at("net") == "11665.00"
+    expect quoted.body
+      == `{"on":"2027-03-01","gross":12000.00,"allowance_left":1500.00,"free":1500.00,"draws":[{"deposit":1,"paid_on":"2019-06-15","amount":10000.00,"completed_years":7,"rate":0.030000,"charge":300.00},{"deposit":2,"paid_on":"2026-05-01","amount":500.00,"completed_years":0,"rate":0.070000,"charge":35.00}],"charge":335.00,"net":11665.00}`
 
     taken = withdraw(staff, "A-1", "12000")
     for field in ["gross", "free", "draws", "charge"] {
