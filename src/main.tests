@@ -1,13 +1,17 @@
 // These tests run the real server beside an empty database, on a simulated network and clock. The
 // clock starts on 2027-03-01.
+import codec
 import json
 import keys { FakeKeys }
 import tasks
 import server/access_test { Customer }
 import server/db { Schema }
 import server/owned
-import server/scenarios { Reply, TestClient, anonymous, as_user, kill, move_clock, start, wait }
+import server/scenarios {
+  Reply, TestClient, anonymous, as_user, checkpoint, kill, move_clock, start, wait,
+}
 import server/test_db
+import server/two_worlds
 import ./money { Usd }
 import ./storage
 
@@ -63,8 +67,22 @@ test "a session ends at a new password, at logout and after 12 hours" {
     expect again.post("/logout", "").status() == 204 and add_contract(again, "A-1").status() == 401
 
     boss = admin()
-    wait(12h + 1m)
+    wait(11h + 59m)
+    expect boss.get("/staff").status() == 200
+    wait(2m)
     expect boss.get("/staff").status() == 401
+  })
+}
+
+test "a new ADMIN_NAME adds an admin, who can't remove another" {
+  with_server(() => {
+    kill()
+    start(["ADMIN_NAME=zoe", "ADMIN_PASSWORD=zoe's password"])
+    zoe = log_in("zoe")
+    listed = zoe.get("/staff")
+    expect listed.text_at("items.0.name") == "admin"
+    expect zoe.delete("/staff/{listed.text_at("items.0.id")}").status() == 403
+    expect admin().get("/staff").status() == 200
   })
 }
 
@@ -110,6 +128,16 @@ test "a contract's terms have to make sense" {
     expect add_contract(staff, "A/1").status() == 400
     expect add_contract(staff, "A-1", issued_on: "2027-03-02").status() == 422
     expect add_contract(staff, "A-1", issued_on: "2027-03-01", schedule: "[]").status() == 201
+  })
+}
+
+test "a contract may have a number of 64 characters, whose case matters, and 100 rates" {
+  with_server(() => {
+    staff = admin()
+    for id in ["", "x".repeat(65), "é"] { expect add_contract(staff, id).status() == 400 }
+    for id in ["x".repeat(64), "a_1", "A_1"] { expect add_contract(staff, id).status() == 201 }
+    expect add_contract(staff, "B", schedule: "[{"1,".repeat(100)}0]").status() == 400
+    expect add_contract(staff, "B", schedule: "[{"1,".repeat(99)}0]").status() == 201
   })
 }
 
@@ -494,6 +522,18 @@ test "a key gets quotes until it's revoked" {
   })
 }
 
+test "a key outlasts its maker's password, and doesn't expire" {
+  with_server(() => {
+    boss = admin()
+    add_two_layers(boss, "A-1")
+    tool = with_key("planner", add_client(boss, "planner").text_at("key"))
+    change = `{"old_password":"admin's password","new_password":"a better one"}`
+    expect boss.put("/password", change).status() == 200
+    move_clock(24h * 3_650)
+    expect quote(tool, "A-1", "2000").status() == 200
+  })
+}
+
 test "a key gets 6,000 quotes a minute, which doesn't hold up staff or another key" {
   set_time_limit(5m)
   with_server(() => {
@@ -554,4 +594,66 @@ fn set_up_office(name: Str) -> Customer {
 test "a key can only ask for quotes, and only an admin says who gets in" {
   set_time_limit(5m)
   access_test.run(with_server, set_up_office, [:shared("/*")])
+}
+
+// ## Hidden data
+
+test "a stranger can't tell that a contract exists" {
+  set_time_limit(5m)
+  two_worlds.run(with_server, worlds => {
+    staff = admin()
+    _ = worlds.secretly(owner: staff, outsiders: [anonymous()], () => {
+      add_two_layers(staff, "A-1")
+      withdraw(staff, "A-1", "2000")
+    })
+
+    worlds.also_get(["/contracts/A-1/quote?gross=2000"])
+  })
+}
+
+// The secret is the date of an earlier year's free withdrawal, which no later quote depends on.
+test "a key learns no more of a history than its quotes show" {
+  set_time_limit(5m)
+  two_worlds.run(with_server, worlds => {
+    staff = admin()
+    tool = with_key("planner", add_client(staff, "planner").text_at("key"))
+    add_two_layers(staff, "A-1")
+    path = "/contracts/A-1/withdrawals"
+    _ = worlds.secretly_either(
+      owner: staff,
+      outsiders: [tool, anonymous()],
+      () => staff.post(path, `{"gross":100,"taken_on":"2020-01-01"}`),
+      () => staff.post(path, `{"gross":100,"taken_on":"2021-01-01"}`),
+    )
+
+    _ = withdraw(staff, "A-1", "100")
+    worlds.also_get(["/contracts/A-1/quote?gross=2000", "/contracts/A-1/quote?gross=20000"])
+  })
+}
+
+test "no key or password is stored or logged, even for a request that can be repeated" {
+  with_server(() => {
+    since = checkpoint()
+    boss = admin()
+    _ = add_staff("ann")
+    add_two_layers(boss, "A-1")
+    _ = boss.post("/clients", `{"name":"planner"}`)
+    retrying = boss.with_header("idempotency-key", "k")
+    body = `{"label":"live","password":"admin's password"}`
+    key = retrying.post("/clients/1/keys", body).text_at("key")
+    expect quote(with_key("planner", key), "A-1", "2000").status() == 200
+    expect not retrying.post("/clients/1/keys", body).contains(key)
+
+    // This has the library's tables too, with their bytes in hex.
+    tables = test_db.rows("""
+      select query_to_xml(format('select t::text from %I t', tablename), false, false, '')::text
+      from pg_tables where schemaname = current_schema()
+      """)
+    stored = tables.filter_map(row => row[0]).join("")
+    expect stored.contains("planner")
+    for secret in [key[..], "admin's password", "ann's password"] {
+      expect since.places_reached(secret).is_empty()
+      expect not stored.contains(secret) and not stored.contains(codec.hex(secret))
+    }
+  })
 }
