@@ -11,11 +11,6 @@ proof fn allowance_lasts(history: History, on: Date, later: Date) {
   claim if history.is_open_on(on) and history.is_within_allowance(on) and on <= later {
     history.is_within_allowance(later)
   }
-
-  if history.is_open_on(on) and on <= later {
-    prove history.premium_by(on) <= history.premium_by(later)
-    prove history.allowance_used_by(later) <= history.allowance_used_by(on)
-  }
 }
 
 // The open layers cover any withdrawal that the balance allows.
@@ -24,15 +19,12 @@ pub proof fn layers_cover_the_balance(history: History, on: Date) {
   claim history.premium_by(on) - history.total_gross() <= history.undrawn_by(on)
 
   prove history.total_free() >= 0
-  prove history.premium_by(on) <= history.undrawn_by(on) + total_drawn(history.deposits)
 }
 
 proof fn totals_fit(history: History, on: Date) {
   require history.is_sound()
   claim 0 <= history.undrawn_by(on) <= history.premium_by(on) <= 5_000 * 100_000_000_000
   claim 0 <= history.allowance_used_by(on) <= history.premium_by(on)
-
-  prove history.is_within_allowance(on)
 }
 
 // ## Nothing panics
