@@ -296,13 +296,7 @@ pub fn History.withdraw(edit self, gross: Amount, on: Date, today: Date) -> Int 
 
   // Each layer loses just what was drawn from it.
   claim if succeeds {
-    every number, was in (old self).deposits {
-      is_drawn_by(
-        was,
-        @deposits.get(number),
-        drawn_from(@withdrawals[result].draws.value.value, number),
-      )
-    }
+    is_taken_from(@withdrawals[result], old @deposits, @deposits)
   }
 
   // Nothing else changes.
@@ -355,6 +349,16 @@ pub spec fn is_as_quoted(taken: Withdrawal, quote: Quote) -> Bool {
     and taken.free == quote.free
     and taken.draws.value.value == quote.draws
     and taken.charge == quote.charge
+}
+
+pub spec fn is_taken_from(
+  taken: Withdrawal,
+  was: Map<Int, Deposit>,
+  now: Map<Int, Deposit>,
+) -> Bool {
+  every number, deposit in was {
+    is_drawn_by(deposit, now.get(number), drawn_from(taken.draws.value.value, number))
+  }
 }
 
 spec fn drawn_from(draws: [Draw], number: Int) -> Int {
