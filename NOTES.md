@@ -19,7 +19,8 @@
 3. The free amount and the layer draws add up to exactly what I withdraw.
 4. Each layer costs me its drawn amount times the rate for its completed years, rounded down to the
    cent.
-5. Once a deposit or a withdrawal is saved, nobody is given a quote from before it.
+5. Once a deposit or a withdrawal is saved, nobody is given, or refused, a quote from the history
+   before it.
 6. No money is withdrawn twice, and what I was charged never changes afterward.
 7. Only staff change a contract or list its history. A key can only ask for quotes.
 

@@ -66,24 +66,50 @@ Record that withdrawal, and make a key for an adviser's tool, which sends it as 
 
 ## What's checked
 
-**Proved,** for every history, of each quote or change that's completed (src/history.stet):
-- The free amount is all that's left of the year's allowance, or the whole withdrawal if that's less.
-- A deposit is drawn only if every older one is empty or is emptied, and never for more than it holds.
-- The free amount and the draws add up exactly to the gross withdrawal.
-- Each draw's charge is its amount times its own schedule's rate for its completed years, rounded
-  down to the cent, and the total charge is their sum. Waiting never raises a deposit's rate.
-- A withdrawal is recorded just as it's quoted, and each deposit loses just what was drawn from it.
-- No change lets more be withdrawn than was deposited.
+The numbers are those of the rules in NOTES.md.
 
-The claims share three short totals with the code: the premium paid by a day, the amount withdrawn,
-and the year's free withdrawals. Those are only tested, against a plain model, along with the rest.
+**Proved** of each quote, deposit and withdrawal (src/history.stet):
+- The free amount is all that's left of the contract year's allowance, or the whole withdrawal if
+  that's less (1).
+- A deposit is drawn only if every older one is empty or is emptied, and never for more than it holds
+  (2, 6).
+- The free amount and the draws add up exactly to the gross withdrawal (3).
+- Each draw's charge is its amount times its own schedule's rate for its completed years, rounded
+  down to the cent, and the total charge is their sum. Waiting never raises a deposit's rate (4).
+- It's refused if, and only if, its date isn't allowed or it's over the balance, or it's a deposit or
+  a withdrawal and the contract already has 5,000 of those. A refused change leaves the history alone.
+
+**Proved** of every route that changes a history, including any that's added later (src/storage.stet):
+- A withdrawal is recorded just as it's quoted, and each deposit loses just what was drawn from it (6).
+- The terms and the earlier withdrawals stay as they were, and so does each deposit, except that more
+  of it may be drawn. No deposit is added with a date before a recorded withdrawal (6).
+- A *sound* history stays sound, and a new contract's is sound. That means that no more has been
+  withdrawn than was deposited, the deposits have lost just what wasn't free, the entries are numbered
+  without gaps, and on no day is what's left of the allowance below zero (1, 6).
+
+**Proved** of a sound history (src/history_proofs.stet): the open layers cover any withdrawal that the
+balance allows, and every quote, deposit or withdrawal is answered or refused, without a panic.
+
+**Where the proofs stop.** They're about a history in memory, and their totals are defined apart from
+the code, in src/history_spec.stet. They don't cover time or memory, the database, or rows that were
+loaded or edited by hand, which may not be sound. For rule 5, it's only proved that a quote's reply
+comes from `storage.read_current`, and that no other route works one out, except to record a
+withdrawal. That this function notices a change is only tested.
 
 **Only tested:**
-- Loading and saving a history, its JSON, and that the calculation doesn't panic.
-- That quotes are kept, and that none from before a deposit or a withdrawal is returned, even by
-  another copy of the server. The contract is checked again just before each quote is sent, so only
-  a reply that's already on its way can cross with a commit.
-- That racing or retried withdrawals don't take the same money twice, and who may call each route.
+- That each route passes on the amount and the date that it was sent, loads and saves the history
+  faithfully, writes its JSON, and gives the right reason for a refusal.
+- That a quote is kept until its own contract changes, and that no quote or refusal from before a
+  deposit or a withdrawal is returned, even by another copy of the server (5). The contract is checked
+  again just before each is sent, so only a reply that's already on its way can cross with a commit.
+- That racing or retried withdrawals don't take the same money twice, and that a crash or a lost reply
+  leaves one saved whole or not at all (6).
+- Who may call each route (7), how long sessions and keys last, and a key's limit on quotes.
+- That a stranger can't tell whether a contract exists, that a key can't see a detail of the history
+  which no quote depends on, and that no key or password is stored or logged as it was sent.
+- That the largest history fits in a request's limits.
 
-**Checked at run time:** each change is saved only if the history still adds up, and the database
-refuses to rewrite a contract's terms, a deposit or a withdrawal.
+The calculation is also tested against a plain model, on generated terms and histories.
+
+**Checked at run time:** each change is saved only if the history's totals still add up, and the
+database refuses to rewrite a contract's terms, a deposit or a withdrawal.
