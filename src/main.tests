@@ -522,6 +522,15 @@ test "a key gets quotes until it's revoked" {
   })
 }
 
+test "revoking a key under the wrong client isn't reported as done" {
+  with_server(() => {
+    boss = admin()
+    made = add_client(boss, "planner")
+    _ = add_client(boss, "ledger")
+    expect boss.delete("/clients/2/keys/{made.text_at("id")}").status() == 404
+  })
+}
+
 test "a key outlasts its maker's password, and doesn't expire" {
   with_server(() => {
     boss = admin()
