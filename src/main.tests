@@ -531,6 +531,39 @@ test "revoking a key under the wrong client isn't reported as done" {
   })
 }
 
+// Tries each removal with every id, name and secret that an admin might put in its path.
+test "a removal is reported as done just when it shuts out the one that it names" {
+  with_server(() => {
+    boss = admin()
+    add_two_layers(boss, "A-1")
+    var callers: List<TestClient> = [add_staff("ann")]
+    ann_id = boss.get("/staff").text_at("items.1.id")
+    var removals: List<Text> = ["/staff/{ann_id}"], words: List<Text> = [ann_id, "ann", "live"]
+    for at, name in ["planner", "ledger"] {
+      made = add_client(boss, name)
+      callers.push(with_key(name, made.text_at("key")))
+      removals.push("/clients/{at + 1}/keys/{made.text_at("id")}")
+      words.append([made.text_at("id"), made.text_at("id").first_bytes(8), made.text_at("key")])
+    }
+
+    var removed = Set<Text>()
+    for _ in 0..2 {
+      for folder in ["/clients/3/keys", "/clients/2/keys", "/clients/1/keys", "/staff"] {
+        for word in words {
+          path = "{folder}/{word}"
+          names_someone = removals.has(path) and not removed.has(path)
+          expect boss.delete(path).status() == if names_someone { 204 } else { 404 }
+          removed.add(path)
+          for at, caller in callers {
+            expect quote(caller, "A-1", "1").status()
+              == if removed.has(removals[at]) { 401 } else { 200 }
+          }
+        }
+      }
+    }
+  })
+}
+
 test "a key outlasts its maker's password, and doesn't expire" {
   with_server(() => {
     boss = admin()
