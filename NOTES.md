@@ -39,3 +39,4 @@
 - A session lasts 12 hours. For a forgotten password, an admin removes the person and adds them again.
 - An admin is added only by starting the server with a new ADMIN_NAME, and can't remove another admin.
 - A key is shown once, works until it's revoked, and may ask each copy for 6,000 quotes a minute.
+- Revoking a key takes its `id` and its own client. Anything else is 404, as is a key that's revoked.

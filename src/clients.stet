@@ -20,7 +20,7 @@ pub fn add_routes(edit router: http.Router<Text>) {
   router.read("GET /clients", list_clients)
   router.with(members.slow, group => group.write("POST /clients/:id/keys", add_key))
   router.read_with_access("GET /clients/:id/keys", list_keys)
-  router.change("DELETE /clients/:id/keys/:key_id", revoke_key)
+  router.change_after("DELETE /clients/:id/keys/:key_id", find_key, revoke_key)
 }
 
 type Name = Text where 1 <= it.char_count() <= 100
@@ -69,6 +69,15 @@ fn list_keys(admin: Admin, id: Int) -> KeyList {
   KeyList { items: api_keys_sql.list_device_keys(db.snapshot(tx => device_id(admin, edit tx, id))) }
 }
 
-fn revoke_key(admin: Admin, edit tx: Tx, id: Int, key_id: Str) {
-  api_keys_sql.revoke_device_keys(edit tx, device_id(admin, edit tx, id), key_id)
+data FoundKey { client_id: Int, key_id: Text }
+
+// Revoking a key that isn't there is no error to the library, so this gives the 404. It comes
+// before the change, since keys can't be listed inside a transaction.
+fn find_key(admin: Admin, take _: http.CallKey, id: Int, key_id: Str) -> FoundKey {
+  key = error.found(list_keys(admin, id).items.first_where(key => key.id == key_id))
+  FoundKey { client_id: id, key_id: key.id }
+}
+
+fn revoke_key(admin: Admin, edit tx: Tx, found: FoundKey) {
+  api_keys_sql.revoke_device_keys(edit tx, device_id(admin, edit tx, found.client_id), found.key_id)
 }

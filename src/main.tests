@@ -517,7 +517,11 @@ test "a key gets quotes until it's revoked" {
     listed = boss.get("/clients/1/keys")
     expect listed.text_at("items.0.id") == made.text_at("id")
       and not listed.contains(made.text_at("key"))
-    expect boss.delete("/clients/1/keys/{made.text_at("id")}").status() == 204
+    retrying = boss.with_header("idempotency-key", "k")
+    for _ in 0..2 {
+      expect retrying.delete("/clients/1/keys/{made.text_at("id")}").status() == 204
+    }
+
     expect quote(tool, "A-1", "2000").status() == 401
   })
 }
