@@ -415,6 +415,28 @@ test "an answer that's overtaken by a deposit or a withdrawal is worked out agai
   })
 }
 
+// Sends `held`, which has to wait for advisory lock 1, and lets it go once `change` is answered.
+fn overtaken(held: fn() -> Reply, change: fn() -> Reply) -> Reply {
+  (_, reply) = tasks.all(
+    () => db.transaction_no_retry(tx => {
+      _ = tx.execute_and_count("select pg_advisory_xact_lock(1)")
+      wait(1s)
+      waiting = tx.one<Int>("""
+        select count(*) from pg_locks
+        where not granted and pg_backend_pid() = any(pg_blocking_pids(pid))
+        """)
+      expect waiting == 1
+      expect change().status() == 201
+    }),
+    () => {
+      wait(500ms)
+      held()
+    },
+  )
+
+  reply
+}
+
 // Asks for a quote on A-1, and holds it inside its snapshot until `change` has been answered.
 fn overtaken_quote(staff: TestClient, gross: Str, change: fn() -> Reply) -> Reply {
   with db.Pool = db.new_pool(), Db = test_db.of_scene() {
@@ -426,24 +448,7 @@ fn overtaken_quote(staff: TestClient, gross: Str, change: fn() -> Reply) -> Repl
       """)
     _ = db.execute("alter table deposit enable row level security, force row level security")
 
-    (_, reply) = tasks.all(
-      () => db.transaction_no_retry(tx => {
-        _ = tx.execute_and_count("select pg_advisory_xact_lock(1)")
-        wait(1s)
-        waiting = tx.one<Int>("""
-          select count(*) from pg_locks
-          where not granted and pg_backend_pid() = any(pg_blocking_pids(pid))
-          """)
-        expect waiting == 1
-        expect change().status() == 201
-      }),
-      () => {
-        wait(500ms)
-        quote(staff, "A-1", gross)
-      },
-    )
-
-    reply
+    overtaken(() => quote(staff, "A-1", gross), change)
   }
 }
 
@@ -490,6 +495,65 @@ test "while withdrawals and quotes race, no quote is older than a withdrawal tha
         expect charge <= Usd(6 - withdrawn)
       }
     })
+  })
+}
+
+// ## Midnight
+
+// Sets the clock to 23:59 on 2027-03-01, and returns a session that lasts into the next day.
+fn staff_before_midnight() -> TestClient {
+  move_clock(14h + 59m)
+  admin()
+}
+
+fn withdraw_after_midnight(staff: TestClient) -> Reply {
+  move_clock(2m)
+  withdraw(staff, "A-1", "1500")
+}
+
+// Makes a change to a history, and holds it just short of its lock until `change` has been
+// answered.
+fn overtaken_change(held: fn() -> Reply, change: fn() -> Reply) -> Reply {
+  with db.Pool = db.new_pool(), Db = test_db.of_scene() {
+    // A contract's lock is its row in st_group. Only the first to ask for one is held.
+    _ = db.execute("""
+      create function hold_first() returns trigger language plpgsql as $$ begin
+        if pg_try_advisory_xact_lock(2) then perform pg_advisory_xact_lock_shared(1); end if;
+        return new;
+      end $$
+      """)
+    _ = db.execute(
+      "create trigger held before insert on st_group for each row execute function hold_first()"
+    )
+
+    overtaken(held, change)
+  }
+}
+
+test "a quote with no date isn't refused when the next day's withdrawal overtakes it" {
+  with_server(() => {
+    staff = staff_before_midnight()
+    add_two_layers(staff, "A-1")
+    reply = overtaken_quote(staff, "2000", () => withdraw_after_midnight(staff))
+    expect reply.status() == 200
+    expect reply.text_at("on") == "2027-03-02" and reply.json_at("charge") == "60.00"
+  })
+}
+
+test "a change with no date isn't refused when the next day's withdrawal overtakes it" {
+  (entries, body, dated) =
+    each(("deposits", `{"amount":100}`, "paid_on"), ("withdrawals", `{"gross":100}`, "taken_on"))
+
+  with_server(() => {
+    staff = staff_before_midnight()
+    add_two_layers(staff, "A-1")
+    reply = overtaken_change(
+      () => staff.post("/contracts/A-1/{entries}", body),
+      () => withdraw_after_midnight(staff),
+    )
+
+    expect reply.status() == 201
+    expect reply.text_at(dated) == "2027-03-02"
   })
 }
 
