@@ -11,6 +11,10 @@ limits src/main.stet
   // A history is written only under its contract's lock.
   only src/storage may use db_group.update, src/access.Keeper.history_key
 
+  // A route that read the clock itself could find that a history has since moved on to the next day.
+  // So storage says what day it is, and contracts only dates a contract that has no history yet.
+  only src/contracts, src/storage, deps/server may use Clock.now
+
   only src/access may use owned.owner_by_row_in
   only src/clients may use api_keys_sql.device_key_rights, api_keys_sql.list_device_keys, api_keys_sql.revoke_device_keys
   only src/clients, src/staff may use idempotency_sql.write
