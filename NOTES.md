@@ -26,6 +26,7 @@
 
 ## Other rules
 - Days are in UTC. A quote may be for a future day, but nothing can be recorded for one.
+- A request with no date is never refused for its date. One that spans midnight may be for either day.
 - A contract year begins on each anniversary of the issue. In a common year, February 29 has its
   anniversary on March 1, for a contract and for a deposit.
 - Nothing can be quoted or recorded for a day before the contract's latest withdrawal. So load an old

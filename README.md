@@ -13,8 +13,8 @@ Postgres 14 or later has to be installed, but needn't be running.
     stet run        # serves http://127.0.0.1:8080, on a development database
     stet release    # or writes a release to out/, which runs on the Postgres that DATABASE_URL names
 
-Any number of copies can share a database. Restart them if you restore it or edit it by hand, since
-they keep their quotes in memory.
+Any number of copies can share a database, if their clocks agree. Restart them if you restore it or
+edit it by hand, since they keep their quotes in memory.
 
 In another shell, log in, and add a contract with two deposits:
 

@@ -21,8 +21,7 @@ pub fn add_routes(edit router: http.Router<Text>) {
 data NewDeposit is Json { amount: Amount, paid_on: Date? = none, schedule: Schedule? = none }
 
 fn add_deposit(keeper: Keeper, edit tx: Tx, new: NewDeposit) -> Created<Listed> {
-  today = time.date(Clock.now())
-  (number, saved) = storage.update(edit tx, keeper, stored => {
+  (number, saved) = storage.update(edit tx, keeper, (stored, today) => {
     stored.deposit(new.amount, new.paid_on else today, new.schedule, today)
   })
 

@@ -402,7 +402,7 @@ test "an answer that's overtaken by a deposit or a withdrawal is worked out agai
     add_two_layers(staff, "A-1")
     var charges = List<Text>()
     with db.Pool = db.new_pool(), Db = test_db.of_scene() {
-      charge = storage.read_current(owned.any_tenant<access.OneContract>("A-1"), () => {
+      charge = storage.read_current(owned.any_tenant<access.OneContract>("A-1"), _ => {
         worked_out = quote(staff, "A-1", "2000").json_at("charge")
         charges.push(worked_out)
         if charges.size == 1 { _ = deposit(staff, "A-1", "1000") }

@@ -40,9 +40,8 @@ fn show_quote(asker: Asker, asked: Asked) -> Quote {
     last storage.read_current<Quote> returned checked and checked == result
   }
 
-  proposal = Proposal { gross: asked.gross, on: asked.on else time.date(Clock.now()) }
-  storage.read_current(
-    asker.contract,
-    () => db.snapshot(tx => cached.get(edit tx, asker.contract, proposal)),
-  )
+  storage.read_current(asker.contract, today => {
+    proposal = Proposal { gross: asked.gross, on: asked.on else today }
+    db.snapshot(tx => cached.get(edit tx, asker.contract, proposal))
+  })
 }

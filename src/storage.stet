@@ -1,7 +1,7 @@
 // Keeps each contract's History in the database.
 import json
 import sql
-import time
+import time { Date }
 import server/db { Tx }
 import server/db_group
 import server/row
@@ -18,27 +18,41 @@ fn stored_in(edit stored: History, edit tables: db_group.Tables) {
 // The contract's own row replaces these terms, or the change fails with 404.
 const not_loaded = History {
   terms: Terms {
-    issued_on: time.Date { year: 0, month: 1, day: 1 },
+    issued_on: Date { year: 0, month: 1, day: 1 },
     free_rate: 0,
     schedule: json.AsText([]),
   },
 }
 
-// Locks the contract, calls `change` on its history, and saves the difference. Returns what
-// `change` does, and the history as it's now stored.
+fn today() -> Date { time.date(Clock.now()) }
+
+// Locks the contract, calls `change` with its history and today's date, and saves the difference.
+// Returns what `change` does, and the history as it's now stored.
 pub fn update(
   edit tx: Tx,
   keeper: Keeper,
-  change: pure fn(edit History) -> Int fails Refusal,
+  change: pure fn(edit History, Date) -> Int fails Refusal,
 ) -> (Int, History) {
-  db_group.update(edit tx, keeper.history_key(), not_loaded, stored_in, History.adds_up, stored => {
-    keep_rules(edit stored, change) catch refusal { fail refusals.to_error(refusal) }
-  })
+  key = keeper.history_key()
+  loop {
+    day = today()
+    return db_group.update(edit tx, key, not_loaded, stored_in, History.adds_up, stored => {
+      keep_rules(edit stored, day, change)
+    }) catch Refusal(refusal) {
+      // If midnight passed before this got the lock, the history may be a day ahead of `day`.
+      if today() != day { continue }
+      fail refusals.to_error(refusal)
+    }
+  }
 }
 
 // Every change to a history is made here, so these are proved of every route, and of any that's
 // added later.
-fn keep_rules(edit stored: History, change: pure fn(edit History) -> Int fails Refusal) -> Int {
+fn keep_rules(
+  edit stored: History,
+  day: Date,
+  change: pure fn(edit History, Date) -> Int fails Refusal,
+) -> Int {
   claim if succeeds and (old stored).adds_up() { stored.adds_up() }
   claim if (old stored).is_sound() { stored.is_sound() }
 
@@ -70,7 +84,7 @@ fn keep_rules(edit stored: History, change: pure fn(edit History) -> Int fails R
 
   // A new field won't compile until it's listed here. Decide what its rules are then.
   History { terms: _, deposits: _, withdrawals: _ } = stored
-  change(edit stored)
+  change(edit stored, day)
 }
 
 data Numbered<Entry> { number: Int, entry: Entry }
@@ -104,12 +118,12 @@ fn has_changed(contract: Contract, edit seen: Int) -> Bool {
   seen != before
 }
 
-// Calls `work` until it answers or refuses without the contract changing. A snapshot isn't enough,
-// since a change can commit while a long history is being worked through.
-pub fn read_current<T: Owned, E>(contract: Contract, work: fn() -> T fails E) -> T {
+// Calls `work` with today's date until it answers or refuses without the contract changing. A
+// snapshot isn't enough, since a change can commit while a long history is being worked through.
+pub fn read_current<T: Owned, E>(contract: Contract, work: fn(Date) -> T fails E) -> T {
   var seen = revision(contract)
   loop {
-    answer = work() catch failure {
+    answer = work(today()) catch failure {
       if has_changed(contract, edit seen) { continue }
       fail failure
     }

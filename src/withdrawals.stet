@@ -22,8 +22,7 @@ data Listed is Json, Row { number: Int, withdrawal: format.Flat<Withdrawal> }
 
 // It's priced under the contract's lock, and never from a kept quote.
 fn add_withdrawal(keeper: Keeper, edit tx: Tx, new: NewWithdrawal) -> Created<Listed> {
-  today = time.date(Clock.now())
-  (number, saved) = storage.update(edit tx, keeper, stored => {
+  (number, saved) = storage.update(edit tx, keeper, (stored, today) => {
     stored.withdraw(new.gross, new.taken_on else today, today)
   })
 
