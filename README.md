@@ -58,8 +58,9 @@ Record that withdrawal, and make a key for an adviser's tool, which sends it as 
 - An amount has up to two places, and a rate is a fraction with up to six, so 0.07 is 7%.
 - A schedule lists the rates for 0, 1, 2… completed years, and after its last there's no charge. A
   deposit without one gets the contract's.
-- A date that's left out is today.
-- Send an `Idempotency-Key` with a deposit or a withdrawal, and a retry within a day won't repeat it.
+- A date that's left out is today. A quote ignores any other name in its query, so check its `on`.
+- Send an `Idempotency-Key` with a deposit or a withdrawal, and your retry within a day won't repeat
+  it. Each member of staff has their own keys, so a colleague's retry is recorded again.
 - Lists of deposits, withdrawals and clients take `limit`, and `after` with the last page's `next`.
 - A refusal has a `code`. `in_future` and `before_issue` are 422. `over_balance`,
   `before_last_withdrawal`, `history_full` and `taken` are 409.
@@ -76,10 +77,11 @@ The numbers are those of the rules in NOTES.md.
 - The free amount and the draws add up exactly to the gross withdrawal (3).
 - Each draw's charge is its amount times its own schedule's rate for its completed years, rounded
   down to the cent, and the total charge is their sum. Waiting never raises a deposit's rate (4).
-- It's refused if, and only if, its date isn't allowed or it's over the balance, or it's a deposit or
-  a withdrawal and the contract already has 5,000 of those. A refused change leaves the history alone.
+- It's refused for these reasons and no others: it's dated before the issue or the latest withdrawal,
+  it takes out more than the balance, or it would be recorded for a future day or as the contract's
+  5,001st of its kind. A refused change leaves the history alone.
 
-**Proved** of every route that changes a history, including any that's added later (src/storage.stet):
+**Proved** of every change that's made through `storage.update`, as all are today (src/storage.stet):
 - A withdrawal is recorded just as it's quoted, and each deposit loses just what was drawn from it (6).
 - The terms and the earlier withdrawals stay as they were, and so does each deposit, except that more
   of it may be drawn. No deposit is added with a date before a recorded withdrawal (6).
@@ -92,13 +94,13 @@ balance allows, and every quote, deposit or withdrawal is answered or refused, w
 
 **Where the proofs stop.** They're about a history in memory, and their totals are defined apart from
 the code, in src/history_spec.stet. They don't cover time or memory, the database, or rows that were
-loaded or edited by hand, which may not be sound. For rule 5, it's only proved that a quote's reply
-comes from `storage.read_current`, and that no other route works one out, except to record a
-withdrawal. That this function notices a change is only tested.
+loaded or edited by hand, which may not be sound. Nor would they notice a new route that wrote rows
+with a statement of its own. That a quote is never out of date (5) is only tested. All that's proved
+is that one route alone gives quotes, and that its reply passes through `storage.read_current`.
 
 **Only tested:**
 - That each route passes on the amount and the date that it was sent, loads and saves the history
-  faithfully, writes its JSON, and gives the right reason for a refusal.
+  faithfully, knows what day it is, writes its JSON, and gives the right reason for a refusal.
 - That a quote is kept until its own contract changes, and that no quote or refusal from before a
   deposit or a withdrawal is returned, even by another copy of the server (5). The contract is checked
   again just before each is sent, so only a reply that's already on its way can cross with a commit.

@@ -46,8 +46,8 @@ pub fn update(
   }
 }
 
-// Every change to a history is made here, so these are proved of every route, and of any that's
-// added later.
+// `update` makes every change here, so these are proved of each route that calls it, and of any
+// that's added later.
 fn keep_rules(
   edit stored: History,
   day: Date,
