@@ -3,14 +3,26 @@
 ## Open questions about the spec
 1. **How large is the year's free allowance?** The spec doesn't say. Here it's the contract's
    `free_rate` times all the premium paid by the day of the withdrawal, rounded down to the cent.
-   What isn't used in a contract year is lost.
+   What isn't used in a contract year is lost. Premium still counts once it's withdrawn: at 10%, after
+   100,000 has been paid in and taken out, a new 10,000 can all be taken free the same day. The
+   alternative is to count only premium that's still in the contract.
 2. **Does a free amount use up a layer?** The spec counts it apart from the layer draws, so here it
    doesn't. That premium stays in its layer, and a later withdrawal draws it at that layer's rate.
+   So an old layer can shield new money: take 10,000 out free over ten years, pay in a new 10,000, and
+   it can all be taken that day for nothing. If free amounts used up layers, 8,000 would cost 7%.
 3. **Can earnings be withdrawn?** The spec gives the service no interest or account value. So it
    refuses a withdrawal, or a quote, for more than was deposited less what was already withdrawn.
 4. **May an adviser's tool ask about any contract?** The spec doesn't tie advisers to contracts, so
    any key can get a quote on any contract. A quote shows dates and amounts, and no names.
 5. **How is a mistaken deposit or withdrawal corrected?** The spec has no reversal, so there's none.
+   Nor can a deposit that's reported late get its true date, once a later withdrawal is recorded.
+6. **How is an admin shut out?** Here nobody can remove one, not even that admin, or reset their
+   password. So one who leaves keeps full access until the database is edited by hand. The
+   alternative is to let admins remove each other, or to have a higher role that can.
+7. **Should a day be the administrator's own?** Here it's UTC's, so in New York the evening's requests
+   with no date are dated tomorrow, and get an anniversary's lower rate a few hours early.
+8. **Is a limit of 5,000 withdrawals safe?** After that many, what's left can be quoted but never
+   withdrawn. The alternative is no limit, and changes that get slower as a history grows.
 
 ## Rules that must always hold
 1. I never get more free than what's left of this contract year's allowance, and I'm not charged
@@ -37,7 +49,7 @@
 - A schedule has at most 100 rates, and none is above the one before it.
 - A deposit or a withdrawal is from 0.01 to 1,000,000,000. A contract can have 5,000 of each.
 - A contract number is 1 to 64 ASCII letters, digits, hyphens or underscores, and its case matters.
-- A session lasts 12 hours. For a forgotten password, an admin removes the person and adds them again.
-- An admin is added only by starting the server with a new ADMIN_NAME, and can't remove another admin.
+- A session lasts 12 hours. If staff forget a password, an admin removes them and adds them again.
+- An admin is added only by starting the server with a new ADMIN_NAME, and nobody can remove one.
 - A key is shown once, works until it's revoked, and may ask each copy for 6,000 quotes a minute.
 - Revoking a key takes its `id` and its own client. Anything else is 404, as is a key that's revoked.
