@@ -195,6 +195,13 @@ fn add_two_layers(staff: TestClient, id: Str) {
   expect deposit(staff, id, "5000", "2026-05-01").status() == 201
 }
 
+// This is README.md's contract.
+fn add_example(staff: TestClient) {
+  expect add_contract(staff, "A-1").status() == 201
+  expect deposit(staff, "A-1", "10000", "2019-06-15").status() == 201
+  expect deposit(staff, "A-1", "5000", "2025-05-01").status() == 201
+}
+
 test "a withdrawal is saved with its draws, and changes only its own contract" {
   with_server(() => {
     staff = admin()
@@ -313,6 +320,45 @@ test "the database refuses to rewrite a history" {
       expect db.execute("update deposit set number = number + 2") fails _
       expect db.execute("update deposit set paid_on = '2020-01-01'") fails _
     }
+  })
+}
+
+// ## Retries by colleagues
+
+fn under_key(client: TestClient, key: Str) -> TestClient {
+  client.with_header("idempotency-key", key)
+}
+
+test "a colleague's retry gets the first reply, and a client's key gets none of it" {
+  with_server(() => {
+    (boss, ann, bo) = (admin(), add_staff("ann"), add_staff("bo"))
+    add_example(boss)
+    (path, body) = ("/contracts/A-1/withdrawals", `{"gross":4000,"taken_on":"2026-12-01"}`)
+    first = under_key(ann, "w-1").post(path, body)
+    expect first.status() == 201 and first.int_at("number") == 1
+    expect first.json_at("free") == "1500.00" and first.json_at("charge") == "75.00"
+    for colleague in [bo, boss] {
+      again = under_key(colleague, "w-1").post(path, body)
+      expect again.status() == 201 and again.body == first.body
+    }
+
+    other = withdraw(under_key(bo, "w-1"), "A-1", "1.00")
+    expect other.status() == 409 and other.text_at("code") == "key_reused"
+
+    tool = with_key("planner", add_client(boss, "planner").text_at("key"))
+    refused = under_key(tool, "w-1").post(path, body)
+    expect refused.status() == 403 and refused.body == tool.post(path, body).body
+    expect boss.get(path).int_at("items.size") == 1
+  })
+}
+
+test "colleagues who send one deposit at the same moment add it once" {
+  with_server(() => {
+    staff = [add_staff("ann"), add_staff("bo")]
+    add_example(staff[0])
+    replies = tasks.map_index(2, at => deposit(under_key(staff[at], "d-1"), "A-1", "100"))
+    expect replies.all(reply => reply.status() == 201 and reply.int_at("number") == 3)
+    expect staff[0].get("/contracts/A-1/deposits").int_at("items.size") == 3
   })
 }
 
