@@ -362,6 +362,71 @@ test "colleagues who send one deposit at the same moment add it once" {
   })
 }
 
+fn count_entries() -> Int {
+  rows = test_db.rows("select (select count(*) from deposit) + (select count(*) from withdrawal)")
+  rows[0][0]?.to_int() else panic("it's a count")
+}
+
+// Any two of these differ, by their kind, their contract or one field.
+const changes = [
+  ("/contracts/A-1/deposits", `{"amount":1}`),
+  ("/contracts/A-1/deposits", `{"amount":2}`),
+  ("/contracts/A-1/deposits", `{"amount":1,"paid_on":"2027-03-01"}`),
+  ("/contracts/A-1/deposits", `{"amount":1,"schedule":[]}`),
+  ("/contracts/A-2/deposits", `{"amount":1}`),
+  ("/contracts/A-1/withdrawals", `{"gross":1}`),
+  ("/contracts/A-1/withdrawals", `{"gross":2}`),
+  ("/contracts/A-1/withdrawals", `{"gross":1,"taken_on":"2027-03-01"}`),
+  ("/contracts/A-2/withdrawals", `{"gross":1}`),
+]
+
+test "whoever sends whatever under a used key, it gets the first reply or 409, and adds nothing" {
+  with_server(() => {
+    senders = [admin(), add_staff("ann"), add_staff("bo")]
+    for id in ["A-1", "A-2"] { add_two_layers(senders[0], id) }
+    var entries = count_entries()
+    for sender in senders {
+      for (path, body) in changes {
+        key = "key {entries}"
+        first = under_key(sender, key).post(path, body)
+        expect first.status() == 201
+        entries += 1
+
+        for retrier in senders {
+          for (next_path, next_body) in changes {
+            next = under_key(retrier, key).post(next_path, next_body)
+            if next_path == path and next_body == body {
+              expect next.status() == 201 and next.body == first.body
+            } else {
+              expect next.status() == 409 and next.text_at("code") == "key_reused"
+            }
+          }
+        }
+
+        expect count_entries() == entries
+      }
+    }
+  })
+}
+
+test "a first reply is kept for a day, through a restart, a later draw and its sender's removal" {
+  with_server(() => {
+    (boss, ann) = (admin(), add_staff("ann"))
+    _ = add_contract(boss, "A-1")
+    (path, body) = ("/contracts/A-1/deposits", `{"amount":100}`)
+    first = under_key(ann, "k").post(path, body)
+    expect withdraw(boss, "A-1", "100").status() == 201
+    expect boss.delete("/staff/{boss.get("/staff").text_at("items.1.id")}").status() == 204
+    kill()
+    start([])
+
+    move_clock(23h + 59m)
+    expect under_key(admin(), "k").post(path, body).body == first.body
+    move_clock(2m)
+    expect under_key(admin(), "k").post(path, body).int_at("number") == 2
+  })
+}
+
 // ## Quotes
 
 fn quote(client: TestClient, id: Str, gross: Str) -> Reply {
