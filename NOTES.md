@@ -35,8 +35,12 @@
    before it.
 6. No money is withdrawn twice, and what I was charged never changes afterward.
 7. Only staff change a contract or list its history. A key can only ask for quotes.
+8. A deposit or a withdrawal that's retried under its key within a day is recorded once, whichever of
+   us retries it.
 
 ## Other rules
+- A retry is the same request if its path and its body's values are, however the JSON is laid out. A
+  request that's refused doesn't use up its key. On other routes, each caller has their own keys.
 - Days are in UTC. A quote may be for a future day, but nothing can be recorded for one.
 - A request with no date is never refused for its date. One that spans midnight may be for either day.
 - A contract year begins on each anniversary of the issue. In a common year, February 29 has its

@@ -59,11 +59,12 @@ Record that withdrawal, and make a key for an adviser's tool, which sends it as 
 - A schedule lists the rates for 0, 1, 2… completed years, and after its last there's no charge. A
   deposit without one gets the contract's.
 - A date that's left out is today. A quote ignores any other name in its query, so check its `on`.
-- Send an `Idempotency-Key` with a deposit or a withdrawal, and your retry within a day won't repeat
-  it. Each member of staff has their own keys, so a colleague's retry is recorded again.
+- Send an `Idempotency-Key` with a deposit or a withdrawal. For a day, the same request under that
+  key gets the first reply, whoever sends it, and a different one gets `key_reused`. All staff and
+  admins share these keys, so make each unique across the office.
 - Lists of deposits, withdrawals and clients take `limit`, and `after` with the last page's `next`.
 - A refusal has a `code`. `in_future` and `before_issue` are 422. `over_balance`,
-  `before_last_withdrawal`, `history_full` and `taken` are 409.
+  `before_last_withdrawal`, `history_full`, `key_reused` and `taken` are 409.
 
 ## What's checked
 
@@ -104,8 +105,9 @@ is that one route alone gives quotes, and that its reply passes through `storage
 - That a quote is kept until its own contract changes, and that no quote or refusal from before a
   deposit or a withdrawal is returned, even by another copy of the server (5). The contract is checked
   again just before each is sent, so only a reply that's already on its way can cross with a commit.
-- That racing or retried withdrawals don't take the same money twice, and that a crash or a lost reply
-  leaves one saved whole or not at all (6).
+- That racing withdrawals don't take the same money twice, and that a crash or a lost reply leaves one
+  saved whole or not at all (6).
+- That a retried deposit or withdrawal is recorded once, whoever retries it, and through any copy (8).
 - Who may call each route (7), how long sessions and keys last, and a key's limit on quotes.
 - That a stranger can't tell whether a contract exists, that a key can't see a detail of the history
   which no quote depends on, and that no key or password is stored or logged as it was sent.

@@ -4,28 +4,31 @@ import json { Json }
 import sql { Row }
 import time { Date }
 import server/db { Page, Tx }
-import server/http { Created }
+import server/http { Request, Response }
 import server/owned
 import server/verbs { Verbs }
 import ./access { Keeper }
 import ./history { Deposit }
 import ./money { Amount }
+import ./retries
 import ./schedules { Schedule }
 import ./storage
 
 pub fn add_routes(edit router: http.Router<Text>) {
-  router.change("POST /contracts/:id/deposits", add_deposit)
+  router.change("POST /contracts/:id/deposits", add_deposit, key: :ignored)
   router.query("GET /contracts/:id/deposits", list_deposits)
 }
 
 data NewDeposit is Json { amount: Amount, paid_on: Date? = none, schedule: Schedule? = none }
 
-fn add_deposit(keeper: Keeper, edit tx: Tx, new: NewDeposit) -> Created<Listed> {
-  (number, saved) = storage.update(edit tx, keeper, (stored, today) => {
-    stored.deposit(new.amount, new.paid_on else today, new.schedule, today)
-  })
+fn add_deposit(keeper: Keeper, edit tx: Tx, request: Request, new: NewDeposit) -> Response {
+  retries.once(edit tx, request, new, same => {
+    (number, saved) = storage.update(edit same, keeper, (stored, today) => {
+      stored.deposit(new.amount, new.paid_on else today, new.schedule, today)
+    })
 
-  Created(Listed { number, deposit: format.Flat(saved.deposits[number]) })
+    Listed { number, deposit: format.Flat(saved.deposits[number]) }
+  })
 }
 
 data Listed is Json, Row { number: Int, deposit: format.Flat<Deposit> }

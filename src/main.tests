@@ -347,7 +347,7 @@ test "a colleague's retry gets the first reply, and a client's key gets none of 
 
     tool = with_key("planner", add_client(boss, "planner").text_at("key"))
     refused = under_key(tool, "w-1").post(path, body)
-    expect refused.status() == 403 and refused.body == tool.post(path, body).body
+    expect refused.status() == 401 and refused.body == tool.post(path, body).body
     expect boss.get(path).int_at("items.size") == 1
   })
 }
@@ -424,6 +424,22 @@ test "a first reply is kept for a day, through a restart, a later draw and its s
     expect under_key(admin(), "k").post(path, body).body == first.body
     move_clock(2m)
     expect under_key(admin(), "k").post(path, body).int_at("number") == 2
+  })
+}
+
+test "a refusal doesn't use up its key, a retry may be laid out anew, and a key can't be empty" {
+  with_server(() => {
+    staff = admin()
+    add_two_layers(staff, "A-1")
+    (retrying, path) = (under_key(staff, "k"), "/contracts/A-1/withdrawals")
+    expect withdraw(retrying, "A-1", "20000").text_at("code") == "over_balance"
+    first = retrying.post(path, `{"gross":100,"taken_on":"2027-03-01"}`)
+    again = retrying.post(path, `{ "taken_on": "2027-03-01", "gross": 100.00 }`)
+    expect again.body == first.body and again.header("x-already-done") == "1"
+
+    empty = withdraw(under_key(staff, " "), "A-1", "100")
+    expect empty.status() == 400 and empty.text_at("code") == "odd_key"
+    expect staff.get(path).int_at("items.size") == 1
   })
 }
 

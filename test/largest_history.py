@@ -11,9 +11,9 @@ MOST = 5000
 LONGEST_SCHEDULE = [0.070001] * 100
 
 
-def timed(service, method, path, body=None):
+def timed(service, method, path, body=None, key=None):
     began = time.monotonic()
-    answer = service.call(method, path, body)
+    answer = service.call(method, path, body, key)
     print(f"{time.monotonic() - began:.3f} s for {method} {path}", flush=True)
     return answer
 
@@ -42,8 +42,9 @@ with running() as service:
     assert len(quote["draws"]) == MOST
     assert timed(service, "GET", "/contracts/A/quote?gross=1000000000") == quote
 
-    taken = timed(service, "POST", "/contracts/A/withdrawals", {"gross": 1_000_000_000})
+    taken = timed(service, "POST", "/contracts/A/withdrawals", {"gross": 1_000_000_000}, "w-1")
     assert taken["number"] == MOST and taken["charge"] == quote["charge"]
+    assert timed(service, "POST", "/contracts/A/withdrawals", {"gross": 1_000_000_000}, "w-1") == taken
     assert service.send("POST", "/contracts/A/withdrawals", {"gross": 1})[1]["code"] == "history_full"
     assert timed(service, "GET", "/contracts/A/quote?gross=100")["draws"][0]["deposit"] == MOST
 

@@ -15,12 +15,14 @@ class Service:
         self.port = port
         self.token = ""
 
-    def send(self, method, path, body=None):
+    def send(self, method, path, body=None, key=None):
         """Returns the status and the JSON, whose amounts are exact."""
         connection = http.client.HTTPConnection("127.0.0.1", self.port, timeout=60)
         headers = {"content-type": "application/json"}
         if self.token:
             headers["authorization"] = f"Bearer {self.token}"
+        if key:
+            headers["idempotency-key"] = key
         with contextlib.closing(connection):
             connection.request(method, path, body and json.dumps(body), headers)
             reply = connection.getresponse()
@@ -28,10 +30,16 @@ class Service:
             text = reply.read()
         return reply.status, json.loads(text, parse_float=decimal.Decimal) if is_json else text
 
-    def call(self, method, path, body=None):
-        status, answer = self.send(method, path, body)
+    def call(self, method, path, body=None, key=None):
+        status, answer = self.send(method, path, body, key)
         assert status in (200, 201), (method, path, status, answer)
         return answer
+
+    def log_in(self, name):
+        """Returns a caller of the same copy, with a new session."""
+        caller = Service(self.port)
+        caller.token = caller.call("POST", "/login", {"name": name, "password": PASSWORD})["token"]
+        return caller
 
 
 @contextlib.contextmanager
@@ -49,8 +57,7 @@ def running(copy=0):
             except ConnectionError:
                 assert program.poll() is None and time.monotonic() < deadline, "it didn't start"
                 time.sleep(0.1)
-        service.token = service.call("POST", "/login", {"name": "admin", "password": PASSWORD})["token"]
-        yield service
+        yield service.log_in("admin")
     finally:
         program.terminate()
         program.wait()

@@ -2,7 +2,7 @@
 """Two copies of the program share a database, and race on one contract."""
 from concurrent.futures import ThreadPoolExecutor
 
-from service import running
+from service import PASSWORD, running
 
 with running(0) as first, running(1) as second:
     copies = [first, second]
@@ -37,3 +37,18 @@ with running(0) as first, running(1) as second:
     taken = second.call("GET", "/contracts/B/withdrawals")["items"]
     assert sum(withdrawal["free"] for withdrawal in taken) == 100
     assert second.call("GET", "/contracts/B/deposits")["items"][0]["drawn"] == 890
+
+    # A member of staff on one copy and an admin on the other send each withdrawal at the same time.
+    first.call("POST", "/staff", {"name": "ann", "password": PASSWORD})
+    senders = [first.log_in("ann"), second]
+    first.call("POST", "/contracts", terms | {"id": "C"})
+    first.call("POST", "/contracts/C/deposits", {"amount": 1000})
+
+    def withdraw_under_a_key(turn):
+        return senders[turn % 2].call("POST", "/contracts/C/withdrawals", {"gross": 1}, f"w-{turn // 2}")
+
+    with ThreadPoolExecutor(8) as pool:
+        replies = list(pool.map(withdraw_under_a_key, range(40)))
+
+    assert replies[0::2] == replies[1::2]
+    assert len(second.call("GET", "/contracts/C/withdrawals")["items"]) == 20
