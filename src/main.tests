@@ -479,6 +479,23 @@ test "a quote that can't be given says why" {
   })
 }
 
+test "a quote with a misspelled date is refused, even if the right one is kept" {
+  with_server(() => {
+    boss = admin()
+    add_example(boss)
+    for asker in [copy boss, with_key("planner", add_client(boss, "planner").text_at("key"))] {
+      expect_unknown_name(quote(asker, "A-1", "12000&taken_on=2030-01-01"), "taken_on")
+      expect quote(asker, "A-1", "12000&on=2030-01-01").json_at("charge") == "25.00"
+      expect_unknown_name(quote(asker, "A-1", "12000&on=2030-01-01&date=2030-01-01"), "date")
+    }
+  })
+}
+
+fn expect_unknown_name(reply: Reply, name: Str) {
+  expect reply.status() == 400
+  expect reply.text_at("code") == "unknown_name" and reply.text_at("field") == name
+}
+
 test "a deposit or a withdrawal drops the contract's quotes" {
   with_server(() => {
     staff = admin()
