@@ -496,6 +496,42 @@ fn expect_unknown_name(reply: Reply, name: Str) {
   expect reply.text_at("code") == "unknown_name" and reply.text_at("field") == name
 }
 
+// The names that other routes take, and each way to drop, double or capitalize a byte of a quote's.
+fn likely_names() -> List<Text> {
+  var names: List<Text> = ["gross", "on", "amount", "paid_on", "id", "limit", "on[]", "on ", "ón"]
+  for name in ["gross", "on"] {
+    for at in 0..name.size {
+      (start, letter, end) = (name[..at], name[at..at + 1], name[at + 1..])
+      for slip in ["", letter.repeat(2), letter.upper_ascii()] { names.push("{start}{slip}{end}") }
+    }
+  }
+
+  names
+}
+
+test "a quote goes by all of its query, or names the part that it doesn't know" {
+  with_server(() => {
+    staff = admin()
+    add_example(staff)
+    path = "/contracts/A-1/quote"
+    for name in likely_names() {
+      all_escaped = name.bytes.map(byte => "%{Int(byte).hex(2)}").join("")
+      for sent in [name.percent_encode(), all_escaped] {
+        as_gross = staff.get("{path}?{sent}=12000&on=2030-01-01")
+        as_date = staff.get("{path}?gross=12000&{sent}=2030-01-01")
+        match name {
+          "gross" => expect as_gross.json_at("charge") == "25.00" and as_date.status() == 400
+          "on" => expect as_date.json_at("charge") == "25.00" and as_gross.status() == 400
+          else => {
+            with_no_value = staff.get("{path}?gross=12000&on=2030-01-01&{sent}")
+            for reply in [as_date, as_gross, with_no_value] { expect_unknown_name(reply, name) }
+          }
+        }
+      }
+    }
+  })
+}
+
 test "a deposit or a withdrawal drops the contract's quotes" {
   with_server(() => {
     staff = admin()
