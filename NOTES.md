@@ -43,6 +43,8 @@
   request that's refused doesn't use up its key. On other routes, each caller has their own keys.
 - Days are in UTC. A quote may be for a future day, but nothing can be recorded for one.
 - A request with no date is never refused for its date. One that spans midnight may be for either day.
+- A quote's unknown name is reported ahead of a missing or bad value. Other routes ignore unknown
+  names in a query.
 - A contract year begins on each anniversary of the issue. In a common year, February 29 has its
   anniversary on March 1, for a contract and for a deposit.
 - Nothing can be quoted or recorded for a day before the contract's latest withdrawal. So load an old

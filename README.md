@@ -58,7 +58,8 @@ Record that withdrawal, and make a key for an adviser's tool, which sends it as 
 - An amount has up to two places, and a rate is a fraction with up to six, so 0.07 is 7%.
 - A schedule lists the rates for 0, 1, 2… completed years, and after its last there's no charge. A
   deposit without one gets the contract's.
-- A date that's left out is today. A quote ignores any other name in its query, so check its `on`.
+- A date that's left out is today. A name that a body or a quote's query doesn't take gets 400,
+  with the code `unknown_name` and the name in `field`.
 - Send an `Idempotency-Key` with a deposit or a withdrawal. For a day, the same request under that
   key gets the first reply, whoever sends it, and a different one gets `key_reused`. All staff and
   admins share these keys, so make each unique across the office.
@@ -102,6 +103,7 @@ is that one route alone gives quotes, and that its reply passes through `storage
 **Only tested:**
 - That each route passes on the amount and the date that it was sent, loads and saves the history
   faithfully, knows what day it is, writes its JSON, and gives the right reason for a refusal.
+- That a quote with an unknown name in its query is refused.
 - That a quote is kept until its own contract changes, and that no quote or refusal from before a
   deposit or a withdrawal is returned, even by another copy of the server (5). The contract is checked
   again just before each is sent, so only a reply that's already on its way can cross with a commit.

@@ -1,6 +1,8 @@
 // Serves quotes, and keeps each until its contract changes.
+import error
 import json { Json }
 import time { Date }
+import url
 import server/cached
 import server/db { Tx }
 import server/http
@@ -35,11 +37,24 @@ Proposal is cached.Question<Contract> {
 
 data Asked is http.Query { gross: Amount, on: Date? = none }
 
-fn show_quote(asker: Asker, asked: Asked) -> Quote {
+// The library skips names that Asked doesn't have, so a misspelled `on` would be taken for today.
+fn refuse_unknown_names(request: http.Request) {
+  (_, query) = request.target().cut('?')
+  for param in url.parse_query(query else "") {
+    if param.name is not "gross" | "on" {
+      unknown = error.bad_request("isn't a known field", code: "unknown_name")
+      fail error.with_field(unknown, param.name)
+    }
+  }
+}
+
+fn show_quote(asker: Asker, request: http.Request, query: http.Later<Asked>) -> Quote {
   claim if succeeds {
     last storage.read_current<Quote> returned checked and checked == result
   }
 
+  refuse_unknown_names(request)
+  asked = query.read()
   storage.read_current(asker.contract, today => {
     proposal = Proposal { gross: asked.gross, on: asked.on else today }
     db.snapshot(tx => cached.get(edit tx, asker.contract, proposal))
