@@ -678,6 +678,70 @@ test "while withdrawals and quotes race, no quote is older than a withdrawal tha
   })
 }
 
+// ## The allowance
+
+// 100,000 is paid in, and 80,000 is taken out in the contract year that ends on 2025-01-14.
+fn add_mostly_withdrawn(staff: TestClient) {
+  expect add_contract(staff, "B-1", issued_on: "2020-01-15").status() == 201
+  expect deposit(staff, "B-1", "100000", "2020-01-15").status() == 201
+  taken = staff.post("/contracts/B-1/withdrawals", `{"gross":80000,"taken_on":"2024-03-01"}`)
+  expect taken.json_at("free") == "10000.00" and taken.json_at("charge") == "3500.00"
+  expect_draw(taken, "70000.00", "0.050000")
+}
+
+fn expect_draw(reply: Reply, amount: Str, rate: Str) {
+  expect reply.int_at("draws.size") == 1
+  expect reply.json_at("draws.0.amount") == amount and reply.json_at("draws.0.rate") == rate
+}
+
+fn expect_cost(quoted: Reply, allowance_left: Str, charge: Str) {
+  expect quoted.json_at("allowance_left") == allowance_left and quoted.json_at("charge") == charge
+}
+
+test "premium that's drawn stops counting toward the allowance at the next anniversary" {
+  with_server(() => {
+    staff = admin()
+    add_mostly_withdrawn(staff)
+    quoted = quote(staff, "B-1", "10000&on=2025-01-15")
+    expect_cost(quoted, "3000.00", "350.00")
+    expect_draw(quoted, "7000.00", "0.050000")
+    expect quoted.json_at("net") == "9650.00"
+
+    expect deposit(staff, "B-1", "20000.09", "2024-06-01").status() == 201
+    expect_cost(quote(staff, "B-1", "10000&on=2025-01-14"), "2000.00", "400.00")
+    expect_cost(quote(staff, "B-1", "10000&on=2025-01-15"), "5000.00", "250.00")
+  })
+}
+
+test "a contract that has had more than its allowance has none left, and goes on working" {
+  with_server(() => {
+    staff = admin()
+    add_mostly_withdrawn(staff)
+
+    // Earlier versions allowed this, since they counted all the premium that was ever paid.
+    with db.Pool = db.new_pool(), Db = test_db.of_scene() {
+      _ = db.execute(
+        "insert into withdrawal values ('B-1', 2, '2025-03-01', 10000, 10000, '[]', 0)"
+      )
+    }
+
+    path = "/contracts/B-1/withdrawals"
+    expect_cost(quote(staff, "B-1", "1000&on=2025-04-01"), "0.00", "50.00")
+    taken = staff.post(path, `{"gross":1000,"taken_on":"2025-04-01"}`)
+    expect taken.json_at("free") == "0.00" and taken.json_at("charge") == "50.00"
+    expect staff.get(path).json_at("items.1")
+      == `{"number":2,"taken_on":"2025-03-01","gross":10000.00,"free":10000.00,"draws":[],"charge":0.00}`
+
+    next_year = quote(staff, "B-1", "5000&on=2026-01-15")
+    expect_cost(next_year, "2900.00", "84.00")
+    expect_draw(next_year, "2100.00", "0.040000")
+
+    // New premium has to make up the excess before any of it is free.
+    expect deposit(staff, "B-1", "70010", "2025-05-01").status() == 201
+    expect quote(staff, "B-1", "1000&on=2025-05-01").json_at("allowance_left") == "1.00"
+  })
+}
+
 // ## Midnight
 
 // Sets the clock to 23:59 on 2027-03-01, and returns a session that lasts into the next day.
