@@ -251,6 +251,10 @@ pub fn History.deposit(
   claim if fails { identical(self, old self) }
   claim if succeeds and (old self).is_balanced() { @is_balanced() }
   claim if (old self).is_sound() { @is_sound() }
+  claim every day: Date {
+    if (old self).is_within_allowance(day) { @is_within_allowance(day) }
+  }
+
   claim if succeeds {
     @deposits.get(result) == Deposit {
       paid_on: on,
@@ -304,9 +308,11 @@ pub fn History.withdraw(edit self, gross: Amount, on: Date, today: Date) -> Int 
   claim every number: Int { @deposits.has(number) == (old @deposits).has(number) }
   claim if succeeds { adds_only(old @withdrawals, @withdrawals, result) }
 
-  // The year's free withdrawals, with this one, are within its allowance.
-  claim if succeeds {
-    @allowance_used_by(on) * 1_000_000 <= @premium_by(on) * @terms.free_rate.units
+  // If any of it is free, the year's free amounts are still within its allowance. Nor does it put
+  // any other day over.
+  claim if succeeds and @withdrawals[result].free > 0 { @is_within_allowance(on) }
+  claim every day: Date {
+    if (old self).is_within_allowance(day) { @is_within_allowance(day) }
   }
 
   if on > today { fail Refusal.in_future }
@@ -321,11 +327,18 @@ pub fn History.withdraw(edit self, gross: Amount, on: Date, today: Date) -> Int 
       == (old self).allowance_used_by(day) + free_by(@withdrawals[number], @terms.issued_on, day)
   }
 
-  prove @is_within_allowance(on)
+  prove every day: Date {
+    @drawn_in_years_before(day)
+      == (old self).drawn_in_years_before(day)
+        + drawn_before(@withdrawals[number], @terms.issued_on, day)
+  }
+
+  prove if quote.free > 0 { @is_within_allowance(on) }
   prove every day: Date {
     if (old self).is_within_allowance(day) { @is_within_allowance(day) }
   } by {
     allowance_lasts(self, on, day)
+    draws_are_within_gross(self, day)
   }
 
   prove is_numbered(@deposits) == is_numbered(old @deposits)

@@ -109,7 +109,7 @@ test "a full history refuses another deposit, and can still be withdrawn" {
 type Millionths = Int where 0 <= it <= 1_000_000
 type Day { year: Int, month: Int, day: Int }
 type PlainLayer { number: Int, paid_on: Day, paid: Int, left: Int, rates: List<Millionths> }
-type PlainWithdrawal { on: Day, gross: Int, free: Int }
+type PlainWithdrawal { on: Day, gross: Int, free: Int, drawn: Int }
 
 type Model {
   issued_on: Day,
@@ -131,15 +131,25 @@ fn Model.is_too_early(self, on: Day) -> Bool {
   on.stamp() < @issued_on.stamp() or @withdrawals.any(taken => taken.on.stamp() > on.stamp())
 }
 
+fn Model.paid_by(self, on: Day) -> Int {
+  @layers.filter(layer => layer.paid_on.stamp() <= on.stamp()).sum(layer => layer.paid)
+}
+
+fn Model.refuses(self, gross: Int, on: Day) -> Bool {
+  @is_too_early(on) or gross > @paid_by(on) - @withdrawals.sum(taken => taken.gross)
+}
+
 // Returns none if it's refused.
 fn Model.withdraw(edit self, gross: Int, on: Day) -> PlainCost? {
-  paid = @layers.filter(layer => layer.paid_on.stamp() <= on.stamp()).sum(layer => layer.paid)
-  if @is_too_early(on) or gross > paid - @withdrawals.sum(taken => taken.gross) { return none }
+  if @refuses(gross, on) { return none }
 
   used = @withdrawals
     .filter(taken => years_between(@issued_on, taken.on) == years_between(@issued_on, on))
     .sum(taken => taken.free)
-  allowance_left = part_of(paid, @free_rate) - used
+  drawn_earlier = @withdrawals
+    .filter(taken => years_between(@issued_on, taken.on) < years_between(@issued_on, on))
+    .sum(taken => taken.drawn)
+  allowance_left = max(part_of(@paid_by(on) - drawn_earlier, @free_rate) - used, 0)
   free = min(gross, allowance_left)
 
   var unmet = gross - free, draws = List<(Int, Int, Int)>()
@@ -153,7 +163,7 @@ fn Model.withdraw(edit self, gross: Int, on: Day) -> PlainCost? {
     unmet -= cents
   }
 
-  @withdrawals.push(PlainWithdrawal { on, gross, free })
+  @withdrawals.push(PlainWithdrawal { on, gross, free, drawn: draws.sum(draw => draw.1) })
   PlainCost { allowance_left, free, draws }
 }
 
@@ -163,7 +173,10 @@ const days_of_year = [(1, 1), (2, 28), (2, 29), (3, 1), (6, 14), (6, 15), (6, 16
 
 type DayOfYear = Int where 0 <= it < 8
 type Cents = Int where 1 <= it <= 100_000
-type Kind = deposit | deposit_with_schedule | withdrawal
+
+// `all_free` is a withdrawal that was recorded under a larger allowance, so it may be over this
+// one.
+type Kind = deposit | deposit_with_schedule | withdrawal | all_free
 type Step { kind: Kind, cents: Cents, day: DayOfYear, starts_year: Bool }
 
 fn to_schedule(rates: [Millionths]) -> Schedule {
@@ -206,6 +219,16 @@ fn expect_agreement(take model: Model, own_rates: List<Millionths>, scale: Int, 
         )
       } else {
         expect history.withdraw(amount, on, never_future) fails _
+      }
+    } else if step.kind == :all_free {
+      if model.refuses(cents, day) { continue }
+      model.withdrawals.push(PlainWithdrawal { on: day, gross: cents, free: cents, drawn: 0 })
+      history.withdrawals[model.withdrawals.size] = Withdrawal {
+        taken_on: on,
+        gross: amount,
+        free: amount,
+        draws: json.AsText(Draws([])),
+        charge: 0,
       }
     } else if model.is_too_early(day) {
       expect history.deposit(amount, on, none, never_future) fails _

@@ -4,13 +4,25 @@ part of history
 pub proof fn new_contract_is_sound(history: History) {
   require history.deposits.is_empty() and history.withdrawals.is_empty()
   claim history.is_sound()
+  claim every day: Date { history.is_within_allowance(day) }
 }
 
 // After the latest withdrawal, the premium can only grow, and a new year has nothing used.
 proof fn allowance_lasts(history: History, on: Date, later: Date) {
-  claim if history.is_open_on(on) and history.is_within_allowance(on) and on <= later {
-    history.is_within_allowance(later)
+  spec issued_on = history.terms.issued_on
+  claim if history.is_open_on(on) and on <= later {
+    history.premium_by(on) <= history.premium_by(later)
+      and if year_began(issued_on, on) == year_began(issued_on, later) {
+        history.allowance_used_by(later) == history.allowance_used_by(on)
+          and history.drawn_in_years_before(later) == history.drawn_in_years_before(on)
+      } else {
+        history.allowance_used_by(later) == 0
+      }
   }
+}
+
+proof fn draws_are_within_gross(history: History, day: Date) {
+  claim -history.total_free() <= history.drawn_in_years_before(day) <= history.total_gross()
 }
 
 // The open layers cover any withdrawal that the balance allows.
@@ -24,7 +36,8 @@ pub proof fn layers_cover_the_balance(history: History, on: Date) {
 proof fn totals_fit(history: History, on: Date) {
   require history.is_sound()
   claim 0 <= history.undrawn_by(on) <= history.premium_by(on) <= 5_000 * 100_000_000_000
-  claim 0 <= history.allowance_used_by(on) <= history.premium_by(on)
+  claim 0 <= history.allowance_used_by(on) <= history.total_free()
+  claim history.total_free() <= history.total_gross() <= 5_000 * 100_000_000_000
 }
 
 // ## Nothing panics
@@ -37,7 +50,7 @@ pub fn quote_is_answered(history: History, gross: Amount, on: Date) -> Quote {
 
   proof layers_cover_the_balance(history, on)
   proof totals_fit(history, on)
-  prove history.is_within_allowance(on)
+  proof draws_are_within_gross(history, on)
   history.quote(gross, on)
 }
 
@@ -62,6 +75,6 @@ pub fn withdrawal_is_answered(edit history: History, gross: Amount, on: Date, to
 
   proof layers_cover_the_balance(history, on)
   proof totals_fit(history, on)
-  prove history.is_within_allowance(on)
+  proof draws_are_within_gross(history, on)
   history.withdraw(gross, on, today)
 }

@@ -48,6 +48,20 @@ spec fn free_by(taken: Withdrawal, issued_on: Date, day: Date) -> Int {
   if is_same_year and taken.taken_on <= day { taken.free.units } else { 0 }
 }
 
+// The premium that this day's allowance is a share of.
+spec fn History.allowance_base(self, day: Date) -> Int {
+  @premium_by(day) - @drawn_in_years_before(day)
+}
+
+spec fn History.drawn_in_years_before(self, day: Date) -> Int {
+  @withdrawals.entry_list().sum(entry => drawn_before(entry.value, @terms.issued_on, day))
+}
+
+spec fn drawn_before(taken: Withdrawal, issued_on: Date, day: Date) -> Int {
+  is_earlier_year = year_began(issued_on, taken.taken_on) < year_began(issued_on, day)
+  if is_earlier_year { taken.gross.units - taken.free.units } else { 0 }
+}
+
 // The contract has been issued by this day, and has no later withdrawal.
 spec fn History.is_open_on(self, day: Date) -> Bool {
   @terms.issued_on <= day and every _, taken in @withdrawals { taken.taken_on <= day }
@@ -60,17 +74,20 @@ spec fn History.can_give(self, gross: Amount, day: Date) -> Bool {
 // The limit is NOTES.md's, and is written out so that a change to `max_entries` is noticed.
 spec fn has_room<V>(entries: Map<Int, V>) -> Bool { entries.size < 5_000 }
 
-// With what's already been used, `left` is the free rate's share of the premium, to the cent below.
+// With what's already been used, `left` is the free rate's share of the base, to the cent below.
+// If more than that has been used, nothing is left.
 spec fn History.is_allowance_left(self, left: Money, day: Date) -> Bool {
-  money.is_rounded_down(left.units + @allowance_used_by(day), @premium_by(day), @terms.free_rate)
+  if not @is_within_allowance(day) { return left == 0 }
+  money.is_rounded_down(
+    left.units + @allowance_used_by(day),
+    @allowance_base(day),
+    @terms.free_rate,
+  )
 }
 
 // This holds of a new contract, and every change keeps it.
 pub spec fn History.is_sound(self) -> Bool {
-  is_numbered(@deposits)
-    and is_numbered(@withdrawals)
-    and @is_balanced()
-    and every day: Date { @is_within_allowance(day) }
+  is_numbered(@deposits) and is_numbered(@withdrawals) and @is_balanced()
 }
 
 spec fn is_numbered<V>(entries: Map<Int, V>) -> Bool {
@@ -84,7 +101,8 @@ spec fn History.is_balanced(self) -> Bool {
     and @total_gross() == total_drawn(@deposits) + @total_free()
 }
 
-// What's left of the allowance on this day isn't below zero.
-spec fn History.is_within_allowance(self, day: Date) -> Bool {
-  @allowance_used_by(day) * 1_000_000 <= @premium_by(day) * @terms.free_rate.units
+// No more has been free by this day than its allowance. That isn't part of being sound, since a
+// contract may have withdrawals that were recorded when the allowance was larger.
+pub spec fn History.is_within_allowance(self, day: Date) -> Bool {
+  @allowance_used_by(day) * 1_000_000 <= @allowance_base(day) * @terms.free_rate.units
 }

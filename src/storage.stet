@@ -55,6 +55,9 @@ fn keep_rules(
 ) -> Int {
   claim if succeeds and (old stored).adds_up() { stored.adds_up() }
   claim if (old stored).is_sound() { stored.is_sound() }
+  claim every any_day: Date {
+    if (old stored).is_within_allowance(any_day) { stored.is_within_allowance(any_day) }
+  }
 
   // What a withdrawal cost never changes, and nor does anything that it was priced from.
   claim stored.terms == (old stored).terms
