@@ -1,11 +1,6 @@
 # Notes
 
 ## Open questions about the spec
-1. **How large is the year's free allowance?** The spec doesn't say. Here it's the contract's
-   `free_rate` times all the premium paid by the day of the withdrawal, rounded down to the cent.
-   What isn't used in a contract year is lost. Premium still counts once it's withdrawn: at 10%, after
-   100,000 has been paid in and taken out, a new 10,000 can all be taken free the same day. The
-   alternative is to count only premium that's still in the contract.
 2. **Does a free amount use up a layer?** The spec counts it apart from the layer draws, so here it
    doesn't. That premium stays in its layer, and a later withdrawal draws it at that layer's rate.
    So an old layer can shield new money: take 10,000 out free over ten years, pay in a new 10,000, and
@@ -45,6 +40,9 @@
 - A request with no date is never refused for its date. One that spans midnight may be for either day.
 - A quote's unknown name is reported ahead of a missing or bad value. Other routes ignore unknown
   names in a query.
+- A contract year's allowance is `free_rate` times this, rounded down to the cent: the premium paid by
+  the day, less what earlier contract years' withdrawals drew from layers. What's left of it is that
+  less the year's free amounts, or 0.00 if they're more. What isn't used in a contract year is lost.
 - A contract year begins on each anniversary of the issue. In a common year, February 29 has its
   anniversary on March 1, for a contract and for a deposit.
 - Nothing can be quoted or recorded for a day before the contract's latest withdrawal. So load an old

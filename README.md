@@ -73,7 +73,8 @@ The numbers are those of the rules in NOTES.md.
 
 **Proved** of each quote, deposit and withdrawal (src/history.stet):
 - The free amount is all that's left of the contract year's allowance, or the whole withdrawal if
-  that's less (1).
+  that's less. The allowance leaves out what earlier contract years drew, and if more than it has
+  already been free, nothing is (1).
 - A deposit is drawn only if every older one is empty or is emptied, and never for more than it holds
   (2, 6).
 - The free amount and the draws add up exactly to the gross withdrawal (3).
@@ -88,8 +89,10 @@ The numbers are those of the rules in NOTES.md.
 - The terms and the earlier withdrawals stay as they were, and so does each deposit, except that more
   of it may be drawn. No deposit is added with a date before a recorded withdrawal (6).
 - A *sound* history stays sound, and a new contract's is sound. That means that no more has been
-  withdrawn than was deposited, the deposits have lost just what wasn't free, the entries are numbered
-  without gaps, and on no day is what's left of the allowance below zero (1, 6).
+  withdrawn than was deposited, the deposits have lost just what wasn't free, and the entries are
+  numbered without gaps (6).
+- No change puts any day's free amounts over its allowance, and a new contract's are within it (1). One
+  whose withdrawals were recorded under a larger allowance may be over already, and is still sound.
 
 **Proved** of a sound history (src/history_proofs.stet): the open layers cover any withdrawal that the
 balance allows, and every quote, deposit or withdrawal is answered or refused, without a panic.

@@ -86,6 +86,17 @@ fn History.free_in_year_of(self, on: Date) -> i128 {
   })
 }
 
+// What withdrawals drew from layers before the contract year that has this day.
+fn History.drawn_before_year_of(self, on: Date) -> i128 {
+  claim if @is_open_on(on) { result == @drawn_in_years_before(on) }
+
+  maps.sum(@withdrawals, taken => if @terms.year_of(taken.taken_on) < @terms.year_of(on) {
+    taken.gross.units - taken.free.units
+  } else {
+    0
+  })
+}
+
 // ## Quotes
 
 // Nothing may be dated before a recorded withdrawal, since that could change what it should have
@@ -99,8 +110,12 @@ fn History.date_refusal(self, on: Date) -> Refusal? {
 fn History.allowance_left(self, on: Date) -> Money {
   claim if @is_open_on(on) { @is_allowance_left(result, on) }
 
-  allowance = money.share(Usd.units(Int(@paid_by(on))), @terms.free_rate)
-  allowance - Usd.units(Int(@free_in_year_of(on)))
+  base = Usd.units(Int(@paid_by(on) - @drawn_before_year_of(on)))
+  allowance = money.share(base, @terms.free_rate)
+  used = Usd.units(Int(@free_in_year_of(on)))
+
+  // More may have been used, by withdrawals that were recorded when the allowance was larger.
+  if used < allowance { allowance - used } else { 0 }
 }
 
 // Deposits that were paid on one day are as old as the order in which they were recorded.

@@ -232,7 +232,7 @@ test "a withdrawal is priced on the day that it names, which can't be in the fut
     late = staff.post(path, `{"gross":1,"taken_on":"2021-06-14"}`)
     expect late.status() == 409 and late.text_at("code") == "before_last_withdrawal"
     expect quote(staff, "A-1", "1&on=2022-06-14").json_at("allowance_left") == "0.00"
-    expect quote(staff, "A-1", "1&on=2022-06-15").json_at("allowance_left") == "1000.00"
+    expect quote(staff, "A-1", "1&on=2022-06-15").json_at("allowance_left") == "900.00"
   })
 }
 
