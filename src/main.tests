@@ -74,15 +74,42 @@ test "a session ends at a new password, at logout and after 12 hours" {
   })
 }
 
-test "a new ADMIN_NAME adds an admin, who can't remove another" {
+// Starts the server again with this ADMIN_NAME.
+fn restart_with_admin(name: Str) {
+  kill()
+  start(["ADMIN_NAME={name}", "ADMIN_PASSWORD={name}'s password"])
+}
+
+fn add_admin(name: Str) -> TestClient {
+  restart_with_admin(name)
+  log_in(name)
+}
+
+// The path by which this account is removed.
+fn path_of(name: Str) -> Text {
+  found = test_db.rows("select name, id from st_member").first_where(row => row[0] == name)
+  "/staff/{(found else panic("it has an account"))[1] else panic("it has an id")}"
+}
+
+test "a new ADMIN_NAME adds an admin, who can shut out the first but not the keys that it made" {
   with_server(() => {
-    kill()
-    start(["ADMIN_NAME=zoe", "ADMIN_PASSWORD=zoe's password"])
-    zoe = log_in("zoe")
-    listed = zoe.get("/staff")
-    expect listed.text_at("items.0.name") == "admin"
-    expect zoe.delete("/staff/{listed.text_at("items.0.id")}").status() == 403
-    expect admin().get("/staff").status() == 200
+    (first, ann, zoe) = (admin(), add_staff("ann"), add_admin("zoe"))
+    add_example(first)
+    made = add_client(first, "planner")
+    tool = with_key("planner", made.text_at("key"))
+
+    expect zoe.delete(path_of("admin")).status() == 204
+    expect first.get("/staff").status() == 401
+    expect anonymous().post("/login", name_and_password("admin")).status() == 401
+    restart_with_admin("admin")
+    expect first.get("/staff").status() == 401
+    expect anonymous().post("/login", name_and_password("admin")).status() == 401
+
+    expect quote(tool, "A-1", "2000").status() == 200
+    expect zoe.delete("/clients/1/keys/{made.text_at("id")}").status() == 204
+    expect quote(tool, "A-1", "2000").status() == 401
+
+    for caller in [zoe, ann] { expect caller.delete(path_of("zoe")).status() == 403 }
   })
 }
 
