@@ -3,6 +3,7 @@
 import codec
 import json
 import keys { FakeKeys }
+import sql
 import tasks
 import server/access_test { Customer }
 import server/db { Schema }
@@ -825,6 +826,129 @@ test "a change with no date isn't refused when the next day's withdrawal overtak
 
     expect reply.status() == 201
     expect reply.text_at(dated) == "2027-03-02"
+  })
+}
+
+// ## Removing admins
+
+const hold_function: Sql = """
+  create function hold() returns trigger language plpgsql as $$ begin
+    perform pg_advisory_xact_lock_shared(1);
+    return coalesce(new, old);
+  end $$
+  """
+
+// Runs `requests`. For their first second, a write waits if it sets off the trigger function
+// `hold`.
+fn while_holding<R: Owned>(requests: fn() -> R) -> R {
+  (_, replies) = tasks.all(
+    () => db.transaction_no_retry(tx => {
+      _ = tx.execute_and_count("select pg_advisory_xact_lock(1)")
+      wait(1500ms)
+    }),
+    () => {
+      wait(500ms)
+      requests()
+    },
+  )
+
+  replies
+}
+
+// Three admins each remove their target, one after another in this order. Returns each one's
+// status, and who remains.
+fn removals_in_turn(targets: [Int], order: [Int]) -> (List<Int>, List<Bool>) {
+  var statuses = List.filled(3, 0), remains = List.filled(3, true)
+  for caller in order {
+    target = targets[caller]
+    if not remains[caller] {
+      statuses[caller] = 401
+    } else if target == caller {
+      statuses[caller] = 403
+    } else {
+      statuses[caller] = if remains[target] { 204 } else { 404 }
+      remains[target] = false
+    }
+  }
+
+  (statuses, remains)
+}
+
+test "admins who remove each other at the same moment take turns, so one remains" {
+  set_time_limit(5m)
+
+  // These are all the shapes that it can take, such as a pair and a ring.
+  targets = each([0, 1, 2], [0, 1, 0], [0, 0, 0], [0, 0, 1], [1, 0, 2], [1, 0, 0], [1, 2, 0])
+  orders = [[0, 1, 2], [0, 2, 1], [1, 0, 2], [1, 2, 0], [2, 0, 1], [2, 1, 0]]
+  with_server(() => {
+    admins = [admin(), add_admin("yan"), add_admin("zoe")]
+    paths = [path_of("admin"), path_of("yan"), path_of("zoe")]
+    with db.Pool = db.new_pool(), Db = test_db.of_scene() {
+      _ = db.execute("{hold_function}")
+      _ = db.execute(
+        "create trigger held before delete on st_member for each row execute function hold()"
+      )
+
+      statuses = while_holding(() => {
+        tasks.map_index(3, at => Int(admins[at].delete(paths[targets[at]]).status()))
+      })
+
+      remains = admins.map(caller => caller.get("/staff").status() == 200)
+      expect remains.has(true)
+      expect orders.any(order => removals_in_turn(targets, order) == (statuses, remains))
+    }
+  })
+}
+
+fn count_rows() -> Text? {
+  test_db.rows("""
+    select concat_ws(' ', (select count(*) from contract), (select count(*) from deposit),
+      (select count(*) from withdrawal), (select count(*) from client),
+      (select count(*) from st_key), (select count(*) from st_member))
+    """)[0][0]
+}
+
+test "once an admin's removal is answered, nothing of theirs that was under way is saved" {
+  set_time_limit(5m)
+  (path, body) = each(
+    ("/contracts", `{"id":"A-2","issued_on":"2020-01-01","free_rate":0,"schedule":[]}`),
+    ("/contracts/A-1/deposits", `{"amount":100}`),
+    ("/contracts/A-1/withdrawals", `{"gross":100}`),
+    ("/clients", `{"name":"mine"}`),
+    ("/clients/1/keys", `{"label":"mine","password":"admin's password"}`),
+    ("/staff", `{"name":"mine","password":"a way back in"}`),
+  )
+
+  with_server(() => {
+    (leaver, zoe) = (admin(), add_admin("zoe"))
+    add_two_layers(leaver, "A-1")
+    _ = add_client(leaver, "planner")
+    removal = path_of("admin")
+    with db.Pool = db.new_pool(), Db = test_db.of_scene() {
+      _ = db.execute("{hold_function}")
+      _ = db.execute("""
+        do $$ declare name text; begin
+          foreach name in array array['contract', 'deposit', 'withdrawal', 'client', 'st_key', 'st_member'] loop
+            execute format('create trigger held before insert on %I for each row execute function hold()', name);
+          end loop;
+        end $$
+        """)
+
+      (under_way, when_removed) = while_holding(
+        () => tasks.all(
+          () => leaver.post(path, body),
+          () => {
+            wait(500ms)
+            expect zoe.delete(removal).status() == 204
+            count_rows()
+          },
+        )
+      )
+
+      expect under_way.status() == 201  // The removal waited for it.
+      expect leaver.post(path, body).status() == 401
+      expect count_rows() == when_removed
+    }
   })
 }
 
