@@ -11,9 +11,6 @@
    any key can get a quote on any contract. A quote shows dates and amounts, and no names.
 5. **How is a mistaken deposit or withdrawal corrected?** The spec has no reversal, so there's none.
    Nor can a deposit that's reported late get its true date, once a later withdrawal is recorded.
-6. **How is an admin shut out?** Here nobody can remove one, not even that admin, or reset their
-   password. So one who leaves keeps full access until the database is edited by hand. The
-   alternative is to let admins remove each other, or to have a higher role that can.
 7. **Should a day be the administrator's own?** Here it's UTC's, so in New York the evening's requests
    with no date are dated tomorrow, and get an anniversary's lower rate a few hours early.
 8. **Is a limit of 5,000 withdrawals safe?** After that many, what's left can be quoted but never
@@ -32,6 +29,7 @@
 7. Only staff change a contract or list its history. A key can only ask for quotes.
 8. A deposit or a withdrawal that's retried under its key within a day is recorded once, whichever of
    us retries it.
+9. There's always an admin, and a removed one can do nothing.
 
 ## Other rules
 - A retry is the same request if its path and its body's values are, however the JSON is laid out. A
@@ -54,6 +52,7 @@
 - A deposit or a withdrawal is from 0.01 to 1,000,000,000. A contract can have 5,000 of each.
 - A contract number is 1 to 64 ASCII letters, digits, hyphens or underscores, and its case matters.
 - A session lasts 12 hours. If staff forget a password, an admin removes them and adds them again.
-- An admin is added only by starting the server with a new ADMIN_NAME, and nobody can remove one.
+- An admin is added only by starting the server with an ADMIN_NAME that it hasn't had before.
+- Removing someone waits for their writes that are already being saved.
 - A key is shown once, works until it's revoked, and may ask each copy for 6,000 quotes a minute.
 - Revoking a key takes its `id` and its own client. Anything else is 404, as is a key that's revoked.

@@ -41,6 +41,17 @@ Record that withdrawal, and make a key for an adviser's tool, which sends it as 
     api /clients --json '{"name": "Planner"}'
     api /clients/1/keys --json '{"label": "live", "password": "choose-a-long-secret"}'
 
+### Replacing an admin
+
+An admin can remove any other admin, but not themselves. When one leaves or forgets their password:
+
+1. Unless another admin can log in, restart the server with a new ADMIN_NAME and ADMIN_PASSWORD. Each
+   name adds an admin only once, so an old one neither resets a password nor undoes a removal.
+2. Log in as that admin, find the old one's `id` in `GET /staff`, and send `DELETE /staff/:id`. That
+   ends their sessions at once.
+3. The staff that they added and the clients' keys that they made go on working. Replace any whose
+   password or key they may have kept.
+
 ## Routes
 
 | Who | Route | Body or query (`?` is optional) |
@@ -113,6 +124,8 @@ is that one route alone gives quotes, and that its reply passes through `storage
 - That racing withdrawals don't take the same money twice, and that a crash or a lost reply leaves one
   saved whole or not at all (6).
 - That a retried deposit or withdrawal is recorded once, whoever retries it, and through any copy (8).
+- That an admin remains when several remove each other at once, and that a removed one can't log in or
+  save anything more (9).
 - Who may call each route (7), how long sessions and keys last, and a key's limit on quotes.
 - That a stranger can't tell whether a contract exists, that a key can't see a detail of the history
   which no quote depends on, and that no key or password is stored or logged as it was sent.

@@ -18,4 +18,5 @@ limits src/main.stet
   only src/access may use owned.owner_by_row_in
   only src/clients may use api_keys_sql.device_key_rights, api_keys_sql.list_device_keys, api_keys_sql.revoke_device_keys
   only src/clients, src/staff may use idempotency_sql.write
+  only src/staff may use members.allowed_by_app
   nobody may use other opt-outs

@@ -1,4 +1,5 @@
 // Staff log in with a password. An admin adds and removes them.
+import error
 import json { Json }
 import server/account { Password }
 import server/db { Tx }
@@ -59,6 +60,12 @@ data StaffList is Json { items: List<members.Member> }
 
 fn list_staff(_: Admin) -> StaffList { StaffList { items: members_sql.list().items } }
 
+// The caller is an admin who isn't removed here, so one always remains. Every write locks its
+// caller's session until it commits, so if two remove each other, one waits and then gets 401.
 fn remove_staff(admin: Admin, edit tx: Tx, id: Str) {
-  members.remove_account(edit tx, id, members.as_staff(admin.staff), accounts)
+  if id == admin.staff.id {
+    fail error.forbidden("You can't remove yourself.", code: "outranked")
+  }
+
+  members.remove_account(edit tx, id, members.allowed_by_app(), accounts)
 }
