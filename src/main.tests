@@ -5,6 +5,7 @@ import json
 import keys { FakeKeys }
 import sql
 import tasks
+import time
 import server/access_test { Customer }
 import server/db { Schema }
 import server/owned
@@ -826,6 +827,32 @@ test "a change with no date isn't refused when the next day's withdrawal overtak
 
     expect reply.status() == 201
     expect reply.text_at(dated) == "2027-03-02"
+  })
+}
+
+// ## Time zones
+
+fn set_clock(to: Str) {
+  move_clock((time.parse(to) else panic("it's a time")) - Clock.now())
+}
+
+test "at 6 pm in Los Angeles it's still today, though not if the zone is unset" {
+  with_server(() => {
+    set_clock("2026-06-15T01:00:00Z")
+    staff = admin()
+    add_example(staff)
+    in_utc = quote(staff, "A-1", "12000")
+    expect in_utc.text_at("on") == "2026-06-15" and in_utc.json_at("charge") == "335.00"
+
+    start(["TIME_ZONE=America/Los_Angeles"])
+    evening = quote(staff, "A-1", "12000")
+    expect evening.text_at("on") == "2026-06-14"
+    expect evening.json_at("draws.0.rate") == "0.040000" and evening.json_at("charge") == "435.00"
+    early = staff.post("/contracts/A-1/withdrawals", `{"gross":12000,"taken_on":"2026-06-15"}`)
+    expect early.status() == 422 and early.text_at("code") == "in_future"
+
+    set_clock("2026-06-15T07:00:00Z")
+    expect quote(staff, "A-1", "12000").body == in_utc.body
   })
 }
 
