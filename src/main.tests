@@ -5,7 +5,7 @@ import json
 import keys { FakeKeys }
 import sql
 import tasks
-import time
+import time { Date }
 import server/access_test { Customer }
 import server/db { Schema }
 import server/owned
@@ -14,6 +14,7 @@ import server/scenarios {
 }
 import server/test_db
 import server/two_worlds
+import ./dates { date }
 import ./money { Usd }
 import ./storage
 
@@ -853,6 +854,45 @@ test "at 6 pm in Los Angeles it's still today, though not if the zone is unset" 
 
     set_clock("2026-06-15T07:00:00Z")
     expect quote(staff, "A-1", "12000").body == in_utc.body
+  })
+}
+
+// Has every route that goes by today's date show which day that is.
+fn expect_today(staff: TestClient, today: Date) {
+  tomorrow = today.plus_days(1) else panic("it has a next day")
+  expect quote(staff, "A-1", "1").text_at("on") == "{today}"
+  expect staff.post("/contracts/A-1/deposits", `{"amount":1}`).text_at("paid_on") == "{today}"
+  expect withdraw(staff, "A-1", "1").text_at("taken_on") == "{today}"
+  expect add_contract(staff, "{today}", issued_on: "{today}").status() == 201
+
+  for early in [
+    add_contract(staff, "B-1", issued_on: "{tomorrow}"),
+    deposit(staff, "A-1", "1", "{tomorrow}"),
+    staff.post("/contracts/A-1/withdrawals", "\{\"gross\":1,\"taken_on\":\"{tomorrow}\"}"),
+  ] {
+    expect early.status() == 422 and early.text_at("code") == "in_future"
+  }
+}
+
+test "every route's day turns at the zone's midnight, on either side of UTC and of summer time" {
+  (zone, day, begins) = each(
+    ("UTC", "2027-03-03", "2027-03-03T00:00:00Z"),
+    ("America/Los_Angeles", "2027-03-14", "2027-03-14T08:00:00Z"),
+    ("America/Los_Angeles", "2027-03-15", "2027-03-15T07:00:00Z"),
+    ("Pacific/Pago_Pago", "2028-02-29", "2028-02-29T11:00:00Z"),
+    ("Asia/Kathmandu", "2027-03-03", "2027-03-02T18:15:00Z"),
+    ("Pacific/Kiritimati", "2028-01-01", "2027-12-31T10:00:00Z"),
+  )
+
+  with_server(() => {
+    start(["TIME_ZONE={zone}"])
+    set_clock(begins)
+    move_clock(-1m)
+    staff = admin()
+    add_example(staff)
+    expect_today(staff, date(day).plus_days(-1) else panic("it has an eve"))
+    set_clock(begins)
+    expect_today(staff, date(day))
   })
 }
 
