@@ -11,8 +11,6 @@
    any key can get a quote on any contract. A quote shows dates and amounts, and no names.
 5. **How is a mistaken deposit or withdrawal corrected?** The spec has no reversal, so there's none.
    Nor can a deposit that's reported late get its true date, once a later withdrawal is recorded.
-7. **Should a day be the administrator's own?** Here it's UTC's, so in New York the evening's requests
-   with no date are dated tomorrow, and get an anniversary's lower rate a few hours early.
 8. **Is a limit of 5,000 withdrawals safe?** After that many, what's left can be quoted but never
    withdrawn. The alternative is no limit, and changes that get slower as a history grows.
 
@@ -34,8 +32,9 @@
 ## Other rules
 - A retry is the same request if its path and its body's values are, however the JSON is laid out. A
   request that's refused doesn't use up its key. On other routes, each caller has their own keys.
-- Days are in UTC. A quote may be for a future day, but nothing can be recorded for one.
-- A request with no date is never refused for its date. One that spans midnight may be for either day.
+- Today is TIME_ZONE's day. A quote may be for a future day, but nothing can be recorded for one.
+- A request with no date is never refused for its date, except just after a move to an earlier zone.
+  One that spans midnight may be for either day.
 - A quote's unknown name is reported ahead of a missing or bad value. Other routes ignore unknown
   names in a query.
 - A contract year's allowance is `free_rate` times this, rounded down to the cent: the premium paid by

@@ -13,8 +13,15 @@ Postgres 14 or later has to be installed, but needn't be running.
     stet run        # serves http://127.0.0.1:8080, on a development database
     stet release    # or writes a release to out/, which runs on the Postgres that DATABASE_URL names
 
-Any number of copies can share a database, if their clocks agree. Restart them if you restore it or
-edit it by hand, since they keep their quotes in memory.
+Set `TIME_ZONE` to an IANA name, such as `America/Los_Angeles`, or it's UTC. That zone's day is
+"today", for a date that's left out and for what counts as the future. With an unknown name the server
+doesn't start. The zones' rules are built in, so build it with a newer Stet if yours change.
+
+Recorded dates never move. So after a move to an earlier zone, a contract with a withdrawal dated
+tomorrow waits for that day: until then it takes no change, and a quote needs an `on`.
+
+Any number of copies can share a database, if they have the same `TIME_ZONE` and their clocks agree.
+Restart them if you restore it or edit it by hand, since they keep their quotes in memory.
 
 In another shell, log in, and add a contract with two deposits:
 
@@ -116,7 +123,8 @@ is that one route alone gives quotes, and that its reply passes through `storage
 
 **Only tested:**
 - That each route passes on the amount and the date that it was sent, loads and saves the history
-  faithfully, knows what day it is, writes its JSON, and gives the right reason for a refusal.
+  faithfully, knows what day it is in `TIME_ZONE`, writes its JSON, and gives the right reason for a
+  refusal.
 - That a quote with an unknown name in its query is refused.
 - That a quote is kept until its own contract changes, and that no quote or refusal from before a
   deposit or a withdrawal is returned, even by another copy of the server (5). The contract is checked

@@ -13,7 +13,10 @@ limits src/main.stet
 
   // A route that read the clock itself could find that a history has since moved on to the next day.
   // So storage says what day it is, and contracts only dates a contract that has no history yet.
-  only src/contracts, src/storage, deps/server may use Clock.now
+  only src/contracts, src/storage may use src/calendar.today
+
+  // A day that's worked out anywhere else could be another time zone's.
+  only src/calendar, deps/server may use Clock.now
 
   only src/access may use owned.owner_by_row_in
   only src/clients may use api_keys_sql.device_key_rights, api_keys_sql.list_device_keys, api_keys_sql.revoke_device_keys

@@ -9,6 +9,7 @@ import server/row
 import server/row_ids { Id }
 import server/verbs { Verbs }
 import ./access { Contracts, Keeper }
+import ./calendar
 import ./money { Rate }
 import ./refusals
 import ./schedules { Schedule }
@@ -38,7 +39,7 @@ data Contract is Json, Row {
 }
 
 fn add_contract(staff: Staff<Text>, edit tx: Tx, new: NewContract) -> Created<Contract> {
-  if new.issued_on > time.date(Clock.now()) { fail refusals.to_error(:in_future) }
+  if new.issued_on > calendar.today() { fail refusals.to_error(:in_future) }
 
   added = access.add_contract(edit tx, staff, """
     id = {new.id}, issued_on = {new.issued_on}, free_rate = {new.free_rate},

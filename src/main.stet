@@ -12,6 +12,7 @@ import server/members
 import server/session
 import server/session_sql
 import ./access
+import ./calendar
 import ./clients
 import ./contracts
 import ./database
@@ -48,6 +49,7 @@ fn main() {
 
   // Check the settings first, since a migration can't be undone.
   http_config.validate(host)
+  time_zone = calendar.zone_from_settings()
   session.bearer_only()
   account.reserve_hash_memory()
 
@@ -64,7 +66,9 @@ fn main() {
   // Up to four cores serve requests. They share what's created above, and the database's
   // connections.
   cores.each(config.core_count(port), _ => {
-    with Db = opened, session.Sessions = session_sql.in_db() {
+    with Db = opened,
+        session.Sessions = session_sql.in_db(),
+        settings.Given = settings.give(time_zone) {
       http.serve(host, port, http_config, access.sign_in, http.json_errors, add_routes)
     }
   })

@@ -6,11 +6,12 @@ import keys { FakeKeys }
 import sql
 import tasks
 import time { Date }
+import zone { Zone }
 import server/access_test { Customer }
 import server/db { Schema }
 import server/owned
 import server/scenarios {
-  Reply, TestClient, anonymous, as_user, checkpoint, kill, move_clock, start, wait,
+  Reply, TestClient, anonymous, as_user, checkpoint, kill, move_clock, run_command, start, wait,
 }
 import server/test_db
 import server/two_worlds
@@ -611,7 +612,9 @@ test "an answer that's overtaken by a deposit or a withdrawal is worked out agai
     staff = admin()
     add_two_layers(staff, "A-1")
     var charges = List<Text>()
-    with db.Pool = db.new_pool(), Db = test_db.of_scene() {
+    with db.Pool = db.new_pool(),
+        Db = test_db.of_scene(),
+        settings.Given = settings.give(Zone.new_utc()) {
       charge = storage.read_current(owned.any_tenant<access.OneContract>("A-1"), _ => {
         worked_out = quote(staff, "A-1", "2000").json_at("charge")
         charges.push(worked_out)
@@ -875,7 +878,7 @@ fn expect_today(staff: TestClient, today: Date) {
 }
 
 test "every route's day turns at the zone's midnight, on either side of UTC and of summer time" {
-  (zone, day, begins) = each(
+  (name, day, begins) = each(
     ("UTC", "2027-03-03", "2027-03-03T00:00:00Z"),
     ("America/Los_Angeles", "2027-03-14", "2027-03-14T08:00:00Z"),
     ("America/Los_Angeles", "2027-03-15", "2027-03-15T07:00:00Z"),
@@ -885,7 +888,7 @@ test "every route's day turns at the zone's midnight, on either side of UTC and 
   )
 
   with_server(() => {
-    start(["TIME_ZONE={zone}"])
+    start(["TIME_ZONE={name}"])
     set_clock(begins)
     move_clock(-1m)
     staff = admin()
@@ -893,6 +896,33 @@ test "every route's day turns at the zone's midnight, on either side of UTC and 
     expect_today(staff, date(day).plus_days(-1) else panic("it has an eve"))
     set_clock(begins)
     expect_today(staff, date(day))
+  })
+}
+
+test "after a move to an earlier zone, a withdrawal keeps its date and its contract waits for it" {
+  with_server(() => {
+    set_clock("2026-06-15T01:00:00Z")
+    staff = admin()
+    add_example(staff)
+    taken = withdraw(staff, "A-1", "2000")
+    expect taken.text_at("taken_on") == "2026-06-15"
+
+    start(["TIME_ZONE=America/Los_Angeles"])
+    expect staff.get("/contracts/A-1/withdrawals").json_at("items.0") == taken.body
+    expect withdraw(staff, "A-1", "1").text_at("code") == "before_last_withdrawal"
+    expect quote(staff, "A-1", "1").text_at("code") == "before_last_withdrawal"
+    set_clock("2026-06-15T07:00:00Z")
+    expect withdraw(staff, "A-1", "1").text_at("taken_on") == "2026-06-15"
+  })
+}
+
+test "with an unknown zone the server names the setting, and stops before it touches the database" {
+  name = each("America/Los_Angles", "America", "+05:00", "../UTC")
+  test_db.run(main, [], autostart: false, () => {
+    ended = run_command("TIME_ZONE={name}")
+    expect ended.exit_code == 2 and ended.stderr.contains("TIME_ZONE")
+    expect test_db.rows("select tablename from pg_tables where schemaname = current_schema()")
+      .is_empty()
   })
 }
 

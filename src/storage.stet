@@ -6,6 +6,7 @@ import server/db { Tx }
 import server/db_group
 import server/row
 import ./access { Contract, Keeper }
+import ./calendar { today }
 import ./history { Deposit, History, Refusal, Terms, Withdrawal }
 import ./refusals
 
@@ -23,8 +24,6 @@ const not_loaded = History {
     schedule: json.AsText([]),
   },
 }
-
-fn today() -> Date { time.date(Clock.now()) }
 
 // Locks the contract, calls `change` with its history and today's date, and saves the difference.
 // Returns what `change` does, and the history as it's now stored.
