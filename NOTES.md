@@ -1,18 +1,7 @@
 # Notes
 
 ## Open questions about the spec
-2. **Does a free amount use up a layer?** The spec counts it apart from the layer draws, so here it
-   doesn't. That premium stays in its layer, and a later withdrawal draws it at that layer's rate.
-   So an old layer can shield new money: take 10,000 out free over ten years, pay in a new 10,000, and
-   it can all be taken that day for nothing. If free amounts used up layers, 8,000 would cost 7%.
-3. **Can earnings be withdrawn?** The spec gives the service no interest or account value. So it
-   refuses a withdrawal, or a quote, for more than was deposited less what was already withdrawn.
-4. **May an adviser's tool ask about any contract?** The spec doesn't tie advisers to contracts, so
-   any key can get a quote on any contract. A quote shows dates and amounts, and no names.
-5. **How is a mistaken deposit or withdrawal corrected?** The spec has no reversal, so there's none.
-   Nor can a deposit that's reported late get its true date, once a later withdrawal is recorded.
-8. **Is a limit of 5,000 withdrawals safe?** After that many, what's left can be quoted but never
-   withdrawn. The alternative is no limit, and changes that get slower as a history grows.
+None.
 
 ## Rules that must always hold
 1. I never get more free than what's left of this contract year's allowance, and I'm not charged
@@ -40,6 +29,9 @@
 - A contract year's allowance is `free_rate` times this, rounded down to the cent: the premium paid by
   the day, less what earlier contract years' withdrawals drew from layers. What's left of it is that
   less the year's free amounts, or 0.00 if they're more. What isn't used in a contract year is lost.
+- A free amount uses up no layer. That premium stays in its layer, for a later withdrawal to draw.
+- No more can be withdrawn, or quoted, than was deposited less what has been withdrawn.
+- There's no reversal of a deposit or a withdrawal.
 - A contract year begins on each anniversary of the issue. In a common year, February 29 has its
   anniversary on March 1, for a contract and for a deposit.
 - Nothing can be quoted or recorded for a day before the contract's latest withdrawal. So load an old
@@ -48,10 +40,12 @@
 - Of two deposits on one day, the one that was recorded first is the older.
 - The charge comes out of the gross withdrawal, and `net` is what's left.
 - A schedule has at most 100 rates, and none is above the one before it.
-- A deposit or a withdrawal is from 0.01 to 1,000,000,000. A contract can have 5,000 of each.
+- A deposit or a withdrawal is from 0.01 to 1,000,000,000. A contract can have 5,000 of each, and
+  after 5,000 withdrawals what's left can be quoted but not withdrawn.
 - A contract number is 1 to 64 ASCII letters, digits, hyphens or underscores, and its case matters.
 - A session lasts 12 hours. If staff forget a password, an admin removes them and adds them again.
 - An admin is added only by starting the server with an ADMIN_NAME that it hasn't had before.
 - Removing someone waits for their writes that are already being saved.
+- Any key may ask about any contract.
 - A key is shown once, works until it's revoked, and may ask each copy for 6,000 quotes a minute.
 - Revoking a key takes its `id` and its own client. Anything else is 404, as is a key that's revoked.

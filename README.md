@@ -23,6 +23,8 @@ tomorrow waits for that day: until then it takes no change, and a quote needs an
 Any number of copies can share a database, if they have the same `TIME_ZONE` and their clocks agree.
 Restart them if you restore it or edit it by hand, since they keep their quotes in memory.
 
+Many simultaneous changes to a very long history can delay other contracts' requests.
+
 In another shell, log in, and add a contract with two deposits:
 
     TOKEN=$(curl -s 127.0.0.1:8080/login --json '{"name": "admin", "password": "choose-a-long-secret"}' \
@@ -47,6 +49,9 @@ Record that withdrawal, and make a key for an adviser's tool, which sends it as 
     api /contracts/A-1/withdrawals --json '{"gross": 12000, "taken_on": "2026-12-01"}' -H 'Idempotency-Key: w-1'
     api /clients --json '{"name": "Planner"}'
     api /clients/1/keys --json '{"label": "live", "password": "choose-a-long-secret"}'
+
+**Any key may ask about any contract,** and from its quotes the holder can work out the contract's
+balance and deposits. Give keys only to those who may know them.
 
 ### Replacing an admin
 
