@@ -7,16 +7,20 @@ None.
 1. I never get more free than what's left of this contract year's allowance, and I'm not charged
    while some of it is left.
 2. A deposit of mine is drawn only after every older one is used up.
-3. The free amount and the layer draws add up to exactly what I withdraw.
+3. The free amount, the layer draws and the earnings add up to exactly what I withdraw.
 4. Each layer costs me its drawn amount times the rate for its completed years, rounded down to the
    cent.
-5. Once a deposit or a withdrawal is saved, nobody is given, or refused, a quote from the history
-   before it.
+5. Once a deposit, a withdrawal, a valuation or a surrender is saved, nobody is given, or refused, a
+   quote from the history before it.
 6. No money is withdrawn twice, and what I was charged never changes afterward.
 7. Only staff change a contract or list its history. A key can only ask for quotes.
-8. A deposit or a withdrawal that's retried under its key within a day is recorded once, whichever of
-   us retries it.
+8. A deposit, a withdrawal, a valuation or a surrender that's retried under its key within a day is
+   recorded once, whichever of us retries it, and gets its first reply even if the contract has closed.
 9. There's always an admin, and a removed one can do nothing.
+10. I never take out more than my account value, and a surrender takes exactly all of it, after which
+    my contract never changes.
+11. Earnings are drawn only when every deposit that was paid by the day is used up, and are never
+    charged.
 
 ## Other rules
 - A retry is the same request if its path and its body's values are, however the JSON is laid out. A
@@ -24,14 +28,24 @@ None.
 - Today is TIME_ZONE's day. A quote may be for a future day, but nothing can be recorded for one.
 - A request with no date is never refused for its date, except just after a move to an earlier zone.
   One that spans midnight may be for either day.
-- A quote's unknown name is reported ahead of a missing or bad value. Other routes ignore unknown
-  names in a query.
+- An unknown name in the query of a quote, or of a change to a history, is reported ahead of a missing
+  or bad value, and ahead of a retry's first reply. Other routes ignore unknown names in a query.
 - A contract year's allowance is `free_rate` times this, rounded down to the cent: the premium paid by
   the day, less what earlier contract years' withdrawals drew from layers. What's left of it is that
   less the year's free amounts, or 0.00 if they're more. What isn't used in a contract year is lost.
+  Neither valuations nor drawn earnings change it.
 - A free amount uses up no layer. That premium stays in its layer, for a later withdrawal to draw.
-- No more can be withdrawn, or quoted, than was deposited less what has been withdrawn.
-- There's no reversal of a deposit or a withdrawal.
+- A loss doesn't shrink the layers, and only what's drawn is charged.
+- No more can be withdrawn, or quoted, than the day's account value.
+- There's no reversal of a deposit, a withdrawal or a surrender. A valuation never changes either, and
+  is corrected by another for the same date.
+- A surrender and its quote are refused if a deposit or a valuation is dated after their day. Their
+  other dates are checked first.
+- A surrender works for 0.00, for more than 1,000,000,000, and after 5,000 withdrawals. An ordinary
+  withdrawal that empties a contract leaves it open.
+- A closed contract answers `surrendered` whatever the date or the amount. Only a malformed request, a
+  retry and a reused key are answered ahead of that.
+- A closed contract's account value is 0.00, and its `valued_on` is the one that its surrender rested on.
 - A contract year begins on each anniversary of the issue. In a common year, February 29 has its
   anniversary on March 1, for a contract and for a deposit.
 - Nothing can be quoted or recorded for a day before the contract's latest withdrawal. So load an old
@@ -40,8 +54,8 @@ None.
 - Of two deposits on one day, the one that was recorded first is the older.
 - The charge comes out of the gross withdrawal, and `net` is what's left.
 - A schedule has at most 100 rates, and none is above the one before it.
-- A deposit or a withdrawal is from 0.01 to 1,000,000,000. A contract can have 5,000 of each, and
-  after 5,000 withdrawals what's left can be quoted but not withdrawn.
+- A deposit or an ordinary withdrawal is from 0.01 to 1,000,000,000, and a valuation may also be 0.00.
+  A contract can have 5,000 of each. After 5,000 withdrawals, what's left can only be surrendered.
 - A contract number is 1 to 64 ASCII letters, digits, hyphens or underscores, and its case matters.
 - A session lasts 12 hours. If staff forget a password, an admin removes them and adds them again.
 - An admin is added only by starting the server with an ADMIN_NAME that it hasn't had before.
