@@ -4,12 +4,13 @@ import json { Json }
 import sql { Row }
 import time { Date }
 import server/db { Page, Tx }
-import server/http { Request, Response }
+import server/http { Later, Request, Response }
 import server/owned
 import server/verbs { Verbs }
 import ./access { Keeper }
 import ./history { Deposit }
 import ./money { Amount }
+import ./query_names
 import ./retries
 import ./schedules { Schedule }
 import ./storage
@@ -21,7 +22,9 @@ pub fn add_routes(edit router: http.Router<Text>) {
 
 data NewDeposit is Json { amount: Amount, paid_on: Date? = none, schedule: Schedule? = none }
 
-fn add_deposit(keeper: Keeper, edit tx: Tx, request: Request, new: NewDeposit) -> Response {
+fn add_deposit(keeper: Keeper, edit tx: Tx, request: Request, body: Later<NewDeposit>) -> Response {
+  query_names.allow_only(request, [])
+  new = body.read()
   retries.once(edit tx, request, new, same => {
     (number, saved) = storage.update(edit same, keeper, (stored, today) => {
       stored.deposit(new.amount, new.paid_on else today, new.schedule, today)

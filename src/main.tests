@@ -474,6 +474,25 @@ test "a refusal doesn't use up its key, a retry may be laid out anew, and a key 
   })
 }
 
+test "a change refuses any name in its query, even in a retry or with a bad body" {
+  with_server(() => {
+    staff = admin()
+    for id in ["A-1", "A-2"] { add_two_layers(staff, id) }
+    for at, (path, body) in changes {
+      retrying = under_key(staff, "key {at}")
+      expect retrying.post("{path}?", body).status() == 201
+      entries = count_entries()
+      for name in ["taken_on", "paid_on", "on", "gross"] {
+        expect_unknown_name(staff.post("{path}?{name}=2026-01-01", body), name)
+        expect_unknown_name(retrying.post("{path}?{name}", body), name)
+        expect_unknown_name(staff.post("{path}?{name}=1", "[]"), name)
+      }
+
+      expect count_entries() == entries
+    }
+  })
+}
+
 // ## Quotes
 
 fn quote(client: TestClient, id: Str, gross: Str) -> Reply {

@@ -1,8 +1,6 @@
 // Serves quotes, and keeps each until its contract changes.
-import error
 import json { Json }
 import time { Date }
-import url
 import server/cached
 import server/db { Tx }
 import server/http
@@ -10,6 +8,7 @@ import server/verbs { Verbs }
 import ./access { Asker, Contract }
 import ./history { Quote }
 import ./money { Amount }
+import ./query_names
 import ./refusals
 import ./storage
 
@@ -37,23 +36,12 @@ Proposal is cached.Question<Contract> {
 
 data Asked is http.Query { gross: Amount, on: Date? = none }
 
-// The library skips names that Asked doesn't have, so a misspelled `on` would be taken for today.
-fn refuse_unknown_names(request: http.Request) {
-  (_, query) = request.target().cut('?')
-  for param in url.parse_query(query else "") {
-    if param.name is not "gross" | "on" {
-      unknown = error.bad_request("isn't a known field", code: "unknown_name")
-      fail error.with_field(unknown, param.name)
-    }
-  }
-}
-
 fn show_quote(asker: Asker, request: http.Request, query: http.Later<Asked>) -> Quote {
   claim if succeeds {
     last storage.read_current<Quote> returned checked and checked == result
   }
 
-  refuse_unknown_names(request)
+  query_names.allow_only(request, ["gross", "on"])
   asked = query.read()
   storage.read_current(asker.contract, today => {
     proposal = Proposal { gross: asked.gross, on: asked.on else today }

@@ -4,12 +4,13 @@ import json { Json }
 import sql { Row }
 import time { Date }
 import server/db { Page, Tx }
-import server/http { Request, Response }
+import server/http { Later, Request, Response }
 import server/owned
 import server/verbs { Verbs }
 import ./access { Keeper }
 import ./history { Withdrawal }
 import ./money { Amount }
+import ./query_names
 import ./retries
 import ./storage
 
@@ -22,7 +23,14 @@ data NewWithdrawal is Json { gross: Amount, taken_on: Date? = none }
 data Listed is Json, Row { number: Int, withdrawal: format.Flat<Withdrawal> }
 
 // It's priced under the contract's lock, and never from a kept quote.
-fn add_withdrawal(keeper: Keeper, edit tx: Tx, request: Request, new: NewWithdrawal) -> Response {
+fn add_withdrawal(
+  keeper: Keeper,
+  edit tx: Tx,
+  request: Request,
+  body: Later<NewWithdrawal>,
+) -> Response {
+  query_names.allow_only(request, [])
+  new = body.read()
   retries.once(edit tx, request, new, same => {
     (number, saved) = storage.update(edit same, keeper, (stored, today) => {
       stored.withdraw(new.gross, new.taken_on else today, today)
