@@ -113,6 +113,14 @@ Withdrawals is tables.OfTenant {
   tenant_column = "contract_id"
 }
 
+pub type Valuations {}
+
+Valuations is tables.OfTenant {
+  Tenant = OneContract
+  name = "valuation"
+  tenant_column = "contract_id"
+}
+
 pub type Clients {}
 Clients is tables.Shared { name = "client" }
 
@@ -135,11 +143,13 @@ pub fn add_contract(
 pub fn terms(contract: Contract) -> sql.Rows<Contracts> { Contracts.readable(contract) }
 pub fn deposits(contract: Contract) -> sql.Rows<Deposits> { Deposits.readable(contract) }
 pub fn withdrawals(contract: Contract) -> sql.Rows<Withdrawals> { Withdrawals.readable(contract) }
+pub fn valuations(contract: Contract) -> sql.Rows<Valuations> { Valuations.readable(contract) }
 
 // This is the only way to write a contract's history, so every change takes the contract's lock.
 pub fn Keeper.history_key(self) -> db_group.Key {
   db_group.owned_tables(Contracts.writable(@contract))
     .with_table(Deposits.writable(@contract))
     .with_table(Withdrawals.writable(@contract))
+    .with_table(Valuations.writable(@contract))
     .key([])
 }

@@ -80,5 +80,22 @@ pub Migrations is db.Schema {
       "create_client",
       "create table client (id bigserial primary key, name text not null unique)",
     ),
+
+    // An older build would ignore valuations, and pay out money that isn't there.
+    db.step(
+      "create_valuation",
+      """
+        create table valuation (
+          contract_id text not null references contract,
+          number bigint not null,
+          valued_on date not null,
+          value numeric(12, 2) not null check (value >= 0),
+          deposits_before bigint not null,
+          withdrawals_before bigint not null,
+          primary key (contract_id, number))
+        """,
+    ).block_rollback(),
+    db_rules.on_update("valuation_is_final", "valuation", "false"),
+    db_rules.on_delete("valuation_is_kept", "valuation", "false"),
   ]
 }

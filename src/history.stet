@@ -1,5 +1,5 @@
-// A contract's terms, deposits and withdrawals as one value, with the rules for quoting and
-// changing it.
+// A contract's terms, deposits, withdrawals and valuations as one value, with the rules for quoting
+// and changing it.
 part history_spec, history_proofs
 
 import json { Json }
@@ -7,7 +7,7 @@ import maps
 import sql { Row }
 import time { Date }
 import ./layers { Draw, Layer }
-import ./money { Amount, Money, Rate, Usd }
+import ./money { Amount, Money, Rate, Usd, Value }
 import ./schedules { Schedule }
 
 // `schedule` is for a deposit that doesn't bring its own.
@@ -32,11 +32,20 @@ pub data Withdrawal is Json, Row {
   charge: Money,
 }
 
-// Deposits are numbered from 1 as they're recorded, and so are withdrawals.
+// The counts say how many of each had been recorded before it, which orders those of its own day.
+pub data Valuation is Row {
+  valued_on: Date,
+  value: Value,
+  deposits_before: Int,
+  withdrawals_before: Int,
+}
+
+// Each kind of entry is numbered from 1 as it's recorded.
 pub data History {
   terms: Terms,
   deposits: Map<Int, Deposit> = Map(),
   withdrawals: Map<Int, Withdrawal> = Map(),
+  valuations: Map<Int, Valuation> = Map(),
 }
 
 pub data Quote is Json {
@@ -51,7 +60,7 @@ pub data Quote is Json {
 
 pub type Refusal = before_issue | before_last_withdrawal | over_balance | in_future | history_full
 
-// A contract may have this many deposits, and as many withdrawals. Each change loads them all.
+// A contract may have this many entries of each kind. Each change loads them all.
 pub const max_entries = 5_000
 
 // The first contract year is 1, and each anniversary of the issue begins the next.
@@ -280,7 +289,7 @@ pub fn History.deposit(
   }
 
   // Nothing else changes.
-  claim @terms == old @terms and identical(@withdrawals, old @withdrawals)
+  claim identical(self, History { ..old self, deposits: @deposits })
   claim if succeeds { adds_only(old @deposits, @deposits, result) }
 
   // It can't slip in ahead of a withdrawal that should then have drawn it.
@@ -297,6 +306,35 @@ pub fn History.deposit(
     amount,
     drawn: 0,
     schedule: json.AsText(schedule else @terms.schedule.value),
+  }
+
+  number
+}
+
+// Records what the contract was worth on the day `on`, and returns the valuation's number.
+pub fn History.revalue(edit self, value: Value, on: Date, today: Date) -> Int {
+  // It's refused only for these reasons.
+  claim succeeds == (on <= today and (old self).is_open_on(on) and has_room(old @valuations))
+  claim if fails { identical(self, old self) }
+  claim if succeeds and (old self).is_balanced() { @is_balanced() }
+  claim if (old self).is_sound() { @is_sound() }
+  claim if succeeds {
+    @valuations.get(result) is some(added) and added.valued_on == on and added.value == value
+  }
+
+  // Nothing else changes, so neither do the layers or the allowance.
+  claim identical(self, History { ..old self, valuations: @valuations })
+  claim if succeeds { adds_only(old @valuations, @valuations, result) }
+
+  if on > today { fail Refusal.in_future }
+  if @date_refusal(on) is some(refusal) { fail refusal }
+
+  number = next_number(@valuations)
+  @valuations[number] = Valuation {
+    valued_on: on,
+    value,
+    deposits_before: @deposits.size,
+    withdrawals_before: @withdrawals.size,
   }
 
   number
@@ -319,7 +357,7 @@ pub fn History.withdraw(edit self, gross: Amount, on: Date, today: Date) -> Int 
   }
 
   // Nothing else changes.
-  claim @terms == old @terms
+  claim @terms == old @terms and identical(@valuations, old @valuations)
   claim every number: Int { @deposits.has(number) == (old @deposits).has(number) }
   claim if succeeds { adds_only(old @withdrawals, @withdrawals, result) }
 

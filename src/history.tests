@@ -102,6 +102,13 @@ test "a full history refuses another deposit, and can still be withdrawn" {
   expect history.withdraw(1_000_000_000.00, today, today) == 1
 }
 
+test "a contract takes 5,000 valuations" {
+  var history = History { terms }
+  for _ in 0..5_000 { _ = history.revalue(1.00, today, today) }
+  expect history.revalue(1.00, today, today) fails :history_full
+  expect history.deposit(1.00, today, none, today) == 1
+}
+
 // ## A plain model
 // It's written from the spec's words, in whole cents and millionths, and shares no code with
 // History.

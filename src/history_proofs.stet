@@ -3,6 +3,7 @@ part of history
 
 pub proof fn new_contract_is_sound(history: History) {
   require history.deposits.is_empty() and history.withdrawals.is_empty()
+  require history.valuations.is_empty()
   claim history.is_sound()
   claim every day: Date { history.is_within_allowance(day) }
 }
@@ -66,6 +67,14 @@ pub fn deposit_is_answered(
   claim terminates
 
   history.deposit(amount, on, schedule, today)
+}
+
+pub fn valuation_is_answered(edit history: History, value: Value, on: Date, today: Date) -> Int {
+  proved require history.is_sound()
+  claim never panics
+  claim terminates
+
+  history.revalue(value, on, today)
 }
 
 pub fn withdrawal_is_answered(edit history: History, gross: Amount, on: Date, today: Date) -> Int {

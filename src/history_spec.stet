@@ -87,7 +87,10 @@ spec fn History.is_allowance_left(self, left: Money, day: Date) -> Bool {
 
 // This holds of a new contract, and every change keeps it.
 pub spec fn History.is_sound(self) -> Bool {
-  is_numbered(@deposits) and is_numbered(@withdrawals) and @is_balanced()
+  is_numbered(@deposits)
+    and is_numbered(@withdrawals)
+    and is_numbered(@valuations)
+    and @is_balanced()
 }
 
 spec fn is_numbered<V>(entries: Map<Int, V>) -> Bool {

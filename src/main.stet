@@ -20,6 +20,7 @@ import ./deposits
 import ./history
 import ./quotes
 import ./staff
+import ./valuations
 import ./withdrawals
 
 // No other route works out a quote, so none can send one without checking its contract again.
@@ -34,6 +35,7 @@ fn add_routes(edit router: http.Router<Text>) {
   router.with(http.Options { cpu: 5s }, group => {
     deposits.add_routes(edit group)
     withdrawals.add_routes(edit group)
+    valuations.add_routes(edit group)
     quotes.add_routes(edit group)
   })
 

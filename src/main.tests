@@ -338,11 +338,14 @@ test "the database refuses to rewrite a history" {
     staff = admin()
     add_two_layers(staff, "A-1")
     _ = withdraw(staff, "A-1", "2000")
+    _ = revalue(staff, "A-1", "13000")
     with db.Pool = db.new_pool(), Db = test_db.of_scene() {
       _ = db.execute("update deposit set drawn = drawn")
       expect db.execute("update contract set free_rate = 1") fails _
       expect db.execute("update withdrawal set charge = 0") fails _
       expect db.execute("delete from withdrawal") fails _
+      expect db.execute("update valuation set value = 0") fails _
+      expect db.execute("delete from valuation") fails _
       expect db.execute("delete from deposit") fails _
       expect db.execute("update deposit set drawn = 0") fails _
       expect db.execute("update deposit set drawn = amount + 1") fails _
@@ -351,6 +354,53 @@ test "the database refuses to rewrite a history" {
       expect db.execute("update deposit set number = number + 2") fails _
       expect db.execute("update deposit set paid_on = '2020-01-01'") fails _
     }
+  })
+}
+
+// ## Valuations
+
+fn revalue(staff: TestClient, id: Str, value: Str, valued_on: Str = "2027-03-01") -> Reply {
+  staff.post("/contracts/{id}/valuations", "\{\"value\":{value},\"valued_on\":\"{valued_on}\"}")
+}
+
+fn expect_refusal(reply: Reply, status: Int, code: Str) {
+  expect reply.status() == status and reply.text_at("code") == code
+}
+
+test "valuations are numbered and listed as they're recorded, whatever their dates" {
+  with_server(() => {
+    staff = admin()
+    for id in ["A-1", "A-2"] { _ = add_contract(staff, id) }
+    path = "/contracts/A-1/valuations"
+    first = staff.post(path, `{"value":1000000000}`)
+    expect first.status() == 201
+    expect first.body == `{"number":1,"valued_on":"2027-03-01","value":1000000000.00}`
+    second = revalue(staff, "A-1", "0", "2019-06-15")
+    expect second.body == `{"number":2,"valued_on":"2019-06-15","value":0.00}`
+
+    kill()
+    start([])
+    page = staff.get("{path}?limit=1")
+    expect page.json_at("items") == "[{first.body}]"
+    expect staff.get("{path}?after={page.text_at("next")}").json_at("items") == "[{second.body}]"
+    expect staff.get("/contracts/A-2/valuations").int_at("items.size") == 0
+  })
+}
+
+test "a bad valuation is refused, and saves nothing" {
+  with_server(() => {
+    staff = admin()
+    add_example(staff)
+    _ = staff.post("/contracts/A-1/withdrawals", `{"gross":1,"taken_on":"2026-11-30"}`)
+    for value in ["-0.01", "0.001", "1000000000.01", "null"] {
+      expect revalue(staff, "A-1", value).status() == 400
+    }
+
+    expect_refusal(revalue(staff, "A-1", "1", "2027-03-02"), 422, "in_future")
+    expect_refusal(revalue(staff, "A-1", "1", "2019-06-14"), 422, "before_issue")
+    expect_refusal(revalue(staff, "A-1", "1", "2026-11-29"), 409, "before_last_withdrawal")
+    expect revalue(staff, "A-2", "1").status() == 404
+    expect staff.get("/contracts/A-1/valuations").int_at("items.size") == 0
   })
 }
 
@@ -394,7 +444,10 @@ test "colleagues who send one deposit at the same moment add it once" {
 }
 
 fn count_entries() -> Int {
-  rows = test_db.rows("select (select count(*) from deposit) + (select count(*) from withdrawal)")
+  rows = test_db.rows("""
+    select (select count(*) from deposit) + (select count(*) from withdrawal)
+      + (select count(*) from valuation)
+    """)
   rows[0][0]?.to_int() else panic("it's a count")
 }
 
@@ -409,6 +462,9 @@ const changes = [
   ("/contracts/A-1/withdrawals", `{"gross":2}`),
   ("/contracts/A-1/withdrawals", `{"gross":1,"taken_on":"2027-03-01"}`),
   ("/contracts/A-2/withdrawals", `{"gross":1}`),
+  ("/contracts/A-1/valuations", `{"value":100}`),
+  ("/contracts/A-1/valuations", `{"value":200}`),
+  ("/contracts/A-1/valuations", `{"value":100,"valued_on":"2027-03-01"}`),
 ]
 
 test "whoever sends whatever under a used key, it gets the first reply or 409, and adds nothing" {
@@ -482,7 +538,7 @@ test "a change refuses any name in its query, even in a retry or with a bad body
       retrying = under_key(staff, "key {at}")
       expect retrying.post("{path}?", body).status() == 201
       entries = count_entries()
-      for name in ["taken_on", "paid_on", "on", "gross"] {
+      for name in ["taken_on", "paid_on", "valued_on", "on", "gross"] {
         expect_unknown_name(staff.post("{path}?{name}=2026-01-01", body), name)
         expect_unknown_name(retrying.post("{path}?{name}", body), name)
         expect_unknown_name(staff.post("{path}?{name}=1", "[]"), name)
@@ -837,8 +893,11 @@ test "a quote with no date isn't refused when the next day's withdrawal overtake
 }
 
 test "a change with no date isn't refused when the next day's withdrawal overtakes it" {
-  (entries, body, dated) =
-    each(("deposits", `{"amount":100}`, "paid_on"), ("withdrawals", `{"gross":100}`, "taken_on"))
+  (entries, body, dated) = each(
+    ("deposits", `{"amount":100}`, "paid_on"),
+    ("withdrawals", `{"gross":100}`, "taken_on"),
+    ("valuations", `{"value":100}`, "valued_on"),
+  )
 
   with_server(() => {
     staff = staff_before_midnight()
@@ -885,11 +944,13 @@ fn expect_today(staff: TestClient, today: Date) {
   expect quote(staff, "A-1", "1").text_at("on") == "{today}"
   expect staff.post("/contracts/A-1/deposits", `{"amount":1}`).text_at("paid_on") == "{today}"
   expect withdraw(staff, "A-1", "1").text_at("taken_on") == "{today}"
+  expect staff.post("/contracts/A-1/valuations", `{"value":100}`).text_at("valued_on") == "{today}"
   expect add_contract(staff, "{today}", issued_on: "{today}").status() == 201
 
   for early in [
     add_contract(staff, "B-1", issued_on: "{tomorrow}"),
     deposit(staff, "A-1", "1", "{tomorrow}"),
+    revalue(staff, "A-1", "1", "{tomorrow}"),
     staff.post("/contracts/A-1/withdrawals", "\{\"gross\":1,\"taken_on\":\"{tomorrow}\"}"),
   ] {
     expect early.status() == 422 and early.text_at("code") == "in_future"
@@ -1019,8 +1080,9 @@ test "admins who remove each other at the same moment take turns, so one remains
 fn count_rows() -> Text? {
   test_db.rows("""
     select concat_ws(' ', (select count(*) from contract), (select count(*) from deposit),
-      (select count(*) from withdrawal), (select count(*) from client),
-      (select count(*) from st_key), (select count(*) from st_member))
+      (select count(*) from withdrawal), (select count(*) from valuation),
+      (select count(*) from client), (select count(*) from st_key),
+      (select count(*) from st_member))
     """)[0][0]
 }
 
@@ -1030,6 +1092,7 @@ test "once an admin's removal is answered, nothing of theirs that was under way 
     ("/contracts", `{"id":"A-2","issued_on":"2020-01-01","free_rate":0,"schedule":[]}`),
     ("/contracts/A-1/deposits", `{"amount":100}`),
     ("/contracts/A-1/withdrawals", `{"gross":100}`),
+    ("/contracts/A-1/valuations", `{"value":100}`),
     ("/clients", `{"name":"mine"}`),
     ("/clients/1/keys", `{"label":"mine","password":"admin's password"}`),
     ("/staff", `{"name":"mine","password":"a way back in"}`),
@@ -1044,7 +1107,7 @@ test "once an admin's removal is answered, nothing of theirs that was under way 
       _ = db.execute("{hold_function}")
       _ = db.execute("""
         do $$ declare name text; begin
-          foreach name in array array['contract', 'deposit', 'withdrawal', 'client', 'st_key', 'st_member'] loop
+          foreach name in array array['contract', 'deposit', 'withdrawal', 'valuation', 'client', 'st_key', 'st_member'] loop
             execute format('create trigger held before insert on %I for each row execute function hold()', name);
           end loop;
         end $$
@@ -1198,6 +1261,7 @@ fn set_up_office(name: Str) -> Customer {
   tool = with_key("{name}'s tool", add_client(boss, name).text_at("key"))
   add_two_layers(clerk, name)
   for gross in ["2000", "100"] { _ = withdraw(clerk, name, gross) }
+  _ = revalue(clerk, name, "14000")
   next = clerk.get("/contracts/{name}/withdrawals?limit=1").text_at("next")
   _ = clerk.get("/contracts/{name}/withdrawals?after={next}")
   _ = quote(tool, name, "2000")

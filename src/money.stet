@@ -6,6 +6,9 @@ pub type Money = Usd where 0 <= it
 // The size of one deposit or withdrawal.
 pub type Amount = Usd where 0.01 <= it <= 1_000_000_000
 
+// What a valuation may say that a contract is worth.
+pub type Value = Usd where 0 <= it <= 1_000_000_000
+
 // 0.07 is 7%.
 pub type Fraction = Decimal(6)
 pub type Rate = Fraction where 0 <= it <= 1

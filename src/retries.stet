@@ -1,4 +1,4 @@
-// Records a deposit or a withdrawal once, whichever member of staff retries it. The library would
+// Records a change to a history once, whichever member of staff retries it. The library would
 // give each caller their own idempotency keys, so these routes are added with `key: :ignored`.
 import error
 import json { Json }

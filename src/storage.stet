@@ -7,13 +7,14 @@ import server/db_group
 import server/row
 import ./access { Contract, Keeper }
 import ./calendar { today }
-import ./history { Deposit, History, Refusal, Terms, Withdrawal }
+import ./history { Deposit, History, Refusal, Terms, Valuation, Withdrawal }
 import ./refusals
 
 fn stored_in(edit stored: History, edit tables: db_group.Tables) {
   tables.required_row("contract (id)", edit stored.terms)
   tables.rows("deposit (contract_id, number)", edit stored.deposits)
   tables.rows("withdrawal (contract_id, number)", edit stored.withdrawals)
+  tables.rows("valuation (contract_id, number)", edit stored.valuations)
 }
 
 // The contract's own row replaces these terms, or the change fails with 404.
@@ -61,6 +62,7 @@ fn keep_rules(
   // What a withdrawal cost never changes, and nor does anything that it was priced from.
   claim stored.terms == (old stored).terms
   claim every number, was in (old stored).withdrawals { stored.withdrawals.get(number) == was }
+  claim every number, was in (old stored).valuations { stored.valuations.get(number) == was }
   claim every number, was in (old stored).deposits {
     stored.deposits.get(number) is some(now)
       and now.paid_on == was.paid_on
@@ -84,8 +86,15 @@ fn keep_rules(
     }
   }
 
+  // Nor is a valuation, which could say that the withdrawal took more than there was.
+  claim every number, added in stored.valuations {
+    if not (old stored).valuations.has(number) {
+      every _, taken in (old stored).withdrawals { taken.taken_on <= added.valued_on }
+    }
+  }
+
   // A new field won't compile until it's listed here. Decide what its rules are then.
-  History { terms: _, deposits: _, withdrawals: _ } = stored
+  History { terms: _, deposits: _, withdrawals: _, valuations: _ } = stored
   change(edit stored, day)
 }
 
@@ -98,18 +107,21 @@ pub fn load(edit tx: Tx, contract: Contract) -> History {
   terms = row.required(tx.one<Terms>("select * from {access.terms(contract)}"))
   deposits = tx.all<Numbered<Deposit>>("select * from {access.deposits(contract)}")
   withdrawals = tx.all<Numbered<Withdrawal>>("select * from {access.withdrawals(contract)}")
+  valuations = tx.all<Numbered<Valuation>>("select * from {access.valuations(contract)}")
   History {
     terms,
     deposits: Map.of(deposits, found => (found.number, found.entry)),
     withdrawals: Map.of(withdrawals, found => (found.number, found.entry)),
+    valuations: Map.of(valuations, found => (found.number, found.entry)),
   }
 }
 
-// This goes up with every deposit and withdrawal.
+// This goes up with every entry of any kind.
 fn revision(contract: Contract) -> Int {
   row.required(db.one<Int>("""
     select (select coalesce(max(number), 0) from {access.deposits(contract)})
       + (select coalesce(max(number), 0) from {access.withdrawals(contract)})
+      + (select coalesce(max(number), 0) from {access.valuations(contract)})
     """))
 }
 

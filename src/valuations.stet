@@ -1,0 +1,43 @@
+// The routes by which staff record and list what a contract was worth.
+import json { Json }
+import sql { Row }
+import time { Date }
+import server/db { Page, Tx }
+import server/http { Later, Request, Response }
+import server/owned
+import server/verbs { Verbs }
+import ./access { Keeper }
+import ./money { Value }
+import ./query_names
+import ./retries
+import ./storage
+
+pub fn add_routes(edit router: http.Router<Text>) {
+  router.change("POST /contracts/:id/valuations", add_valuation, key: :ignored)
+  router.query("GET /contracts/:id/valuations", list_valuations)
+}
+
+data NewValuation is Json { value: Value, valued_on: Date? = none }
+data Listed is Json, Row { number: Int, valued_on: Date, value: Value }
+
+fn add_valuation(
+  keeper: Keeper,
+  edit tx: Tx,
+  request: Request,
+  body: Later<NewValuation>,
+) -> Response {
+  query_names.allow_only(request, [])
+  new = body.read()
+  retries.once(edit tx, request, new, same => {
+    (number, saved) = storage.update(edit same, keeper, (stored, today) => {
+      stored.revalue(new.value, new.valued_on else today, today)
+    })
+
+    added = saved.valuations[number]
+    Listed { number, valued_on: added.valued_on, value: added.value }
+  })
+}
+
+fn list_valuations(keeper: Keeper, edit tx: Tx, paging: owned.Wanted<500>) -> Page<Listed> {
+  tx.page<Listed>(access.valuations(keeper.contract), "number", paging.page())
+}
