@@ -97,5 +97,13 @@ pub Migrations is db.Schema {
     ).block_rollback(),
     db_rules.on_update("valuation_is_final", "valuation", "false"),
     db_rules.on_delete("valuation_is_kept", "valuation", "false"),
+    db.step(
+      "add_withdrawal_earnings",
+      """
+        alter table withdrawal
+          add column earnings numeric(15, 2) not null default 0 check (earnings >= 0),
+          add constraint earnings_are_not_charged check (charge <= gross - free - earnings)
+        """,
+    ),
   ]
 }

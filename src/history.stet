@@ -29,6 +29,7 @@ pub data Withdrawal is Json, Row {
   gross: Amount,
   free: Money,
   draws: json.AsText<Draws>,
+  earnings: Money,
   charge: Money,
 }
 
@@ -48,15 +49,23 @@ pub data History {
   valuations: Map<Int, Valuation> = Map(),
 }
 
-pub data Quote is Json {
+// `valued_on` is the date of the valuation that it rests on.
+pub data AccountValue { amount: Money, valued_on: Date? }
+
+pub data Quote {
   on: Date,
   gross: Amount,
-  allowance_left: Money,  // before this withdrawal
+  account_value: Money,  // before this withdrawal, as is `allowance_left`
+  valued_on: Date?,
+  allowance_left: Money,
   free: Money,
   draws: List<Draw>,
+  earnings: Money,
   charge: Money,
   net: Money,
 }
+
+pub Quote is Json { writes_null = true }
 
 pub type Refusal = before_issue | before_last_withdrawal | over_balance | in_future | history_full
 
@@ -100,10 +109,48 @@ fn History.drawn_before_year_of(self, on: Date) -> i128 {
   claim if @is_open_on(on) { result == @drawn_in_years_before(on) }
 
   maps.sum(@withdrawals, taken => if @terms.year_of(taken.taken_on) < @terms.year_of(on) {
-    taken.gross.units - taken.free.units
+    taken.gross.units - taken.free.units - taken.earnings.units
   } else {
     0
   })
+}
+
+// ## Account value
+
+// Of several on one date, it's the last that was recorded.
+fn History.latest_valuation(self, on: Date) -> Valuation? {
+  claim result == latest_by(@valuations, on)
+
+  var latest: (Date, Int)? = none
+  for number, valuation in @valuations {
+    place = (valuation.valued_on, number)
+    if valuation.valued_on <= on and (latest is not some(other) or other < place) { latest = place }
+  }
+
+  (_, number) = try latest
+  @valuations[number]
+}
+
+// The latest valuation by that day, or else zero, with the deposits and withdrawals that follow it.
+pub fn History.account_value(self, on: Date) -> AccountValue {
+  claim result.amount.units == @worth_on(on)
+  claim result.valued_on == latest_by(@valuations, on)?.valued_on
+
+  start = @latest_valuation(on)
+  var cents: i128 = start?.value.units else 0
+  for number, deposit in @deposits {
+    is_included =
+      start is some(from) and (deposit.paid_on, number) <= (from.valued_on, from.deposits_before)
+    if deposit.paid_on <= on and not is_included { cents += deposit.amount.units }
+  }
+
+  for number, taken in @withdrawals {
+    is_included =
+      start is some(from) and (taken.taken_on, number) <= (from.valued_on, from.withdrawals_before)
+    if taken.taken_on <= on and not is_included { cents -= taken.gross.units }
+  }
+
+  AccountValue { amount: Usd.units(Int(cents)), valued_on: start?.valued_on }
 }
 
 // ## Quotes
@@ -184,13 +231,20 @@ pub fn History.quote(self, gross: Amount, on: Date) -> Quote {
   // It's refused only for these reasons.
   claim succeeds == @can_give(gross, on)
   claim if succeeds { result.gross == gross and result.on == on }
+  claim if succeeds {
+    result.account_value.units == @worth_on(on)
+      and result.valued_on == latest_by(@valuations, on)?.valued_on
+  }
 
   // The allowance is used first, and is never exceeded.
   claim if succeeds { @is_allowance_left(result.allowance_left, on) }
   claim if succeeds { result.free == min(gross, result.allowance_left) }
 
-  // Every cent is accounted for.
-  claim if succeeds { result.free + result.draws.sum(draw => draw.amount) == gross }
+  // Every cent is accounted for, and only the draws are charged.
+  claim if succeeds {
+    result.free + result.draws.sum(draw => draw.amount) + result.earnings == gross
+  }
+
   claim if succeeds { result.charge == result.draws.sum(draw => draw.charge) }
   claim if succeeds { result.net + result.charge == gross }
 
@@ -225,8 +279,20 @@ pub fn History.quote(self, gross: Amount, on: Date) -> Quote {
     }
   }
 
+  // Earnings are drawn only if the same is true of every deposit that was paid by the day.
+  claim if succeeds and result.earnings > 0 {
+    every number, deposit in @deposits {
+      if deposit.paid_on <= on and deposit.drawn < deposit.amount {
+        any draw in result.draws {
+          draw.deposit == number and draw.amount == deposit.amount - deposit.drawn
+        }
+      }
+    }
+  }
+
   if @date_refusal(on) is some(refusal) { fail refusal }
-  if @withdrawn() + gross.units > @paid_by(on) { fail Refusal.over_balance }
+  AccountValue { amount: account_value, valued_on } = @account_value(on)
+  if gross > account_value { fail Refusal.over_balance }
 
   allowance_left = @allowance_left(on)
   free = min(gross, allowance_left)
@@ -234,18 +300,34 @@ pub fn History.quote(self, gross: Amount, on: Date) -> Quote {
   prove draws.sum(draw => draw.charge) <= draws.sum(draw => draw.amount)
   prove every count in 0..=draws.size { 0 <= draws[..count].sum(draw => draw.charge) <= gross }
   charge = draws.sum(draw => draw.charge)
-  Quote { on, gross, allowance_left, free, draws, charge, net: gross - charge }
+  earnings = gross - free - draws.sum(draw => draw.amount)
+  Quote {
+    on,
+    gross,
+    account_value,
+    valued_on,
+    allowance_left,
+    free,
+    draws,
+    earnings,
+    charge,
+    net: gross - charge,
+  }
 }
 
 // ## Changes
 
-// No more has been withdrawn than was deposited, and the layers have lost just what was drawn.
+// Without a valuation, no more has been withdrawn than was deposited. The layers have lost just
+// what was drawn.
 pub fn History.adds_up(self) -> Bool {
   claim result == @is_balanced()
 
-  @withdrawn() <= maps.sum(@deposits, deposit => deposit.amount.units)
-    and maps.sum(@deposits, deposit => deposit.drawn.units)
-      == maps.sum(@withdrawals, taken => taken.gross.units - taken.free.units)
+  (not @valuations.is_empty()
+      or @withdrawn() <= maps.sum(@deposits, deposit => deposit.amount.units))
+    and maps.sum(@deposits, deposit => deposit.drawn.units) == maps.sum(
+      @withdrawals,
+      taken => taken.gross.units - taken.free.units - taken.earnings.units,
+    )
 }
 
 // `number` is a new entry, and every other is as it was.
@@ -405,6 +487,7 @@ fn Quote.as_withdrawal(self) -> Withdrawal {
     gross: @gross,
     free: @free,
     draws: json.AsText(Draws(@draws)),
+    earnings: @earnings,
     charge: @charge,
   }
 }
@@ -414,6 +497,7 @@ pub spec fn is_as_quoted(taken: Withdrawal, quote: Quote) -> Bool {
     and taken.gross == quote.gross
     and taken.free == quote.free
     and taken.draws.value.value == quote.draws
+    and taken.earnings == quote.earnings
     and taken.charge == quote.charge
 }
 

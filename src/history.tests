@@ -102,6 +102,21 @@ test "a full history refuses another deposit, and can still be withdrawn" {
   expect history.withdraw(1_000_000_000.00, today, today) == 1
 }
 
+test "a withdrawal that's dated before a valuation is taken to be in it, even if it's recorded later" {
+  var history = with_deposits([("2019-06-15", 1_000.00)])
+  _ = history.revalue(300.00, date("2026-11-30"), today)
+  _ = history.withdraw(900.00, date("2026-11-29"), today)
+  expect history.account_value(date("2026-11-29")).amount == 100.00
+  expect history.account_value(date("2026-11-30")).amount == 300.00
+}
+
+test "earnings are drawn ahead of a deposit that's paid after the day" {
+  var history = with_deposits([("2026-05-01", 1_000.00)])
+  _ = history.revalue(50.00, date("2026-04-01"), today)
+  quote = history.quote(50.00, date("2026-04-30"))
+  expect quote.summary() == "0.00 free" and quote.earnings == 50.00 and quote.charge == 0
+}
+
 test "a contract takes 5,000 valuations" {
   var history = History { terms }
   for _ in 0..5_000 { _ = history.revalue(1.00, today, today) }
@@ -117,6 +132,7 @@ type Millionths = Int where 0 <= it <= 1_000_000
 type Day { year: Int, month: Int, day: Int }
 type PlainLayer { number: Int, paid_on: Day, paid: Int, left: Int, rates: List<Millionths> }
 type PlainWithdrawal { on: Day, gross: Int, free: Int, drawn: Int }
+type Movement = paid(Int) | taken(Int) | valued(Int)
 
 type Model {
   issued_on: Day,
@@ -124,10 +140,11 @@ type Model {
   rates: List<Millionths>,
   layers: List<PlainLayer> = [],
   withdrawals: List<PlainWithdrawal> = [],
+  journal: List<(Day, Movement)> = [],  // in the order of recording
 }
 
 // Each draw is a deposit's number, the cents taken from it, and their charge.
-type PlainCost { allowance_left: Int, free: Int, draws: List<(Int, Int, Int)> }
+type PlainCost { allowance_left: Int, free: Int, draws: List<(Int, Int, Int)>, earnings: Int }
 
 // As in 20270301, so that a year is 10,000.
 fn Day.stamp(self) -> Int { @year * 10_000 + @month * 100 + @day }
@@ -142,9 +159,25 @@ fn Model.paid_by(self, on: Day) -> Int {
   @layers.filter(layer => layer.paid_on.stamp() <= on.stamp()).sum(layer => layer.paid)
 }
 
-fn Model.refuses(self, gross: Int, on: Day) -> Bool {
-  @is_too_early(on) or gross > @paid_by(on) - @withdrawals.sum(taken => taken.gross)
+// Replays the journal by date, and returns the cents and the stamp of the last valuation.
+fn Model.worth(self, on: Day) -> (Int, Int?) {
+  var cents = 0, valued_on: Int? = none
+  for (day, movement) in @journal.sorted_by(entry => entry.0.stamp()) {
+    if day.stamp() > on.stamp() { break }
+    match movement {
+      :paid(amount) => cents += amount
+      :taken(gross) => cents -= gross
+      :valued(value) => {
+        cents = value
+        valued_on = day.stamp()
+      }
+    }
+  }
+
+  (cents, valued_on)
 }
+
+fn Model.refuses(self, gross: Int, on: Day) -> Bool { @is_too_early(on) or gross > @worth(on).0 }
 
 // Returns none if it's refused.
 fn Model.withdraw(edit self, gross: Int, on: Day) -> PlainCost? {
@@ -161,8 +194,9 @@ fn Model.withdraw(edit self, gross: Int, on: Day) -> PlainCost? {
 
   var unmet = gross - free, draws = List<(Int, Int, Int)>()
   while unmet > 0 {
-    oldest = @layers.filter(layer => layer.left > 0).min_by(layer => layer.paid_on.stamp())?.number
-    edit layer = @layers[(oldest else panic("the layers hold the balance")) - 1]
+    open = @layers.filter(layer => layer.left > 0 and layer.paid_on.stamp() <= on.stamp())
+    oldest = open.min_by(layer => layer.paid_on.stamp())?.number else break
+    edit layer = @layers[oldest - 1]
     cents = min(unmet, layer.left)
     rate = layer.rates.get(years_between(layer.paid_on, on)) else 0
     draws.push((layer.number, cents, part_of(cents, rate)))
@@ -171,7 +205,8 @@ fn Model.withdraw(edit self, gross: Int, on: Day) -> PlainCost? {
   }
 
   @withdrawals.push(PlainWithdrawal { on, gross, free, drawn: draws.sum(draw => draw.1) })
-  PlainCost { allowance_left, free, draws }
+  @journal.push((on, :taken(gross)))
+  PlainCost { allowance_left, free, draws, earnings: unmet }
 }
 
 // Contracts are issued, and steps land, around one day in June, the end of February and the new
@@ -183,11 +218,21 @@ type Cents = Int where 1 <= it <= 100_000
 
 // `all_free` is a withdrawal that was recorded under a larger allowance, so it may be over this
 // one.
-type Kind = deposit | deposit_with_schedule | withdrawal | all_free
+type Kind = deposit | deposit_with_schedule | withdrawal | all_free | valuation
 type Step { kind: Kind, cents: Cents, day: DayOfYear, starts_year: Bool }
 
 fn to_schedule(rates: [Millionths]) -> Schedule {
   rates.map(rate => Rate(money.Fraction.units(rate)))
+}
+
+// An entry can change the value of any later day, and mustn't change an earlier one's.
+fn expect_same_worth(history: History, model: Model, year: Int) {
+  for (month, day) in days_of_year {
+    value = history.account_value(Date.of(year, month, day) else continue)
+    valued_on =
+      value.valued_on.map(on => Day { year: on.year, month: on.month, day: on.day }.stamp())
+    expect (value.amount.units, valued_on) == model.worth(Day { year, month, day })
+  }
 }
 
 // Takes each step in both a History and the model, with its cents multiplied by `scale`.
@@ -221,6 +266,7 @@ fn expect_agreement(take model: Model, own_rates: List<Millionths>, scale: Int, 
         number = history.withdraw(amount, on, never_future)
         taken = history.withdrawals[number]
         expect taken.free.units == cost.free and taken.charge.units == charge
+        expect taken.earnings.units == cost.earnings
         expect cost.draws == taken.draws.value.value.map(
           draw => (draw.deposit, draw.amount.units, draw.charge.units)
         )
@@ -230,28 +276,36 @@ fn expect_agreement(take model: Model, own_rates: List<Millionths>, scale: Int, 
     } else if step.kind == :all_free {
       if model.refuses(cents, day) { continue }
       model.withdrawals.push(PlainWithdrawal { on: day, gross: cents, free: cents, drawn: 0 })
+      model.journal.push((day, :taken(cents)))
       history.withdrawals[model.withdrawals.size] = Withdrawal {
         taken_on: on,
         gross: amount,
         free: amount,
         draws: json.AsText(Draws([])),
+        earnings: 0,
         charge: 0,
       }
     } else if model.is_too_early(day) {
       expect history.deposit(amount, on, none, never_future) fails _
+      expect history.revalue(amount, on, never_future) fails _
+    } else if step.kind == :valuation {
+      _ = history.revalue(amount, on, never_future)
+      model.journal.push((day, :valued(cents)))
     } else {
       has_own = step.kind == :deposit_with_schedule
       own = if has_own { some(to_schedule(own_rates)) } else { none }
       number = history.deposit(amount, on, own, never_future)
       rates = if has_own { own_rates } else { model.rates }
       model.layers.push(PlainLayer { number, paid_on: day, paid: cents, left: cents, rates })
+      model.journal.push((day, :paid(cents)))
     }
 
     expect history.adds_up()
+    expect_same_worth(history, model, year)
   }
 }
 
-test "any deposits and withdrawals cost what a plain model says" (steps: List<Step>) {
+test "any deposits, valuations and withdrawals cost what a plain model says" (steps: List<Step>) {
   model = Model {
     issued_on: Day { year: 2019, month: 6, day: 15 },
     free_rate: 100_000,

@@ -34,6 +34,10 @@ spec fn History.total_free(self) -> Int {
   @withdrawals.entry_list().sum(entry => entry.value.free.units)
 }
 
+spec fn History.total_earnings(self) -> Int {
+  @withdrawals.entry_list().sum(entry => entry.value.earnings.units)
+}
+
 spec fn History.total_gross(self) -> Int {
   @withdrawals.entry_list().sum(entry => entry.value.gross.units)
 }
@@ -59,7 +63,51 @@ spec fn History.drawn_in_years_before(self, day: Date) -> Int {
 
 spec fn drawn_before(taken: Withdrawal, issued_on: Date, day: Date) -> Int {
   is_earlier_year = year_began(issued_on, taken.taken_on) < year_began(issued_on, day)
-  if is_earlier_year { taken.gross.units - taken.free.units } else { 0 }
+  if is_earlier_year { taken.gross.units - taken.free.units - taken.earnings.units } else { 0 }
+}
+
+// It's dated by this day, and no other that is has a later date, or the same date and a later
+// number.
+spec fn is_latest(valuations: Map<Int, Valuation>, number: Int, day: Date) -> Bool {
+  valuations.get(number) is some(latest)
+    and latest.valued_on <= day
+    and every other_number, other in valuations {
+      other.valued_on > day or not is_older(latest.valued_on, number, other.valued_on, other_number)
+    }
+}
+
+spec fn latest_by(valuations: Map<Int, Valuation>, day: Date) -> Valuation? {
+  valuations.get(try valuations.keys().first_where(number => is_latest(valuations, number, day)))
+}
+
+// An entry follows a valuation if it's dated later, or is dated the same day and was recorded
+// later.
+spec fn follows(valuation: Valuation, dated: Date, is_recorded_later: Bool) -> Bool {
+  dated > valuation.valued_on or (dated == valuation.valued_on and is_recorded_later)
+}
+
+spec fn paid_since(deposits: Map<Int, Deposit>, start: Valuation?, day: Date) -> Int {
+  deposits.entry_list().sum(entry => {
+    counts = start is not some(from)
+      or follows(from, entry.value.paid_on, entry.key > from.deposits_before)
+    if counts and entry.value.paid_on <= day { entry.value.amount.units } else { 0 }
+  })
+}
+
+spec fn taken_since(withdrawals: Map<Int, Withdrawal>, start: Valuation?, day: Date) -> Int {
+  withdrawals.entry_list().sum(entry => {
+    counts = start is not some(from)
+      or follows(from, entry.value.taken_on, entry.key > from.withdrawals_before)
+    if counts and entry.value.taken_on <= day { entry.value.gross.units } else { 0 }
+  })
+}
+
+// The day's account value.
+spec fn History.worth_on(self, day: Date) -> Int {
+  start = latest_by(@valuations, day)
+  (start?.value.units else 0)
+    + paid_since(@deposits, start, day)
+    - taken_since(@withdrawals, start, day)
 }
 
 // The contract has been issued by this day, and has no later withdrawal.
@@ -68,7 +116,7 @@ spec fn History.is_open_on(self, day: Date) -> Bool {
 }
 
 spec fn History.can_give(self, gross: Amount, day: Date) -> Bool {
-  @is_open_on(day) and @total_gross() + gross.units <= @premium_by(day)
+  @is_open_on(day) and gross.units <= @worth_on(day)
 }
 
 // The limit is NOTES.md's, and is written out so that a change to `max_entries` is noticed.
@@ -97,11 +145,11 @@ spec fn is_numbered<V>(entries: Map<Int, V>) -> Bool {
   entries.size <= 5_000 and every number, _ in entries { 1 <= number <= entries.size }
 }
 
-// No more has been withdrawn than was deposited, and each cent was either free or drawn from a
-// layer.
+// Without a valuation, no more has been withdrawn than was deposited. Each cent was free, was drawn
+// from a layer or was earnings.
 spec fn History.is_balanced(self) -> Bool {
-  @total_gross() <= total_premium(@deposits)
-    and @total_gross() == total_drawn(@deposits) + @total_free()
+  (not @valuations.is_empty() or @total_gross() <= total_premium(@deposits))
+    and @total_gross() == total_drawn(@deposits) + @total_free() + @total_earnings()
 }
 
 // No more has been free by this day than its allowance. That isn't part of being sound, since a

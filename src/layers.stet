@@ -43,14 +43,17 @@ fn Layer.draw(self, amount: Amount, on: Date) -> Draw {
   Draw { deposit: @deposit, paid_on: @paid_on, amount, completed_years, rate, charge }
 }
 
-// Takes `wanted` from the layers in their order, and empties each before it touches the next.
+// Takes `wanted` from the layers in their order, and empties each before it touches the next. If
+// they hold less than that, it empties them all.
 pub fn draw_in_order(layers: [Layer], wanted: Money, on: Date) -> List<Draw> {
-  require wanted <= layers.sum(layer => layer.left)
   require every layer in layers { layer.paid_on <= on }
-  claim result.sum(draw => draw.amount) == wanted
+  claim result.sum(draw => draw.amount) == min(wanted, layers.sum(layer => layer.left))
   claim result.size <= layers.size
   claim every at, draw in result { is_from(draw, layers[at], on) }
   claim every at in 0..result.size - 1 { result[at].amount == layers[at].left }
+  claim if result.sum(draw => draw.amount) < wanted {
+    result.size == layers.size and every at, draw in result { draw.amount == layers[at].left }
+  }
 
   var draws = List<Draw>(), unmet = wanted
   for at, layer in layers {

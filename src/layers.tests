@@ -19,6 +19,8 @@ test "each layer is priced by its own age and schedule" {
   expect drawn(749.99) == "50.00 costs 0.00, 199.99 costs 5.99, 500.00 costs 40.00"
 }
 
+test "layers that hold too little are all emptied" { expect drawn(750.00) == drawn(749.99) }
+
 test "a layer that isn't needed isn't listed" {
   expect drawn(0.00) == ""
   expect drawn(50.00) == "50.00 costs 0.00"

@@ -258,7 +258,7 @@ test "a withdrawal is priced on the day that it names, which can't be in the fut
     early = staff.post(path, `{"gross":2000,"taken_on":"2027-03-02"}`)
     expect early.status() == 422 and early.text_at("code") == "in_future"
     expect staff.post(path, `{"gross":2000,"taken_on":"2021-06-15"}`).body
-      == `{"number":1,"taken_on":"2021-06-15","gross":2000.00,"free":1000.00,"draws":[{"deposit":1,"paid_on":"2019-06-15","amount":1000.00,"completed_years":2,"rate":0.060000,"charge":60.00}],"charge":60.00}`
+      == `{"number":1,"taken_on":"2021-06-15","gross":2000.00,"free":1000.00,"draws":[{"deposit":1,"paid_on":"2019-06-15","amount":1000.00,"completed_years":2,"rate":0.060000,"charge":60.00}],"earnings":0.00,"charge":60.00}`
 
     late = staff.post(path, `{"gross":1,"taken_on":"2021-06-14"}`)
     expect late.status() == 409 and late.text_at("code") == "before_last_withdrawal"
@@ -561,10 +561,10 @@ test "a quote saves nothing, and says what the withdrawal then costs" {
     add_two_layers(staff, "A-1")
     quoted = quote(staff, "A-1", "12000")
     expect quoted.body
-      == `{"on":"2027-03-01","gross":12000.00,"allowance_left":1500.00,"free":1500.00,"draws":[{"deposit":1,"paid_on":"2019-06-15","amount":10000.00,"completed_years":7,"rate":0.030000,"charge":300.00},{"deposit":2,"paid_on":"2026-05-01","amount":500.00,"completed_years":0,"rate":0.070000,"charge":35.00}],"charge":335.00,"net":11665.00}`
+      == `{"on":"2027-03-01","gross":12000.00,"account_value":15000.00,"valued_on":null,"allowance_left":1500.00,"free":1500.00,"draws":[{"deposit":1,"paid_on":"2019-06-15","amount":10000.00,"completed_years":7,"rate":0.030000,"charge":300.00},{"deposit":2,"paid_on":"2026-05-01","amount":500.00,"completed_years":0,"rate":0.070000,"charge":35.00}],"earnings":0.00,"charge":335.00,"net":11665.00}`
 
     taken = withdraw(staff, "A-1", "12000")
-    for field in ["gross", "free", "draws", "charge"] {
+    for field in ["gross", "free", "draws", "earnings", "charge"] {
       expect quoted.json_at(field) == taken.json_at(field)
     }
   })
@@ -758,6 +758,15 @@ test "the route doesn't send a quote that a withdrawal overtook" {
   })
 }
 
+test "the route neither gives nor refuses a quote by a value that a valuation overtook" {
+  (gross, value, status) = each(("12000", "9000", 409), ("17000", "18000", 200))
+  with_server(() => {
+    staff = admin()
+    add_two_layers(staff, "A-1")
+    expect overtaken_quote(staff, gross, () => revalue(staff, "A-1", value)).status() == status
+  })
+}
+
 test "the route doesn't refuse a quote for want of a deposit that overtook it" {
   with_server(() => {
     staff = admin()
@@ -838,7 +847,7 @@ test "a contract that has had more than its allowance has none left, and goes on
     taken = staff.post(path, `{"gross":1000,"taken_on":"2025-04-01"}`)
     expect taken.json_at("free") == "0.00" and taken.json_at("charge") == "50.00"
     expect staff.get(path).json_at("items.1")
-      == `{"number":2,"taken_on":"2025-03-01","gross":10000.00,"free":10000.00,"draws":[],"charge":0.00}`
+      == `{"number":2,"taken_on":"2025-03-01","gross":10000.00,"free":10000.00,"draws":[],"earnings":0.00,"charge":0.00}`
 
     next_year = quote(staff, "B-1", "5000&on=2026-01-15")
     expect_cost(next_year, "2900.00", "84.00")
@@ -847,6 +856,90 @@ test "a contract that has had more than its allowance has none left, and goes on
     // New premium has to make up the excess before any of it is free.
     expect deposit(staff, "B-1", "70010", "2025-05-01").status() == 201
     expect quote(staff, "B-1", "1000&on=2025-05-01").json_at("allowance_left") == "1.00"
+  })
+}
+
+// ## Account value and earnings
+
+// Each draw's amount and rate.
+fn expect_draws(reply: Reply, draws: [(Str, Str)]) {
+  expect reply.int_at("draws.size") == draws.size
+  for at, (amount, rate) in draws {
+    expect reply.json_at("draws.{at}.amount") == amount and reply.json_at("draws.{at}.rate") == rate
+  }
+}
+
+fn expect_fields(reply: Reply, fields: [(Str, Str)]) {
+  for (name, value) in fields { expect (name, reply.json_at(name)[..]) == (name, value) }
+}
+
+test "a gain can be withdrawn from the day of its valuation, and comes last and free of charge" {
+  with_server(() => {
+    staff = admin()
+    add_example(staff)
+    _ = revalue(staff, "A-1", "18000", "2026-11-30")
+    quoted = quote(staff, "A-1", "17000&on=2026-12-01")
+    expect_fields(quoted, [
+      ("account_value", "18000.00"),
+      ("valued_on", `"2026-11-30"`),
+      ("free", "1500.00"),
+    ])
+    expect_draws(quoted, [("10000.00", "0.030000"), ("5000.00", "0.070000")])
+    expect_fields(quoted, [("earnings", "500.00"), ("charge", "650.00"), ("net", "16350.00")])
+    expect_refusal(quote(staff, "A-1", "18000.01&on=2026-12-01"), 409, "over_balance")
+    expect_refusal(quote(staff, "A-1", "17000&on=2026-11-29"), 409, "over_balance")
+  })
+}
+
+test "a loss drops a kept quote, and limits what can be withdrawn" {
+  with_server(() => {
+    staff = admin()
+    add_example(staff)
+    expect quote(staff, "A-1", "12000&on=2026-12-01").status() == 200
+    _ = revalue(staff, "A-1", "9000", "2026-11-30")
+    expect_refusal(quote(staff, "A-1", "12000&on=2026-12-01"), 409, "over_balance")
+    expect_refusal(withdraw(staff, "A-1", "9000.01"), 409, "over_balance")
+    expect_draw(withdraw(staff, "A-1", "9000"), "7500.00", "0.030000")
+  })
+}
+
+fn value_on(staff: TestClient, day: Str) -> Text {
+  quote(staff, "A-1", "1&on={day}").json_at("account_value")
+}
+
+test "the account value goes by dates, and within a day by the order of recording" {
+  with_server(() => {
+    staff = admin()
+    add_example(staff)
+    _ = revalue(staff, "A-1", "18000", "2026-11-30")
+    _ = deposit(staff, "A-1", "1000", "2026-11-01")
+    _ = revalue(staff, "A-1", "14000", "2026-10-31")
+    _ = deposit(staff, "A-1", "200", "2026-11-30")
+    expect value_on(staff, "2026-11-29") == "15000.00"
+    expect value_on(staff, "2026-11-30") == "18200.00"
+
+    _ = staff.post("/contracts/A-1/withdrawals", `{"gross":500,"taken_on":"2026-11-30"}`)
+    expect value_on(staff, "2026-11-30") == "17700.00"
+    _ = revalue(staff, "A-1", "16000", "2026-11-30")
+    expect value_on(staff, "2026-11-30") == "16000.00"
+  })
+}
+
+test "drawn earnings don't come out of a later year's allowance" {
+  with_server(() => {
+    staff = admin()
+    add_example(staff)
+    _ = revalue(staff, "A-1", "20000", "2025-06-01")
+    taken = staff.post("/contracts/A-1/withdrawals", `{"gross":18000,"taken_on":"2025-06-01"}`)
+    expect_draws(taken, [("10000.00", "0.050000"), ("5000.00", "0.070000")])
+    expect_fields(taken, [("free", "1500.00"), ("earnings", "1500.00"), ("charge", "850.00")])
+    expect staff.get("/contracts/A-1/withdrawals").json_at("items.0") == taken.body
+
+    _ = deposit(staff, "A-1", "10000", "2025-07-01")
+    quoted = quote(staff, "A-1", "12000&on=2025-07-01")
+    expect_cost(quoted, "1000.00", "700.00")
+    expect_draw(quoted, "10000.00", "0.070000")
+    expect_fields(quoted, [("gross", "12000.00"), ("earnings", "1000.00")])
   })
 }
 
