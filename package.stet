@@ -12,7 +12,8 @@ limits src/main.stet
   only src/storage may use db_group.update, src/access.Keeper.history_key
 
   // A route that read the clock itself could find that a history has since moved on to the next day.
-  // So storage says what day it is, and contracts only dates a contract that has no history yet.
+  // So storage says what day it is. contracts only dates a new contract, and values one in a snapshot
+  // that's already been taken.
   only src/contracts, src/storage may use src/calendar.today
 
   // A day that's worked out anywhere else could be another time zone's.

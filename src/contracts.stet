@@ -1,5 +1,6 @@
 // The routes by which staff keep contracts.
 import error
+import format
 import json { Json }
 import sql { Row }
 import time { Date }
@@ -10,13 +11,18 @@ import server/row_ids { Id }
 import server/verbs { Verbs }
 import ./access { Contracts, Keeper }
 import ./calendar
-import ./money { Rate }
+import ./money { Money, Rate }
 import ./refusals
 import ./schedules { Schedule }
+import ./storage
 
 pub fn add_routes(edit router: http.Router<Text>) {
   router.change("POST /contracts", add_contract)
-  router.query("GET /contracts/:id", show_contract)
+
+  // The account value takes a whole history, and the longest needs more than the usual 250 ms.
+  router.with(http.Options { cpu: 5s }, group => {
+    group.query("GET /contracts/:id", show_contract)
+  })
 }
 
 // The administrator's own contract number, which has to fit in a path as it is.
@@ -38,7 +44,10 @@ data Contract is Json, Row {
   schedule: json.AsText<Schedule>,
 }
 
-fn add_contract(staff: Staff<Text>, edit tx: Tx, new: NewContract) -> Created<Contract> {
+data Standing { contract: format.Flat<Contract>, account_value: Money, valued_on: Date? }
+Standing is Json { writes_null = true }
+
+fn add_contract(staff: Staff<Text>, edit tx: Tx, new: NewContract) -> Created<Standing> {
   if new.issued_on > calendar.today() { fail refusals.to_error(:in_future) }
 
   added = access.add_contract(edit tx, staff, """
@@ -51,10 +60,12 @@ fn add_contract(staff: Staff<Text>, edit tx: Tx, new: NewContract) -> Created<Co
   Created(read_contract(edit tx, added))
 }
 
-fn show_contract(keeper: Keeper, edit tx: Tx) -> Contract {
+fn show_contract(keeper: Keeper, edit tx: Tx) -> Standing {
   read_contract(edit tx, keeper.contract)
 }
 
-fn read_contract(edit tx: Tx, contract: access.Contract) -> Contract {
-  row.required(tx.one<Contract>("select * from {access.terms(contract)}"))
+fn read_contract(edit tx: Tx, contract: access.Contract) -> Standing {
+  found = row.required(tx.one<Contract>("select * from {access.terms(contract)}"))
+  value = storage.load(edit tx, contract).account_value(calendar.today())
+  Standing { contract: format.Flat(found), account_value: value.amount, valued_on: value.valued_on }
 }

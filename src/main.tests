@@ -925,6 +925,23 @@ test "the account value goes by dates, and within a day by the order of recordin
   })
 }
 
+test "a contract shows today's account value, and the date that it rests on" {
+  with_server(() => {
+    staff = admin()
+    expect add_contract(staff, "A-1", schedule: "[0.07]").body
+      == `{"id":"A-1","issued_on":"2019-06-15","free_rate":0.100000,"schedule":[0.070000],"account_value":0.00,"valued_on":null}`
+    _ = deposit(staff, "A-1", "100", "2020-01-01")
+    expect_fields(staff.get("/contracts/A-1"), [("account_value", "100.00"), ("valued_on", "null")])
+
+    _ = revalue(staff, "A-1", "150", "2026-11-30")
+    _ = withdraw(staff, "A-1", "20")
+    expect_fields(staff.get("/contracts/A-1"), [
+      ("account_value", "130.00"),
+      ("valued_on", `"2026-11-30"`),
+    ])
+  })
+}
+
 test "drawn earnings don't come out of a later year's allowance" {
   with_server(() => {
     staff = admin()
@@ -1038,6 +1055,7 @@ fn expect_today(staff: TestClient, today: Date) {
   expect staff.post("/contracts/A-1/deposits", `{"amount":1}`).text_at("paid_on") == "{today}"
   expect withdraw(staff, "A-1", "1").text_at("taken_on") == "{today}"
   expect staff.post("/contracts/A-1/valuations", `{"value":100}`).text_at("valued_on") == "{today}"
+  expect staff.get("/contracts/A-1").text_at("valued_on") == "{today}"
   expect add_contract(staff, "{today}", issued_on: "{today}").status() == 201
 
   for early in [
