@@ -52,9 +52,12 @@ pub data History {
 // `valued_on` is the date of the valuation that it rests on.
 pub data AccountValue { amount: Money, valued_on: Date? }
 
+// A withdrawal is for a gross amount, or is a surrender, which is for the whole account value.
+pub type Wanted = partial(Amount) | surrender
+
 pub data Quote {
   on: Date,
-  gross: Amount,
+  gross: Money,
   account_value: Money,  // before this withdrawal, as is `allowance_left`
   valued_on: Date?,
   allowance_left: Money,
@@ -67,7 +70,13 @@ pub data Quote {
 
 pub Quote is Json { writes_null = true }
 
-pub type Refusal = before_issue | before_last_withdrawal | over_balance | in_future | history_full
+pub type Refusal =
+  | before_issue
+  | before_last_withdrawal
+  | before_last_entry
+  | over_balance
+  | in_future
+  | history_full
 
 // A contract may have this many entries of each kind. Each change loads them all.
 pub const max_entries = 5_000
@@ -163,6 +172,11 @@ fn History.date_refusal(self, on: Date) -> Refusal? {
   none
 }
 
+fn History.has_entry_after(self, on: Date) -> Bool {
+  @deposits.any((_, deposit) => deposit.paid_on > on)
+    or @valuations.any((_, valuation) => valuation.valued_on > on)
+}
+
 fn History.allowance_left(self, on: Date) -> Money {
   claim if @is_open_on(on) { @is_allowance_left(result, on) }
 
@@ -226,11 +240,16 @@ fn History.open_layers(self, on: Date) -> List<Layer> {
   open
 }
 
-// Says what it would cost to withdraw `gross` on the day `on`.
-pub fn History.quote(self, gross: Amount, on: Date) -> Quote {
+// Says what it would cost to withdraw what's wanted on the day `on`.
+pub fn History.quote(self, wanted: Wanted, on: Date) -> Quote {
   // It's refused only for these reasons.
-  claim succeeds == @can_give(gross, on)
-  claim if succeeds { result.gross == gross and result.on == on }
+  claim succeeds == @can_give(wanted, on)
+  claim if succeeds { result.on == on }
+  claim if succeeds and wanted is :partial(asked) { result.gross == asked }
+
+  // Nobody takes out more than the account value, and a surrender takes exactly all of it.
+  claim if succeeds { result.gross <= result.account_value }
+  claim if succeeds and wanted is :surrender { result.gross == result.account_value }
   claim if succeeds {
     result.account_value.units == @worth_on(on)
       and result.valued_on == latest_by(@valuations, on)?.valued_on
@@ -238,15 +257,15 @@ pub fn History.quote(self, gross: Amount, on: Date) -> Quote {
 
   // The allowance is used first, and is never exceeded.
   claim if succeeds { @is_allowance_left(result.allowance_left, on) }
-  claim if succeeds { result.free == min(gross, result.allowance_left) }
+  claim if succeeds { result.free == min(result.gross, result.allowance_left) }
 
   // Every cent is accounted for, and only the draws are charged.
   claim if succeeds {
-    result.free + result.draws.sum(draw => draw.amount) + result.earnings == gross
+    result.free + result.draws.sum(draw => draw.amount) + result.earnings == result.gross
   }
 
   claim if succeeds { result.charge == result.draws.sum(draw => draw.charge) }
-  claim if succeeds { result.net + result.charge == gross }
+  claim if succeeds { result.net + result.charge == result.gross }
 
   // Each draw is from a deposit that still holds it, and is priced by that deposit's own schedule.
   claim if succeeds {
@@ -291,7 +310,9 @@ pub fn History.quote(self, gross: Amount, on: Date) -> Quote {
   }
 
   if @date_refusal(on) is some(refusal) { fail refusal }
+  if wanted is :surrender and @has_entry_after(on) { fail Refusal.before_last_entry }
   AccountValue { amount: account_value, valued_on } = @account_value(on)
+  gross: Money = if wanted is :partial(asked) { asked } else { account_value }
   if gross > account_value { fail Refusal.over_balance }
 
   allowance_left = @allowance_left(on)
@@ -425,12 +446,14 @@ pub fn History.revalue(edit self, value: Value, on: Date, today: Date) -> Int {
 // Records a withdrawal just as it's quoted, and returns its number.
 pub fn History.withdraw(edit self, gross: Amount, on: Date, today: Date) -> Int {
   // It's refused only for these reasons.
-  claim succeeds == (on <= today and (old self).can_give(gross, on) and has_room(old @withdrawals))
+  claim succeeds
+    == (on <= today and (old self).can_give(:partial(gross), on) and has_room(old @withdrawals))
   claim if fails { identical(self, old self) }
   claim if succeeds and (old self).is_balanced() { @is_balanced() }
   claim if (old self).is_sound() { @is_sound() }
   claim if succeeds {
-    @withdrawals.get(result) is some(taken) and is_as_quoted(taken, (old self).quote(gross, on))
+    @withdrawals.get(result) is some(taken)
+      and is_as_quoted(taken, (old self).quote(:partial(gross), on))
   }
 
   // Each layer loses just what was drawn from it.
@@ -451,7 +474,7 @@ pub fn History.withdraw(edit self, gross: Amount, on: Date, today: Date) -> Int 
   }
 
   if on > today { fail Refusal.in_future }
-  quote = @quote(gross, on)
+  quote = @quote(:partial(gross), on)
   number = next_number(@withdrawals)
 
   take_draws(edit @deposits, quote.draws)

@@ -22,41 +22,43 @@ fn Quote.summary(self) -> Text {
 test "the allowance comes first, then 2019's deposit at 3%, and then last year's at 7%" {
   history = with_deposits([("2019-06-15", 10_000.00), ("2026-05-01", 5_000.00)])
   on = date("2027-03-01")
-  expect history.quote(1_500.00, on).summary() == "1500.00 free"
-  expect history.quote(1_500.01, on).summary() == "1500.00 free, 0.01 from 1 costs 0.00"
+  expect history.quote(:partial(1_500.00), on).summary() == "1500.00 free"
+  expect history.quote(:partial(1_500.01), on).summary() == "1500.00 free, 0.01 from 1 costs 0.00"
 
-  quote = history.quote(12_000.00, on)
+  quote = history.quote(:partial(12_000.00), on)
   expect quote.summary() == "1500.00 free, 10000.00 from 1 costs 300.00, 500.00 from 2 costs 35.00"
   expect quote.charge == 335.00 and quote.net == 11_665.00
 }
 
 test "layers go by date, and then by the order in which they were recorded" {
   history = with_deposits([("2026-05-01", 100.00), ("2020-01-01", 100.00), ("2020-01-01", 100.00)])
-  expect history.quote(300.00, date("2027-03-01")).draws.map(draw => draw.deposit) == [2, 3, 1]
+  expect history.quote(:partial(300.00), date("2027-03-01")).draws.map(draw => draw.deposit)
+    == [2, 3, 1]
 }
 
 test "a deposit counts only from the day that it's paid" {
   history = with_deposits([("2019-06-15", 100.00), ("2026-05-01", 900.00)])
-  expect history.quote(100.00, date("2026-04-30")).free == 10.00
-  expect history.quote(100.01, date("2026-04-30")) fails :over_balance
-  expect history.quote(100.01, date("2026-05-01")).free == 100.00
+  expect history.quote(:partial(100.00), date("2026-04-30")).free == 10.00
+  expect history.quote(:partial(100.01), date("2026-04-30")) fails :over_balance
+  expect history.quote(:partial(100.01), date("2026-05-01")).free == 100.00
 }
 
 test "a quote needs an issued contract with money in it, and may be for any later day" {
-  expect History { terms }.quote(0.01, date("2027-03-01")) fails :over_balance
+  expect History { terms }.quote(:partial(0.01), date("2027-03-01")) fails :over_balance
   history = with_deposits([("2019-06-15", 100.00)])
-  expect history.quote(1.00, date("2019-06-14")) fails :before_issue
-  expect history.quote(100.00, date("9999-12-31")).charge == 0
+  expect history.quote(:partial(1.00), date("2019-06-14")) fails :before_issue
+  expect history.quote(:partial(100.00), date("9999-12-31")).charge == 0
 }
 
 test "the allowance is used up within a contract year, and isn't carried into the next" {
   var history = with_deposits([("2019-06-15", 1_000.00)])
   _ = history.withdraw(60.00, date("2025-06-15"), today)
-  expect history.quote(50.00, date("2026-06-14")).summary() == "40.00 free, 10.00 from 1 costs 0.40"
-  expect history.quote(200.00, date("2026-06-15")).free == 100.00
+  expect history.quote(:partial(50.00), date("2026-06-14")).summary()
+    == "40.00 free, 10.00 from 1 costs 0.40"
+  expect history.quote(:partial(200.00), date("2026-06-15")).free == 100.00
 
   _ = history.deposit(500.00, date("2026-01-01"), none, today)
-  expect history.quote(200.00, date("2026-06-14")).free == 90.00
+  expect history.quote(:partial(200.00), date("2026-06-14")).free == 90.00
 }
 
 test "a contract issued on a leap day gets its next allowance on March 1" {
@@ -66,21 +68,21 @@ test "a contract issued on a leap day gets its next allowance on March 1" {
 
   _ = history.deposit(1_000.00, date("2024-02-29"), none, today)
   _ = history.withdraw(100.00, date("2024-12-31"), today)
-  expect history.quote(500.00, date("2025-01-01")).free == 23.45
-  expect history.quote(500.00, date("2025-02-28")).free == 23.45
-  expect history.quote(500.00, date("2025-03-01")).free == 123.45
+  expect history.quote(:partial(500.00), date("2025-01-01")).free == 23.45
+  expect history.quote(:partial(500.00), date("2025-02-28")).free == 23.45
+  expect history.quote(:partial(500.00), date("2025-03-01")).free == 123.45
 }
 
 test "a withdrawal goes on where the last one stopped, until the money is gone" {
   var history = with_deposits([("2019-06-15", 1_000.00)])
   _ = history.deposit(1_000.00, date("2026-05-01"), [0.09], today)
   _ = history.withdraw(900.00, today, today)
-  expect history.quote(400.00, today).summary()
+  expect history.quote(:partial(400.00), today).summary()
     == "0.00 free, 300.00 from 1 costs 9.00, 100.00 from 2 costs 9.00"
 
   expect history.withdraw(1_100.01, today, today) fails :over_balance
   _ = history.withdraw(1_100.00, today, today)
-  expect history.quote(0.01, date("2030-01-01")) fails :over_balance
+  expect history.quote(:partial(0.01), date("2030-01-01")) fails :over_balance
 }
 
 test "nothing is recorded in the future, or before a withdrawal" {
@@ -113,7 +115,7 @@ test "a withdrawal that's dated before a valuation is taken to be in it, even if
 test "earnings are drawn ahead of a deposit that's paid after the day" {
   var history = with_deposits([("2026-05-01", 1_000.00)])
   _ = history.revalue(50.00, date("2026-04-01"), today)
-  quote = history.quote(50.00, date("2026-04-30"))
+  quote = history.quote(:partial(50.00), date("2026-04-30"))
   expect quote.summary() == "0.00 free" and quote.earnings == 50.00 and quote.charge == 0
 }
 
@@ -259,7 +261,7 @@ fn expect_agreement(take model: Model, own_rates: List<Millionths>, scale: Int, 
     if step.kind == :withdrawal {
       if model.withdraw(cents, day) is some(cost) {
         charge = cost.draws.sum(draw => draw.2)
-        quote = history.quote(amount, on)
+        quote = history.quote(:partial(amount), on)
         expect quote.allowance_left.units == cost.allowance_left
         expect quote.net.units == cents - charge
 

@@ -44,7 +44,7 @@ proof fn totals_fit(history: History, on: Date) {
 // ## Nothing panics
 // The other claims are about calls that return or are refused. On a sound history, every call does.
 
-pub fn quote_is_answered(history: History, gross: Amount, on: Date) -> Quote {
+pub fn quote_is_answered(history: History, wanted: Wanted, on: Date) -> Quote {
   proved require history.is_sound()
   claim never panics
   claim terminates
@@ -52,7 +52,7 @@ pub fn quote_is_answered(history: History, gross: Amount, on: Date) -> Quote {
   proof layers_cover_the_balance(history, on)
   proof totals_fit(history, on)
   proof draws_are_within_gross(history, on)
-  history.quote(gross, on)
+  history.quote(wanted, on)
 }
 
 pub fn deposit_is_answered(

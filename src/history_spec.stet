@@ -115,8 +115,17 @@ spec fn History.is_open_on(self, day: Date) -> Bool {
   @terms.issued_on <= day and every _, taken in @withdrawals { taken.taken_on <= day }
 }
 
-spec fn History.can_give(self, gross: Amount, day: Date) -> Bool {
-  @is_open_on(day) and gross.units <= @worth_on(day)
+spec fn History.can_give(self, wanted: Wanted, day: Date) -> Bool {
+  @is_open_on(day) and match wanted {
+    :partial(gross) => gross.units <= @worth_on(day)
+    :surrender => @ends_by(day)
+  }
+}
+
+// No deposit or valuation is dated after this day.
+spec fn History.ends_by(self, day: Date) -> Bool {
+  (every _, deposit in @deposits { deposit.paid_on <= day })
+    and every _, valuation in @valuations { valuation.valued_on <= day }
 }
 
 // The limit is NOTES.md's, and is written out so that a change to `max_entries` is noticed.

@@ -24,7 +24,11 @@ import ./valuations
 import ./withdrawals
 
 // No other route works out a quote, so none can send one without checking its contract again.
-claim never uses history.History.quote except [quotes.show_quote, history.History.withdraw]
+claim never uses history.History.quote except [
+  quotes.show_quote,
+  quotes.show_surrender_quote,
+  history.History.withdraw,
+]
 
 fn add_routes(edit router: http.Router<Text>) {
   staff.add_routes(edit router)

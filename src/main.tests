@@ -727,6 +727,10 @@ fn overtaken(held: fn() -> Reply, change: fn() -> Reply) -> Reply {
 
 // Asks for a quote on A-1, and holds it inside its snapshot until `change` has been answered.
 fn overtaken_quote(staff: TestClient, gross: Str, change: fn() -> Reply) -> Reply {
+  overtaken_read(() => quote(staff, "A-1", gross), change)
+}
+
+fn overtaken_read(held: fn() -> Reply, change: fn() -> Reply) -> Reply {
   with db.Pool = db.new_pool(), Db = test_db.of_scene() {
     // This has a snapshot wait for a lock as it reads a deposit. Nothing else waits for it.
     _ = db.execute("""
@@ -736,7 +740,7 @@ fn overtaken_quote(staff: TestClient, gross: Str, change: fn() -> Reply) -> Repl
       """)
     _ = db.execute("alter table deposit enable row level security, force row level security")
 
-    overtaken(() => quote(staff, "A-1", gross), change)
+    overtaken(held, change)
   }
 }
 
@@ -888,6 +892,10 @@ test "a gain can be withdrawn from the day of its valuation, and comes last and 
     expect_fields(quoted, [("earnings", "500.00"), ("charge", "650.00"), ("net", "16350.00")])
     expect_refusal(quote(staff, "A-1", "18000.01&on=2026-12-01"), 409, "over_balance")
     expect_refusal(quote(staff, "A-1", "17000&on=2026-11-29"), 409, "over_balance")
+    expect_fields(surrender_quote(staff, "2026-12-01"), [
+      ("earnings", "1500.00"),
+      ("net", "17350.00"),
+    ])
   })
 }
 
@@ -953,10 +961,75 @@ test "drawn earnings don't come out of a later year's allowance" {
     expect staff.get("/contracts/A-1/withdrawals").json_at("items.0") == taken.body
 
     _ = deposit(staff, "A-1", "10000", "2025-07-01")
-    quoted = quote(staff, "A-1", "12000&on=2025-07-01")
+    quoted = surrender_quote(staff, "2025-07-01")
     expect_cost(quoted, "1000.00", "700.00")
     expect_draw(quoted, "10000.00", "0.070000")
     expect_fields(quoted, [("gross", "12000.00"), ("earnings", "1000.00")])
+  })
+}
+
+// ## Surrender quotes
+
+fn surrender_quote(client: TestClient, on: Str) -> Reply {
+  client.get("/contracts/A-1/surrender-quote?on={on}")
+}
+
+test "staff and keys get the quote for the whole account value, by no name but on" {
+  with_server(() => {
+    boss = admin()
+    add_example(boss)
+    for asker in [copy boss, with_key("planner", add_client(boss, "planner").text_at("key"))] {
+      quoted = surrender_quote(asker, "2026-12-01")
+      expect_fields(quoted, [
+        ("gross", "15000.00"),
+        ("account_value", "15000.00"),
+        ("valued_on", "null"),
+        ("free", "1500.00"),
+        ("earnings", "0.00"),
+        ("charge", "545.00"),
+        ("net", "14455.00"),
+      ])
+      expect_draws(quoted, [("10000.00", "0.030000"), ("3500.00", "0.070000")])
+      expect quoted.body == quote(asker, "A-1", "15000&on=2026-12-01").body
+
+      expect_unknown_name(asker.get("/contracts/A-1/surrender-quote?gross=1"), "gross")
+      expect_unknown_name(surrender_quote(asker, "soon&taken_on=2026-12-01"), "taken_on")
+      expect surrender_quote(asker, "soon").status() == 400
+    }
+  })
+}
+
+test "a surrender quote can't be for a day before any entry, but may be for a future one" {
+  with_server(() => {
+    staff = admin()
+    add_example(staff)
+    expect_refusal(surrender_quote(staff, "2019-06-14"), 422, "before_issue")
+    expect_refusal(surrender_quote(staff, "2025-04-30"), 409, "before_last_entry")
+    expect quote(staff, "A-1", "10000&on=2025-04-30").status() == 200
+
+    _ = staff.post("/contracts/A-1/withdrawals", `{"gross":1,"taken_on":"2026-01-01"}`)
+    _ = revalue(staff, "A-1", "0", "2026-11-30")
+    expect_refusal(surrender_quote(staff, "2025-04-30"), 409, "before_last_withdrawal")
+    expect_refusal(surrender_quote(staff, "2026-11-29"), 409, "before_last_entry")
+    for day in ["2026-11-30", "9999-12-31"] {
+      expect_fields(surrender_quote(staff, day), [
+        ("gross", "0.00"),
+        ("draws", "[]"),
+        ("net", "0.00"),
+      ])
+    }
+  })
+}
+
+test "the route doesn't send a surrender quote that a valuation overtook" {
+  with_server(() => {
+    staff = admin()
+    add_example(staff)
+    reply = overtaken_read(
+      () => surrender_quote(staff, "2027-03-01"),
+      () => revalue(staff, "A-1", "9000"),
+    )
+    expect reply.json_at("gross") == "9000.00"
   })
 }
 
@@ -1052,6 +1125,7 @@ test "at 6 pm in Los Angeles it's still today, though not if the zone is unset" 
 fn expect_today(staff: TestClient, today: Date) {
   tomorrow = today.plus_days(1) else panic("it has a next day")
   expect quote(staff, "A-1", "1").text_at("on") == "{today}"
+  expect staff.get("/contracts/A-1/surrender-quote").text_at("on") == "{today}"
   expect staff.post("/contracts/A-1/deposits", `{"amount":1}`).text_at("paid_on") == "{today}"
   expect withdraw(staff, "A-1", "1").text_at("taken_on") == "{today}"
   expect staff.post("/contracts/A-1/valuations", `{"value":100}`).text_at("valued_on") == "{today}"
@@ -1376,12 +1450,13 @@ fn set_up_office(name: Str) -> Customer {
   next = clerk.get("/contracts/{name}/withdrawals?limit=1").text_at("next")
   _ = clerk.get("/contracts/{name}/withdrawals?after={next}")
   _ = quote(tool, name, "2000")
+  _ = tool.get("/contracts/{name}/surrender-quote")
   Customer {
     people: [boss, clerk, tool],
     refused: [
       (clerk, "/staff/*"),
       (clerk, "/clients/*"),
-      (tool, "/* except /contracts/:id/quote /login /healthz"),
+      (tool, "/* except /contracts/:id/quote /contracts/:id/surrender-quote /login /healthz"),
     ],
   }
 }
@@ -1403,7 +1478,7 @@ test "a stranger can't tell that a contract exists" {
       withdraw(staff, "A-1", "2000")
     })
 
-    worlds.also_get(["/contracts/A-1/quote?gross=2000"])
+    worlds.also_get(["/contracts/A-1/quote?gross=2000", "/contracts/A-1/surrender-quote"])
   })
 }
 
@@ -1423,7 +1498,10 @@ test "a key learns no more of a history than its quotes show" {
     )
 
     _ = withdraw(staff, "A-1", "100")
-    worlds.also_get(["/contracts/A-1/quote?gross=2000", "/contracts/A-1/quote?gross=20000"])
+    worlds.also_get([
+      "/contracts/A-1/quote?gross=2000", "/contracts/A-1/quote?gross=20000",
+      "/contracts/A-1/surrender-quote",
+    ])
   })
 }
 

@@ -8,6 +8,8 @@ pub fn to_error(refusal: Refusal) -> error.Error {
     :before_issue => error.new(422, "That's before the contract was issued.", code: "before_issue")
     :before_last_withdrawal =>
       error.conflict("A later withdrawal has been recorded.", code: "before_last_withdrawal")
+    :before_last_entry =>
+      error.conflict("A later deposit or valuation has been recorded.", code: "before_last_entry")
     :over_balance => error.conflict("That's more than the contract holds.", code: "over_balance")
     :history_full => error.conflict("The contract's history is full.", code: "history_full")
   }

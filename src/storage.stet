@@ -74,7 +74,7 @@ fn keep_rules(
   // A new withdrawal costs what a quote would have said, and comes out of the deposits it names.
   claim every number, taken in stored.withdrawals {
     if not (old stored).withdrawals.has(number) {
-      history.is_as_quoted(taken, (old stored).quote(taken.gross, taken.taken_on))
+      history.is_as_quoted(taken, (old stored).quote(:partial(taken.gross), taken.taken_on))
         and history.is_taken_from(taken, (old stored).deposits, stored.deposits)
     }
   }
