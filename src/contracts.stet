@@ -44,7 +44,13 @@ data Contract is Json, Row {
   schedule: json.AsText<Schedule>,
 }
 
-data Standing { contract: format.Flat<Contract>, account_value: Money, valued_on: Date? }
+data Standing {
+  contract: format.Flat<Contract>,
+  account_value: Money,
+  valued_on: Date?,
+  surrendered_on: Date?,
+}
+
 Standing is Json { writes_null = true }
 
 fn add_contract(staff: Staff<Text>, edit tx: Tx, new: NewContract) -> Created<Standing> {
@@ -66,6 +72,16 @@ fn show_contract(keeper: Keeper, edit tx: Tx) -> Standing {
 
 fn read_contract(edit tx: Tx, contract: access.Contract) -> Standing {
   found = row.required(tx.one<Contract>("select * from {access.terms(contract)}"))
-  value = storage.load(edit tx, contract).account_value(calendar.today())
-  Standing { contract: format.Flat(found), account_value: value.amount, valued_on: value.valued_on }
+  stored = storage.load(edit tx, contract)
+  surrendered_on = stored.surrendered_on()
+
+  // A closed contract is empty even if a move to an earlier zone has put today before its
+  // surrender.
+  value = stored.account_value(surrendered_on else calendar.today())
+  Standing {
+    contract: format.Flat(found),
+    account_value: value.amount,
+    valued_on: value.valued_on,
+    surrendered_on,
+  }
 }

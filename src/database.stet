@@ -105,5 +105,20 @@ pub Migrations is db.Schema {
           add constraint earnings_are_not_charged check (charge <= gross - free - earnings)
         """,
     ),
+
+    // A surrender may be for nothing, or for a valuation and 5,000 deposits of the largest size. An
+    // older build would go on changing a closed contract.
+    db.step(
+      "add_withdrawal_surrender",
+      """
+        alter table withdrawal
+          add column surrender boolean not null default false,
+          alter column gross type numeric(15, 2),
+          alter column free type numeric(15, 2),
+          alter column charge type numeric(15, 2),
+          drop constraint withdrawal_gross_check,
+          add constraint withdrawal_gross_check check (gross > 0 or (surrender and gross = 0))
+        """,
+    ).block_rollback(),
   ]
 }

@@ -26,12 +26,13 @@ pub Draws is Json { is_saved = true }
 
 pub data Withdrawal is Json, Row {
   taken_on: Date,
-  gross: Amount,
+  gross: Money,
   free: Money,
   draws: json.AsText<Draws>,
   earnings: Money,
   charge: Money,
-}
+  surrender: Bool,
+} where free <= gross and earnings <= gross - free and (surrender or Amount.of(gross) is not none)
 
 // The counts say how many of each had been recorded before it, which orders those of its own day.
 pub data Valuation is Row {
@@ -77,8 +78,10 @@ pub type Refusal =
   | over_balance
   | in_future
   | history_full
+  | surrendered
 
-// A contract may have this many entries of each kind. Each change loads them all.
+// A contract may have this many entries of each kind, and then a surrender. Each change loads them
+// all.
 pub const max_entries = 5_000
 
 // The first contract year is 1, and each anniversary of the issue begins the next.
@@ -164,9 +167,20 @@ pub fn History.account_value(self, on: Date) -> AccountValue {
 
 // ## Quotes
 
-// Nothing may be dated before a recorded withdrawal, since that could change what it should have
-// cost.
+pub fn History.surrendered_on(self) -> Date? {
+  claim (result is not none) == @is_closed()
+
+  for _, taken in @withdrawals {
+    if taken.surrender { return taken.taken_on }
+  }
+
+  none
+}
+
+// A closed contract takes no date at all. Nothing may be dated before a recorded withdrawal, since
+// that could change what it should have cost.
 fn History.date_refusal(self, on: Date) -> Refusal? {
+  if @surrendered_on() is not none { return :surrendered }
   if on < @terms.issued_on { return :before_issue }
   if @withdrawals.any((_, taken) => taken.taken_on > on) { return :before_last_withdrawal }
   none
@@ -356,10 +370,15 @@ spec fn adds_only<V: Equal>(was: Map<Int, V>, now: Map<Int, V>, number: Int) -> 
   not was.has(number) and every other: Int { other == number or now.get(other) == was.get(other) }
 }
 
-fn next_number<V>(entries: Map<Int, V>) -> Int {
+// A change is refused for its date as a quote is, and also can't be for the future.
+fn History.change_refusal(self, on: Date, today: Date) -> Refusal? {
+  if on > today and @surrendered_on() is none { :in_future } else { @date_refusal(on) }
+}
+
+fn next_number<V>(entries: Map<Int, V>, limit: Int = max_entries) -> Int {
   claim if succeeds { not entries.has(result) }
 
-  if entries.size >= max_entries { fail Refusal.history_full }
+  if entries.size >= limit { fail Refusal.history_full }
   number = entries.size + 1
   if entries.has(number) { panic("entries are numbered from 1, with no gaps") }
   number
@@ -400,8 +419,7 @@ pub fn History.deposit(
     every _, taken in @withdrawals { taken.taken_on <= on }
   }
 
-  if on > today { fail Refusal.in_future }
-  if @date_refusal(on) is some(refusal) { fail refusal }
+  if @change_refusal(on, today) is some(refusal) { fail refusal }
 
   number = next_number(@deposits)
   @deposits[number] = Deposit {
@@ -429,8 +447,7 @@ pub fn History.revalue(edit self, value: Value, on: Date, today: Date) -> Int {
   claim identical(self, History { ..old self, valuations: @valuations })
   claim if succeeds { adds_only(old @valuations, @valuations, result) }
 
-  if on > today { fail Refusal.in_future }
-  if @date_refusal(on) is some(refusal) { fail refusal }
+  if @change_refusal(on, today) is some(refusal) { fail refusal }
 
   number = next_number(@valuations)
   @valuations[number] = Valuation {
@@ -443,17 +460,24 @@ pub fn History.revalue(edit self, value: Value, on: Date, today: Date) -> Int {
   number
 }
 
-// Records a withdrawal just as it's quoted, and returns its number.
-pub fn History.withdraw(edit self, gross: Amount, on: Date, today: Date) -> Int {
+// Records a withdrawal just as it's quoted, and returns its number. A surrender closes the
+// contract.
+pub fn History.withdraw(edit self, wanted: Wanted, on: Date, today: Date) -> Int {
   // It's refused only for these reasons.
   claim succeeds
-    == (on <= today and (old self).can_give(:partial(gross), on) and has_room(old @withdrawals))
+    == (on <= today and (old self).can_give(wanted, on) and (old self).has_room_for(wanted))
   claim if fails { identical(self, old self) }
   claim if succeeds and (old self).is_balanced() { @is_balanced() }
   claim if (old self).is_sound() { @is_sound() }
   claim if succeeds {
-    @withdrawals.get(result) is some(taken)
-      and is_as_quoted(taken, (old self).quote(:partial(gross), on))
+    @withdrawals.get(result) is some(taken) and is_as_quoted(taken, (old self).quote(wanted, on))
+  }
+
+  // Only a surrender closes a contract, and it leaves nothing behind.
+  claim if succeeds { @withdrawals[result].surrender == (wanted is :surrender) }
+  claim if succeeds { @is_closed() == (wanted is :surrender) }
+  claim if succeeds and (old self).is_sound() {
+    @worth_on(on) == (old self).worth_on(on) - @withdrawals[result].gross.units
   }
 
   // Each layer loses just what was drawn from it.
@@ -473,12 +497,13 @@ pub fn History.withdraw(edit self, gross: Amount, on: Date, today: Date) -> Int 
     if (old self).is_within_allowance(day) { @is_within_allowance(day) }
   }
 
-  if on > today { fail Refusal.in_future }
-  quote = @quote(:partial(gross), on)
-  number = next_number(@withdrawals)
+  if @change_refusal(on, today) is some(refusal) { fail refusal }
+  quote = @quote(wanted, on)
+  surrender = wanted is :surrender
+  number = next_number(@withdrawals, limit: if surrender { max_entries + 1 } else { max_entries })
 
   take_draws(edit @deposits, quote.draws)
-  @withdrawals[number] = quote.as_withdrawal()
+  @withdrawals[number] = quote.as_withdrawal(surrender)
   prove @premium_by(on) == (old self).premium_by(on)
   prove every day: Date {
     @allowance_used_by(day)
@@ -499,12 +524,15 @@ pub fn History.withdraw(edit self, gross: Amount, on: Date, today: Date) -> Int 
     draws_are_within_gross(self, day)
   }
 
-  prove is_numbered(@deposits) == is_numbered(old @deposits)
-  prove if is_numbered(old @withdrawals) { is_numbered(@withdrawals) }
+  prove is_numbered(@deposits, 5_000) == is_numbered(old @deposits, 5_000)
+  prove if is_numbered(old @withdrawals, 5_000) {
+    is_numbered(@withdrawals, if surrender { 5_001 } else { 5_000 })
+  }
+
   number
 }
 
-fn Quote.as_withdrawal(self) -> Withdrawal {
+fn Quote.as_withdrawal(self, surrender: Bool) -> Withdrawal {
   Withdrawal {
     taken_on: @on,
     gross: @gross,
@@ -512,7 +540,12 @@ fn Quote.as_withdrawal(self) -> Withdrawal {
     draws: json.AsText(Draws(@draws)),
     earnings: @earnings,
     charge: @charge,
+    surrender,
   }
+}
+
+pub spec fn Withdrawal.wanted(self) -> Wanted {
+  if not @surrender and Amount.of(@gross) is some(gross) { :partial(gross) } else { :surrender }
 }
 
 pub spec fn is_as_quoted(taken: Withdrawal, quote: Quote) -> Bool {

@@ -52,7 +52,7 @@ test "a quote needs an issued contract with money in it, and may be for any late
 
 test "the allowance is used up within a contract year, and isn't carried into the next" {
   var history = with_deposits([("2019-06-15", 1_000.00)])
-  _ = history.withdraw(60.00, date("2025-06-15"), today)
+  _ = history.withdraw(:partial(60.00), date("2025-06-15"), today)
   expect history.quote(:partial(50.00), date("2026-06-14")).summary()
     == "40.00 free, 10.00 from 1 costs 0.40"
   expect history.quote(:partial(200.00), date("2026-06-15")).free == 100.00
@@ -67,7 +67,7 @@ test "a contract issued on a leap day gets its next allowance on March 1" {
   }
 
   _ = history.deposit(1_000.00, date("2024-02-29"), none, today)
-  _ = history.withdraw(100.00, date("2024-12-31"), today)
+  _ = history.withdraw(:partial(100.00), date("2024-12-31"), today)
   expect history.quote(:partial(500.00), date("2025-01-01")).free == 23.45
   expect history.quote(:partial(500.00), date("2025-02-28")).free == 23.45
   expect history.quote(:partial(500.00), date("2025-03-01")).free == 123.45
@@ -76,24 +76,24 @@ test "a contract issued on a leap day gets its next allowance on March 1" {
 test "a withdrawal goes on where the last one stopped, until the money is gone" {
   var history = with_deposits([("2019-06-15", 1_000.00)])
   _ = history.deposit(1_000.00, date("2026-05-01"), [0.09], today)
-  _ = history.withdraw(900.00, today, today)
+  _ = history.withdraw(:partial(900.00), today, today)
   expect history.quote(:partial(400.00), today).summary()
     == "0.00 free, 300.00 from 1 costs 9.00, 100.00 from 2 costs 9.00"
 
-  expect history.withdraw(1_100.01, today, today) fails :over_balance
-  _ = history.withdraw(1_100.00, today, today)
+  expect history.withdraw(:partial(1_100.01), today, today) fails :over_balance
+  _ = history.withdraw(:partial(1_100.00), today, today)
   expect history.quote(:partial(0.01), date("2030-01-01")) fails :over_balance
 }
 
 test "nothing is recorded in the future, or before a withdrawal" {
   var history = with_deposits([("2019-06-15", 1_000.00)])
   expect history.deposit(1.00, date("2027-03-02"), none, today) fails :in_future
-  expect history.withdraw(1.00, date("2027-03-02"), today) fails :in_future
+  expect history.withdraw(:partial(1.00), date("2027-03-02"), today) fails :in_future
   expect history.deposit(1.00, date("2019-06-14"), none, today) fails :before_issue
 
-  _ = history.withdraw(1.00, date("2026-01-02"), today)
+  _ = history.withdraw(:partial(1.00), date("2026-01-02"), today)
   expect history.deposit(1.00, date("2026-01-01"), none, today) fails :before_last_withdrawal
-  expect history.withdraw(1.00, date("2026-01-01"), today) fails :before_last_withdrawal
+  expect history.withdraw(:partial(1.00), date("2026-01-01"), today) fails :before_last_withdrawal
   expect history.deposit(1.00, date("2026-01-02"), none, today) == 2
 }
 
@@ -101,13 +101,13 @@ test "a full history refuses another deposit, and can still be withdrawn" {
   var history = History { terms }
   for _ in 0..max_entries { _ = history.deposit(1_000_000_000.00, today, none, today) }
   expect history.deposit(1.00, today, none, today) fails :history_full
-  expect history.withdraw(1_000_000_000.00, today, today) == 1
+  expect history.withdraw(:partial(1_000_000_000.00), today, today) == 1
 }
 
 test "a withdrawal that's dated before a valuation is taken to be in it, even if it's recorded later" {
   var history = with_deposits([("2019-06-15", 1_000.00)])
   _ = history.revalue(300.00, date("2026-11-30"), today)
-  _ = history.withdraw(900.00, date("2026-11-29"), today)
+  _ = history.withdraw(:partial(900.00), date("2026-11-29"), today)
   expect history.account_value(date("2026-11-29")).amount == 100.00
   expect history.account_value(date("2026-11-30")).amount == 300.00
 }
@@ -237,6 +237,24 @@ fn expect_same_worth(history: History, model: Model, year: Int) {
   }
 }
 
+// Surrenders copies of both, so that the steps can go on.
+fn expect_same_surrender(take history: History, take model: Model, on: Date) {
+  day = Day { year: on.year, month: on.month, day: on.day }
+  if model.is_too_early(day) or model.journal.any(entry => entry.0.stamp() > day.stamp()) {
+    expect history.withdraw(:surrender, on, on) fails _
+    return
+  }
+
+  (cents, _) = model.worth(day)
+  cost = model.withdraw(cents, day) else panic("the whole value can be withdrawn")
+  number = history.withdraw(:surrender, on, on)
+  taken = history.withdrawals[number]
+  expect taken.gross.units == cents and taken.charge.units == cost.draws.sum(draw => draw.2)
+  expect taken.free.units == cost.free and taken.earnings.units == cost.earnings
+  expect history.adds_up() and history.surrendered_on() == on
+  expect history.account_value(date("9999-12-31")).amount == 0
+}
+
 // Takes each step in both a History and the model, with its cents multiplied by `scale`.
 fn expect_agreement(take model: Model, own_rates: List<Millionths>, scale: Int, steps: [Step]) {
   issued = model.issued_on
@@ -265,7 +283,7 @@ fn expect_agreement(take model: Model, own_rates: List<Millionths>, scale: Int, 
         expect quote.allowance_left.units == cost.allowance_left
         expect quote.net.units == cents - charge
 
-        number = history.withdraw(amount, on, never_future)
+        number = history.withdraw(:partial(amount), on, never_future)
         taken = history.withdrawals[number]
         expect taken.free.units == cost.free and taken.charge.units == charge
         expect taken.earnings.units == cost.earnings
@@ -273,7 +291,7 @@ fn expect_agreement(take model: Model, own_rates: List<Millionths>, scale: Int, 
           draw => (draw.deposit, draw.amount.units, draw.charge.units)
         )
       } else {
-        expect history.withdraw(amount, on, never_future) fails _
+        expect history.withdraw(:partial(amount), on, never_future) fails _
       }
     } else if step.kind == :all_free {
       if model.refuses(cents, day) { continue }
@@ -286,6 +304,7 @@ fn expect_agreement(take model: Model, own_rates: List<Millionths>, scale: Int, 
         draws: json.AsText(Draws([])),
         earnings: 0,
         charge: 0,
+        surrender: false,
       }
     } else if model.is_too_early(day) {
       expect history.deposit(amount, on, none, never_future) fails _
@@ -304,6 +323,7 @@ fn expect_agreement(take model: Model, own_rates: List<Millionths>, scale: Int, 
 
     expect history.adds_up()
     expect_same_worth(history, model, year)
+    expect_same_surrender(history, model, on)
   }
 }
 

@@ -11,7 +11,7 @@ pub proof fn new_contract_is_sound(history: History) {
 // After the latest withdrawal, the premium can only grow, and a new year has nothing used.
 proof fn allowance_lasts(history: History, on: Date, later: Date) {
   spec issued_on = history.terms.issued_on
-  claim if history.is_open_on(on) and on <= later {
+  claim if history.is_in_order(on) and on <= later {
     history.premium_by(on) <= history.premium_by(later)
       and if year_began(issued_on, on) == year_began(issued_on, later) {
         history.allowance_used_by(later) == history.allowance_used_by(on)
@@ -77,7 +77,7 @@ pub fn valuation_is_answered(edit history: History, value: Value, on: Date, toda
   history.revalue(value, on, today)
 }
 
-pub fn withdrawal_is_answered(edit history: History, gross: Amount, on: Date, today: Date) -> Int {
+pub fn withdrawal_is_answered(edit history: History, wanted: Wanted, on: Date, today: Date) -> Int {
   proved require history.is_sound()
   claim never panics
   claim terminates
@@ -85,5 +85,5 @@ pub fn withdrawal_is_answered(edit history: History, gross: Amount, on: Date, to
   proof layers_cover_the_balance(history, on)
   proof totals_fit(history, on)
   proof draws_are_within_gross(history, on)
-  history.withdraw(gross, on, today)
+  history.withdraw(wanted, on, today)
 }

@@ -110,8 +110,14 @@ spec fn History.worth_on(self, day: Date) -> Int {
     - taken_since(@withdrawals, start, day)
 }
 
+pub spec fn History.is_closed(self) -> Bool {
+  any _, taken in @withdrawals { taken.surrender }
+}
+
+spec fn History.is_open_on(self, day: Date) -> Bool { not @is_closed() and @is_in_order(day) }
+
 // The contract has been issued by this day, and has no later withdrawal.
-spec fn History.is_open_on(self, day: Date) -> Bool {
+spec fn History.is_in_order(self, day: Date) -> Bool {
   @terms.issued_on <= day and every _, taken in @withdrawals { taken.taken_on <= day }
 }
 
@@ -131,6 +137,11 @@ spec fn History.ends_by(self, day: Date) -> Bool {
 // The limit is NOTES.md's, and is written out so that a change to `max_entries` is noticed.
 spec fn has_room<V>(entries: Map<Int, V>) -> Bool { entries.size < 5_000 }
 
+// A surrender may come after the last withdrawal that there's room for.
+spec fn History.has_room_for(self, wanted: Wanted) -> Bool {
+  if wanted is :surrender { @withdrawals.size <= 5_000 } else { has_room(@withdrawals) }
+}
+
 // With what's already been used, `left` is the free rate's share of the base, to the cent below.
 // If more than that has been used, nothing is left.
 spec fn History.is_allowance_left(self, left: Money, day: Date) -> Bool {
@@ -144,14 +155,14 @@ spec fn History.is_allowance_left(self, left: Money, day: Date) -> Bool {
 
 // This holds of a new contract, and every change keeps it.
 pub spec fn History.is_sound(self) -> Bool {
-  is_numbered(@deposits)
-    and is_numbered(@withdrawals)
-    and is_numbered(@valuations)
+  is_numbered(@deposits, 5_000)
+    and is_numbered(@withdrawals, if @is_closed() { 5_001 } else { 5_000 })
+    and is_numbered(@valuations, 5_000)
     and @is_balanced()
 }
 
-spec fn is_numbered<V>(entries: Map<Int, V>) -> Bool {
-  entries.size <= 5_000 and every number, _ in entries { 1 <= number <= entries.size }
+spec fn is_numbered<V>(entries: Map<Int, V>, limit: Int) -> Bool {
+  entries.size <= limit and every number, _ in entries { 1 <= number <= entries.size }
 }
 
 // Without a valuation, no more has been withdrawn than was deposited. Each cent was free, was drawn

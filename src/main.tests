@@ -258,7 +258,7 @@ test "a withdrawal is priced on the day that it names, which can't be in the fut
     early = staff.post(path, `{"gross":2000,"taken_on":"2027-03-02"}`)
     expect early.status() == 422 and early.text_at("code") == "in_future"
     expect staff.post(path, `{"gross":2000,"taken_on":"2021-06-15"}`).body
-      == `{"number":1,"taken_on":"2021-06-15","gross":2000.00,"free":1000.00,"draws":[{"deposit":1,"paid_on":"2019-06-15","amount":1000.00,"completed_years":2,"rate":0.060000,"charge":60.00}],"earnings":0.00,"charge":60.00}`
+      == `{"number":1,"taken_on":"2021-06-15","gross":2000.00,"free":1000.00,"draws":[{"deposit":1,"paid_on":"2019-06-15","amount":1000.00,"completed_years":2,"rate":0.060000,"charge":60.00}],"earnings":0.00,"charge":60.00,"surrender":false}`
 
     late = staff.post(path, `{"gross":1,"taken_on":"2021-06-14"}`)
     expect late.status() == 409 and late.text_at("code") == "before_last_withdrawal"
@@ -851,7 +851,7 @@ test "a contract that has had more than its allowance has none left, and goes on
     taken = staff.post(path, `{"gross":1000,"taken_on":"2025-04-01"}`)
     expect taken.json_at("free") == "0.00" and taken.json_at("charge") == "50.00"
     expect staff.get(path).json_at("items.1")
-      == `{"number":2,"taken_on":"2025-03-01","gross":10000.00,"free":10000.00,"draws":[],"earnings":0.00,"charge":0.00}`
+      == `{"number":2,"taken_on":"2025-03-01","gross":10000.00,"free":10000.00,"draws":[],"earnings":0.00,"charge":0.00,"surrender":false}`
 
     next_year = quote(staff, "B-1", "5000&on=2026-01-15")
     expect_cost(next_year, "2900.00", "84.00")
@@ -937,7 +937,7 @@ test "a contract shows today's account value, and the date that it rests on" {
   with_server(() => {
     staff = admin()
     expect add_contract(staff, "A-1", schedule: "[0.07]").body
-      == `{"id":"A-1","issued_on":"2019-06-15","free_rate":0.100000,"schedule":[0.070000],"account_value":0.00,"valued_on":null}`
+      == `{"id":"A-1","issued_on":"2019-06-15","free_rate":0.100000,"schedule":[0.070000],"account_value":0.00,"valued_on":null,"surrendered_on":null}`
     _ = deposit(staff, "A-1", "100", "2020-01-01")
     expect_fields(staff.get("/contracts/A-1"), [("account_value", "100.00"), ("valued_on", "null")])
 
@@ -1030,6 +1030,116 @@ test "the route doesn't send a surrender quote that a valuation overtook" {
       () => revalue(staff, "A-1", "9000"),
     )
     expect reply.json_at("gross") == "9000.00"
+  })
+}
+
+// ## Surrenders
+
+fn surrender(staff: TestClient, taken_on: Str) -> Reply {
+  staff.post("/contracts/A-1/surrender", "\{\"taken_on\":\"{taken_on}\"}")
+}
+
+test "a surrender takes what's left after a loss, and closes the contract for good" {
+  with_server(() => {
+    (boss, ann) = (admin(), add_staff("ann"))
+    add_example(boss)
+    valued = revalue(under_key(ann, "v-1"), "A-1", "9000", "2026-11-30")
+    expect surrender_quote(ann, "2026-12-01").json_at("charge") == "225.00"
+    taken = surrender(under_key(ann, "s-1"), "2026-12-01")
+    expect taken.status() == 201
+    expect_fields(taken, [
+      ("number", "1"),
+      ("surrender", "true"),
+      ("gross", "9000.00"),
+      ("free", "1500.00"),
+      ("charge", "225.00"),
+    ])
+    expect_draw(taken, "7500.00", "0.030000")
+
+    for _ in 0..2 {
+      expect surrender(under_key(boss, "s-1"), "2026-12-01").body == taken.body
+      expect revalue(under_key(boss, "v-1"), "A-1", "9000", "2026-11-30").body == valued.body
+      expect_refusal(surrender(under_key(boss, "v-1"), "2026-12-01"), 409, "key_reused")
+      for day in ["2019-01-01", "2026-11-30", "2026-12-01", "2030-01-01"] {
+        expect_closed_on(boss, day)
+      }
+
+      expect_fields(boss.get("/contracts/A-1"), [
+        ("account_value", "0.00"),
+        ("valued_on", `"2026-11-30"`),
+        ("surrendered_on", `"2026-12-01"`),
+      ])
+      expect boss.get("/contracts/A-1/withdrawals").json_at("items") == "[{taken.body}]"
+      expect boss.get("/contracts/A-1/valuations").json_at("items") == "[{valued.body}]"
+      expect boss.get("/contracts/A-1/deposits").int_at("items.size") == 2
+      kill()
+      start([])
+    }
+  })
+}
+
+fn expect_closed_on(staff: TestClient, day: Str) {
+  for reply in [
+    surrender(under_key(staff, "s-2"), day),
+    deposit(staff, "A-1", "1", day),
+    revalue(staff, "A-1", "1", day),
+    staff.post("/contracts/A-1/withdrawals", "\{\"gross\":0.01,\"taken_on\":\"{day}\"}"),
+    quote(staff, "A-1", "1000000000&on={day}"),
+    surrender_quote(staff, day),
+  ] {
+    expect_refusal(reply, 409, "surrendered")
+  }
+}
+
+test "a surrender can't be dated before any entry, and may be for nothing" {
+  with_server(() => {
+    staff = admin()
+    add_example(staff)
+    expect_refusal(surrender(staff, "2027-03-02"), 422, "in_future")
+    expect_refusal(surrender(staff, "2019-06-14"), 422, "before_issue")
+    expect_refusal(surrender(staff, "2025-04-30"), 409, "before_last_entry")
+    _ = revalue(staff, "A-1", "0", "2026-11-30")
+    expect_refusal(surrender(staff, "2026-11-29"), 409, "before_last_entry")
+    expect surrender(staff, "2026-11-30").body
+      == `{"number":1,"taken_on":"2026-11-30","gross":0.00,"free":0.00,"draws":[],"earnings":0.00,"charge":0.00,"surrender":true}`
+    expect_closed_on(staff, "2026-11-30")
+  })
+}
+
+test "a surrender may be for more than any withdrawal" {
+  with_server(() => {
+    staff = admin()
+    add_example(staff)
+    _ = deposit(staff, "A-1", "1000000000", "2026-01-01")
+    taken = surrender(staff, "2026-12-01")
+    expect_fields(taken, [
+      ("gross", "1000015000.00"),
+      ("free", "100001500.00"),
+      ("charge", "63000545.00"),
+    ])
+    expect_draws(taken, [
+      ("10000.00", "0.030000"),
+      ("5000.00", "0.070000"),
+      ("899998500.00", "0.070000"),
+    ])
+  })
+}
+
+test "a withdrawal that empties a contract leaves it open, and a surrender needs no date or body" {
+  body = each("\{}", "")
+  with_server(() => {
+    staff = admin()
+    add_example(staff)
+    expect withdraw(staff, "A-1", "15000").json_at("surrender") == "false"
+    expect staff.get("/contracts/A-1").json_at("surrendered_on") == "null"
+    expect deposit(staff, "A-1", "100").status() == 201
+
+    path = "/contracts/A-1/surrender"
+    expect_unknown_name(staff.post("{path}?taken_on=2026-12-01", body), "taken_on")
+    expect_unknown_name(staff.post(path, `{"gross":1}`), "gross")
+    taken = staff.post(path, body)
+    expect taken.status() == 201
+    expect_fields(taken, [("number", "2"), ("taken_on", `"2027-03-01"`), ("gross", "100.00")])
   })
 }
 

@@ -12,5 +12,6 @@ pub fn to_error(refusal: Refusal) -> error.Error {
       error.conflict("A later deposit or valuation has been recorded.", code: "before_last_entry")
     :over_balance => error.conflict("That's more than the contract holds.", code: "over_balance")
     :history_full => error.conflict("The contract's history is full.", code: "history_full")
+    :surrendered => error.conflict("The contract has been surrendered.", code: "surrendered")
   }
 }

@@ -59,6 +59,9 @@ fn keep_rules(
     if (old stored).is_within_allowance(any_day) { stored.is_within_allowance(any_day) }
   }
 
+  // A closed contract never changes.
+  claim if (old stored).is_closed() { fails and identical(stored, old stored) }
+
   // What a withdrawal cost never changes, and nor does anything that it was priced from.
   claim stored.terms == (old stored).terms
   claim every number, was in (old stored).withdrawals { stored.withdrawals.get(number) == was }
@@ -74,7 +77,7 @@ fn keep_rules(
   // A new withdrawal costs what a quote would have said, and comes out of the deposits it names.
   claim every number, taken in stored.withdrawals {
     if not (old stored).withdrawals.has(number) {
-      history.is_as_quoted(taken, (old stored).quote(:partial(taken.gross), taken.taken_on))
+      history.is_as_quoted(taken, (old stored).quote(taken.wanted(), taken.taken_on))
         and history.is_taken_from(taken, (old stored).deposits, stored.deposits)
     }
   }

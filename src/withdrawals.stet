@@ -1,4 +1,4 @@
-// The routes by which staff record and list a contract's withdrawals.
+// The routes by which staff record and list a contract's withdrawals, including its surrender.
 import format
 import json { Json }
 import sql { Row }
@@ -8,7 +8,7 @@ import server/http { Later, Request, Response }
 import server/owned
 import server/verbs { Verbs }
 import ./access { Keeper }
-import ./history { Withdrawal }
+import ./history { Wanted, Withdrawal }
 import ./money { Amount }
 import ./query_names
 import ./retries
@@ -16,13 +16,14 @@ import ./storage
 
 pub fn add_routes(edit router: http.Router<Text>) {
   router.change("POST /contracts/:id/withdrawals", add_withdrawal, key: :ignored)
+  router.change("POST /contracts/:id/surrender", surrender, key: :ignored)
   router.query("GET /contracts/:id/withdrawals", list_withdrawals)
 }
 
 data NewWithdrawal is Json { gross: Amount, taken_on: Date? = none }
+data NewSurrender is Json { taken_on: Date? = none }
 data Listed is Json, Row { number: Int, withdrawal: format.Flat<Withdrawal> }
 
-// It's priced under the contract's lock, and never from a kept quote.
 fn add_withdrawal(
   keeper: Keeper,
   edit tx: Tx,
@@ -32,12 +33,31 @@ fn add_withdrawal(
   query_names.allow_only(request, [])
   new = body.read()
   retries.once(edit tx, request, new, same => {
-    (number, saved) = storage.update(edit same, keeper, (stored, today) => {
-      stored.withdraw(new.gross, new.taken_on else today, today)
-    })
-
-    Listed { number, withdrawal: format.Flat(saved.withdrawals[number]) }
+    record(edit same, keeper, :partial(new.gross), new.taken_on)
   })
+}
+
+fn surrender(
+  keeper: Keeper,
+  edit tx: Tx,
+  request: Request,
+  raw: http.Body,
+  body: Later<NewSurrender>,
+) -> Response {
+  query_names.allow_only(request, [])
+
+  // It has no required field.
+  new = if raw.bytes.is_empty() { NewSurrender {} } else { body.read() }
+  retries.once(edit tx, request, new, same => record(edit same, keeper, :surrender, new.taken_on))
+}
+
+// It's priced under the contract's lock, and never from a kept quote.
+fn record(edit tx: Tx, keeper: Keeper, wanted: Wanted, taken_on: Date?) -> Listed {
+  (number, saved) = storage.update(edit tx, keeper, (stored, today) => {
+    stored.withdraw(wanted, taken_on else today, today)
+  })
+
+  Listed { number, withdrawal: format.Flat(saved.withdrawals[number]) }
 }
 
 fn list_withdrawals(keeper: Keeper, edit tx: Tx, paging: owned.Wanted<500>) -> Page<Listed> {
