@@ -344,6 +344,9 @@ test "the database refuses to rewrite a history" {
       expect db.execute("update contract set free_rate = 1") fails _
       expect db.execute("update withdrawal set charge = 0") fails _
       expect db.execute("delete from withdrawal") fails _
+      expect db.execute(
+        "insert into withdrawal values ('A-1', 2, '2027-03-01', 0, 0, '[]', 0)"
+      ) fails _
       expect db.execute("update valuation set value = 0") fails _
       expect db.execute("delete from valuation") fails _
       expect db.execute("delete from deposit") fails _
@@ -1143,6 +1146,96 @@ test "a withdrawal that empties a contract leaves it open, and a surrender needs
   })
 }
 
+test "a key can't record a surrender, or record or list valuations" {
+  with_server(() => {
+    boss = admin()
+    add_example(boss)
+    tool = with_key("planner", add_client(boss, "planner").text_at("key"))
+    expect surrender(tool, "2026-12-01").status() == 401
+    expect revalue(tool, "A-1", "1").status() == 401
+    expect tool.get("/contracts/A-1/valuations").status() == 401
+    expect count_entries() == 2
+  })
+}
+
+test "a change that races a surrender is paid out with it, or is refused" {
+  (entries, body, gross) = each(
+    ("deposits", `{"amount":1000}`, "16000.00"),
+    ("valuations", `{"value":9000}`, "9000.00"),
+    ("withdrawals", `{"gross":1000}`, "14000.00"),
+  )
+
+  is_surrender_first = each(true, false)
+  with_server(() => {
+    staff = admin()
+    add_example(staff)
+    path = "/contracts/A-1/{entries}"
+    if is_surrender_first {
+      late = overtaken_change(() => staff.post(path, body), () => surrender(staff, "2027-03-01"))
+      expect_refusal(late, 409, "surrendered")
+    } else {
+      late = overtaken_change(() => surrender(staff, "2027-03-01"), () => staff.post(path, body))
+      expect late.json_at("gross") == gross
+    }
+
+    expect staff.get("/contracts/A-1").json_at("account_value") == "0.00"
+  })
+}
+
+test "of several surrenders at the same moment, one is recorded" {
+  with_server(() => {
+    staff = admin()
+    add_example(staff)
+    replies = tasks.map_index(3, _ => surrender(staff, "2026-12-01"))
+    expect replies.count(reply => reply.status() == 201) == 1
+    expect replies.count(reply => reply.status() == 409 and reply.contains("surrendered")) == 2
+  })
+}
+
+test "the route doesn't send either kind of quote that a surrender overtook" {
+  path = each("/contracts/A-1/quote?gross=1", "/contracts/A-1/surrender-quote")
+  with_server(() => {
+    staff = admin()
+    add_example(staff)
+    reply = overtaken_read(() => staff.get(path), () => surrender(staff, "2027-03-01"))
+    expect_refusal(reply, 409, "surrendered")
+  })
+}
+
+test "whatever fails, a surrender is saved whole and once, and its old quote isn't sent" {
+  set_time_limit(5m)
+  with_server(() => {
+    staff = admin()
+    add_example(staff)
+    expect surrender_quote(staff, "2026-12-01").status() == 200
+    first = simulate(() => surrender(under_key(staff, "k"), "2026-12-01"))
+
+    is_saved = staff.get("/contracts/A-1").json_at("surrendered_on") != "null"
+    expect is_saved or first.end is not :status(201)
+    expect surrender_quote(staff, "2026-12-01").status() == if is_saved { 409 } else { 200 }
+
+    again = surrender(under_key(staff, "k"), "2026-12-01")
+    expect_fields(again, [("number", "1"), ("gross", "15000.00"), ("charge", "545.00")])
+    expect staff.get("/contracts/A-1/deposits").json_at("items.1.drawn") == "3500.00"
+  })
+}
+
+test "a database from before valuations keeps its withdrawals, and its contracts can be surrendered" {
+  settings: [Str] = ["ADMIN_NAME=admin", "ADMIN_PASSWORD=admin's password"]
+  inserts: [Sql] = [
+    "insert into contract values ('A-1', '2019-06-15', 0.1, '[]')",
+    "insert into deposit values ('A-1', 1, '2019-06-15', 1000, 0, '[]')",
+    "insert into withdrawal values ('A-1', 1, '2020-01-01', 100, 100, '[]', 0)",
+  ]
+
+  test_db.run(main, database.Migrations.steps[..16], settings: settings, inserts: inserts, () => {
+    staff = admin()
+    expect staff.get("/contracts/A-1/withdrawals").json_at("items.0")
+      == `{"number":1,"taken_on":"2020-01-01","gross":100.00,"free":100.00,"draws":[],"earnings":0.00,"charge":0.00,"surrender":false}`
+    expect_fields(surrender(staff, "2026-12-01"), [("number", "2"), ("gross", "900.00")])
+  })
+}
+
 // ## Midnight
 
 // Sets the clock to 23:59 on 2027-03-01, and returns a session that lasts into the next day.
@@ -1190,6 +1283,7 @@ test "a change with no date isn't refused when the next day's withdrawal overtak
     ("deposits", `{"amount":100}`, "paid_on"),
     ("withdrawals", `{"gross":100}`, "taken_on"),
     ("valuations", `{"value":100}`, "valued_on"),
+    ("surrender", "\{}", "taken_on"),
   )
 
   with_server(() => {
@@ -1246,6 +1340,7 @@ fn expect_today(staff: TestClient, today: Date) {
     add_contract(staff, "B-1", issued_on: "{tomorrow}"),
     deposit(staff, "A-1", "1", "{tomorrow}"),
     revalue(staff, "A-1", "1", "{tomorrow}"),
+    surrender(staff, "{tomorrow}"),
     staff.post("/contracts/A-1/withdrawals", "\{\"gross\":1,\"taken_on\":\"{tomorrow}\"}"),
   ] {
     expect early.status() == 422 and early.text_at("code") == "in_future"
@@ -1288,6 +1383,19 @@ test "after a move to an earlier zone, a withdrawal keeps its date and its contr
     expect quote(staff, "A-1", "1").text_at("code") == "before_last_withdrawal"
     set_clock("2026-06-15T07:00:00Z")
     expect withdraw(staff, "A-1", "1").text_at("taken_on") == "2026-06-15"
+  })
+}
+
+test "after a move to an earlier zone, a contract that was surrendered tomorrow is still empty" {
+  with_server(() => {
+    set_clock("2026-06-15T01:00:00Z")
+    staff = admin()
+    add_example(staff)
+    expect surrender(staff, "2026-06-15").status() == 201
+
+    start(["TIME_ZONE=America/Los_Angeles"])
+    expect staff.get("/contracts/A-1").json_at("account_value") == "0.00"
+    expect_closed_on(staff, "2026-06-14")
   })
 }
 
@@ -1388,6 +1496,7 @@ test "once an admin's removal is answered, nothing of theirs that was under way 
     ("/contracts/A-1/deposits", `{"amount":100}`),
     ("/contracts/A-1/withdrawals", `{"gross":100}`),
     ("/contracts/A-1/valuations", `{"value":100}`),
+    ("/contracts/A-1/surrender", "\{}"),
     ("/clients", `{"name":"mine"}`),
     ("/clients/1/keys", `{"label":"mine","password":"admin's password"}`),
     ("/staff", `{"name":"mine","password":"a way back in"}`),

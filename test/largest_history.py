@@ -18,6 +18,11 @@ def timed(service, method, path, body=None, key=None):
     return answer
 
 
+def run_sql(statements):
+    subprocess.run(["psql", os.environ["DATABASE_URL"], "-q", "-v", "ON_ERROR_STOP=1", "-c", statements],
+                   check=True)
+
+
 with running() as service:
     terms = {"id": "A", "issued_on": "2019-06-15", "free_rate": 0, "schedule": LONGEST_SCHEDULE}
     service.call("POST", "/contracts", terms)
@@ -25,14 +30,17 @@ with running() as service:
     # All but the last of each kind are added directly, to save time. Each withdrawal drew 1.
     draw = {"deposit": 1, "paid_on": "2019-06-15", "amount": 1, "completed_years": 0,
             "rate": 0.070001, "charge": 0.07}
-    subprocess.run(["psql", os.environ["DATABASE_URL"], "-q", "-v", "ON_ERROR_STOP=1", "-c", f"""
+    run_sql(f"""
         insert into deposit
         select id, n, issued_on, 200000, case when n = 1 then {MOST - 1} else 0 end, schedule
         from contract, generate_series(1, {MOST - 1}) n;
         insert into withdrawal
         select id, n, issued_on, 1, 0, '{json.dumps([draw])}', 0.07
+        from contract, generate_series(1, {MOST - 1}) n;
+        insert into valuation
+        select id, n, issued_on, 1000000000, {MOST - 1}, {MOST - 1}
         from contract, generate_series(1, {MOST - 1}) n
-        """], check=True)
+        """)
 
     assert timed(service, "POST", "/contracts/A/deposits", {"amount": 1_000_000_000})["number"] == MOST
     assert service.send("POST", "/contracts/A/deposits", {"amount": 1})[1]["code"] == "history_full"
@@ -48,9 +56,36 @@ with running() as service:
     assert service.send("POST", "/contracts/A/withdrawals", {"gross": 1})[1]["code"] == "history_full"
     assert timed(service, "GET", "/contracts/A/quote?gross=100")["draws"][0]["deposit"] == MOST
 
-    for kind in ["deposits", "withdrawals"]:
+    assert timed(service, "POST", "/contracts/A/valuations", {"value": 1_000_000_000})["number"] == MOST
+    assert service.send("POST", "/contracts/A/valuations", {"value": 1})[1]["code"] == "history_full"
+    assert timed(service, "GET", "/contracts/A")["account_value"] == 1_000_000_000
+
+    for kind in ["deposits", "withdrawals", "valuations"]:
         count, after = 0, ""
         while after is not None:
             page = service.call("GET", f"/contracts/A/{kind}?after={after}")
             count, after = count + len(page["items"]), page.get("next")
         assert count == MOST
+
+    # A full history can still be surrendered.
+    quote = timed(service, "GET", "/contracts/A/surrender-quote")
+    taken = timed(service, "POST", "/contracts/A/surrender", {})
+    assert taken["number"] == MOST + 1 and taken["gross"] == quote["gross"] == 1_000_000_000
+    assert timed(service, "GET", "/contracts/A")["account_value"] == 0
+
+    # The largest surrender is a valuation and every deposit, each of the largest size. It's all
+    # charged, or else it's nearly all free.
+    for contract, free_rate, free, charge in [("B", 0, 0, MOST * 10**9), ("C", 1, MOST * 10**9, 10**9)]:
+        service.call("POST", "/contracts", terms | {"id": contract, "free_rate": free_rate, "schedule": [1] * 100})
+        service.call("POST", f"/contracts/{contract}/valuations", {"value": 10**9, "valued_on": "2019-06-15"})
+        run_sql(f"""
+            insert into deposit
+            select id, n, issued_on, 1000000000, 0, schedule
+            from contract, generate_series(1, {MOST}) n where id = '{contract}'
+            """)
+        quote = timed(service, "GET", f"/contracts/{contract}/surrender-quote")
+        taken = timed(service, "POST", f"/contracts/{contract}/surrender", {}, contract)
+        assert taken["gross"] == (MOST + 1) * 10**9 and taken["draws"] == quote["draws"]
+        assert (taken["free"], taken["charge"]) == (free, charge)
+        assert timed(service, "POST", f"/contracts/{contract}/surrender", {}, contract) == taken
+        assert timed(service, "GET", f"/contracts/{contract}/withdrawals")["items"] == [taken]

@@ -24,7 +24,7 @@ class Service:
         if key:
             headers["idempotency-key"] = key
         with contextlib.closing(connection):
-            connection.request(method, path, body and json.dumps(body), headers)
+            connection.request(method, path, None if body is None else json.dumps(body), headers)
             reply = connection.getresponse()
             is_json = "json" in reply.getheader("content-type", "")
             text = reply.read()

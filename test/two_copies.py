@@ -52,3 +52,27 @@ with running(0) as first, running(1) as second:
 
     assert replies[0::2] == replies[1::2]
     assert len(second.call("GET", "/contracts/C/withdrawals")["items"]) == 20
+
+    # A valuation through one copy ends the quote that the other has kept.
+    first.call("POST", "/contracts", terms | {"id": "D"})
+    first.call("POST", "/contracts/D/deposits", {"amount": 15000})
+    second.call("GET", "/contracts/D/quote?gross=12000")
+    first.call("POST", "/contracts/D/valuations", {"value": 9000})
+    assert second.send("GET", "/contracts/D/quote?gross=12000")[1]["code"] == "over_balance"
+
+    def race_a_surrender(contract, path, body):
+        """Returns the replies to a surrender through one copy, and to a change through the other."""
+        first.call("POST", "/contracts", terms | {"id": contract})
+        first.call("POST", f"/contracts/{contract}/deposits", {"amount": 15000})
+        with ThreadPoolExecutor(2) as pool:
+            surrender = pool.submit(first.send, "POST", f"/contracts/{contract}/surrender")
+            other = pool.submit(second.send, "POST", f"/contracts/{contract}/{path}", body)
+        return surrender.result(), other.result()
+
+    for turn in range(20):
+        (_, taken), (status, paid) = race_a_surrender(f"E-{turn}", "deposits", {"amount": 1000})
+        outcome = (status, paid.get("code"), taken["gross"])
+        assert outcome in [(201, None, 16000), (409, "surrendered", 15000)], outcome
+
+        replies = race_a_surrender(f"F-{turn}", "surrender", {})
+        assert {(status, reply.get("code")) for status, reply in replies} == {(201, None), (409, "surrendered")}
