@@ -135,6 +135,16 @@ fn History.latest_valuation(self, on: Date) -> Valuation? {
 
   var latest: (Date, Int)? = none
   for number, valuation in @valuations {
+    invariant if latest is some((day, found)) {
+      @valuations.get(found) is some(kept) and kept.valued_on == day and day <= on
+    }
+
+    invariant every seen, other in @valuations {
+      if not _rest.has(seen) and other.valued_on <= on {
+        latest is some((day, found)) and not is_older(day, found, other.valued_on, seen)
+      }
+    }
+
     place = (valuation.valued_on, number)
     if valuation.valued_on <= on and (latest is not some(other) or other < place) { latest = place }
   }
@@ -143,13 +153,11 @@ fn History.latest_valuation(self, on: Date) -> Valuation? {
   @valuations[number]
 }
 
-// The latest valuation by that day, or else zero, with the deposits and withdrawals that follow it.
-pub fn History.account_value(self, on: Date) -> AccountValue {
-  claim result.amount.units == @worth_on(on)
-  claim result.valued_on == latest_by(@valuations, on)?.valued_on
+// The cents that were paid less those that were withdrawn, after `start` and up to that day.
+fn History.movement_since(self, start: Valuation?, on: Date) -> i128 {
+  claim result == paid_since(@deposits, start, on) - taken_since(@withdrawals, start, on)
 
-  start = @latest_valuation(on)
-  var cents: i128 = start?.value.units else 0
+  var cents: i128 = 0
   for number, deposit in @deposits {
     is_included =
       start is some(from) and (deposit.paid_on, number) <= (from.valued_on, from.deposits_before)
@@ -162,6 +170,16 @@ pub fn History.account_value(self, on: Date) -> AccountValue {
     if taken.taken_on <= on and not is_included { cents -= taken.gross.units }
   }
 
+  cents
+}
+
+// The latest valuation by that day, or else zero, with the deposits and withdrawals that follow it.
+pub fn History.account_value(self, on: Date) -> AccountValue {
+  claim result.amount.units == @worth_on(on)
+  claim result.valued_on == latest_by(@valuations, on)?.valued_on
+
+  start = @latest_valuation(on)
+  cents = @movement_since(start, on) + (start?.value.units else 0)
   AccountValue { amount: Usd.units(Int(cents)), valued_on: start?.valued_on }
 }
 
@@ -169,6 +187,9 @@ pub fn History.account_value(self, on: Date) -> AccountValue {
 
 pub fn History.surrendered_on(self) -> Date? {
   claim (result is not none) == @is_closed()
+  claim if result is some(day) {
+    any _, taken in @withdrawals { taken.surrender and taken.taken_on == day }
+  }
 
   for _, taken in @withdrawals {
     if taken.surrender { return taken.taken_on }
@@ -286,6 +307,7 @@ pub fn History.quote(self, wanted: Wanted, on: Date) -> Quote {
     every draw in result.draws {
       @deposits.get(draw.deposit) is some(deposit)
         and draw.paid_on == deposit.paid_on
+        and draw.paid_on <= on
         and draw.amount <= deposit.amount - deposit.drawn
         and layers.is_priced(draw, deposit.schedule.value, on)
     }
@@ -323,6 +345,14 @@ pub fn History.quote(self, wanted: Wanted, on: Date) -> Quote {
     }
   }
 
+  // Without a valuation, a contract is worth its premium less its withdrawals, and has no earnings.
+  claim if succeeds and @is_sound() and @valuations.is_empty() {
+    result.account_value.units == @premium_by(on) - @total_gross() and result.earnings == 0
+  } by {
+    worth_without_valuations(self, on)
+    layers_cover_the_balance(self, on)
+  }
+
   if @date_refusal(on) is some(refusal) { fail refusal }
   if wanted is :surrender and @has_entry_after(on) { fail Refusal.before_last_entry }
   AccountValue { amount: account_value, valued_on } = @account_value(on)
@@ -335,6 +365,10 @@ pub fn History.quote(self, wanted: Wanted, on: Date) -> Quote {
   prove draws.sum(draw => draw.charge) <= draws.sum(draw => draw.amount)
   prove every count in 0..=draws.size { 0 <= draws[..count].sum(draw => draw.charge) <= gross }
   charge = draws.sum(draw => draw.charge)
+  prove every count in 0..=draws.size {
+    0 <= draws[..count].sum(draw => draw.amount) <= draws.sum(draw => draw.amount)
+  }
+
   earnings = gross - free - draws.sum(draw => draw.amount)
   Quote {
     on,
@@ -376,7 +410,8 @@ fn History.change_refusal(self, on: Date, today: Date) -> Refusal? {
 }
 
 fn next_number<V>(entries: Map<Int, V>, limit: Int = max_entries) -> Int {
-  claim if succeeds { not entries.has(result) }
+  claim succeeds == (entries.size < limit)
+  claim if succeeds { result == entries.size + 1 and not entries.has(result) }
 
   if entries.size >= limit { fail Refusal.history_full }
   number = entries.size + 1
@@ -408,6 +443,11 @@ pub fn History.deposit(
       drawn: 0,
       schedule: json.AsText(schedule else @terms.schedule.value),
     }
+  }
+
+  // It adds to its day's account value, even if that day already has a valuation.
+  claim if succeeds and (old self).is_sound() {
+    @worth_on(on) == (old self).worth_on(on) + amount.units
   }
 
   // Nothing else changes.
@@ -443,6 +483,9 @@ pub fn History.revalue(edit self, value: Value, on: Date, today: Date) -> Int {
     @valuations.get(result) is some(added) and added.valued_on == on and added.value == value
   }
 
+  // It takes in all that has been recorded for its day, including any earlier valuation.
+  claim if succeeds and (old self).is_sound() { @worth_on(on) == value.units }
+
   // Nothing else changes, so neither do the layers or the allowance.
   claim identical(self, History { ..old self, valuations: @valuations })
   claim if succeeds { adds_only(old @valuations, @valuations, result) }
@@ -473,11 +516,17 @@ pub fn History.withdraw(edit self, wanted: Wanted, on: Date, today: Date) -> Int
     @withdrawals.get(result) is some(taken) and is_as_quoted(taken, (old self).quote(wanted, on))
   }
 
-  // Only a surrender closes a contract, and it leaves nothing behind.
+  // Only a surrender closes a contract.
   claim if succeeds { @withdrawals[result].surrender == (wanted is :surrender) }
   claim if succeeds { @is_closed() == (wanted is :surrender) }
+
+  // The account value falls by just the gross, and after a surrender it's zero for good.
   claim if succeeds and (old self).is_sound() {
     @worth_on(on) == (old self).worth_on(on) - @withdrawals[result].gross.units
+  }
+
+  claim if succeeds and (old self).is_sound() and wanted is :surrender {
+    every day: Date { day < on or @worth_on(day) == 0 }
   }
 
   // Each layer loses just what was drawn from it.
@@ -503,6 +552,12 @@ pub fn History.withdraw(edit self, wanted: Wanted, on: Date, today: Date) -> Int
   number = next_number(@withdrawals, limit: if surrender { max_entries + 1 } else { max_entries })
 
   take_draws(edit @deposits, quote.draws)
+  prove every at, deposit in @deposits {
+    deposit.paid_on <= on or deposit.drawn == (old @deposits)[at].drawn
+  } by {
+    prove deposit.paid_on <= on or drawn_from(quote.draws, at) == 0
+  }
+
   @withdrawals[number] = quote.as_withdrawal(surrender)
   prove @premium_by(on) == (old self).premium_by(on)
   prove every day: Date {
@@ -521,9 +576,31 @@ pub fn History.withdraw(edit self, wanted: Wanted, on: Date, today: Date) -> Int
     if (old self).is_within_allowance(day) { @is_within_allowance(day) }
   } by {
     allowance_lasts(self, on, day)
-    draws_are_within_gross(self, day)
   }
 
+  proof worth_without_valuations(old self, on)
+  prove if (old self).is_balanced() { @is_balanced() }
+
+  spec taken = @withdrawals[number]
+  prove every day: Date {
+    @worth_on(day)
+      == (old self).worth_on(day) - taken_after(taken, number, latest_by(@valuations, day), day)
+  }
+
+  prove if (old self).is_sound() { @worth_on(on) == (old self).worth_on(on) - taken.gross.units }
+  prove every day: Date {
+    if (old self).is_sound() {
+      @worth_on(day) >= 0 and (not surrender or day < on or @worth_on(day) == 0)
+    }
+  } by {
+    worth_lasts(old self, on, day)
+  }
+
+  prove every day: Date {
+    if @is_in_order(day) { on <= day and (old self).is_in_order(day) }
+  }
+
+  prove if (old self).draws_only_what_was_paid() { @draws_only_what_was_paid() }
   prove is_numbered(@deposits, 5_000) == is_numbered(old @deposits, 5_000)
   prove if is_numbered(old @withdrawals, 5_000) {
     is_numbered(@withdrawals, if surrender { 5_001 } else { 5_000 })
@@ -597,6 +674,10 @@ fn take_draws(edit deposits: Map<Int, Deposit>, draws: [Draw]) {
   claim every number: Int { deposits.has(number) == (old deposits).has(number) }
   claim deposits.size == (old deposits).size
   claim every day: Date { premium_in(deposits, day) == premium_in(old deposits, day) }
+  claim every start: Valuation?, day: Date {
+    paid_since(deposits, start, day) == paid_since(old deposits, start, day)
+  }
+
   claim total_premium(deposits) == total_premium(old deposits)
   claim total_drawn(deposits) == total_drawn(old deposits) + draws.sum(draw => draw.amount).units
 
@@ -606,6 +687,10 @@ fn take_draws(edit deposits: Map<Int, Deposit>, draws: [Draw]) {
     }
 
     invariant every day: Date { premium_in(deposits, day) == premium_in(old deposits, day) }
+    invariant every start: Valuation?, day: Date {
+      paid_since(deposits, start, day) == paid_since(old deposits, start, day)
+    }
+
     invariant every ahead in at..draws.size {
       deposits.get(draws[ahead].deposit) == (old deposits).get(draws[ahead].deposit)
     }

@@ -76,8 +76,20 @@ spec fn is_latest(valuations: Map<Int, Valuation>, number: Int, day: Date) -> Bo
     }
 }
 
+spec fn latest_number(valuations: Map<Int, Valuation>, day: Date) -> Int? {
+  opaque
+
+  claim if result is some(number) { is_latest(valuations, number, day) }
+  claim if result is none {
+    every _, valuation in valuations { valuation.valued_on > day }
+  }
+
+  dated_by_then = valuations.entry_list().filter(entry => entry.value.valued_on <= day)
+  dated_by_then.max_by(entry => (entry.value.valued_on, entry.key))?.key
+}
+
 spec fn latest_by(valuations: Map<Int, Valuation>, day: Date) -> Valuation? {
-  valuations.get(try valuations.keys().first_where(number => is_latest(valuations, number, day)))
+  if latest_number(valuations, day) is some(number) { valuations.get(number) } else { none }
 }
 
 // An entry follows a valuation if it's dated later, or is dated the same day and was recorded
@@ -95,11 +107,13 @@ spec fn paid_since(deposits: Map<Int, Deposit>, start: Valuation?, day: Date) ->
 }
 
 spec fn taken_since(withdrawals: Map<Int, Withdrawal>, start: Valuation?, day: Date) -> Int {
-  withdrawals.entry_list().sum(entry => {
-    counts = start is not some(from)
-      or follows(from, entry.value.taken_on, entry.key > from.withdrawals_before)
-    if counts and entry.value.taken_on <= day { entry.value.gross.units } else { 0 }
-  })
+  withdrawals.entry_list().sum(entry => taken_after(entry.value, entry.key, start, day))
+}
+
+spec fn taken_after(taken: Withdrawal, number: Int, start: Valuation?, day: Date) -> Int {
+  counts =
+    start is not some(from) or follows(from, taken.taken_on, number > from.withdrawals_before)
+  if counts and taken.taken_on <= day { taken.gross.units } else { 0 }
 }
 
 // The day's account value.
@@ -159,6 +173,26 @@ pub spec fn History.is_sound(self) -> Bool {
     and is_numbered(@withdrawals, if @is_closed() { 5_001 } else { 5_000 })
     and is_numbered(@valuations, 5_000)
     and @is_balanced()
+    and @counts_only_what_came_before()
+    and @draws_only_what_was_paid()
+    and every day: Date { @worth_on(day) >= 0 }
+}
+
+// No valuation takes an entry that's yet to be recorded for an earlier one.
+spec fn History.counts_only_what_came_before(self) -> Bool {
+  every _, valuation in @valuations {
+    valuation.deposits_before <= @deposits.size
+      and valuation.withdrawals_before <= @withdrawals.size
+  }
+}
+
+// A deposit that has been drawn was paid by the day of the latest withdrawal.
+spec fn History.draws_only_what_was_paid(self) -> Bool {
+  every day: Date {
+    every _, deposit in @deposits {
+      if @is_in_order(day) and deposit.drawn > 0 { deposit.paid_on <= day }
+    }
+  }
 }
 
 spec fn is_numbered<V>(entries: Map<Int, V>, limit: Int) -> Bool {
@@ -175,5 +209,6 @@ spec fn History.is_balanced(self) -> Bool {
 // No more has been free by this day than its allowance. That isn't part of being sound, since a
 // contract may have withdrawals that were recorded when the allowance was larger.
 pub spec fn History.is_within_allowance(self, day: Date) -> Bool {
-  @allowance_used_by(day) * 1_000_000 <= @allowance_base(day) * @terms.free_rate.units
+  @allowance_used_by(day) == 0
+    or @allowance_used_by(day) * 1_000_000 <= @allowance_base(day) * @terms.free_rate.units
 }
