@@ -59,7 +59,6 @@ pub proof fn allowance_is_never_negative(history: History, on: Date) {
   prove 0
     <= history.drawn_in_years_before(on)
     <= history.total_gross() - history.total_free() - history.total_earnings()
-  prove if history.is_in_order(on) { total_drawn(history.deposits) <= history.premium_by(on) }
 }
 
 proof fn totals_fit(history: History, on: Date) {

@@ -58,6 +58,8 @@ pub fn draw_in_order(layers: [Layer], wanted: Money, on: Date) -> List<Draw> {
   var draws = List<Draw>(), unmet = wanted
   for at, layer in layers {
     invariant draws.size == at and draws.sum(draw => draw.amount) + unmet == wanted
+
+    // Only the draw that meets what's wanted can leave anything in its layer.
     invariant every done, draw in draws {
       draw.amount == layers[done].left or (done == at - 1 and unmet == 0)
     }
