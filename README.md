@@ -2,8 +2,9 @@
 
 An HTTP service on Postgres that says what a withdrawal from a deferred annuity would cost. It uses
 the contract year's free allowance first, then draws the deposits oldest first, and prices each by
-its own schedule and completed years. A quote is kept until its contract gets a deposit or a
-withdrawal. NOTES.md has the choices that were made where SPEC.md is silent.
+its own schedule and completed years. Any earnings come last, and are never charged. It also keeps
+what each contract is worth, and quotes and records its full surrender. A quote is kept until its
+contract changes. NOTES.md has the choices that were made where SPEC.md is silent.
 
 ## Running it
 
@@ -23,6 +24,9 @@ tomorrow waits for that day: until then it takes no change, and a quote needs an
 Any number of copies can share a database, if they have the same `TIME_ZONE` and their clocks agree.
 Restart them if you restore it or edit it by hand, since they keep their quotes in memory.
 
+When you upgrade from a version without valuations, stop its copies first, since they would ignore
+valuations and surrenders. They won't start again on the upgraded database.
+
 Many simultaneous changes to a very long history can delay other contracts' requests.
 
 In another shell, log in, and add a contract with two deposits:
@@ -39,10 +43,11 @@ In another shell, log in, and add a contract with two deposits:
 
 The quote is:
 
-    {"on":"2026-12-01","gross":12000.00,"allowance_left":1500.00,"free":1500.00,"draws":[
+    {"on":"2026-12-01","gross":12000.00,"account_value":15000.00,"valued_on":null,
+     "allowance_left":1500.00,"free":1500.00,"draws":[
      {"deposit":1,"paid_on":"2019-06-15","amount":10000.00,"completed_years":7,"rate":0.030000,"charge":300.00},
      {"deposit":2,"paid_on":"2025-05-01","amount":500.00,"completed_years":1,"rate":0.070000,"charge":35.00}],
-     "charge":335.00,"net":11665.00}
+     "earnings":0.00,"charge":335.00,"net":11665.00}
 
 Record that withdrawal, and make a key for an adviser's tool, which sends it as its bearer token:
 
@@ -51,7 +56,29 @@ Record that withdrawal, and make a key for an adviser's tool, which sends it as 
     api /clients/1/keys --json '{"label": "live", "password": "choose-a-long-secret"}'
 
 **Any key may ask about any contract,** and from its quotes the holder can work out the contract's
-balance and deposits. Give keys only to those who may know them.
+account value and deposits. Give keys only to those who may know them.
+
+### Account value and surrender
+
+Record what the contract is worth, ask what cashing it all in would pay, and do that:
+
+    api /contracts/A-1/valuations --json '{"value": 4000, "valued_on": "2026-12-15"}'
+    api /contracts/A-1/surrender-quote
+    api /contracts/A-1/surrender --json '{}' -H 'Idempotency-Key: s-1'
+
+A day's account value starts from the latest valuation dated by then, or from zero if there's none. Of
+several on one date it takes the last recorded, which is how to correct a mistake. It then adds the
+deposits and subtracts the gross withdrawals that follow the valuation, up to that day. An entry
+follows it if it's dated later, or is dated the same day and recorded later.
+
+**An entry that's dated before a valuation is taken to be in that valuation, whenever it's recorded.**
+So a backdated deposit or withdrawal doesn't move the value from the valuation's day on. If the
+valuation didn't include it, record a corrected one before anything more is paid out. A correction
+also has to include the entries of its own day that have been recorded by then.
+
+**A surrender can't be undone.** It takes the day's whole account value, is listed as the last
+withdrawal with `surrender` true, and closes the contract. Every change or quote then gets
+`surrendered`, and staff can still read the contract and its lists.
 
 ### Replacing an admin
 
@@ -70,9 +97,12 @@ An admin can remove any other admin, but not themselves. When one leaves or forg
 |-|-|-|
 | Anyone | `POST /login`, `GET /healthz` | `name`, `password` |
 | Staff or a key | `GET /contracts/:id/quote` | `gross`, `on?` |
+| Staff or a key | `GET /contracts/:id/surrender-quote` | `on?` |
 | Staff | `POST /contracts`, `GET /contracts/:id` | `id`, `issued_on`, `free_rate`, `schedule` |
 | Staff | `POST`, `GET /contracts/:id/deposits` | `amount`, `paid_on?`, `schedule?` |
 | Staff | `POST`, `GET /contracts/:id/withdrawals` | `gross`, `taken_on?` |
+| Staff | `POST`, `GET /contracts/:id/valuations` | `value`, `valued_on?` |
+| Staff | `POST /contracts/:id/surrender` | `taken_on?`, or no body |
 | Staff | `PUT /password`, `POST /logout` | `old_password`, `new_password` |
 | Admin | `POST`, `GET /staff`, `DELETE /staff/:id` | `name`, `password` |
 | Admin | `POST`, `GET /clients` | `name` |
@@ -81,62 +111,83 @@ An admin can remove any other admin, but not themselves. When one leaves or forg
 - An amount has up to two places, and a rate is a fraction with up to six, so 0.07 is 7%.
 - A schedule lists the rates for 0, 1, 2… completed years, and after its last there's no charge. A
   deposit without one gets the contract's.
+- A contract is shown with today's `account_value`, the `valued_on` that it rests on, and
+  `surrendered_on`. Either date may be null. A quote's `account_value` is from before its withdrawal.
+- A *change* is a deposit, a withdrawal, a valuation or a surrender.
 - A date that's left out is today. A name that a body or a quote's query doesn't take gets 400,
-  with the code `unknown_name` and the name in `field`.
-- Send an `Idempotency-Key` with a deposit or a withdrawal. For a day, the same request under that
-  key gets the first reply, whoever sends it, and a different one gets `key_reused`. All staff and
-  admins share these keys, so make each unique across the office.
-- Lists of deposits, withdrawals and clients take `limit`, and `after` with the last page's `next`.
+  with the code `unknown_name` and the name in `field`. So does any name in a change's query.
+- Send an `Idempotency-Key` with a change. For a day, the same request under that key gets the first
+  reply, whoever sends it, and a different one gets `key_reused`. All staff and admins share these
+  keys, so make each unique across the office.
+- Lists of deposits, withdrawals, valuations and clients take `limit`, and `after` with the last
+  page's `next`.
 - A refusal has a `code`. `in_future` and `before_issue` are 422. `over_balance`,
-  `before_last_withdrawal`, `history_full`, `key_reused` and `taken` are 409.
+  `before_last_withdrawal`, `before_last_entry`, `history_full`, `surrendered`, `key_reused` and
+  `taken` are 409.
 
 ## What's checked
 
 The numbers are those of the rules in NOTES.md.
 
-**Proved** of each quote, deposit and withdrawal (src/history.stet):
+**Proved** of each quote and change, including a surrender and its quote (src/history.stet):
+- The account value and its `valued_on` are as described above. No more than that value is withdrawn,
+  and a surrender is for exactly all of it (10).
 - The free amount is all that's left of the contract year's allowance, or the whole withdrawal if
-  that's less. The allowance leaves out what earlier contract years drew, and if more than it has
-  already been free, nothing is (1).
+  that's less. The allowance leaves out what earlier contract years drew from deposits, and if more
+  than it has already been free, nothing is (1).
 - A deposit is drawn only if every older one is empty or is emptied, and never for more than it holds
   (2, 6).
-- The free amount and the draws add up exactly to the gross withdrawal (3).
+- The free amount, the draws and the earnings add up exactly to the gross withdrawal (3).
+- Earnings are drawn only if every deposit that was paid by the day is empty or is emptied, and add
+  nothing to the charge (11).
 - Each draw's charge is its amount times its own schedule's rate for its completed years, rounded
   down to the cent, and the total charge is their sum. Waiting never raises a deposit's rate (4).
-- It's refused for these reasons and no others: it's dated before the issue or the latest withdrawal,
-  it takes out more than the balance, or it would be recorded for a future day or as the contract's
-  5,001st of its kind. A refused change leaves the history alone.
+- It's refused for these reasons and no others: the contract is closed, it's dated before the issue or
+  the latest withdrawal, it takes out more than the account value, it's a surrender that's dated before
+  a deposit or a valuation, or it would be recorded for a future day or as the contract's 5,001st of its
+  kind. A surrender may be the 5,001st withdrawal. A refused change leaves the history alone.
+- A withdrawal closes the contract if it's a surrender, and not otherwise (10).
 
 **Proved** of every change that's made through `storage.update`, as all are today (src/storage.stet):
 - A withdrawal is recorded just as it's quoted, and each deposit loses just what was drawn from it (6).
-- The terms and the earlier withdrawals stay as they were, and so does each deposit, except that more
-  of it may be drawn. No deposit is added with a date before a recorded withdrawal (6).
-- A *sound* history stays sound, and a new contract's is sound. That means that no more has been
-  withdrawn than was deposited, the deposits have lost just what wasn't free, and the entries are
-  numbered without gaps (6).
+- A closed contract's history never changes (10).
+- The terms and the earlier withdrawals and valuations stay as they were, and so does each deposit,
+  except that more of it may be drawn. No deposit or valuation is added with a date before a recorded
+  withdrawal (6).
+- A *sound* history stays sound, and a new contract's is sound. That means that no day's account value
+  is negative, the deposits have lost just what was neither free nor earnings, any that's drawn was
+  paid by the latest withdrawal's day, and the entries are numbered without gaps (6, 10).
 - No change puts any day's free amounts over its allowance, and a new contract's are within it (1). One
   whose withdrawals were recorded under a larger allowance may be over already, and is still sound.
 
-**Proved** of a sound history (src/history_proofs.stet): the open layers cover any withdrawal that the
-balance allows, and every quote, deposit or withdrawal is answered or refused, without a panic.
+**Proved** of a sound history (src/history.stet and src/history_proofs.stet):
+- On its own day, a valuation sets the account value, a deposit adds its amount, and a withdrawal
+  subtracts its gross. From a surrender's day on, the value is 0.00 (10).
+- An open contract can be surrendered today, unless its issue or an entry is dated later.
+- With no valuation, a quote's account value is the premium less the withdrawals, and it has no
+  earnings.
+- Every account value, quote and change is answered or refused, without a panic.
 
 **Where the proofs stop.** They're about a history in memory, and their totals are defined apart from
 the code, in src/history_spec.stet. They don't cover time or memory, the database, or rows that were
 loaded or edited by hand, which may not be sound. Nor would they notice a new route that wrote rows
 with a statement of its own. That a quote is never out of date (5) is only tested. All that's proved
-is that one route alone gives quotes, and that its reply passes through `storage.read_current`.
+is that only the two quote routes give quotes, and that their replies pass through
+`storage.read_current`.
 
 **Only tested:**
 - That each route passes on the amount and the date that it was sent, loads and saves the history
   faithfully, knows what day it is in `TIME_ZONE`, writes its JSON, and gives the right reason for a
   refusal.
-- That a quote with an unknown name in its query is refused.
+- That a quote or a change with an unknown name in its query is refused.
+- That a database from before valuations is upgraded, and keeps its withdrawals.
 - That a quote is kept until its own contract changes, and that no quote or refusal from before a
-  deposit or a withdrawal is returned, even by another copy of the server (5). The contract is checked
-  again just before each is sent, so only a reply that's already on its way can cross with a commit.
+  change is returned, even by another copy of the server (5). The contract is checked again just before
+  each is sent, so only a reply that's already on its way can cross with a commit.
 - That racing withdrawals don't take the same money twice, and that a crash or a lost reply leaves one
   saved whole or not at all (6).
-- That a retried deposit or withdrawal is recorded once, whoever retries it, and through any copy (8).
+- That a change which races a surrender is paid out with it or is refused (10).
+- That a retried change is recorded once, whoever retries it, and through any copy (8).
 - That an admin remains when several remove each other at once, and that a removed one can't log in or
   save anything more (9).
 - Who may call each route (7), how long sessions and keys last, and a key's limit on quotes.
@@ -147,4 +198,4 @@ is that one route alone gives quotes, and that its reply passes through `storage
 The calculation is also tested against a plain model, on generated terms and histories.
 
 **Checked at run time:** each change is saved only if the history's totals still add up, and the
-database refuses to rewrite a contract's terms, a deposit or a withdrawal.
+database refuses to rewrite a contract's terms, a deposit, a withdrawal or a valuation.
