@@ -1,7 +1,9 @@
 # Notes
 
 ## Open questions about the spec
-None.
+- What should staff do when a check bounces after a withdrawal has depended on it? Voiding it would
+  break rule 1, 3, 10 or 12, and the withdrawal can't be reversed or repriced (6). For now that void
+  is refused, so the deposit stays in its layer and in the allowance.
 
 ## Rules that must always hold
 1. I never get more free than what's left of this contract year's allowance, and I'm not charged
@@ -10,8 +12,8 @@ None.
 3. The free amount, the layer draws and the earnings add up to exactly what I withdraw.
 4. Each layer costs me its drawn amount times the rate for its completed years, rounded down to the
    cent.
-5. Once a deposit, a withdrawal, a valuation or a surrender is saved, nobody is given, or refused, a
-   quote from the history before it.
+5. Once a deposit, a void, a withdrawal, a valuation or a surrender is saved, nobody is given, or
+   refused, a quote from the history before it.
 6. No money is withdrawn twice, and what I was charged never changes afterward.
 7. Only staff change a contract or list its history. A key can only ask for quotes.
 8. A deposit, a withdrawal, a valuation or a surrender that's retried under its key within a day is
@@ -21,6 +23,8 @@ None.
     my contract never changes.
 11. Earnings are drawn only when every deposit that was paid by the day is used up, and are never
     charged.
+12. Once a deposit is voided, I'm quoted just as if it had never been paid.
+13. A voided deposit stays on my record, with its number, date, amount and schedule.
 
 ## Other rules
 - A retry is the same request if its path and its body's values are, however the JSON is laid out. A
@@ -37,14 +41,22 @@ None.
 - A free amount uses up no layer. That premium stays in its layer, for a later withdrawal to draw.
 - A loss doesn't shrink the layers, and only what's drawn is charged.
 - No more can be withdrawn, or quoted, than the day's account value.
-- There's no reversal of a deposit, a withdrawal or a surrender. A valuation never changes either, and
-  is corrected by another for the same date.
+- There's no reversal of a withdrawal, a surrender or a void. A valuation never changes either, even
+  if it included a voided deposit, and is corrected by another for the same date.
+- A voided deposit is in no layer, allowance or account value on any day, and its date holds up no
+  surrender. It still counts toward the 5,000.
+- A void is refused if, without that deposit, a recorded withdrawal would have been refused or priced
+  differently. A deposit or a valuation that was recorded after the withdrawal doesn't make up for it.
+- A withdrawal from before there were voids doesn't say which of its own day's deposits came before it.
+  Of those, a void counts only the ones that were recorded before the deposit that's to be voided.
+- Voiding a deposit again gets the same reply, even if the contract has since closed. A void ignores
+  any `Idempotency-Key`. A retry of the deposit itself still gets its first reply, and restores nothing.
 - A surrender and its quote are refused if a deposit or a valuation is dated after their day. Their
   other dates are checked first.
 - A surrender works for 0.00, for more than 1,000,000,000, and after 5,000 withdrawals. An ordinary
   withdrawal that empties a contract leaves it open.
 - A closed contract answers `surrendered` whatever the date or the amount. Only a malformed request, a
-  retry and a reused key are answered ahead of that.
+  retry, a reused key, and a void of an unknown or voided deposit are answered ahead of that.
 - A closed contract's account value is 0.00, and its `valued_on` is the one that its surrender rested on.
 - A contract year begins on each anniversary of the issue. In a common year, February 29 has its
   anniversary on March 1, for a contract and for a deposit.
