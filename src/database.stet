@@ -120,5 +120,16 @@ pub Migrations is db.Schema {
           add constraint withdrawal_gross_check check (gross > 0 or (surrender and gross = 0))
         """,
     ).block_rollback(),
+
+    // An older build would count a voided deposit, and pay it out.
+    db.step(
+      "add_deposit_voided",
+      """
+        alter table deposit
+          add column voided boolean not null default false,
+          add constraint voided_is_not_drawn check (not voided or drawn = 0)
+        """,
+    ).block_rollback(),
+    db_rules.on_update("void_is_final", "deposit", "new.voided or not old.voided"),
   ]
 }

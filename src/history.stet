@@ -13,13 +13,16 @@ import ./schedules { Schedule }
 // `schedule` is for a deposit that doesn't bring its own.
 pub data Terms is Row { issued_on: Date, free_rate: Rate, schedule: json.AsText<Schedule> }
 
-// `drawn` is how much of it withdrawals have taken.
+// `drawn` is how much of it withdrawals have taken. One that's `voided` counts as never paid.
 pub data Deposit is Json, Row {
   paid_on: Date,
   amount: Amount,
   drawn: Money,
   schedule: json.AsText<Schedule>,
-} where drawn <= amount
+  voided: Bool,
+} where drawn <= amount and (not voided or drawn == 0)
+
+fn Deposit.counts_on(self, day: Date) -> Bool { not @voided and @paid_on <= day }
 
 pub type Draws = distinct List<Draw>
 pub Draws is Json { is_saved = true }
@@ -96,7 +99,7 @@ fn Terms.year_of(self, day: Date) -> Int {
 fn History.paid_by(self, on: Date) -> i128 {
   claim result == @premium_by(on)
 
-  maps.sum(@deposits, deposit => if deposit.paid_on <= on { deposit.amount.units } else { 0 })
+  maps.sum(@deposits, deposit => if deposit.counts_on(on) { deposit.amount.units } else { 0 })
 }
 
 fn History.withdrawn(self) -> i128 {
@@ -161,7 +164,7 @@ fn History.movement_since(self, start: Valuation?, on: Date) -> i128 {
   for number, deposit in @deposits {
     is_included =
       start is some(from) and (deposit.paid_on, number) <= (from.valued_on, from.deposits_before)
-    if deposit.paid_on <= on and not is_included { cents += deposit.amount.units }
+    if deposit.counts_on(on) and not is_included { cents += deposit.amount.units }
   }
 
   for number, taken in @withdrawals {
@@ -208,7 +211,7 @@ fn History.date_refusal(self, on: Date) -> Refusal? {
 }
 
 fn History.has_entry_after(self, on: Date) -> Bool {
-  @deposits.any((_, deposit) => deposit.paid_on > on)
+  @deposits.any((_, deposit) => not deposit.voided and deposit.paid_on > on)
     or @valuations.any((_, valuation) => valuation.valued_on > on)
 }
 
@@ -232,6 +235,7 @@ spec fn is_older(paid_on: Date, number: Int, other_paid_on: Date, other_number: 
 fn History.open_layers(self, on: Date) -> List<Layer> {
   claim every layer in result {
     @deposits.get(layer.deposit) is some(deposit)
+      and not deposit.voided
       and layer.paid_on == deposit.paid_on
       and layer.paid_on <= on
       and layer.left == deposit.amount - deposit.drawn
@@ -239,7 +243,7 @@ fn History.open_layers(self, on: Date) -> List<Layer> {
   }
 
   claim every number, deposit in @deposits {
-    if deposit.paid_on <= on and deposit.drawn < deposit.amount {
+    if is_paid_by(deposit, on) and deposit.drawn < deposit.amount {
       any layer in result { layer.deposit == number }
     }
   }
@@ -265,8 +269,8 @@ fn History.open_layers(self, on: Date) -> List<Layer> {
       every earlier in 0..later { open[earlier].deposit != open[later].deposit }
     }
 
-    Deposit { paid_on, amount, drawn, schedule } = deposit
-    if paid_on <= on and drawn < amount {
+    Deposit { paid_on, amount, drawn, schedule, .. } = deposit
+    if deposit.counts_on(on) and drawn < amount {
       open.push(Layer { deposit: number, paid_on, left: amount - drawn, schedule: schedule.value })
     }
   }
@@ -306,6 +310,7 @@ pub fn History.quote(self, wanted: Wanted, on: Date) -> Quote {
   claim if succeeds {
     every draw in result.draws {
       @deposits.get(draw.deposit) is some(deposit)
+        and not deposit.voided
         and draw.paid_on == deposit.paid_on
         and draw.paid_on <= on
         and draw.amount <= deposit.amount - deposit.drawn
@@ -320,11 +325,13 @@ pub fn History.quote(self, wanted: Wanted, on: Date) -> Quote {
     }
   }
 
-  // A deposit is drawn only if every older one is empty, or is emptied by this withdrawal.
+  // A deposit is drawn only if every older one is voided, is empty, or is emptied by this
+  // withdrawal.
   claim if succeeds {
     every draw in result.draws {
       every number, older in @deposits {
         if is_older(older.paid_on, number, draw.paid_on, draw.deposit)
+            and not older.voided
             and older.drawn < older.amount {
           any other in result.draws {
             other.deposit == number and other.amount == older.amount - older.drawn
@@ -337,7 +344,7 @@ pub fn History.quote(self, wanted: Wanted, on: Date) -> Quote {
   // Earnings are drawn only if the same is true of every deposit that was paid by the day.
   claim if succeeds and result.earnings > 0 {
     every number, deposit in @deposits {
-      if deposit.paid_on <= on and deposit.drawn < deposit.amount {
+      if is_paid_by(deposit, on) and deposit.drawn < deposit.amount {
         any draw in result.draws {
           draw.deposit == number and draw.amount == deposit.amount - deposit.drawn
         }
@@ -392,7 +399,8 @@ pub fn History.adds_up(self) -> Bool {
   claim result == @is_balanced()
 
   (not @valuations.is_empty()
-      or @withdrawn() <= maps.sum(@deposits, deposit => deposit.amount.units))
+      or @withdrawn()
+        <= maps.sum(@deposits, deposit => if deposit.voided { 0 } else { deposit.amount.units }))
     and maps.sum(@deposits, deposit => deposit.drawn.units) == maps.sum(
       @withdrawals,
       taken => taken.gross.units - taken.free.units - taken.earnings.units,
@@ -442,6 +450,7 @@ pub fn History.deposit(
       amount,
       drawn: 0,
       schedule: json.AsText(schedule else @terms.schedule.value),
+      voided: false,
     }
   }
 
@@ -467,6 +476,7 @@ pub fn History.deposit(
     amount,
     drawn: 0,
     schedule: json.AsText(schedule else @terms.schedule.value),
+    voided: false,
   }
 
   number
@@ -654,12 +664,15 @@ spec fn is_drawn_by(was: Deposit, now: Deposit?, cents: Int) -> Bool {
     and deposit.paid_on == was.paid_on
     and deposit.amount == was.amount
     and deposit.schedule == was.schedule
+    and deposit.voided == was.voided
     and deposit.drawn.units == was.drawn.units + cents
 }
 
 fn take_draws(edit deposits: Map<Int, Deposit>, draws: [Draw]) {
   proved require every draw in draws {
-    deposits.get(draw.deposit) is some(deposit) and draw.amount <= deposit.amount - deposit.drawn
+    deposits.get(draw.deposit) is some(deposit)
+      and not deposit.voided
+      and draw.amount <= deposit.amount - deposit.drawn
   }
 
   proved require every later in 0..draws.size {

@@ -126,6 +126,20 @@ test "a contract takes 5,000 valuations" {
   expect history.deposit(1.00, today, none, today) == 1
 }
 
+// ## Voids
+
+test "a voided deposit is in no layer, allowance or account value, and holds up no surrender" {
+  var history =
+    with_deposits([("2019-06-15", 700.00), ("2020-01-01", 1_000.00), ("2026-05-01", 50.00)])
+  for number in [1, 3] { history.deposits[number].voided = true }
+  expect history.account_value(date("2019-12-31")).amount == 0
+  for on in [date("2026-04-30"), today] {
+    quote = history.quote(:surrender, on)
+    expect quote.gross == 1_000.00 and quote.free == 100.00
+    expect quote.draws.map(draw => draw.deposit) == [2]
+  }
+}
+
 // ## A plain model
 // It's written from the spec's words, in whole cents and millionths, and shares no code with
 // History.

@@ -9,21 +9,30 @@ spec fn year_began(issued_on: Date, day: Date) -> Int {
   if is_before_anniversary { day.year - 1 } else { day.year }
 }
 
+// A voided deposit counts as never paid, whatever day is asked about.
+spec fn is_paid_by(deposit: Deposit, day: Date) -> Bool {
+  deposit.paid_on <= day and not deposit.voided
+}
+
 spec fn History.premium_by(self, day: Date) -> Int { premium_in(@deposits, day) }
 
 spec fn premium_in(deposits: Map<Int, Deposit>, day: Date) -> Int {
   deposits.entry_list()
-    .sum(entry => if entry.value.paid_on <= day { entry.value.amount.units } else { 0 })
+    .sum(entry => if is_paid_by(entry.value, day) { entry.value.amount.units } else { 0 })
 }
 
 spec fn History.undrawn_by(self, day: Date) -> Int {
   @deposits.entry_list().sum(entry => {
-    if entry.value.paid_on <= day { entry.value.amount.units - entry.value.drawn.units } else { 0 }
+    if is_paid_by(entry.value, day) {
+      entry.value.amount.units - entry.value.drawn.units
+    } else {
+      0
+    }
   })
 }
 
 spec fn total_premium(deposits: Map<Int, Deposit>) -> Int {
-  deposits.entry_list().sum(entry => entry.value.amount.units)
+  deposits.entry_list().sum(entry => if entry.value.voided { 0 } else { entry.value.amount.units })
 }
 
 spec fn total_drawn(deposits: Map<Int, Deposit>) -> Int {
@@ -102,7 +111,7 @@ spec fn paid_since(deposits: Map<Int, Deposit>, start: Valuation?, day: Date) ->
   deposits.entry_list().sum(entry => {
     counts = start is not some(from)
       or follows(from, entry.value.paid_on, entry.key > from.deposits_before)
-    if counts and entry.value.paid_on <= day { entry.value.amount.units } else { 0 }
+    if counts and is_paid_by(entry.value, day) { entry.value.amount.units } else { 0 }
   })
 }
 
@@ -142,9 +151,9 @@ spec fn History.can_give(self, wanted: Wanted, day: Date) -> Bool {
   }
 }
 
-// No deposit or valuation is dated after this day.
+// No valuation is dated after this day, and nor is any deposit but a voided one.
 spec fn History.ends_by(self, day: Date) -> Bool {
-  (every _, deposit in @deposits { deposit.paid_on <= day })
+  (every _, deposit in @deposits { deposit.voided or deposit.paid_on <= day })
     and every _, valuation in @valuations { valuation.valued_on <= day }
 }
 

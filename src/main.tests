@@ -184,10 +184,10 @@ test "a deposit is dated today and gets the contract's schedule, unless it says 
     _ = add_contract(staff, "A-1", schedule: "[0.07]")
     expect staff.get("/contracts/A-1").text_at("issued_on") == "2019-06-15"
     expect staff.post("/contracts/A-1/deposits", `{"amount":100.5}`).body
-      == `{"number":1,"paid_on":"2027-03-01","amount":100.50,"drawn":0.00,"schedule":[0.070000]}`
+      == `{"number":1,"paid_on":"2027-03-01","amount":100.50,"drawn":0.00,"schedule":[0.070000],"voided":false}`
     own = staff.post("/contracts/A-1/deposits", `{"amount":1,"paid_on":"2020-01-01","schedule":[]}`)
     expect own.body
-      == `{"number":2,"paid_on":"2020-01-01","amount":1.00,"drawn":0.00,"schedule":[]}`
+      == `{"number":2,"paid_on":"2020-01-01","amount":1.00,"drawn":0.00,"schedule":[],"voided":false}`
 
     kill()
     start([])
@@ -356,6 +356,10 @@ test "the database refuses to rewrite a history" {
       expect db.execute("update deposit set schedule = '[]'") fails _
       expect db.execute("update deposit set number = number + 2") fails _
       expect db.execute("update deposit set paid_on = '2020-01-01'") fails _
+      expect db.execute("update deposit set voided = true where number = 1") fails _
+      _ = db.execute("update deposit set voided = true where number = 2")
+      expect db.execute("update deposit set voided = false") fails _
+      expect db.execute("update deposit set drawn = 1 where number = 2") fails _
     }
   })
 }
