@@ -131,5 +131,9 @@ pub Migrations is db.Schema {
         """,
     ).block_rollback(),
     db_rules.on_update("void_is_final", "deposit", "new.voided or not old.voided"),
+    db.step(
+      "add_withdrawal_deposits_before",
+      "alter table withdrawal add column deposits_before bigint not null default 0",
+    ),
   ]
 }

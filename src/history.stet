@@ -27,7 +27,9 @@ fn Deposit.counts_on(self, day: Date) -> Bool { not @voided and @paid_on <= day 
 pub type Draws = distinct List<Draw>
 pub Draws is Json { is_saved = true }
 
-pub data Withdrawal is Json, Row {
+// `deposits_before` says how many deposits had been recorded before it, which orders those of its
+// own day. It's 0 if the withdrawal is from before that was kept.
+pub data Withdrawal is Row {
   taken_on: Date,
   gross: Money,
   free: Money,
@@ -35,7 +37,10 @@ pub data Withdrawal is Json, Row {
   earnings: Money,
   charge: Money,
   surrender: Bool,
+  deposits_before: Int = 0,
 } where free <= gross and earnings <= gross - free and (surrender or Amount.of(gross) is not none)
+
+pub Withdrawal is Json { skip deposits_before }
 
 // The counts say how many of each had been recorded before it, which orders those of its own day.
 pub data Valuation is Row {
@@ -526,6 +531,8 @@ pub fn History.withdraw(edit self, wanted: Wanted, on: Date, today: Date) -> Int
     @withdrawals.get(result) is some(taken) and is_as_quoted(taken, (old self).quote(wanted, on))
   }
 
+  claim if succeeds { @withdrawals[result].deposits_before == @deposits.size }
+
   // Only a surrender closes a contract.
   claim if succeeds { @withdrawals[result].surrender == (wanted is :surrender) }
   claim if succeeds { @is_closed() == (wanted is :surrender) }
@@ -568,7 +575,7 @@ pub fn History.withdraw(edit self, wanted: Wanted, on: Date, today: Date) -> Int
     prove deposit.paid_on <= on or drawn_from(quote.draws, at) == 0
   }
 
-  @withdrawals[number] = quote.as_withdrawal(surrender)
+  @withdrawals[number] = quote.as_withdrawal(surrender, @deposits.size)
   prove @premium_by(on) == (old self).premium_by(on)
   prove every day: Date {
     @allowance_used_by(day)
@@ -619,7 +626,7 @@ pub fn History.withdraw(edit self, wanted: Wanted, on: Date, today: Date) -> Int
   number
 }
 
-fn Quote.as_withdrawal(self, surrender: Bool) -> Withdrawal {
+fn Quote.as_withdrawal(self, surrender: Bool, deposits_before: Int) -> Withdrawal {
   Withdrawal {
     taken_on: @on,
     gross: @gross,
@@ -628,6 +635,7 @@ fn Quote.as_withdrawal(self, surrender: Bool) -> Withdrawal {
     earnings: @earnings,
     charge: @charge,
     surrender,
+    deposits_before,
   }
 }
 

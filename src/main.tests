@@ -267,6 +267,20 @@ test "a withdrawal is priced on the day that it names, which can't be in the fut
   })
 }
 
+test "a withdrawal is saved with how many deposits came before it" {
+  with_server(() => {
+    staff = admin()
+    add_two_layers(staff, "A-1")
+    for _ in 0..2 {
+      expect withdraw(staff, "A-1", "100").status() == 201
+      expect deposit(staff, "A-1", "100").status() == 201
+    }
+
+    counts = test_db.rows("select deposits_before from withdrawal order by number")
+    expect counts.filter_map(row => row[0]) == ["2", "3"]
+  })
+}
+
 test "withdrawals at the same time share one allowance and one balance" {
   with_server(() => {
     staff = admin()
