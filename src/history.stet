@@ -1,6 +1,6 @@
 // A contract's terms, deposits, withdrawals and valuations as one value, with the rules for quoting
 // and changing it.
-part history_spec, history_proofs
+part history_voids, history_spec, history_proofs
 
 import json { Json }
 import maps
@@ -87,6 +87,8 @@ pub type Refusal =
   | in_future
   | history_full
   | surrendered
+  | unknown_deposit
+  | deposit_used
 
 // A contract may have this many entries of each kind, and then a surrender. Each change loads them
 // all.
@@ -137,8 +139,9 @@ fn History.drawn_before_year_of(self, on: Date) -> i128 {
 
 // ## Account value
 
-// Of several on one date, it's the last that was recorded.
-fn History.latest_valuation(self, on: Date) -> Valuation? {
+// Of several on one date, it's the last that was recorded. `ahead_of` is the number of a withdrawal
+// on that day, and leaves out those of the day that were recorded after it.
+fn History.latest_valuation(self, on: Date, ahead_of: Int? = none) -> Valuation? {
   claim result == latest_by(@valuations, on)
 
   var latest: (Date, Int)? = none
@@ -154,7 +157,13 @@ fn History.latest_valuation(self, on: Date) -> Valuation? {
     }
 
     place = (valuation.valued_on, number)
-    if valuation.valued_on <= on and (latest is not some(other) or other < place) { latest = place }
+    is_too_late =
+      ahead_of is some(taken) and (valuation.valued_on, valuation.withdrawals_before) >= (on, taken)
+    if valuation.valued_on <= on
+        and not is_too_late
+        and (latest is not some(other) or other < place) {
+      latest = place
+    }
   }
 
   (_, number) = try latest

@@ -131,13 +131,73 @@ test "a contract takes 5,000 valuations" {
 test "a voided deposit is in no layer, allowance or account value, and holds up no surrender" {
   var history =
     with_deposits([("2019-06-15", 700.00), ("2020-01-01", 1_000.00), ("2026-05-01", 50.00)])
-  for number in [1, 3] { history.deposits[number].voided = true }
+  for number in [1, 3] { _ = history.void(number) }
   expect history.account_value(date("2019-12-31")).amount == 0
   for on in [date("2026-04-30"), today] {
     quote = history.quote(:surrender, on)
     expect quote.gross == 1_000.00 and quote.free == 100.00
     expect quote.draws.map(draw => draw.deposit) == [2]
   }
+}
+
+test "a deposit that has been drawn can't be voided, even by a cent" {
+  var history = with_deposits([("2019-06-15", 1.00), ("2020-01-01", 1_000.00)])
+  _ = history.withdraw(:partial(100.11), today, today)
+  expect history.void(1) fails :deposit_used
+  expect history.void(3) fails :unknown_deposit
+}
+
+test "a deposit can be voided only if no cent was free because of it" {
+  var history =
+    with_deposits([("2019-06-15", 1_000.00), ("2020-01-01", 500.00), ("2020-01-01", 500.00)])
+  for _ in 0..2 {
+    _ = history.withdraw(:partial(75.00), date("2021-01-01"), today)
+  }
+
+  expect history.void(2) == 2
+  expect history.void(3) fails :deposit_used
+
+  history = with_deposits([("2019-06-15", 1_000.00), ("2020-01-01", 500.00)])
+  _ = history.withdraw(:partial(100.01), today, today)
+  expect history.void(2) fails :deposit_used
+}
+
+test "a deposit can't be voided if it made up a withdrawal's value, whatever was recorded since" {
+  var history = History { terms: Terms { ..terms, free_rate: 0 } }
+  _ = history.deposit(1_000.00, date("2019-06-15"), none, today)
+  _ = history.revalue(100.00, date("2020-01-01"), today)
+  _ = history.deposit(500.00, date("2021-01-01"), none, today)
+  _ = history.withdraw(:partial(100.01), today, today)
+  _ = history.deposit(500.00, today, none, today)
+  _ = history.revalue(900.00, today, today)
+  expect history.void(2) fails :deposit_used
+  expect history.void(3) == 3
+}
+
+test "another deposit makes up for a voided one only if it came before the withdrawal" {
+  (is_before, is_old) = (each(true, false), each(true, false))
+  var history = with_deposits([("2019-06-15", 1_000.00), ("2027-03-01", 5_000.00)])
+  if is_before { _ = history.deposit(500.00, today, none, today) }
+  _ = history.withdraw(:partial(150.00), today, today)
+  if not is_before { _ = history.deposit(500.00, today, none, today) }
+  if is_old { history.withdrawals[1].deposits_before = 0 }
+
+  var other = copy history
+  expect other.void(3) == 3
+  if is_before and not is_old {
+    expect history.void(2) == 2
+  } else {
+    expect history.void(2) fails :deposit_used
+  }
+}
+
+test "a voided deposit keeps its number, and its place among the 5,000" {
+  var history = History { terms }
+  for number in 1..=5_000 {
+    expect history.void(history.deposit(1.00, today, none, today)) == number
+  }
+
+  expect history.deposit(1.00, today, none, today) fails :history_full
 }
 
 // ## A plain model
@@ -148,7 +208,7 @@ type Millionths = Int where 0 <= it <= 1_000_000
 type Day { year: Int, month: Int, day: Int }
 type PlainLayer { number: Int, paid_on: Day, paid: Int, left: Int, rates: List<Millionths> }
 type PlainWithdrawal { on: Day, gross: Int, free: Int, drawn: Int }
-type Movement = paid(Int) | taken(Int) | valued(Int)
+type Movement = paid(PlainLayer) | taken(Int, PlainCost) | taken_free(Int) | valued(Int)
 
 type Model {
   issued_on: Day,
@@ -181,8 +241,8 @@ fn Model.worth(self, on: Day) -> (Int, Int?) {
   for (day, movement) in @journal.sorted_by(entry => entry.0.stamp()) {
     if day.stamp() > on.stamp() { break }
     match movement {
-      :paid(amount) => cents += amount
-      :taken(gross) => cents -= gross
+      :paid(layer) => cents += layer.paid
+      :taken(gross, _) | :taken_free(gross) => cents -= gross
       :valued(value) => {
         cents = value
         valued_on = day.stamp()
@@ -212,7 +272,7 @@ fn Model.withdraw(edit self, gross: Int, on: Day) -> PlainCost? {
   while unmet > 0 {
     open = @layers.filter(layer => layer.left > 0 and layer.paid_on.stamp() <= on.stamp())
     oldest = open.min_by(layer => layer.paid_on.stamp())?.number else break
-    edit layer = @layers[oldest - 1]
+    edit layer = @layers.first_where(found => found.number == oldest) else panic("it's open")
     cents = min(unmet, layer.left)
     rate = layer.rates.get(years_between(layer.paid_on, on)) else 0
     draws.push((layer.number, cents, part_of(cents, rate)))
@@ -221,8 +281,41 @@ fn Model.withdraw(edit self, gross: Int, on: Day) -> PlainCost? {
   }
 
   @withdrawals.push(PlainWithdrawal { on, gross, free, drawn: draws.sum(draw => draw.1) })
-  @journal.push((on, :taken(gross)))
-  PlainCost { allowance_left, free, draws, earnings: unmet }
+  cost = PlainCost { allowance_left, free, draws, earnings: unmet }
+  @journal.push((on, :taken(gross, cost)))
+  cost
+}
+
+fn Model.deposit(edit self, layer: PlainLayer) {
+  @layers.push(layer)
+  @journal.push((layer.paid_on, :paid(layer)))
+}
+
+fn Model.withdraw_all_free(edit self, gross: Int, on: Day) {
+  @withdrawals.push(PlainWithdrawal { on, gross, free: gross, drawn: 0 })
+  @journal.push((on, :taken_free(gross)))
+}
+
+// Records everything again but that deposit. Returns none if a withdrawal then comes out
+// differently.
+fn Model.without(self, number: Int) -> Model? {
+  var twin = Model { issued_on: @issued_on, free_rate: @free_rate, rates: @rates }
+  for (day, movement) in @journal {
+    match movement {
+      :paid(layer) => if layer.number != number { twin.deposit(layer) }
+      :valued(_) => twin.journal.push((day, movement))
+      :taken(gross, was) => {
+        now = try twin.withdraw(gross, day)
+        if now.free != was.free or now.draws != was.draws { return none }
+      }
+      :taken_free(gross) => {
+        if twin.refuses(gross, day) { return none }
+        twin.withdraw_all_free(gross, day)
+      }
+    }
+  }
+
+  twin
 }
 
 // Contracts are issued, and steps land, around one day in June, the end of February and the new
@@ -234,7 +327,7 @@ type Cents = Int where 1 <= it <= 100_000
 
 // `all_free` is a withdrawal that was recorded under a larger allowance, so it may be over this
 // one.
-type Kind = deposit | deposit_with_schedule | withdrawal | all_free | valuation
+type Kind = deposit | deposit_with_schedule | withdrawal | all_free | valuation | void
 type Step { kind: Kind, cents: Cents, day: DayOfYear, starts_year: Bool }
 
 fn to_schedule(rates: [Millionths]) -> Schedule {
@@ -267,6 +360,25 @@ fn expect_same_surrender(take history: History, take model: Model, on: Date) {
   expect taken.free.units == cost.free and taken.earnings.units == cost.earnings
   expect history.adds_up() and history.surrendered_on() == on
   expect history.account_value(date("9999-12-31")).amount == 0
+}
+
+// The deposit is voided just if the model can do without it, and the model then forgets it.
+fn expect_same_void(edit history: History, edit model: Model, number: Int) {
+  twin = model.without(number) else {
+    expect history.void(number) fails :deposit_used
+    return
+  }
+
+  _ = history.void(number) catch refusal {
+    // The model doesn't price a withdrawal that was all free under a larger allowance.
+    paid_on = model.layers.first_where(layer => layer.number == number)?.paid_on else fail refusal
+    expect model.journal.any(
+      ((day, movement)) => movement is :taken_free(_) and day.stamp() >= paid_on.stamp()
+    )
+    return
+  }
+
+  model = twin
 }
 
 // Takes each step in both a History and the model, with its cents multiplied by `scale`.
@@ -307,10 +419,12 @@ fn expect_agreement(take model: Model, own_rates: List<Millionths>, scale: Int, 
       } else {
         expect history.withdraw(:partial(amount), on, never_future) fails _
       }
+    } else if step.kind == :void {
+      if history.deposits.is_empty() { continue }
+      expect_same_void(edit history, edit model, step.cents % history.deposits.size + 1)
     } else if step.kind == :all_free {
       if model.refuses(cents, day) { continue }
-      model.withdrawals.push(PlainWithdrawal { on: day, gross: cents, free: cents, drawn: 0 })
-      model.journal.push((day, :taken(cents)))
+      model.withdraw_all_free(cents, day)
       history.withdrawals[model.withdrawals.size] = Withdrawal {
         taken_on: on,
         gross: amount,
@@ -331,8 +445,7 @@ fn expect_agreement(take model: Model, own_rates: List<Millionths>, scale: Int, 
       own = if has_own { some(to_schedule(own_rates)) } else { none }
       number = history.deposit(amount, on, own, never_future)
       rates = if has_own { own_rates } else { model.rates }
-      model.layers.push(PlainLayer { number, paid_on: day, paid: cents, left: cents, rates })
-      model.journal.push((day, :paid(cents)))
+      model.deposit(PlainLayer { number, paid_on: day, paid: cents, left: cents, rates })
     }
 
     expect history.adds_up()
@@ -341,7 +454,9 @@ fn expect_agreement(take model: Model, own_rates: List<Millionths>, scale: Int, 
   }
 }
 
-test "any deposits, valuations and withdrawals cost what a plain model says" (steps: List<Step>) {
+test "any deposits, voids, valuations and withdrawals cost what a plain model says" (
+  steps: List<Step>,
+) {
   model = Model {
     issued_on: Day { year: 2019, month: 6, day: 15 },
     free_rate: 100_000,
@@ -349,6 +464,38 @@ test "any deposits, valuations and withdrawals cost what a plain model says" (st
   }
 
   expect_agreement(model, [90_000, 20_000], 1, steps)
+}
+
+// Entries on one day, and amounts that are only just covered, are rare in generated steps.
+test "after any four steps over two days, a void goes by what the model can do without" {
+  moves: List<(Kind, Cents)> = [
+    (:deposit, 100),
+    (:withdrawal, 25),
+    (:withdrawal, 100),
+    (:valuation, 25),
+  ]
+  model = Model {
+    issued_on: Day { year: 2019, month: 6, day: 15 },
+    free_rate: 250_000,
+    rates: [70_000],
+  }
+
+  first = Step { kind: :deposit, cents: 100, day: 6, starts_year: false }
+
+  // The days are either side of an anniversary.
+  for choice in 0..8.pow(4) {
+    var steps: List<Step> = [first]
+    for at in 0..4 {
+      digit = choice / 8.pow(at) % 8
+      (kind, cents) = moves[digit / 2]
+      steps.push(Step { kind, cents, day: 4 + digit % 2, starts_year: at == 0 })
+    }
+
+    for cents in 1..=4 {
+      voids = [cents, cents + 1].map(pick => Step { ..first, kind: :void, cents: pick })
+      expect_agreement(model, [], 1, steps + voids)
+    }
+  }
 }
 
 type Rates = List<Millionths> where it.size <= 100

@@ -13,5 +13,8 @@ pub fn to_error(refusal: Refusal) -> error.Error {
     :over_balance => error.conflict("That's more than the contract holds.", code: "over_balance")
     :history_full => error.conflict("The contract's history is full.", code: "history_full")
     :surrendered => error.conflict("The contract has been surrendered.", code: "surrendered")
+    :unknown_deposit => error.not_found()
+    :deposit_used =>
+      error.conflict("A recorded withdrawal depends on that deposit.", code: "deposit_used")
   }
 }
