@@ -135,5 +135,11 @@ pub Migrations is db.Schema {
       "add_withdrawal_deposits_before",
       "alter table withdrawal add column deposits_before bigint not null default 0",
     ),
+
+    // Every quote counts its contract's voids, even one that's kept.
+    db.step(
+      "index_voided_deposits",
+      "create index voided_deposits on deposit (contract_id) where voided",
+    ),
   ]
 }

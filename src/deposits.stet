@@ -1,4 +1,4 @@
-// The routes by which staff record and list a contract's deposits.
+// The routes by which staff record, void and list a contract's deposits.
 import format
 import json { Json }
 import sql { Row }
@@ -17,6 +17,7 @@ import ./storage
 
 pub fn add_routes(edit router: http.Router<Text>) {
   router.change("POST /contracts/:id/deposits", add_deposit, key: :ignored)
+  router.change("POST /contracts/:id/deposits/:number/void", void_deposit, key: :ignored)
   router.query("GET /contracts/:id/deposits", list_deposits)
 }
 
@@ -32,6 +33,24 @@ fn add_deposit(keeper: Keeper, edit tx: Tx, request: Request, body: Later<NewDep
 
     Listed { number, deposit: format.Flat(saved.deposits[number]) }
   })
+}
+
+data NoFields is Json {}
+
+// A repeat changes nothing, so this needs no idempotency key.
+fn void_deposit(
+  keeper: Keeper,
+  edit tx: Tx,
+  number: Int,
+  request: Request,
+  raw: http.Body,
+  body: Later<NoFields>,
+) -> Response {
+  query_names.allow_only(request, [])
+  if not raw.bytes.is_empty() { _ = body.read() }
+
+  (_, saved) = storage.update(edit tx, keeper, (stored, _) => stored.void(number))
+  http.json(200, json.encode(Listed { number, deposit: format.Flat(saved.deposits[number]) }))
 }
 
 data Listed is Json, Row { number: Int, deposit: format.Flat<Deposit> }

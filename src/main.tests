@@ -724,8 +724,9 @@ test "an answer that's overtaken by a deposit or a withdrawal is worked out agai
   })
 }
 
-// Sends `held`, which has to wait for advisory lock 1, and lets it go once `change` is answered.
-fn overtaken(held: fn() -> Reply, change: fn() -> Reply) -> Reply {
+// Sends `held`, which has to wait for advisory lock 1, and lets it go once `change` is answered
+// with `status`.
+fn overtaken(held: fn() -> Reply, change: fn() -> Reply, status: Int) -> Reply {
   (_, reply) = tasks.all(
     () => db.transaction_no_retry(tx => {
       _ = tx.execute_and_count("select pg_advisory_xact_lock(1)")
@@ -735,7 +736,7 @@ fn overtaken(held: fn() -> Reply, change: fn() -> Reply) -> Reply {
         where not granted and pg_backend_pid() = any(pg_blocking_pids(pid))
         """)
       expect waiting == 1
-      expect change().status() == 201
+      expect change().status() == status
     }),
     () => {
       wait(500ms)
@@ -751,7 +752,7 @@ fn overtaken_quote(staff: TestClient, gross: Str, change: fn() -> Reply) -> Repl
   overtaken_read(() => quote(staff, "A-1", gross), change)
 }
 
-fn overtaken_read(held: fn() -> Reply, change: fn() -> Reply) -> Reply {
+fn overtaken_read(held: fn() -> Reply, change: fn() -> Reply, status: Int = 201) -> Reply {
   with db.Pool = db.new_pool(), Db = test_db.of_scene() {
     // This has a snapshot wait for a lock as it reads a deposit. Nothing else waits for it.
     _ = db.execute("""
@@ -761,7 +762,7 @@ fn overtaken_read(held: fn() -> Reply, change: fn() -> Reply) -> Reply {
       """)
     _ = db.execute("alter table deposit enable row level security, force row level security")
 
-    overtaken(held, change)
+    overtaken(held, change, status)
   }
 }
 
@@ -1254,6 +1255,170 @@ test "a database from before valuations keeps its withdrawals, and its contracts
   })
 }
 
+// ## Voids
+
+fn void(staff: TestClient, number: Int) -> Reply {
+  staff.post("/contracts/A-1/deposits/{number}/void", "")
+}
+
+test "a voided deposit stays in the list, and leaves the account value and the quotes" {
+  with_server(() => {
+    staff = admin()
+    add_example(staff)
+    expect quote(staff, "A-1", "4000&on=2026-12-01").json_at("charge") == "75.00"
+    was = staff.get("/contracts/A-1/deposits").json_at("items.1")
+    voided = void(staff, 2)
+    expect voided.status() == 200
+    expect_fields(voided, [("number", "2"), ("amount", "5000.00"), ("voided", "true")])
+    expect voided.body == was.replace("false", "true")
+
+    for _ in 0..2 {
+      expect_fields(staff.get("/contracts/A-1/deposits"), [
+        ("items.0.voided", "false"),
+        ("items.1", voided.body),
+      ])
+      expect staff.get("/contracts/A-1").json_at("account_value") == "10000.00"
+      quoted = quote(staff, "A-1", "4000&on=2026-12-01")
+      expect_fields(quoted, [("free", "1000.00"), ("charge", "90.00")])
+      expect_draw(quoted, "3000.00", "0.030000")
+      expect_refusal(quote(staff, "A-1", "10000.01&on=2026-12-01"), 409, "over_balance")
+      kill()
+      start([])
+    }
+  })
+}
+
+test "a mistyped deposit is voided and recorded afresh, and its retry doesn't restore it" {
+  with_server(() => {
+    staff = admin()
+    add_example(staff)
+    retrying = under_key(staff, "d-1")
+    mistyped = deposit(retrying, "A-1", "50000", "2026-11-01")
+    expect void(retrying, 3).status() == 200
+    expect deposit(retrying, "A-1", "50000", "2026-11-01").body == mistyped.body
+    expect deposit(staff, "A-1", "5000", "2026-11-01").int_at("number") == 4
+
+    taken = surrender(staff, "2026-12-01")
+    expect_fields(taken, [("gross", "20000.00"), ("free", "2000.00"), ("charge", "860.00")])
+    expect_draws(taken, [
+      ("10000.00", "0.030000"),
+      ("5000.00", "0.070000"),
+      ("3000.00", "0.070000"),
+    ])
+    expect [0, 1, 2].map(at => taken.int_at("draws.{at}.deposit")) == [1, 2, 4]
+  })
+}
+
+test "once the oldest deposit is voided, the next is drawn first" {
+  with_server(() => {
+    staff = admin()
+    add_example(staff)
+    expect void(staff, 1).status() == 200
+    quoted = quote(staff, "A-1", "5000&on=2026-12-01")
+    expect_fields(quoted, [("free", "500.00"), ("draws.0.deposit", "2"), ("charge", "315.00")])
+    expect_draw(quoted, "4500.00", "0.070000")
+  })
+}
+
+test "a deposit that was paid after a withdrawal can be voided" {
+  with_server(() => {
+    staff = admin()
+    add_example(staff)
+    _ = staff.post("/contracts/A-1/withdrawals", `{"gross":4000,"taken_on":"2026-07-01"}`)
+    _ = deposit(staff, "A-1", "20000", "2026-11-01")
+    expect void(staff, 3).status() == 200
+    quoted = quote(staff, "A-1", "1000&on=2026-12-01")
+    expect quoted.json_at("account_value") == "11000.00"
+    expect_cost(quoted, "0.00", "30.00")
+  })
+}
+
+test "a void leaves a valuation as it was, and takes out only a deposit that follows it" {
+  with_server(() => {
+    staff = admin()
+    add_example(staff)
+    _ = revalue(staff, "A-1", "18000", "2026-11-30")
+    _ = deposit(staff, "A-1", "1000", "2026-11-30")
+    _ = deposit(staff, "A-1", "200", "2026-12-01")
+    for number in [3, 2] { expect void(staff, number).status() == 200 }
+
+    quoted = surrender_quote(staff, "2026-12-01")
+    expect_fields(quoted, [
+      ("gross", "18200.00"),
+      ("free", "1020.00"),
+      ("earnings", "6980.00"),
+      ("charge", "314.00"),
+    ])
+    expect_draws(quoted, [("10000.00", "0.030000"), ("200.00", "0.070000")])
+    expect_fields(quoted, [("draws.0.deposit", "1"), ("draws.1.deposit", "4")])
+  })
+}
+
+test "a voided deposit holds up no surrender, after which only its own void can be repeated" {
+  with_server(() => {
+    staff = admin()
+    add_example(staff)
+    voided = void(staff, 2)
+    taken = surrender(staff, "2025-04-30")
+    expect taken.status() == 201
+    expect_fields(taken, [("gross", "10000.00"), ("free", "1000.00"), ("charge", "450.00")])
+    expect_draw(taken, "9000.00", "0.050000")
+
+    expect void(staff, 2).body == voided.body
+    expect_refusal(void(staff, 1), 409, "surrendered")
+    expect void(staff, 3).status() == 404
+  })
+}
+
+test "a void that's malformed or from a key changes nothing, and a colleague's gets the same reply" {
+  with_server(() => {
+    (boss, ann) = (admin(), add_staff("ann"))
+    add_example(boss)
+    listed = boss.get("/contracts/A-1/deposits").body
+    for number in ["3", "0", "-1", "two", "1.0", "99999999999999999999"] {
+      expect boss.post("/contracts/A-1/deposits/{number}/void", "").status() == 404
+    }
+
+    expect boss.post("/contracts/A-2/deposits/2/void", "").status() == 404
+    path = "/contracts/A-1/deposits/2/void"
+    expect_unknown_name(boss.post(path, `{"amount": 100}`), "amount")
+    expect_unknown_name(boss.post("{path}?on=2026-12-01", ""), "on")
+    expect boss.post(path, "[1]").status() == 400
+
+    tool = with_key("planner", add_client(boss, "planner").text_at("key"))
+    refused = void(tool, 2)
+    expect refused.status() == 401 and refused.body == deposit(tool, "A-1", "1").body
+    expect boss.get("/contracts/A-1/deposits").body == listed
+
+    (first, second) = (void(boss, 2), ann.post(path, "\{}"))
+    expect first.status() == 200 and second.status() == 200 and first.body == second.body
+  })
+}
+
+test "a void that a withdrawal depends on is refused, and changes nothing" {
+  // The first draws deposit 1, and the second is free because of deposit 2.
+  (gross, number) = each(("1500.01", 1), ("1000.01", 2))
+  with_server(() => {
+    staff = admin()
+    add_example(staff)
+    expect withdraw(staff, "A-1", gross).status() == 201
+    listed = staff.get("/contracts/A-1/deposits").body
+    expect_refusal(void(staff, number), 409, "deposit_used")
+    expect staff.get("/contracts/A-1/deposits").body == listed
+  })
+}
+
+test "the route neither gives nor refuses a quote by a deposit whose void overtook it" {
+  (path, status) = each(("quote?gross=12000", 409), ("surrender-quote?on=2025-04-30", 200))
+  with_server(() => {
+    staff = admin()
+    add_example(staff)
+    reply =
+      overtaken_read(() => staff.get("/contracts/A-1/{path}"), () => void(staff, 2), status: 200)
+    expect reply.status() == status
+  })
+}
+
 // ## Midnight
 
 // Sets the clock to 23:59 on 2027-03-01, and returns a session that lasts into the next day.
@@ -1269,7 +1434,7 @@ fn withdraw_after_midnight(staff: TestClient) -> Reply {
 
 // Makes a change to a history, and holds it just short of its lock until `change` has been
 // answered.
-fn overtaken_change(held: fn() -> Reply, change: fn() -> Reply) -> Reply {
+fn overtaken_change(held: fn() -> Reply, change: fn() -> Reply, status: Int = 201) -> Reply {
   with db.Pool = db.new_pool(), Db = test_db.of_scene() {
     // A contract's lock is its row in st_group. Only the first to ask for one is held.
     _ = db.execute("""
@@ -1282,7 +1447,7 @@ fn overtaken_change(held: fn() -> Reply, change: fn() -> Reply) -> Reply {
       "create trigger held before insert on st_group for each row execute function hold_first()"
     )
 
-    overtaken(held, change)
+    overtaken(held, change, status)
   }
 }
 
@@ -1684,6 +1849,8 @@ fn set_up_office(name: Str) -> Customer {
   add_two_layers(clerk, name)
   for gross in ["2000", "100"] { _ = withdraw(clerk, name, gross) }
   _ = revalue(clerk, name, "14000")
+  _ = deposit(clerk, name, "100")
+  _ = clerk.post("/contracts/{name}/deposits/3/void", "")
   next = clerk.get("/contracts/{name}/withdrawals?limit=1").text_at("next")
   _ = clerk.get("/contracts/{name}/withdrawals?after={next}")
   _ = quote(tool, name, "2000")
@@ -1735,6 +1902,7 @@ test "a key learns no more of a history than its quotes show" {
     )
 
     _ = withdraw(staff, "A-1", "100")
+    for outsider in [copy tool, anonymous()] { _ = void(outsider, 2) }
     worlds.also_get([
       "/contracts/A-1/quote?gross=2000", "/contracts/A-1/quote?gross=20000",
       "/contracts/A-1/surrender-quote",

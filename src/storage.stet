@@ -119,10 +119,11 @@ pub fn load(edit tx: Tx, contract: Contract) -> History {
   }
 }
 
-// This goes up with every entry of any kind.
+// This goes up with every entry of any kind, and with every void.
 fn revision(contract: Contract) -> Int {
   row.required(db.one<Int>("""
     select (select coalesce(max(number), 0) from {access.deposits(contract)})
+      + (select count(*) from {access.deposits(contract)} where voided)
       + (select coalesce(max(number), 0) from {access.withdrawals(contract)})
       + (select coalesce(max(number), 0) from {access.valuations(contract)})
     """))
