@@ -38,14 +38,17 @@ fn History.allowance_covers(self, number: Int, taken: Withdrawal, without: Int) 
   if taken.free == 0 { return true }
 
   year = @terms.year_of(taken.taken_on)
-  var used: i128 = 0
+  var used: i128 = 0, drawn: i128 = 0
   for at, other in @withdrawals {
-    if (other.taken_on, at) <= (taken.taken_on, number) and @terms.year_of(other.taken_on) == year {
+    if (other.taken_on, at) > (taken.taken_on, number) { continue }
+    if @terms.year_of(other.taken_on) == year {
       used += other.free.units
+    } else {
+      drawn += other.gross.units - other.free.units - other.earnings.units
     }
   }
 
-  base = @paid_ahead_of(taken, without, none) - @drawn_before_year_of(taken.taken_on)
+  base = @paid_ahead_of(taken, without, none) - drawn
   used <= money.share(Usd.units(Int(base)), @terms.free_rate).units
 }
 

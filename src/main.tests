@@ -882,6 +882,10 @@ test "a contract that has had more than its allowance has none left, and goes on
     // New premium has to make up the excess before any of it is free.
     expect deposit(staff, "B-1", "70010", "2025-05-01").status() == 201
     expect quote(staff, "B-1", "1000&on=2025-05-01").json_at("allowance_left") == "1.00"
+
+    // Voiding that premium brings the excess back.
+    expect staff.post("/contracts/B-1/deposits/2/void", "").status() == 200
+    expect quote(staff, "B-1", "1000&on=2025-05-01").json_at("allowance_left") == "0.00"
   })
 }
 
@@ -1416,6 +1420,67 @@ test "the route neither gives nor refuses a quote by a deposit whose void overto
     reply =
       overtaken_read(() => staff.get("/contracts/A-1/{path}"), () => void(staff, 2), status: 200)
     expect reply.status() == status
+  })
+}
+
+test "of a void and a withdrawal that needs its deposit, whichever comes second is refused" {
+  is_void_first = each(true, false)
+  with_server(() => {
+    staff = admin()
+    add_example(staff)
+    if is_void_first {
+      late =
+        overtaken_change(() => withdraw(staff, "A-1", "12000"), () => void(staff, 2), status: 200)
+      expect_refusal(late, 409, "over_balance")
+    } else {
+      late = overtaken_change(() => void(staff, 2), () => withdraw(staff, "A-1", "12000"))
+      expect_refusal(late, 409, "deposit_used")
+    }
+  })
+}
+
+test "colleagues who void one deposit at the same moment get the same reply" {
+  with_server(() => {
+    staff = [admin(), add_staff("ann"), add_staff("bo")]
+    add_example(staff[0])
+    replies = tasks.map_index(3, at => void(staff[at], 2))
+    expect replies.all(reply => reply.status() == 200 and reply.body == replies[0].body)
+    expect value_on(staff[0], "2027-03-01") == "10000.00"
+  })
+}
+
+test "whatever fails, a void can be sent again, and the quote from before it isn't sent" {
+  set_time_limit(5m)
+  with_server(() => {
+    staff = admin()
+    add_example(staff)
+    expect value_on(staff, "2026-12-01") == "15000.00"
+    first = simulate(() => void(staff, 2))
+
+    is_saved = staff.get("/contracts/A-1/deposits").json_at("items.1.voided") == "true"
+    expect is_saved or first.end is not :status(200)
+    expect value_on(staff, "2026-12-01") == if is_saved { "10000.00" } else { "15000.00" }
+
+    expect void(staff, 2).status() == 200
+    expect value_on(staff, "2026-12-01") == "10000.00"
+  })
+}
+
+test "a database from before voids keeps its deposits, and those that nothing depends on can be voided" {
+  settings: [Str] = ["ADMIN_NAME=admin", "ADMIN_PASSWORD=admin's password"]
+  inserts: [Sql] = [
+    "insert into contract values ('A-1', '2019-06-15', 0.1, '[]')",
+    "insert into deposit select 'A-1', n, '2020-01-01', 1000, 0, '[]' from generate_series(1, 3) n",
+    "insert into withdrawal values ('A-1', 1, '2020-01-01', 200, 200, '[]', 0)",
+  ]
+
+  test_db.run(main, database.Migrations.steps[..21], settings: settings, inserts: inserts, () => {
+    staff = admin()
+    expect staff.get("/contracts/A-1/deposits").json_at("items.0")
+      == `{"number":1,"paid_on":"2020-01-01","amount":1000.00,"drawn":0.00,"schedule":[],"voided":false}`
+    expect_refusal(void(staff, 2), 409, "deposit_used")
+    expect void(staff, 3).status() == 200
+    expect value_on(staff, "2020-01-01") == "1800.00"
   })
 }
 

@@ -89,3 +89,23 @@ with running() as service:
         assert (taken["free"], taken["charge"]) == (free, charge)
         assert timed(service, "POST", f"/contracts/{contract}/surrender", {}, contract) == taken
         assert timed(service, "GET", f"/contracts/{contract}/withdrawals")["items"] == [taken]
+
+    # The slowest void has to check every withdrawal, each of which was free.
+    service.call("POST", "/contracts", terms | {"id": "D", "free_rate": 0.1})
+    run_sql(f"""
+        insert into deposit
+        select id, n, issued_on + {MOST} / 2 - n / 2, 200000, 0, schedule
+        from contract, generate_series(1, {MOST}) n where id = 'D';
+        insert into valuation
+        select id, n, issued_on + n / 2, 1000000000, {MOST}, 0
+        from contract, generate_series(1, {MOST}) n where id = 'D';
+        insert into withdrawal
+        select id, n, issued_on + {MOST} / 2, 1, 1, '[]', 0, 0, false, {MOST}
+        from contract, generate_series(1, {MOST}) n where id = 'D'
+        """)
+    before = timed(service, "GET", "/contracts/D/surrender-quote?on=2030-01-01")
+    voided = timed(service, "POST", "/contracts/D/deposits/1/void")
+    assert voided["voided"] and timed(service, "POST", "/contracts/D/deposits/1/void") == voided
+    after = timed(service, "GET", "/contracts/D/surrender-quote?on=2030-01-01")
+    assert before["free"] - after["free"] == 20000
+    assert service.send("POST", "/contracts/D/deposits", {"amount": 1})[1]["code"] == "history_full"

@@ -76,3 +76,15 @@ with running(0) as first, running(1) as second:
 
         replies = race_a_surrender(f"F-{turn}", "surrender", {})
         assert {(status, reply.get("code")) for status, reply in replies} == {(201, None), (409, "surrendered")}
+
+    for turn in range(20):
+        (_, taken), (status, voided) = race_a_surrender(f"G-{turn}", "deposits/1/void", None)
+        outcome = (status, voided.get("code"), taken["gross"])
+        assert outcome in [(200, None, 0), (409, "surrendered", 15000)], outcome
+
+    # A void through one copy ends the quote that the other has kept.
+    first.call("POST", "/contracts", terms | {"id": "H"})
+    first.call("POST", "/contracts/H/deposits", {"amount": 15000})
+    second.call("GET", "/contracts/H/quote?gross=12000")
+    first.call("POST", "/contracts/H/deposits/1/void")
+    assert second.send("GET", "/contracts/H/quote?gross=12000")[1]["code"] == "over_balance"
