@@ -142,16 +142,18 @@ fn History.drawn_before_year_of(self, on: Date) -> i128 {
 // Of several on one date, it's the last that was recorded. `ahead_of` is the number of a withdrawal
 // on that day, and leaves out those of the day that were recorded after it.
 fn History.latest_valuation(self, on: Date, ahead_of: Int? = none) -> Valuation? {
-  claim result == latest_by(@valuations, on)
+  claim result == latest_ahead_of(@valuations, on, ahead_of)
 
   var latest: (Date, Int)? = none
   for number, valuation in @valuations {
     invariant if latest is some((day, found)) {
-      @valuations.get(found) is some(kept) and kept.valued_on == day and day <= on
+      @valuations.get(found) is some(kept)
+        and kept.valued_on == day
+        and is_valued_by(kept, on, ahead_of)
     }
 
     invariant every seen, other in @valuations {
-      if not _rest.has(seen) and other.valued_on <= on {
+      if not _rest.has(seen) and is_valued_by(other, on, ahead_of) {
         latest is some((day, found)) and not is_older(day, found, other.valued_on, seen)
       }
     }
@@ -540,7 +542,12 @@ pub fn History.withdraw(edit self, wanted: Wanted, on: Date, today: Date) -> Int
     @withdrawals.get(result) is some(taken) and is_as_quoted(taken, (old self).quote(wanted, on))
   }
 
-  claim if succeeds { @withdrawals[result].deposits_before == @deposits.size }
+  claim if succeeds {
+    @withdrawals.get(result) is some(taken)
+      and taken.wanted() == wanted
+      and taken.taken_on == on
+      and taken.deposits_before == @deposits.size
+  }
 
   // Only a surrender closes a contract.
   claim if succeeds { @withdrawals[result].surrender == (wanted is :surrender) }

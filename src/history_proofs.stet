@@ -69,6 +69,135 @@ proof fn totals_fit(history: History, on: Date) {
   claim if not history.is_closed() { history.total_gross() <= 5_000 * 100_000_000_000 }
 }
 
+// ## Voids
+
+const last_day = Date { year: 9999, month: 12, day: 31 }
+
+// The number of the last withdrawal by this day that had at least this many cents free.
+spec fn last_taken(withdrawals: Map<Int, Withdrawal>, day: Date, free: Int) -> Int? {
+  opaque
+
+  claim if result is some(number) {
+    withdrawals.get(number) is some(last)
+      and last.taken_on <= day
+      and last.free.units >= free
+      and every at, other in withdrawals {
+        other.taken_on > day
+          or other.free.units < free
+          or not is_older(last.taken_on, number, other.taken_on, at)
+      }
+  }
+
+  claim if result is none {
+    every _, taken in withdrawals { taken.taken_on > day or taken.free.units < free }
+  }
+
+  by_then = withdrawals.entry_list()
+    .filter(entry => entry.value.taken_on <= day and entry.value.free.units >= free)
+  by_then.max_by(entry => (entry.value.taken_on, entry.key))?.key
+}
+
+// What one deposit adds to the premium that was paid after `start` and by this day.
+spec fn part_paid(deposits: Map<Int, Deposit>, number: Int, start: Valuation?, day: Date) -> Int {
+  deposit = deposits.get(number) else return 0
+  counts = start is not some(from) or follows(from, deposit.paid_on, number > from.deposits_before)
+  if counts and is_paid_by(deposit, day) { deposit.amount.units } else { 0 }
+}
+
+// What was paid before a withdrawal is still there on any later day, apart from that deposit.
+proof fn payments_last(
+  deposits: Map<Int, Deposit>,
+  taken: Withdrawal,
+  without: Int,
+  start: Valuation?,
+  day: Date,
+) {
+  require taken.taken_on <= day
+  claim paid_before(deposits, taken, without, start)
+    <= paid_since(deposits, start, day) - part_paid(deposits, without, start, day)
+  claim if deposits.get(without) is some(deposit) and deposit.paid_on > taken.taken_on {
+    paid_since(deposits, start, taken.taken_on)
+      <= paid_since(deposits, start, day) - part_paid(deposits, without, start, day)
+  }
+}
+
+// A day's value is at least what the last withdrawal left, so it's enough to check the withdrawals.
+proof fn worth_without(history: History, without: Int, day: Date) {
+  spec start = latest_by(history.valuations, day)
+  claim if history.is_sound() and history.can_do_without(without) {
+    history.worth_on(day) >= part_paid(history.deposits, without, start, day)
+  }
+
+  if not (history.is_sound() and history.can_do_without(without)) { return }
+  prove paid_since(history.deposits, start, day) >= part_paid(history.deposits, without, start, day)
+  number = last_taken(history.withdrawals, day, 0) else {
+    prove taken_since(history.withdrawals, start, day) == 0
+    return
+  }
+
+  taken = history.withdrawals[number]
+  if start is some(from) and not is_valued_by(from, taken.taken_on, number) {
+    prove taken_since(history.withdrawals, start, day) == 0
+    return
+  }
+
+  prove latest_ahead_of(history.valuations, taken.taken_on, number) == start
+  prove latest_by(history.valuations, taken.taken_on) == start
+  prove taken_since(history.withdrawals, start, day)
+    == history.taken_through(number, taken.taken_on, start)
+  prove taken_since(history.withdrawals, start, day)
+    == taken_since(history.withdrawals, start, taken.taken_on)
+  prove history.worth_on(taken.taken_on) >= 0
+  payments_last(history.deposits, taken, without, start, day)
+}
+
+// Likewise, a day's allowance is at least what it was for the year's last free amount.
+proof fn allowance_without(history: History, without: Int, day: Date) {
+  spec base = history.allowance_base(day) - part_paid(history.deposits, without, none, day)
+  spec used = history.allowance_used_by(day)
+  claim if history.was_always_within_allowance() and history.can_do_without(without) {
+    used == 0 or used * 1_000_000 <= base * history.terms.free_rate.units
+  }
+
+  if not (history.was_always_within_allowance() and history.can_do_without(without)) { return }
+  number = last_taken(history.withdrawals, day, 1) else {
+    prove used == 0
+    return
+  }
+
+  taken = history.withdrawals[number]
+  if year_began(history.terms.issued_on, taken.taken_on)
+      != year_began(history.terms.issued_on, day) {
+    prove used == 0
+    return
+  }
+
+  prove used == history.free_through(number, taken.taken_on)
+  prove used == history.allowance_used_by(taken.taken_on)
+  prove history.drawn_in_years_before(day) == history.drawn_in_years_before(taken.taken_on)
+  prove history.premium_by(day) == paid_since(history.deposits, none, day)
+  prove history.premium_by(taken.taken_on) == paid_since(history.deposits, none, taken.taken_on)
+  payments_last(history.deposits, taken, without, none, day)
+}
+
+// Erasing a voided deposit's record would change none of the totals that a quote is made from, nor
+// whether it's refused.
+pub fn voided_is_never_paid(edit history: History, number: Int) {
+  proved require history.is_voided(number)
+  claim not history.deposits.has(number)
+  claim every day: Date {
+    history.worth_on(day) == (old history).worth_on(day)
+      and history.allowance_base(day) == (old history).allowance_base(day)
+      and history.undrawn_by(day) == (old history).undrawn_by(day)
+  }
+
+  claim every wanted: Wanted, day: Date {
+    history.can_give(wanted, day) == (old history).can_give(wanted, day)
+  }
+
+  _ = history.deposits.swap_remove(number)
+}
+
 // ## Nothing panics
 // The other claims are about calls that return or are refused. On a sound history, every call does.
 
@@ -121,6 +250,16 @@ pub fn withdrawal_is_answered(edit history: History, wanted: Wanted, on: Date, t
   proof totals_fit(history, on)
   proof allowance_is_never_negative(history, on)
   history.withdraw(wanted, on, today)
+}
+
+pub fn void_is_answered(edit history: History, number: Int) -> Int {
+  proved require history.is_sound()
+  claim never panics
+  claim terminates
+
+  proof totals_fit(history, last_day)
+  prove total_premium(history.deposits) <= 5_000 * 100_000_000_000
+  history.void(number)
 }
 
 // A customer can always leave, whatever the contract is worth and however full it is.

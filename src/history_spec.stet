@@ -75,30 +75,48 @@ spec fn drawn_before(taken: Withdrawal, issued_on: Date, day: Date) -> Int {
   if is_earlier_year { taken.gross.units - taken.free.units - taken.earnings.units } else { 0 }
 }
 
+// It's dated by this day, and comes before that day's withdrawal if `ahead_of` numbers one.
+spec fn is_valued_by(valuation: Valuation, day: Date, ahead_of: Int?) -> Bool {
+  if ahead_of is some(number) {
+    follows(valuation, day, number > valuation.withdrawals_before)
+  } else {
+    valuation.valued_on <= day
+  }
+}
+
 // It's dated by this day, and no other that is has a later date, or the same date and a later
 // number.
-spec fn is_latest(valuations: Map<Int, Valuation>, number: Int, day: Date) -> Bool {
+spec fn is_latest(valuations: Map<Int, Valuation>, number: Int, day: Date, ahead_of: Int?) -> Bool {
   valuations.get(number) is some(latest)
-    and latest.valued_on <= day
+    and is_valued_by(latest, day, ahead_of)
     and every other_number, other in valuations {
-      other.valued_on > day or not is_older(latest.valued_on, number, other.valued_on, other_number)
+      not is_valued_by(other, day, ahead_of)
+        or not is_older(latest.valued_on, number, other.valued_on, other_number)
     }
 }
 
-spec fn latest_number(valuations: Map<Int, Valuation>, day: Date) -> Int? {
+spec fn latest_number(valuations: Map<Int, Valuation>, day: Date, ahead_of: Int?) -> Int? {
   opaque
 
-  claim if result is some(number) { is_latest(valuations, number, day) }
+  claim if result is some(number) { is_latest(valuations, number, day, ahead_of) }
   claim if result is none {
-    every _, valuation in valuations { valuation.valued_on > day }
+    every _, valuation in valuations { not is_valued_by(valuation, day, ahead_of) }
   }
 
-  dated_by_then = valuations.entry_list().filter(entry => entry.value.valued_on <= day)
+  dated_by_then = valuations.entry_list().filter(entry => is_valued_by(entry.value, day, ahead_of))
   dated_by_then.max_by(entry => (entry.value.valued_on, entry.key))?.key
 }
 
 spec fn latest_by(valuations: Map<Int, Valuation>, day: Date) -> Valuation? {
-  if latest_number(valuations, day) is some(number) { valuations.get(number) } else { none }
+  latest_ahead_of(valuations, day, none)
+}
+
+spec fn latest_ahead_of(valuations: Map<Int, Valuation>, day: Date, ahead_of: Int?) -> Valuation? {
+  if latest_number(valuations, day, ahead_of) is some(number) {
+    valuations.get(number)
+  } else {
+    none
+  }
 }
 
 // An entry follows a valuation if it's dated later, or is dated the same day and was recorded
@@ -184,6 +202,7 @@ pub spec fn History.is_sound(self) -> Bool {
     and @is_balanced()
     and @counts_only_what_came_before()
     and @draws_only_what_was_paid()
+    and (every _, taken in @withdrawals { @terms.issued_on <= taken.taken_on })
     and every day: Date { @worth_on(day) >= 0 }
 }
 
@@ -220,4 +239,86 @@ spec fn History.is_balanced(self) -> Bool {
 pub spec fn History.is_within_allowance(self, day: Date) -> Bool {
   @allowance_used_by(day) == 0
     or @allowance_used_by(day) * 1_000_000 <= @allowance_base(day) * @terms.free_rate.units
+}
+
+// ## A withdrawal without one of the deposits
+
+// What's known to have been paid before `taken` was recorded, after `start` and apart from the
+// deposit numbered `without`.
+spec fn paid_before(
+  deposits: Map<Int, Deposit>,
+  taken: Withdrawal,
+  without: Int,
+  start: Valuation?,
+) -> Int {
+  deposits.entry_list().sum(entry => {
+    is_known_before = entry.value.paid_on < taken.taken_on
+      or entry.key <= taken.deposits_before
+      or entry.key < without
+    counts = start is not some(from)
+      or follows(from, entry.value.paid_on, entry.key > from.deposits_before)
+    if counts
+        and is_known_before
+        and entry.key != without
+        and is_paid_by(entry.value, taken.taken_on) {
+      entry.value.amount.units
+    } else {
+      0
+    }
+  })
+}
+
+// What was withdrawn after `start`, up to and including the withdrawal with this number and day.
+spec fn History.taken_through(self, number: Int, day: Date, start: Valuation?) -> Int {
+  @withdrawals.entry_list().sum(entry => {
+    if is_older(day, number, entry.value.taken_on, entry.key) {
+      0
+    } else {
+      taken_after(entry.value, entry.key, start, day)
+    }
+  })
+}
+
+// What was free in that withdrawal's contract year, up to and including it.
+spec fn History.free_through(self, number: Int, day: Date) -> Int {
+  @withdrawals.entry_list().sum(entry => {
+    if is_older(day, number, entry.value.taken_on, entry.key) {
+      0
+    } else {
+      free_by(entry.value, @terms.issued_on, day)
+    }
+  })
+}
+
+spec fn History.had_value_for(self, number: Int, taken: Withdrawal, without: Int) -> Bool {
+  start = latest_ahead_of(@valuations, taken.taken_on, number)
+  @taken_through(number, taken.taken_on, start)
+    <= (start?.value.units else 0) + paid_before(@deposits, taken, without, start)
+}
+
+spec fn History.had_allowance_for(self, number: Int, taken: Withdrawal, without: Int) -> Bool {
+  base = paid_before(@deposits, taken, without, none) - @drawn_in_years_before(taken.taken_on)
+  taken.free == 0
+    or @free_through(number, taken.taken_on) * 1_000_000 <= base * @terms.free_rate.units
+}
+
+// Nothing was drawn from this deposit, and each withdrawal since its day had enough account value
+// and enough allowance without it.
+pub spec fn History.can_do_without(self, without: Int) -> Bool {
+  @deposits.get(without) is some(deposit)
+    and deposit.drawn == 0
+    and every number, taken in @withdrawals {
+      if deposit.paid_on <= taken.taken_on {
+        @had_value_for(number, taken, without) and @had_allowance_for(number, taken, without)
+      }
+    }
+}
+
+// No withdrawal was recorded under a larger allowance than its day has now.
+pub spec fn History.was_always_within_allowance(self) -> Bool {
+  every _, taken in @withdrawals { @is_within_allowance(taken.taken_on) }
+}
+
+pub spec fn History.is_voided(self, number: Int) -> Bool {
+  @deposits.get(number) is some(deposit) and deposit.voided
 }

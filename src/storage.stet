@@ -46,6 +46,10 @@ pub fn update(
   }
 }
 
+spec fn voids_nothing(was: History, now: History) -> Bool {
+  every number, deposit in now.deposits { not deposit.voided or was.is_voided(number) }
+}
+
 // `update` makes every change here, so these are proved of each route that calls it, and of any
 // that's added later.
 fn keep_rules(
@@ -53,14 +57,31 @@ fn keep_rules(
   day: Date,
   change: pure fn(edit History, Date) -> Int fails Refusal,
 ) -> Int {
-  claim if succeeds and (old stored).adds_up() { stored.adds_up() }
-  claim if (old stored).is_sound() { stored.is_sound() }
-  claim every any_day: Date {
-    if (old stored).is_within_allowance(any_day) { stored.is_within_allowance(any_day) }
+  claim if succeeds
+      and (old stored).adds_up()
+      and (voids_nothing(old stored, stored) or (old stored).is_sound()) {
+    stored.adds_up()
   }
 
-  // A closed contract never changes.
-  claim if (old stored).is_closed() { fails and identical(stored, old stored) }
+  claim if (old stored).is_sound() { stored.is_sound() }
+  claim every any_day: Date {
+    if voids_nothing(old stored, stored) and (old stored).is_within_allowance(any_day) {
+      stored.is_within_allowance(any_day)
+    }
+  }
+
+  // A void can bring back an excess that its deposit made up, but never makes a new one.
+  claim every any_day: Date {
+    if not voids_nothing(old stored, stored)
+        and (old stored).is_sound()
+        and (old stored).was_always_within_allowance() {
+      stored.is_within_allowance(any_day)
+    }
+  }
+
+  // A closed contract never changes, and refuses all but the repeat of a void.
+  claim if (old stored).is_closed() { identical(stored, old stored) }
+  claim if (old stored).is_closed() and succeeds { (old stored).is_voided(result) }
 
   // What a withdrawal cost never changes, and nor does anything that it was priced from.
   claim stored.terms == (old stored).terms
@@ -72,6 +93,14 @@ fn keep_rules(
       and now.amount == was.amount
       and now.schedule == was.schedule
       and now.drawn >= was.drawn
+      and (now.voided or not was.voided)
+  }
+
+  // A deposit is voided only if no withdrawal depends on it.
+  claim every number, now in stored.deposits {
+    if now.voided and not (old stored).is_voided(number) and (old stored).is_sound() {
+      (old stored).can_do_without(number)
+    }
   }
 
   // A new withdrawal costs what a quote would have said, and comes out of the deposits it names.
