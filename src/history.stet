@@ -611,6 +611,8 @@ pub fn History.withdraw(edit self, wanted: Wanted, on: Date, today: Date) -> Int
     allowance_lasts(self, on, day)
   }
 
+  // Without a valuation, the withdrawal came out of premium that isn't voided.
+  prove (old self).premium_by(on) <= total_premium(old @deposits)
   proof worth_without_valuations(old self, on)
   prove if (old self).is_balanced() { @is_balanced() }
 

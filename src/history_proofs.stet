@@ -137,6 +137,7 @@ proof fn worth_without(history: History, without: Int, day: Date) {
 
   taken = history.withdrawals[number]
   if start is some(from) and not is_valued_by(from, taken.taken_on, number) {
+    // The valuation takes in the last withdrawal, and so all of them.
     prove taken_since(history.withdrawals, start, day) == 0
     return
   }
@@ -147,7 +148,6 @@ proof fn worth_without(history: History, without: Int, day: Date) {
     == history.taken_through(number, taken.taken_on, start)
   prove taken_since(history.withdrawals, start, day)
     == taken_since(history.withdrawals, start, taken.taken_on)
-  prove history.worth_on(taken.taken_on) >= 0
   payments_last(history.deposits, taken, without, start, day)
 }
 
