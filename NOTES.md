@@ -48,7 +48,8 @@
 - A void is refused if, without that deposit, a recorded withdrawal would have been refused or priced
   differently. A deposit or a valuation that was recorded after the withdrawal doesn't make up for it.
 - A withdrawal from before there were voids doesn't say which of its own day's deposits came before it.
-  Of those, a void counts only the ones that were recorded before the deposit that's to be voided.
+  Of those, a void counts only the ones that were recorded before the deposit that's to be voided. If
+  it had more free than today's rule allows, no deposit that was paid by its day can be voided.
 - Voiding a deposit again gets the same reply, even if the contract has since closed. A void ignores
   any `Idempotency-Key`. A retry of the deposit itself still gets its first reply, and restores nothing.
 - A surrender and its quote are refused if a deposit or a valuation is dated after their day. Their

@@ -3,8 +3,9 @@
 An HTTP service on Postgres that says what a withdrawal from a deferred annuity would cost. It uses
 the contract year's free allowance first, then draws the deposits oldest first, and prices each by
 its own schedule and completed years. Any earnings come last, and are never charged. It also keeps
-what each contract is worth, and quotes and records its full surrender. A quote is kept until its
-contract changes. NOTES.md has the choices that were made where SPEC.md is silent.
+what each contract is worth, quotes and records its full surrender, and lets staff void a deposit. A
+quote is kept until its contract changes. NOTES.md has the choices that were made where SPEC.md is
+silent.
 
 ## Running it
 
@@ -19,13 +20,13 @@ Set `TIME_ZONE` to an IANA name, such as `America/Los_Angeles`, or it's UTC. Tha
 doesn't start. The zones' rules are built in, so build it with a newer Stet if yours change.
 
 Recorded dates never move. So after a move to an earlier zone, a contract with a withdrawal dated
-tomorrow waits for that day: until then it takes no change, and a quote needs an `on`.
+tomorrow waits for that day: until then it takes no change but a void, and a quote needs an `on`.
 
 Any number of copies can share a database, if they have the same `TIME_ZONE` and their clocks agree.
 Restart them if you restore it or edit it by hand, since they keep their quotes in memory.
 
-When you upgrade from a version without valuations, stop its copies first, since they would ignore
-valuations and surrenders. They won't start again on the upgraded database.
+When you upgrade from a version without voids or valuations, stop its copies first, since they would
+ignore those, and pay out money that isn't there. They won't start again on the upgraded database.
 
 Many simultaneous changes to a very long history can delay other contracts' requests.
 
@@ -78,7 +79,31 @@ also has to include the entries of its own day that have been recorded by then.
 
 **A surrender can't be undone.** It takes the day's whole account value, is listed as the last
 withdrawal with `surrender` true, and closes the contract. Every change or quote then gets
-`surrendered`, and staff can still read the contract and its lists.
+`surrendered`, except a retry or the repeat of a void. Staff can still read the contract and its lists.
+
+### Voiding a deposit
+
+If a check bounces or an amount was mistyped, void the deposit by its number. Had A-1 not been
+surrendered above, this would record its third deposit, and void it:
+
+    api /contracts/A-1/deposits --json '{"amount": 50000}'
+    api /contracts/A-1/deposits/3/void -X POST
+
+The reply is 200, with the deposit as it's listed, and `voided` true. It then counts as never paid,
+whatever day is asked about. It stays in the list with its number, and still counts toward the 5,000.
+Voiding it again gets the same reply. **It can't be restored,** so record the right deposit afresh,
+under a new `Idempotency-Key`. Like any other, that can't be dated before the latest withdrawal.
+
+**Valuations stay as they were recorded.** If one included the voided money, that money is still in
+the account value, and could be paid out. So record a corrected valuation, as above, before anything
+more is paid. If there's been a withdrawal since, date it on or after that withdrawal's day.
+
+An unknown contract or number is 404. A void is refused with 409, and changes nothing, in two cases:
+
+| `code` | Why |
+|-|-|
+| `deposit_used` | A recorded withdrawal depends on the deposit, and can't be reversed or repriced. It drew from the deposit, or without it would have had less free, or would have been over the account value. What was recorded after that withdrawal doesn't make up for it |
+| `surrendered` | The contract is closed, and the deposit wasn't voided before |
 
 ### Replacing an admin
 
@@ -100,6 +125,7 @@ An admin can remove any other admin, but not themselves. When one leaves or forg
 | Staff or a key | `GET /contracts/:id/surrender-quote` | `on?` |
 | Staff | `POST /contracts`, `GET /contracts/:id` | `id`, `issued_on`, `free_rate`, `schedule` |
 | Staff | `POST`, `GET /contracts/:id/deposits` | `amount`, `paid_on?`, `schedule?` |
+| Staff | `POST /contracts/:id/deposits/:number/void` | no body |
 | Staff | `POST`, `GET /contracts/:id/withdrawals` | `gross`, `taken_on?` |
 | Staff | `POST`, `GET /contracts/:id/valuations` | `value`, `valued_on?` |
 | Staff | `POST /contracts/:id/surrender` | `taken_on?`, or no body |
@@ -113,23 +139,26 @@ An admin can remove any other admin, but not themselves. When one leaves or forg
   deposit without one gets the contract's.
 - A contract is shown with today's `account_value`, the `valued_on` that it rests on, and
   `surrendered_on`. Either date may be null. A quote's `account_value` is from before its withdrawal.
-- A *change* is a deposit, a withdrawal, a valuation or a surrender.
+- A deposit is shown with `voided`, true or false.
+- A *change* is a deposit, a void, a withdrawal, a valuation or a surrender.
 - A date that's left out is today. A name that a body or a quote's query doesn't take gets 400,
   with the code `unknown_name` and the name in `field`. So does any name in a change's query.
-- Send an `Idempotency-Key` with a change. For a day, the same request under that key gets the first
-  reply, whoever sends it, and a different one gets `key_reused`. All staff and admins share these
-  keys, so make each unique across the office.
+- Send an `Idempotency-Key` with any change but a void, which ignores it. For a day, the same request
+  under that key gets the first reply, whoever sends it, and a different one gets `key_reused`. All
+  staff and admins share these keys, so make each unique across the office.
 - Lists of deposits, withdrawals, valuations and clients take `limit`, and `after` with the last
   page's `next`.
 - A refusal has a `code`. `in_future` and `before_issue` are 422. `over_balance`,
-  `before_last_withdrawal`, `before_last_entry`, `history_full`, `surrendered`, `key_reused` and
-  `taken` are 409.
+  `before_last_withdrawal`, `before_last_entry`, `history_full`, `surrendered`, `deposit_used`,
+  `key_reused` and `taken` are 409.
 
 ## What's checked
 
 The numbers are those of the rules in NOTES.md.
 
-**Proved** of each quote and change, including a surrender and its quote (src/history.stet):
+**Proved** of each quote, and each change but a void, including a surrender and its quote
+(src/history.stet):
+- A voided deposit is never drawn, and is left out of every deposit and total below (12).
 - The account value and its `valued_on` are as described above. No more than that value is withdrawn,
   and a surrender is for exactly all of it (10).
 - The free amount is all that's left of the contract year's allowance, or the whole withdrawal if
@@ -148,22 +177,34 @@ The numbers are those of the rules in NOTES.md.
   kind. A surrender may be the 5,001st withdrawal. A refused change leaves the history alone.
 - A withdrawal closes the contract if it's a surrender, and not otherwise (10).
 
+**Proved** of a void on a sound history, as defined below (src/history_voids.stet):
+- It marks its deposit as voided and changes nothing else. A repeat or a refusal changes nothing (13).
+- It's refused for these reasons and no others: there's no such deposit, the contract is closed, some
+  of the deposit has been drawn, or a withdrawal since its day would have lacked the account value or
+  the allowance without it. A repeat is never refused (1, 6, 10).
+- Erasing a voided deposit altogether would change no day's account value, premium for the allowance
+  or undrawn premium, nor whether a quote is refused (12, in src/history_proofs.stet).
+
 **Proved** of every change that's made through `storage.update`, as all are today (src/storage.stet):
 - A withdrawal is recorded just as it's quoted, and each deposit loses just what was drawn from it (6).
 - A closed contract's history never changes (10).
 - The terms and the earlier withdrawals and valuations stay as they were, and so does each deposit,
-  except that more of it may be drawn. No deposit or valuation is added with a date before a recorded
-  withdrawal (6).
+  except that more of it may be drawn, or it may be voided for good. No deposit or valuation is added
+  with a date before a recorded withdrawal (6, 13).
 - A *sound* history stays sound, and a new contract's is sound. That means that no day's account value
   is negative, the deposits have lost just what was neither free nor earnings, any that's drawn was
-  paid by the latest withdrawal's day, and the entries are numbered without gaps (6, 10).
+  paid by the latest withdrawal's day, no withdrawal is from before the issue, and the entries are
+  numbered without gaps (6, 10).
 - No change puts any day's free amounts over its allowance, and a new contract's are within it (1). One
   whose withdrawals were recorded under a larger allowance may be over already, and is still sound.
+  There, voiding a later deposit that had made up the excess brings it back. This is proved of a void
+  only on a sound history.
 
 **Proved** of a sound history (src/history.stet and src/history_proofs.stet):
 - On its own day, a valuation sets the account value, a deposit adds its amount, and a withdrawal
   subtracts its gross. From a surrender's day on, the value is 0.00 (10).
-- An open contract can be surrendered today, unless its issue or an entry is dated later.
+- An open contract can be surrendered today, unless its issue or an entry that isn't voided is dated
+  later.
 - With no valuation, a quote's account value is the premium less the withdrawals, and it has no
   earnings.
 - Every account value, quote and change is answered or refused, without a panic.
@@ -180,7 +221,10 @@ is that only the two quote routes give quotes, and that their replies pass throu
   faithfully, knows what day it is in `TIME_ZONE`, writes its JSON, and gives the right reason for a
   refusal.
 - That a quote or a change with an unknown name in its query is refused.
-- That a database from before valuations is upgraded, and keeps its withdrawals.
+- That a database from before valuations or voids is upgraded, and keeps its entries.
+- That a void is accepted just if recording the history again without that deposit gives the same
+  withdrawals, and that later quotes then match that history's, draw for draw (12).
+- That of a void and a withdrawal that needs its deposit, or a surrender, the second sees the first.
 - That a quote is kept until its own contract changes, and that no quote or refusal from before a
   change is returned, even by another copy of the server (5). The contract is checked again just before
   each is sent, so only a reply that's already on its way can cross with a commit.
@@ -198,4 +242,5 @@ is that only the two quote routes give quotes, and that their replies pass throu
 The calculation is also tested against a plain model, on generated terms and histories.
 
 **Checked at run time:** each change is saved only if the history's totals still add up, and the
-database refuses to rewrite a contract's terms, a deposit, a withdrawal or a valuation.
+database refuses to rewrite a contract's terms, a deposit, a withdrawal or a valuation. It also refuses
+to restore a voided deposit, or to have one both voided and drawn.
