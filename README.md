@@ -181,7 +181,8 @@ The numbers are those of the rules in NOTES.md.
 - It marks its deposit as voided and changes nothing else. A repeat or a refusal changes nothing (13).
 - It's refused for these reasons and no others: there's no such deposit, the contract is closed, some
   of the deposit has been drawn, or a withdrawal since its day would have lacked the account value or
-  the allowance without it. A repeat is never refused (1, 6, 10).
+  the allowance without it, counting only what's known to have been recorded before that withdrawal. A
+  repeat is never refused (1, 6, 10).
 - Erasing a voided deposit altogether would change no day's account value, premium for the allowance
   or undrawn premium, nor whether a quote is refused (12, in src/history_proofs.stet).
 
@@ -223,7 +224,8 @@ is that only the two quote routes give quotes, and that their replies pass throu
 - That a quote or a change with an unknown name in its query is refused.
 - That a database from before valuations or voids is upgraded, and keeps its entries.
 - That a void is accepted just if recording the history again without that deposit gives the same
-  withdrawals, and that later quotes then match that history's, draw for draw (12).
+  withdrawals, and that later quotes then match that history's, draw for draw (12). A withdrawal that
+  an older version recorded can hold up more voids than that, as NOTES.md says.
 - That of a void and a withdrawal that needs its deposit, or a surrender, the second sees the first.
 - That a quote is kept until its own contract changes, and that no quote or refusal from before a
   change is returned, even by another copy of the server (5). The contract is checked again just before
