@@ -158,12 +158,13 @@ The numbers are those of the rules in NOTES.md.
 
 **Proved** of each quote, and each change but a void, including a surrender and its quote
 (src/history.stet):
-- A voided deposit is never drawn, and is left out of every deposit and total below (12).
+- A voided deposit is never drawn, and adds nothing to the allowance or the account value (12). It still
+  counts toward the 5,000, and otherwise the rest of this list ignores it.
 - The account value and its `valued_on` are as described above. No more than that value is withdrawn,
   and a surrender is for exactly all of it (10).
 - The free amount is all that's left of the contract year's allowance, or the whole withdrawal if
-  that's less. The allowance leaves out what earlier contract years drew from deposits, and if more
-  than it has already been free, nothing is (1).
+  that's less. The allowance is a share, `free_rate`, of the premium that was paid by the day and wasn't
+  drawn in an earlier contract year. Once the year's free amounts reach it, nothing more is free (1).
 - A deposit is drawn only if every older one is empty or is emptied, and never for more than it holds
   (2, 6).
 - The free amount, the draws and the earnings add up exactly to the gross withdrawal (3).
@@ -177,12 +178,12 @@ The numbers are those of the rules in NOTES.md.
   kind. A surrender may be the 5,001st withdrawal. A refused change leaves the history alone.
 - A withdrawal closes the contract if it's a surrender, and not otherwise (10).
 
-**Proved** of a void on a sound history, as defined below (src/history_voids.stet):
+**Proved** of a void on a *sound* history, which the next list defines (src/history_voids.stet):
 - It marks its deposit as voided and changes nothing else. A repeat or a refusal changes nothing (13).
 - It's refused for these reasons and no others: there's no such deposit, the contract is closed, some
-  of the deposit has been drawn, or a withdrawal since its day would have lacked the account value or
-  the allowance without it, counting only what's known to have been recorded before that withdrawal. A
-  repeat is never refused (1, 6, 10).
+  of the deposit has been drawn, or a withdrawal since its day needed it, to be within the account value
+  or the allowance. Only what's known to have been recorded before that withdrawal can make up for the
+  deposit. A repeat is never refused (1, 6, 10).
 - Erasing a voided deposit altogether would change no day's account value, premium for the allowance
   or undrawn premium, nor whether a quote is refused (12, in src/history_proofs.stet).
 
@@ -196,14 +197,14 @@ The numbers are those of the rules in NOTES.md.
   is negative, the deposits have lost just what was neither free nor earnings, any that's drawn was
   paid by the latest withdrawal's day, no withdrawal is from before the issue, and the entries are
   numbered without gaps (6, 10).
-- No change puts any day's free amounts over its allowance, and a new contract's are within it (1). One
-  whose withdrawals were recorded under a larger allowance may be over already, and is still sound.
-  There, voiding a later deposit that had made up the excess brings it back. This is proved of a void
-  only on a sound history.
+- A new contract is within its allowance, and no change puts a year's free amounts over it (1). Of a
+  void, that's proved only if the history is sound and has never been over its allowance. An older
+  version gave a larger allowance, so its contracts may have been over. If a later deposit made up the
+  excess, voiding that deposit brings the excess back.
 
 **Proved** of a sound history (src/history.stet and src/history_proofs.stet):
-- On its own day, a valuation sets the account value, a deposit adds its amount, and a withdrawal
-  subtracts its gross. From a surrender's day on, the value is 0.00 (10).
+- When it's recorded, a valuation sets its own day's account value, a deposit adds its amount to that,
+  and a withdrawal subtracts its gross. From a surrender's day on, the value is 0.00 (10).
 - An open contract can be surrendered today, unless its issue or an entry that isn't voided is dated
   later.
 - With no valuation, a quote's account value is the premium less the withdrawals, and it has no
@@ -213,9 +214,14 @@ The numbers are those of the rules in NOTES.md.
 **Where the proofs stop.** They're about a history in memory, and their totals are defined apart from
 the code, in src/history_spec.stet. They don't cover time or memory, the database, or rows that were
 loaded or edited by hand, which may not be sound. Nor would they notice a new route that wrote rows
-with a statement of its own. That a quote is never out of date (5) is only tested. All that's proved
-is that only the two quote routes give quotes, and that their replies pass through
-`storage.read_current`.
+with a statement of its own.
+
+They also take each valuation as true (6, 10, 12). So money that isn't there can still be paid out if
+a valuation includes a voided deposit, leaves out a withdrawal that's dated before it, or already
+includes a deposit that follows it, as a voided deposit's replacement may.
+
+That a quote is never out of date (5) is only tested. All that's proved is that only the two quote
+routes give quotes, and that their replies pass through `storage.read_current`.
 
 **Only tested:**
 - That each route passes on the amount and the date that it was sent, loads and saves the history
