@@ -1337,27 +1337,6 @@ test "a deposit that was paid after a withdrawal can be voided" {
   })
 }
 
-test "a void leaves a valuation as it was, and takes out only a deposit that follows it" {
-  with_server(() => {
-    staff = admin()
-    add_example(staff)
-    _ = revalue(staff, "A-1", "18000", "2026-11-30")
-    _ = deposit(staff, "A-1", "1000", "2026-11-30")
-    _ = deposit(staff, "A-1", "200", "2026-12-01")
-    for number in [3, 2] { expect void(staff, number).status() == 200 }
-
-    quoted = surrender_quote(staff, "2026-12-01")
-    expect_fields(quoted, [
-      ("gross", "18200.00"),
-      ("free", "1020.00"),
-      ("earnings", "6980.00"),
-      ("charge", "314.00"),
-    ])
-    expect_draws(quoted, [("10000.00", "0.030000"), ("200.00", "0.070000")])
-    expect_fields(quoted, [("draws.0.deposit", "1"), ("draws.1.deposit", "4")])
-  })
-}
-
 test "a voided deposit holds up no surrender, after which only its own void can be repeated" {
   with_server(() => {
     staff = admin()
@@ -1481,6 +1460,103 @@ test "a database from before voids keeps its deposits, and those that nothing de
     expect_refusal(void(staff, 2), 409, "deposit_used")
     expect void(staff, 3).status() == 200
     expect value_on(staff, "2020-01-01") == "1800.00"
+  })
+}
+
+// ## Valuations in doubt
+
+fn withdraw_on(staff: TestClient, gross: Str, taken_on: Str) -> Reply {
+  staff.post("/contracts/A-1/withdrawals", "\{\"gross\":{gross},\"taken_on\":\"{taken_on}\"}")
+}
+
+test "nothing is quoted or paid from a valuation that may include a voided deposit" {
+  with_server(() => {
+    staff = admin()
+    add_example(staff)
+    _ = deposit(staff, "A-1", "50000", "2026-11-01")
+    _ = revalue(staff, "A-1", "65000", "2026-11-30")
+    expect surrender_quote(staff, "2026-12-01").json_at("gross") == "65000.00"
+    expect void(staff, 3).status() == 200
+
+    for _ in 0..2 {
+      for reply in [
+        surrender_quote(staff, "2026-12-01"),
+        quote(staff, "A-1", "100&on=2026-12-01"),
+        quote(staff, "A-1", "70000&on=2026-12-01"),
+        withdraw_on(staff, "100", "2026-12-01"),
+        surrender(staff, "2026-12-01"),
+      ] {
+        expect_refusal(reply, 409, "needs_valuation")
+      }
+
+      expect staff.get("/contracts/A-1").json_at("needs_valuation") == "true"
+      kill()
+      start([])
+    }
+
+    expect quote(staff, "A-1", "4000&on=2026-11-29").json_at("charge") == "75.00"
+    _ = revalue(staff, "A-1", "15000", "2026-11-30")
+    expect staff.get("/contracts/A-1").json_at("needs_valuation") == "false"
+    expect_fields(surrender_quote(staff, "2026-12-01"), [
+      ("gross", "15000.00"),
+      ("charge", "545.00"),
+    ])
+  })
+}
+
+test "a replacement isn't paid out on top of a valuation that already had it" {
+  with_server(() => {
+    staff = admin()
+    add_example(staff)
+    _ = deposit(staff, "A-1", "50000", "2026-11-01")
+    _ = revalue(staff, "A-1", "20000", "2026-11-30")
+    taken = withdraw_on(under_key(staff, "w-1"), "100", "2026-12-01")
+    expect taken.status() == 201 and void(staff, 3).status() == 200
+    expect deposit(staff, "A-1", "5000", "2026-12-01").status() == 201
+
+    expect_refusal(surrender(staff, "2026-12-01"), 409, "needs_valuation")
+    expect_refusal(surrender(staff, "2026-11-30"), 409, "before_last_withdrawal")
+    expect withdraw_on(under_key(staff, "w-1"), "100", "2026-12-01").body == taken.body
+
+    _ = revalue(staff, "A-1", "19900", "2026-12-01")
+    closed = surrender(staff, "2026-12-01")
+    expect closed.status() == 201
+    expect_fields(closed, [("gross", "19900.00"), ("free", "1900.00"), ("charge", "860.00")])
+    expect staff.get("/contracts/A-1").json_at("needs_valuation") == "false"
+  })
+}
+
+test "a void puts no valuation in doubt that its deposit follows, and a repeat puts none" {
+  with_server(() => {
+    staff = admin()
+    add_example(staff)
+    _ = revalue(staff, "A-1", "18000", "2026-11-30")
+    _ = deposit(staff, "A-1", "1000", "2026-11-30")
+    _ = deposit(staff, "A-1", "200", "2026-12-01")
+    expect void(staff, 3).status() == 200
+    expect_fields(surrender_quote(staff, "2026-12-01"), [
+      ("gross", "18200.00"),
+      ("charge", "664.00"),
+    ])
+
+    expect void(staff, 2).status() == 200
+    expect_refusal(surrender_quote(staff, "2026-12-01"), 409, "needs_valuation")
+    _ = revalue(staff, "A-1", "13000", "2026-11-29")
+    expect_refusal(surrender_quote(staff, "2026-12-01"), 409, "needs_valuation")
+
+    _ = revalue(staff, "A-1", "13000", "2026-11-30")
+    quoted = surrender_quote(staff, "2026-12-01")
+    expect_fields(quoted, [
+      ("gross", "13200.00"),
+      ("free", "1020.00"),
+      ("earnings", "1980.00"),
+      ("charge", "314.00"),
+    ])
+    expect_draws(quoted, [("10000.00", "0.030000"), ("200.00", "0.070000")])
+    expect_fields(quoted, [("draws.0.deposit", "1"), ("draws.1.deposit", "4")])
+
+    expect void(staff, 2).status() == 200
+    expect surrender_quote(staff, "2026-12-01").body == quoted.body
   })
 }
 
