@@ -208,7 +208,13 @@ type Millionths = Int where 0 <= it <= 1_000_000
 type Day { year: Int, month: Int, day: Int }
 type PlainLayer { number: Int, paid_on: Day, paid: Int, left: Int, rates: List<Millionths> }
 type PlainWithdrawal { on: Day, gross: Int, free: Int, drawn: Int }
-type Movement = paid(PlainLayer) | taken(Int, PlainCost) | taken_free(Int) | valued(Int)
+
+type Movement =
+  | paid(PlainLayer)
+  | taken(Int, PlainCost)
+  | taken_free(Int)
+  | valued(Int)
+  | doubted(Int)
 
 type Model {
   issued_on: Day,
@@ -243,7 +249,7 @@ fn Model.worth(self, on: Day) -> (Int, Int?) {
     match movement {
       :paid(layer) => cents += layer.paid
       :taken(gross, _) | :taken_free(gross) => cents -= gross
-      :valued(value) => {
+      :valued(value) | :doubted(value) => {
         cents = value
         valued_on = day.stamp()
       }
@@ -251,6 +257,28 @@ fn Model.worth(self, on: Day) -> (Int, Int?) {
   }
 
   (cents, valued_on)
+}
+
+fn Model.needs_valuation(self, on: Day) -> Bool {
+  last = @journal
+    .sorted_by(entry => entry.0.stamp())
+    .last_where(
+      ((day, movement)) => day.stamp() <= on.stamp() and movement is :valued(_) | :doubted(_)
+    )
+  last is some((_, :doubted(_)))
+}
+
+// Doubts each valuation that a replay by date reaches after that deposit.
+fn Model.doubt_after(edit self, number: Int) {
+  paid_at =
+    @journal.find_where(entry => entry.1 is :paid(layer) and layer.number == number) else return
+  paid_on = @journal[paid_at].0.stamp()
+  for at in 0..@journal.size {
+    (day, movement) = @journal[at]
+    if movement is :valued(cents) and (day.stamp(), at) > (paid_on, paid_at) {
+      @journal[at] = (day, :doubted(cents))
+    }
+  }
 }
 
 fn Model.refuses(self, gross: Int, on: Day) -> Bool { @is_too_early(on) or gross > @worth(on).0 }
@@ -303,7 +331,7 @@ fn Model.without(self, number: Int) -> Model? {
   for (day, movement) in @journal {
     match movement {
       :paid(layer) => if layer.number != number { twin.deposit(layer) }
-      :valued(_) => twin.journal.push((day, movement))
+      :valued(_) | :doubted(_) => twin.journal.push((day, movement))
       :taken(gross, was) => {
         now = try twin.withdraw(gross, day)
         if now.free != was.free or now.draws != was.draws { return none }
@@ -352,6 +380,11 @@ fn expect_same_surrender(take history: History, take model: Model, on: Date) {
     return
   }
 
+  if model.needs_valuation(day) {
+    expect history.withdraw(:surrender, on, on) fails _
+    return
+  }
+
   (cents, _) = model.worth(day)
   cost = model.withdraw(cents, day) else panic("the whole value can be withdrawn")
   number = history.withdraw(:surrender, on, on)
@@ -364,7 +397,9 @@ fn expect_same_surrender(take history: History, take model: Model, on: Date) {
 
 // The deposit is voided just if the model can do without it, and the model then forgets it.
 fn expect_same_void(edit history: History, edit model: Model, number: Int) {
-  twin = model.without(number) else {
+  var doubting = copy model
+  doubting.doubt_after(number)
+  twin = doubting.without(number) else {
     expect history.void(number) fails :deposit_used
     return
   }
@@ -403,7 +438,7 @@ fn expect_agreement(take model: Model, own_rates: List<Millionths>, scale: Int, 
     amount = Usd.units(cents)
 
     if step.kind == :withdrawal {
-      if model.withdraw(cents, day) is some(cost) {
+      if not model.needs_valuation(day) and model.withdraw(cents, day) is some(cost) {
         charge = cost.draws.sum(draw => draw.2)
         quote = history.quote(:partial(amount), on)
         expect quote.allowance_left.units == cost.allowance_left

@@ -198,6 +198,24 @@ pub fn voided_is_never_paid(edit history: History, number: Int) {
   _ = history.deposits.swap_remove(number)
 }
 
+// Whatever valuations there are, a quote that's given after a void has lost all of that deposit's
+// money. The exception is a contract that can't be valued again.
+pub fn voided_money_is_not_quoted(
+  edit history: History,
+  number: Int,
+  wanted: Wanted,
+  on: Date,
+) -> Quote {
+  proved require history.is_sound() and has_room(history.valuations)
+  claim if succeeds {
+    result.account_value.units
+      == (old history).worth_on(on) - part_paid((old history).deposits, number, none, on)
+  }
+
+  _ = history.void(number)
+  history.quote(wanted, on)
+}
+
 // ## Nothing panics
 // The other claims are about calls that return or are refused. On a sound history, every call does.
 
