@@ -1,9 +1,7 @@
 # Notes
 
 ## Open questions about the spec
-- What should staff do when a check bounces after a withdrawal has depended on it? Voiding it would
-  break rule 1, 3, 10 or 12, and the withdrawal can't be reversed or repriced (6). For now that void
-  is refused, so the deposit stays in its layer and in the allowance.
+None.
 
 ## Rules that must always hold
 1. I never get more free than what's left of this contract year's allowance, and I'm not charged
@@ -23,8 +21,9 @@
     my contract never changes.
 11. Earnings are drawn only when every deposit that was paid by the day is used up, and are never
     charged.
-12. Once a deposit is voided, I'm quoted just as if it had never been paid.
+12. Once a deposit is voided, any quote that I'm given is just as if it had never been paid.
 13. A voided deposit stays on my record, with its number, date, amount and schedule.
+14. I'm never quoted or paid from a valuation that a void has put in doubt.
 
 ## Other rules
 - A retry is the same request if its path and its body's values are, however the JSON is laid out. A
@@ -47,6 +46,8 @@
   surrender. It still counts toward the 5,000.
 - A void is refused if, without that deposit, a recorded withdrawal would have been refused or priced
   differently. A deposit or a valuation that was recorded after the withdrawal doesn't make up for it.
+- A later valuation clears a doubt only from its own date on, and the days before it are still refused.
+- While today's value is in doubt, the contract still shows it as `account_value`.
 - A withdrawal from before there were voids doesn't say which of its own day's deposits came before it.
   Of those, a void counts only the ones that were recorded before the deposit that's to be voided. If
   it had more free than today's rule allows, no deposit that was paid by its day can be voided.

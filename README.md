@@ -25,8 +25,9 @@ tomorrow waits for that day: until then it takes no change but a void, and a quo
 Any number of copies can share a database, if they have the same `TIME_ZONE` and their clocks agree.
 Restart them if you restore it or edit it by hand, since they keep their quotes in memory.
 
-When you upgrade from a version without voids or valuations, stop its copies first, since they would
-ignore those, and pay out money that isn't there. They won't start again on the upgraded database.
+When you upgrade from a version without valuations, voids or `needs_valuation`, stop its copies first,
+since they would ignore those, and pay out money that isn't there. They won't start again on the
+upgraded database.
 
 Many simultaneous changes to a very long history can delay other contracts' requests.
 
@@ -94,9 +95,18 @@ whatever day is asked about. It stays in the list with its number, and still cou
 Voiding it again gets the same reply. **It can't be restored,** so record the right deposit afresh,
 under a new `Idempotency-Key`. Like any other, that can't be dated before the latest withdrawal.
 
-**Valuations stay as they were recorded.** If one included the voided money, that money is still in
-the account value, and could be paid out. So record a corrected valuation, as above, before anything
-more is paid. If there's been a withdrawal since, date it on or after that withdrawal's day.
+**A void puts in doubt every valuation that's recorded by then and that its deposit doesn't follow,**
+since only staff know what those included. A quote, a withdrawal or a surrender whose day's value rests
+on one is 409 `needs_valuation`. That comes after the refusals for a date, and ahead of `over_balance`.
+Deposits, valuations and voids are still accepted. To clear it, record a valuation for that one's date
+or later, and no earlier than the latest withdrawal.
+
+**Record the replacement deposit first, and the valuation last,** dated no earlier than the
+replacement. Otherwise the replacement follows a valuation that may already have it, and can still
+count twice.
+
+A repeated void puts nothing in doubt, nor does one from a version without `needs_valuation`. A
+contract with 5,000 valuations can't get another, so none of them is in doubt.
 
 An unknown contract or number is 404. A void is refused with 409, and changes nothing, in two cases:
 
@@ -115,6 +125,15 @@ An admin can remove any other admin, but not themselves. When one leaves or forg
    ends their sessions at once.
 3. The staff that they added and the clients' keys that they made go on working. Replace any whose
    password or key they may have kept.
+
+### Limits
+
+- A deposit that a withdrawal depends on stays, even if its check bounced, since a charge never changes.
+- A replacement can lose the voided deposit's age, and so cost more to withdraw, since it can't be dated
+  before the latest withdrawal.
+- A contract's terms can't be corrected, and nor can a valuation's date.
+- Premium that was withdrawn free stays in its layer. It's drawn ahead of a later deposit, and so can
+  shield that from its charge.
 
 ## Routes
 
@@ -137,8 +156,9 @@ An admin can remove any other admin, but not themselves. When one leaves or forg
 - An amount has up to two places, and a rate is a fraction with up to six, so 0.07 is 7%.
 - A schedule lists the rates for 0, 1, 2… completed years, and after its last there's no charge. A
   deposit without one gets the contract's.
-- A contract is shown with today's `account_value`, the `valued_on` that it rests on, and
-  `surrendered_on`. Either date may be null. A quote's `account_value` is from before its withdrawal.
+- A contract is shown with today's `account_value`, the `valued_on` that it rests on,
+  `needs_valuation`, which says whether that valuation is in doubt, and `surrendered_on`. Either date
+  may be null. A quote's `account_value` is from before its withdrawal.
 - A deposit is shown with `voided`, true or false.
 - A *change* is a deposit, a void, a withdrawal, a valuation or a surrender.
 - A date that's left out is today. A name that a body or a quote's query doesn't take gets 400,
@@ -150,7 +170,7 @@ An admin can remove any other admin, but not themselves. When one leaves or forg
   page's `next`.
 - A refusal has a `code`. `in_future` and `before_issue` are 422. `over_balance`,
   `before_last_withdrawal`, `before_last_entry`, `history_full`, `surrendered`, `deposit_used`,
-  `key_reused` and `taken` are 409.
+  `needs_valuation`, `key_reused` and `taken` are 409.
 
 ## What's checked
 
@@ -159,7 +179,8 @@ The numbers are those of the rules in NOTES.md.
 **Proved** of each quote, and each change but a void, including a surrender and its quote
 (src/history.stet):
 - A voided deposit is never drawn, and adds nothing to the allowance or the account value (12). It still
-  counts toward the 5,000, and otherwise the rest of this list ignores it.
+  counts toward the 5,000 and can put valuations in doubt, and otherwise the rest of this list ignores it.
+- Nothing is quoted or withdrawn on a day whose value rests on a valuation that's in doubt (14).
 - The account value and its `valued_on` are as described above. No more than that value is withdrawn,
   and a surrender is for exactly all of it (10).
 - The free amount is all that's left of the contract year's allowance, or the whole withdrawal if
@@ -173,26 +194,31 @@ The numbers are those of the rules in NOTES.md.
 - Each draw's charge is its amount times its own schedule's rate for its completed years, rounded
   down to the cent, and the total charge is their sum. Waiting never raises a deposit's rate (4).
 - It's refused for these reasons and no others: the contract is closed, it's dated before the issue or
-  the latest withdrawal, it takes out more than the account value, it's a surrender that's dated before
-  a deposit or a valuation, or it would be recorded for a future day or as the contract's 5,001st of its
-  kind. A surrender may be the 5,001st withdrawal. A refused change leaves the history alone.
+  the latest withdrawal, it takes out more than the account value or from one that's in doubt, it's a
+  surrender that's dated before a deposit or a valuation, or it would be recorded for a future day or as
+  the contract's 5,001st of its kind. A surrender may be the 5,001st withdrawal. A refused change leaves
+  the history alone.
 - A withdrawal closes the contract if it's a surrender, and not otherwise (10).
 
 **Proved** of a void on a *sound* history, which the next list defines (src/history_voids.stet):
-- It marks its deposit as voided and changes nothing else. A repeat or a refusal changes nothing (13).
+- It marks its deposit as voided, notes which valuations had been recorded, and changes nothing else. A
+  repeat or a refusal changes nothing (13, 14).
+- In any quote that's given straight after it, the account value has lost all of that deposit, unless the
+  contract has 5,000 valuations (12, 14, in src/history_proofs.stet).
 - It's refused for these reasons and no others: there's no such deposit, the contract is closed, some
   of the deposit has been drawn, or a withdrawal since its day needed it, to be within the account value
   or the allowance. Only what's known to have been recorded before that withdrawal can make up for the
   deposit. A repeat is never refused (1, 6, 10).
 - Erasing a voided deposit altogether would change no day's account value, premium for the allowance
-  or undrawn premium, nor whether a quote is refused (12, in src/history_proofs.stet).
+  or undrawn premium, nor whether a quote is refused on a day that isn't in doubt (12, in
+  src/history_proofs.stet).
 
 **Proved** of every change that's made through `storage.update`, as all are today (src/storage.stet):
 - A withdrawal is recorded just as it's quoted, and each deposit loses just what was drawn from it (6).
 - A closed contract's history never changes (10).
 - The terms and the earlier withdrawals and valuations stay as they were, and so does each deposit,
-  except that more of it may be drawn, or it may be voided for good. No deposit or valuation is added
-  with a date before a recorded withdrawal (6, 13).
+  except that more of it may be drawn, or it may be voided, after which it never changes. No deposit or
+  valuation is added with a date before a recorded withdrawal (6, 13, 14).
 - A *sound* history stays sound, and a new contract's is sound. That means that no day's account value
   is negative, the deposits have lost just what was neither free nor earnings, any that's drawn was
   paid by the latest withdrawal's day, no withdrawal is from before the issue, and the entries are
@@ -206,7 +232,7 @@ The numbers are those of the rules in NOTES.md.
 - When it's recorded, a valuation sets its own day's account value, a deposit adds its amount to that,
   and a withdrawal subtracts its gross. From a surrender's day on, the value is 0.00 (10).
 - An open contract can be surrendered today, unless its issue or an entry that isn't voided is dated
-  later.
+  later. If today's value is in doubt, it needs a valuation first, and one for today is accepted.
 - With no valuation, a quote's account value is the premium less the withdrawals, and it has no
   earnings.
 - Every account value, quote and change is answered or refused, without a panic.
@@ -216,9 +242,9 @@ the code, in src/history_spec.stet. They don't cover time or memory, the databas
 loaded or edited by hand, which may not be sound. Nor would they notice a new route that wrote rows
 with a statement of its own.
 
-They also take each valuation as true (6, 10, 12). So money that isn't there can still be paid out if
-a valuation includes a voided deposit, leaves out a withdrawal that's dated before it, or already
-includes a deposit that follows it, as a voided deposit's replacement may.
+They also take each valuation that isn't in doubt as true (6, 10, 12). So money that isn't there can
+still be paid out if such a valuation includes a voided deposit, leaves out a withdrawal that's dated
+before it, or already includes a deposit that follows it, as a voided deposit's replacement may.
 
 That a quote is never out of date (5) is only tested. All that's proved is that only the two quote
 routes give quotes, and that their replies pass through `storage.read_current`.
@@ -228,10 +254,10 @@ routes give quotes, and that their replies pass through `storage.read_current`.
   faithfully, knows what day it is in `TIME_ZONE`, writes its JSON, and gives the right reason for a
   refusal.
 - That a quote or a change with an unknown name in its query is refused.
-- That a database from before valuations or voids is upgraded, and keeps its entries.
+- That a database from before valuations, voids or doubts is upgraded, and keeps its entries.
 - That a void is accepted just if recording the history again without that deposit gives the same
-  withdrawals, and that later quotes then match that history's, draw for draw (12). A withdrawal that
-  an older version recorded can hold up more voids than that, as NOTES.md says.
+  withdrawals, and that later quotes that are given match that history's, draw for draw (12). A
+  withdrawal that an older version recorded can hold up more voids than that, as NOTES.md says.
 - That of a void and a withdrawal that needs its deposit, or a surrender, the second sees the first.
 - That a quote is kept until its own contract changes, and that no quote or refusal from before a
   change is returned, even by another copy of the server (5). The contract is checked again just before
@@ -251,4 +277,4 @@ The calculation is also tested against a plain model, on generated terms and his
 
 **Checked at run time:** each change is saved only if the history's totals still add up, and the
 database refuses to rewrite a contract's terms, a deposit, a withdrawal or a valuation. It also refuses
-to restore a voided deposit, or to have one both voided and drawn.
+to restore a voided deposit, to change what its void put in doubt, or to have one both voided and drawn.

@@ -48,6 +48,7 @@ data Standing {
   contract: format.Flat<Contract>,
   account_value: Money,
   valued_on: Date?,
+  needs_valuation: Bool,
   surrendered_on: Date?,
 }
 
@@ -77,11 +78,13 @@ fn read_contract(edit tx: Tx, contract: access.Contract) -> Standing {
 
   // A closed contract is empty even if a move to an earlier zone has put today before its
   // surrender.
-  value = stored.account_value(surrendered_on else calendar.today())
+  day = surrendered_on else calendar.today()
+  value = stored.account_value(day)
   Standing {
     contract: format.Flat(found),
     account_value: value.amount,
     valued_on: value.valued_on,
+    needs_valuation: stored.needs_valuation(day),
     surrendered_on,
   }
 }

@@ -141,5 +141,16 @@ pub Migrations is db.Schema {
       "index_voided_deposits",
       "create index voided_deposits on deposit (contract_id) where voided",
     ),
+
+    // An older build would pay out from a valuation that a void has put in doubt.
+    db.step(
+      "add_deposit_valuations_before_void",
+      "alter table deposit add column valuations_before_void bigint not null default 0",
+    ).block_rollback(),
+    db_rules.on_update(
+      "doubt_is_final",
+      "deposit",
+      "not old.voided or new.valuations_before_void = old.valuations_before_void",
+    ),
   ]
 }

@@ -14,13 +14,18 @@ import ./schedules { Schedule }
 pub data Terms is Row { issued_on: Date, free_rate: Rate, schedule: json.AsText<Schedule> }
 
 // `drawn` is how much of it withdrawals have taken. One that's `voided` counts as never paid.
-pub data Deposit is Json, Row {
+// `valuations_before_void` says how many valuations had been recorded when it was voided. It's 0 if
+// the void is from before that was kept.
+pub data Deposit is Row {
   paid_on: Date,
   amount: Amount,
   drawn: Money,
   schedule: json.AsText<Schedule>,
   voided: Bool,
+  valuations_before_void: Int = 0,
 } where drawn <= amount and (not voided or drawn == 0)
+
+pub Deposit is Json { skip valuations_before_void }
 
 fn Deposit.counts_on(self, day: Date) -> Bool { not @voided and @paid_on <= day }
 
@@ -83,6 +88,7 @@ pub type Refusal =
   | before_issue
   | before_last_withdrawal
   | before_last_entry
+  | needs_valuation
   | over_balance
   | in_future
   | history_full
@@ -144,6 +150,12 @@ fn History.drawn_before_year_of(self, on: Date) -> i128 {
 fn History.latest_valuation(self, on: Date, ahead_of: Int? = none) -> Valuation? {
   claim result == latest_ahead_of(@valuations, on, ahead_of)
 
+  @valuations[try @find_latest_valuation(on, ahead_of)]
+}
+
+fn History.find_latest_valuation(self, on: Date, ahead_of: Int? = none) -> Int? {
+  claim result == latest_number(@valuations, on, ahead_of)
+
   var latest: (Date, Int)? = none
   for number, valuation in @valuations {
     invariant if latest is some((day, found)) {
@@ -169,7 +181,7 @@ fn History.latest_valuation(self, on: Date, ahead_of: Int? = none) -> Valuation?
   }
 
   (_, number) = try latest
-  @valuations[number]
+  number
 }
 
 // The cents that were paid less those that were withdrawn, after `start` and up to that day.
@@ -200,6 +212,21 @@ pub fn History.account_value(self, on: Date) -> AccountValue {
   start = @latest_valuation(on)
   cents = @movement_since(start, on) + (start?.value.units else 0)
   AccountValue { amount: Usd.units(Int(cents)), valued_on: start?.valued_on }
+}
+
+// Whether that day's value rests on a valuation that a void has put in doubt. None is in doubt once
+// there's no room for another, or the money could never be taken out.
+pub fn History.needs_valuation(self, on: Date) -> Bool {
+  claim result == @is_in_doubt_on(on)
+
+  if @valuations.size >= max_entries { return false }
+  latest = @find_latest_valuation(on) else return false
+  start = @valuations[latest]
+  @deposits.any((number, deposit) => {
+    deposit.voided
+      and latest <= deposit.valuations_before_void
+      and (deposit.paid_on, number) <= (start.valued_on, start.deposits_before)
+  })
 }
 
 // ## Quotes
@@ -378,6 +405,7 @@ pub fn History.quote(self, wanted: Wanted, on: Date) -> Quote {
 
   if @date_refusal(on) is some(refusal) { fail refusal }
   if wanted is :surrender and @has_entry_after(on) { fail Refusal.before_last_entry }
+  if @needs_valuation(on) { fail Refusal.needs_valuation }
   AccountValue { amount: account_value, valued_on } = @account_value(on)
   gross: Money = if wanted is :partial(asked) { asked } else { account_value }
   if gross > account_value { fail Refusal.over_balance }
@@ -511,6 +539,7 @@ pub fn History.revalue(edit self, value: Value, on: Date, today: Date) -> Int {
 
   // It takes in all that has been recorded for its day, including any earlier valuation.
   claim if succeeds and (old self).is_sound() { @worth_on(on) == value.units }
+  claim if succeeds and (old self).is_sound() { not @is_in_doubt_on(on) }
 
   // Nothing else changes, so neither do the layers or the allowance.
   claim identical(self, History { ..old self, valuations: @valuations })
@@ -691,6 +720,7 @@ spec fn is_drawn_by(was: Deposit, now: Deposit?, cents: Int) -> Bool {
     and deposit.amount == was.amount
     and deposit.schedule == was.schedule
     and deposit.voided == was.voided
+    and deposit.valuations_before_void == was.valuations_before_void
     and deposit.drawn.units == was.drawn.units + cents
 }
 

@@ -200,6 +200,16 @@ test "a voided deposit keeps its number, and its place among the 5,000" {
   expect history.deposit(1.00, today, none, today) fails :history_full
 }
 
+test "a contract that can't get another valuation has none in doubt" {
+  var history = with_deposits([("2019-06-15", 1_000.00), ("2020-01-01", 500.00)])
+  for _ in 0..4_999 { _ = history.revalue(1_500.00, today, today) }
+  _ = history.void(2)
+  expect history.quote(:surrender, today) fails :needs_valuation
+
+  _ = history.revalue(1_000.00, date("2020-01-01"), today)
+  expect history.quote(:surrender, today).gross == 1_500.00
+}
+
 // ## A plain model
 // It's written from the spec's words, in whole cents and millionths, and shares no code with
 // History.
@@ -369,6 +379,8 @@ fn expect_same_worth(history: History, model: Model, year: Int) {
     valued_on =
       value.valued_on.map(on => Day { year: on.year, month: on.month, day: on.day }.stamp())
     expect (value.amount.units, valued_on) == model.worth(Day { year, month, day })
+    expect history.needs_valuation(Date { year, month, day })
+      == model.needs_valuation(Day { year, month, day })
   }
 }
 
@@ -381,7 +393,7 @@ fn expect_same_surrender(take history: History, take model: Model, on: Date) {
   }
 
   if model.needs_valuation(day) {
-    expect history.withdraw(:surrender, on, on) fails _
+    expect history.withdraw(:surrender, on, on) fails :needs_valuation
     return
   }
 

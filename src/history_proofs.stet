@@ -181,7 +181,7 @@ proof fn allowance_without(history: History, without: Int, day: Date) {
 }
 
 // Erasing a voided deposit's record would change none of the totals that a quote is made from, nor
-// whether it's refused.
+// whether it's refused, unless the day's valuation is in doubt.
 pub fn voided_is_never_paid(edit history: History, number: Int) {
   proved require history.is_voided(number)
   claim not history.deposits.has(number)
@@ -192,7 +192,9 @@ pub fn voided_is_never_paid(edit history: History, number: Int) {
   }
 
   claim every wanted: Wanted, day: Date {
-    history.can_give(wanted, day) == (old history).can_give(wanted, day)
+    if not (old history).is_in_doubt_on(day) {
+      history.can_give(wanted, day) == (old history).can_give(wanted, day)
+    }
   }
 
   _ = history.deposits.swap_remove(number)
@@ -213,6 +215,11 @@ pub fn voided_money_is_not_quoted(
   }
 
   _ = history.void(number)
+
+  // The value has lost the deposit if that follows the day's valuation, and is in doubt otherwise.
+  spec start = latest_by(history.valuations, on)
+  spec lost = part_paid((old history).deposits, number, start, on)
+  prove history.is_in_doubt_on(on) or lost == part_paid((old history).deposits, number, none, on)
   history.quote(wanted, on)
 }
 
@@ -226,6 +233,13 @@ pub fn account_value_is_answered(history: History, on: Date) -> AccountValue {
 
   proof totals_fit(history, on)
   history.account_value(on)
+}
+
+pub fn doubt_is_answered(history: History, on: Date) -> Bool {
+  claim never panics
+  claim terminates
+
+  history.needs_valuation(on)
 }
 
 pub fn quote_is_answered(history: History, wanted: Wanted, on: Date) -> Quote {
@@ -280,10 +294,12 @@ pub fn void_is_answered(edit history: History, number: Int) -> Int {
   history.void(number)
 }
 
-// A customer can always leave, whatever the contract is worth and however full it is.
-pub fn surrender_is_accepted(edit history: History, today: Date) -> Int {
+// A customer can always leave, whatever the contract is worth and however full it is. If its value
+// is in doubt, one valuation is all that it takes.
+pub fn surrender_is_accepted(edit history: History, value: Value, today: Date) -> Int {
   proved require history.is_sound() and history.is_open_on(today) and history.ends_by(today)
   claim succeeds
 
+  if history.needs_valuation(today) { _ = valuation_is_answered(edit history, value, today, today) }
   withdrawal_is_answered(edit history, :surrender, today, today)
 }

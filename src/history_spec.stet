@@ -151,6 +151,22 @@ spec fn History.worth_on(self, day: Date) -> Int {
     - taken_since(@withdrawals, start, day)
 }
 
+// A void puts in doubt every valuation that's recorded by then and that its deposit doesn't follow.
+spec fn History.is_doubted(self, number: Int) -> Bool {
+  @valuations.get(number) is some(valuation) and any at, deposit in @deposits {
+    deposit.voided
+      and number <= deposit.valuations_before_void
+      and not follows(valuation, deposit.paid_on, at > valuation.deposits_before)
+  }
+}
+
+// The day's value rests on such a valuation, and the contract can get another.
+spec fn History.is_in_doubt_on(self, day: Date) -> Bool {
+  has_room(@valuations)
+    and latest_number(@valuations, day, none) is some(number)
+    and @is_doubted(number)
+}
+
 pub spec fn History.is_closed(self) -> Bool {
   any _, taken in @withdrawals { taken.surrender }
 }
@@ -163,7 +179,7 @@ spec fn History.is_in_order(self, day: Date) -> Bool {
 }
 
 spec fn History.can_give(self, wanted: Wanted, day: Date) -> Bool {
-  @is_open_on(day) and match wanted {
+  @is_open_on(day) and not @is_in_doubt_on(day) and match wanted {
     :partial(gross) => gross.units <= @worth_on(day)
     :surrender => @ends_by(day)
   }
@@ -206,12 +222,12 @@ pub spec fn History.is_sound(self) -> Bool {
     and every day: Date { @worth_on(day) >= 0 }
 }
 
-// No valuation takes an entry that's yet to be recorded for an earlier one.
+// No valuation or void takes an entry that's yet to be recorded for an earlier one.
 spec fn History.counts_only_what_came_before(self) -> Bool {
-  every _, valuation in @valuations {
+  (every _, valuation in @valuations {
     valuation.deposits_before <= @deposits.size
       and valuation.withdrawals_before <= @withdrawals.size
-  }
+  }) and every _, deposit in @deposits { deposit.valuations_before_void <= @valuations.size }
 }
 
 // A deposit that has been drawn was paid by the day of the latest withdrawal.

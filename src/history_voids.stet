@@ -91,7 +91,8 @@ fn History.depends_on(self, number: Int, deposit: Deposit) -> Bool {
   })
 }
 
-// Has the deposit count as never paid, and returns its number.
+// Has the deposit count as never paid, and returns its number. Any valuation that may include it is
+// then in doubt.
 pub fn History.void(edit self, number: Int) -> Int {
   // It's refused only for these reasons.
   claim if (old self).is_sound() {
@@ -112,10 +113,20 @@ pub fn History.void(edit self, number: Int) -> Int {
     other == number or @deposits.get(other) == (old @deposits).get(other)
   }
 
-  claim if succeeds {
+  claim if succeeds and not (old self).is_voided(number) {
     (old @deposits).get(number) is some(was)
       and was.drawn == 0
-      and @deposits.get(number) == Deposit { ..was, voided: true }
+      and @deposits.get(number)
+        == Deposit { ..was, voided: true, valuations_before_void: @valuations.size }
+  }
+
+  // A day's account value loses the deposit only if that follows the day's valuation.
+  claim every day: Date {
+    if succeeds {
+      @worth_on(day)
+        == (old self).worth_on(day)
+          - part_paid(old @deposits, number, latest_by(@valuations, day), day)
+    }
   }
 
   // It leaves nobody with more than they were worth, or with more free than they were allowed.
@@ -135,6 +146,7 @@ pub fn History.void(edit self, number: Int) -> Int {
   if @depends_on(number, deposit) { fail Refusal.deposit_used }
 
   @deposits[number].voided = true
+  @deposits[number].valuations_before_void = @valuations.size
   prove every day: Date {
     if (old self).is_sound() { @worth_on(day) >= 0 }
   } by {

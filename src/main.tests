@@ -373,6 +373,7 @@ test "the database refuses to rewrite a history" {
       expect db.execute("update deposit set voided = true where number = 1") fails _
       _ = db.execute("update deposit set voided = true where number = 2")
       expect db.execute("update deposit set voided = false") fails _
+      expect db.execute("update deposit set valuations_before_void = 1 where number = 2") fails _
       expect db.execute("update deposit set drawn = 1 where number = 2") fails _
     }
   })
@@ -963,7 +964,7 @@ test "a contract shows today's account value, and the date that it rests on" {
   with_server(() => {
     staff = admin()
     expect add_contract(staff, "A-1", schedule: "[0.07]").body
-      == `{"id":"A-1","issued_on":"2019-06-15","free_rate":0.100000,"schedule":[0.070000],"account_value":0.00,"valued_on":null,"surrendered_on":null}`
+      == `{"id":"A-1","issued_on":"2019-06-15","free_rate":0.100000,"schedule":[0.070000],"account_value":0.00,"valued_on":null,"needs_valuation":false,"surrendered_on":null}`
     _ = deposit(staff, "A-1", "100", "2020-01-01")
     expect_fields(staff.get("/contracts/A-1"), [("account_value", "100.00"), ("valued_on", "null")])
 
@@ -1557,6 +1558,61 @@ test "a void puts no valuation in doubt that its deposit follows, and a repeat p
 
     expect void(staff, 2).status() == 200
     expect surrender_quote(staff, "2026-12-01").body == quoted.body
+  })
+}
+
+test "a doubt comes after the refusals for a date, and a later valuation clears only its own days" {
+  with_server(() => {
+    staff = admin()
+    add_example(staff)
+    tool = with_key("planner", add_client(staff, "planner").text_at("key"))
+    for day in ["2026-10-31", "2026-11-30"] { _ = revalue(staff, "A-1", "18000", day) }
+    expect void(staff, 2).status() == 200
+    expect_refusal(surrender(staff, "2027-03-02"), 422, "in_future")
+    expect_refusal(surrender(staff, "2026-11-29"), 409, "before_last_entry")
+
+    _ = revalue(staff, "A-1", "13000", "2026-12-15")
+    expect staff.get("/contracts/A-1").json_at("needs_valuation") == "false"
+    expect quote(tool, "A-1", "1&on=2026-12-15").json_at("account_value") == "13000.00"
+    for day in ["2026-10-31", "2026-12-14"] {
+      expect_refusal(quote(tool, "A-1", "1&on={day}"), 409, "needs_valuation")
+      expect_refusal(withdraw_on(staff, "1", day), 409, "needs_valuation")
+    }
+  })
+}
+
+test "a quote or a payment that a void overtook doesn't go by the valuation that it put in doubt" {
+  path = each("quote?gross=100", "surrender-quote", "withdrawals", "surrender")
+  with_server(() => {
+    staff = admin()
+    add_example(staff)
+    _ = revalue(staff, "A-1", "18000", "2026-11-30")
+    target = "/contracts/A-1/{path}"
+    late = if path.contains("quote") {
+      overtaken_read(() => staff.get(target), () => void(staff, 2), status: 200)
+    } else {
+      body = if path == "withdrawals" { `{"gross":100}` } else { "" }
+      overtaken_change(() => staff.post(target, body), () => void(staff, 2), status: 200)
+    }
+
+    expect_refusal(late, 409, "needs_valuation")
+  })
+}
+
+test "a void from before there were doubts puts no valuation in doubt, even if it's repeated" {
+  settings: [Str] = ["ADMIN_NAME=admin", "ADMIN_PASSWORD=admin's password"]
+  inserts: [Sql] = [
+    "insert into contract values ('A-1', '2019-06-15', 0.1, '[]')",
+    "insert into deposit select 'A-1', n, '2020-01-01', 1000, 0, '[]', n = 1 from generate_series(1, 2) n",
+    "insert into valuation values ('A-1', 1, '2021-01-01', 1200, 2, 0)",
+  ]
+
+  test_db.run(main, database.Migrations.steps[..25], settings: settings, inserts: inserts, () => {
+    staff = admin()
+    expect void(staff, 1).status() == 200
+    expect value_on(staff, "2021-01-01") == "1200.00"
+    expect void(staff, 2).status() == 200
+    expect_refusal(surrender_quote(staff, "2021-01-01"), 409, "needs_valuation")
   })
 }
 

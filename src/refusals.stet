@@ -10,6 +10,8 @@ pub fn to_error(refusal: Refusal) -> error.Error {
       error.conflict("A later withdrawal has been recorded.", code: "before_last_withdrawal")
     :before_last_entry =>
       error.conflict("A later deposit or valuation has been recorded.", code: "before_last_entry")
+    :needs_valuation =>
+      error.conflict("A void has put that day's valuation in doubt.", code: "needs_valuation")
     :over_balance => error.conflict("That's more than the contract holds.", code: "over_balance")
     :history_full => error.conflict("The contract's history is full.", code: "history_full")
     :surrendered => error.conflict("The contract has been surrendered.", code: "surrendered")

@@ -93,13 +93,20 @@ fn keep_rules(
       and now.amount == was.amount
       and now.schedule == was.schedule
       and now.drawn >= was.drawn
-      and (now.voided or not was.voided)
+      and (not was.voided or now == was)
   }
 
   // A deposit is voided only if no withdrawal depends on it.
   claim every number, now in stored.deposits {
     if now.voided and not (old stored).is_voided(number) and (old stored).is_sound() {
       (old stored).can_do_without(number)
+    }
+  }
+
+  // A void's doubt reaches every valuation that's been recorded.
+  claim every number, now in stored.deposits {
+    if now.voided and not (old stored).is_voided(number) {
+      now.valuations_before_void == stored.valuations.size
     }
   }
 

@@ -109,3 +109,19 @@ with running() as service:
     after = timed(service, "GET", "/contracts/D/surrender-quote?on=2030-01-01")
     assert before["free"] - after["free"] == 20000
     assert service.send("POST", "/contracts/D/deposits", {"amount": 1})[1]["code"] == "history_full"
+
+    # All but one of the deposits are voided, and only the last void puts the valuations in doubt.
+    service.call("POST", "/contracts", terms | {"id": "E"})
+    run_sql(f"""
+        insert into deposit
+        select id, n, issued_on, 200000, 0, schedule, n < {MOST} - 1
+        from contract, generate_series(1, {MOST}) n where id = 'E';
+        insert into valuation
+        select id, n, issued_on + n / 2, 400000, {MOST}, 0
+        from contract, generate_series(1, {MOST - 1}) n where id = 'E'
+        """)
+    timed(service, "POST", f"/contracts/E/deposits/{MOST}/void")
+    assert timed(service, "GET", "/contracts/E")["needs_valuation"]
+    assert service.send("POST", "/contracts/E/surrender")[1]["code"] == "needs_valuation"
+    timed(service, "POST", "/contracts/E/valuations", {"value": 200000})
+    assert timed(service, "POST", "/contracts/E/surrender")["gross"] == 200000
