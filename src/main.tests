@@ -1163,7 +1163,7 @@ test "a withdrawal that empties a contract leaves it open, and a surrender needs
 
     path = "/contracts/A-1/surrender"
     expect_unknown_name(staff.post("{path}?taken_on=2026-12-01", body), "taken_on")
-    expect_unknown_name(staff.post(path, `{"gross":1}`), "gross")
+    expect_unknown_name(staff.post(path, `{"amount":1}`), "amount")
     taken = staff.post(path, body)
     expect taken.status() == 201
     expect_fields(taken, [("number", "2"), ("taken_on", `"2027-03-01"`), ("gross", "100.00")])
@@ -1257,6 +1257,69 @@ test "a database from before valuations keeps its withdrawals, and its contracts
     expect staff.get("/contracts/A-1/withdrawals").json_at("items.0")
       == `{"number":1,"taken_on":"2020-01-01","gross":100.00,"free":100.00,"draws":[],"earnings":0.00,"charge":0.00,"surrender":false}`
     expect_fields(surrender(staff, "2026-12-01"), [("number", "2"), ("gross", "900.00")])
+  })
+}
+
+// ## Surrenders for an agreed gross
+
+fn surrender_for(staff: TestClient, gross: Str, taken_on: Str = "2026-12-01") -> Reply {
+  staff.post("/contracts/A-1/surrender", "\{\"gross\":{gross},\"taken_on\":\"{taken_on}\"}")
+}
+
+test "a mistyped valuation doesn't close a contract for less than was agreed" {
+  with_server(() => {
+    staff = admin()
+    add_example(staff)
+    _ = revalue(staff, "A-1", "1500", "2026-12-01")
+    retrying = under_key(staff, "s-1")
+    expect_refusal(surrender_for(retrying, "15000"), 409, "gross_differs")
+    expect staff.get("/contracts/A-1").json_at("surrendered_on") == "null"
+    for gross in ["-1", "1.001", "null", `""`] {
+      refused = surrender_for(staff, gross)
+      expect refused.status() == 400 and refused.text_at("field") == "gross"
+    }
+
+    _ = revalue(staff, "A-1", "15000", "2026-12-01")
+    taken = surrender_for(retrying, "15000")
+    expect taken.status() == 201 and taken.json_at("charge") == "545.00"
+    expect surrender_for(retrying, "15000.00").body == taken.body
+    expect_refusal(surrender_for(retrying, "1500"), 409, "key_reused")
+    expect_refusal(surrender(retrying, "2026-12-01"), 409, "key_reused")
+    expect_refusal(surrender_for(under_key(staff, "s-2"), "15000"), 409, "surrendered")
+  })
+}
+
+test "an agreed gross may be more than any withdrawal" {
+  with_server(() => {
+    staff = admin()
+    add_example(staff)
+    _ = deposit(staff, "A-1", "1000000000", "2026-01-01")
+    for gross in ["0", "1000015000.01", "5001000000000"] {
+      expect_refusal(surrender_for(staff, gross), 409, "gross_differs")
+    }
+
+    taken = surrender_for(staff, "1000015000")
+    expect taken.status() == 201 and taken.json_at("charge") == "63000545.00"
+  })
+}
+
+test "every other refusal comes ahead of a gross that differs, and the gross may be nothing" {
+  with_server(() => {
+    staff = admin()
+    add_example(staff)
+    _ = withdraw_on(staff, "1", "2026-01-01")
+    _ = revalue(staff, "A-1", "9000", "2026-11-30")
+    expect void(staff, 2).status() == 200
+    expect_refusal(surrender_for(staff, "1", "2027-03-02"), 422, "in_future")
+    expect_refusal(surrender_for(staff, "1", "2019-06-14"), 422, "before_issue")
+    expect_refusal(surrender_for(staff, "1", "2025-12-31"), 409, "before_last_withdrawal")
+    expect_refusal(surrender_for(staff, "1", "2026-11-29"), 409, "before_last_entry")
+    expect_refusal(surrender_for(staff, "1"), 409, "needs_valuation")
+
+    _ = revalue(staff, "A-1", "0", "2026-11-30")
+    expect_refusal(surrender_for(staff, "0.01"), 409, "gross_differs")
+    expect surrender_for(staff, "0").status() == 201
+    expect_refusal(surrender_for(staff, "1"), 409, "surrendered")
   })
 }
 
