@@ -559,8 +559,14 @@ pub fn History.revalue(edit self, value: Value, on: Date, today: Date) -> Int {
 }
 
 // Records a withdrawal just as it's quoted, and returns its number. A surrender closes the
-// contract.
-pub fn History.withdraw(edit self, wanted: Wanted, on: Date, today: Date) -> Int {
+// contract. `agreed` is the gross that the caller expects it to be for.
+pub fn History.withdraw(
+  edit self,
+  wanted: Wanted,
+  on: Date,
+  today: Date,
+  agreed: Money? = none,
+) -> Int {
   // It's refused only for these reasons.
   claim succeeds
     == (on <= today and (old self).can_give(wanted, on) and (old self).has_room_for(wanted))
@@ -577,6 +583,9 @@ pub fn History.withdraw(edit self, wanted: Wanted, on: Date, today: Date) -> Int
       and taken.taken_on == on
       and taken.deposits_before == @deposits.size
   }
+
+  // It's never for a sum that wasn't agreed.
+  claim if succeeds and agreed is some(gross) { @withdrawals[result].gross == gross }
 
   // Only a surrender closes a contract.
   claim if succeeds { @withdrawals[result].surrender == (wanted is :surrender) }

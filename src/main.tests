@@ -1323,6 +1323,38 @@ test "every other refusal comes ahead of a gross that differs, and the gross may
   })
 }
 
+test "whatever overtakes it, a surrender takes just the gross that it names, or changes nothing" {
+  // The last leaves the account value as it was.
+  (path, body, status, value) = each(
+    ("deposits", `{"amount":0.01}`, 201, "15000.01"),
+    ("withdrawals", `{"gross":0.01}`, 201, "14999.99"),
+    ("valuations", `{"value":1500}`, 201, "1500.00"),
+    ("deposits/2/void", "", 200, "10000.00"),
+    ("valuations", `{"value":15000}`, 201, "15000.00"),
+  )
+
+  with_server(() => {
+    staff = admin()
+    add_example(staff)
+    agreed = surrender_quote(staff, "2027-03-01").json_at("gross")
+    late = overtaken_change(
+      () => surrender_for(staff, agreed, "2027-03-01"),
+      () => staff.post("/contracts/A-1/{path}", body),
+      status,
+    )
+
+    if value == agreed {
+      expect late.status() == 201 and late.json_at("gross") == agreed
+    } else {
+      expect_refusal(late, 409, "gross_differs")
+      expect_fields(staff.get("/contracts/A-1"), [
+        ("account_value", value),
+        ("surrendered_on", "null"),
+      ])
+    }
+  })
+}
+
 // ## Voids
 
 fn void(staff: TestClient, number: Int) -> Reply {
