@@ -24,6 +24,7 @@ None.
 12. Once a deposit is voided, any quote that I'm given is just as if it had never been paid.
 13. A voided deposit stays on my record, with its number, date, amount and schedule.
 14. I'm never quoted or paid from a valuation that a void has put in doubt.
+15. A surrender that names a gross takes exactly that, or changes nothing.
 
 ## Other rules
 - A retry is the same request if its path and its body's values are, however the JSON is laid out. A
@@ -57,6 +58,7 @@ None.
   other dates are checked first.
 - A surrender works for 0.00, for more than 1,000,000,000, and after 5,000 withdrawals. An ordinary
   withdrawal that empties a contract leaves it open.
+- A surrender's `gross` can't be null. One that's more than any contract could hold just differs.
 - A closed contract answers `surrendered` whatever the date or the amount. Only a malformed request, a
   retry, a reused key, and a void of an unknown or voided deposit are answered ahead of that.
 - A closed contract's account value is 0.00, and its `valued_on` is the one that its surrender rested on.

@@ -66,7 +66,7 @@ Record what the contract is worth, ask what cashing it all in would pay, and do 
 
     api /contracts/A-1/valuations --json '{"value": 4000, "valued_on": "2026-12-15"}'
     api /contracts/A-1/surrender-quote
-    api /contracts/A-1/surrender --json '{}' -H 'Idempotency-Key: s-1'
+    api /contracts/A-1/surrender --json '{"gross": 4000}' -H 'Idempotency-Key: s-1'
 
 A day's account value starts from the latest valuation dated by then, or from zero if there's none. Of
 several on one date it takes the last recorded, which is how to correct a mistake. It then adds the
@@ -81,6 +81,10 @@ also has to include the entries of its own day that have been recorded by then.
 **A surrender can't be undone.** It takes the day's whole account value, is listed as the last
 withdrawal with `surrender` true, and closes the contract. Every change or quote then gets
 `surrendered`, except a retry or the repeat of a void. Staff can still read the contract and its lists.
+
+**So send the `gross` that was quoted,** which may be 0.00. If the day's account value differs, the
+surrender is 409 `gross_differs`, after every other refusal, and nothing changes. Without a `gross`, it
+takes whatever the value is.
 
 ### Voiding a deposit
 
@@ -147,7 +151,7 @@ An admin can remove any other admin, but not themselves. When one leaves or forg
 | Staff | `POST /contracts/:id/deposits/:number/void` | no body |
 | Staff | `POST`, `GET /contracts/:id/withdrawals` | `gross`, `taken_on?` |
 | Staff | `POST`, `GET /contracts/:id/valuations` | `value`, `valued_on?` |
-| Staff | `POST /contracts/:id/surrender` | `taken_on?`, or no body |
+| Staff | `POST /contracts/:id/surrender` | `gross?`, `taken_on?`, or no body |
 | Staff | `PUT /password`, `POST /logout` | `old_password`, `new_password` |
 | Admin | `POST`, `GET /staff`, `DELETE /staff/:id` | `name`, `password` |
 | Admin | `POST`, `GET /clients` | `name` |
@@ -170,7 +174,7 @@ An admin can remove any other admin, but not themselves. When one leaves or forg
   page's `next`.
 - A refusal has a `code`. `in_future` and `before_issue` are 422. `over_balance`,
   `before_last_withdrawal`, `before_last_entry`, `history_full`, `surrendered`, `deposit_used`,
-  `needs_valuation`, `key_reused` and `taken` are 409.
+  `needs_valuation`, `gross_differs`, `key_reused` and `taken` are 409.
 
 ## What's checked
 
@@ -183,6 +187,7 @@ The numbers are those of the rules in NOTES.md.
 - Nothing is quoted or withdrawn on a day whose value rests on a valuation that's in doubt (14).
 - The account value and its `valued_on` are as described above. No more than that value is withdrawn,
   and a surrender is for exactly all of it (10).
+- A surrender that names a gross is for exactly that (15).
 - The free amount is all that's left of the contract year's allowance, or the whole withdrawal if
   that's less. The allowance is a share, `free_rate`, of the premium that was paid by the day and wasn't
   drawn in an earlier contract year. Once the year's free amounts reach it, nothing more is free (1).
@@ -195,9 +200,9 @@ The numbers are those of the rules in NOTES.md.
   down to the cent, and the total charge is their sum. Waiting never raises a deposit's rate (4).
 - It's refused for these reasons and no others: the contract is closed, it's dated before the issue or
   the latest withdrawal, it takes out more than the account value or from one that's in doubt, it's a
-  surrender that's dated before a deposit or a valuation, or it would be recorded for a future day or as
-  the contract's 5,001st of its kind. A surrender may be the 5,001st withdrawal. A refused change leaves
-  the history alone.
+  surrender that's dated before a deposit or a valuation or that names another gross than the account
+  value, or it would be recorded for a future day or as the contract's 5,001st of its kind. A surrender
+  may be the 5,001st withdrawal. A refused change leaves the history alone.
 - A withdrawal closes the contract if it's a surrender, and not otherwise (10).
 
 **Proved** of a void on a *sound* history, which the next list defines (src/history_voids.stet):

@@ -93,6 +93,7 @@ pub type Refusal =
   | in_future
   | history_full
   | surrendered
+  | gross_differs
   | unknown_deposit
   | deposit_used
 
@@ -569,7 +570,10 @@ pub fn History.withdraw(
 ) -> Int {
   // It's refused only for these reasons.
   claim succeeds
-    == (on <= today and (old self).can_give(wanted, on) and (old self).has_room_for(wanted))
+    == (on <= today
+      and (old self).can_give(wanted, on)
+      and (old self).has_room_for(wanted)
+      and (old self).comes_to(agreed, wanted, on))
   claim if fails { identical(self, old self) }
   claim if succeeds and (old self).is_balanced() { @is_balanced() }
   claim if (old self).is_sound() { @is_sound() }
@@ -621,6 +625,7 @@ pub fn History.withdraw(
   quote = @quote(wanted, on)
   surrender = wanted is :surrender
   number = next_number(@withdrawals, limit: if surrender { max_entries + 1 } else { max_entries })
+  if agreed is some(gross) and gross != quote.gross { fail Refusal.gross_differs }
 
   take_draws(edit @deposits, quote.draws)
   prove every at, deposit in @deposits {

@@ -274,14 +274,20 @@ pub fn valuation_is_answered(edit history: History, value: Value, on: Date, toda
   history.revalue(value, on, today)
 }
 
-pub fn withdrawal_is_answered(edit history: History, wanted: Wanted, on: Date, today: Date) -> Int {
+pub fn withdrawal_is_answered(
+  edit history: History,
+  wanted: Wanted,
+  on: Date,
+  today: Date,
+  agreed: Money? = none,
+) -> Int {
   proved require history.is_sound()
   claim never panics
   claim terminates
 
   proof totals_fit(history, on)
   proof allowance_is_never_negative(history, on)
-  history.withdraw(wanted, on, today)
+  history.withdraw(wanted, on, today, agreed)
 }
 
 pub fn void_is_answered(edit history: History, number: Int) -> Int {

@@ -185,6 +185,15 @@ spec fn History.can_give(self, wanted: Wanted, day: Date) -> Bool {
   }
 }
 
+// What's wanted is for the agreed gross, if there is one.
+spec fn History.comes_to(self, agreed: Money?, wanted: Wanted, day: Date) -> Bool {
+  gross = agreed else return true
+  match wanted {
+    :partial(asked) => gross == asked
+    :surrender => gross.units == @worth_on(day)
+  }
+}
+
 // No valuation is dated after this day, and nor is any deposit but a voided one.
 spec fn History.ends_by(self, day: Date) -> Bool {
   (every _, deposit in @deposits { deposit.voided or deposit.paid_on <= day })

@@ -2147,6 +2147,8 @@ fn set_up_office(name: Str) -> Customer {
   _ = clerk.get("/contracts/{name}/withdrawals?after={next}")
   _ = quote(tool, name, "2000")
   _ = tool.get("/contracts/{name}/surrender-quote")
+  add_two_layers(clerk, "{name}-closed")
+  _ = clerk.post("/contracts/{name}-closed/surrender", `{"gross":15000}`)
   Customer {
     people: [boss, clerk, tool],
     refused: [

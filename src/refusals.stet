@@ -15,6 +15,7 @@ pub fn to_error(refusal: Refusal) -> error.Error {
     :over_balance => error.conflict("That's more than the contract holds.", code: "over_balance")
     :history_full => error.conflict("The contract's history is full.", code: "history_full")
     :surrendered => error.conflict("The contract has been surrendered.", code: "surrendered")
+    :gross_differs => error.conflict("The account value isn't that gross.", code: "gross_differs")
     :unknown_deposit => error.not_found()
     :deposit_used =>
       error.conflict("A recorded withdrawal depends on that deposit.", code: "deposit_used")

@@ -1,4 +1,5 @@
 // The routes by which staff record and list a contract's withdrawals, including its surrender.
+import error
 import format
 import json { Json }
 import sql { Row }
@@ -9,7 +10,7 @@ import server/owned
 import server/verbs { Verbs }
 import ./access { Keeper }
 import ./history { Wanted, Withdrawal }
-import ./money { Amount }
+import ./money { Amount, Money }
 import ./query_names
 import ./retries
 import ./storage
@@ -21,7 +22,7 @@ pub fn add_routes(edit router: http.Router<Text>) {
 }
 
 data NewWithdrawal is Json { gross: Amount, taken_on: Date? = none }
-data NewSurrender is Json { taken_on: Date? = none }
+data NewSurrender is Json { gross: Money?? = none, taken_on: Date? = none }
 data Listed is Json, Row { number: Int, withdrawal: format.Flat<Withdrawal> }
 
 fn add_withdrawal(
@@ -48,13 +49,29 @@ fn surrender(
 
   // It has no required field.
   new = if raw.bytes.is_empty() { NewSurrender {} } else { body.read() }
-  retries.once(edit tx, request, new, same => record(edit same, keeper, :surrender, new.taken_on))
+
+  // A null isn't taken for no gross, or a tool that failed to fill it in would lose the check.
+  agreed: Money? = if new.gross is some(sent) {
+    error.check_field("gross", sent, "can't be null")
+  } else {
+    none
+  }
+
+  retries.once(edit tx, request, new, same => {
+    record(edit same, keeper, :surrender, new.taken_on, agreed)
+  })
 }
 
 // It's priced under the contract's lock, and never from a kept quote.
-fn record(edit tx: Tx, keeper: Keeper, wanted: Wanted, taken_on: Date?) -> Listed {
+fn record(
+  edit tx: Tx,
+  keeper: Keeper,
+  wanted: Wanted,
+  taken_on: Date?,
+  agreed: Money? = none,
+) -> Listed {
   (number, saved) = storage.update(edit tx, keeper, (stored, today) => {
-    stored.withdraw(wanted, taken_on else today, today)
+    stored.withdraw(wanted, taken_on else today, today, agreed)
   })
 
   Listed { number, withdrawal: format.Flat(saved.withdrawals[number]) }

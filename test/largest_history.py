@@ -84,10 +84,11 @@ with running() as service:
             from contract, generate_series(1, {MOST}) n where id = '{contract}'
             """)
         quote = timed(service, "GET", f"/contracts/{contract}/surrender-quote")
-        taken = timed(service, "POST", f"/contracts/{contract}/surrender", {}, contract)
+        agreed = {"gross": (MOST + 1) * 10**9}
+        taken = timed(service, "POST", f"/contracts/{contract}/surrender", agreed, contract)
         assert taken["gross"] == (MOST + 1) * 10**9 and taken["draws"] == quote["draws"]
         assert (taken["free"], taken["charge"]) == (free, charge)
-        assert timed(service, "POST", f"/contracts/{contract}/surrender", {}, contract) == taken
+        assert timed(service, "POST", f"/contracts/{contract}/surrender", agreed, contract) == taken
         assert timed(service, "GET", f"/contracts/{contract}/withdrawals")["items"] == [taken]
 
     # The slowest void has to check every withdrawal, each of which was free.
