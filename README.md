@@ -130,6 +130,16 @@ An admin can remove any other admin, but not themselves. When one leaves or forg
 3. The staff that they added and the clients' keys that they made go on working. Replace any whose
    password or key they may have kept.
 
+### Backups
+
+Back up the database with:
+
+    pg_dump -Fc -f backup.dump "$DATABASE_URL"
+
+To restore it, point `DATABASE_URL` at an empty database, run this, and restart every copy:
+
+    pg_restore --no-owner --single-transaction -d "$DATABASE_URL" backup.dump
+
 ### Limits
 
 - A deposit that a withdrawal depends on stays, even if its check bounced, since a charge never changes.

@@ -11,9 +11,9 @@ PASSWORD = "the admin's password"
 
 
 class Service:
-    def __init__(self, port):
+    def __init__(self, port, token=""):
         self.port = port
-        self.token = ""
+        self.token = token
 
     def send(self, method, path, body=None, key=None):
         """Returns the status and the JSON, whose amounts are exact."""
@@ -43,11 +43,11 @@ class Service:
 
 
 @contextlib.contextmanager
-def running(copy=0):
+def running(copy=0, admin="admin", log=None):
     """Runs a copy of the program, with the admin logged in."""
     service = Service(int(os.environ["PORT"]) + copy)
-    settings = {"PORT": str(service.port), "ADMIN_NAME": "admin", "ADMIN_PASSWORD": PASSWORD}
-    program = subprocess.Popen([os.environ["PROGRAM"]], env=os.environ | settings)
+    settings = {"PORT": str(service.port), "ADMIN_NAME": admin, "ADMIN_PASSWORD": PASSWORD}
+    program = subprocess.Popen([os.environ["PROGRAM"]], env=os.environ | settings, stderr=log)
     try:
         deadline = time.monotonic() + 60
         while True:
@@ -57,7 +57,7 @@ def running(copy=0):
             except ConnectionError:
                 assert program.poll() is None and time.monotonic() < deadline, "it didn't start"
                 time.sleep(0.1)
-        yield service.log_in("admin")
+        yield service.log_in(admin)
     finally:
         program.terminate()
         program.wait()
