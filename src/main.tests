@@ -11,7 +11,8 @@ import server/access_test { Customer }
 import server/db { Schema }
 import server/owned
 import server/scenarios {
-  Reply, TestClient, anonymous, as_user, checkpoint, kill, move_clock, run_command, start, wait,
+  Checkpoint, Reply, TestClient, anonymous, as_user, checkpoint, kill, move_clock, run_command,
+  start, wait,
 }
 import server/test_db
 import server/two_worlds
@@ -2052,8 +2053,17 @@ test "revoking a key under the wrong client isn't reported as done" {
   })
 }
 
+// The paths by which an admin would repeat the removals that the log names.
+fn logged_removals(since: Checkpoint) -> List<Text> {
+  since.log_lines().filter_map(line => match line.words().list() {
+    [.., id, "was", "removed"] => "/staff/{id}"
+    [.., "key", id, "of", "client", client, "was", "revoked"] => "/clients/{client}/keys/{id}"
+    else => none
+  })
+}
+
 // Tries each removal with every id, name and secret that an admin might put in its path.
-test "a removal is reported as done just when it shuts out the one that it names" {
+test "a removal is reported as done, and logged, just when it shuts out the one that it names" {
   with_server(() => {
     boss = admin()
     add_two_layers(boss, "A-1")
@@ -2073,7 +2083,9 @@ test "a removal is reported as done just when it shuts out the one that it names
         for word in words {
           path = "{folder}/{word}"
           names_someone = removals.has(path) and not removed.has(path)
+          since = checkpoint()
           expect boss.delete(path).status() == if names_someone { 204 } else { 404 }
+          expect logged_removals(since) == if names_someone { [path] } else { [] }
           removed.add(path)
           for at, caller in callers {
             expect quote(caller, "A-1", "1").status()
@@ -2227,6 +2239,53 @@ test "no key or password is stored or logged, even for a request that can be rep
     for secret in [key[..], "admin's password", "ann's password"] {
       expect since.places_reached(secret).is_empty()
       expect not stored.contains(secret) and not stored.contains(codec.hex(secret))
+    }
+  })
+}
+
+// Has an admin put `secret` in each part of a request that could be logged.
+fn misplace(boss: TestClient, method: Str, pattern: Str, secret: Str) {
+  right = pattern.replace("/contracts/:id", "/contracts/A-1").replace("/clients/:id", "/clients/1")
+  path = right.replace(":number", "1").replace(":id", "1").replace(":key_id", "1")
+  escaped = secret.percent_encode()
+  for name in [":id", ":number", ":key_id"] {
+    for target in [pattern, right[..]].filter(target => target.contains(name)) {
+      _ = boss.call(method, target.replace(name, escaped), "")
+    }
+  }
+
+  _ = boss.call(method, "{path}?{escaped}=1", "")
+  _ = boss.call(method, "{path}?on={escaped}&after={escaped}", "")
+  if method == "GET" { return }
+  _ = under_key(boss, secret).call(method, path, "")
+  for field in [secret, "gross", "password"] {
+    _ = boss.call(method, path, json.object().put(field, secret).finish())
+  }
+}
+
+// This finds each route by itself, including any that are added later.
+test "no key, session token or password is logged, wherever in a request it's put by mistake" {
+  set_time_limit(5m)
+  with_server(() => {
+    since = checkpoint()
+    login = anonymous().post("/login", name_and_password("admin"))
+    boss = as_user("admin").with_login(login)
+    add_example(boss)
+    made = add_client(boss, "planner")
+    secrets: List<Text> = [made.text_at("key"), login.text_at("token"), "admin's password"]
+    for secret in secrets {
+      _ = anonymous()
+        .post("/login", json.object().put("name", secret).put("password", secret).finish())
+      for (method, pattern) in scenarios.served_routes() {
+        if pattern != "/logout" { misplace(boss, method, pattern, secret) }
+      }
+    }
+
+    expect boss.delete("/clients/1/keys/{made.text_at("key")}").status() == 404
+    expect boss.delete("/clients/1/keys/{made.text_at("id")}").status() == 204
+    expect since.was_logged("DELETE /staff/:id")
+    for secret in secrets {
+      expect not since.was_logged(secret) and not since.was_logged(secret.percent_encode())
     }
   })
 }
