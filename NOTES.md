@@ -25,6 +25,7 @@ None.
 13. A voided deposit stays on my record, with its number, date, amount and schedule.
 14. I'm never quoted or paid from a valuation that a void has put in doubt.
 15. A surrender that names a gross takes exactly that, or changes nothing.
+16. No client's key, session token or password is ever logged.
 
 ## Other rules
 - A retry is the same request if its path and its body's values are, however the JSON is laid out. A

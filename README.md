@@ -23,7 +23,8 @@ Recorded dates never move. So after a move to an earlier zone, a contract with a
 tomorrow waits for that day: until then it takes no change but a void, and a quote needs an `on`.
 
 Any number of copies can share a database, if they have the same `TIME_ZONE` and their clocks agree.
-Restart them if you restore it or edit it by hand, since they keep their quotes in memory.
+Restart them if you edit it by hand, since they keep their quotes in memory. To restore it, follow
+[Backups](#backups).
 
 When you upgrade from a version without valuations, voids or `needs_valuation`, stop its copies first,
 since they would ignore those, and pay out money that isn't there. They won't start again on the
@@ -132,13 +133,41 @@ An admin can remove any other admin, but not themselves. When one leaves or forg
 
 ### Backups
 
-Back up the database with:
+Keep every copy's log, which is its standard error, for as long as your oldest backup. Back up with:
 
     pg_dump -Fc -f backup.dump "$DATABASE_URL"
 
-To restore it, point `DATABASE_URL` at an empty database, run this, and restart every copy:
+**A backup still has the sessions, staff and keys that have since been shut out.** So restore it in
+these steps, and let nobody in until the last:
 
-    pg_restore --no-owner --single-transaction -d "$DATABASE_URL" backup.dump
+1. Stop every copy, and point `DATABASE_URL` at a new, empty database.
+2. Restore the backup, and mark it as a copy, so that the next start ends every old session. Mark it
+   after any other kind of restore too, such as from a snapshot.
+
+       pg_restore --no-owner --single-transaction -d "$DATABASE_URL" backup.dump
+       psql "$DATABASE_URL" -c 'update st_origin set is_copy = true'
+
+3. Start one copy where only you can reach it, such as with `HOST=127.0.0.1` and a `PORT` that nothing
+   forwards to. Give it an ADMIN_NAME that's never been used and a new ADMIN_PASSWORD, and log in as
+   that admin.
+4. Find the removals and revocations in each copy's log, from the time that the backup began:
+
+       grep -E ' was (removed|revoked)$' server.log
+
+   The lines look like these:
+
+       2027-01-07T20:09:50.692Z app: m0664806bfc3572baa17e4723bd943929 was removed
+       2027-01-07T20:09:50.531Z app: key 1d7279d130b12910 of client 1 was revoked
+
+5. Repeat each, by `DELETE /staff/:id` or `DELETE /clients/:id/keys/:key_id`. A 404 means that the
+   backup doesn't have that one.
+6. Check `GET /staff` and each client's keys against who should have access, since a crash can lose a
+   line, and older versions logged no key's `id`. Passwords are back as they were too, so remove anyone
+   who has changed theirs since, and add them again.
+7. Stop that copy, and start them all as usual, but with the new ADMIN_NAME or none. An old name could
+   add an admin who has since been removed.
+
+Whatever was recorded after the backup is lost, and has to be recorded again.
 
 ### Limits
 
@@ -285,7 +314,10 @@ routes give quotes, and that their replies pass through `storage.read_current`.
   save anything more (9).
 - Who may call each route (7), how long sessions and keys last, and a key's limit on quotes.
 - That a stranger can't tell whether a contract exists, that a key can't see a detail of the history
-  which no quote depends on, and that no key or password is stored or logged as it was sent.
+  which no quote depends on, and that no key or password is stored as it was sent.
+- That no key, session token or password is logged, even one that's put in the wrong place (16).
+- That the log names each removal and revocation, and that the steps for a restore end the old sessions
+  and shut those out again.
 - That the largest history fits in a request's limits.
 
 The calculation is also tested against a plain model, on generated terms and histories.

@@ -78,6 +78,9 @@ fn find_key(admin: Admin, take _: http.CallKey, id: Int, key_id: Str) -> FoundKe
   FoundKey { client_id: id, key_id: key.id }
 }
 
+// After a restore, an admin repeats this from the log, as README.md says. The library logs a
+// member's removal itself.
 fn revoke_key(admin: Admin, edit tx: Tx, found: FoundKey) {
   api_keys_sql.revoke_device_keys(edit tx, device_id(admin, edit tx, found.client_id), found.key_id)
+  tx.log_after_commit("app: key {found.key_id} of client {found.client_id} was revoked")
 }
