@@ -1712,6 +1712,37 @@ test "a void from before there were doubts puts no valuation in doubt, even if i
   })
 }
 
+// ## The log of saved changes
+
+// Each line, from its kind of change on.
+fn logged_changes(since: Checkpoint) -> List<Text> {
+  since.log_lines().filter_map(line => line.cut_text("saved: ").1.map(rest => copy rest))
+}
+
+fn id_of(name: Str) -> Text { path_of(name).trim_prefix("/staff/") }
+
+test "the log says who voided a deposit and who surrendered, but not of a repeat or a refusal" {
+  with_server(() => {
+    (boss, ann) = (admin(), add_staff("ann"))
+    add_example(boss)
+    key = add_client(boss, "planner").text_at("key")
+    since = checkpoint()
+    for _ in 0..2 { expect void(ann, 2).status() == 200 }
+    expect_refusal(withdraw(ann, "A-1", "10000.01"), 409, "over_balance")
+    for _ in 0..2 {
+      expect surrender(under_key(ann, "s-1"), "2026-12-01").status() == 201
+    }
+
+    expect logged_changes(since) == [
+      "void contract A-1 deposit 2 by ann {id_of("ann")}",
+      "surrender contract A-1 withdrawal 1 by ann {id_of("ann")}",
+    ]
+
+    expect boss.delete("/clients/1/keys/{key}").status() == 404
+    expect not since.was_logged(key)
+  })
+}
+
 // ## Midnight
 
 // Sets the clock to 23:59 on 2027-03-01, and returns a session that lasts into the next day.
