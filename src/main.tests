@@ -3,6 +3,7 @@
 import codec
 import json
 import keys { FakeKeys }
+import random
 import sql
 import tasks
 import time { Date }
@@ -1740,6 +1741,77 @@ test "the log says who voided a deposit and who surrendered, but not of a repeat
 
     expect boss.delete("/clients/1/keys/{key}").status() == 404
     expect not since.was_logged(key)
+  })
+}
+
+// Every change that the database holds, in the log's words.
+fn saved_changes() -> List<Text> {
+  test_db.rows("""
+    select concat_ws(' ', kind, 'contract', contract_id, entry, number) from (
+      select 'deposit' kind, 'deposit' entry, contract_id, number from deposit
+      union all select 'void', 'deposit', contract_id, number from deposit where voided
+      union all select 'valuation', 'valuation', contract_id, number from valuation
+      union all select case when surrender then 'surrender' else 'withdrawal' end, 'withdrawal',
+        contract_id, number from withdrawal) changes
+    """)
+    .filter_map(row => row[0])
+}
+
+// Some are always refused, and others are as the history goes on.
+const attempts = [
+  ("deposits", `{"amount":100}`),
+  ("deposits", `{"amount":100,"paid_on":"2030-01-01"}`),
+  ("deposits/1/void", ""),
+  ("deposits/2/void", ""),
+  ("deposits/3/void", ""),
+  ("valuations", `{"value":9000}`),
+  ("valuations", `{"value":-1}`),
+  ("withdrawals", `{"gross":1}`),
+  ("withdrawals", `{"gross":12000}`),
+  ("surrender", `{"gross":9000}`),
+]
+
+test "whoever sends whatever, and however often, the log gains just the changes that are saved" {
+  set_time_limit(5m)
+  with_server(() => {
+    names = ["admin", "ann", "bo"]
+    senders = [admin(), add_staff("ann"), add_staff("bo")]
+    var draws = random.new(1), kinds = Set<Text>()
+    for id in ["A-1", "A-2", "A-3", "A-4", "A-5", "A-6"] {
+      add_two_layers(senders[0], id)
+      for _ in 0..25 {
+        (path, body) = attempts[draws.below(attempts.size)]
+        (at, has_key) = (draws.below(3), draws.below(2) == 0)
+        sender = if has_key { under_key(senders[at], "{id} {path}") } else { copy senders[at] }
+        (since, before) = (checkpoint(), saved_changes())
+        _ = tasks.map_index(1 + draws.below(2), _ => sender.post("/contracts/{id}/{path}", body))
+
+        added = saved_changes().filter(change => not before.has(change))
+        expect logged_changes(since).sorted()
+          == added.map(change => "{change} by {names[at]} {id_of(names[at])}").sorted()
+        for change in added { kinds.add(change.cut(' ').0) }
+      }
+    }
+
+    expect kinds.size == 5
+  })
+}
+
+test "whatever fails, a change is logged only if it's saved, and at most once, but always if it's answered" {
+  set_time_limit(5m)
+  with_server(() => {
+    staff = admin()
+    add_example(staff)
+    since = checkpoint()
+    first = simulate(() => surrender(under_key(staff, "k"), "2026-12-01"))
+
+    is_saved = staff.get("/contracts/A-1").json_at("surrendered_on") != "null"
+    lines = logged_changes(since).size
+    expect lines <= if is_saved { 1 } else { 0 }
+    expect lines == 1 or first.end is not :status(201)
+
+    expect surrender(under_key(staff, "k"), "2026-12-01").status() == 201
+    expect logged_changes(since).size == if is_saved { lines } else { 1 }
   })
 }
 
