@@ -131,6 +131,22 @@ An admin can remove any other admin, but not themselves. When one leaves or forg
 3. The staff that they added and the clients' keys that they made go on working. Replace any whose
    password or key they may have kept.
 
+### Who changed what
+
+Each deposit, void, withdrawal, valuation and surrender that's saved leaves a line in the log, which is
+the standard error of the copy that saved it:
+
+    2027-01-07T20:09:50.203Z saved: void contract A-1 deposit 2 by ann m0664806bfc3572baa17e4723bd943929
+
+That's the time in UTC, the kind of change, the contract's number, the entry's, and the caller's name and
+`id`. A surrender's entry is a `withdrawal`. An unusual name or a very long number is put in quotes. A
+refusal, a retry that gets its first reply and a repeated void leave no such line.
+
+**A crash can lose the line,** since it's written just after the commit. So can losing the database's
+connection during the commit, a full disk, or a log reader that falls behind. The change then stays
+saved, and a retry doesn't write its line. The `audit: attempt` line from before the change may still
+give its time, route and caller's `id`.
+
 ### Backups
 
 Keep every copy's log, which is its standard error, for as long as your oldest backup. Back up with:
@@ -316,6 +332,7 @@ routes give quotes, and that their replies pass through `storage.read_current`.
 - That a stranger can't tell whether a contract exists, that a key can't see a detail of the history
   which no quote depends on, and that no key or password is stored as it was sent.
 - That no key, session token or password is logged, even one that's put in the wrong place (16).
+- That the log has a line for each saved change, and none for anything else.
 - That the log names each removal and revocation, and that the steps for a restore end the old sessions
   and shut those out again.
 - That the largest history fits in a request's limits.

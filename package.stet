@@ -19,7 +19,7 @@ limits src/main.stet
   // A day that's worked out anywhere else could be another time zone's.
   only src/calendar, deps/server may use Clock.now
 
-  only src/access may use owned.owner_by_row_in
+  only src/access may use members_sql.member_names, owned.owner_by_row_in
   only src/clients may use api_keys_sql.device_key_rights, api_keys_sql.list_device_keys, api_keys_sql.revoke_device_keys
   only src/clients, src/staff may use idempotency_sql.write
   only src/staff may use members.allowed_by_app

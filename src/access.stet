@@ -12,6 +12,7 @@ import server/members
 import server/members_sql
 import server/owned
 import server/rate
+import server/row
 import server/row_ids
 import server/tables
 import server/verbs
@@ -44,13 +45,18 @@ pub Admin is verbs.Caller<Text> {
 data InContract { id: Text }
 
 // Staff, at the contract in the path. Nobody else can change its history.
-pub check Keeper { pub readonly contract: Contract }
+pub check Keeper { pub readonly contract: Contract, pub readonly staff_id: Text }
 
 pub Keeper is verbs.Caller<Text> {
   checks = ["staff"]
-  fn admit(take _by: Staff<Text>, given: InContract, edit tx: Tx) -> Keeper {
-    Keeper { contract: find_contract(edit tx, given.id) }
+  fn admit(take by: Staff<Text>, given: InContract, edit tx: Tx) -> Keeper {
+    Keeper { contract: find_contract(edit tx, given.id), staff_id: by.id }
   }
+}
+
+// A write locks its caller's session, so in one they can't have been removed.
+pub fn Keeper.read_name(self, edit tx: Tx) -> Text {
+  row.required(tx.one<Text>("select name from {members_sql.member_names()} where id = {@staff_id}"))
 }
 
 // Each new question loads a history, and pushes other quotes out of the cache.

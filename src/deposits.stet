@@ -27,7 +27,7 @@ fn add_deposit(keeper: Keeper, edit tx: Tx, request: Request, body: Later<NewDep
   query_names.allow_only(request, [])
   new = body.read()
   retries.once(edit tx, request, new, same => {
-    (number, saved) = storage.update(edit same, keeper, (stored, today) => {
+    (number, saved) = storage.update(edit same, keeper, :deposit, (stored, today) => {
       stored.deposit(new.amount, new.paid_on else today, new.schedule, today)
     })
 
@@ -49,7 +49,7 @@ fn void_deposit(
   query_names.allow_only(request, [])
   if not raw.bytes.is_empty() { _ = body.read() }
 
-  (_, saved) = storage.update(edit tx, keeper, (stored, _) => stored.void(number))
+  (_, saved) = storage.update(edit tx, keeper, :void, (stored, _) => stored.void(number))
   http.json(200, json.encode(Listed { number, deposit: format.Flat(saved.deposits[number]) }))
 }
 

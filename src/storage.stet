@@ -7,6 +7,7 @@ import server/db_group
 import server/row
 import ./access { Contract, Keeper }
 import ./calendar { today }
+import ./change_log
 import ./history { Deposit, History, Refusal, Terms, Valuation, Withdrawal }
 import ./refusals
 
@@ -26,24 +27,45 @@ const not_loaded = History {
   },
 }
 
-// Locks the contract, calls `change` with its history and today's date, and saves the difference.
-// Returns what `change` does, and the history as it's now stored.
+// Locks the contract, calls `change` with its history and today's date, and saves and logs any
+// difference. Returns the entry's number, as `change` does, and the history as it's now stored.
 pub fn update(
   edit tx: Tx,
   keeper: Keeper,
+  kind: change_log.Kind,
   change: pure fn(edit History, Date) -> Int fails Refusal,
 ) -> (Int, History) {
   key = keeper.history_key()
   loop {
     day = today()
-    return db_group.update(edit tx, key, not_loaded, stored_in, History.adds_up, stored => {
-      keep_rules(edit stored, day, change)
-    }) catch Refusal(refusal) {
+    ((number, is_new), saved) = db_group.update(
+      edit tx,
+      key,
+      not_loaded,
+      stored_in,
+      History.adds_up,
+      stored => {
+        before = count_changes(stored)
+        entry = keep_rules(edit stored, day, change)
+        (entry, count_changes(stored) != before)
+      },
+    ) catch Refusal(refusal) {
       // If midnight passed before this got the lock, the history may be a day ahead of `day`.
       if today() != day { continue }
       fail refusals.to_error(refusal)
     }
+
+    if is_new { change_log.add(edit tx, keeper, kind, number) }
+    return (number, saved)
   }
+}
+
+// A repeated void succeeds, but adds nothing to this.
+fn count_changes(stored: History) -> Int {
+  stored.deposits.size
+    + stored.deposits.count((_, deposit) => deposit.voided)
+    + stored.withdrawals.size
+    + stored.valuations.size
 }
 
 spec fn voids_nothing(was: History, now: History) -> Bool {

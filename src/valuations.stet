@@ -29,7 +29,7 @@ fn add_valuation(
   query_names.allow_only(request, [])
   new = body.read()
   retries.once(edit tx, request, new, same => {
-    (number, saved) = storage.update(edit same, keeper, (stored, today) => {
+    (number, saved) = storage.update(edit same, keeper, :valuation, (stored, today) => {
       stored.revalue(new.value, new.valued_on else today, today)
     })
 

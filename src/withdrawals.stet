@@ -9,6 +9,7 @@ import server/http { Later, Request, Response }
 import server/owned
 import server/verbs { Verbs }
 import ./access { Keeper }
+import ./change_log
 import ./history { Wanted, Withdrawal }
 import ./money { Amount, Money }
 import ./query_names
@@ -70,7 +71,8 @@ fn record(
   taken_on: Date?,
   agreed: Money? = none,
 ) -> Listed {
-  (number, saved) = storage.update(edit tx, keeper, (stored, today) => {
+  kind: change_log.Kind = if wanted is :surrender { :surrender } else { :withdrawal }
+  (number, saved) = storage.update(edit tx, keeper, kind, (stored, today) => {
     stored.withdraw(wanted, taken_on else today, today, agreed)
   })
 
