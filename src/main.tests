@@ -1028,6 +1028,23 @@ test "staff and keys get the quote for the whole account value, by no name but o
   })
 }
 
+test "an empty date in either quote is refused, and one that's left out is today" {
+  with_server(() => {
+    boss = admin()
+    add_example(boss)
+    for asker in [copy boss, with_key("planner", add_client(boss, "planner").text_at("key"))] {
+      for path in ["quote?gross=12000", "surrender-quote"] {
+        expect asker.get("/contracts/A-1/{path}").text_at("on") == "2027-03-01"
+      }
+
+      for path in ["quote?gross=12000&on=", "surrender-quote?on=", "surrender-quote?on"] {
+        refused = asker.get("/contracts/A-1/{path}")
+        expect refused.status() == 400 and refused.text_at("field") == "on"
+      }
+    }
+  })
+}
+
 test "a surrender quote can't be for a day before any entry, but may be for a future one" {
   with_server(() => {
     staff = admin()
