@@ -1045,6 +1045,40 @@ test "an empty date in either quote is refused, and one that's left out is today
   })
 }
 
+test "however on is filled in, a quote is for the day that it spells, or is refused" {
+  with_server(() => {
+    staff = admin()
+    add_example(staff)
+    day = "2026-12-01"
+    var spellings: List<Text> = [
+      "on",
+      "%6Fn=",
+      "on=%20",
+      "on=+",
+      "on=null",
+      "on=&on=",
+      "on&on={day}",
+      "on={day}&on=",
+    ]
+    for size in 0..=day.size { spellings.push("on={day[..size]}") }
+
+    for spelling in spellings {
+      for path in [
+        "quote?gross=1&{spelling}",
+        "quote?{spelling}&gross=1",
+        "surrender-quote?{spelling}",
+      ] {
+        reply = staff.get("/contracts/A-1/{path}")
+        if spelling == "on={day}" {
+          expect reply.text_at("on") == day
+        } else {
+          expect (path, reply.status()) == (path, 400) and reply.text_at("field") == "on"
+        }
+      }
+    }
+  })
+}
+
 test "a surrender quote can't be for a day before any entry, but may be for a future one" {
   with_server(() => {
     staff = admin()
