@@ -220,8 +220,9 @@ Whatever was recorded after the backup is lost, and has to be recorded again.
   may be null. A quote's `account_value` is from before its withdrawal.
 - A deposit is shown with `voided`, true or false.
 - A *change* is a deposit, a void, a withdrawal, a valuation or a surrender.
-- A date that's left out is today. A name that a body or a quote's query doesn't take gets 400,
-  with the code `unknown_name` and the name in `field`. So does any name in a change's query.
+- A date that's left out is today, but an `on` with no value gets 400, with `on` in `field`.
+- A name that a body or a quote's query doesn't take gets 400, with the code `unknown_name` and the name
+  in `field`. So does any name in a change's query.
 - Send an `Idempotency-Key` with any change but a void, which ignores it. For a day, the same request
   under that key gets the first reply, whoever sends it, and a different one gets `key_reused`. All
   staff and admins share these keys, so make each unique across the office.
@@ -313,7 +314,7 @@ routes give quotes, and that their replies pass through `storage.read_current`.
 - That each route passes on the amount and the date that it was sent, loads and saves the history
   faithfully, knows what day it is in `TIME_ZONE`, writes its JSON, and gives the right reason for a
   refusal.
-- That a quote or a change with an unknown name in its query is refused.
+- That a quote or a change with an unknown name in its query is refused, as is an empty `on`.
 - That a database from before valuations, voids or doubts is upgraded, and keeps its entries.
 - That a void is accepted just if recording the history again without that deposit gives the same
   withdrawals, and that later quotes that are given match that history's, draw for draw (12). A

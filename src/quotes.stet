@@ -35,7 +35,9 @@ Proposal is cached.Question<Contract> {
   }
 }
 
-data Asked is http.Query { gross: Amount, on: Date? = none }
+// Without `null_is_none = false`, an empty `on` would be taken for today.
+data Asked { gross: Amount, on: Date? = none }
+Asked is http.Query { null_is_none = false }
 
 fn show_quote(asker: Asker, request: http.Request, query: http.Later<Asked>) -> Quote {
   claim if succeeds {
@@ -47,7 +49,8 @@ fn show_quote(asker: Asker, request: http.Request, query: http.Later<Asked>) -> 
   current_quote(asker, :partial(asked.gross), asked.on)
 }
 
-data AskedDay is http.Query { on: Date? = none }
+data AskedDay { on: Date? = none }
+AskedDay is http.Query { null_is_none = false }
 
 fn show_surrender_quote(asker: Asker, request: http.Request, query: http.Later<AskedDay>) -> Quote {
   claim if succeeds {
