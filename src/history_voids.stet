@@ -161,11 +161,7 @@ pub fn History.void(edit self, number: Int) -> Int {
     allowance_without(old self, number, day)
   }
 
-  prove if (old self).is_sound() { @is_balanced() } by {
-    prove @is_in_order(last_day) and @worth_on(last_day) >= 0
-    prove @premium_by(last_day) == total_premium(@deposits)
-    worth_without_valuations(self, last_day)
-  }
+  prove if (old self).is_sound() { @is_balanced() } by { worth_without_valuations(self, last_day) }
 
   number
 }
