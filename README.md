@@ -179,7 +179,7 @@ these steps, and let nobody in until the last:
    backup doesn't have that one.
 6. Check `GET /staff` and each client's keys against who should have access, since a crash can lose a
    line, and older versions logged no key's `id`. Passwords are back as they were too, so remove anyone
-   who has changed theirs since, and add them again.
+   whom the log shows with `has a new password` since the backup, and add them again.
 7. Stop that copy, and start them all as usual, but with the new ADMIN_NAME or none. An old name could
    add an admin who has since been removed.
 

@@ -1,5 +1,8 @@
 # Reviews
 
+Each review describes the build of its day. Gaps 1 and 2 of the first, and 2, 3, 6 and 8 of the second,
+have since been mended. The owner has decided that the others stand.
+
 ## 2027-01-07, after voids were added
 
 **No bug was found.** The gaps below behave as README.md and NOTES.md say, but can cost someone money.
