@@ -238,12 +238,12 @@ The numbers are those of the rules in NOTES.md.
 
 **Proved** of each quote, and each change but a void, including a surrender and its quote
 (src/history.stet):
-- A voided deposit is never drawn, and adds nothing to the allowance or the account value (12). It still
+- A voided deposit is never drawn, and adds nothing to the allowance or the account value (11). It still
   counts toward the 5,000 and can put valuations in doubt, and otherwise the rest of this list ignores it.
-- Nothing is quoted or withdrawn on a day whose value rests on a valuation that's in doubt (14).
+- Nothing is quoted or withdrawn on a day whose value rests on a valuation that's in doubt (12).
 - The account value and its `valued_on` are as described above. No more than that value is withdrawn,
   and a surrender is for exactly all of it (10).
-- A surrender that names a gross is for exactly that (15).
+- A surrender that names a gross is for exactly that (10).
 - The free amount is all that's left of the contract year's allowance, or the whole withdrawal if
   that's less. The allowance is a share, `free_rate`, of the premium that was paid by the day and wasn't
   drawn in an earlier contract year. Once the year's free amounts reach it, nothing more is free (1).
@@ -251,7 +251,7 @@ The numbers are those of the rules in NOTES.md.
   (2, 6).
 - The free amount, the draws and the earnings add up exactly to the gross withdrawal (3).
 - Earnings are drawn only if every deposit that was paid by the day is empty or is emptied, and add
-  nothing to the charge (11).
+  nothing to the charge (2).
 - Each draw's charge is its amount times its own schedule's rate for its completed years, rounded
   down to the cent, and the total charge is their sum. Waiting never raises a deposit's rate (4).
 - It's refused for these reasons and no others: the contract is closed, it's dated before the issue or
@@ -263,15 +263,15 @@ The numbers are those of the rules in NOTES.md.
 
 **Proved** of a void on a *sound* history, which the next list defines (src/history_voids.stet):
 - It marks its deposit as voided, notes which valuations had been recorded, and changes nothing else. A
-  repeat or a refusal changes nothing (13, 14).
+  repeat or a refusal changes nothing (11, 12).
 - In any quote that's given straight after it, the account value has lost all of that deposit, unless the
-  contract has 5,000 valuations (12, 14, in src/history_proofs.stet).
+  contract has 5,000 valuations (11, 12, in src/history_proofs.stet).
 - It's refused for these reasons and no others: there's no such deposit, the contract is closed, some
   of the deposit has been drawn, or a withdrawal since its day needed it, to be within the account value
   or the allowance. Only what's known to have been recorded before that withdrawal can make up for the
   deposit. A repeat is never refused (1, 6, 10).
 - Erasing a voided deposit altogether would change no day's account value, premium for the allowance
-  or undrawn premium, nor whether a quote is refused on a day that isn't in doubt (12, in
+  or undrawn premium, nor whether a quote is refused on a day that isn't in doubt (11, in
   src/history_proofs.stet).
 
 **Proved** of every change that's made through `storage.update`, as all are today (src/storage.stet):
@@ -279,7 +279,7 @@ The numbers are those of the rules in NOTES.md.
 - A closed contract's history never changes (10).
 - The terms and the earlier withdrawals and valuations stay as they were, and so does each deposit,
   except that more of it may be drawn, or it may be voided, after which it never changes. No deposit or
-  valuation is added with a date before a recorded withdrawal (6, 13, 14).
+  valuation is added with a date before a recorded withdrawal (6, 11, 12).
 - A *sound* history stays sound, and a new contract's is sound. That means that no day's account value
   is negative, the deposits have lost just what was neither free nor earnings, any that's drawn was
   paid by the latest withdrawal's day, no withdrawal is from before the issue, and the entries are
@@ -303,7 +303,7 @@ the code, in src/history_spec.stet. They don't cover time or memory, the databas
 loaded or edited by hand, which may not be sound. Nor would they notice a new route that wrote rows
 with a statement of its own.
 
-They also take each valuation that isn't in doubt as true (6, 10, 12). So money that isn't there can
+They also take each valuation that isn't in doubt as true (6, 10, 11). So money that isn't there can
 still be paid out if such a valuation includes a voided deposit, leaves out a withdrawal that's dated
 before it, or already includes a deposit that follows it, as a voided deposit's replacement may.
 
@@ -317,7 +317,7 @@ routes give quotes, and that their replies pass through `storage.read_current`.
 - That a quote or a change with an unknown name in its query is refused, as is an empty `on`.
 - That a database from before valuations, voids or doubts is upgraded, and keeps its entries.
 - That a void is accepted just if recording the history again without that deposit gives the same
-  withdrawals, and that later quotes that are given match that history's, draw for draw (12). A
+  withdrawals, and that later quotes that are given match that history's, draw for draw (11). A
   withdrawal that an older version recorded can hold up more voids than that, as NOTES.md says.
 - That of a void and a withdrawal that needs its deposit, or a surrender, the second sees the first.
 - That a quote is kept until its own contract changes, and that no quote or refusal from before a
@@ -332,7 +332,7 @@ routes give quotes, and that their replies pass through `storage.read_current`.
 - Who may call each route (7), how long sessions and keys last, and a key's limit on quotes.
 - That a stranger can't tell whether a contract exists, that a key can't see a detail of the history
   which no quote depends on, and that no key or password is stored as it was sent.
-- That no key, session token or password is logged, even one that's put in the wrong place (16).
+- That no key, session token or password is logged, even one that's put in the wrong place (13).
 - That the log has a line for each saved change, and none for anything else.
 - That the log names each removal and revocation, and that the steps for a restore end the old sessions
   and shut those out again.
