@@ -176,8 +176,17 @@ test "a contract may have a number of 64 characters, whose case matters, and 100
 
 // ## Deposits
 
-fn deposit(staff: TestClient, id: Str, amount: Str, paid_on: Str = "2027-03-01") -> Reply {
-  staff.post("/contracts/{id}/deposits", "\{\"amount\":{amount},\"paid_on\":\"{paid_on}\"}")
+// A JSON object with those of these fields that have a value. An amount goes in just as it's
+// spelled, so that a test can send a bad one.
+fn change_body(amount_name: Str, amount: Str?, date_name: Str, on: Str?) -> Text {
+  var fields = List<Text>()
+  if amount is some(spelled) { fields.push("\"{amount_name}\":{spelled}") }
+  if on is some(day) { fields.push("\"{date_name}\":\"{day}\"") }
+  "\{{fields.join(",")}}"
+}
+
+fn deposit(staff: TestClient, id: Str, amount: Str, on: Str? = none) -> Reply {
+  staff.post("/contracts/{id}/deposits", change_body("amount", amount, "paid_on", on))
 }
 
 test "a deposit is dated today and gets the contract's schedule, unless it says otherwise" {
@@ -185,7 +194,7 @@ test "a deposit is dated today and gets the contract's schedule, unless it says 
     staff = admin()
     _ = add_contract(staff, "A-1", schedule: "[0.07]")
     expect staff.get("/contracts/A-1").text_at("issued_on") == "2019-06-15"
-    expect staff.post("/contracts/A-1/deposits", `{"amount":100.5}`).body
+    expect deposit(staff, "A-1", "100.5").body
       == `{"number":1,"paid_on":"2027-03-01","amount":100.50,"drawn":0.00,"schedule":[0.070000],"voided":false}`
     own = staff.post("/contracts/A-1/deposits", `{"amount":1,"paid_on":"2020-01-01","schedule":[]}`)
     expect own.body
@@ -207,9 +216,9 @@ test "a bad deposit is refused, and saves nothing" {
       expect deposit(staff, "A-1", amount).status() == 400
     }
 
-    expect deposit(staff, "A-1", "1", "2027-02-29").status() == 400
-    expect deposit(staff, "A-1", "1", "2027-03-02").contains("in_future")
-    expect deposit(staff, "A-1", "1", "2019-06-14").contains("before_issue")
+    expect deposit(staff, "A-1", "1", on: "2027-02-29").status() == 400
+    expect deposit(staff, "A-1", "1", on: "2027-03-02").contains("in_future")
+    expect deposit(staff, "A-1", "1", on: "2019-06-14").contains("before_issue")
     expect deposit(staff, "A-2", "1").status() == 404
     expect staff.get("/contracts/A-1/deposits").int_at("items.size") == 0
   })
@@ -217,22 +226,22 @@ test "a bad deposit is refused, and saves nothing" {
 
 // ## Withdrawals
 
-fn withdraw(staff: TestClient, id: Str, gross: Str) -> Reply {
-  staff.post("/contracts/{id}/withdrawals", "\{\"gross\":{gross}}")
+fn withdraw(staff: TestClient, id: Str, gross: Str, on: Str? = none) -> Reply {
+  staff.post("/contracts/{id}/withdrawals", change_body("gross", gross, "taken_on", on))
 }
 
 // Today it has 1,500 free, then 10,000 at 3%, and then 5,000 at 7%.
 fn add_two_layers(staff: TestClient, id: Str) {
   expect add_contract(staff, id).status() == 201
-  expect deposit(staff, id, "10000", "2019-06-15").status() == 201
-  expect deposit(staff, id, "5000", "2026-05-01").status() == 201
+  expect deposit(staff, id, "10000", on: "2019-06-15").status() == 201
+  expect deposit(staff, id, "5000", on: "2026-05-01").status() == 201
 }
 
 // This is README.md's contract.
 fn add_example(staff: TestClient) {
   expect add_contract(staff, "A-1").status() == 201
-  expect deposit(staff, "A-1", "10000", "2019-06-15").status() == 201
-  expect deposit(staff, "A-1", "5000", "2025-05-01").status() == 201
+  expect deposit(staff, "A-1", "10000", on: "2019-06-15").status() == 201
+  expect deposit(staff, "A-1", "5000", on: "2025-05-01").status() == 201
 }
 
 test "a withdrawal is saved with its draws, and changes only its own contract" {
@@ -247,7 +256,7 @@ test "a withdrawal is saved with its draws, and changes only its own contract" {
     expect staff.get("/contracts/A-1/withdrawals").json_at("items.0") == taken.body
     expect staff.get("/contracts/A-1/deposits").json_at("items.1.drawn") == "500.00"
     expect withdraw(staff, "A-1", "3000.01").contains("over_balance")
-    expect deposit(staff, "A-1", "1", "2027-02-28").contains("before_last_withdrawal")
+    expect deposit(staff, "A-1", "1", on: "2027-02-28").contains("before_last_withdrawal")
     expect withdraw(staff, "A-2", "12000").body == taken.body
   })
 }
@@ -256,16 +265,15 @@ test "a withdrawal is priced on the day that it names, which can't be in the fut
   with_server(() => {
     staff = admin()
     add_two_layers(staff, "A-1")
-    path = "/contracts/A-1/withdrawals"
-    early = staff.post(path, `{"gross":2000,"taken_on":"2027-03-02"}`)
+    early = withdraw(staff, "A-1", "2000", on: "2027-03-02")
     expect early.status() == 422 and early.text_at("code") == "in_future"
-    expect staff.post(path, `{"gross":2000,"taken_on":"2021-06-15"}`).body
+    expect withdraw(staff, "A-1", "2000", on: "2021-06-15").body
       == `{"number":1,"taken_on":"2021-06-15","gross":2000.00,"free":1000.00,"draws":[{"deposit":1,"paid_on":"2019-06-15","amount":1000.00,"completed_years":2,"rate":0.060000,"charge":60.00}],"earnings":0.00,"charge":60.00,"surrender":false}`
 
-    late = staff.post(path, `{"gross":1,"taken_on":"2021-06-14"}`)
+    late = withdraw(staff, "A-1", "1", on: "2021-06-14")
     expect late.status() == 409 and late.text_at("code") == "before_last_withdrawal"
-    expect quote(staff, "A-1", "1&on=2022-06-14").json_at("allowance_left") == "0.00"
-    expect quote(staff, "A-1", "1&on=2022-06-15").json_at("allowance_left") == "900.00"
+    expect quote(staff, "A-1", "1", on: "2022-06-14").json_at("allowance_left") == "0.00"
+    expect quote(staff, "A-1", "1", on: "2022-06-15").json_at("allowance_left") == "900.00"
   })
 }
 
@@ -299,7 +307,7 @@ test "a retry doesn't withdraw twice, even if a reply is lost" {
   with_server(() => {
     staff = admin()
     add_two_layers(staff, "A-1")
-    retrying = staff.with_header("idempotency-key", "k")
+    retrying = under_key(staff, "k")
     _ = simulate(only: [:lost_reply], () => withdraw(retrying, "A-1", "2000"))
     expect withdraw(retrying, "A-1", "2000").json_at("charge") == "15.00"
     expect staff.get("/contracts/A-1/withdrawals").int_at("items.size") == 1
@@ -313,7 +321,7 @@ test "whatever fails, a withdrawal is saved whole and once, and its old quote is
     staff = admin()
     add_two_layers(staff, "A-1")
     expect quote(staff, "A-1", "2000").json_at("charge") == "15.00"
-    retrying = staff.with_header("idempotency-key", "k")
+    retrying = under_key(staff, "k")
     first = simulate(() => withdraw(retrying, "A-1", "2000"))
 
     is_saved = staff.get("/contracts/A-1/withdrawals").int_at("items.size") == 1
@@ -329,9 +337,9 @@ test "whatever fails, a withdrawal is saved whole and once, and its old quote is
 test "a deposit that's retried within a day is recorded once" {
   with_server(() => {
     _ = add_contract(admin(), "A-1")
-    first = deposit(admin().with_header("idempotency-key", "k"), "A-1", "100")
+    first = deposit(under_key(admin(), "k"), "A-1", "100", on: "2027-03-01")
     move_clock(23h + 59m)
-    expect deposit(admin().with_header("idempotency-key", "k"), "A-1", "100").body == first.body
+    expect deposit(under_key(admin(), "k"), "A-1", "100", on: "2027-03-01").body == first.body
     expect admin().get("/contracts/A-1/deposits").int_at("items.size") == 1
   })
 }
@@ -383,8 +391,8 @@ test "the database refuses to rewrite a history" {
 
 // ## Valuations
 
-fn revalue(staff: TestClient, id: Str, value: Str, valued_on: Str = "2027-03-01") -> Reply {
-  staff.post("/contracts/{id}/valuations", "\{\"value\":{value},\"valued_on\":\"{valued_on}\"}")
+fn revalue(staff: TestClient, id: Str, value: Str, on: Str? = none) -> Reply {
+  staff.post("/contracts/{id}/valuations", change_body("value", value, "valued_on", on))
 }
 
 fn expect_refusal(reply: Reply, status: Int, code: Str) {
@@ -396,10 +404,10 @@ test "valuations are numbered and listed as they're recorded, whatever their dat
     staff = admin()
     for id in ["A-1", "A-2"] { _ = add_contract(staff, id) }
     path = "/contracts/A-1/valuations"
-    first = staff.post(path, `{"value":1000000000}`)
+    first = revalue(staff, "A-1", "1000000000")
     expect first.status() == 201
     expect first.body == `{"number":1,"valued_on":"2027-03-01","value":1000000000.00}`
-    second = revalue(staff, "A-1", "0", "2019-06-15")
+    second = revalue(staff, "A-1", "0", on: "2019-06-15")
     expect second.body == `{"number":2,"valued_on":"2019-06-15","value":0.00}`
 
     kill()
@@ -415,14 +423,14 @@ test "a bad valuation is refused, and saves nothing" {
   with_server(() => {
     staff = admin()
     add_example(staff)
-    _ = staff.post("/contracts/A-1/withdrawals", `{"gross":1,"taken_on":"2026-11-30"}`)
+    _ = withdraw(staff, "A-1", "1", on: "2026-11-30")
     for value in ["-0.01", "0.001", "1000000000.01", "null"] {
       expect revalue(staff, "A-1", value).status() == 400
     }
 
-    expect_refusal(revalue(staff, "A-1", "1", "2027-03-02"), 422, "in_future")
-    expect_refusal(revalue(staff, "A-1", "1", "2019-06-14"), 422, "before_issue")
-    expect_refusal(revalue(staff, "A-1", "1", "2026-11-29"), 409, "before_last_withdrawal")
+    expect_refusal(revalue(staff, "A-1", "1", on: "2027-03-02"), 422, "in_future")
+    expect_refusal(revalue(staff, "A-1", "1", on: "2019-06-14"), 422, "before_issue")
+    expect_refusal(revalue(staff, "A-1", "1", on: "2026-11-29"), 409, "before_last_withdrawal")
     expect revalue(staff, "A-2", "1").status() == 404
     expect staff.get("/contracts/A-1/valuations").int_at("items.size") == 0
   })
@@ -438,12 +446,11 @@ test "a colleague's retry gets the first reply, and a client's key gets none of 
   with_server(() => {
     (boss, ann, bo) = (admin(), add_staff("ann"), add_staff("bo"))
     add_example(boss)
-    (path, body) = ("/contracts/A-1/withdrawals", `{"gross":4000,"taken_on":"2026-12-01"}`)
-    first = under_key(ann, "w-1").post(path, body)
+    first = withdraw(under_key(ann, "w-1"), "A-1", "4000", on: "2026-12-01")
     expect first.status() == 201 and first.int_at("number") == 1
     expect first.json_at("free") == "1500.00" and first.json_at("charge") == "75.00"
     for colleague in [bo, boss] {
-      again = under_key(colleague, "w-1").post(path, body)
+      again = withdraw(under_key(colleague, "w-1"), "A-1", "4000", on: "2026-12-01")
       expect again.status() == 201 and again.body == first.body
     }
 
@@ -451,9 +458,10 @@ test "a colleague's retry gets the first reply, and a client's key gets none of 
     expect other.status() == 409 and other.text_at("code") == "key_reused"
 
     tool = with_key("planner", add_client(boss, "planner").text_at("key"))
-    refused = under_key(tool, "w-1").post(path, body)
-    expect refused.status() == 401 and refused.body == tool.post(path, body).body
-    expect boss.get(path).int_at("items.size") == 1
+    refused = withdraw(under_key(tool, "w-1"), "A-1", "4000", on: "2026-12-01")
+    expect refused.status() == 401
+    expect refused.body == withdraw(tool, "A-1", "4000", on: "2026-12-01").body
+    expect boss.get("/contracts/A-1/withdrawals").int_at("items.size") == 1
   })
 }
 
@@ -524,17 +532,16 @@ test "a first reply is kept for a day, through a restart, a later draw and its s
   with_server(() => {
     (boss, ann) = (admin(), add_staff("ann"))
     _ = add_contract(boss, "A-1")
-    (path, body) = ("/contracts/A-1/deposits", `{"amount":100}`)
-    first = under_key(ann, "k").post(path, body)
+    first = deposit(under_key(ann, "k"), "A-1", "100")
     expect withdraw(boss, "A-1", "100").status() == 201
     expect boss.delete("/staff/{boss.get("/staff").text_at("items.1.id")}").status() == 204
     kill()
     start([])
 
     move_clock(23h + 59m)
-    expect under_key(admin(), "k").post(path, body).body == first.body
+    expect deposit(under_key(admin(), "k"), "A-1", "100").body == first.body
     move_clock(2m)
-    expect under_key(admin(), "k").post(path, body).int_at("number") == 2
+    expect deposit(under_key(admin(), "k"), "A-1", "100").int_at("number") == 2
   })
 }
 
@@ -575,8 +582,9 @@ test "a change refuses any name in its query, even in a retry or with a bad body
 
 // ## Quotes
 
-fn quote(client: TestClient, id: Str, gross: Str) -> Reply {
-  client.get("/contracts/{id}/quote?gross={gross}")
+fn quote(client: TestClient, id: Str, gross: Str, on: Str? = none) -> Reply {
+  path = "/contracts/{id}/quote?gross={gross}"
+  client.get(if on is some(day) { "{path}&on={day}" } else { path })
 }
 
 test "a quote saves nothing, and says what the withdrawal then costs" {
@@ -603,7 +611,7 @@ test "a quote that can't be given says why" {
     }
 
     expect quote(staff, "A-1", "15000.01").contains("over_balance")
-    expect quote(staff, "A-1", "1&on=2019-06-14").contains("before_issue")
+    expect quote(staff, "A-1", "1", on: "2019-06-14").contains("before_issue")
     expect quote(staff, "A-2", "1").status() == 404
     expect quote(anonymous(), "A-1", "1").status() == 401
   })
@@ -614,9 +622,15 @@ test "a quote with a misspelled date is refused, even if the right one is kept" 
     boss = admin()
     add_example(boss)
     for asker in [copy boss, with_key("planner", add_client(boss, "planner").text_at("key"))] {
-      expect_unknown_name(quote(asker, "A-1", "12000&taken_on=2030-01-01"), "taken_on")
-      expect quote(asker, "A-1", "12000&on=2030-01-01").json_at("charge") == "25.00"
-      expect_unknown_name(quote(asker, "A-1", "12000&on=2030-01-01&date=2030-01-01"), "date")
+      expect_unknown_name(
+        asker.get("/contracts/A-1/quote?gross=12000&taken_on=2030-01-01"),
+        "taken_on",
+      )
+      expect quote(asker, "A-1", "12000", on: "2030-01-01").json_at("charge") == "25.00"
+      expect_unknown_name(
+        asker.get("/contracts/A-1/quote?gross=12000&on=2030-01-01&date=2030-01-01"),
+        "date",
+      )
     }
   })
 }
@@ -698,9 +712,9 @@ test "yesterday's quote isn't given on an anniversary" {
   with_server(() => {
     staff = admin()
     _ = add_contract(staff, "A-1", free_rate: "0", schedule: "[0.07, 0.06]")
-    _ = deposit(staff, "A-1", "100", "2026-03-02")
+    _ = deposit(staff, "A-1", "100", on: "2026-03-02")
     expect quote(staff, "A-1", "100").json_at("charge") == "7.00"
-    expect quote(staff, "A-1", "100&on=2028-03-02").json_at("charge") == "0.00"
+    expect quote(staff, "A-1", "100", on: "2028-03-02").json_at("charge") == "0.00"
     wait(15h)
     expect quote(admin(), "A-1", "100").json_at("charge") == "6.00"
   })
@@ -750,11 +764,7 @@ fn overtaken(held: fn() -> Reply, change: fn() -> Reply, status: Int) -> Reply {
   reply
 }
 
-// Asks for a quote on A-1, and holds it inside its snapshot until `change` has been answered.
-fn overtaken_quote(staff: TestClient, gross: Str, change: fn() -> Reply) -> Reply {
-  overtaken_read(() => quote(staff, "A-1", gross), change)
-}
-
+// Makes a read, and holds it inside its snapshot until `change` has been answered.
 fn overtaken_read(held: fn() -> Reply, change: fn() -> Reply, status: Int = 201) -> Reply {
   with db.Pool = db.new_pool(), Db = test_db.of_scene() {
     // This has a snapshot wait for a lock as it reads a deposit. Nothing else waits for it.
@@ -773,7 +783,7 @@ test "the route doesn't send a quote that a deposit overtook" {
   with_server(() => {
     staff = admin()
     add_two_layers(staff, "A-1")
-    reply = overtaken_quote(staff, "2000", () => deposit(staff, "A-1", "1000"))
+    reply = overtaken_read(() => quote(staff, "A-1", "2000"), () => deposit(staff, "A-1", "1000"))
     expect reply.json_at("charge") == "12.00"
   })
 }
@@ -782,7 +792,7 @@ test "the route doesn't send a quote that a withdrawal overtook" {
   with_server(() => {
     staff = admin()
     add_two_layers(staff, "A-1")
-    reply = overtaken_quote(staff, "2000", () => withdraw(staff, "A-1", "1500"))
+    reply = overtaken_read(() => quote(staff, "A-1", "2000"), () => withdraw(staff, "A-1", "1500"))
     expect reply.json_at("charge") == "60.00"
   })
 }
@@ -792,7 +802,9 @@ test "the route neither gives nor refuses a quote by a value that a valuation ov
   with_server(() => {
     staff = admin()
     add_two_layers(staff, "A-1")
-    expect overtaken_quote(staff, gross, () => revalue(staff, "A-1", value)).status() == status
+    expect overtaken_read(() => quote(staff, "A-1", gross), () => revalue(staff, "A-1", value))
+        .status()
+      == status
   })
 }
 
@@ -800,7 +812,7 @@ test "the route doesn't refuse a quote for want of a deposit that overtook it" {
   with_server(() => {
     staff = admin()
     add_two_layers(staff, "A-1")
-    reply = overtaken_quote(staff, "16000", () => deposit(staff, "A-1", "1000"))
+    reply = overtaken_read(() => quote(staff, "A-1", "16000"), () => deposit(staff, "A-1", "1000"))
     expect reply.status() == 200 and reply.json_at("charge") == "608.00"
   })
 }
@@ -829,8 +841,8 @@ test "while withdrawals and quotes race, no quote is older than a withdrawal tha
 // 100,000 is paid in, and 80,000 is taken out in the contract year that ends on 2025-01-14.
 fn add_mostly_withdrawn(staff: TestClient) {
   expect add_contract(staff, "B-1", issued_on: "2020-01-15").status() == 201
-  expect deposit(staff, "B-1", "100000", "2020-01-15").status() == 201
-  taken = staff.post("/contracts/B-1/withdrawals", `{"gross":80000,"taken_on":"2024-03-01"}`)
+  expect deposit(staff, "B-1", "100000", on: "2020-01-15").status() == 201
+  taken = withdraw(staff, "B-1", "80000", on: "2024-03-01")
   expect taken.json_at("free") == "10000.00" and taken.json_at("charge") == "3500.00"
   expect_draw(taken, "70000.00", "0.050000")
 }
@@ -848,14 +860,14 @@ test "premium that's drawn stops counting toward the allowance at the next anniv
   with_server(() => {
     staff = admin()
     add_mostly_withdrawn(staff)
-    quoted = quote(staff, "B-1", "10000&on=2025-01-15")
+    quoted = quote(staff, "B-1", "10000", on: "2025-01-15")
     expect_cost(quoted, "3000.00", "350.00")
     expect_draw(quoted, "7000.00", "0.050000")
     expect quoted.json_at("net") == "9650.00"
 
-    expect deposit(staff, "B-1", "20000.09", "2024-06-01").status() == 201
-    expect_cost(quote(staff, "B-1", "10000&on=2025-01-14"), "2000.00", "400.00")
-    expect_cost(quote(staff, "B-1", "10000&on=2025-01-15"), "5000.00", "250.00")
+    expect deposit(staff, "B-1", "20000.09", on: "2024-06-01").status() == 201
+    expect_cost(quote(staff, "B-1", "10000", on: "2025-01-14"), "2000.00", "400.00")
+    expect_cost(quote(staff, "B-1", "10000", on: "2025-01-15"), "5000.00", "250.00")
   })
 }
 
@@ -871,24 +883,23 @@ test "a contract that has had more than its allowance has none left, and goes on
       )
     }
 
-    path = "/contracts/B-1/withdrawals"
-    expect_cost(quote(staff, "B-1", "1000&on=2025-04-01"), "0.00", "50.00")
-    taken = staff.post(path, `{"gross":1000,"taken_on":"2025-04-01"}`)
+    expect_cost(quote(staff, "B-1", "1000", on: "2025-04-01"), "0.00", "50.00")
+    taken = withdraw(staff, "B-1", "1000", on: "2025-04-01")
     expect taken.json_at("free") == "0.00" and taken.json_at("charge") == "50.00"
-    expect staff.get(path).json_at("items.1")
+    expect staff.get("/contracts/B-1/withdrawals").json_at("items.1")
       == `{"number":2,"taken_on":"2025-03-01","gross":10000.00,"free":10000.00,"draws":[],"earnings":0.00,"charge":0.00,"surrender":false}`
 
-    next_year = quote(staff, "B-1", "5000&on=2026-01-15")
+    next_year = quote(staff, "B-1", "5000", on: "2026-01-15")
     expect_cost(next_year, "2900.00", "84.00")
     expect_draw(next_year, "2100.00", "0.040000")
 
     // New premium has to make up the excess before any of it is free.
-    expect deposit(staff, "B-1", "70010", "2025-05-01").status() == 201
-    expect quote(staff, "B-1", "1000&on=2025-05-01").json_at("allowance_left") == "1.00"
+    expect deposit(staff, "B-1", "70010", on: "2025-05-01").status() == 201
+    expect quote(staff, "B-1", "1000", on: "2025-05-01").json_at("allowance_left") == "1.00"
 
     // Voiding that premium brings the excess back.
-    expect staff.post("/contracts/B-1/deposits/2/void", "").status() == 200
-    expect quote(staff, "B-1", "1000&on=2025-05-01").json_at("allowance_left") == "0.00"
+    expect void(staff, "B-1", 2).status() == 200
+    expect quote(staff, "B-1", "1000", on: "2025-05-01").json_at("allowance_left") == "0.00"
   })
 }
 
@@ -910,8 +921,8 @@ test "a gain can be withdrawn from the day of its valuation, and comes last and 
   with_server(() => {
     staff = admin()
     add_example(staff)
-    _ = revalue(staff, "A-1", "18000", "2026-11-30")
-    quoted = quote(staff, "A-1", "17000&on=2026-12-01")
+    _ = revalue(staff, "A-1", "18000", on: "2026-11-30")
+    quoted = quote(staff, "A-1", "17000", on: "2026-12-01")
     expect_fields(quoted, [
       ("account_value", "18000.00"),
       ("valued_on", `"2026-11-30"`),
@@ -919,9 +930,9 @@ test "a gain can be withdrawn from the day of its valuation, and comes last and 
     ])
     expect_draws(quoted, [("10000.00", "0.030000"), ("5000.00", "0.070000")])
     expect_fields(quoted, [("earnings", "500.00"), ("charge", "650.00"), ("net", "16350.00")])
-    expect_refusal(quote(staff, "A-1", "18000.01&on=2026-12-01"), 409, "over_balance")
-    expect_refusal(quote(staff, "A-1", "17000&on=2026-11-29"), 409, "over_balance")
-    expect_fields(surrender_quote(staff, "2026-12-01"), [
+    expect_refusal(quote(staff, "A-1", "18000.01", on: "2026-12-01"), 409, "over_balance")
+    expect_refusal(quote(staff, "A-1", "17000", on: "2026-11-29"), 409, "over_balance")
+    expect_fields(surrender_quote(staff, "A-1", on: "2026-12-01"), [
       ("earnings", "1500.00"),
       ("net", "17350.00"),
     ])
@@ -932,33 +943,33 @@ test "a loss drops a kept quote, and limits what can be withdrawn" {
   with_server(() => {
     staff = admin()
     add_example(staff)
-    expect quote(staff, "A-1", "12000&on=2026-12-01").status() == 200
-    _ = revalue(staff, "A-1", "9000", "2026-11-30")
-    expect_refusal(quote(staff, "A-1", "12000&on=2026-12-01"), 409, "over_balance")
+    expect quote(staff, "A-1", "12000", on: "2026-12-01").status() == 200
+    _ = revalue(staff, "A-1", "9000", on: "2026-11-30")
+    expect_refusal(quote(staff, "A-1", "12000", on: "2026-12-01"), 409, "over_balance")
     expect_refusal(withdraw(staff, "A-1", "9000.01"), 409, "over_balance")
     expect_draw(withdraw(staff, "A-1", "9000"), "7500.00", "0.030000")
   })
 }
 
-fn value_on(staff: TestClient, day: Str) -> Text {
-  quote(staff, "A-1", "1&on={day}").json_at("account_value")
+fn value_on(staff: TestClient, id: Str, day: Str) -> Text {
+  quote(staff, id, "1", on: day).json_at("account_value")
 }
 
 test "the account value goes by dates, and within a day by the order of recording" {
   with_server(() => {
     staff = admin()
     add_example(staff)
-    _ = revalue(staff, "A-1", "18000", "2026-11-30")
-    _ = deposit(staff, "A-1", "1000", "2026-11-01")
-    _ = revalue(staff, "A-1", "14000", "2026-10-31")
-    _ = deposit(staff, "A-1", "200", "2026-11-30")
-    expect value_on(staff, "2026-11-29") == "15000.00"
-    expect value_on(staff, "2026-11-30") == "18200.00"
+    _ = revalue(staff, "A-1", "18000", on: "2026-11-30")
+    _ = deposit(staff, "A-1", "1000", on: "2026-11-01")
+    _ = revalue(staff, "A-1", "14000", on: "2026-10-31")
+    _ = deposit(staff, "A-1", "200", on: "2026-11-30")
+    expect value_on(staff, "A-1", "2026-11-29") == "15000.00"
+    expect value_on(staff, "A-1", "2026-11-30") == "18200.00"
 
-    _ = staff.post("/contracts/A-1/withdrawals", `{"gross":500,"taken_on":"2026-11-30"}`)
-    expect value_on(staff, "2026-11-30") == "17700.00"
-    _ = revalue(staff, "A-1", "16000", "2026-11-30")
-    expect value_on(staff, "2026-11-30") == "16000.00"
+    _ = withdraw(staff, "A-1", "500", on: "2026-11-30")
+    expect value_on(staff, "A-1", "2026-11-30") == "17700.00"
+    _ = revalue(staff, "A-1", "16000", on: "2026-11-30")
+    expect value_on(staff, "A-1", "2026-11-30") == "16000.00"
   })
 }
 
@@ -967,10 +978,10 @@ test "a contract shows today's account value, and the date that it rests on" {
     staff = admin()
     expect add_contract(staff, "A-1", schedule: "[0.07]").body
       == `{"id":"A-1","issued_on":"2019-06-15","free_rate":0.100000,"schedule":[0.070000],"account_value":0.00,"valued_on":null,"needs_valuation":false,"surrendered_on":null}`
-    _ = deposit(staff, "A-1", "100", "2020-01-01")
+    _ = deposit(staff, "A-1", "100", on: "2020-01-01")
     expect_fields(staff.get("/contracts/A-1"), [("account_value", "100.00"), ("valued_on", "null")])
 
-    _ = revalue(staff, "A-1", "150", "2026-11-30")
+    _ = revalue(staff, "A-1", "150", on: "2026-11-30")
     _ = withdraw(staff, "A-1", "20")
     expect_fields(staff.get("/contracts/A-1"), [
       ("account_value", "130.00"),
@@ -983,14 +994,14 @@ test "drawn earnings don't come out of a later year's allowance" {
   with_server(() => {
     staff = admin()
     add_example(staff)
-    _ = revalue(staff, "A-1", "20000", "2025-06-01")
-    taken = staff.post("/contracts/A-1/withdrawals", `{"gross":18000,"taken_on":"2025-06-01"}`)
+    _ = revalue(staff, "A-1", "20000", on: "2025-06-01")
+    taken = withdraw(staff, "A-1", "18000", on: "2025-06-01")
     expect_draws(taken, [("10000.00", "0.050000"), ("5000.00", "0.070000")])
     expect_fields(taken, [("free", "1500.00"), ("earnings", "1500.00"), ("charge", "850.00")])
     expect staff.get("/contracts/A-1/withdrawals").json_at("items.0") == taken.body
 
-    _ = deposit(staff, "A-1", "10000", "2025-07-01")
-    quoted = surrender_quote(staff, "2025-07-01")
+    _ = deposit(staff, "A-1", "10000", on: "2025-07-01")
+    quoted = surrender_quote(staff, "A-1", on: "2025-07-01")
     expect_cost(quoted, "1000.00", "700.00")
     expect_draw(quoted, "10000.00", "0.070000")
     expect_fields(quoted, [("gross", "12000.00"), ("earnings", "1000.00")])
@@ -999,8 +1010,9 @@ test "drawn earnings don't come out of a later year's allowance" {
 
 // ## Surrender quotes
 
-fn surrender_quote(client: TestClient, on: Str) -> Reply {
-  client.get("/contracts/A-1/surrender-quote?on={on}")
+fn surrender_quote(client: TestClient, id: Str, on: Str? = none) -> Reply {
+  path = "/contracts/{id}/surrender-quote"
+  client.get(if on is some(day) { "{path}?on={day}" } else { path })
 }
 
 test "staff and keys get the quote for the whole account value, by no name but on" {
@@ -1008,7 +1020,7 @@ test "staff and keys get the quote for the whole account value, by no name but o
     boss = admin()
     add_example(boss)
     for asker in [copy boss, with_key("planner", add_client(boss, "planner").text_at("key"))] {
-      quoted = surrender_quote(asker, "2026-12-01")
+      quoted = surrender_quote(asker, "A-1", on: "2026-12-01")
       expect_fields(quoted, [
         ("gross", "15000.00"),
         ("account_value", "15000.00"),
@@ -1019,11 +1031,14 @@ test "staff and keys get the quote for the whole account value, by no name but o
         ("net", "14455.00"),
       ])
       expect_draws(quoted, [("10000.00", "0.030000"), ("3500.00", "0.070000")])
-      expect quoted.body == quote(asker, "A-1", "15000&on=2026-12-01").body
+      expect quoted.body == quote(asker, "A-1", "15000", on: "2026-12-01").body
 
       expect_unknown_name(asker.get("/contracts/A-1/surrender-quote?gross=1"), "gross")
-      expect_unknown_name(surrender_quote(asker, "soon&taken_on=2026-12-01"), "taken_on")
-      expect surrender_quote(asker, "soon").status() == 400
+      expect_unknown_name(
+        asker.get("/contracts/A-1/surrender-quote?on=soon&taken_on=2026-12-01"),
+        "taken_on",
+      )
+      expect surrender_quote(asker, "A-1", on: "soon").status() == 400
     }
   })
 }
@@ -1083,16 +1098,16 @@ test "a surrender quote can't be for a day before any entry, but may be for a fu
   with_server(() => {
     staff = admin()
     add_example(staff)
-    expect_refusal(surrender_quote(staff, "2019-06-14"), 422, "before_issue")
-    expect_refusal(surrender_quote(staff, "2025-04-30"), 409, "before_last_entry")
-    expect quote(staff, "A-1", "10000&on=2025-04-30").status() == 200
+    expect_refusal(surrender_quote(staff, "A-1", on: "2019-06-14"), 422, "before_issue")
+    expect_refusal(surrender_quote(staff, "A-1", on: "2025-04-30"), 409, "before_last_entry")
+    expect quote(staff, "A-1", "10000", on: "2025-04-30").status() == 200
 
-    _ = staff.post("/contracts/A-1/withdrawals", `{"gross":1,"taken_on":"2026-01-01"}`)
-    _ = revalue(staff, "A-1", "0", "2026-11-30")
-    expect_refusal(surrender_quote(staff, "2025-04-30"), 409, "before_last_withdrawal")
-    expect_refusal(surrender_quote(staff, "2026-11-29"), 409, "before_last_entry")
+    _ = withdraw(staff, "A-1", "1", on: "2026-01-01")
+    _ = revalue(staff, "A-1", "0", on: "2026-11-30")
+    expect_refusal(surrender_quote(staff, "A-1", on: "2025-04-30"), 409, "before_last_withdrawal")
+    expect_refusal(surrender_quote(staff, "A-1", on: "2026-11-29"), 409, "before_last_entry")
     for day in ["2026-11-30", "9999-12-31"] {
-      expect_fields(surrender_quote(staff, day), [
+      expect_fields(surrender_quote(staff, "A-1", on: day), [
         ("gross", "0.00"),
         ("draws", "[]"),
         ("net", "0.00"),
@@ -1106,7 +1121,7 @@ test "the route doesn't send a surrender quote that a valuation overtook" {
     staff = admin()
     add_example(staff)
     reply = overtaken_read(
-      () => surrender_quote(staff, "2027-03-01"),
+      () => surrender_quote(staff, "A-1", on: "2027-03-01"),
       () => revalue(staff, "A-1", "9000"),
     )
     expect reply.json_at("gross") == "9000.00"
@@ -1115,17 +1130,17 @@ test "the route doesn't send a surrender quote that a valuation overtook" {
 
 // ## Surrenders
 
-fn surrender(staff: TestClient, taken_on: Str) -> Reply {
-  staff.post("/contracts/A-1/surrender", "\{\"taken_on\":\"{taken_on}\"}")
+fn surrender(staff: TestClient, id: Str, on: Str? = none, gross: Str? = none) -> Reply {
+  staff.post("/contracts/{id}/surrender", change_body("gross", gross, "taken_on", on))
 }
 
 test "a surrender takes what's left after a loss, and closes the contract for good" {
   with_server(() => {
     (boss, ann) = (admin(), add_staff("ann"))
     add_example(boss)
-    valued = revalue(under_key(ann, "v-1"), "A-1", "9000", "2026-11-30")
-    expect surrender_quote(ann, "2026-12-01").json_at("charge") == "225.00"
-    taken = surrender(under_key(ann, "s-1"), "2026-12-01")
+    valued = revalue(under_key(ann, "v-1"), "A-1", "9000", on: "2026-11-30")
+    expect surrender_quote(ann, "A-1", on: "2026-12-01").json_at("charge") == "225.00"
+    taken = surrender(under_key(ann, "s-1"), "A-1", on: "2026-12-01")
     expect taken.status() == 201
     expect_fields(taken, [
       ("number", "1"),
@@ -1137,11 +1152,11 @@ test "a surrender takes what's left after a loss, and closes the contract for go
     expect_draw(taken, "7500.00", "0.030000")
 
     for _ in 0..2 {
-      expect surrender(under_key(boss, "s-1"), "2026-12-01").body == taken.body
-      expect revalue(under_key(boss, "v-1"), "A-1", "9000", "2026-11-30").body == valued.body
-      expect_refusal(surrender(under_key(boss, "v-1"), "2026-12-01"), 409, "key_reused")
+      expect surrender(under_key(boss, "s-1"), "A-1", on: "2026-12-01").body == taken.body
+      expect revalue(under_key(boss, "v-1"), "A-1", "9000", on: "2026-11-30").body == valued.body
+      expect_refusal(surrender(under_key(boss, "v-1"), "A-1", on: "2026-12-01"), 409, "key_reused")
       for day in ["2019-01-01", "2026-11-30", "2026-12-01", "2030-01-01"] {
-        expect_closed_on(boss, day)
+        expect_closed_on(boss, "A-1", day)
       }
 
       expect_fields(boss.get("/contracts/A-1"), [
@@ -1158,14 +1173,14 @@ test "a surrender takes what's left after a loss, and closes the contract for go
   })
 }
 
-fn expect_closed_on(staff: TestClient, day: Str) {
+fn expect_closed_on(staff: TestClient, id: Str, day: Str) {
   for reply in [
-    surrender(under_key(staff, "s-2"), day),
-    deposit(staff, "A-1", "1", day),
-    revalue(staff, "A-1", "1", day),
-    staff.post("/contracts/A-1/withdrawals", "\{\"gross\":0.01,\"taken_on\":\"{day}\"}"),
-    quote(staff, "A-1", "1000000000&on={day}"),
-    surrender_quote(staff, day),
+    surrender(under_key(staff, "s-2"), id, on: day),
+    deposit(staff, id, "1", on: day),
+    revalue(staff, id, "1", on: day),
+    withdraw(staff, id, "0.01", on: day),
+    quote(staff, id, "1000000000", on: day),
+    surrender_quote(staff, id, on: day),
   ] {
     expect_refusal(reply, 409, "surrendered")
   }
@@ -1175,14 +1190,14 @@ test "a surrender can't be dated before any entry, and may be for nothing" {
   with_server(() => {
     staff = admin()
     add_example(staff)
-    expect_refusal(surrender(staff, "2027-03-02"), 422, "in_future")
-    expect_refusal(surrender(staff, "2019-06-14"), 422, "before_issue")
-    expect_refusal(surrender(staff, "2025-04-30"), 409, "before_last_entry")
-    _ = revalue(staff, "A-1", "0", "2026-11-30")
-    expect_refusal(surrender(staff, "2026-11-29"), 409, "before_last_entry")
-    expect surrender(staff, "2026-11-30").body
+    expect_refusal(surrender(staff, "A-1", on: "2027-03-02"), 422, "in_future")
+    expect_refusal(surrender(staff, "A-1", on: "2019-06-14"), 422, "before_issue")
+    expect_refusal(surrender(staff, "A-1", on: "2025-04-30"), 409, "before_last_entry")
+    _ = revalue(staff, "A-1", "0", on: "2026-11-30")
+    expect_refusal(surrender(staff, "A-1", on: "2026-11-29"), 409, "before_last_entry")
+    expect surrender(staff, "A-1", on: "2026-11-30").body
       == `{"number":1,"taken_on":"2026-11-30","gross":0.00,"free":0.00,"draws":[],"earnings":0.00,"charge":0.00,"surrender":true}`
-    expect_closed_on(staff, "2026-11-30")
+    expect_closed_on(staff, "A-1", "2026-11-30")
   })
 }
 
@@ -1190,8 +1205,8 @@ test "a surrender may be for more than any withdrawal" {
   with_server(() => {
     staff = admin()
     add_example(staff)
-    _ = deposit(staff, "A-1", "1000000000", "2026-01-01")
-    taken = surrender(staff, "2026-12-01")
+    _ = deposit(staff, "A-1", "1000000000", on: "2026-01-01")
+    taken = surrender(staff, "A-1", on: "2026-12-01")
     expect_fields(taken, [
       ("gross", "1000015000.00"),
       ("free", "100001500.00"),
@@ -1228,7 +1243,7 @@ test "a key can't record a surrender, or record or list valuations" {
     boss = admin()
     add_example(boss)
     tool = with_key("planner", add_client(boss, "planner").text_at("key"))
-    expect surrender(tool, "2026-12-01").status() == 401
+    expect surrender(tool, "A-1", on: "2026-12-01").status() == 401
     expect revalue(tool, "A-1", "1").status() == 401
     expect tool.get("/contracts/A-1/valuations").status() == 401
     expect count_entries() == 2
@@ -1248,10 +1263,16 @@ test "a change that races a surrender is paid out with it, or is refused" {
     add_example(staff)
     path = "/contracts/A-1/{entries}"
     if is_surrender_first {
-      late = overtaken_change(() => staff.post(path, body), () => surrender(staff, "2027-03-01"))
+      late = overtaken_change(
+        () => staff.post(path, body),
+        () => surrender(staff, "A-1", on: "2027-03-01"),
+      )
       expect_refusal(late, 409, "surrendered")
     } else {
-      late = overtaken_change(() => surrender(staff, "2027-03-01"), () => staff.post(path, body))
+      late = overtaken_change(
+        () => surrender(staff, "A-1", on: "2027-03-01"),
+        () => staff.post(path, body),
+      )
       expect late.json_at("gross") == gross
     }
 
@@ -1263,7 +1284,7 @@ test "of several surrenders at the same moment, one is recorded" {
   with_server(() => {
     staff = admin()
     add_example(staff)
-    replies = tasks.map_index(3, _ => surrender(staff, "2026-12-01"))
+    replies = tasks.map_index(3, _ => surrender(staff, "A-1", on: "2026-12-01"))
     expect replies.count(reply => reply.status() == 201) == 1
     expect replies.count(reply => reply.status() == 409 and reply.contains("surrendered")) == 2
   })
@@ -1274,7 +1295,7 @@ test "the route doesn't send either kind of quote that a surrender overtook" {
   with_server(() => {
     staff = admin()
     add_example(staff)
-    reply = overtaken_read(() => staff.get(path), () => surrender(staff, "2027-03-01"))
+    reply = overtaken_read(() => staff.get(path), () => surrender(staff, "A-1", on: "2027-03-01"))
     expect_refusal(reply, 409, "surrendered")
   })
 }
@@ -1284,14 +1305,15 @@ test "whatever fails, a surrender is saved whole and once, and its old quote isn
   with_server(() => {
     staff = admin()
     add_example(staff)
-    expect surrender_quote(staff, "2026-12-01").status() == 200
-    first = simulate(() => surrender(under_key(staff, "k"), "2026-12-01"))
+    expect surrender_quote(staff, "A-1", on: "2026-12-01").status() == 200
+    first = simulate(() => surrender(under_key(staff, "k"), "A-1", on: "2026-12-01"))
 
     is_saved = staff.get("/contracts/A-1").json_at("surrendered_on") != "null"
     expect is_saved or first.end is not :status(201)
-    expect surrender_quote(staff, "2026-12-01").status() == if is_saved { 409 } else { 200 }
+    expect surrender_quote(staff, "A-1", on: "2026-12-01").status()
+      == if is_saved { 409 } else { 200 }
 
-    again = surrender(under_key(staff, "k"), "2026-12-01")
+    again = surrender(under_key(staff, "k"), "A-1", on: "2026-12-01")
     expect_fields(again, [("number", "1"), ("gross", "15000.00"), ("charge", "545.00")])
     expect staff.get("/contracts/A-1/deposits").json_at("items.1.drawn") == "3500.00"
   })
@@ -1309,36 +1331,40 @@ test "a database from before valuations keeps its withdrawals, and its contracts
     staff = admin()
     expect staff.get("/contracts/A-1/withdrawals").json_at("items.0")
       == `{"number":1,"taken_on":"2020-01-01","gross":100.00,"free":100.00,"draws":[],"earnings":0.00,"charge":0.00,"surrender":false}`
-    expect_fields(surrender(staff, "2026-12-01"), [("number", "2"), ("gross", "900.00")])
+    expect_fields(surrender(staff, "A-1", on: "2026-12-01"), [("number", "2"), ("gross", "900.00")])
   })
 }
 
 // ## Surrenders for an agreed gross
 
-fn surrender_for(staff: TestClient, gross: Str, taken_on: Str = "2026-12-01") -> Reply {
-  staff.post("/contracts/A-1/surrender", "\{\"gross\":{gross},\"taken_on\":\"{taken_on}\"}")
-}
-
 test "a mistyped valuation doesn't close a contract for less than was agreed" {
   with_server(() => {
     staff = admin()
     add_example(staff)
-    _ = revalue(staff, "A-1", "1500", "2026-12-01")
+    _ = revalue(staff, "A-1", "1500", on: "2026-12-01")
     retrying = under_key(staff, "s-1")
-    expect_refusal(surrender_for(retrying, "15000"), 409, "gross_differs")
+    expect_refusal(
+      surrender(retrying, "A-1", on: "2026-12-01", gross: "15000"),
+      409,
+      "gross_differs",
+    )
     expect staff.get("/contracts/A-1").json_at("surrendered_on") == "null"
     for gross in ["-1", "1.001", "null", `""`] {
-      refused = surrender_for(staff, gross)
+      refused = surrender(staff, "A-1", on: "2026-12-01", gross: gross)
       expect refused.status() == 400 and refused.text_at("field") == "gross"
     }
 
-    _ = revalue(staff, "A-1", "15000", "2026-12-01")
-    taken = surrender_for(retrying, "15000")
+    _ = revalue(staff, "A-1", "15000", on: "2026-12-01")
+    taken = surrender(retrying, "A-1", on: "2026-12-01", gross: "15000")
     expect taken.status() == 201 and taken.json_at("charge") == "545.00"
-    expect surrender_for(retrying, "15000.00").body == taken.body
-    expect_refusal(surrender_for(retrying, "1500"), 409, "key_reused")
-    expect_refusal(surrender(retrying, "2026-12-01"), 409, "key_reused")
-    expect_refusal(surrender_for(under_key(staff, "s-2"), "15000"), 409, "surrendered")
+    expect surrender(retrying, "A-1", on: "2026-12-01", gross: "15000.00").body == taken.body
+    expect_refusal(surrender(retrying, "A-1", on: "2026-12-01", gross: "1500"), 409, "key_reused")
+    expect_refusal(surrender(retrying, "A-1", on: "2026-12-01"), 409, "key_reused")
+    expect_refusal(
+      surrender(under_key(staff, "s-2"), "A-1", on: "2026-12-01", gross: "15000"),
+      409,
+      "surrendered",
+    )
   })
 }
 
@@ -1346,12 +1372,12 @@ test "an agreed gross may be more than any withdrawal" {
   with_server(() => {
     staff = admin()
     add_example(staff)
-    _ = deposit(staff, "A-1", "1000000000", "2026-01-01")
+    _ = deposit(staff, "A-1", "1000000000", on: "2026-01-01")
     for gross in ["0", "1000015000.01", "5001000000000"] {
-      expect_refusal(surrender_for(staff, gross), 409, "gross_differs")
+      expect_refusal(surrender(staff, "A-1", on: "2026-12-01", gross: gross), 409, "gross_differs")
     }
 
-    taken = surrender_for(staff, "1000015000")
+    taken = surrender(staff, "A-1", on: "2026-12-01", gross: "1000015000")
     expect taken.status() == 201 and taken.json_at("charge") == "63000545.00"
   })
 }
@@ -1360,19 +1386,23 @@ test "every other refusal comes ahead of a gross that differs, and the gross may
   with_server(() => {
     staff = admin()
     add_example(staff)
-    _ = withdraw_on(staff, "1", "2026-01-01")
-    _ = revalue(staff, "A-1", "9000", "2026-11-30")
-    expect void(staff, 2).status() == 200
-    expect_refusal(surrender_for(staff, "1", "2027-03-02"), 422, "in_future")
-    expect_refusal(surrender_for(staff, "1", "2019-06-14"), 422, "before_issue")
-    expect_refusal(surrender_for(staff, "1", "2025-12-31"), 409, "before_last_withdrawal")
-    expect_refusal(surrender_for(staff, "1", "2026-11-29"), 409, "before_last_entry")
-    expect_refusal(surrender_for(staff, "1"), 409, "needs_valuation")
+    _ = withdraw(staff, "A-1", "1", on: "2026-01-01")
+    _ = revalue(staff, "A-1", "9000", on: "2026-11-30")
+    expect void(staff, "A-1", 2).status() == 200
+    expect_refusal(surrender(staff, "A-1", on: "2027-03-02", gross: "1"), 422, "in_future")
+    expect_refusal(surrender(staff, "A-1", on: "2019-06-14", gross: "1"), 422, "before_issue")
+    expect_refusal(
+      surrender(staff, "A-1", on: "2025-12-31", gross: "1"),
+      409,
+      "before_last_withdrawal",
+    )
+    expect_refusal(surrender(staff, "A-1", on: "2026-11-29", gross: "1"), 409, "before_last_entry")
+    expect_refusal(surrender(staff, "A-1", on: "2026-12-01", gross: "1"), 409, "needs_valuation")
 
-    _ = revalue(staff, "A-1", "0", "2026-11-30")
-    expect_refusal(surrender_for(staff, "0.01"), 409, "gross_differs")
-    expect surrender_for(staff, "0").status() == 201
-    expect_refusal(surrender_for(staff, "1"), 409, "surrendered")
+    _ = revalue(staff, "A-1", "0", on: "2026-11-30")
+    expect_refusal(surrender(staff, "A-1", on: "2026-12-01", gross: "0.01"), 409, "gross_differs")
+    expect surrender(staff, "A-1", on: "2026-12-01", gross: "0").status() == 201
+    expect_refusal(surrender(staff, "A-1", on: "2026-12-01", gross: "1"), 409, "surrendered")
   })
 }
 
@@ -1389,9 +1419,9 @@ test "whatever overtakes it, a surrender takes just the gross that it names, or 
   with_server(() => {
     staff = admin()
     add_example(staff)
-    agreed = surrender_quote(staff, "2027-03-01").json_at("gross")
+    agreed = surrender_quote(staff, "A-1", on: "2027-03-01").json_at("gross")
     late = overtaken_change(
-      () => surrender_for(staff, agreed, "2027-03-01"),
+      () => surrender(staff, "A-1", on: "2027-03-01", gross: agreed),
       () => staff.post("/contracts/A-1/{path}", body),
       status,
     )
@@ -1410,17 +1440,17 @@ test "whatever overtakes it, a surrender takes just the gross that it names, or 
 
 // ## Voids
 
-fn void(staff: TestClient, number: Int) -> Reply {
-  staff.post("/contracts/A-1/deposits/{number}/void", "")
+fn void(staff: TestClient, id: Str, number: Int) -> Reply {
+  staff.post("/contracts/{id}/deposits/{number}/void", "")
 }
 
 test "a voided deposit stays in the list, and leaves the account value and the quotes" {
   with_server(() => {
     staff = admin()
     add_example(staff)
-    expect quote(staff, "A-1", "4000&on=2026-12-01").json_at("charge") == "75.00"
+    expect quote(staff, "A-1", "4000", on: "2026-12-01").json_at("charge") == "75.00"
     was = staff.get("/contracts/A-1/deposits").json_at("items.1")
-    voided = void(staff, 2)
+    voided = void(staff, "A-1", 2)
     expect voided.status() == 200
     expect_fields(voided, [("number", "2"), ("amount", "5000.00"), ("voided", "true")])
     expect voided.body == was.replace("false", "true")
@@ -1431,10 +1461,10 @@ test "a voided deposit stays in the list, and leaves the account value and the q
         ("items.1", voided.body),
       ])
       expect staff.get("/contracts/A-1").json_at("account_value") == "10000.00"
-      quoted = quote(staff, "A-1", "4000&on=2026-12-01")
+      quoted = quote(staff, "A-1", "4000", on: "2026-12-01")
       expect_fields(quoted, [("free", "1000.00"), ("charge", "90.00")])
       expect_draw(quoted, "3000.00", "0.030000")
-      expect_refusal(quote(staff, "A-1", "10000.01&on=2026-12-01"), 409, "over_balance")
+      expect_refusal(quote(staff, "A-1", "10000.01", on: "2026-12-01"), 409, "over_balance")
       kill()
       start([])
     }
@@ -1446,12 +1476,12 @@ test "a mistyped deposit is voided and recorded afresh, and its retry doesn't re
     staff = admin()
     add_example(staff)
     retrying = under_key(staff, "d-1")
-    mistyped = deposit(retrying, "A-1", "50000", "2026-11-01")
-    expect void(retrying, 3).status() == 200
-    expect deposit(retrying, "A-1", "50000", "2026-11-01").body == mistyped.body
-    expect deposit(staff, "A-1", "5000", "2026-11-01").int_at("number") == 4
+    mistyped = deposit(retrying, "A-1", "50000", on: "2026-11-01")
+    expect void(retrying, "A-1", 3).status() == 200
+    expect deposit(retrying, "A-1", "50000", on: "2026-11-01").body == mistyped.body
+    expect deposit(staff, "A-1", "5000", on: "2026-11-01").int_at("number") == 4
 
-    taken = surrender(staff, "2026-12-01")
+    taken = surrender(staff, "A-1", on: "2026-12-01")
     expect_fields(taken, [("gross", "20000.00"), ("free", "2000.00"), ("charge", "860.00")])
     expect_draws(taken, [
       ("10000.00", "0.030000"),
@@ -1466,8 +1496,8 @@ test "once the oldest deposit is voided, the next is drawn first" {
   with_server(() => {
     staff = admin()
     add_example(staff)
-    expect void(staff, 1).status() == 200
-    quoted = quote(staff, "A-1", "5000&on=2026-12-01")
+    expect void(staff, "A-1", 1).status() == 200
+    quoted = quote(staff, "A-1", "5000", on: "2026-12-01")
     expect_fields(quoted, [("free", "500.00"), ("draws.0.deposit", "2"), ("charge", "315.00")])
     expect_draw(quoted, "4500.00", "0.070000")
   })
@@ -1477,10 +1507,10 @@ test "a deposit that was paid after a withdrawal can be voided" {
   with_server(() => {
     staff = admin()
     add_example(staff)
-    _ = staff.post("/contracts/A-1/withdrawals", `{"gross":4000,"taken_on":"2026-07-01"}`)
-    _ = deposit(staff, "A-1", "20000", "2026-11-01")
-    expect void(staff, 3).status() == 200
-    quoted = quote(staff, "A-1", "1000&on=2026-12-01")
+    _ = withdraw(staff, "A-1", "4000", on: "2026-07-01")
+    _ = deposit(staff, "A-1", "20000", on: "2026-11-01")
+    expect void(staff, "A-1", 3).status() == 200
+    quoted = quote(staff, "A-1", "1000", on: "2026-12-01")
     expect quoted.json_at("account_value") == "11000.00"
     expect_cost(quoted, "0.00", "30.00")
   })
@@ -1490,15 +1520,15 @@ test "a voided deposit holds up no surrender, after which only its own void can 
   with_server(() => {
     staff = admin()
     add_example(staff)
-    voided = void(staff, 2)
-    taken = surrender(staff, "2025-04-30")
+    voided = void(staff, "A-1", 2)
+    taken = surrender(staff, "A-1", on: "2025-04-30")
     expect taken.status() == 201
     expect_fields(taken, [("gross", "10000.00"), ("free", "1000.00"), ("charge", "450.00")])
     expect_draw(taken, "9000.00", "0.050000")
 
-    expect void(staff, 2).body == voided.body
-    expect_refusal(void(staff, 1), 409, "surrendered")
-    expect void(staff, 3).status() == 404
+    expect void(staff, "A-1", 2).body == voided.body
+    expect_refusal(void(staff, "A-1", 1), 409, "surrendered")
+    expect void(staff, "A-1", 3).status() == 404
   })
 }
 
@@ -1511,18 +1541,18 @@ test "a void that's malformed or from a key changes nothing, and a colleague's g
       expect boss.post("/contracts/A-1/deposits/{number}/void", "").status() == 404
     }
 
-    expect boss.post("/contracts/A-2/deposits/2/void", "").status() == 404
+    expect void(boss, "A-2", 2).status() == 404
     path = "/contracts/A-1/deposits/2/void"
     expect_unknown_name(boss.post(path, `{"amount": 100}`), "amount")
     expect_unknown_name(boss.post("{path}?on=2026-12-01", ""), "on")
     expect boss.post(path, "[1]").status() == 400
 
     tool = with_key("planner", add_client(boss, "planner").text_at("key"))
-    refused = void(tool, 2)
+    refused = void(tool, "A-1", 2)
     expect refused.status() == 401 and refused.body == deposit(tool, "A-1", "1").body
     expect boss.get("/contracts/A-1/deposits").body == listed
 
-    (first, second) = (void(boss, 2), ann.post(path, "\{}"))
+    (first, second) = (void(boss, "A-1", 2), ann.post(path, "\{}"))
     expect first.status() == 200 and second.status() == 200 and first.body == second.body
   })
 }
@@ -1535,7 +1565,7 @@ test "a void that a withdrawal depends on is refused, and changes nothing" {
     add_example(staff)
     expect withdraw(staff, "A-1", gross).status() == 201
     listed = staff.get("/contracts/A-1/deposits").body
-    expect_refusal(void(staff, number), 409, "deposit_used")
+    expect_refusal(void(staff, "A-1", number), 409, "deposit_used")
     expect staff.get("/contracts/A-1/deposits").body == listed
   })
 }
@@ -1545,8 +1575,11 @@ test "the route neither gives nor refuses a quote by a deposit whose void overto
   with_server(() => {
     staff = admin()
     add_example(staff)
-    reply =
-      overtaken_read(() => staff.get("/contracts/A-1/{path}"), () => void(staff, 2), status: 200)
+    reply = overtaken_read(
+      () => staff.get("/contracts/A-1/{path}"),
+      () => void(staff, "A-1", 2),
+      status: 200,
+    )
     expect reply.status() == status
   })
 }
@@ -1557,11 +1590,14 @@ test "of a void and a withdrawal that needs its deposit, whichever comes second 
     staff = admin()
     add_example(staff)
     if is_void_first {
-      late =
-        overtaken_change(() => withdraw(staff, "A-1", "12000"), () => void(staff, 2), status: 200)
+      late = overtaken_change(
+        () => withdraw(staff, "A-1", "12000"),
+        () => void(staff, "A-1", 2),
+        status: 200,
+      )
       expect_refusal(late, 409, "over_balance")
     } else {
-      late = overtaken_change(() => void(staff, 2), () => withdraw(staff, "A-1", "12000"))
+      late = overtaken_change(() => void(staff, "A-1", 2), () => withdraw(staff, "A-1", "12000"))
       expect_refusal(late, 409, "deposit_used")
     }
   })
@@ -1571,9 +1607,9 @@ test "colleagues who void one deposit at the same moment get the same reply" {
   with_server(() => {
     staff = [admin(), add_staff("ann"), add_staff("bo")]
     add_example(staff[0])
-    replies = tasks.map_index(3, at => void(staff[at], 2))
+    replies = tasks.map_index(3, at => void(staff[at], "A-1", 2))
     expect replies.all(reply => reply.status() == 200 and reply.body == replies[0].body)
-    expect value_on(staff[0], "2027-03-01") == "10000.00"
+    expect value_on(staff[0], "A-1", "2027-03-01") == "10000.00"
   })
 }
 
@@ -1582,15 +1618,15 @@ test "whatever fails, a void can be sent again, and the quote from before it isn
   with_server(() => {
     staff = admin()
     add_example(staff)
-    expect value_on(staff, "2026-12-01") == "15000.00"
-    first = simulate(() => void(staff, 2))
+    expect value_on(staff, "A-1", "2026-12-01") == "15000.00"
+    first = simulate(() => void(staff, "A-1", 2))
 
     is_saved = staff.get("/contracts/A-1/deposits").json_at("items.1.voided") == "true"
     expect is_saved or first.end is not :status(200)
-    expect value_on(staff, "2026-12-01") == if is_saved { "10000.00" } else { "15000.00" }
+    expect value_on(staff, "A-1", "2026-12-01") == if is_saved { "10000.00" } else { "15000.00" }
 
-    expect void(staff, 2).status() == 200
-    expect value_on(staff, "2026-12-01") == "10000.00"
+    expect void(staff, "A-1", 2).status() == 200
+    expect value_on(staff, "A-1", "2026-12-01") == "10000.00"
   })
 }
 
@@ -1606,34 +1642,30 @@ test "a database from before voids keeps its deposits, and those that nothing de
     staff = admin()
     expect staff.get("/contracts/A-1/deposits").json_at("items.0")
       == `{"number":1,"paid_on":"2020-01-01","amount":1000.00,"drawn":0.00,"schedule":[],"voided":false}`
-    expect_refusal(void(staff, 2), 409, "deposit_used")
-    expect void(staff, 3).status() == 200
-    expect value_on(staff, "2020-01-01") == "1800.00"
+    expect_refusal(void(staff, "A-1", 2), 409, "deposit_used")
+    expect void(staff, "A-1", 3).status() == 200
+    expect value_on(staff, "A-1", "2020-01-01") == "1800.00"
   })
 }
 
 // ## Valuations in doubt
 
-fn withdraw_on(staff: TestClient, gross: Str, taken_on: Str) -> Reply {
-  staff.post("/contracts/A-1/withdrawals", "\{\"gross\":{gross},\"taken_on\":\"{taken_on}\"}")
-}
-
 test "nothing is quoted or paid from a valuation that may include a voided deposit" {
   with_server(() => {
     staff = admin()
     add_example(staff)
-    _ = deposit(staff, "A-1", "50000", "2026-11-01")
-    _ = revalue(staff, "A-1", "65000", "2026-11-30")
-    expect surrender_quote(staff, "2026-12-01").json_at("gross") == "65000.00"
-    expect void(staff, 3).status() == 200
+    _ = deposit(staff, "A-1", "50000", on: "2026-11-01")
+    _ = revalue(staff, "A-1", "65000", on: "2026-11-30")
+    expect surrender_quote(staff, "A-1", on: "2026-12-01").json_at("gross") == "65000.00"
+    expect void(staff, "A-1", 3).status() == 200
 
     for _ in 0..2 {
       for reply in [
-        surrender_quote(staff, "2026-12-01"),
-        quote(staff, "A-1", "100&on=2026-12-01"),
-        quote(staff, "A-1", "70000&on=2026-12-01"),
-        withdraw_on(staff, "100", "2026-12-01"),
-        surrender(staff, "2026-12-01"),
+        surrender_quote(staff, "A-1", on: "2026-12-01"),
+        quote(staff, "A-1", "100", on: "2026-12-01"),
+        quote(staff, "A-1", "70000", on: "2026-12-01"),
+        withdraw(staff, "A-1", "100", on: "2026-12-01"),
+        surrender(staff, "A-1", on: "2026-12-01"),
       ] {
         expect_refusal(reply, 409, "needs_valuation")
       }
@@ -1643,10 +1675,10 @@ test "nothing is quoted or paid from a valuation that may include a voided depos
       start([])
     }
 
-    expect quote(staff, "A-1", "4000&on=2026-11-29").json_at("charge") == "75.00"
-    _ = revalue(staff, "A-1", "15000", "2026-11-30")
+    expect quote(staff, "A-1", "4000", on: "2026-11-29").json_at("charge") == "75.00"
+    _ = revalue(staff, "A-1", "15000", on: "2026-11-30")
     expect staff.get("/contracts/A-1").json_at("needs_valuation") == "false"
-    expect_fields(surrender_quote(staff, "2026-12-01"), [
+    expect_fields(surrender_quote(staff, "A-1", on: "2026-12-01"), [
       ("gross", "15000.00"),
       ("charge", "545.00"),
     ])
@@ -1657,18 +1689,18 @@ test "a replacement isn't paid out on top of a valuation that already had it" {
   with_server(() => {
     staff = admin()
     add_example(staff)
-    _ = deposit(staff, "A-1", "50000", "2026-11-01")
-    _ = revalue(staff, "A-1", "20000", "2026-11-30")
-    taken = withdraw_on(under_key(staff, "w-1"), "100", "2026-12-01")
-    expect taken.status() == 201 and void(staff, 3).status() == 200
-    expect deposit(staff, "A-1", "5000", "2026-12-01").status() == 201
+    _ = deposit(staff, "A-1", "50000", on: "2026-11-01")
+    _ = revalue(staff, "A-1", "20000", on: "2026-11-30")
+    taken = withdraw(under_key(staff, "w-1"), "A-1", "100", on: "2026-12-01")
+    expect taken.status() == 201 and void(staff, "A-1", 3).status() == 200
+    expect deposit(staff, "A-1", "5000", on: "2026-12-01").status() == 201
 
-    expect_refusal(surrender(staff, "2026-12-01"), 409, "needs_valuation")
-    expect_refusal(surrender(staff, "2026-11-30"), 409, "before_last_withdrawal")
-    expect withdraw_on(under_key(staff, "w-1"), "100", "2026-12-01").body == taken.body
+    expect_refusal(surrender(staff, "A-1", on: "2026-12-01"), 409, "needs_valuation")
+    expect_refusal(surrender(staff, "A-1", on: "2026-11-30"), 409, "before_last_withdrawal")
+    expect withdraw(under_key(staff, "w-1"), "A-1", "100", on: "2026-12-01").body == taken.body
 
-    _ = revalue(staff, "A-1", "19900", "2026-12-01")
-    closed = surrender(staff, "2026-12-01")
+    _ = revalue(staff, "A-1", "19900", on: "2026-12-01")
+    closed = surrender(staff, "A-1", on: "2026-12-01")
     expect closed.status() == 201
     expect_fields(closed, [("gross", "19900.00"), ("free", "1900.00"), ("charge", "860.00")])
     expect staff.get("/contracts/A-1").json_at("needs_valuation") == "false"
@@ -1679,22 +1711,22 @@ test "a void puts no valuation in doubt that its deposit follows, and a repeat p
   with_server(() => {
     staff = admin()
     add_example(staff)
-    _ = revalue(staff, "A-1", "18000", "2026-11-30")
-    _ = deposit(staff, "A-1", "1000", "2026-11-30")
-    _ = deposit(staff, "A-1", "200", "2026-12-01")
-    expect void(staff, 3).status() == 200
-    expect_fields(surrender_quote(staff, "2026-12-01"), [
+    _ = revalue(staff, "A-1", "18000", on: "2026-11-30")
+    _ = deposit(staff, "A-1", "1000", on: "2026-11-30")
+    _ = deposit(staff, "A-1", "200", on: "2026-12-01")
+    expect void(staff, "A-1", 3).status() == 200
+    expect_fields(surrender_quote(staff, "A-1", on: "2026-12-01"), [
       ("gross", "18200.00"),
       ("charge", "664.00"),
     ])
 
-    expect void(staff, 2).status() == 200
-    expect_refusal(surrender_quote(staff, "2026-12-01"), 409, "needs_valuation")
-    _ = revalue(staff, "A-1", "13000", "2026-11-29")
-    expect_refusal(surrender_quote(staff, "2026-12-01"), 409, "needs_valuation")
+    expect void(staff, "A-1", 2).status() == 200
+    expect_refusal(surrender_quote(staff, "A-1", on: "2026-12-01"), 409, "needs_valuation")
+    _ = revalue(staff, "A-1", "13000", on: "2026-11-29")
+    expect_refusal(surrender_quote(staff, "A-1", on: "2026-12-01"), 409, "needs_valuation")
 
-    _ = revalue(staff, "A-1", "13000", "2026-11-30")
-    quoted = surrender_quote(staff, "2026-12-01")
+    _ = revalue(staff, "A-1", "13000", on: "2026-11-30")
+    quoted = surrender_quote(staff, "A-1", on: "2026-12-01")
     expect_fields(quoted, [
       ("gross", "13200.00"),
       ("free", "1020.00"),
@@ -1704,8 +1736,8 @@ test "a void puts no valuation in doubt that its deposit follows, and a repeat p
     expect_draws(quoted, [("10000.00", "0.030000"), ("200.00", "0.070000")])
     expect_fields(quoted, [("draws.0.deposit", "1"), ("draws.1.deposit", "4")])
 
-    expect void(staff, 2).status() == 200
-    expect surrender_quote(staff, "2026-12-01").body == quoted.body
+    expect void(staff, "A-1", 2).status() == 200
+    expect surrender_quote(staff, "A-1", on: "2026-12-01").body == quoted.body
   })
 }
 
@@ -1714,17 +1746,17 @@ test "a doubt comes after the refusals for a date, and a later valuation clears 
     staff = admin()
     add_example(staff)
     tool = with_key("planner", add_client(staff, "planner").text_at("key"))
-    for day in ["2026-10-31", "2026-11-30"] { _ = revalue(staff, "A-1", "18000", day) }
-    expect void(staff, 2).status() == 200
-    expect_refusal(surrender(staff, "2027-03-02"), 422, "in_future")
-    expect_refusal(surrender(staff, "2026-11-29"), 409, "before_last_entry")
+    for day in ["2026-10-31", "2026-11-30"] { _ = revalue(staff, "A-1", "18000", on: day) }
+    expect void(staff, "A-1", 2).status() == 200
+    expect_refusal(surrender(staff, "A-1", on: "2027-03-02"), 422, "in_future")
+    expect_refusal(surrender(staff, "A-1", on: "2026-11-29"), 409, "before_last_entry")
 
-    _ = revalue(staff, "A-1", "13000", "2026-12-15")
+    _ = revalue(staff, "A-1", "13000", on: "2026-12-15")
     expect staff.get("/contracts/A-1").json_at("needs_valuation") == "false"
-    expect quote(tool, "A-1", "1&on=2026-12-15").json_at("account_value") == "13000.00"
+    expect quote(tool, "A-1", "1", on: "2026-12-15").json_at("account_value") == "13000.00"
     for day in ["2026-10-31", "2026-12-14"] {
-      expect_refusal(quote(tool, "A-1", "1&on={day}"), 409, "needs_valuation")
-      expect_refusal(withdraw_on(staff, "1", day), 409, "needs_valuation")
+      expect_refusal(quote(tool, "A-1", "1", on: day), 409, "needs_valuation")
+      expect_refusal(withdraw(staff, "A-1", "1", on: day), 409, "needs_valuation")
     }
   })
 }
@@ -1734,13 +1766,13 @@ test "a quote or a payment that a void overtook doesn't go by the valuation that
   with_server(() => {
     staff = admin()
     add_example(staff)
-    _ = revalue(staff, "A-1", "18000", "2026-11-30")
+    _ = revalue(staff, "A-1", "18000", on: "2026-11-30")
     target = "/contracts/A-1/{path}"
     late = if path.contains("quote") {
-      overtaken_read(() => staff.get(target), () => void(staff, 2), status: 200)
+      overtaken_read(() => staff.get(target), () => void(staff, "A-1", 2), status: 200)
     } else {
       body = if path == "withdrawals" { `{"gross":100}` } else { "" }
-      overtaken_change(() => staff.post(target, body), () => void(staff, 2), status: 200)
+      overtaken_change(() => staff.post(target, body), () => void(staff, "A-1", 2), status: 200)
     }
 
     expect_refusal(late, 409, "needs_valuation")
@@ -1757,10 +1789,10 @@ test "a void from before there were doubts puts no valuation in doubt, even if i
 
   test_db.run(main, database.Migrations.steps[..25], settings: settings, inserts: inserts, () => {
     staff = admin()
-    expect void(staff, 1).status() == 200
-    expect value_on(staff, "2021-01-01") == "1200.00"
-    expect void(staff, 2).status() == 200
-    expect_refusal(surrender_quote(staff, "2021-01-01"), 409, "needs_valuation")
+    expect void(staff, "A-1", 1).status() == 200
+    expect value_on(staff, "A-1", "2021-01-01") == "1200.00"
+    expect void(staff, "A-1", 2).status() == 200
+    expect_refusal(surrender_quote(staff, "A-1", on: "2021-01-01"), 409, "needs_valuation")
   })
 }
 
@@ -1779,10 +1811,10 @@ test "the log says who voided a deposit and who surrendered, but not of a repeat
     add_example(boss)
     key = add_client(boss, "planner").text_at("key")
     since = checkpoint()
-    for _ in 0..2 { expect void(ann, 2).status() == 200 }
+    for _ in 0..2 { expect void(ann, "A-1", 2).status() == 200 }
     expect_refusal(withdraw(ann, "A-1", "10000.01"), 409, "over_balance")
     for _ in 0..2 {
-      expect surrender(under_key(ann, "s-1"), "2026-12-01").status() == 201
+      expect surrender(under_key(ann, "s-1"), "A-1", on: "2026-12-01").status() == 201
     }
 
     expect logged_changes(since) == [
@@ -1854,14 +1886,14 @@ test "whatever fails, a change is logged only if it's saved, and at most once, b
     staff = admin()
     add_example(staff)
     since = checkpoint()
-    first = simulate(() => surrender(under_key(staff, "k"), "2026-12-01"))
+    first = simulate(() => surrender(under_key(staff, "k"), "A-1", on: "2026-12-01"))
 
     is_saved = staff.get("/contracts/A-1").json_at("surrendered_on") != "null"
     lines = logged_changes(since).size
     expect lines <= if is_saved { 1 } else { 0 }
     expect lines == 1 or first.end is not :status(201)
 
-    expect surrender(under_key(staff, "k"), "2026-12-01").status() == 201
+    expect surrender(under_key(staff, "k"), "A-1", on: "2026-12-01").status() == 201
     expect logged_changes(since).size == if is_saved { lines } else { 1 }
   })
 }
@@ -1902,7 +1934,7 @@ test "a quote with no date isn't refused when the next day's withdrawal overtake
   with_server(() => {
     staff = staff_before_midnight()
     add_two_layers(staff, "A-1")
-    reply = overtaken_quote(staff, "2000", () => withdraw_after_midnight(staff))
+    reply = overtaken_read(() => quote(staff, "A-1", "2000"), () => withdraw_after_midnight(staff))
     expect reply.status() == 200
     expect reply.text_at("on") == "2027-03-02" and reply.json_at("charge") == "60.00"
   })
@@ -1947,7 +1979,7 @@ test "at 6 pm in Los Angeles it's still today, though not if the zone is unset" 
     evening = quote(staff, "A-1", "12000")
     expect evening.text_at("on") == "2026-06-14"
     expect evening.json_at("draws.0.rate") == "0.040000" and evening.json_at("charge") == "435.00"
-    early = staff.post("/contracts/A-1/withdrawals", `{"gross":12000,"taken_on":"2026-06-15"}`)
+    early = withdraw(staff, "A-1", "12000", on: "2026-06-15")
     expect early.status() == 422 and early.text_at("code") == "in_future"
 
     set_clock("2026-06-15T07:00:00Z")
@@ -1959,19 +1991,19 @@ test "at 6 pm in Los Angeles it's still today, though not if the zone is unset" 
 fn expect_today(staff: TestClient, today: Date) {
   tomorrow = today.plus_days(1) else panic("it has a next day")
   expect quote(staff, "A-1", "1").text_at("on") == "{today}"
-  expect staff.get("/contracts/A-1/surrender-quote").text_at("on") == "{today}"
-  expect staff.post("/contracts/A-1/deposits", `{"amount":1}`).text_at("paid_on") == "{today}"
+  expect surrender_quote(staff, "A-1").text_at("on") == "{today}"
+  expect deposit(staff, "A-1", "1").text_at("paid_on") == "{today}"
   expect withdraw(staff, "A-1", "1").text_at("taken_on") == "{today}"
-  expect staff.post("/contracts/A-1/valuations", `{"value":100}`).text_at("valued_on") == "{today}"
+  expect revalue(staff, "A-1", "100").text_at("valued_on") == "{today}"
   expect staff.get("/contracts/A-1").text_at("valued_on") == "{today}"
   expect add_contract(staff, "{today}", issued_on: "{today}").status() == 201
 
   for early in [
     add_contract(staff, "B-1", issued_on: "{tomorrow}"),
-    deposit(staff, "A-1", "1", "{tomorrow}"),
-    revalue(staff, "A-1", "1", "{tomorrow}"),
-    surrender(staff, "{tomorrow}"),
-    staff.post("/contracts/A-1/withdrawals", "\{\"gross\":1,\"taken_on\":\"{tomorrow}\"}"),
+    deposit(staff, "A-1", "1", on: "{tomorrow}"),
+    revalue(staff, "A-1", "1", on: "{tomorrow}"),
+    surrender(staff, "A-1", on: "{tomorrow}"),
+    withdraw(staff, "A-1", "1", on: "{tomorrow}"),
   ] {
     expect early.status() == 422 and early.text_at("code") == "in_future"
   }
@@ -2021,11 +2053,11 @@ test "after a move to an earlier zone, a contract that was surrendered tomorrow 
     set_clock("2026-06-15T01:00:00Z")
     staff = admin()
     add_example(staff)
-    expect surrender(staff, "2026-06-15").status() == 201
+    expect surrender(staff, "A-1", on: "2026-06-15").status() == 201
 
     start(["TIME_ZONE=America/Los_Angeles"])
     expect staff.get("/contracts/A-1").json_at("account_value") == "0.00"
-    expect_closed_on(staff, "2026-06-14")
+    expect_closed_on(staff, "A-1", "2026-06-14")
   })
 }
 
@@ -2189,7 +2221,7 @@ test "a key gets quotes until it's revoked" {
     listed = boss.get("/clients/1/keys")
     expect listed.text_at("items.0.id") == made.text_at("id")
       and not listed.contains(made.text_at("key"))
-    retrying = boss.with_header("idempotency-key", "k")
+    retrying = under_key(boss, "k")
     for _ in 0..2 {
       expect retrying.delete("/clients/1/keys/{made.text_at("id")}").status() == 204
     }
@@ -2306,15 +2338,15 @@ fn set_up_office(name: Str) -> Customer {
   tool = with_key("{name}'s tool", add_client(boss, name).text_at("key"))
   add_two_layers(clerk, name)
   for gross in ["2000", "100"] { _ = withdraw(clerk, name, gross) }
-  _ = revalue(clerk, name, "14000")
-  _ = deposit(clerk, name, "100")
-  _ = clerk.post("/contracts/{name}/deposits/3/void", "")
+  _ = revalue(clerk, name, "14000", on: "2027-03-01")
+  _ = deposit(clerk, name, "100", on: "2027-03-01")
+  _ = void(clerk, name, 3)
   next = clerk.get("/contracts/{name}/withdrawals?limit=1").text_at("next")
   _ = clerk.get("/contracts/{name}/withdrawals?after={next}")
   _ = quote(tool, name, "2000")
-  _ = tool.get("/contracts/{name}/surrender-quote")
+  _ = surrender_quote(tool, name)
   add_two_layers(clerk, "{name}-closed")
-  _ = clerk.post("/contracts/{name}-closed/surrender", `{"gross":15000}`)
+  _ = surrender(clerk, "{name}-closed", gross: "15000")
   Customer {
     people: [boss, clerk, tool],
     refused: [
@@ -2353,16 +2385,15 @@ test "a key learns no more of a history than its quotes show" {
     staff = admin()
     tool = with_key("planner", add_client(staff, "planner").text_at("key"))
     add_two_layers(staff, "A-1")
-    path = "/contracts/A-1/withdrawals"
     _ = worlds.secretly_either(
       owner: staff,
       outsiders: [tool, anonymous()],
-      () => staff.post(path, `{"gross":100,"taken_on":"2020-01-01"}`),
-      () => staff.post(path, `{"gross":100,"taken_on":"2021-01-01"}`),
+      () => withdraw(staff, "A-1", "100", on: "2020-01-01"),
+      () => withdraw(staff, "A-1", "100", on: "2021-01-01"),
     )
 
     _ = withdraw(staff, "A-1", "100")
-    for outsider in [copy tool, anonymous()] { _ = void(outsider, 2) }
+    for outsider in [copy tool, anonymous()] { _ = void(outsider, "A-1", 2) }
     worlds.also_get([
       "/contracts/A-1/quote?gross=2000", "/contracts/A-1/quote?gross=20000",
       "/contracts/A-1/surrender-quote",
@@ -2377,7 +2408,7 @@ test "no key or password is stored or logged, even for a request that can be rep
     _ = add_staff("ann")
     add_two_layers(boss, "A-1")
     _ = boss.post("/clients", `{"name":"planner"}`)
-    retrying = boss.with_header("idempotency-key", "k")
+    retrying = under_key(boss, "k")
     body = `{"label":"live","password":"admin's password"}`
     key = retrying.post("/clients/1/keys", body).text_at("key")
     expect quote(with_key("planner", key), "A-1", "2000").status() == 200
