@@ -26,9 +26,29 @@ with scenarios
 // The test database accepts any client, so its password is empty.
 with Keys, KeyChecks = FakeKeys.with_keys([("DATABASE_URL", "".bytes)])
 
+const admin_settings: [Str] = ["ADMIN_NAME=admin", "ADMIN_PASSWORD=admin's password"]
+
 fn with_server(scene: fn()) {
-  settings: [Str] = ["ADMIN_NAME=admin", "ADMIN_PASSWORD=admin's password"]
-  test_db.run(main, database.Migrations.steps, settings: settings, scene)
+  test_db.run(main, database.Migrations.steps, settings: admin_settings, scene)
+}
+
+// Starts the server on a database that has these rows, and is from before the migration whose
+// statement has `upgrade` in it.
+fn with_server_from_before(upgrade: Str, inserts: [Sql], scene: fn()) {
+  steps = database.Migrations.steps
+  count = steps.find_where(step => step.statement().with_placeholders().contains(upgrade))
+    else panic("a migration has that")
+  test_db.run(main, steps[..count], settings: admin_settings, inserts: inserts, scene)
+}
+
+// Runs a statement on the scene's database, and doesn't tell the server.
+fn run_sql(statement: sql.Statement) {
+  with db.Pool = db.new_pool(), Db = test_db.of_scene() { _ = db.execute(statement) }
+}
+
+fn restart(changed_settings: [Text] = []) {
+  kill()
+  start(changed_settings)
 }
 
 // ## Staff
@@ -82,8 +102,7 @@ test "a session ends at a new password, at logout and after 12 hours" {
 
 // Starts the server again with this ADMIN_NAME.
 fn restart_with_admin(name: Str) {
-  kill()
-  start(["ADMIN_NAME={name}", "ADMIN_PASSWORD={name}'s password"])
+  restart(["ADMIN_NAME={name}", "ADMIN_PASSWORD={name}'s password"])
 }
 
 fn add_admin(name: Str) -> TestClient {
@@ -91,16 +110,18 @@ fn add_admin(name: Str) -> TestClient {
   log_in(name)
 }
 
-// The path by which this account is removed.
-fn path_of(name: Str) -> Text {
+fn id_of(name: Str) -> Text {
   found = test_db.rows("select name, id from st_member").first_where(row => row[0] == name)
-  "/staff/{(found else panic("it has an account"))[1] else panic("it has an id")}"
+  (found else panic("it has an account"))[1] else panic("it has an id")
 }
+
+// The path by which this account is removed.
+fn path_of(name: Str) -> Text { "/staff/{id_of(name)}" }
 
 test "a new ADMIN_NAME adds an admin, who can shut out the first but not the keys that it made" {
   with_server(() => {
     (first, ann, zoe) = (admin(), add_staff("ann"), add_admin("zoe"))
-    add_example(first)
+    add_example(first, "A-1")
     made = add_client(first, "planner")
     tool = with_key("planner", made.text_at("key"))
 
@@ -141,7 +162,7 @@ test "a contract number is used once" {
     added = add_contract(staff, "A-1", schedule: "[0.07, 0.06125]")
     expect added.status() == 201 and added.json_at("schedule") == "[0.070000,0.061250]"
     again = add_contract(staff, "A-1")
-    expect again.status() == 409 and again.text_at("code") == "taken"
+    expect_refusal(again, 409, "taken")
     expect staff.get("/contracts/A-1").body == added.body
 
     racing = tasks.map_index(3, _ => add_contract(staff, "A-2"))
@@ -200,8 +221,7 @@ test "a deposit is dated today and gets the contract's schedule, unless it says 
     expect own.body
       == `{"number":2,"paid_on":"2020-01-01","amount":1.00,"drawn":0.00,"schedule":[],"voided":false}`
 
-    kill()
-    start([])
+    restart()
     page = staff.get("/contracts/A-1/deposits?limit=1")
     expect staff.get("/contracts/A-1/deposits?after={page.text_at("next")}").json_at("items.0")
       == own.body
@@ -230,24 +250,17 @@ fn withdraw(staff: TestClient, id: Str, gross: Str, on: Str? = none) -> Reply {
   staff.post("/contracts/{id}/withdrawals", change_body("gross", gross, "taken_on", on))
 }
 
-// Today it has 1,500 free, then 10,000 at 3%, and then 5,000 at 7%.
-fn add_two_layers(staff: TestClient, id: Str) {
+// Adds README.md's contract. Today it has 1,500 free, then 10,000 at 3%, and then 5,000 at 7%.
+fn add_example(staff: TestClient, id: Str, second_paid_on: Str = "2025-05-01") {
   expect add_contract(staff, id).status() == 201
   expect deposit(staff, id, "10000", on: "2019-06-15").status() == 201
-  expect deposit(staff, id, "5000", on: "2026-05-01").status() == 201
-}
-
-// This is README.md's contract.
-fn add_example(staff: TestClient) {
-  expect add_contract(staff, "A-1").status() == 201
-  expect deposit(staff, "A-1", "10000", on: "2019-06-15").status() == 201
-  expect deposit(staff, "A-1", "5000", on: "2025-05-01").status() == 201
+  expect deposit(staff, id, "5000", on: second_paid_on).status() == 201
 }
 
 test "a withdrawal is saved with its draws, and changes only its own contract" {
   with_server(() => {
     staff = admin()
-    for id in ["A-1", "A-2"] { add_two_layers(staff, id) }
+    for id in ["A-1", "A-2"] { add_example(staff, id, second_paid_on: "2026-05-01") }
     taken = withdraw(staff, "A-1", "12000")
     expect taken.json_at("free") == "1500.00" and taken.json_at("charge") == "335.00"
     expect taken.json_at("draws.1")
@@ -264,14 +277,14 @@ test "a withdrawal is saved with its draws, and changes only its own contract" {
 test "a withdrawal is priced on the day that it names, which can't be in the future" {
   with_server(() => {
     staff = admin()
-    add_two_layers(staff, "A-1")
+    add_example(staff, "A-1")
     early = withdraw(staff, "A-1", "2000", on: "2027-03-02")
-    expect early.status() == 422 and early.text_at("code") == "in_future"
+    expect_refusal(early, 422, "in_future")
     expect withdraw(staff, "A-1", "2000", on: "2021-06-15").body
       == `{"number":1,"taken_on":"2021-06-15","gross":2000.00,"free":1000.00,"draws":[{"deposit":1,"paid_on":"2019-06-15","amount":1000.00,"completed_years":2,"rate":0.060000,"charge":60.00}],"earnings":0.00,"charge":60.00,"surrender":false}`
 
     late = withdraw(staff, "A-1", "1", on: "2021-06-14")
-    expect late.status() == 409 and late.text_at("code") == "before_last_withdrawal"
+    expect_refusal(late, 409, "before_last_withdrawal")
     expect quote(staff, "A-1", "1", on: "2022-06-14").json_at("allowance_left") == "0.00"
     expect quote(staff, "A-1", "1", on: "2022-06-15").json_at("allowance_left") == "900.00"
   })
@@ -280,7 +293,7 @@ test "a withdrawal is priced on the day that it names, which can't be in the fut
 test "a withdrawal is saved with how many deposits came before it" {
   with_server(() => {
     staff = admin()
-    add_two_layers(staff, "A-1")
+    add_example(staff, "A-1")
     for _ in 0..2 {
       expect withdraw(staff, "A-1", "100").status() == 201
       expect deposit(staff, "A-1", "100").status() == 201
@@ -294,7 +307,7 @@ test "a withdrawal is saved with how many deposits came before it" {
 test "withdrawals at the same time share one allowance and one balance" {
   with_server(() => {
     staff = admin()
-    add_two_layers(staff, "A-1")
+    add_example(staff, "A-1")
     statuses = tasks.map_index(5, _ => withdraw(staff, "A-1", "4000").status())
     expect statuses.sorted() == [201, 201, 201, 409, 409]
     expect test_db.rows("select concat_ws(' ', sum(free), sum(charge)) from withdrawal")[0][0]
@@ -306,7 +319,7 @@ test "withdrawals at the same time share one allowance and one balance" {
 test "a retry doesn't withdraw twice, even if a reply is lost" {
   with_server(() => {
     staff = admin()
-    add_two_layers(staff, "A-1")
+    add_example(staff, "A-1")
     retrying = under_key(staff, "k")
     _ = simulate(only: [:lost_reply], () => withdraw(retrying, "A-1", "2000"))
     expect withdraw(retrying, "A-1", "2000").json_at("charge") == "15.00"
@@ -319,7 +332,7 @@ test "whatever fails, a withdrawal is saved whole and once, and its old quote is
   set_time_limit(5m)
   with_server(() => {
     staff = admin()
-    add_two_layers(staff, "A-1")
+    add_example(staff, "A-1")
     expect quote(staff, "A-1", "2000").json_at("charge") == "15.00"
     retrying = under_key(staff, "k")
     first = simulate(() => withdraw(retrying, "A-1", "2000"))
@@ -347,10 +360,8 @@ test "a deposit that's retried within a day is recorded once" {
 test "a history that doesn't add up takes no change" {
   with_server(() => {
     staff = admin()
-    add_two_layers(staff, "A-1")
-    with db.Pool = db.new_pool(), Db = test_db.of_scene() {
-      _ = db.execute("update deposit set drawn = 0.01 where number = 1")
-    }
+    add_example(staff, "A-1")
+    run_sql("update deposit set drawn = 0.01 where number = 1")
 
     expect withdraw(staff, "A-1", "100").status() == 500
     expect staff.get("/contracts/A-1/withdrawals").int_at("items.size") == 0
@@ -360,32 +371,28 @@ test "a history that doesn't add up takes no change" {
 test "the database refuses to rewrite a history" {
   with_server(() => {
     staff = admin()
-    add_two_layers(staff, "A-1")
+    add_example(staff, "A-1")
     _ = withdraw(staff, "A-1", "2000")
     _ = revalue(staff, "A-1", "13000")
-    with db.Pool = db.new_pool(), Db = test_db.of_scene() {
-      _ = db.execute("update deposit set drawn = drawn")
-      expect db.execute("update contract set free_rate = 1") fails _
-      expect db.execute("update withdrawal set charge = 0") fails _
-      expect db.execute("delete from withdrawal") fails _
-      expect db.execute(
-        "insert into withdrawal values ('A-1', 2, '2027-03-01', 0, 0, '[]', 0)"
-      ) fails _
-      expect db.execute("update valuation set value = 0") fails _
-      expect db.execute("delete from valuation") fails _
-      expect db.execute("delete from deposit") fails _
-      expect db.execute("update deposit set drawn = 0") fails _
-      expect db.execute("update deposit set drawn = amount + 1") fails _
-      expect db.execute("update deposit set amount = amount + 1") fails _
-      expect db.execute("update deposit set schedule = '[]'") fails _
-      expect db.execute("update deposit set number = number + 2") fails _
-      expect db.execute("update deposit set paid_on = '2020-01-01'") fails _
-      expect db.execute("update deposit set voided = true where number = 1") fails _
-      _ = db.execute("update deposit set voided = true where number = 2")
-      expect db.execute("update deposit set voided = false") fails _
-      expect db.execute("update deposit set valuations_before_void = 1 where number = 2") fails _
-      expect db.execute("update deposit set drawn = 1 where number = 2") fails _
-    }
+    run_sql("update deposit set drawn = drawn")
+    expect run_sql("update contract set free_rate = 1") fails _
+    expect run_sql("update withdrawal set charge = 0") fails _
+    expect run_sql("delete from withdrawal") fails _
+    expect run_sql("insert into withdrawal values ('A-1', 2, '2027-03-01', 0, 0, '[]', 0)") fails _
+    expect run_sql("update valuation set value = 0") fails _
+    expect run_sql("delete from valuation") fails _
+    expect run_sql("delete from deposit") fails _
+    expect run_sql("update deposit set drawn = 0") fails _
+    expect run_sql("update deposit set drawn = amount + 1") fails _
+    expect run_sql("update deposit set amount = amount + 1") fails _
+    expect run_sql("update deposit set schedule = '[]'") fails _
+    expect run_sql("update deposit set number = number + 2") fails _
+    expect run_sql("update deposit set paid_on = '2020-01-01'") fails _
+    expect run_sql("update deposit set voided = true where number = 1") fails _
+    run_sql("update deposit set voided = true where number = 2")
+    expect run_sql("update deposit set voided = false") fails _
+    expect run_sql("update deposit set valuations_before_void = 1 where number = 2") fails _
+    expect run_sql("update deposit set drawn = 1 where number = 2") fails _
   })
 }
 
@@ -410,8 +417,7 @@ test "valuations are numbered and listed as they're recorded, whatever their dat
     second = revalue(staff, "A-1", "0", on: "2019-06-15")
     expect second.body == `{"number":2,"valued_on":"2019-06-15","value":0.00}`
 
-    kill()
-    start([])
+    restart()
     page = staff.get("{path}?limit=1")
     expect page.json_at("items") == "[{first.body}]"
     expect staff.get("{path}?after={page.text_at("next")}").json_at("items") == "[{second.body}]"
@@ -422,7 +428,7 @@ test "valuations are numbered and listed as they're recorded, whatever their dat
 test "a bad valuation is refused, and saves nothing" {
   with_server(() => {
     staff = admin()
-    add_example(staff)
+    add_example(staff, "A-1")
     _ = withdraw(staff, "A-1", "1", on: "2026-11-30")
     for value in ["-0.01", "0.001", "1000000000.01", "null"] {
       expect revalue(staff, "A-1", value).status() == 400
@@ -445,7 +451,7 @@ fn under_key(client: TestClient, key: Str) -> TestClient {
 test "a colleague's retry gets the first reply, and a client's key gets none of it" {
   with_server(() => {
     (boss, ann, bo) = (admin(), add_staff("ann"), add_staff("bo"))
-    add_example(boss)
+    add_example(boss, "A-1")
     first = withdraw(under_key(ann, "w-1"), "A-1", "4000", on: "2026-12-01")
     expect first.status() == 201 and first.int_at("number") == 1
     expect first.json_at("free") == "1500.00" and first.json_at("charge") == "75.00"
@@ -455,9 +461,9 @@ test "a colleague's retry gets the first reply, and a client's key gets none of 
     }
 
     other = withdraw(under_key(bo, "w-1"), "A-1", "1.00")
-    expect other.status() == 409 and other.text_at("code") == "key_reused"
+    expect_refusal(other, 409, "key_reused")
 
-    tool = with_key("planner", add_client(boss, "planner").text_at("key"))
+    tool = add_tool(boss, "planner")
     refused = withdraw(under_key(tool, "w-1"), "A-1", "4000", on: "2026-12-01")
     expect refused.status() == 401
     expect refused.body == withdraw(tool, "A-1", "4000", on: "2026-12-01").body
@@ -468,7 +474,7 @@ test "a colleague's retry gets the first reply, and a client's key gets none of 
 test "colleagues who send one deposit at the same moment add it once" {
   with_server(() => {
     staff = [add_staff("ann"), add_staff("bo")]
-    add_example(staff[0])
+    add_example(staff[0], "A-1")
     replies = tasks.map_index(2, at => deposit(under_key(staff[at], "d-1"), "A-1", "100"))
     expect replies.all(reply => reply.status() == 201 and reply.int_at("number") == 3)
     expect staff[0].get("/contracts/A-1/deposits").int_at("items.size") == 3
@@ -502,7 +508,7 @@ const changes = [
 test "whoever sends whatever under a used key, it gets the first reply or 409, and adds nothing" {
   with_server(() => {
     senders = [admin(), add_staff("ann"), add_staff("bo")]
-    for id in ["A-1", "A-2"] { add_two_layers(senders[0], id) }
+    for id in ["A-1", "A-2"] { add_example(senders[0], id) }
     var entries = count_entries()
     for sender in senders {
       for (path, body) in changes {
@@ -517,7 +523,7 @@ test "whoever sends whatever under a used key, it gets the first reply or 409, a
             if next_path == path and next_body == body {
               expect next.status() == 201 and next.body == first.body
             } else {
-              expect next.status() == 409 and next.text_at("code") == "key_reused"
+              expect_refusal(next, 409, "key_reused")
             }
           }
         }
@@ -535,8 +541,7 @@ test "a first reply is kept for a day, through a restart, a later draw and its s
     first = deposit(under_key(ann, "k"), "A-1", "100")
     expect withdraw(boss, "A-1", "100").status() == 201
     expect boss.delete("/staff/{boss.get("/staff").text_at("items.1.id")}").status() == 204
-    kill()
-    start([])
+    restart()
 
     move_clock(23h + 59m)
     expect deposit(under_key(admin(), "k"), "A-1", "100").body == first.body
@@ -548,7 +553,7 @@ test "a first reply is kept for a day, through a restart, a later draw and its s
 test "a refusal doesn't use up its key, a retry may be laid out anew, and a key can't be empty" {
   with_server(() => {
     staff = admin()
-    add_two_layers(staff, "A-1")
+    add_example(staff, "A-1")
     (retrying, path) = (under_key(staff, "k"), "/contracts/A-1/withdrawals")
     expect withdraw(retrying, "A-1", "20000").text_at("code") == "over_balance"
     first = retrying.post(path, `{"gross":100,"taken_on":"2027-03-01"}`)
@@ -556,7 +561,7 @@ test "a refusal doesn't use up its key, a retry may be laid out anew, and a key 
     expect again.body == first.body and again.header("x-already-done") == "1"
 
     empty = withdraw(under_key(staff, " "), "A-1", "100")
-    expect empty.status() == 400 and empty.text_at("code") == "odd_key"
+    expect_refusal(empty, 400, "odd_key")
     expect staff.get(path).int_at("items.size") == 1
   })
 }
@@ -564,7 +569,7 @@ test "a refusal doesn't use up its key, a retry may be laid out anew, and a key 
 test "a change refuses any name in its query, even in a retry or with a bad body" {
   with_server(() => {
     staff = admin()
-    for id in ["A-1", "A-2"] { add_two_layers(staff, id) }
+    for id in ["A-1", "A-2"] { add_example(staff, id) }
     for at, (path, body) in changes {
       retrying = under_key(staff, "key {at}")
       expect retrying.post("{path}?", body).status() == 201
@@ -590,7 +595,7 @@ fn quote(client: TestClient, id: Str, gross: Str, on: Str? = none) -> Reply {
 test "a quote saves nothing, and says what the withdrawal then costs" {
   with_server(() => {
     staff = admin()
-    add_two_layers(staff, "A-1")
+    add_example(staff, "A-1", second_paid_on: "2026-05-01")
     quoted = quote(staff, "A-1", "12000")
     expect quoted.body
       == `{"on":"2027-03-01","gross":12000.00,"account_value":15000.00,"valued_on":null,"allowance_left":1500.00,"free":1500.00,"draws":[{"deposit":1,"paid_on":"2019-06-15","amount":10000.00,"completed_years":7,"rate":0.030000,"charge":300.00},{"deposit":2,"paid_on":"2026-05-01","amount":500.00,"completed_years":0,"rate":0.070000,"charge":35.00}],"earnings":0.00,"charge":335.00,"net":11665.00}`
@@ -605,7 +610,7 @@ test "a quote saves nothing, and says what the withdrawal then costs" {
 test "a quote that can't be given says why" {
   with_server(() => {
     staff = admin()
-    add_two_layers(staff, "A-1")
+    add_example(staff, "A-1")
     for gross in ["", "0", "-5", "1.001", "ten"] {
       expect quote(staff, "A-1", gross).status() == 400
     }
@@ -620,8 +625,8 @@ test "a quote that can't be given says why" {
 test "a quote with a misspelled date is refused, even if the right one is kept" {
   with_server(() => {
     boss = admin()
-    add_example(boss)
-    for asker in [copy boss, with_key("planner", add_client(boss, "planner").text_at("key"))] {
+    add_example(boss, "A-1")
+    for asker in [copy boss, add_tool(boss, "planner")] {
       expect_unknown_name(
         asker.get("/contracts/A-1/quote?gross=12000&taken_on=2030-01-01"),
         "taken_on",
@@ -636,8 +641,8 @@ test "a quote with a misspelled date is refused, even if the right one is kept" 
 }
 
 fn expect_unknown_name(reply: Reply, name: Str) {
-  expect reply.status() == 400
-  expect reply.text_at("code") == "unknown_name" and reply.text_at("field") == name
+  expect_refusal(reply, 400, "unknown_name")
+  expect reply.text_at("field") == name
 }
 
 // The names that other routes take, and each way to drop, double or capitalize a byte of a quote's.
@@ -656,7 +661,7 @@ fn likely_names() -> List<Text> {
 test "a quote goes by all of its query, or names the part that it doesn't know" {
   with_server(() => {
     staff = admin()
-    add_example(staff)
+    add_example(staff, "A-1")
     path = "/contracts/A-1/quote"
     for name in likely_names() {
       all_escaped = name.bytes.map(byte => "%{Int(byte).hex(2)}").join("")
@@ -679,7 +684,7 @@ test "a quote goes by all of its query, or names the part that it doesn't know" 
 test "a deposit or a withdrawal drops the contract's quotes" {
   with_server(() => {
     staff = admin()
-    add_two_layers(staff, "A-1")
+    add_example(staff, "A-1")
     expect quote(staff, "A-1", "2000").json_at("charge") == "15.00"
     _ = deposit(staff, "A-1", "1000")
     expect quote(staff, "A-1", "2000").json_at("charge") == "12.00"
@@ -691,16 +696,14 @@ test "a deposit or a withdrawal drops the contract's quotes" {
 test "a quote is kept until its own contract changes" {
   with_server(() => {
     staff = admin()
-    for id in ["A-1", "A-2"] { add_two_layers(staff, id) }
+    for id in ["A-1", "A-2"] { add_example(staff, id) }
     expect quote(staff, "A-1", "2000").json_at("charge") == "15.00"
 
     // The server isn't told of this edit, so only a quote that's worked out afresh shows it.
-    with db.Pool = db.new_pool(), Db = test_db.of_scene() {
-      _ = db.execute("update deposit set drawn = amount where contract_id = 'A-1' and number = 1")
-    }
+    run_sql("update deposit set drawn = amount where contract_id = 'A-1' and number = 1")
 
     expect withdraw(staff, "A-2", "100").status() == 201
-    add_two_layers(staff, "A-3")
+    add_example(staff, "A-3")
     expect add_client(staff, "planner").status() == 201
     wait(1h)
     expect quote(staff, "A-1", "2000").json_at("charge") == "15.00"
@@ -723,7 +726,7 @@ test "yesterday's quote isn't given on an anniversary" {
 test "an answer that's overtaken by a deposit or a withdrawal is worked out again" {
   with_server(() => {
     staff = admin()
-    add_two_layers(staff, "A-1")
+    add_example(staff, "A-1")
     var charges = List<Text>()
     with db.Pool = db.new_pool(),
         Db = test_db.of_scene(),
@@ -744,45 +747,45 @@ test "an answer that's overtaken by a deposit or a withdrawal is worked out agai
 // Sends `held`, which has to wait for advisory lock 1, and lets it go once `change` is answered
 // with `status`.
 fn overtaken(held: fn() -> Reply, change: fn() -> Reply, status: Int) -> Reply {
-  (_, reply) = tasks.all(
-    () => db.transaction_no_retry(tx => {
-      _ = tx.execute_and_count("select pg_advisory_xact_lock(1)")
-      wait(1s)
-      waiting = tx.one<Int>("""
-        select count(*) from pg_locks
-        where not granted and pg_backend_pid() = any(pg_blocking_pids(pid))
-        """)
-      expect waiting == 1
-      expect change().status() == status
-    }),
-    () => {
-      wait(500ms)
-      held()
-    },
-  )
+  with db.Pool = db.new_pool(), Db = test_db.of_scene() {
+    (_, reply) = tasks.all(
+      () => db.transaction_no_retry(tx => {
+        _ = tx.execute_and_count("select pg_advisory_xact_lock(1)")
+        wait(1s)
+        waiting = tx.one<Int>("""
+          select count(*) from pg_locks
+          where not granted and pg_backend_pid() = any(pg_blocking_pids(pid))
+          """)
+        expect waiting == 1
+        expect change().status() == status
+      }),
+      () => {
+        wait(500ms)
+        held()
+      },
+    )
 
-  reply
+    reply
+  }
 }
 
 // Makes a read, and holds it inside its snapshot until `change` has been answered.
 fn overtaken_read(held: fn() -> Reply, change: fn() -> Reply, status: Int = 201) -> Reply {
-  with db.Pool = db.new_pool(), Db = test_db.of_scene() {
-    // This has a snapshot wait for a lock as it reads a deposit. Nothing else waits for it.
-    _ = db.execute("""
-      create policy held on deposit using (
-        case when current_setting('transaction_isolation') = 'repeatable read'
-          then pg_advisory_xact_lock_shared(1) is not null else true end)
-      """)
-    _ = db.execute("alter table deposit enable row level security, force row level security")
+  // This has a snapshot wait for a lock as it reads a deposit. Nothing else waits for it.
+  run_sql("""
+    create policy held on deposit using (
+      case when current_setting('transaction_isolation') = 'repeatable read'
+        then pg_advisory_xact_lock_shared(1) is not null else true end)
+    """)
+  run_sql("alter table deposit enable row level security, force row level security")
 
-    overtaken(held, change, status)
-  }
+  overtaken(held, change, status)
 }
 
 test "the route doesn't send a quote that a deposit overtook" {
   with_server(() => {
     staff = admin()
-    add_two_layers(staff, "A-1")
+    add_example(staff, "A-1")
     reply = overtaken_read(() => quote(staff, "A-1", "2000"), () => deposit(staff, "A-1", "1000"))
     expect reply.json_at("charge") == "12.00"
   })
@@ -791,7 +794,7 @@ test "the route doesn't send a quote that a deposit overtook" {
 test "the route doesn't send a quote that a withdrawal overtook" {
   with_server(() => {
     staff = admin()
-    add_two_layers(staff, "A-1")
+    add_example(staff, "A-1")
     reply = overtaken_read(() => quote(staff, "A-1", "2000"), () => withdraw(staff, "A-1", "1500"))
     expect reply.json_at("charge") == "60.00"
   })
@@ -801,7 +804,7 @@ test "the route neither gives nor refuses a quote by a value that a valuation ov
   (gross, value, status) = each(("12000", "9000", 409), ("17000", "18000", 200))
   with_server(() => {
     staff = admin()
-    add_two_layers(staff, "A-1")
+    add_example(staff, "A-1")
     expect overtaken_read(() => quote(staff, "A-1", gross), () => revalue(staff, "A-1", value))
         .status()
       == status
@@ -811,7 +814,7 @@ test "the route neither gives nor refuses a quote by a value that a valuation ov
 test "the route doesn't refuse a quote for want of a deposit that overtook it" {
   with_server(() => {
     staff = admin()
-    add_two_layers(staff, "A-1")
+    add_example(staff, "A-1")
     reply = overtaken_read(() => quote(staff, "A-1", "16000"), () => deposit(staff, "A-1", "1000"))
     expect reply.status() == 200 and reply.json_at("charge") == "608.00"
   })
@@ -844,12 +847,7 @@ fn add_mostly_withdrawn(staff: TestClient) {
   expect deposit(staff, "B-1", "100000", on: "2020-01-15").status() == 201
   taken = withdraw(staff, "B-1", "80000", on: "2024-03-01")
   expect taken.json_at("free") == "10000.00" and taken.json_at("charge") == "3500.00"
-  expect_draw(taken, "70000.00", "0.050000")
-}
-
-fn expect_draw(reply: Reply, amount: Str, rate: Str) {
-  expect reply.int_at("draws.size") == 1
-  expect reply.json_at("draws.0.amount") == amount and reply.json_at("draws.0.rate") == rate
+  expect_draws(taken, [("70000.00", "0.050000")])
 }
 
 fn expect_cost(quoted: Reply, allowance_left: Str, charge: Str) {
@@ -862,7 +860,7 @@ test "premium that's drawn stops counting toward the allowance at the next anniv
     add_mostly_withdrawn(staff)
     quoted = quote(staff, "B-1", "10000", on: "2025-01-15")
     expect_cost(quoted, "3000.00", "350.00")
-    expect_draw(quoted, "7000.00", "0.050000")
+    expect_draws(quoted, [("7000.00", "0.050000")])
     expect quoted.json_at("net") == "9650.00"
 
     expect deposit(staff, "B-1", "20000.09", on: "2024-06-01").status() == 201
@@ -877,11 +875,7 @@ test "a contract that has had more than its allowance has none left, and goes on
     add_mostly_withdrawn(staff)
 
     // Earlier versions allowed this, since they counted all the premium that was ever paid.
-    with db.Pool = db.new_pool(), Db = test_db.of_scene() {
-      _ = db.execute(
-        "insert into withdrawal values ('B-1', 2, '2025-03-01', 10000, 10000, '[]', 0)"
-      )
-    }
+    run_sql("insert into withdrawal values ('B-1', 2, '2025-03-01', 10000, 10000, '[]', 0)")
 
     expect_cost(quote(staff, "B-1", "1000", on: "2025-04-01"), "0.00", "50.00")
     taken = withdraw(staff, "B-1", "1000", on: "2025-04-01")
@@ -891,7 +885,7 @@ test "a contract that has had more than its allowance has none left, and goes on
 
     next_year = quote(staff, "B-1", "5000", on: "2026-01-15")
     expect_cost(next_year, "2900.00", "84.00")
-    expect_draw(next_year, "2100.00", "0.040000")
+    expect_draws(next_year, [("2100.00", "0.040000")])
 
     // New premium has to make up the excess before any of it is free.
     expect deposit(staff, "B-1", "70010", on: "2025-05-01").status() == 201
@@ -920,7 +914,7 @@ fn expect_fields(reply: Reply, fields: [(Str, Str)]) {
 test "a gain can be withdrawn from the day of its valuation, and comes last and free of charge" {
   with_server(() => {
     staff = admin()
-    add_example(staff)
+    add_example(staff, "A-1")
     _ = revalue(staff, "A-1", "18000", on: "2026-11-30")
     quoted = quote(staff, "A-1", "17000", on: "2026-12-01")
     expect_fields(quoted, [
@@ -942,12 +936,12 @@ test "a gain can be withdrawn from the day of its valuation, and comes last and 
 test "a loss drops a kept quote, and limits what can be withdrawn" {
   with_server(() => {
     staff = admin()
-    add_example(staff)
+    add_example(staff, "A-1")
     expect quote(staff, "A-1", "12000", on: "2026-12-01").status() == 200
     _ = revalue(staff, "A-1", "9000", on: "2026-11-30")
     expect_refusal(quote(staff, "A-1", "12000", on: "2026-12-01"), 409, "over_balance")
     expect_refusal(withdraw(staff, "A-1", "9000.01"), 409, "over_balance")
-    expect_draw(withdraw(staff, "A-1", "9000"), "7500.00", "0.030000")
+    expect_draws(withdraw(staff, "A-1", "9000"), [("7500.00", "0.030000")])
   })
 }
 
@@ -958,7 +952,7 @@ fn value_on(staff: TestClient, id: Str, day: Str) -> Text {
 test "the account value goes by dates, and within a day by the order of recording" {
   with_server(() => {
     staff = admin()
-    add_example(staff)
+    add_example(staff, "A-1")
     _ = revalue(staff, "A-1", "18000", on: "2026-11-30")
     _ = deposit(staff, "A-1", "1000", on: "2026-11-01")
     _ = revalue(staff, "A-1", "14000", on: "2026-10-31")
@@ -993,7 +987,7 @@ test "a contract shows today's account value, and the date that it rests on" {
 test "drawn earnings don't come out of a later year's allowance" {
   with_server(() => {
     staff = admin()
-    add_example(staff)
+    add_example(staff, "A-1")
     _ = revalue(staff, "A-1", "20000", on: "2025-06-01")
     taken = withdraw(staff, "A-1", "18000", on: "2025-06-01")
     expect_draws(taken, [("10000.00", "0.050000"), ("5000.00", "0.070000")])
@@ -1003,7 +997,7 @@ test "drawn earnings don't come out of a later year's allowance" {
     _ = deposit(staff, "A-1", "10000", on: "2025-07-01")
     quoted = surrender_quote(staff, "A-1", on: "2025-07-01")
     expect_cost(quoted, "1000.00", "700.00")
-    expect_draw(quoted, "10000.00", "0.070000")
+    expect_draws(quoted, [("10000.00", "0.070000")])
     expect_fields(quoted, [("gross", "12000.00"), ("earnings", "1000.00")])
   })
 }
@@ -1018,8 +1012,8 @@ fn surrender_quote(client: TestClient, id: Str, on: Str? = none) -> Reply {
 test "staff and keys get the quote for the whole account value, by no name but on" {
   with_server(() => {
     boss = admin()
-    add_example(boss)
-    for asker in [copy boss, with_key("planner", add_client(boss, "planner").text_at("key"))] {
+    add_example(boss, "A-1")
+    for asker in [copy boss, add_tool(boss, "planner")] {
       quoted = surrender_quote(asker, "A-1", on: "2026-12-01")
       expect_fields(quoted, [
         ("gross", "15000.00"),
@@ -1046,8 +1040,8 @@ test "staff and keys get the quote for the whole account value, by no name but o
 test "an empty date in either quote is refused, and one that's left out is today" {
   with_server(() => {
     boss = admin()
-    add_example(boss)
-    for asker in [copy boss, with_key("planner", add_client(boss, "planner").text_at("key"))] {
+    add_example(boss, "A-1")
+    for asker in [copy boss, add_tool(boss, "planner")] {
       for path in ["quote?gross=12000", "surrender-quote"] {
         expect asker.get("/contracts/A-1/{path}").text_at("on") == "2027-03-01"
       }
@@ -1063,7 +1057,7 @@ test "an empty date in either quote is refused, and one that's left out is today
 test "however on is filled in, a quote is for the day that it spells, or is refused" {
   with_server(() => {
     staff = admin()
-    add_example(staff)
+    add_example(staff, "A-1")
     day = "2026-12-01"
     var spellings: List<Text> = [
       "on",
@@ -1097,7 +1091,7 @@ test "however on is filled in, a quote is for the day that it spells, or is refu
 test "a surrender quote can't be for a day before any entry, but may be for a future one" {
   with_server(() => {
     staff = admin()
-    add_example(staff)
+    add_example(staff, "A-1")
     expect_refusal(surrender_quote(staff, "A-1", on: "2019-06-14"), 422, "before_issue")
     expect_refusal(surrender_quote(staff, "A-1", on: "2025-04-30"), 409, "before_last_entry")
     expect quote(staff, "A-1", "10000", on: "2025-04-30").status() == 200
@@ -1119,7 +1113,7 @@ test "a surrender quote can't be for a day before any entry, but may be for a fu
 test "the route doesn't send a surrender quote that a valuation overtook" {
   with_server(() => {
     staff = admin()
-    add_example(staff)
+    add_example(staff, "A-1")
     reply = overtaken_read(
       () => surrender_quote(staff, "A-1", on: "2027-03-01"),
       () => revalue(staff, "A-1", "9000"),
@@ -1137,7 +1131,7 @@ fn surrender(staff: TestClient, id: Str, on: Str? = none, gross: Str? = none) ->
 test "a surrender takes what's left after a loss, and closes the contract for good" {
   with_server(() => {
     (boss, ann) = (admin(), add_staff("ann"))
-    add_example(boss)
+    add_example(boss, "A-1")
     valued = revalue(under_key(ann, "v-1"), "A-1", "9000", on: "2026-11-30")
     expect surrender_quote(ann, "A-1", on: "2026-12-01").json_at("charge") == "225.00"
     taken = surrender(under_key(ann, "s-1"), "A-1", on: "2026-12-01")
@@ -1149,7 +1143,7 @@ test "a surrender takes what's left after a loss, and closes the contract for go
       ("free", "1500.00"),
       ("charge", "225.00"),
     ])
-    expect_draw(taken, "7500.00", "0.030000")
+    expect_draws(taken, [("7500.00", "0.030000")])
 
     for _ in 0..2 {
       expect surrender(under_key(boss, "s-1"), "A-1", on: "2026-12-01").body == taken.body
@@ -1167,8 +1161,7 @@ test "a surrender takes what's left after a loss, and closes the contract for go
       expect boss.get("/contracts/A-1/withdrawals").json_at("items") == "[{taken.body}]"
       expect boss.get("/contracts/A-1/valuations").json_at("items") == "[{valued.body}]"
       expect boss.get("/contracts/A-1/deposits").int_at("items.size") == 2
-      kill()
-      start([])
+      restart()
     }
   })
 }
@@ -1189,7 +1182,7 @@ fn expect_closed_on(staff: TestClient, id: Str, day: Str) {
 test "a surrender can't be dated before any entry, and may be for nothing" {
   with_server(() => {
     staff = admin()
-    add_example(staff)
+    add_example(staff, "A-1")
     expect_refusal(surrender(staff, "A-1", on: "2027-03-02"), 422, "in_future")
     expect_refusal(surrender(staff, "A-1", on: "2019-06-14"), 422, "before_issue")
     expect_refusal(surrender(staff, "A-1", on: "2025-04-30"), 409, "before_last_entry")
@@ -1204,7 +1197,7 @@ test "a surrender can't be dated before any entry, and may be for nothing" {
 test "a surrender may be for more than any withdrawal" {
   with_server(() => {
     staff = admin()
-    add_example(staff)
+    add_example(staff, "A-1")
     _ = deposit(staff, "A-1", "1000000000", on: "2026-01-01")
     taken = surrender(staff, "A-1", on: "2026-12-01")
     expect_fields(taken, [
@@ -1224,7 +1217,7 @@ test "a withdrawal that empties a contract leaves it open, and a surrender needs
   body = each("\{}", "")
   with_server(() => {
     staff = admin()
-    add_example(staff)
+    add_example(staff, "A-1")
     expect withdraw(staff, "A-1", "15000").json_at("surrender") == "false"
     expect staff.get("/contracts/A-1").json_at("surrendered_on") == "null"
     expect deposit(staff, "A-1", "100").status() == 201
@@ -1241,8 +1234,8 @@ test "a withdrawal that empties a contract leaves it open, and a surrender needs
 test "a key can't record a surrender, or record or list valuations" {
   with_server(() => {
     boss = admin()
-    add_example(boss)
-    tool = with_key("planner", add_client(boss, "planner").text_at("key"))
+    add_example(boss, "A-1")
+    tool = add_tool(boss, "planner")
     expect surrender(tool, "A-1", on: "2026-12-01").status() == 401
     expect revalue(tool, "A-1", "1").status() == 401
     expect tool.get("/contracts/A-1/valuations").status() == 401
@@ -1260,7 +1253,7 @@ test "a change that races a surrender is paid out with it, or is refused" {
   is_surrender_first = each(true, false)
   with_server(() => {
     staff = admin()
-    add_example(staff)
+    add_example(staff, "A-1")
     path = "/contracts/A-1/{entries}"
     if is_surrender_first {
       late = overtaken_change(
@@ -1283,7 +1276,7 @@ test "a change that races a surrender is paid out with it, or is refused" {
 test "of several surrenders at the same moment, one is recorded" {
   with_server(() => {
     staff = admin()
-    add_example(staff)
+    add_example(staff, "A-1")
     replies = tasks.map_index(3, _ => surrender(staff, "A-1", on: "2026-12-01"))
     expect replies.count(reply => reply.status() == 201) == 1
     expect replies.count(reply => reply.status() == 409 and reply.contains("surrendered")) == 2
@@ -1294,7 +1287,7 @@ test "the route doesn't send either kind of quote that a surrender overtook" {
   path = each("/contracts/A-1/quote?gross=1", "/contracts/A-1/surrender-quote")
   with_server(() => {
     staff = admin()
-    add_example(staff)
+    add_example(staff, "A-1")
     reply = overtaken_read(() => staff.get(path), () => surrender(staff, "A-1", on: "2027-03-01"))
     expect_refusal(reply, 409, "surrendered")
   })
@@ -1304,7 +1297,7 @@ test "whatever fails, a surrender is saved whole and once, and its old quote isn
   set_time_limit(5m)
   with_server(() => {
     staff = admin()
-    add_example(staff)
+    add_example(staff, "A-1")
     expect surrender_quote(staff, "A-1", on: "2026-12-01").status() == 200
     first = simulate(() => surrender(under_key(staff, "k"), "A-1", on: "2026-12-01"))
 
@@ -1320,14 +1313,13 @@ test "whatever fails, a surrender is saved whole and once, and its old quote isn
 }
 
 test "a database from before valuations keeps its withdrawals, and its contracts can be surrendered" {
-  settings: [Str] = ["ADMIN_NAME=admin", "ADMIN_PASSWORD=admin's password"]
   inserts: [Sql] = [
     "insert into contract values ('A-1', '2019-06-15', 0.1, '[]')",
     "insert into deposit values ('A-1', 1, '2019-06-15', 1000, 0, '[]')",
     "insert into withdrawal values ('A-1', 1, '2020-01-01', 100, 100, '[]', 0)",
   ]
 
-  test_db.run(main, database.Migrations.steps[..16], settings: settings, inserts: inserts, () => {
+  with_server_from_before("create table valuation", inserts, () => {
     staff = admin()
     expect staff.get("/contracts/A-1/withdrawals").json_at("items.0")
       == `{"number":1,"taken_on":"2020-01-01","gross":100.00,"free":100.00,"draws":[],"earnings":0.00,"charge":0.00,"surrender":false}`
@@ -1340,7 +1332,7 @@ test "a database from before valuations keeps its withdrawals, and its contracts
 test "a mistyped valuation doesn't close a contract for less than was agreed" {
   with_server(() => {
     staff = admin()
-    add_example(staff)
+    add_example(staff, "A-1")
     _ = revalue(staff, "A-1", "1500", on: "2026-12-01")
     retrying = under_key(staff, "s-1")
     expect_refusal(
@@ -1371,7 +1363,7 @@ test "a mistyped valuation doesn't close a contract for less than was agreed" {
 test "an agreed gross may be more than any withdrawal" {
   with_server(() => {
     staff = admin()
-    add_example(staff)
+    add_example(staff, "A-1")
     _ = deposit(staff, "A-1", "1000000000", on: "2026-01-01")
     for gross in ["0", "1000015000.01", "5001000000000"] {
       expect_refusal(surrender(staff, "A-1", on: "2026-12-01", gross: gross), 409, "gross_differs")
@@ -1385,7 +1377,7 @@ test "an agreed gross may be more than any withdrawal" {
 test "every other refusal comes ahead of a gross that differs, and the gross may be nothing" {
   with_server(() => {
     staff = admin()
-    add_example(staff)
+    add_example(staff, "A-1")
     _ = withdraw(staff, "A-1", "1", on: "2026-01-01")
     _ = revalue(staff, "A-1", "9000", on: "2026-11-30")
     expect void(staff, "A-1", 2).status() == 200
@@ -1418,7 +1410,7 @@ test "whatever overtakes it, a surrender takes just the gross that it names, or 
 
   with_server(() => {
     staff = admin()
-    add_example(staff)
+    add_example(staff, "A-1")
     agreed = surrender_quote(staff, "A-1", on: "2027-03-01").json_at("gross")
     late = overtaken_change(
       () => surrender(staff, "A-1", on: "2027-03-01", gross: agreed),
@@ -1447,7 +1439,7 @@ fn void(staff: TestClient, id: Str, number: Int) -> Reply {
 test "a voided deposit stays in the list, and leaves the account value and the quotes" {
   with_server(() => {
     staff = admin()
-    add_example(staff)
+    add_example(staff, "A-1")
     expect quote(staff, "A-1", "4000", on: "2026-12-01").json_at("charge") == "75.00"
     was = staff.get("/contracts/A-1/deposits").json_at("items.1")
     voided = void(staff, "A-1", 2)
@@ -1463,10 +1455,9 @@ test "a voided deposit stays in the list, and leaves the account value and the q
       expect staff.get("/contracts/A-1").json_at("account_value") == "10000.00"
       quoted = quote(staff, "A-1", "4000", on: "2026-12-01")
       expect_fields(quoted, [("free", "1000.00"), ("charge", "90.00")])
-      expect_draw(quoted, "3000.00", "0.030000")
+      expect_draws(quoted, [("3000.00", "0.030000")])
       expect_refusal(quote(staff, "A-1", "10000.01", on: "2026-12-01"), 409, "over_balance")
-      kill()
-      start([])
+      restart()
     }
   })
 }
@@ -1474,7 +1465,7 @@ test "a voided deposit stays in the list, and leaves the account value and the q
 test "a mistyped deposit is voided and recorded afresh, and its retry doesn't restore it" {
   with_server(() => {
     staff = admin()
-    add_example(staff)
+    add_example(staff, "A-1")
     retrying = under_key(staff, "d-1")
     mistyped = deposit(retrying, "A-1", "50000", on: "2026-11-01")
     expect void(retrying, "A-1", 3).status() == 200
@@ -1495,18 +1486,18 @@ test "a mistyped deposit is voided and recorded afresh, and its retry doesn't re
 test "once the oldest deposit is voided, the next is drawn first" {
   with_server(() => {
     staff = admin()
-    add_example(staff)
+    add_example(staff, "A-1")
     expect void(staff, "A-1", 1).status() == 200
     quoted = quote(staff, "A-1", "5000", on: "2026-12-01")
     expect_fields(quoted, [("free", "500.00"), ("draws.0.deposit", "2"), ("charge", "315.00")])
-    expect_draw(quoted, "4500.00", "0.070000")
+    expect_draws(quoted, [("4500.00", "0.070000")])
   })
 }
 
 test "a deposit that was paid after a withdrawal can be voided" {
   with_server(() => {
     staff = admin()
-    add_example(staff)
+    add_example(staff, "A-1")
     _ = withdraw(staff, "A-1", "4000", on: "2026-07-01")
     _ = deposit(staff, "A-1", "20000", on: "2026-11-01")
     expect void(staff, "A-1", 3).status() == 200
@@ -1519,12 +1510,12 @@ test "a deposit that was paid after a withdrawal can be voided" {
 test "a voided deposit holds up no surrender, after which only its own void can be repeated" {
   with_server(() => {
     staff = admin()
-    add_example(staff)
+    add_example(staff, "A-1")
     voided = void(staff, "A-1", 2)
     taken = surrender(staff, "A-1", on: "2025-04-30")
     expect taken.status() == 201
     expect_fields(taken, [("gross", "10000.00"), ("free", "1000.00"), ("charge", "450.00")])
-    expect_draw(taken, "9000.00", "0.050000")
+    expect_draws(taken, [("9000.00", "0.050000")])
 
     expect void(staff, "A-1", 2).body == voided.body
     expect_refusal(void(staff, "A-1", 1), 409, "surrendered")
@@ -1535,7 +1526,7 @@ test "a voided deposit holds up no surrender, after which only its own void can 
 test "a void that's malformed or from a key changes nothing, and a colleague's gets the same reply" {
   with_server(() => {
     (boss, ann) = (admin(), add_staff("ann"))
-    add_example(boss)
+    add_example(boss, "A-1")
     listed = boss.get("/contracts/A-1/deposits").body
     for number in ["3", "0", "-1", "two", "1.0", "99999999999999999999"] {
       expect boss.post("/contracts/A-1/deposits/{number}/void", "").status() == 404
@@ -1547,7 +1538,7 @@ test "a void that's malformed or from a key changes nothing, and a colleague's g
     expect_unknown_name(boss.post("{path}?on=2026-12-01", ""), "on")
     expect boss.post(path, "[1]").status() == 400
 
-    tool = with_key("planner", add_client(boss, "planner").text_at("key"))
+    tool = add_tool(boss, "planner")
     refused = void(tool, "A-1", 2)
     expect refused.status() == 401 and refused.body == deposit(tool, "A-1", "1").body
     expect boss.get("/contracts/A-1/deposits").body == listed
@@ -1562,7 +1553,7 @@ test "a void that a withdrawal depends on is refused, and changes nothing" {
   (gross, number) = each(("1500.01", 1), ("1000.01", 2))
   with_server(() => {
     staff = admin()
-    add_example(staff)
+    add_example(staff, "A-1")
     expect withdraw(staff, "A-1", gross).status() == 201
     listed = staff.get("/contracts/A-1/deposits").body
     expect_refusal(void(staff, "A-1", number), 409, "deposit_used")
@@ -1574,7 +1565,7 @@ test "the route neither gives nor refuses a quote by a deposit whose void overto
   (path, status) = each(("quote?gross=12000", 409), ("surrender-quote?on=2025-04-30", 200))
   with_server(() => {
     staff = admin()
-    add_example(staff)
+    add_example(staff, "A-1")
     reply = overtaken_read(
       () => staff.get("/contracts/A-1/{path}"),
       () => void(staff, "A-1", 2),
@@ -1588,7 +1579,7 @@ test "of a void and a withdrawal that needs its deposit, whichever comes second 
   is_void_first = each(true, false)
   with_server(() => {
     staff = admin()
-    add_example(staff)
+    add_example(staff, "A-1")
     if is_void_first {
       late = overtaken_change(
         () => withdraw(staff, "A-1", "12000"),
@@ -1606,7 +1597,7 @@ test "of a void and a withdrawal that needs its deposit, whichever comes second 
 test "colleagues who void one deposit at the same moment get the same reply" {
   with_server(() => {
     staff = [admin(), add_staff("ann"), add_staff("bo")]
-    add_example(staff[0])
+    add_example(staff[0], "A-1")
     replies = tasks.map_index(3, at => void(staff[at], "A-1", 2))
     expect replies.all(reply => reply.status() == 200 and reply.body == replies[0].body)
     expect value_on(staff[0], "A-1", "2027-03-01") == "10000.00"
@@ -1617,7 +1608,7 @@ test "whatever fails, a void can be sent again, and the quote from before it isn
   set_time_limit(5m)
   with_server(() => {
     staff = admin()
-    add_example(staff)
+    add_example(staff, "A-1")
     expect value_on(staff, "A-1", "2026-12-01") == "15000.00"
     first = simulate(() => void(staff, "A-1", 2))
 
@@ -1631,14 +1622,13 @@ test "whatever fails, a void can be sent again, and the quote from before it isn
 }
 
 test "a database from before voids keeps its deposits, and those that nothing depends on can be voided" {
-  settings: [Str] = ["ADMIN_NAME=admin", "ADMIN_PASSWORD=admin's password"]
   inserts: [Sql] = [
     "insert into contract values ('A-1', '2019-06-15', 0.1, '[]')",
     "insert into deposit select 'A-1', n, '2020-01-01', 1000, 0, '[]' from generate_series(1, 3) n",
     "insert into withdrawal values ('A-1', 1, '2020-01-01', 200, 200, '[]', 0)",
   ]
 
-  test_db.run(main, database.Migrations.steps[..21], settings: settings, inserts: inserts, () => {
+  with_server_from_before("add column voided", inserts, () => {
     staff = admin()
     expect staff.get("/contracts/A-1/deposits").json_at("items.0")
       == `{"number":1,"paid_on":"2020-01-01","amount":1000.00,"drawn":0.00,"schedule":[],"voided":false}`
@@ -1653,7 +1643,7 @@ test "a database from before voids keeps its deposits, and those that nothing de
 test "nothing is quoted or paid from a valuation that may include a voided deposit" {
   with_server(() => {
     staff = admin()
-    add_example(staff)
+    add_example(staff, "A-1")
     _ = deposit(staff, "A-1", "50000", on: "2026-11-01")
     _ = revalue(staff, "A-1", "65000", on: "2026-11-30")
     expect surrender_quote(staff, "A-1", on: "2026-12-01").json_at("gross") == "65000.00"
@@ -1671,8 +1661,7 @@ test "nothing is quoted or paid from a valuation that may include a voided depos
       }
 
       expect staff.get("/contracts/A-1").json_at("needs_valuation") == "true"
-      kill()
-      start([])
+      restart()
     }
 
     expect quote(staff, "A-1", "4000", on: "2026-11-29").json_at("charge") == "75.00"
@@ -1688,7 +1677,7 @@ test "nothing is quoted or paid from a valuation that may include a voided depos
 test "a replacement isn't paid out on top of a valuation that already had it" {
   with_server(() => {
     staff = admin()
-    add_example(staff)
+    add_example(staff, "A-1")
     _ = deposit(staff, "A-1", "50000", on: "2026-11-01")
     _ = revalue(staff, "A-1", "20000", on: "2026-11-30")
     taken = withdraw(under_key(staff, "w-1"), "A-1", "100", on: "2026-12-01")
@@ -1710,7 +1699,7 @@ test "a replacement isn't paid out on top of a valuation that already had it" {
 test "a void puts no valuation in doubt that its deposit follows, and a repeat puts none" {
   with_server(() => {
     staff = admin()
-    add_example(staff)
+    add_example(staff, "A-1")
     _ = revalue(staff, "A-1", "18000", on: "2026-11-30")
     _ = deposit(staff, "A-1", "1000", on: "2026-11-30")
     _ = deposit(staff, "A-1", "200", on: "2026-12-01")
@@ -1744,8 +1733,8 @@ test "a void puts no valuation in doubt that its deposit follows, and a repeat p
 test "a doubt comes after the refusals for a date, and a later valuation clears only its own days" {
   with_server(() => {
     staff = admin()
-    add_example(staff)
-    tool = with_key("planner", add_client(staff, "planner").text_at("key"))
+    add_example(staff, "A-1")
+    tool = add_tool(staff, "planner")
     for day in ["2026-10-31", "2026-11-30"] { _ = revalue(staff, "A-1", "18000", on: day) }
     expect void(staff, "A-1", 2).status() == 200
     expect_refusal(surrender(staff, "A-1", on: "2027-03-02"), 422, "in_future")
@@ -1765,7 +1754,7 @@ test "a quote or a payment that a void overtook doesn't go by the valuation that
   path = each("quote?gross=100", "surrender-quote", "withdrawals", "surrender")
   with_server(() => {
     staff = admin()
-    add_example(staff)
+    add_example(staff, "A-1")
     _ = revalue(staff, "A-1", "18000", on: "2026-11-30")
     target = "/contracts/A-1/{path}"
     late = if path.contains("quote") {
@@ -1780,14 +1769,13 @@ test "a quote or a payment that a void overtook doesn't go by the valuation that
 }
 
 test "a void from before there were doubts puts no valuation in doubt, even if it's repeated" {
-  settings: [Str] = ["ADMIN_NAME=admin", "ADMIN_PASSWORD=admin's password"]
   inserts: [Sql] = [
     "insert into contract values ('A-1', '2019-06-15', 0.1, '[]')",
     "insert into deposit select 'A-1', n, '2020-01-01', 1000, 0, '[]', n = 1 from generate_series(1, 2) n",
     "insert into valuation values ('A-1', 1, '2021-01-01', 1200, 2, 0)",
   ]
 
-  test_db.run(main, database.Migrations.steps[..25], settings: settings, inserts: inserts, () => {
+  with_server_from_before("add column valuations_before_void", inserts, () => {
     staff = admin()
     expect void(staff, "A-1", 1).status() == 200
     expect value_on(staff, "A-1", "2021-01-01") == "1200.00"
@@ -1803,12 +1791,10 @@ fn logged_changes(since: Checkpoint) -> List<Text> {
   since.log_lines().filter_map(line => line.cut_text("saved: ").1.map(rest => copy rest))
 }
 
-fn id_of(name: Str) -> Text { path_of(name).trim_prefix("/staff/") }
-
 test "the log says who voided a deposit and who surrendered, but not of a repeat or a refusal" {
   with_server(() => {
     (boss, ann) = (admin(), add_staff("ann"))
-    add_example(boss)
+    add_example(boss, "A-1")
     key = add_client(boss, "planner").text_at("key")
     since = checkpoint()
     for _ in 0..2 { expect void(ann, "A-1", 2).status() == 200 }
@@ -1861,7 +1847,7 @@ test "whoever sends whatever, and however often, the log gains just the changes 
     senders = [admin(), add_staff("ann"), add_staff("bo")]
     var draws = random.new(1), kinds = Set<Text>()
     for id in ["A-1", "A-2", "A-3", "A-4", "A-5", "A-6"] {
-      add_two_layers(senders[0], id)
+      add_example(senders[0], id)
       for _ in 0..25 {
         (path, body) = attempts[draws.below(attempts.size)]
         (at, has_key) = (draws.below(3), draws.below(2) == 0)
@@ -1884,7 +1870,7 @@ test "whatever fails, a change is logged only if it's saved, and at most once, b
   set_time_limit(5m)
   with_server(() => {
     staff = admin()
-    add_example(staff)
+    add_example(staff, "A-1")
     since = checkpoint()
     first = simulate(() => surrender(under_key(staff, "k"), "A-1", on: "2026-12-01"))
 
@@ -1914,26 +1900,24 @@ fn withdraw_after_midnight(staff: TestClient) -> Reply {
 // Makes a change to a history, and holds it just short of its lock until `change` has been
 // answered.
 fn overtaken_change(held: fn() -> Reply, change: fn() -> Reply, status: Int = 201) -> Reply {
-  with db.Pool = db.new_pool(), Db = test_db.of_scene() {
-    // A contract's lock is its row in st_group. Only the first to ask for one is held.
-    _ = db.execute("""
-      create function hold_first() returns trigger language plpgsql as $$ begin
-        if pg_try_advisory_xact_lock(2) then perform pg_advisory_xact_lock_shared(1); end if;
-        return new;
-      end $$
-      """)
-    _ = db.execute(
-      "create trigger held before insert on st_group for each row execute function hold_first()"
-    )
+  // A contract's lock is its row in st_group. Only the first to ask for one is held.
+  run_sql("""
+    create function hold_first() returns trigger language plpgsql as $$ begin
+      if pg_try_advisory_xact_lock(2) then perform pg_advisory_xact_lock_shared(1); end if;
+      return new;
+    end $$
+    """)
+  run_sql(
+    "create trigger held before insert on st_group for each row execute function hold_first()"
+  )
 
-    overtaken(held, change, status)
-  }
+  overtaken(held, change, status)
 }
 
 test "a quote with no date isn't refused when the next day's withdrawal overtakes it" {
   with_server(() => {
     staff = staff_before_midnight()
-    add_two_layers(staff, "A-1")
+    add_example(staff, "A-1")
     reply = overtaken_read(() => quote(staff, "A-1", "2000"), () => withdraw_after_midnight(staff))
     expect reply.status() == 200
     expect reply.text_at("on") == "2027-03-02" and reply.json_at("charge") == "60.00"
@@ -1950,7 +1934,7 @@ test "a change with no date isn't refused when the next day's withdrawal overtak
 
   with_server(() => {
     staff = staff_before_midnight()
-    add_two_layers(staff, "A-1")
+    add_example(staff, "A-1")
     reply = overtaken_change(
       () => staff.post("/contracts/A-1/{entries}", body),
       () => withdraw_after_midnight(staff),
@@ -1971,7 +1955,7 @@ test "at 6 pm in Los Angeles it's still today, though not if the zone is unset" 
   with_server(() => {
     set_clock("2026-06-15T01:00:00Z")
     staff = admin()
-    add_example(staff)
+    add_example(staff, "A-1")
     in_utc = quote(staff, "A-1", "12000")
     expect in_utc.text_at("on") == "2026-06-15" and in_utc.json_at("charge") == "335.00"
 
@@ -1980,7 +1964,7 @@ test "at 6 pm in Los Angeles it's still today, though not if the zone is unset" 
     expect evening.text_at("on") == "2026-06-14"
     expect evening.json_at("draws.0.rate") == "0.040000" and evening.json_at("charge") == "435.00"
     early = withdraw(staff, "A-1", "12000", on: "2026-06-15")
-    expect early.status() == 422 and early.text_at("code") == "in_future"
+    expect_refusal(early, 422, "in_future")
 
     set_clock("2026-06-15T07:00:00Z")
     expect quote(staff, "A-1", "12000").body == in_utc.body
@@ -2005,7 +1989,7 @@ fn expect_today(staff: TestClient, today: Date) {
     surrender(staff, "A-1", on: "{tomorrow}"),
     withdraw(staff, "A-1", "1", on: "{tomorrow}"),
   ] {
-    expect early.status() == 422 and early.text_at("code") == "in_future"
+    expect_refusal(early, 422, "in_future")
   }
 }
 
@@ -2024,7 +2008,7 @@ test "every route's day turns at the zone's midnight, on either side of UTC and 
     set_clock(begins)
     move_clock(-1m)
     staff = admin()
-    add_example(staff)
+    add_example(staff, "A-1")
     expect_today(staff, date(day).plus_days(-1) else panic("it has an eve"))
     set_clock(begins)
     expect_today(staff, date(day))
@@ -2035,7 +2019,7 @@ test "after a move to an earlier zone, a withdrawal keeps its date and its contr
   with_server(() => {
     set_clock("2026-06-15T01:00:00Z")
     staff = admin()
-    add_example(staff)
+    add_example(staff, "A-1")
     taken = withdraw(staff, "A-1", "2000")
     expect taken.text_at("taken_on") == "2026-06-15"
 
@@ -2052,7 +2036,7 @@ test "after a move to an earlier zone, a contract that was surrendered tomorrow 
   with_server(() => {
     set_clock("2026-06-15T01:00:00Z")
     staff = admin()
-    add_example(staff)
+    add_example(staff, "A-1")
     expect surrender(staff, "A-1", on: "2026-06-15").status() == 201
 
     start(["TIME_ZONE=America/Los_Angeles"])
@@ -2073,21 +2057,29 @@ test "with an unknown zone the server names the setting, and stops before it tou
 
 // ## Removing admins
 
-const hold_function: Sql = """
-  create function hold() returns trigger language plpgsql as $$ begin
-    perform pg_advisory_xact_lock_shared(1);
-    return coalesce(new, old);
-  end $$
-  """
+fn create_hold_function() {
+  run_sql("""
+    create function hold() returns trigger language plpgsql as $$ begin
+      perform pg_advisory_xact_lock_shared(1);
+      return coalesce(new, old);
+    end $$
+    """)
+}
+
+fn hold_lock_for(span: Duration) {
+  with db.Pool = db.new_pool(), Db = test_db.of_scene() {
+    db.transaction_no_retry(tx => {
+      _ = tx.execute_and_count("select pg_advisory_xact_lock(1)")
+      wait(span)
+    })
+  }
+}
 
 // Runs `requests`. For their first second, a write waits if it sets off the trigger function
 // `hold`.
 fn while_holding<R: Owned>(requests: fn() -> R) -> R {
   (_, replies) = tasks.all(
-    () => db.transaction_no_retry(tx => {
-      _ = tx.execute_and_count("select pg_advisory_xact_lock(1)")
-      wait(1500ms)
-    }),
+    () => hold_lock_for(1500ms),
     () => {
       wait(500ms)
       requests()
@@ -2125,20 +2117,16 @@ test "admins who remove each other at the same moment take turns, so one remains
   with_server(() => {
     admins = [admin(), add_admin("yan"), add_admin("zoe")]
     paths = [path_of("admin"), path_of("yan"), path_of("zoe")]
-    with db.Pool = db.new_pool(), Db = test_db.of_scene() {
-      _ = db.execute("{hold_function}")
-      _ = db.execute(
-        "create trigger held before delete on st_member for each row execute function hold()"
-      )
+    create_hold_function()
+    run_sql("create trigger held before delete on st_member for each row execute function hold()")
 
-      statuses = while_holding(() => {
-        tasks.map_index(3, at => Int(admins[at].delete(paths[targets[at]]).status()))
-      })
+    statuses = while_holding(() => {
+      tasks.map_index(3, at => Int(admins[at].delete(paths[targets[at]]).status()))
+    })
 
-      remains = admins.map(caller => caller.get("/staff").status() == 200)
-      expect remains.has(true)
-      expect orders.any(order => removals_in_turn(targets, order) == (statuses, remains))
-    }
+    remains = admins.map(caller => caller.get("/staff").status() == 200)
+    expect remains.has(true)
+    expect orders.any(order => removals_in_turn(targets, order) == (statuses, remains))
   })
 }
 
@@ -2166,34 +2154,32 @@ test "once an admin's removal is answered, nothing of theirs that was under way 
 
   with_server(() => {
     (leaver, zoe) = (admin(), add_admin("zoe"))
-    add_two_layers(leaver, "A-1")
+    add_example(leaver, "A-1")
     _ = add_client(leaver, "planner")
     removal = path_of("admin")
-    with db.Pool = db.new_pool(), Db = test_db.of_scene() {
-      _ = db.execute("{hold_function}")
-      _ = db.execute("""
-        do $$ declare name text; begin
-          foreach name in array array['contract', 'deposit', 'withdrawal', 'valuation', 'client', 'st_key', 'st_member'] loop
-            execute format('create trigger held before insert on %I for each row execute function hold()', name);
-          end loop;
-        end $$
-        """)
+    create_hold_function()
+    run_sql("""
+      do $$ declare name text; begin
+        foreach name in array array['contract', 'deposit', 'withdrawal', 'valuation', 'client', 'st_key', 'st_member'] loop
+          execute format('create trigger held before insert on %I for each row execute function hold()', name);
+        end loop;
+      end $$
+      """)
 
-      (under_way, when_removed) = while_holding(
-        () => tasks.all(
-          () => leaver.post(path, body),
-          () => {
-            wait(500ms)
-            expect zoe.delete(removal).status() == 204
-            count_rows()
-          },
-        )
+    (under_way, when_removed) = while_holding(
+      () => tasks.all(
+        () => leaver.post(path, body),
+        () => {
+          wait(500ms)
+          expect zoe.delete(removal).status() == 204
+          count_rows()
+        },
       )
+    )
 
-      expect under_way.status() == 201  // The removal waited for it.
-      expect leaver.post(path, body).status() == 401
-      expect count_rows() == when_removed
-    }
+    expect under_way.status() == 201  // The removal waited for it.
+    expect leaver.post(path, body).status() == 401
+    expect count_rows() == when_removed
   })
 }
 
@@ -2209,10 +2195,15 @@ fn with_key(name: Str, key: Str) -> TestClient {
   as_user(name).with_header("authorization", "Bearer {key}")
 }
 
+// Adds a client, and returns a caller who has its key.
+fn add_tool(boss: TestClient, name: Str) -> TestClient {
+  with_key(name, add_client(boss, name).text_at("key"))
+}
+
 test "a key gets quotes until it's revoked" {
   with_server(() => {
     boss = admin()
-    add_two_layers(boss, "A-1")
+    add_example(boss, "A-1")
     made = add_client(boss, "planner")
     tool = with_key("planner", made.text_at("key"))
     expect quote(tool, "A-1", "2000").json_at("charge") == "15.00"
@@ -2252,7 +2243,7 @@ fn logged_removals(since: Checkpoint) -> List<Text> {
 test "a removal is reported as done, and logged, just when it shuts out the one that it names" {
   with_server(() => {
     boss = admin()
-    add_two_layers(boss, "A-1")
+    add_example(boss, "A-1")
     var callers: List<TestClient> = [add_staff("ann")]
     ann_id = boss.get("/staff").text_at("items.1.id")
     var removals: List<Text> = ["/staff/{ann_id}"], words: List<Text> = [ann_id, "ann", "live"]
@@ -2286,8 +2277,8 @@ test "a removal is reported as done, and logged, just when it shuts out the one 
 test "a key outlasts its maker's password, and doesn't expire" {
   with_server(() => {
     boss = admin()
-    add_two_layers(boss, "A-1")
-    tool = with_key("planner", add_client(boss, "planner").text_at("key"))
+    add_example(boss, "A-1")
+    tool = add_tool(boss, "planner")
     change = `{"old_password":"admin's password","new_password":"a better one"}`
     expect boss.put("/password", change).status() == 200
     move_clock(24h * 3_650)
@@ -2299,9 +2290,9 @@ test "a key gets 6,000 quotes a minute, which doesn't hold up staff or another k
   set_time_limit(5m)
   with_server(() => {
     boss = admin()
-    add_two_layers(boss, "A-1")
-    busy = with_key("busy", add_client(boss, "busy").text_at("key"))
-    other = with_key("other", add_client(boss, "other").text_at("key"))
+    add_example(boss, "A-1")
+    busy = add_tool(boss, "busy")
+    other = add_tool(boss, "other")
 
     began = Clock.now()
     statuses = tasks.map_index(6_001, max_tasks: 8, _ => quote(busy, "A-1", "2000").status())
@@ -2335,8 +2326,8 @@ fn set_up_office(name: Str) -> Customer {
     .put("new_password", "a better one")
     .finish()
   (boss, clerk) = (admin(), as_user(name).with_login(add_staff(name).put("/password", change)))
-  tool = with_key("{name}'s tool", add_client(boss, name).text_at("key"))
-  add_two_layers(clerk, name)
+  tool = add_tool(boss, "{name}'s tool")
+  add_example(clerk, name)
   for gross in ["2000", "100"] { _ = withdraw(clerk, name, gross) }
   _ = revalue(clerk, name, "14000", on: "2027-03-01")
   _ = deposit(clerk, name, "100", on: "2027-03-01")
@@ -2345,7 +2336,7 @@ fn set_up_office(name: Str) -> Customer {
   _ = clerk.get("/contracts/{name}/withdrawals?after={next}")
   _ = quote(tool, name, "2000")
   _ = surrender_quote(tool, name)
-  add_two_layers(clerk, "{name}-closed")
+  add_example(clerk, "{name}-closed")
   _ = surrender(clerk, "{name}-closed", gross: "15000")
   Customer {
     people: [boss, clerk, tool],
@@ -2370,7 +2361,7 @@ test "a stranger can't tell that a contract exists" {
   two_worlds.run(with_server, worlds => {
     staff = admin()
     _ = worlds.secretly(owner: staff, outsiders: [anonymous()], () => {
-      add_two_layers(staff, "A-1")
+      add_example(staff, "A-1")
       withdraw(staff, "A-1", "2000")
     })
 
@@ -2383,8 +2374,8 @@ test "a key learns no more of a history than its quotes show" {
   set_time_limit(5m)
   two_worlds.run(with_server, worlds => {
     staff = admin()
-    tool = with_key("planner", add_client(staff, "planner").text_at("key"))
-    add_two_layers(staff, "A-1")
+    tool = add_tool(staff, "planner")
+    add_example(staff, "A-1")
     _ = worlds.secretly_either(
       owner: staff,
       outsiders: [tool, anonymous()],
@@ -2406,7 +2397,7 @@ test "no key or password is stored or logged, even for a request that can be rep
     since = checkpoint()
     boss = admin()
     _ = add_staff("ann")
-    add_two_layers(boss, "A-1")
+    add_example(boss, "A-1")
     _ = boss.post("/clients", `{"name":"planner"}`)
     retrying = under_key(boss, "k")
     body = `{"label":"live","password":"admin's password"}`
@@ -2455,7 +2446,7 @@ test "no key, session token or password is logged, wherever in a request it's pu
     since = checkpoint()
     login = anonymous().post("/login", name_and_password("admin"))
     boss = as_user("admin").with_login(login)
-    add_example(boss)
+    add_example(boss, "A-1")
     made = add_client(boss, "planner")
     secrets: List<Text> = [made.text_at("key"), login.text_at("token"), "admin's password"]
     for secret in secrets {
