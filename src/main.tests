@@ -20,6 +20,19 @@ import server/two_worlds
 import ./dates { date }
 import ./money { Usd }
 import ./storage
+import ./scenes/helpers/callers {
+  add_client, add_staff, add_tool, admin, id_of, log_in, name_and_password, path_of, under_key,
+  with_key,
+}
+import ./scenes/helpers/holding { overtaken_change, overtaken_read }
+import ./scenes/helpers/replies {
+  expect_closed_on, expect_cost, expect_draws, expect_fields, expect_refusal, expect_unknown_name,
+}
+import ./scenes/helpers/requests {
+  add_contract, add_example, deposit, distinct_changes, quote, revalue, surrender, surrender_quote,
+  value_on, void, withdraw,
+}
+import ./scenes/helpers/rows { count_entries, run_sql }
 
 with scenarios
 
@@ -41,32 +54,12 @@ fn with_server_from_before(upgrade: Str, inserts: [Sql], scene: fn()) {
   test_db.run(main, steps[..count], settings: admin_settings, inserts: inserts, scene)
 }
 
-// Runs a statement on the scene's database, and doesn't tell the server.
-fn run_sql(statement: sql.Statement) {
-  with db.Pool = db.new_pool(), Db = test_db.of_scene() { _ = db.execute(statement) }
-}
-
 fn restart(changed_settings: [Text] = []) {
   kill()
   start(changed_settings)
 }
 
 // ## Staff
-
-fn name_and_password(name: Str) -> Text {
-  json.object().put("name", name).put("password", "{name}'s password").finish()
-}
-
-fn log_in(name: Str) -> TestClient {
-  as_user(name).with_login(anonymous().post("/login", name_and_password(name)))
-}
-
-fn admin() -> TestClient { log_in("admin") }
-
-fn add_staff(name: Str) -> TestClient {
-  expect admin().post("/staff", name_and_password(name)).status() == 201
-  log_in(name)
-}
 
 test "only an admin adds and removes staff, and a removal ends their session" {
   with_server(() => {
@@ -110,14 +103,6 @@ fn add_admin(name: Str) -> TestClient {
   log_in(name)
 }
 
-fn id_of(name: Str) -> Text {
-  found = test_db.rows("select name, id from st_member").first_where(row => row[0] == name)
-  (found else panic("it has an account"))[1] else panic("it has an id")
-}
-
-// The path by which this account is removed.
-fn path_of(name: Str) -> Text { "/staff/{id_of(name)}" }
-
 test "a new ADMIN_NAME adds an admin, who can shut out the first but not the keys that it made" {
   with_server(() => {
     (first, ann, zoe) = (admin(), add_staff("ann"), add_admin("zoe"))
@@ -141,19 +126,6 @@ test "a new ADMIN_NAME adds an admin, who can shut out the first but not the key
 }
 
 // ## Contracts
-
-fn add_contract(
-  staff: TestClient,
-  id: Str,
-  issued_on: Str = "2019-06-15",
-  free_rate: Str = "0.10",
-  schedule: Str = "[0.07, 0.07, 0.06, 0.06, 0.05, 0.05, 0.04, 0.03]",
-) -> Reply {
-  staff.post(
-    "/contracts",
-    "\{\"id\":\"{id}\",\"issued_on\":\"{issued_on}\",\"free_rate\":{free_rate},\"schedule\":{schedule}}",
-  )
-}
 
 test "a contract number is used once" {
   with_server(() => {
@@ -197,19 +169,6 @@ test "a contract may have a number of 64 characters, whose case matters, and 100
 
 // ## Deposits
 
-// A JSON object with those of these fields that have a value. An amount goes in just as it's
-// spelled, so that a test can send a bad one.
-fn change_body(amount_name: Str, amount: Str?, date_name: Str, on: Str?) -> Text {
-  var fields = List<Text>()
-  if amount is some(spelled) { fields.push("\"{amount_name}\":{spelled}") }
-  if on is some(day) { fields.push("\"{date_name}\":\"{day}\"") }
-  "\{{fields.join(",")}}"
-}
-
-fn deposit(staff: TestClient, id: Str, amount: Str, on: Str? = none) -> Reply {
-  staff.post("/contracts/{id}/deposits", change_body("amount", amount, "paid_on", on))
-}
-
 test "a deposit is dated today and gets the contract's schedule, unless it says otherwise" {
   with_server(() => {
     staff = admin()
@@ -245,17 +204,6 @@ test "a bad deposit is refused, and saves nothing" {
 }
 
 // ## Withdrawals
-
-fn withdraw(staff: TestClient, id: Str, gross: Str, on: Str? = none) -> Reply {
-  staff.post("/contracts/{id}/withdrawals", change_body("gross", gross, "taken_on", on))
-}
-
-// Adds README.md's contract. Today it has 1,500 free, then 10,000 at 3%, and then 5,000 at 7%.
-fn add_example(staff: TestClient, id: Str, second_paid_on: Str = "2025-05-01") {
-  expect add_contract(staff, id).status() == 201
-  expect deposit(staff, id, "10000", on: "2019-06-15").status() == 201
-  expect deposit(staff, id, "5000", on: second_paid_on).status() == 201
-}
 
 test "a withdrawal is saved with its draws, and changes only its own contract" {
   with_server(() => {
@@ -398,14 +346,6 @@ test "the database refuses to rewrite a history" {
 
 // ## Valuations
 
-fn revalue(staff: TestClient, id: Str, value: Str, on: Str? = none) -> Reply {
-  staff.post("/contracts/{id}/valuations", change_body("value", value, "valued_on", on))
-}
-
-fn expect_refusal(reply: Reply, status: Int, code: Str) {
-  expect reply.status() == status and reply.text_at("code") == code
-}
-
 test "valuations are numbered and listed as they're recorded, whatever their dates" {
   with_server(() => {
     staff = admin()
@@ -444,10 +384,6 @@ test "a bad valuation is refused, and saves nothing" {
 
 // ## Retries by colleagues
 
-fn under_key(client: TestClient, key: Str) -> TestClient {
-  client.with_header("idempotency-key", key)
-}
-
 test "a colleague's retry gets the first reply, and a client's key gets none of it" {
   with_server(() => {
     (boss, ann, bo) = (admin(), add_staff("ann"), add_staff("bo"))
@@ -481,44 +417,20 @@ test "colleagues who send one deposit at the same moment add it once" {
   })
 }
 
-fn count_entries() -> Int {
-  rows = test_db.rows("""
-    select (select count(*) from deposit) + (select count(*) from withdrawal)
-      + (select count(*) from valuation)
-    """)
-  rows[0][0]?.to_int() else panic("it's a count")
-}
-
-// Any two of these differ, by their kind, their contract or one field.
-const changes = [
-  ("/contracts/A-1/deposits", `{"amount":1}`),
-  ("/contracts/A-1/deposits", `{"amount":2}`),
-  ("/contracts/A-1/deposits", `{"amount":1,"paid_on":"2027-03-01"}`),
-  ("/contracts/A-1/deposits", `{"amount":1,"schedule":[]}`),
-  ("/contracts/A-2/deposits", `{"amount":1}`),
-  ("/contracts/A-1/withdrawals", `{"gross":1}`),
-  ("/contracts/A-1/withdrawals", `{"gross":2}`),
-  ("/contracts/A-1/withdrawals", `{"gross":1,"taken_on":"2027-03-01"}`),
-  ("/contracts/A-2/withdrawals", `{"gross":1}`),
-  ("/contracts/A-1/valuations", `{"value":100}`),
-  ("/contracts/A-1/valuations", `{"value":200}`),
-  ("/contracts/A-1/valuations", `{"value":100,"valued_on":"2027-03-01"}`),
-]
-
 test "whoever sends whatever under a used key, it gets the first reply or 409, and adds nothing" {
   with_server(() => {
     senders = [admin(), add_staff("ann"), add_staff("bo")]
     for id in ["A-1", "A-2"] { add_example(senders[0], id) }
     var entries = count_entries()
     for sender in senders {
-      for (path, body) in changes {
+      for (path, body) in distinct_changes {
         key = "key {entries}"
         first = under_key(sender, key).post(path, body)
         expect first.status() == 201
         entries += 1
 
         for retrier in senders {
-          for (next_path, next_body) in changes {
+          for (next_path, next_body) in distinct_changes {
             next = under_key(retrier, key).post(next_path, next_body)
             if next_path == path and next_body == body {
               expect next.status() == 201 and next.body == first.body
@@ -570,7 +482,7 @@ test "a change refuses any name in its query, even in a retry or with a bad body
   with_server(() => {
     staff = admin()
     for id in ["A-1", "A-2"] { add_example(staff, id) }
-    for at, (path, body) in changes {
+    for at, (path, body) in distinct_changes {
       retrying = under_key(staff, "key {at}")
       expect retrying.post("{path}?", body).status() == 201
       entries = count_entries()
@@ -586,11 +498,6 @@ test "a change refuses any name in its query, even in a retry or with a bad body
 }
 
 // ## Quotes
-
-fn quote(client: TestClient, id: Str, gross: Str, on: Str? = none) -> Reply {
-  path = "/contracts/{id}/quote?gross={gross}"
-  client.get(if on is some(day) { "{path}&on={day}" } else { path })
-}
 
 test "a quote saves nothing, and says what the withdrawal then costs" {
   with_server(() => {
@@ -638,11 +545,6 @@ test "a quote with a misspelled date is refused, even if the right one is kept" 
       )
     }
   })
-}
-
-fn expect_unknown_name(reply: Reply, name: Str) {
-  expect_refusal(reply, 400, "unknown_name")
-  expect reply.text_at("field") == name
 }
 
 // The names that other routes take, and each way to drop, double or capitalize a byte of a quote's.
@@ -744,44 +646,6 @@ test "an answer that's overtaken by a deposit or a withdrawal is worked out agai
   })
 }
 
-// Sends `held`, which has to wait for advisory lock 1, and lets it go once `change` is answered
-// with `status`.
-fn overtaken(held: fn() -> Reply, change: fn() -> Reply, status: Int) -> Reply {
-  with db.Pool = db.new_pool(), Db = test_db.of_scene() {
-    (_, reply) = tasks.all(
-      () => db.transaction_no_retry(tx => {
-        _ = tx.execute_and_count("select pg_advisory_xact_lock(1)")
-        wait(1s)
-        waiting = tx.one<Int>("""
-          select count(*) from pg_locks
-          where not granted and pg_backend_pid() = any(pg_blocking_pids(pid))
-          """)
-        expect waiting == 1
-        expect change().status() == status
-      }),
-      () => {
-        wait(500ms)
-        held()
-      },
-    )
-
-    reply
-  }
-}
-
-// Makes a read, and holds it inside its snapshot until `change` has been answered.
-fn overtaken_read(held: fn() -> Reply, change: fn() -> Reply, status: Int = 201) -> Reply {
-  // This has a snapshot wait for a lock as it reads a deposit. Nothing else waits for it.
-  run_sql("""
-    create policy held on deposit using (
-      case when current_setting('transaction_isolation') = 'repeatable read'
-        then pg_advisory_xact_lock_shared(1) is not null else true end)
-    """)
-  run_sql("alter table deposit enable row level security, force row level security")
-
-  overtaken(held, change, status)
-}
-
 test "the route doesn't send a quote that a deposit overtook" {
   with_server(() => {
     staff = admin()
@@ -850,10 +714,6 @@ fn add_mostly_withdrawn(staff: TestClient) {
   expect_draws(taken, [("70000.00", "0.050000")])
 }
 
-fn expect_cost(quoted: Reply, allowance_left: Str, charge: Str) {
-  expect quoted.json_at("allowance_left") == allowance_left and quoted.json_at("charge") == charge
-}
-
 test "premium that's drawn stops counting toward the allowance at the next anniversary" {
   with_server(() => {
     staff = admin()
@@ -899,18 +759,6 @@ test "a contract that has had more than its allowance has none left, and goes on
 
 // ## Account value and earnings
 
-// Each draw's amount and rate.
-fn expect_draws(reply: Reply, draws: [(Str, Str)]) {
-  expect reply.int_at("draws.size") == draws.size
-  for at, (amount, rate) in draws {
-    expect reply.json_at("draws.{at}.amount") == amount and reply.json_at("draws.{at}.rate") == rate
-  }
-}
-
-fn expect_fields(reply: Reply, fields: [(Str, Str)]) {
-  for (name, value) in fields { expect (name, reply.json_at(name)[..]) == (name, value) }
-}
-
 test "a gain can be withdrawn from the day of its valuation, and comes last and free of charge" {
   with_server(() => {
     staff = admin()
@@ -943,10 +791,6 @@ test "a loss drops a kept quote, and limits what can be withdrawn" {
     expect_refusal(withdraw(staff, "A-1", "9000.01"), 409, "over_balance")
     expect_draws(withdraw(staff, "A-1", "9000"), [("7500.00", "0.030000")])
   })
-}
-
-fn value_on(staff: TestClient, id: Str, day: Str) -> Text {
-  quote(staff, id, "1", on: day).json_at("account_value")
 }
 
 test "the account value goes by dates, and within a day by the order of recording" {
@@ -1003,11 +847,6 @@ test "drawn earnings don't come out of a later year's allowance" {
 }
 
 // ## Surrender quotes
-
-fn surrender_quote(client: TestClient, id: Str, on: Str? = none) -> Reply {
-  path = "/contracts/{id}/surrender-quote"
-  client.get(if on is some(day) { "{path}?on={day}" } else { path })
-}
 
 test "staff and keys get the quote for the whole account value, by no name but on" {
   with_server(() => {
@@ -1124,10 +963,6 @@ test "the route doesn't send a surrender quote that a valuation overtook" {
 
 // ## Surrenders
 
-fn surrender(staff: TestClient, id: Str, on: Str? = none, gross: Str? = none) -> Reply {
-  staff.post("/contracts/{id}/surrender", change_body("gross", gross, "taken_on", on))
-}
-
 test "a surrender takes what's left after a loss, and closes the contract for good" {
   with_server(() => {
     (boss, ann) = (admin(), add_staff("ann"))
@@ -1164,19 +999,6 @@ test "a surrender takes what's left after a loss, and closes the contract for go
       restart()
     }
   })
-}
-
-fn expect_closed_on(staff: TestClient, id: Str, day: Str) {
-  for reply in [
-    surrender(under_key(staff, "s-2"), id, on: day),
-    deposit(staff, id, "1", on: day),
-    revalue(staff, id, "1", on: day),
-    withdraw(staff, id, "0.01", on: day),
-    quote(staff, id, "1000000000", on: day),
-    surrender_quote(staff, id, on: day),
-  ] {
-    expect_refusal(reply, 409, "surrendered")
-  }
 }
 
 test "a surrender can't be dated before any entry, and may be for nothing" {
@@ -1431,10 +1253,6 @@ test "whatever overtakes it, a surrender takes just the gross that it names, or 
 }
 
 // ## Voids
-
-fn void(staff: TestClient, id: Str, number: Int) -> Reply {
-  staff.post("/contracts/{id}/deposits/{number}/void", "")
-}
 
 test "a voided deposit stays in the list, and leaves the account value and the quotes" {
   with_server(() => {
@@ -1897,23 +1715,6 @@ fn withdraw_after_midnight(staff: TestClient) -> Reply {
   withdraw(staff, "A-1", "1500")
 }
 
-// Makes a change to a history, and holds it just short of its lock until `change` has been
-// answered.
-fn overtaken_change(held: fn() -> Reply, change: fn() -> Reply, status: Int = 201) -> Reply {
-  // A contract's lock is its row in st_group. Only the first to ask for one is held.
-  run_sql("""
-    create function hold_first() returns trigger language plpgsql as $$ begin
-      if pg_try_advisory_xact_lock(2) then perform pg_advisory_xact_lock_shared(1); end if;
-      return new;
-    end $$
-    """)
-  run_sql(
-    "create trigger held before insert on st_group for each row execute function hold_first()"
-  )
-
-  overtaken(held, change, status)
-}
-
 test "a quote with no date isn't refused when the next day's withdrawal overtakes it" {
   with_server(() => {
     staff = staff_before_midnight()
@@ -2184,21 +1985,6 @@ test "once an admin's removal is answered, nothing of theirs that was under way 
 }
 
 // ## Clients and their keys
-
-// Adds a client, and returns the reply that has its key.
-fn add_client(boss: TestClient, name: Str) -> Reply {
-  id = boss.post("/clients", json.object().put("name", name).finish()).int_at("id")
-  boss.post("/clients/{id}/keys", `{"label":"live","password":"admin's password"}`)
-}
-
-fn with_key(name: Str, key: Str) -> TestClient {
-  as_user(name).with_header("authorization", "Bearer {key}")
-}
-
-// Adds a client, and returns a caller who has its key.
-fn add_tool(boss: TestClient, name: Str) -> TestClient {
-  with_key(name, add_client(boss, name).text_at("key"))
-}
 
 test "a key gets quotes until it's revoked" {
   with_server(() => {
