@@ -2,7 +2,6 @@
 // clock starts on 2027-03-01.
 import codec
 import json
-import keys { FakeKeys }
 import random
 import sql
 import tasks
@@ -21,8 +20,7 @@ import ./dates { date }
 import ./money { Usd }
 import ./storage
 import ./scenes/helpers/callers {
-  add_client, add_staff, add_tool, admin, id_of, log_in, name_and_password, path_of, under_key,
-  with_key,
+  add_client, add_staff, add_tool, admin, id_of, name_and_password, under_key, with_key,
 }
 import ./scenes/helpers/holding { overtaken_change, overtaken_read }
 import ./scenes/helpers/replies {
@@ -34,14 +32,11 @@ import ./scenes/helpers/requests {
 }
 import ./scenes/helpers/rows { count_entries, run_sql }
 
-with scenarios
-
-// The test database accepts any client, so its password is empty.
-with Keys, KeyChecks = FakeKeys.with_keys([("DATABASE_URL", "".bytes)])
+with main
 
 const admin_settings: [Str] = ["ADMIN_NAME=admin", "ADMIN_PASSWORD=admin's password"]
 
-fn with_server(scene: fn()) {
+pub fn with_server(scene: fn()) {
   test_db.run(main, database.Migrations.steps, settings: admin_settings, scene)
 }
 
@@ -54,75 +49,9 @@ fn with_server_from_before(upgrade: Str, inserts: [Sql], scene: fn()) {
   test_db.run(main, steps[..count], settings: admin_settings, inserts: inserts, scene)
 }
 
-fn restart(changed_settings: [Text] = []) {
+pub fn restart(changed_settings: [Text] = []) {
   kill()
   start(changed_settings)
-}
-
-// ## Staff
-
-test "only an admin adds and removes staff, and a removal ends their session" {
-  with_server(() => {
-    (boss, ann) = (admin(), add_staff("ann"))
-    id = boss.get("/staff").text_at("items.1.id")
-    expect ann.post("/staff", name_and_password("bo")).status() == 403
-    expect ann.get("/staff").status() == 403 and ann.delete("/staff/{id}").status() == 403
-    expect add_contract(ann, "A-1").status() == 201
-
-    expect boss.delete("/staff/{id}").status() == 204
-    expect add_contract(ann, "A-2").status() == 401
-  })
-}
-
-test "a session ends at a new password, at logout and after 12 hours" {
-  with_server(() => {
-    ann = add_staff("ann")
-    changed =
-      ann.put("/password", `{"old_password":"ann's password","new_password":"a better one"}`)
-    expect changed.status() == 200 and add_contract(ann, "A-1").status() == 401
-    expect anonymous().post("/login", name_and_password("ann")).status() == 401
-
-    again = as_user("ann").with_login(changed)
-    expect again.post("/logout", "").status() == 204 and add_contract(again, "A-1").status() == 401
-
-    boss = admin()
-    wait(11h + 59m)
-    expect boss.get("/staff").status() == 200
-    wait(2m)
-    expect boss.get("/staff").status() == 401
-  })
-}
-
-// Starts the server again with this ADMIN_NAME.
-fn restart_with_admin(name: Str) {
-  restart(["ADMIN_NAME={name}", "ADMIN_PASSWORD={name}'s password"])
-}
-
-fn add_admin(name: Str) -> TestClient {
-  restart_with_admin(name)
-  log_in(name)
-}
-
-test "a new ADMIN_NAME adds an admin, who can shut out the first but not the keys that it made" {
-  with_server(() => {
-    (first, ann, zoe) = (admin(), add_staff("ann"), add_admin("zoe"))
-    add_example(first, "A-1")
-    made = add_client(first, "planner")
-    tool = with_key("planner", made.text_at("key"))
-
-    expect zoe.delete(path_of("admin")).status() == 204
-    expect first.get("/staff").status() == 401
-    expect anonymous().post("/login", name_and_password("admin")).status() == 401
-    restart_with_admin("admin")
-    expect first.get("/staff").status() == 401
-    expect anonymous().post("/login", name_and_password("admin")).status() == 401
-
-    expect quote(tool, "A-1", "2000").status() == 200
-    expect zoe.delete("/clients/1/keys/{made.text_at("id")}").status() == 204
-    expect quote(tool, "A-1", "2000").status() == 401
-
-    for caller in [zoe, ann] { expect caller.delete(path_of("zoe")).status() == 403 }
-  })
 }
 
 // ## Contracts
@@ -1856,165 +1785,7 @@ test "with an unknown zone the server names the setting, and stops before it tou
   })
 }
 
-// ## Removing admins
-
-fn create_hold_function() {
-  run_sql("""
-    create function hold() returns trigger language plpgsql as $$ begin
-      perform pg_advisory_xact_lock_shared(1);
-      return coalesce(new, old);
-    end $$
-    """)
-}
-
-fn hold_lock_for(span: Duration) {
-  with db.Pool = db.new_pool(), Db = test_db.of_scene() {
-    db.transaction_no_retry(tx => {
-      _ = tx.execute_and_count("select pg_advisory_xact_lock(1)")
-      wait(span)
-    })
-  }
-}
-
-// Runs `requests`. For their first second, a write waits if it sets off the trigger function
-// `hold`.
-fn while_holding<R: Owned>(requests: fn() -> R) -> R {
-  (_, replies) = tasks.all(
-    () => hold_lock_for(1500ms),
-    () => {
-      wait(500ms)
-      requests()
-    },
-  )
-
-  replies
-}
-
-// Three admins each remove their target, one after another in this order. Returns each one's
-// status, and who remains.
-fn removals_in_turn(targets: [Int], order: [Int]) -> (List<Int>, List<Bool>) {
-  var statuses = List.filled(3, 0), remains = List.filled(3, true)
-  for caller in order {
-    target = targets[caller]
-    if not remains[caller] {
-      statuses[caller] = 401
-    } else if target == caller {
-      statuses[caller] = 403
-    } else {
-      statuses[caller] = if remains[target] { 204 } else { 404 }
-      remains[target] = false
-    }
-  }
-
-  (statuses, remains)
-}
-
-test "admins who remove each other at the same moment take turns, so one remains" {
-  set_time_limit(5m)
-
-  // These are all the shapes that it can take, such as a pair and a ring.
-  targets = each([0, 1, 2], [0, 1, 0], [0, 0, 0], [0, 0, 1], [1, 0, 2], [1, 0, 0], [1, 2, 0])
-  orders = [[0, 1, 2], [0, 2, 1], [1, 0, 2], [1, 2, 0], [2, 0, 1], [2, 1, 0]]
-  with_server(() => {
-    admins = [admin(), add_admin("yan"), add_admin("zoe")]
-    paths = [path_of("admin"), path_of("yan"), path_of("zoe")]
-    create_hold_function()
-    run_sql("create trigger held before delete on st_member for each row execute function hold()")
-
-    statuses = while_holding(() => {
-      tasks.map_index(3, at => Int(admins[at].delete(paths[targets[at]]).status()))
-    })
-
-    remains = admins.map(caller => caller.get("/staff").status() == 200)
-    expect remains.has(true)
-    expect orders.any(order => removals_in_turn(targets, order) == (statuses, remains))
-  })
-}
-
-fn count_rows() -> Text? {
-  test_db.rows("""
-    select concat_ws(' ', (select count(*) from contract), (select count(*) from deposit),
-      (select count(*) from withdrawal), (select count(*) from valuation),
-      (select count(*) from client), (select count(*) from st_key),
-      (select count(*) from st_member))
-    """)[0][0]
-}
-
-test "once an admin's removal is answered, nothing of theirs that was under way is saved" {
-  set_time_limit(5m)
-  (path, body) = each(
-    ("/contracts", `{"id":"A-2","issued_on":"2020-01-01","free_rate":0,"schedule":[]}`),
-    ("/contracts/A-1/deposits", `{"amount":100}`),
-    ("/contracts/A-1/withdrawals", `{"gross":100}`),
-    ("/contracts/A-1/valuations", `{"value":100}`),
-    ("/contracts/A-1/surrender", "\{}"),
-    ("/clients", `{"name":"mine"}`),
-    ("/clients/1/keys", `{"label":"mine","password":"admin's password"}`),
-    ("/staff", `{"name":"mine","password":"a way back in"}`),
-  )
-
-  with_server(() => {
-    (leaver, zoe) = (admin(), add_admin("zoe"))
-    add_example(leaver, "A-1")
-    _ = add_client(leaver, "planner")
-    removal = path_of("admin")
-    create_hold_function()
-    run_sql("""
-      do $$ declare name text; begin
-        foreach name in array array['contract', 'deposit', 'withdrawal', 'valuation', 'client', 'st_key', 'st_member'] loop
-          execute format('create trigger held before insert on %I for each row execute function hold()', name);
-        end loop;
-      end $$
-      """)
-
-    (under_way, when_removed) = while_holding(
-      () => tasks.all(
-        () => leaver.post(path, body),
-        () => {
-          wait(500ms)
-          expect zoe.delete(removal).status() == 204
-          count_rows()
-        },
-      )
-    )
-
-    expect under_way.status() == 201  // The removal waited for it.
-    expect leaver.post(path, body).status() == 401
-    expect count_rows() == when_removed
-  })
-}
-
 // ## Clients and their keys
-
-test "a key gets quotes until it's revoked" {
-  with_server(() => {
-    boss = admin()
-    add_example(boss, "A-1")
-    made = add_client(boss, "planner")
-    tool = with_key("planner", made.text_at("key"))
-    expect quote(tool, "A-1", "2000").json_at("charge") == "15.00"
-    expect quote(with_key("forger", "quote_0123456789abcdef"), "A-1", "2000").status() == 401
-
-    listed = boss.get("/clients/1/keys")
-    expect listed.text_at("items.0.id") == made.text_at("id")
-      and not listed.contains(made.text_at("key"))
-    retrying = under_key(boss, "k")
-    for _ in 0..2 {
-      expect retrying.delete("/clients/1/keys/{made.text_at("id")}").status() == 204
-    }
-
-    expect quote(tool, "A-1", "2000").status() == 401
-  })
-}
-
-test "revoking a key under the wrong client isn't reported as done" {
-  with_server(() => {
-    boss = admin()
-    made = add_client(boss, "planner")
-    _ = add_client(boss, "ledger")
-    expect boss.delete("/clients/2/keys/{made.text_at("id")}").status() == 404
-  })
-}
 
 // The paths by which an admin would repeat the removals that the log names.
 fn logged_removals(since: Checkpoint) -> List<Text> {
@@ -2057,52 +1828,6 @@ test "a removal is reported as done, and logged, just when it shuts out the one 
         }
       }
     }
-  })
-}
-
-test "a key outlasts its maker's password, and doesn't expire" {
-  with_server(() => {
-    boss = admin()
-    add_example(boss, "A-1")
-    tool = add_tool(boss, "planner")
-    change = `{"old_password":"admin's password","new_password":"a better one"}`
-    expect boss.put("/password", change).status() == 200
-    move_clock(24h * 3_650)
-    expect quote(tool, "A-1", "2000").status() == 200
-  })
-}
-
-test "a key gets 6,000 quotes a minute, which doesn't hold up staff or another key" {
-  set_time_limit(5m)
-  with_server(() => {
-    boss = admin()
-    add_example(boss, "A-1")
-    busy = add_tool(boss, "busy")
-    other = add_tool(boss, "other")
-
-    began = Clock.now()
-    statuses = tasks.map_index(6_001, max_tasks: 8, _ => quote(busy, "A-1", "2000").status())
-    expect statuses.count(status => status == 200) == 6_000 and statuses.has(429)
-    expect quote(other, "A-1", "2000").status() == 200
-    expect quote(boss, "A-1", "2000").status() == 200
-
-    ended = Clock.now()
-    wait(began + 59s - ended)
-    expect quote(busy, "A-1", "2000").status() == 429
-    wait(ended + 1m - Clock.now())
-    expect quote(busy, "A-1", "2000").status() == 200
-  })
-}
-
-test "a key is made only with the admin's password, for a client that exists" {
-  with_server(() => {
-    boss = admin()
-    _ = add_client(boss, "planner")
-    expect boss.post("/clients", `{"name":"planner"}`).status() == 409
-    expect boss.post("/clients/1/keys", `{"label":"x","password":"a wrong guess"}`).status() == 403
-    expect boss.post("/clients/2/keys", `{"label":"x","password":"admin's password"}`).status()
-      == 404
-    expect boss.get("/clients/1/keys").int_at("items.size") == 1
   })
 }
 
