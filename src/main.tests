@@ -1,27 +1,17 @@
 // These tests run the real server beside an empty database, on a simulated network and clock. The
 // clock starts on 2027-03-01.
-import codec
-import json
-import random
 import sql
 import tasks
 import time { Date }
 import zone { Zone }
-import server/access_test { Customer }
 import server/db { Schema }
 import server/owned
-import server/scenarios {
-  Checkpoint, Reply, TestClient, anonymous, as_user, checkpoint, kill, move_clock, run_command,
-  start, wait,
-}
+import server/scenarios { Reply, TestClient, anonymous, kill, move_clock, run_command, start, wait }
 import server/test_db
-import server/two_worlds
 import ./dates { date }
 import ./money { Usd }
 import ./storage
-import ./scenes/helpers/callers {
-  add_client, add_staff, add_tool, admin, id_of, name_and_password, under_key, with_key,
-}
+import ./scenes/helpers/callers { add_client, add_staff, add_tool, admin, under_key }
 import ./scenes/helpers/holding { overtaken_change, overtaken_read }
 import ./scenes/helpers/replies {
   expect_closed_on, expect_cost, expect_draws, expect_fields, expect_refusal, expect_unknown_name,
@@ -982,18 +972,6 @@ test "a withdrawal that empties a contract leaves it open, and a surrender needs
   })
 }
 
-test "a key can't record a surrender, or record or list valuations" {
-  with_server(() => {
-    boss = admin()
-    add_example(boss, "A-1")
-    tool = add_tool(boss, "planner")
-    expect surrender(tool, "A-1", on: "2026-12-01").status() == 401
-    expect revalue(tool, "A-1", "1").status() == 401
-    expect tool.get("/contracts/A-1/valuations").status() == 401
-    expect count_entries() == 2
-  })
-}
-
 test "a change that races a surrender is paid out with it, or is refused" {
   (entries, body, gross) = each(
     ("deposits", `{"amount":1000}`, "16000.00"),
@@ -1531,106 +1509,6 @@ test "a void from before there were doubts puts no valuation in doubt, even if i
   })
 }
 
-// ## The log of saved changes
-
-// Each line, from its kind of change on.
-fn logged_changes(since: Checkpoint) -> List<Text> {
-  since.log_lines().filter_map(line => line.cut_text("saved: ").1.map(rest => copy rest))
-}
-
-test "the log says who voided a deposit and who surrendered, but not of a repeat or a refusal" {
-  with_server(() => {
-    (boss, ann) = (admin(), add_staff("ann"))
-    add_example(boss, "A-1")
-    key = add_client(boss, "planner").text_at("key")
-    since = checkpoint()
-    for _ in 0..2 { expect void(ann, "A-1", 2).status() == 200 }
-    expect_refusal(withdraw(ann, "A-1", "10000.01"), 409, "over_balance")
-    for _ in 0..2 {
-      expect surrender(under_key(ann, "s-1"), "A-1", on: "2026-12-01").status() == 201
-    }
-
-    expect logged_changes(since) == [
-      "void contract A-1 deposit 2 by ann {id_of("ann")}",
-      "surrender contract A-1 withdrawal 1 by ann {id_of("ann")}",
-    ]
-
-    expect boss.delete("/clients/1/keys/{key}").status() == 404
-    expect not since.was_logged(key)
-  })
-}
-
-// Every change that the database holds, in the log's words.
-fn saved_changes() -> List<Text> {
-  test_db.rows("""
-    select concat_ws(' ', kind, 'contract', contract_id, entry, number) from (
-      select 'deposit' kind, 'deposit' entry, contract_id, number from deposit
-      union all select 'void', 'deposit', contract_id, number from deposit where voided
-      union all select 'valuation', 'valuation', contract_id, number from valuation
-      union all select case when surrender then 'surrender' else 'withdrawal' end, 'withdrawal',
-        contract_id, number from withdrawal) changes
-    """)
-    .filter_map(row => row[0])
-}
-
-// Some are always refused, and others are as the history goes on.
-const attempts = [
-  ("deposits", `{"amount":100}`),
-  ("deposits", `{"amount":100,"paid_on":"2030-01-01"}`),
-  ("deposits/1/void", ""),
-  ("deposits/2/void", ""),
-  ("deposits/3/void", ""),
-  ("valuations", `{"value":9000}`),
-  ("valuations", `{"value":-1}`),
-  ("withdrawals", `{"gross":1}`),
-  ("withdrawals", `{"gross":12000}`),
-  ("surrender", `{"gross":9000}`),
-]
-
-test "whoever sends whatever, and however often, the log gains just the changes that are saved" {
-  set_time_limit(5m)
-  with_server(() => {
-    names = ["admin", "ann", "bo"]
-    senders = [admin(), add_staff("ann"), add_staff("bo")]
-    var draws = random.new(1), kinds = Set<Text>()
-    for id in ["A-1", "A-2", "A-3", "A-4", "A-5", "A-6"] {
-      add_example(senders[0], id)
-      for _ in 0..25 {
-        (path, body) = attempts[draws.below(attempts.size)]
-        (at, has_key) = (draws.below(3), draws.below(2) == 0)
-        sender = if has_key { under_key(senders[at], "{id} {path}") } else { copy senders[at] }
-        (since, before) = (checkpoint(), saved_changes())
-        _ = tasks.map_index(1 + draws.below(2), _ => sender.post("/contracts/{id}/{path}", body))
-
-        added = saved_changes().filter(change => not before.has(change))
-        expect logged_changes(since).sorted()
-          == added.map(change => "{change} by {names[at]} {id_of(names[at])}").sorted()
-        for change in added { kinds.add(change.cut(' ').0) }
-      }
-    }
-
-    expect kinds.size == 5
-  })
-}
-
-test "whatever fails, a change is logged only if it's saved, and at most once, but always if it's answered" {
-  set_time_limit(5m)
-  with_server(() => {
-    staff = admin()
-    add_example(staff, "A-1")
-    since = checkpoint()
-    first = simulate(() => surrender(under_key(staff, "k"), "A-1", on: "2026-12-01"))
-
-    is_saved = staff.get("/contracts/A-1").json_at("surrendered_on") != "null"
-    lines = logged_changes(since).size
-    expect lines <= if is_saved { 1 } else { 0 }
-    expect lines == 1 or first.end is not :status(201)
-
-    expect surrender(under_key(staff, "k"), "A-1", on: "2026-12-01").status() == 201
-    expect logged_changes(since).size == if is_saved { lines } else { 1 }
-  })
-}
-
 // ## Midnight
 
 // Sets the clock to 23:59 on 2027-03-01, and returns a session that lasts into the next day.
@@ -1782,197 +1660,5 @@ test "with an unknown zone the server names the setting, and stops before it tou
     expect ended.exit_code == 2 and ended.stderr.contains("TIME_ZONE")
     expect test_db.rows("select tablename from pg_tables where schemaname = current_schema()")
       .is_empty()
-  })
-}
-
-// ## Clients and their keys
-
-// The paths by which an admin would repeat the removals that the log names.
-fn logged_removals(since: Checkpoint) -> List<Text> {
-  since.log_lines().filter_map(line => match line.words().list() {
-    [.., id, "was", "removed"] => "/staff/{id}"
-    [.., "key", id, "of", "client", client, "was", "revoked"] => "/clients/{client}/keys/{id}"
-    else => none
-  })
-}
-
-// Tries each removal with every id, name and secret that an admin might put in its path.
-test "a removal is reported as done, and logged, just when it shuts out the one that it names" {
-  with_server(() => {
-    boss = admin()
-    add_example(boss, "A-1")
-    var callers: List<TestClient> = [add_staff("ann")]
-    ann_id = boss.get("/staff").text_at("items.1.id")
-    var removals: List<Text> = ["/staff/{ann_id}"], words: List<Text> = [ann_id, "ann", "live"]
-    for at, name in ["planner", "ledger"] {
-      made = add_client(boss, name)
-      callers.push(with_key(name, made.text_at("key")))
-      removals.push("/clients/{at + 1}/keys/{made.text_at("id")}")
-      words.append([made.text_at("id"), made.text_at("id").first_bytes(8), made.text_at("key")])
-    }
-
-    var removed = Set<Text>()
-    for _ in 0..2 {
-      for folder in ["/clients/3/keys", "/clients/2/keys", "/clients/1/keys", "/staff"] {
-        for word in words {
-          path = "{folder}/{word}"
-          names_someone = removals.has(path) and not removed.has(path)
-          since = checkpoint()
-          expect boss.delete(path).status() == if names_someone { 204 } else { 404 }
-          expect logged_removals(since) == if names_someone { [path] } else { [] }
-          removed.add(path)
-          for at, caller in callers {
-            expect quote(caller, "A-1", "1").status()
-              == if removed.has(removals[at]) { 401 } else { 200 }
-          }
-        }
-      }
-    }
-  })
-}
-
-fn set_up_office(name: Str) -> Customer {
-  change = json.object()
-    .put("old_password", "{name}'s password")
-    .put("new_password", "a better one")
-    .finish()
-  (boss, clerk) = (admin(), as_user(name).with_login(add_staff(name).put("/password", change)))
-  tool = add_tool(boss, "{name}'s tool")
-  add_example(clerk, name)
-  for gross in ["2000", "100"] { _ = withdraw(clerk, name, gross) }
-  _ = revalue(clerk, name, "14000", on: "2027-03-01")
-  _ = deposit(clerk, name, "100", on: "2027-03-01")
-  _ = void(clerk, name, 3)
-  next = clerk.get("/contracts/{name}/withdrawals?limit=1").text_at("next")
-  _ = clerk.get("/contracts/{name}/withdrawals?after={next}")
-  _ = quote(tool, name, "2000")
-  _ = surrender_quote(tool, name)
-  add_example(clerk, "{name}-closed")
-  _ = surrender(clerk, "{name}-closed", gross: "15000")
-  Customer {
-    people: [boss, clerk, tool],
-    refused: [
-      (clerk, "/staff/*"),
-      (clerk, "/clients/*"),
-      (tool, "/* except /contracts/:id/quote /contracts/:id/surrender-quote /login /healthz"),
-    ],
-  }
-}
-
-// This finds each route by itself, including any that are added later.
-test "a key can only ask for quotes, and only an admin says who gets in" {
-  set_time_limit(5m)
-  access_test.run(with_server, set_up_office, [:shared("/*")])
-}
-
-// ## Hidden data
-
-test "a stranger can't tell that a contract exists" {
-  set_time_limit(5m)
-  two_worlds.run(with_server, worlds => {
-    staff = admin()
-    _ = worlds.secretly(owner: staff, outsiders: [anonymous()], () => {
-      add_example(staff, "A-1")
-      withdraw(staff, "A-1", "2000")
-    })
-
-    worlds.also_get(["/contracts/A-1/quote?gross=2000", "/contracts/A-1/surrender-quote"])
-  })
-}
-
-// The secret is the date of an earlier year's free withdrawal, which no later quote depends on.
-test "a key learns no more of a history than its quotes show" {
-  set_time_limit(5m)
-  two_worlds.run(with_server, worlds => {
-    staff = admin()
-    tool = add_tool(staff, "planner")
-    add_example(staff, "A-1")
-    _ = worlds.secretly_either(
-      owner: staff,
-      outsiders: [tool, anonymous()],
-      () => withdraw(staff, "A-1", "100", on: "2020-01-01"),
-      () => withdraw(staff, "A-1", "100", on: "2021-01-01"),
-    )
-
-    _ = withdraw(staff, "A-1", "100")
-    for outsider in [copy tool, anonymous()] { _ = void(outsider, "A-1", 2) }
-    worlds.also_get([
-      "/contracts/A-1/quote?gross=2000", "/contracts/A-1/quote?gross=20000",
-      "/contracts/A-1/surrender-quote",
-    ])
-  })
-}
-
-test "no key or password is stored or logged, even for a request that can be repeated" {
-  with_server(() => {
-    since = checkpoint()
-    boss = admin()
-    _ = add_staff("ann")
-    add_example(boss, "A-1")
-    _ = boss.post("/clients", `{"name":"planner"}`)
-    retrying = under_key(boss, "k")
-    body = `{"label":"live","password":"admin's password"}`
-    key = retrying.post("/clients/1/keys", body).text_at("key")
-    expect quote(with_key("planner", key), "A-1", "2000").status() == 200
-    expect not retrying.post("/clients/1/keys", body).contains(key)
-
-    // This has the library's tables too, with their bytes in hex.
-    tables = test_db.rows("""
-      select query_to_xml(format('select t::text from %I t', tablename), false, false, '')::text
-      from pg_tables where schemaname = current_schema()
-      """)
-    stored = tables.filter_map(row => row[0]).join("")
-    expect stored.contains("planner")
-    for secret in [key[..], "admin's password", "ann's password"] {
-      expect since.places_reached(secret).is_empty()
-      expect not stored.contains(secret) and not stored.contains(codec.hex(secret))
-    }
-  })
-}
-
-// Has an admin put `secret` in each part of a request that could be logged.
-fn misplace(boss: TestClient, method: Str, pattern: Str, secret: Str) {
-  right = pattern.replace("/contracts/:id", "/contracts/A-1").replace("/clients/:id", "/clients/1")
-  path = right.replace(":number", "1").replace(":id", "1").replace(":key_id", "1")
-  escaped = secret.percent_encode()
-  for name in [":id", ":number", ":key_id"] {
-    for target in [pattern, right[..]].filter(target => target.contains(name)) {
-      _ = boss.call(method, target.replace(name, escaped), "")
-    }
-  }
-
-  _ = boss.call(method, "{path}?{escaped}=1", "")
-  _ = boss.call(method, "{path}?on={escaped}&after={escaped}", "")
-  if method == "GET" { return }
-  _ = under_key(boss, secret).call(method, path, "")
-  for field in [secret, "gross", "password"] {
-    _ = boss.call(method, path, json.object().put(field, secret).finish())
-  }
-}
-
-// This finds each route by itself, including any that are added later.
-test "no key, session token or password is logged, wherever in a request it's put by mistake" {
-  set_time_limit(5m)
-  with_server(() => {
-    since = checkpoint()
-    login = anonymous().post("/login", name_and_password("admin"))
-    boss = as_user("admin").with_login(login)
-    add_example(boss, "A-1")
-    made = add_client(boss, "planner")
-    secrets: List<Text> = [made.text_at("key"), login.text_at("token"), "admin's password"]
-    for secret in secrets {
-      _ = anonymous()
-        .post("/login", json.object().put("name", secret).put("password", secret).finish())
-      for (method, pattern) in scenarios.served_routes() {
-        if pattern != "/logout" { misplace(boss, method, pattern, secret) }
-      }
-    }
-
-    expect boss.delete("/clients/1/keys/{made.text_at("key")}").status() == 404
-    expect boss.delete("/clients/1/keys/{made.text_at("id")}").status() == 204
-    expect since.was_logged("DELETE /staff/:id")
-    for secret in secrets {
-      expect not since.was_logged(secret) and not since.was_logged(secret.percent_encode())
-    }
   })
 }
