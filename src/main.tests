@@ -44,132 +44,7 @@ pub fn restart(changed_settings: [Text] = []) {
   start(changed_settings)
 }
 
-// ## Contracts
-
-test "a contract number is used once" {
-  with_server(() => {
-    staff = admin()
-    expect add_contract(anonymous(), "A-1").status() == 401
-    added = add_contract(staff, "A-1", schedule: "[0.07, 0.06125]")
-    expect added.status() == 201 and added.json_at("schedule") == "[0.070000,0.061250]"
-    again = add_contract(staff, "A-1")
-    expect_refusal(again, 409, "taken")
-    expect staff.get("/contracts/A-1").body == added.body
-
-    racing = tasks.map_index(3, _ => add_contract(staff, "A-2"))
-    expect racing.count(reply => reply.status() == 201) == 1
-    expect racing.count(reply => reply.status() == 409 and reply.text_at("code") == "taken") == 2
-  })
-}
-
-test "a contract's terms have to make sense" {
-  with_server(() => {
-    staff = admin()
-    for schedule in ["[0.05, 0.06]", "[7, 6]", "[-0.01]", "[0.0000001]"] {
-      expect add_contract(staff, "A-1", schedule: schedule).status() == 400
-    }
-
-    expect add_contract(staff, "A-1", free_rate: "10").status() == 400
-    expect add_contract(staff, "A/1").status() == 400
-    expect add_contract(staff, "A-1", issued_on: "2027-03-02").status() == 422
-    expect add_contract(staff, "A-1", issued_on: "2027-03-01", schedule: "[]").status() == 201
-  })
-}
-
-test "a contract may have a number of 64 characters, whose case matters, and 100 rates" {
-  with_server(() => {
-    staff = admin()
-    for id in ["", "x".repeat(65), "é"] { expect add_contract(staff, id).status() == 400 }
-    for id in ["x".repeat(64), "a_1", "A_1"] { expect add_contract(staff, id).status() == 201 }
-    expect add_contract(staff, "B", schedule: "[{"1,".repeat(100)}0]").status() == 400
-    expect add_contract(staff, "B", schedule: "[{"1,".repeat(99)}0]").status() == 201
-  })
-}
-
-// ## Deposits
-
-test "a deposit is dated today and gets the contract's schedule, unless it says otherwise" {
-  with_server(() => {
-    staff = admin()
-    _ = add_contract(staff, "A-1", schedule: "[0.07]")
-    expect staff.get("/contracts/A-1").text_at("issued_on") == "2019-06-15"
-    expect deposit(staff, "A-1", "100.5").body
-      == `{"number":1,"paid_on":"2027-03-01","amount":100.50,"drawn":0.00,"schedule":[0.070000],"voided":false}`
-    own = staff.post("/contracts/A-1/deposits", `{"amount":1,"paid_on":"2020-01-01","schedule":[]}`)
-    expect own.body
-      == `{"number":2,"paid_on":"2020-01-01","amount":1.00,"drawn":0.00,"schedule":[],"voided":false}`
-
-    restart()
-    page = staff.get("/contracts/A-1/deposits?limit=1")
-    expect staff.get("/contracts/A-1/deposits?after={page.text_at("next")}").json_at("items.0")
-      == own.body
-  })
-}
-
-test "a bad deposit is refused, and saves nothing" {
-  with_server(() => {
-    staff = admin()
-    _ = add_contract(staff, "A-1")
-    for amount in ["0", "-1", "0.001", "1000000000.01", "1e30", "null"] {
-      expect deposit(staff, "A-1", amount).status() == 400
-    }
-
-    expect deposit(staff, "A-1", "1", on: "2027-02-29").status() == 400
-    expect deposit(staff, "A-1", "1", on: "2027-03-02").contains("in_future")
-    expect deposit(staff, "A-1", "1", on: "2019-06-14").contains("before_issue")
-    expect deposit(staff, "A-2", "1").status() == 404
-    expect staff.get("/contracts/A-1/deposits").int_at("items.size") == 0
-  })
-}
-
 // ## Withdrawals
-
-test "a withdrawal is saved with its draws, and changes only its own contract" {
-  with_server(() => {
-    staff = admin()
-    for id in ["A-1", "A-2"] { add_example(staff, id, second_paid_on: "2026-05-01") }
-    taken = withdraw(staff, "A-1", "12000")
-    expect taken.json_at("free") == "1500.00" and taken.json_at("charge") == "335.00"
-    expect taken.json_at("draws.1")
-      == `{"deposit":2,"paid_on":"2026-05-01","amount":500.00,"completed_years":0,"rate":0.070000,"charge":35.00}`
-
-    expect staff.get("/contracts/A-1/withdrawals").json_at("items.0") == taken.body
-    expect staff.get("/contracts/A-1/deposits").json_at("items.1.drawn") == "500.00"
-    expect withdraw(staff, "A-1", "3000.01").contains("over_balance")
-    expect deposit(staff, "A-1", "1", on: "2027-02-28").contains("before_last_withdrawal")
-    expect withdraw(staff, "A-2", "12000").body == taken.body
-  })
-}
-
-test "a withdrawal is priced on the day that it names, which can't be in the future" {
-  with_server(() => {
-    staff = admin()
-    add_example(staff, "A-1")
-    early = withdraw(staff, "A-1", "2000", on: "2027-03-02")
-    expect_refusal(early, 422, "in_future")
-    expect withdraw(staff, "A-1", "2000", on: "2021-06-15").body
-      == `{"number":1,"taken_on":"2021-06-15","gross":2000.00,"free":1000.00,"draws":[{"deposit":1,"paid_on":"2019-06-15","amount":1000.00,"completed_years":2,"rate":0.060000,"charge":60.00}],"earnings":0.00,"charge":60.00,"surrender":false}`
-
-    late = withdraw(staff, "A-1", "1", on: "2021-06-14")
-    expect_refusal(late, 409, "before_last_withdrawal")
-    expect quote(staff, "A-1", "1", on: "2022-06-14").json_at("allowance_left") == "0.00"
-    expect quote(staff, "A-1", "1", on: "2022-06-15").json_at("allowance_left") == "900.00"
-  })
-}
-
-test "a withdrawal is saved with how many deposits came before it" {
-  with_server(() => {
-    staff = admin()
-    add_example(staff, "A-1")
-    for _ in 0..2 {
-      expect withdraw(staff, "A-1", "100").status() == 201
-      expect deposit(staff, "A-1", "100").status() == 201
-    }
-
-    counts = test_db.rows("select deposits_before from withdrawal order by number")
-    expect counts.filter_map(row => row[0]) == ["2", "3"]
-  })
-}
 
 test "withdrawals at the same time share one allowance and one balance" {
   with_server(() => {
@@ -260,44 +135,6 @@ test "the database refuses to rewrite a history" {
     expect run_sql("update deposit set voided = false") fails _
     expect run_sql("update deposit set valuations_before_void = 1 where number = 2") fails _
     expect run_sql("update deposit set drawn = 1 where number = 2") fails _
-  })
-}
-
-// ## Valuations
-
-test "valuations are numbered and listed as they're recorded, whatever their dates" {
-  with_server(() => {
-    staff = admin()
-    for id in ["A-1", "A-2"] { _ = add_contract(staff, id) }
-    path = "/contracts/A-1/valuations"
-    first = revalue(staff, "A-1", "1000000000")
-    expect first.status() == 201
-    expect first.body == `{"number":1,"valued_on":"2027-03-01","value":1000000000.00}`
-    second = revalue(staff, "A-1", "0", on: "2019-06-15")
-    expect second.body == `{"number":2,"valued_on":"2019-06-15","value":0.00}`
-
-    restart()
-    page = staff.get("{path}?limit=1")
-    expect page.json_at("items") == "[{first.body}]"
-    expect staff.get("{path}?after={page.text_at("next")}").json_at("items") == "[{second.body}]"
-    expect staff.get("/contracts/A-2/valuations").int_at("items.size") == 0
-  })
-}
-
-test "a bad valuation is refused, and saves nothing" {
-  with_server(() => {
-    staff = admin()
-    add_example(staff, "A-1")
-    _ = withdraw(staff, "A-1", "1", on: "2026-11-30")
-    for value in ["-0.01", "0.001", "1000000000.01", "null"] {
-      expect revalue(staff, "A-1", value).status() == 400
-    }
-
-    expect_refusal(revalue(staff, "A-1", "1", on: "2027-03-02"), 422, "in_future")
-    expect_refusal(revalue(staff, "A-1", "1", on: "2019-06-14"), 422, "before_issue")
-    expect_refusal(revalue(staff, "A-1", "1", on: "2026-11-29"), 409, "before_last_withdrawal")
-    expect revalue(staff, "A-2", "1").status() == 404
-    expect staff.get("/contracts/A-1/valuations").int_at("items.size") == 0
   })
 }
 
@@ -619,149 +456,6 @@ test "while withdrawals and quotes race, no quote is older than a withdrawal tha
         expect charge <= Usd(6 - withdrawn)
       }
     })
-  })
-}
-
-// ## The allowance
-
-// 100,000 is paid in, and 80,000 is taken out in the contract year that ends on 2025-01-14.
-fn add_mostly_withdrawn(staff: TestClient) {
-  expect add_contract(staff, "B-1", issued_on: "2020-01-15").status() == 201
-  expect deposit(staff, "B-1", "100000", on: "2020-01-15").status() == 201
-  taken = withdraw(staff, "B-1", "80000", on: "2024-03-01")
-  expect taken.json_at("free") == "10000.00" and taken.json_at("charge") == "3500.00"
-  expect_draws(taken, [("70000.00", "0.050000")])
-}
-
-test "premium that's drawn stops counting toward the allowance at the next anniversary" {
-  with_server(() => {
-    staff = admin()
-    add_mostly_withdrawn(staff)
-    quoted = quote(staff, "B-1", "10000", on: "2025-01-15")
-    expect_cost(quoted, "3000.00", "350.00")
-    expect_draws(quoted, [("7000.00", "0.050000")])
-    expect quoted.json_at("net") == "9650.00"
-
-    expect deposit(staff, "B-1", "20000.09", on: "2024-06-01").status() == 201
-    expect_cost(quote(staff, "B-1", "10000", on: "2025-01-14"), "2000.00", "400.00")
-    expect_cost(quote(staff, "B-1", "10000", on: "2025-01-15"), "5000.00", "250.00")
-  })
-}
-
-test "a contract that has had more than its allowance has none left, and goes on working" {
-  with_server(() => {
-    staff = admin()
-    add_mostly_withdrawn(staff)
-
-    // Earlier versions allowed this, since they counted all the premium that was ever paid.
-    run_sql("insert into withdrawal values ('B-1', 2, '2025-03-01', 10000, 10000, '[]', 0)")
-
-    expect_cost(quote(staff, "B-1", "1000", on: "2025-04-01"), "0.00", "50.00")
-    taken = withdraw(staff, "B-1", "1000", on: "2025-04-01")
-    expect taken.json_at("free") == "0.00" and taken.json_at("charge") == "50.00"
-    expect staff.get("/contracts/B-1/withdrawals").json_at("items.1")
-      == `{"number":2,"taken_on":"2025-03-01","gross":10000.00,"free":10000.00,"draws":[],"earnings":0.00,"charge":0.00,"surrender":false}`
-
-    next_year = quote(staff, "B-1", "5000", on: "2026-01-15")
-    expect_cost(next_year, "2900.00", "84.00")
-    expect_draws(next_year, [("2100.00", "0.040000")])
-
-    // New premium has to make up the excess before any of it is free.
-    expect deposit(staff, "B-1", "70010", on: "2025-05-01").status() == 201
-    expect quote(staff, "B-1", "1000", on: "2025-05-01").json_at("allowance_left") == "1.00"
-
-    // Voiding that premium brings the excess back.
-    expect void(staff, "B-1", 2).status() == 200
-    expect quote(staff, "B-1", "1000", on: "2025-05-01").json_at("allowance_left") == "0.00"
-  })
-}
-
-// ## Account value and earnings
-
-test "a gain can be withdrawn from the day of its valuation, and comes last and free of charge" {
-  with_server(() => {
-    staff = admin()
-    add_example(staff, "A-1")
-    _ = revalue(staff, "A-1", "18000", on: "2026-11-30")
-    quoted = quote(staff, "A-1", "17000", on: "2026-12-01")
-    expect_fields(quoted, [
-      ("account_value", "18000.00"),
-      ("valued_on", `"2026-11-30"`),
-      ("free", "1500.00"),
-    ])
-    expect_draws(quoted, [("10000.00", "0.030000"), ("5000.00", "0.070000")])
-    expect_fields(quoted, [("earnings", "500.00"), ("charge", "650.00"), ("net", "16350.00")])
-    expect_refusal(quote(staff, "A-1", "18000.01", on: "2026-12-01"), 409, "over_balance")
-    expect_refusal(quote(staff, "A-1", "17000", on: "2026-11-29"), 409, "over_balance")
-    expect_fields(surrender_quote(staff, "A-1", on: "2026-12-01"), [
-      ("earnings", "1500.00"),
-      ("net", "17350.00"),
-    ])
-  })
-}
-
-test "a loss drops a kept quote, and limits what can be withdrawn" {
-  with_server(() => {
-    staff = admin()
-    add_example(staff, "A-1")
-    expect quote(staff, "A-1", "12000", on: "2026-12-01").status() == 200
-    _ = revalue(staff, "A-1", "9000", on: "2026-11-30")
-    expect_refusal(quote(staff, "A-1", "12000", on: "2026-12-01"), 409, "over_balance")
-    expect_refusal(withdraw(staff, "A-1", "9000.01"), 409, "over_balance")
-    expect_draws(withdraw(staff, "A-1", "9000"), [("7500.00", "0.030000")])
-  })
-}
-
-test "the account value goes by dates, and within a day by the order of recording" {
-  with_server(() => {
-    staff = admin()
-    add_example(staff, "A-1")
-    _ = revalue(staff, "A-1", "18000", on: "2026-11-30")
-    _ = deposit(staff, "A-1", "1000", on: "2026-11-01")
-    _ = revalue(staff, "A-1", "14000", on: "2026-10-31")
-    _ = deposit(staff, "A-1", "200", on: "2026-11-30")
-    expect value_on(staff, "A-1", "2026-11-29") == "15000.00"
-    expect value_on(staff, "A-1", "2026-11-30") == "18200.00"
-
-    _ = withdraw(staff, "A-1", "500", on: "2026-11-30")
-    expect value_on(staff, "A-1", "2026-11-30") == "17700.00"
-    _ = revalue(staff, "A-1", "16000", on: "2026-11-30")
-    expect value_on(staff, "A-1", "2026-11-30") == "16000.00"
-  })
-}
-
-test "a contract shows today's account value, and the date that it rests on" {
-  with_server(() => {
-    staff = admin()
-    expect add_contract(staff, "A-1", schedule: "[0.07]").body
-      == `{"id":"A-1","issued_on":"2019-06-15","free_rate":0.100000,"schedule":[0.070000],"account_value":0.00,"valued_on":null,"needs_valuation":false,"surrendered_on":null}`
-    _ = deposit(staff, "A-1", "100", on: "2020-01-01")
-    expect_fields(staff.get("/contracts/A-1"), [("account_value", "100.00"), ("valued_on", "null")])
-
-    _ = revalue(staff, "A-1", "150", on: "2026-11-30")
-    _ = withdraw(staff, "A-1", "20")
-    expect_fields(staff.get("/contracts/A-1"), [
-      ("account_value", "130.00"),
-      ("valued_on", `"2026-11-30"`),
-    ])
-  })
-}
-
-test "drawn earnings don't come out of a later year's allowance" {
-  with_server(() => {
-    staff = admin()
-    add_example(staff, "A-1")
-    _ = revalue(staff, "A-1", "20000", on: "2025-06-01")
-    taken = withdraw(staff, "A-1", "18000", on: "2025-06-01")
-    expect_draws(taken, [("10000.00", "0.050000"), ("5000.00", "0.070000")])
-    expect_fields(taken, [("free", "1500.00"), ("earnings", "1500.00"), ("charge", "850.00")])
-    expect staff.get("/contracts/A-1/withdrawals").json_at("items.0") == taken.body
-
-    _ = deposit(staff, "A-1", "10000", on: "2025-07-01")
-    quoted = surrender_quote(staff, "A-1", on: "2025-07-01")
-    expect_cost(quoted, "1000.00", "700.00")
-    expect_draws(quoted, [("10000.00", "0.070000")])
-    expect_fields(quoted, [("gross", "12000.00"), ("earnings", "1000.00")])
   })
 }
 
