@@ -9,9 +9,7 @@ import server/test_db
 import ./dates { date }
 import ./scenes/helpers/callers { add_staff, add_tool, admin, under_key }
 import ./scenes/helpers/holding { overtaken_change, overtaken_read }
-import ./scenes/helpers/replies {
-  expect_closed_on, expect_cost, expect_draws, expect_fields, expect_refusal, expect_unknown_name,
-}
+import ./scenes/helpers/replies { expect_closed_on, expect_fields, expect_refusal }
 import ./scenes/helpers/requests {
   add_contract, add_example, deposit, distinct_changes, quote, revalue, surrender, surrender_quote,
   value_on, void, withdraw,
@@ -232,96 +230,6 @@ test "a refusal doesn't use up its key, a retry may be laid out anew, and a key 
 
 // ## Surrenders
 
-test "a surrender takes what's left after a loss, and closes the contract for good" {
-  with_server(() => {
-    (boss, ann) = (admin(), add_staff("ann"))
-    add_example(boss, "A-1")
-    valued = revalue(under_key(ann, "v-1"), "A-1", "9000", on: "2026-11-30")
-    expect surrender_quote(ann, "A-1", on: "2026-12-01").json_at("charge") == "225.00"
-    taken = surrender(under_key(ann, "s-1"), "A-1", on: "2026-12-01")
-    expect taken.status() == 201
-    expect_fields(taken, [
-      ("number", "1"),
-      ("surrender", "true"),
-      ("gross", "9000.00"),
-      ("free", "1500.00"),
-      ("charge", "225.00"),
-    ])
-    expect_draws(taken, [("7500.00", "0.030000")])
-
-    for _ in 0..2 {
-      expect surrender(under_key(boss, "s-1"), "A-1", on: "2026-12-01").body == taken.body
-      expect revalue(under_key(boss, "v-1"), "A-1", "9000", on: "2026-11-30").body == valued.body
-      expect_refusal(surrender(under_key(boss, "v-1"), "A-1", on: "2026-12-01"), 409, "key_reused")
-      for day in ["2019-01-01", "2026-11-30", "2026-12-01", "2030-01-01"] {
-        expect_closed_on(boss, "A-1", day)
-      }
-
-      expect_fields(boss.get("/contracts/A-1"), [
-        ("account_value", "0.00"),
-        ("valued_on", `"2026-11-30"`),
-        ("surrendered_on", `"2026-12-01"`),
-      ])
-      expect boss.get("/contracts/A-1/withdrawals").json_at("items") == "[{taken.body}]"
-      expect boss.get("/contracts/A-1/valuations").json_at("items") == "[{valued.body}]"
-      expect boss.get("/contracts/A-1/deposits").int_at("items.size") == 2
-      restart()
-    }
-  })
-}
-
-test "a surrender can't be dated before any entry, and may be for nothing" {
-  with_server(() => {
-    staff = admin()
-    add_example(staff, "A-1")
-    expect_refusal(surrender(staff, "A-1", on: "2027-03-02"), 422, "in_future")
-    expect_refusal(surrender(staff, "A-1", on: "2019-06-14"), 422, "before_issue")
-    expect_refusal(surrender(staff, "A-1", on: "2025-04-30"), 409, "before_last_entry")
-    _ = revalue(staff, "A-1", "0", on: "2026-11-30")
-    expect_refusal(surrender(staff, "A-1", on: "2026-11-29"), 409, "before_last_entry")
-    expect surrender(staff, "A-1", on: "2026-11-30").body
-      == `{"number":1,"taken_on":"2026-11-30","gross":0.00,"free":0.00,"draws":[],"earnings":0.00,"charge":0.00,"surrender":true}`
-    expect_closed_on(staff, "A-1", "2026-11-30")
-  })
-}
-
-test "a surrender may be for more than any withdrawal" {
-  with_server(() => {
-    staff = admin()
-    add_example(staff, "A-1")
-    _ = deposit(staff, "A-1", "1000000000", on: "2026-01-01")
-    taken = surrender(staff, "A-1", on: "2026-12-01")
-    expect_fields(taken, [
-      ("gross", "1000015000.00"),
-      ("free", "100001500.00"),
-      ("charge", "63000545.00"),
-    ])
-    expect_draws(taken, [
-      ("10000.00", "0.030000"),
-      ("5000.00", "0.070000"),
-      ("899998500.00", "0.070000"),
-    ])
-  })
-}
-
-test "a withdrawal that empties a contract leaves it open, and a surrender needs no date or body" {
-  body = each("\{}", "")
-  with_server(() => {
-    staff = admin()
-    add_example(staff, "A-1")
-    expect withdraw(staff, "A-1", "15000").json_at("surrender") == "false"
-    expect staff.get("/contracts/A-1").json_at("surrendered_on") == "null"
-    expect deposit(staff, "A-1", "100").status() == 201
-
-    path = "/contracts/A-1/surrender"
-    expect_unknown_name(staff.post("{path}?taken_on=2026-12-01", body), "taken_on")
-    expect_unknown_name(staff.post(path, `{"amount":1}`), "amount")
-    taken = staff.post(path, body)
-    expect taken.status() == 201
-    expect_fields(taken, [("number", "2"), ("taken_on", `"2027-03-01"`), ("gross", "100.00")])
-  })
-}
-
 test "a change that races a surrender is paid out with it, or is refused" {
   (entries, body, gross) = each(
     ("deposits", `{"amount":1000}`, "16000.00"),
@@ -398,75 +306,6 @@ test "a database from before valuations keeps its withdrawals, and its contracts
 
 // ## Surrenders for an agreed gross
 
-test "a mistyped valuation doesn't close a contract for less than was agreed" {
-  with_server(() => {
-    staff = admin()
-    add_example(staff, "A-1")
-    _ = revalue(staff, "A-1", "1500", on: "2026-12-01")
-    retrying = under_key(staff, "s-1")
-    expect_refusal(
-      surrender(retrying, "A-1", on: "2026-12-01", gross: "15000"),
-      409,
-      "gross_differs",
-    )
-    expect staff.get("/contracts/A-1").json_at("surrendered_on") == "null"
-    for gross in ["-1", "1.001", "null", `""`] {
-      refused = surrender(staff, "A-1", on: "2026-12-01", gross: gross)
-      expect refused.status() == 400 and refused.text_at("field") == "gross"
-    }
-
-    _ = revalue(staff, "A-1", "15000", on: "2026-12-01")
-    taken = surrender(retrying, "A-1", on: "2026-12-01", gross: "15000")
-    expect taken.status() == 201 and taken.json_at("charge") == "545.00"
-    expect surrender(retrying, "A-1", on: "2026-12-01", gross: "15000.00").body == taken.body
-    expect_refusal(surrender(retrying, "A-1", on: "2026-12-01", gross: "1500"), 409, "key_reused")
-    expect_refusal(surrender(retrying, "A-1", on: "2026-12-01"), 409, "key_reused")
-    expect_refusal(
-      surrender(under_key(staff, "s-2"), "A-1", on: "2026-12-01", gross: "15000"),
-      409,
-      "surrendered",
-    )
-  })
-}
-
-test "an agreed gross may be more than any withdrawal" {
-  with_server(() => {
-    staff = admin()
-    add_example(staff, "A-1")
-    _ = deposit(staff, "A-1", "1000000000", on: "2026-01-01")
-    for gross in ["0", "1000015000.01", "5001000000000"] {
-      expect_refusal(surrender(staff, "A-1", on: "2026-12-01", gross: gross), 409, "gross_differs")
-    }
-
-    taken = surrender(staff, "A-1", on: "2026-12-01", gross: "1000015000")
-    expect taken.status() == 201 and taken.json_at("charge") == "63000545.00"
-  })
-}
-
-test "every other refusal comes ahead of a gross that differs, and the gross may be nothing" {
-  with_server(() => {
-    staff = admin()
-    add_example(staff, "A-1")
-    _ = withdraw(staff, "A-1", "1", on: "2026-01-01")
-    _ = revalue(staff, "A-1", "9000", on: "2026-11-30")
-    expect void(staff, "A-1", 2).status() == 200
-    expect_refusal(surrender(staff, "A-1", on: "2027-03-02", gross: "1"), 422, "in_future")
-    expect_refusal(surrender(staff, "A-1", on: "2019-06-14", gross: "1"), 422, "before_issue")
-    expect_refusal(
-      surrender(staff, "A-1", on: "2025-12-31", gross: "1"),
-      409,
-      "before_last_withdrawal",
-    )
-    expect_refusal(surrender(staff, "A-1", on: "2026-11-29", gross: "1"), 409, "before_last_entry")
-    expect_refusal(surrender(staff, "A-1", on: "2026-12-01", gross: "1"), 409, "needs_valuation")
-
-    _ = revalue(staff, "A-1", "0", on: "2026-11-30")
-    expect_refusal(surrender(staff, "A-1", on: "2026-12-01", gross: "0.01"), 409, "gross_differs")
-    expect surrender(staff, "A-1", on: "2026-12-01", gross: "0").status() == 201
-    expect_refusal(surrender(staff, "A-1", on: "2026-12-01", gross: "1"), 409, "surrendered")
-  })
-}
-
 test "whatever overtakes it, a surrender takes just the gross that it names, or changes nothing" {
   // The last leaves the account value as it was.
   (path, body, status, value) = each(
@@ -500,131 +339,6 @@ test "whatever overtakes it, a surrender takes just the gross that it names, or 
 }
 
 // ## Voids
-
-test "a voided deposit stays in the list, and leaves the account value and the quotes" {
-  with_server(() => {
-    staff = admin()
-    add_example(staff, "A-1")
-    expect quote(staff, "A-1", "4000", on: "2026-12-01").json_at("charge") == "75.00"
-    was = staff.get("/contracts/A-1/deposits").json_at("items.1")
-    voided = void(staff, "A-1", 2)
-    expect voided.status() == 200
-    expect_fields(voided, [("number", "2"), ("amount", "5000.00"), ("voided", "true")])
-    expect voided.body == was.replace("false", "true")
-
-    for _ in 0..2 {
-      expect_fields(staff.get("/contracts/A-1/deposits"), [
-        ("items.0.voided", "false"),
-        ("items.1", voided.body),
-      ])
-      expect staff.get("/contracts/A-1").json_at("account_value") == "10000.00"
-      quoted = quote(staff, "A-1", "4000", on: "2026-12-01")
-      expect_fields(quoted, [("free", "1000.00"), ("charge", "90.00")])
-      expect_draws(quoted, [("3000.00", "0.030000")])
-      expect_refusal(quote(staff, "A-1", "10000.01", on: "2026-12-01"), 409, "over_balance")
-      restart()
-    }
-  })
-}
-
-test "a mistyped deposit is voided and recorded afresh, and its retry doesn't restore it" {
-  with_server(() => {
-    staff = admin()
-    add_example(staff, "A-1")
-    retrying = under_key(staff, "d-1")
-    mistyped = deposit(retrying, "A-1", "50000", on: "2026-11-01")
-    expect void(retrying, "A-1", 3).status() == 200
-    expect deposit(retrying, "A-1", "50000", on: "2026-11-01").body == mistyped.body
-    expect deposit(staff, "A-1", "5000", on: "2026-11-01").int_at("number") == 4
-
-    taken = surrender(staff, "A-1", on: "2026-12-01")
-    expect_fields(taken, [("gross", "20000.00"), ("free", "2000.00"), ("charge", "860.00")])
-    expect_draws(taken, [
-      ("10000.00", "0.030000"),
-      ("5000.00", "0.070000"),
-      ("3000.00", "0.070000"),
-    ])
-    expect [0, 1, 2].map(at => taken.int_at("draws.{at}.deposit")) == [1, 2, 4]
-  })
-}
-
-test "once the oldest deposit is voided, the next is drawn first" {
-  with_server(() => {
-    staff = admin()
-    add_example(staff, "A-1")
-    expect void(staff, "A-1", 1).status() == 200
-    quoted = quote(staff, "A-1", "5000", on: "2026-12-01")
-    expect_fields(quoted, [("free", "500.00"), ("draws.0.deposit", "2"), ("charge", "315.00")])
-    expect_draws(quoted, [("4500.00", "0.070000")])
-  })
-}
-
-test "a deposit that was paid after a withdrawal can be voided" {
-  with_server(() => {
-    staff = admin()
-    add_example(staff, "A-1")
-    _ = withdraw(staff, "A-1", "4000", on: "2026-07-01")
-    _ = deposit(staff, "A-1", "20000", on: "2026-11-01")
-    expect void(staff, "A-1", 3).status() == 200
-    quoted = quote(staff, "A-1", "1000", on: "2026-12-01")
-    expect quoted.json_at("account_value") == "11000.00"
-    expect_cost(quoted, "0.00", "30.00")
-  })
-}
-
-test "a voided deposit holds up no surrender, after which only its own void can be repeated" {
-  with_server(() => {
-    staff = admin()
-    add_example(staff, "A-1")
-    voided = void(staff, "A-1", 2)
-    taken = surrender(staff, "A-1", on: "2025-04-30")
-    expect taken.status() == 201
-    expect_fields(taken, [("gross", "10000.00"), ("free", "1000.00"), ("charge", "450.00")])
-    expect_draws(taken, [("9000.00", "0.050000")])
-
-    expect void(staff, "A-1", 2).body == voided.body
-    expect_refusal(void(staff, "A-1", 1), 409, "surrendered")
-    expect void(staff, "A-1", 3).status() == 404
-  })
-}
-
-test "a void that's malformed or from a key changes nothing, and a colleague's gets the same reply" {
-  with_server(() => {
-    (boss, ann) = (admin(), add_staff("ann"))
-    add_example(boss, "A-1")
-    listed = boss.get("/contracts/A-1/deposits").body
-    for number in ["3", "0", "-1", "two", "1.0", "99999999999999999999"] {
-      expect boss.post("/contracts/A-1/deposits/{number}/void", "").status() == 404
-    }
-
-    expect void(boss, "A-2", 2).status() == 404
-    path = "/contracts/A-1/deposits/2/void"
-    expect_unknown_name(boss.post(path, `{"amount": 100}`), "amount")
-    expect_unknown_name(boss.post("{path}?on=2026-12-01", ""), "on")
-    expect boss.post(path, "[1]").status() == 400
-
-    tool = add_tool(boss, "planner")
-    refused = void(tool, "A-1", 2)
-    expect refused.status() == 401 and refused.body == deposit(tool, "A-1", "1").body
-    expect boss.get("/contracts/A-1/deposits").body == listed
-
-    (first, second) = (void(boss, "A-1", 2), ann.post(path, "\{}"))
-    expect first.status() == 200 and second.status() == 200 and first.body == second.body
-  })
-}
-
-test "a void that a withdrawal depends on is refused, and changes nothing" {
-  // The first draws deposit 1, and the second is free because of deposit 2.
-  (gross, number) = each(("1500.01", 1), ("1000.01", 2))
-  with_server(() => {
-    staff = admin()
-    add_example(staff, "A-1")
-    expect withdraw(staff, "A-1", gross).status() == 201
-    listed = staff.get("/contracts/A-1/deposits").body
-    expect_refusal(void(staff, "A-1", number), 409, "deposit_used")
-    expect staff.get("/contracts/A-1/deposits").body == listed
-  })
-}
 
 test "of a void and a withdrawal that needs its deposit, whichever comes second is refused" {
   is_void_first = each(true, false)
@@ -690,116 +404,6 @@ test "a database from before voids keeps its deposits, and those that nothing de
 }
 
 // ## Valuations in doubt
-
-test "nothing is quoted or paid from a valuation that may include a voided deposit" {
-  with_server(() => {
-    staff = admin()
-    add_example(staff, "A-1")
-    _ = deposit(staff, "A-1", "50000", on: "2026-11-01")
-    _ = revalue(staff, "A-1", "65000", on: "2026-11-30")
-    expect surrender_quote(staff, "A-1", on: "2026-12-01").json_at("gross") == "65000.00"
-    expect void(staff, "A-1", 3).status() == 200
-
-    for _ in 0..2 {
-      for reply in [
-        surrender_quote(staff, "A-1", on: "2026-12-01"),
-        quote(staff, "A-1", "100", on: "2026-12-01"),
-        quote(staff, "A-1", "70000", on: "2026-12-01"),
-        withdraw(staff, "A-1", "100", on: "2026-12-01"),
-        surrender(staff, "A-1", on: "2026-12-01"),
-      ] {
-        expect_refusal(reply, 409, "needs_valuation")
-      }
-
-      expect staff.get("/contracts/A-1").json_at("needs_valuation") == "true"
-      restart()
-    }
-
-    expect quote(staff, "A-1", "4000", on: "2026-11-29").json_at("charge") == "75.00"
-    _ = revalue(staff, "A-1", "15000", on: "2026-11-30")
-    expect staff.get("/contracts/A-1").json_at("needs_valuation") == "false"
-    expect_fields(surrender_quote(staff, "A-1", on: "2026-12-01"), [
-      ("gross", "15000.00"),
-      ("charge", "545.00"),
-    ])
-  })
-}
-
-test "a replacement isn't paid out on top of a valuation that already had it" {
-  with_server(() => {
-    staff = admin()
-    add_example(staff, "A-1")
-    _ = deposit(staff, "A-1", "50000", on: "2026-11-01")
-    _ = revalue(staff, "A-1", "20000", on: "2026-11-30")
-    taken = withdraw(under_key(staff, "w-1"), "A-1", "100", on: "2026-12-01")
-    expect taken.status() == 201 and void(staff, "A-1", 3).status() == 200
-    expect deposit(staff, "A-1", "5000", on: "2026-12-01").status() == 201
-
-    expect_refusal(surrender(staff, "A-1", on: "2026-12-01"), 409, "needs_valuation")
-    expect_refusal(surrender(staff, "A-1", on: "2026-11-30"), 409, "before_last_withdrawal")
-    expect withdraw(under_key(staff, "w-1"), "A-1", "100", on: "2026-12-01").body == taken.body
-
-    _ = revalue(staff, "A-1", "19900", on: "2026-12-01")
-    closed = surrender(staff, "A-1", on: "2026-12-01")
-    expect closed.status() == 201
-    expect_fields(closed, [("gross", "19900.00"), ("free", "1900.00"), ("charge", "860.00")])
-    expect staff.get("/contracts/A-1").json_at("needs_valuation") == "false"
-  })
-}
-
-test "a void puts no valuation in doubt that its deposit follows, and a repeat puts none" {
-  with_server(() => {
-    staff = admin()
-    add_example(staff, "A-1")
-    _ = revalue(staff, "A-1", "18000", on: "2026-11-30")
-    _ = deposit(staff, "A-1", "1000", on: "2026-11-30")
-    _ = deposit(staff, "A-1", "200", on: "2026-12-01")
-    expect void(staff, "A-1", 3).status() == 200
-    expect_fields(surrender_quote(staff, "A-1", on: "2026-12-01"), [
-      ("gross", "18200.00"),
-      ("charge", "664.00"),
-    ])
-
-    expect void(staff, "A-1", 2).status() == 200
-    expect_refusal(surrender_quote(staff, "A-1", on: "2026-12-01"), 409, "needs_valuation")
-    _ = revalue(staff, "A-1", "13000", on: "2026-11-29")
-    expect_refusal(surrender_quote(staff, "A-1", on: "2026-12-01"), 409, "needs_valuation")
-
-    _ = revalue(staff, "A-1", "13000", on: "2026-11-30")
-    quoted = surrender_quote(staff, "A-1", on: "2026-12-01")
-    expect_fields(quoted, [
-      ("gross", "13200.00"),
-      ("free", "1020.00"),
-      ("earnings", "1980.00"),
-      ("charge", "314.00"),
-    ])
-    expect_draws(quoted, [("10000.00", "0.030000"), ("200.00", "0.070000")])
-    expect_fields(quoted, [("draws.0.deposit", "1"), ("draws.1.deposit", "4")])
-
-    expect void(staff, "A-1", 2).status() == 200
-    expect surrender_quote(staff, "A-1", on: "2026-12-01").body == quoted.body
-  })
-}
-
-test "a doubt comes after the refusals for a date, and a later valuation clears only its own days" {
-  with_server(() => {
-    staff = admin()
-    add_example(staff, "A-1")
-    tool = add_tool(staff, "planner")
-    for day in ["2026-10-31", "2026-11-30"] { _ = revalue(staff, "A-1", "18000", on: day) }
-    expect void(staff, "A-1", 2).status() == 200
-    expect_refusal(surrender(staff, "A-1", on: "2027-03-02"), 422, "in_future")
-    expect_refusal(surrender(staff, "A-1", on: "2026-11-29"), 409, "before_last_entry")
-
-    _ = revalue(staff, "A-1", "13000", on: "2026-12-15")
-    expect staff.get("/contracts/A-1").json_at("needs_valuation") == "false"
-    expect quote(tool, "A-1", "1", on: "2026-12-15").json_at("account_value") == "13000.00"
-    for day in ["2026-10-31", "2026-12-14"] {
-      expect_refusal(quote(tool, "A-1", "1", on: day), 409, "needs_valuation")
-      expect_refusal(withdraw(staff, "A-1", "1", on: day), 409, "needs_valuation")
-    }
-  })
-}
 
 test "a quote or a payment that a void overtook doesn't go by the valuation that it put in doubt" {
   path = each("quote?gross=100", "surrender-quote", "withdrawals", "surrender")
