@@ -3,8 +3,8 @@ import tasks
 import server/scenarios { anonymous }
 import /src/main { with_server }
 import ./helpers/callers { admin }
-import ./helpers/replies { expect_refusal }
-import ./helpers/requests { add_contract }
+import ./helpers/replies { expect_refusal, field_names }
+import ./helpers/requests { add_contract, add_example }
 
 with main
 
@@ -45,5 +45,16 @@ test "a contract may have a number of 64 characters, whose case matters, and 100
     for id in ["x".repeat(64), "a_1", "A_1"] { expect add_contract(staff, id).status() == 201 }
     expect add_contract(staff, "B", schedule: "[{"1,".repeat(100)}0]").status() == 400
     expect add_contract(staff, "B", schedule: "[{"1,".repeat(99)}0]").status() == 201
+  })
+}
+
+test "a contract is shown the same whatever the query, and an unknown one is 404 with no code" {
+  with_server(() => {
+    staff = admin()
+    add_example(staff, "A-1")
+    expect staff.get("/contracts/A-1?on=2020-01-01").body == staff.get("/contracts/A-1").body
+
+    unknown = staff.get("/contracts/A-9")
+    expect unknown.status() == 404 and field_names(unknown) == ["error"]
   })
 }

@@ -1,7 +1,7 @@
 // Recording and listing deposits.
 import /src/main { restart, with_server }
 import ./helpers/callers { admin }
-import ./helpers/requests { add_contract, deposit }
+import ./helpers/requests { add_contract, add_example, deposit }
 
 with main
 
@@ -20,6 +20,17 @@ test "a deposit is dated today and gets the contract's schedule, unless it says 
     page = staff.get("/contracts/A-1/deposits?limit=1")
     expect staff.get("/contracts/A-1/deposits?after={page.text_at("next")}").json_at("items.0")
       == own.body
+  })
+}
+
+test "a null date or schedule is taken for one that's left out" {
+  with_server(() => {
+    staff = admin()
+    add_example(staff, "A-1")
+    body = `{"amount": 100, "paid_on": null, "schedule": null}`
+    added = staff.post("/contracts/A-1/deposits", body)
+    expect added.status() == 201 and added.text_at("paid_on") == "2027-03-01"
+    expect added.json_at("schedule") == staff.get("/contracts/A-1").json_at("schedule")
   })
 }
 

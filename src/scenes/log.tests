@@ -6,7 +6,7 @@ import server/test_db
 import /src/main { with_server }
 import ./helpers/callers { add_client, add_staff, admin, id_of, under_key, with_key }
 import ./helpers/replies { expect_refusal }
-import ./helpers/requests { add_example, quote, surrender, void, withdraw }
+import ./helpers/requests { add_example, quote, revalue, surrender, void, withdraw }
 
 with main
 
@@ -34,6 +34,17 @@ test "the log says who voided a deposit and who surrendered, but not of a repeat
 
     expect boss.delete("/clients/1/keys/{key}").status() == 404
     expect not since.was_logged(key)
+  })
+}
+
+test "an unusual name is logged in quotes" {
+  with_server(() => {
+    ann = add_staff("Ann Lee")
+    add_example(ann, "A-1")
+    since = checkpoint()
+    expect revalue(ann, "A-1", "18000").status() == 201
+    expect logged_changes(since)
+      == ["valuation contract A-1 valuation 1 by \"Ann Lee\" {id_of("Ann Lee")}"]
   })
 }
 

@@ -4,7 +4,7 @@ import /src/main { with_server }
 import ./helpers/callers { add_tool, admin, under_key }
 import ./helpers/replies { expect_draws, expect_fields, expect_refusal, expect_unknown_name }
 import ./helpers/requests {
-  add_example, distinct_changes, quote, revalue, surrender_quote, withdraw,
+  add_contract, add_example, deposit, distinct_changes, quote, revalue, surrender_quote, withdraw,
 }
 import ./helpers/rows { count_entries }
 
@@ -22,6 +22,18 @@ test "a quote saves nothing, and says what the withdrawal then costs" {
     for field in ["gross", "free", "draws", "earnings", "charge"] {
       expect quoted.json_at(field) == taken.json_at(field)
     }
+  })
+}
+
+test "each layer's charge is rounded down before the charges are added up" {
+  with_server(() => {
+    staff = admin()
+    _ = add_contract(staff, "B-1", issued_on: "2026-01-01")
+    for amount in ["100.14", "200"] { _ = deposit(staff, "B-1", amount, on: "2026-01-01") }
+    quoted = quote(staff, "B-1", "230.29", on: "2026-12-01")
+    expect_draws(quoted, [("100.14", "0.070000"), ("100.14", "0.070000")])
+    expect_fields(quoted, [("draws.0.charge", "7.00"), ("draws.1.charge", "7.00")])
+    expect_fields(quoted, [("free", "30.01"), ("charge", "14.00"), ("net", "216.29")])
   })
 }
 

@@ -2,7 +2,7 @@
 import /src/main { restart, with_server }
 import ./helpers/callers { add_staff, admin, under_key }
 import ./helpers/replies {
-  expect_closed_on, expect_draws, expect_fields, expect_refusal, expect_unknown_name,
+  expect_closed_on, expect_draws, expect_fields, expect_refusal, expect_unknown_name, field_names,
 }
 import ./helpers/requests {
   add_example, deposit, revalue, surrender, surrender_quote, void, withdraw,
@@ -144,6 +144,20 @@ test "an agreed gross may be more than any withdrawal" {
 
     taken = surrender(staff, "A-1", on: "2026-12-01", gross: "1000015000")
     expect taken.status() == 201 and taken.json_at("charge") == "63000545.00"
+  })
+}
+
+test "a body or a gross that can't be read is 400 with no code, and one that's only huge differs" {
+  with_server(() => {
+    staff = admin()
+    add_example(staff, "A-1")
+    not_an_object = staff.post("/contracts/A-1/surrender", "[]")
+    expect not_an_object.status() == 400 and field_names(not_an_object) == ["error"]
+
+    too_large = surrender(staff, "A-1", gross: "1e30")
+    expect too_large.status() == 400 and too_large.text_at("field") == "gross"
+    expect not field_names(too_large).has("code")
+    expect_refusal(surrender(staff, "A-1", gross: "9999999999999999"), 409, "gross_differs")
   })
 }
 

@@ -1,4 +1,5 @@
 // Voiding a deposit.
+import server/scenarios { TestClient }
 import /src/main { restart, with_server }
 import ./helpers/callers { add_staff, add_tool, admin, under_key }
 import ./helpers/replies {
@@ -54,6 +55,20 @@ test "a mistyped deposit is voided and recorded afresh, and its retry doesn't re
       ("3000.00", "0.070000"),
     ])
     expect [0, 1, 2].map(at => taken.int_at("draws.{at}.deposit")) == [1, 2, 4]
+  })
+}
+
+test "a replacement can't be dated before the latest withdrawal, and so loses its age" {
+  with_server(() => {
+    staff = admin()
+    add_example(staff, "A-1")
+    expect withdraw(staff, "A-1", "100", on: "2026-12-01").status() == 201
+    expect void(staff, "A-1", 2).status() == 200
+    expect_refusal(deposit(staff, "A-1", "5500", on: "2025-05-01"), 409, "before_last_withdrawal")
+    expect deposit(staff, "A-1", "5500", on: "2026-12-01").status() == 201
+
+    quoted = surrender_quote(staff, "A-1", on: "2027-06-01")
+    expect_fields(quoted, [("gross", "15400.00"), ("free", "1450.00"), ("charge", "576.50")])
   })
 }
 
@@ -168,6 +183,25 @@ test "nothing is quoted or paid from a valuation that may include a voided depos
       ("gross", "15000.00"),
       ("charge", "545.00"),
     ])
+  })
+}
+
+fn expect_value_in_doubt(staff: TestClient, id: Str, value: Str) {
+  shown = staff.get("/contracts/{id}")
+  expect_fields(shown, [("account_value", value), ("needs_valuation", "true")])
+}
+
+test "a contract still shows a value that's in doubt, which later deposits and voids move" {
+  with_server(() => {
+    staff = admin()
+    add_example(staff, "A-1")
+    _ = revalue(staff, "A-1", "18000", on: "2026-11-30")
+    expect void(staff, "A-1", 2).status() == 200
+    expect_value_in_doubt(staff, "A-1", "18000.00")
+    expect deposit(staff, "A-1", "1000", on: "2026-12-01").status() == 201
+    expect_value_in_doubt(staff, "A-1", "19000.00")
+    expect void(staff, "A-1", 3).status() == 200
+    expect_value_in_doubt(staff, "A-1", "18000.00")
   })
 }
 

@@ -84,6 +84,23 @@ test "premium that's drawn stops counting toward the allowance at the next anniv
   })
 }
 
+test "premium that was withdrawn free stays in its layer, and is drawn ahead of a later deposit" {
+  with_server(() => {
+    staff = admin()
+    _ = add_contract(staff, "B-1", issued_on: "2010-01-01")
+    _ = deposit(staff, "B-1", "100000", on: "2010-01-01")
+    for year in 2010..=2019 {
+      expect withdraw(staff, "B-1", "10000", on: "{year}-06-01").json_at("free") == "10000.00"
+    }
+
+    _ = deposit(staff, "B-1", "100000", on: "2026-12-01")
+    quoted = surrender_quote(staff, "B-1", on: "2026-12-02")
+    expect_fields(quoted, [("gross", "100000.00"), ("free", "20000.00"), ("charge", "0.00")])
+    expect_draws(quoted, [("80000.00", "0.000000")])
+    expect quoted.int_at("draws.0.deposit") == 1
+  })
+}
+
 test "a contract that has had more than its allowance has none left, and goes on working" {
   with_server(() => {
     staff = admin()

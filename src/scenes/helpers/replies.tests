@@ -1,4 +1,5 @@
 // What scenes expect of a reply.
+import json
 import server/scenarios { Reply, TestClient }
 import ./callers { under_key }
 import ./requests { deposit, quote, revalue, surrender, surrender_quote, withdraw }
@@ -10,6 +11,10 @@ pub fn expect_refusal(reply: Reply, status: Int, code: Str) {
 pub fn expect_unknown_name(reply: Reply, name: Str) {
   expect_refusal(reply, 400, "unknown_name")
   expect reply.text_at("field") == name
+}
+
+pub fn field_names(reply: Reply) -> List<Text> {
+  json.decode<Map<Text, json.RawJson>>(reply.body).keys()
 }
 
 pub fn expect_fields(reply: Reply, fields: [(Str, Str)]) {
