@@ -368,6 +368,11 @@ type Cents = Int where 1 <= it <= 100_000
 type Kind = deposit | deposit_with_schedule | withdrawal | all_free | valuation | void
 type Step { kind: Kind, cents: Cents, day: DayOfYear, starts_year: Bool }
 
+// With this as today, no step is refused for being in the future.
+const never_future = Date { year: 9999, month: 12, day: 31 }
+
+fn to_day(on: Date) -> Day { Day { year: on.year, month: on.month, day: on.day } }
+
 fn to_schedule(rates: [Millionths]) -> Schedule {
   rates.map(rate => Rate(money.Fraction.units(rate)))
 }
@@ -376,8 +381,7 @@ fn to_schedule(rates: [Millionths]) -> Schedule {
 fn expect_same_worth(history: History, model: Model, year: Int) {
   for (month, day) in days_of_year {
     value = history.account_value(Date.of(year, month, day) else continue)
-    valued_on =
-      value.valued_on.map(on => Day { year: on.year, month: on.month, day: on.day }.stamp())
+    valued_on = value.valued_on.map(on => to_day(on).stamp())
     expect (value.amount.units, valued_on) == model.worth(Day { year, month, day })
     expect history.needs_valuation(Date { year, month, day })
       == model.needs_valuation(Day { year, month, day })
@@ -386,7 +390,7 @@ fn expect_same_worth(history: History, model: Model, year: Int) {
 
 // Surrenders copies of both, so that the steps can go on.
 fn expect_same_surrender(take history: History, take model: Model, on: Date) {
-  day = Day { year: on.year, month: on.month, day: on.day }
+  day = to_day(on)
   if model.is_too_early(day) or model.journal.any(entry => entry.0.stamp() > day.stamp()) {
     expect history.withdraw(:surrender, on, on) fails _
     return
@@ -428,6 +432,71 @@ fn expect_same_void(edit history: History, edit model: Model, number: Int) {
   model = twin
 }
 
+// Without `own_rates`, the deposit gets the contract's.
+fn expect_same_deposit(
+  edit history: History,
+  edit model: Model,
+  cents: Int,
+  on: Date,
+  own_rates: List<Millionths>?,
+) {
+  if model.is_too_early(to_day(on)) { return expect_too_early(edit history, cents, on) }
+
+  schedule = own_rates.map(rates => to_schedule(rates))
+  number = history.deposit(Usd.units(cents), on, schedule, never_future)
+  rates = own_rates else model.rates
+  model.deposit(PlainLayer { number, paid_on: to_day(on), paid: cents, left: cents, rates })
+}
+
+fn expect_same_valuation(edit history: History, edit model: Model, cents: Int, on: Date) {
+  if model.is_too_early(to_day(on)) { return expect_too_early(edit history, cents, on) }
+
+  _ = history.revalue(Usd.units(cents), on, never_future)
+  model.journal.push((to_day(on), :valued(cents)))
+}
+
+fn expect_too_early(edit history: History, cents: Int, on: Date) {
+  expect history.deposit(Usd.units(cents), on, none, never_future) fails _
+  expect history.revalue(Usd.units(cents), on, never_future) fails _
+}
+
+fn expect_same_withdrawal(edit history: History, edit model: Model, cents: Int, on: Date) {
+  wanted: Wanted = :partial(Usd.units(cents))
+  priced = if model.needs_valuation(to_day(on)) { none } else { model.withdraw(cents, to_day(on)) }
+  cost = priced else {
+    expect history.withdraw(wanted, on, never_future) fails _
+    return
+  }
+
+  charge = cost.draws.sum(draw => draw.2)
+  quote = history.quote(wanted, on)
+  expect quote.allowance_left.units == cost.allowance_left
+  expect quote.net.units == cents - charge
+
+  number = history.withdraw(wanted, on, never_future)
+  taken = history.withdrawals[number]
+  expect taken.free.units == cost.free and taken.charge.units == charge
+  expect taken.earnings.units == cost.earnings
+  expect cost.draws
+    == taken.draws.value.value.map(draw => (draw.deposit, draw.amount.units, draw.charge.units))
+}
+
+// Puts the withdrawal straight into the history, since today's rule might not give that much free.
+fn add_all_free(edit history: History, edit model: Model, cents: Int, on: Date) {
+  if model.refuses(cents, to_day(on)) { return }
+
+  model.withdraw_all_free(cents, to_day(on))
+  history.withdrawals[model.withdrawals.size] = Withdrawal {
+    taken_on: on,
+    gross: Usd.units(cents),
+    free: Usd.units(cents),
+    draws: json.AsText(Draws([])),
+    earnings: 0,
+    charge: 0,
+    surrender: false,
+  }
+}
+
 // Takes each step in both a History and the model, with its cents multiplied by `scale`.
 fn expect_agreement(take model: Model, own_rates: List<Millionths>, scale: Int, steps: [Step]) {
   issued = model.issued_on
@@ -440,59 +509,20 @@ fn expect_agreement(take model: Model, own_rates: List<Millionths>, scale: Int, 
   }
 
   var year = issued.year
-  never_future = date("9999-12-31")
   for step in steps {
     if step.starts_year { year += 1 }
-    (month, day_of_month) = days_of_year[step.day]
-    on = Date.of(year, month, day_of_month) else continue  // February 29 in a common year
-    day = Day { year, month, day: day_of_month }
+    (month, day) = days_of_year[step.day]
+    on = Date.of(year, month, day) else continue  // February 29 in a common year
     cents = step.cents * scale
-    amount = Usd.units(cents)
-
-    if step.kind == :withdrawal {
-      if not model.needs_valuation(day) and model.withdraw(cents, day) is some(cost) {
-        charge = cost.draws.sum(draw => draw.2)
-        quote = history.quote(:partial(amount), on)
-        expect quote.allowance_left.units == cost.allowance_left
-        expect quote.net.units == cents - charge
-
-        number = history.withdraw(:partial(amount), on, never_future)
-        taken = history.withdrawals[number]
-        expect taken.free.units == cost.free and taken.charge.units == charge
-        expect taken.earnings.units == cost.earnings
-        expect cost.draws == taken.draws.value.value.map(
-          draw => (draw.deposit, draw.amount.units, draw.charge.units)
-        )
-      } else {
-        expect history.withdraw(:partial(amount), on, never_future) fails _
+    match step.kind {
+      :deposit => expect_same_deposit(edit history, edit model, cents, on, none)
+      :deposit_with_schedule => expect_same_deposit(edit history, edit model, cents, on, own_rates)
+      :withdrawal => expect_same_withdrawal(edit history, edit model, cents, on)
+      :all_free => add_all_free(edit history, edit model, cents, on)
+      :valuation => expect_same_valuation(edit history, edit model, cents, on)
+      :void => if not history.deposits.is_empty() {
+        expect_same_void(edit history, edit model, step.cents % history.deposits.size + 1)
       }
-    } else if step.kind == :void {
-      if history.deposits.is_empty() { continue }
-      expect_same_void(edit history, edit model, step.cents % history.deposits.size + 1)
-    } else if step.kind == :all_free {
-      if model.refuses(cents, day) { continue }
-      model.withdraw_all_free(cents, day)
-      history.withdrawals[model.withdrawals.size] = Withdrawal {
-        taken_on: on,
-        gross: amount,
-        free: amount,
-        draws: json.AsText(Draws([])),
-        earnings: 0,
-        charge: 0,
-        surrender: false,
-      }
-    } else if model.is_too_early(day) {
-      expect history.deposit(amount, on, none, never_future) fails _
-      expect history.revalue(amount, on, never_future) fails _
-    } else if step.kind == :valuation {
-      _ = history.revalue(amount, on, never_future)
-      model.journal.push((day, :valued(cents)))
-    } else {
-      has_own = step.kind == :deposit_with_schedule
-      own = if has_own { some(to_schedule(own_rates)) } else { none }
-      number = history.deposit(amount, on, own, never_future)
-      rates = if has_own { own_rates } else { model.rates }
-      model.deposit(PlainLayer { number, paid_on: day, paid: cents, left: cents, rates })
     }
 
     expect history.adds_up()
