@@ -47,12 +47,25 @@ pub data Withdrawal is Row {
 
 pub Withdrawal is Json { skip deposits_before }
 
+// The cents that it drew from layers.
+fn Withdrawal.drawn(self) -> Int { @gross.units - @free.units - @earnings.units }
+
 // The counts say how many of each had been recorded before it, which orders those of its own day.
 pub data Valuation is Row {
   valued_on: Date,
   value: Value,
   deposits_before: Int,
   withdrawals_before: Int,
+}
+
+// A valuation already includes an entry that's dated earlier, or is dated the same day and was
+// recorded earlier.
+fn Valuation.includes_deposit(self, number: Int, paid_on: Date) -> Bool {
+  (paid_on, number) <= (@valued_on, @deposits_before)
+}
+
+fn Valuation.includes_withdrawal(self, number: Int, taken_on: Date) -> Bool {
+  (taken_on, number) <= (@valued_on, @withdrawals_before)
 }
 
 // Each kind of entry is numbered from 1 as it's recorded.
@@ -138,7 +151,7 @@ fn History.drawn_before_year_of(self, on: Date) -> i128 {
   claim if @is_open_on(on) { result == @drawn_in_years_before(on) }
 
   maps.sum(@withdrawals, taken => if @terms.year_of(taken.taken_on) < @terms.year_of(on) {
-    taken.gross.units - taken.free.units - taken.earnings.units
+    taken.drawn()
   } else {
     0
   })
@@ -172,8 +185,7 @@ fn History.find_latest_valuation(self, on: Date, ahead_of: Int? = none) -> Int? 
     }
 
     place = (valuation.valued_on, number)
-    is_too_late =
-      ahead_of is some(taken) and (valuation.valued_on, valuation.withdrawals_before) >= (on, taken)
+    is_too_late = ahead_of is some(taken) and valuation.includes_withdrawal(taken, on)
     if valuation.valued_on <= on
         and not is_too_late
         and (latest is not some(other) or other < place) {
@@ -191,14 +203,12 @@ fn History.movement_since(self, start: Valuation?, on: Date) -> i128 {
 
   var cents: i128 = 0
   for number, deposit in @deposits {
-    is_included =
-      start is some(from) and (deposit.paid_on, number) <= (from.valued_on, from.deposits_before)
+    is_included = start is some(from) and from.includes_deposit(number, deposit.paid_on)
     if deposit.counts_on(on) and not is_included { cents += deposit.amount.units }
   }
 
   for number, taken in @withdrawals {
-    is_included =
-      start is some(from) and (taken.taken_on, number) <= (from.valued_on, from.withdrawals_before)
+    is_included = start is some(from) and from.includes_withdrawal(number, taken.taken_on)
     if taken.taken_on <= on and not is_included { cents -= taken.gross.units }
   }
 
@@ -226,7 +236,7 @@ pub fn History.needs_valuation(self, on: Date) -> Bool {
   @deposits.any((number, deposit) => {
     deposit.voided
       and latest <= deposit.valuations_before_void
-      and (deposit.paid_on, number) <= (start.valued_on, start.deposits_before)
+      and start.includes_deposit(number, deposit.paid_on)
   })
 }
 
@@ -446,10 +456,8 @@ pub fn History.adds_up(self) -> Bool {
   (not @valuations.is_empty()
       or @withdrawn()
         <= maps.sum(@deposits, deposit => if deposit.voided { 0 } else { deposit.amount.units }))
-    and maps.sum(@deposits, deposit => deposit.drawn.units) == maps.sum(
-      @withdrawals,
-      taken => taken.gross.units - taken.free.units - taken.earnings.units,
-    )
+    and maps.sum(@deposits, deposit => deposit.drawn.units)
+      == maps.sum(@withdrawals, taken => taken.drawn())
 }
 
 // `number` is a new entry, and every other is as it was.

@@ -14,7 +14,7 @@ fn History.paid_ahead_of(self, taken: Withdrawal, without: Int, start: Valuation
   var cents: i128 = 0
   for number, deposit in @deposits {
     place = (deposit.paid_on, number)
-    is_included = start is some(from) and place <= (from.valued_on, from.deposits_before)
+    is_included = start is some(from) and from.includes_deposit(number, deposit.paid_on)
     if number != without and not deposit.voided and place <= last and not is_included {
       cents += deposit.amount.units
     }
@@ -30,7 +30,7 @@ fn History.withdrawn_through(self, number: Int, on: Date, start: Valuation?) -> 
   var cents: i128 = 0
   for at, taken in @withdrawals {
     place = (taken.taken_on, at)
-    is_included = start is some(from) and place <= (from.valued_on, from.withdrawals_before)
+    is_included = start is some(from) and from.includes_withdrawal(at, taken.taken_on)
     if place <= (on, number) and not is_included { cents += taken.gross.units }
   }
 
@@ -51,7 +51,7 @@ fn History.free_and_drawn_through(self, number: Int, on: Date) -> (i128, i128) {
     if @terms.year_of(taken.taken_on) == year {
       free += taken.free.units
     } else {
-      drawn += taken.gross.units - taken.free.units - taken.earnings.units
+      drawn += taken.drawn()
     }
   }
 
