@@ -280,11 +280,6 @@ fn History.allowance_left(self, on: Date) -> Money {
   if used < allowance { allowance - used } else { 0 }
 }
 
-// Deposits that were paid on one day are as old as the order in which they were recorded.
-spec fn is_older(paid_on: Date, number: Int, other_paid_on: Date, other_number: Int) -> Bool {
-  paid_on < other_paid_on or (paid_on == other_paid_on and number < other_number)
-}
-
 // The layers that can be drawn on that day, oldest first.
 fn History.open_layers(self, on: Date) -> List<Layer> {
   claim every layer in result {
@@ -458,11 +453,6 @@ pub fn History.adds_up(self) -> Bool {
         <= maps.sum(@deposits, deposit => if deposit.voided { 0 } else { deposit.amount.units }))
     and maps.sum(@deposits, deposit => deposit.drawn.units)
       == maps.sum(@withdrawals, taken => taken.drawn())
-}
-
-// `number` is a new entry, and every other is as it was.
-spec fn adds_only<V: Equal>(was: Map<Int, V>, now: Map<Int, V>, number: Int) -> Bool {
-  not was.has(number) and every other: Int { other == number or now.get(other) == was.get(other) }
 }
 
 // A change is refused for its date as a quote is, and also can't be for the future.
@@ -706,44 +696,6 @@ fn Quote.as_withdrawal(self, surrender: Bool, deposits_before: Int) -> Withdrawa
     surrender,
     deposits_before,
   }
-}
-
-pub spec fn Withdrawal.wanted(self) -> Wanted {
-  if not @surrender and Amount.of(@gross) is some(gross) { :partial(gross) } else { :surrender }
-}
-
-pub spec fn is_as_quoted(taken: Withdrawal, quote: Quote) -> Bool {
-  taken.taken_on == quote.on
-    and taken.gross == quote.gross
-    and taken.free == quote.free
-    and taken.draws.value.value == quote.draws
-    and taken.earnings == quote.earnings
-    and taken.charge == quote.charge
-}
-
-pub spec fn is_taken_from(
-  taken: Withdrawal,
-  was: Map<Int, Deposit>,
-  now: Map<Int, Deposit>,
-) -> Bool {
-  every number, deposit in was {
-    is_drawn_by(deposit, now.get(number), drawn_from(taken.draws.value.value, number))
-  }
-}
-
-spec fn drawn_from(draws: [Draw], number: Int) -> Int {
-  draws.sum(draw => if draw.deposit == number { draw.amount.units } else { 0 })
-}
-
-// `now` is the same deposit as `was`, with this many more cents drawn.
-spec fn is_drawn_by(was: Deposit, now: Deposit?, cents: Int) -> Bool {
-  now is some(deposit)
-    and deposit.paid_on == was.paid_on
-    and deposit.amount == was.amount
-    and deposit.schedule == was.schedule
-    and deposit.voided == was.voided
-    and deposit.valuations_before_void == was.valuations_before_void
-    and deposit.drawn.units == was.drawn.units + cents
 }
 
 fn take_draws(edit deposits: Map<Int, Deposit>, draws: [Draw]) {

@@ -97,13 +97,6 @@ spec fn last_taken(withdrawals: Map<Int, Withdrawal>, day: Date, free: Int) -> I
   by_then.max_by(entry => (entry.value.taken_on, entry.key))?.key
 }
 
-// What one deposit adds to the premium that was paid after `start` and by this day.
-spec fn part_paid(deposits: Map<Int, Deposit>, number: Int, start: Valuation?, day: Date) -> Int {
-  deposit = deposits.get(number) else return 0
-  counts = start is not some(from) or follows(from, deposit.paid_on, number > from.deposits_before)
-  if counts and is_paid_by(deposit, day) { deposit.amount.units } else { 0 }
-}
-
 // What was paid before a withdrawal is still there on any later day, apart from that deposit.
 proof fn payments_last(
   deposits: Map<Int, Deposit>,

@@ -1,5 +1,5 @@
-// The totals that history.stet's claims are stated in, in cents. They call none of the code that
-// they judge, so that one slip can't change both.
+// The words that the claims about a history are stated in, with totals in cents. They call none of
+// the code that they judge, so that one slip can't change both, even where they look like copies.
 part of history
 
 // The calendar year of the issue's latest anniversary, which names the contract year.
@@ -9,10 +9,17 @@ spec fn year_began(issued_on: Date, day: Date) -> Int {
   if is_before_anniversary { day.year - 1 } else { day.year }
 }
 
+// Entries of one kind and day are as old as the order in which they were recorded.
+spec fn is_older(paid_on: Date, number: Int, other_paid_on: Date, other_number: Int) -> Bool {
+  paid_on < other_paid_on or (paid_on == other_paid_on and number < other_number)
+}
+
 // A voided deposit counts as never paid, whatever day is asked about.
 spec fn is_paid_by(deposit: Deposit, day: Date) -> Bool {
   deposit.paid_on <= day and not deposit.voided
 }
+
+// ## Totals
 
 spec fn History.premium_by(self, day: Date) -> Int { premium_in(@deposits, day) }
 
@@ -75,6 +82,8 @@ spec fn drawn_before(taken: Withdrawal, issued_on: Date, day: Date) -> Int {
   if is_earlier_year { taken.gross.units - taken.free.units - taken.earnings.units } else { 0 }
 }
 
+// ## Account value
+
 // It's dated by this day, and comes before that day's withdrawal if `ahead_of` numbers one.
 spec fn is_valued_by(valuation: Valuation, day: Date, ahead_of: Int?) -> Bool {
   if ahead_of is some(number) {
@@ -133,6 +142,13 @@ spec fn paid_since(deposits: Map<Int, Deposit>, start: Valuation?, day: Date) ->
   })
 }
 
+// What one deposit adds to the premium that was paid after `start` and by this day.
+spec fn part_paid(deposits: Map<Int, Deposit>, number: Int, start: Valuation?, day: Date) -> Int {
+  deposit = deposits.get(number) else return 0
+  counts = start is not some(from) or follows(from, deposit.paid_on, number > from.deposits_before)
+  if counts and is_paid_by(deposit, day) { deposit.amount.units } else { 0 }
+}
+
 spec fn taken_since(withdrawals: Map<Int, Withdrawal>, start: Valuation?, day: Date) -> Int {
   withdrawals.entry_list().sum(entry => taken_after(entry.value, entry.key, start, day))
 }
@@ -166,6 +182,8 @@ spec fn History.is_in_doubt_on(self, day: Date) -> Bool {
     and latest_number(@valuations, day, none) is some(number)
     and @is_doubted(number)
 }
+
+// ## Quotes and refusals
 
 pub spec fn History.is_closed(self) -> Bool {
   any _, taken in @withdrawals { taken.surrender }
@@ -219,6 +237,8 @@ spec fn History.is_allowance_left(self, left: Money, day: Date) -> Bool {
   )
 }
 
+// ## A sound history
+
 // This holds of a new contract, and every change keeps it.
 pub spec fn History.is_sound(self) -> Bool {
   is_numbered(@deposits, 5_000)
@@ -264,6 +284,55 @@ spec fn History.is_balanced(self) -> Bool {
 pub spec fn History.is_within_allowance(self, day: Date) -> Bool {
   @allowance_used_by(day) == 0
     or @allowance_used_by(day) * 1_000_000 <= @allowance_base(day) * @terms.free_rate.units
+}
+
+// ## What a change does
+
+// `number` is a new entry, and every other is as it was.
+spec fn adds_only<V: Equal>(was: Map<Int, V>, now: Map<Int, V>, number: Int) -> Bool {
+  not was.has(number) and every other: Int { other == number or now.get(other) == was.get(other) }
+}
+
+pub spec fn Withdrawal.wanted(self) -> Wanted {
+  if not @surrender and Amount.of(@gross) is some(gross) { :partial(gross) } else { :surrender }
+}
+
+pub spec fn is_as_quoted(taken: Withdrawal, quote: Quote) -> Bool {
+  taken.taken_on == quote.on
+    and taken.gross == quote.gross
+    and taken.free == quote.free
+    and taken.draws.value.value == quote.draws
+    and taken.earnings == quote.earnings
+    and taken.charge == quote.charge
+}
+
+pub spec fn is_taken_from(
+  taken: Withdrawal,
+  was: Map<Int, Deposit>,
+  now: Map<Int, Deposit>,
+) -> Bool {
+  every number, deposit in was {
+    is_drawn_by(deposit, now.get(number), drawn_from(taken.draws.value.value, number))
+  }
+}
+
+spec fn drawn_from(draws: [Draw], number: Int) -> Int {
+  draws.sum(draw => if draw.deposit == number { draw.amount.units } else { 0 })
+}
+
+// `now` is the same deposit as `was`, with this many more cents drawn.
+spec fn is_drawn_by(was: Deposit, now: Deposit?, cents: Int) -> Bool {
+  now is some(deposit)
+    and deposit.paid_on == was.paid_on
+    and deposit.amount == was.amount
+    and deposit.schedule == was.schedule
+    and deposit.voided == was.voided
+    and deposit.valuations_before_void == was.valuations_before_void
+    and deposit.drawn.units == was.drawn.units + cents
+}
+
+pub spec fn voids_nothing(was: History, now: History) -> Bool {
+  every number, deposit in now.deposits { not deposit.voided or was.is_voided(number) }
 }
 
 // ## A withdrawal without one of the deposits

@@ -68,10 +68,6 @@ fn count_changes(stored: History) -> Int {
     + stored.valuations.size
 }
 
-spec fn voids_nothing(was: History, now: History) -> Bool {
-  every number, deposit in now.deposits { not deposit.voided or was.is_voided(number) }
-}
-
 // `update` makes every change here, so these are proved of each route that calls it, and of any
 // that's added later.
 fn keep_rules(
@@ -81,20 +77,20 @@ fn keep_rules(
 ) -> Int {
   claim if succeeds
       and (old stored).adds_up()
-      and (voids_nothing(old stored, stored) or (old stored).is_sound()) {
+      and (history.voids_nothing(old stored, stored) or (old stored).is_sound()) {
     stored.adds_up()
   }
 
   claim if (old stored).is_sound() { stored.is_sound() }
   claim every any_day: Date {
-    if voids_nothing(old stored, stored) and (old stored).is_within_allowance(any_day) {
+    if history.voids_nothing(old stored, stored) and (old stored).is_within_allowance(any_day) {
       stored.is_within_allowance(any_day)
     }
   }
 
   // A void can bring back an excess that its deposit made up, but never makes a new one.
   claim every any_day: Date {
-    if not voids_nothing(old stored, stored)
+    if not history.voids_nothing(old stored, stored)
         and (old stored).is_sound()
         and (old stored).was_always_within_allowance() {
       stored.is_within_allowance(any_day)
