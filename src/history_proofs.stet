@@ -69,6 +69,131 @@ proof fn totals_fit(history: History, on: Date) {
   claim if not history.is_closed() { history.total_gross() <= 5_000 * 100_000_000_000 }
 }
 
+// ## Withdrawals
+
+// `now` is `was` with one more withdrawal, which has this number and is dated no earlier than the
+// others. Its draws have been taken from the deposits.
+spec fn adds_withdrawal(was: History, now: History, number: Int) -> Bool {
+  now.withdrawals.get(number) is some(taken)
+    and was.is_open_on(taken.taken_on)
+    and adds_only(was.withdrawals, now.withdrawals, number)
+    and now.withdrawals.entry_list()
+      == was.withdrawals.entry_list() + [MapEntry { key: number, value: taken }]
+    and now.terms == was.terms
+    and identical(now.valuations, was.valuations)
+}
+
+// `left` is what the withdrawal's day had left of its allowance.
+proof fn withdrawal_keeps_allowance(was: History, now: History, number: Int, left: Money) {
+  require adds_withdrawal(was, now, number)
+
+  spec taken = now.withdrawals[number]
+  spec on = taken.taken_on
+
+  require was.is_allowance_left(left, on) and taken.free <= left
+  require every day: Date { now.premium_by(day) == was.premium_by(day) }
+
+  claim if taken.free > 0 { now.is_within_allowance(on) }
+  claim every day: Date {
+    if was.is_within_allowance(day) { now.is_within_allowance(day) }
+  }
+
+  prove now.premium_by(on) == was.premium_by(on)
+  prove every day: Date {
+    now.allowance_used_by(day)
+      == was.allowance_used_by(day) + free_by(taken, was.terms.issued_on, day)
+  }
+
+  prove every day: Date {
+    now.drawn_in_years_before(day)
+      == was.drawn_in_years_before(day) + drawn_before(taken, was.terms.issued_on, day)
+  }
+
+  prove if taken.free > 0 { now.is_within_allowance(on) }
+  prove every day: Date {
+    if was.is_within_allowance(day) { now.is_within_allowance(day) }
+  } by {
+    allowance_lasts(now, on, day)
+  }
+}
+
+// Its own day's value falls by its gross. No day's falls below zero, and a surrender leaves none.
+proof fn withdrawal_lowers_worth(was: History, now: History, number: Int) {
+  require adds_withdrawal(was, now, number)
+
+  spec taken = now.withdrawals[number]
+  spec on = taken.taken_on
+
+  require number > was.withdrawals.size and taken.gross.units <= was.worth_on(on)
+  require if taken.surrender { was.ends_by(on) and taken.gross.units == was.worth_on(on) }
+  require every start: Valuation?, day: Date {
+    paid_since(now.deposits, start, day) == paid_since(was.deposits, start, day)
+  }
+
+  claim if was.is_sound() { now.worth_on(on) == was.worth_on(on) - taken.gross.units }
+  claim every day: Date {
+    if was.is_sound() {
+      now.worth_on(day) >= 0 and (not taken.surrender or day < on or now.worth_on(day) == 0)
+    }
+  }
+
+  prove every day: Date {
+    now.worth_on(day)
+      == was.worth_on(day) - taken_after(taken, number, latest_by(was.valuations, day), day)
+  }
+
+  prove if was.is_sound() { now.worth_on(on) == was.worth_on(on) - taken.gross.units }
+  prove every day: Date {
+    if was.is_sound() {
+      now.worth_on(day) >= 0 and (not taken.surrender or day < on or now.worth_on(day) == 0)
+    }
+  } by {
+    worth_lasts(was, on, day)
+  }
+}
+
+// The totals still add up, only what was paid has been drawn, and the numbers have no gap.
+proof fn withdrawal_keeps_records(was: History, now: History, number: Int) {
+  require adds_withdrawal(was, now, number)
+
+  spec taken = now.withdrawals[number]
+  spec on = taken.taken_on
+  spec draws = taken.draws.value.value
+  spec limit = if taken.surrender { 5_001 } else { 5_000 }
+
+  require number == was.withdrawals.size + 1 and number <= limit
+  require taken.gross.units <= was.worth_on(on)
+  require is_taken_from(taken, was.deposits, now.deposits)
+  require every at: Int { now.deposits.has(at) == was.deposits.has(at) }
+  require now.deposits.size == was.deposits.size
+  require every draw in draws {
+    was.deposits.get(draw.deposit) is some(deposit) and deposit.paid_on <= on
+  }
+
+  require total_premium(now.deposits) == total_premium(was.deposits)
+  require total_drawn(now.deposits) + taken.free.units + taken.earnings.units
+    == total_drawn(was.deposits) + taken.gross.units
+
+  claim if was.is_balanced() { now.is_balanced() }
+  claim if was.draws_only_what_was_paid() { now.draws_only_what_was_paid() }
+  claim is_numbered(now.deposits, 5_000) == is_numbered(was.deposits, 5_000)
+  claim if is_numbered(was.withdrawals, 5_000) { is_numbered(now.withdrawals, limit) }
+
+  // Without a valuation, the withdrawal came out of premium that isn't voided.
+  prove was.premium_by(on) <= total_premium(was.deposits)
+  worth_without_valuations(was, on)
+
+  prove every at, deposit in now.deposits {
+    deposit.paid_on <= on or deposit.drawn == was.deposits[at].drawn
+  } by {
+    prove deposit.paid_on <= on or drawn_from(draws, at) == 0
+  }
+
+  prove every day: Date {
+    if now.is_in_order(day) { on <= day and was.is_in_order(day) }
+  }
+}
+
 // ## Voids
 
 const last_day = Date { year: 9999, month: 12, day: 31 }

@@ -70,62 +70,12 @@ pub fn History.withdraw(
   if agreed is some(gross) and gross != quote.gross { fail Refusal.gross_differs }
 
   take_draws(edit @deposits, quote.draws)
-  prove every at, deposit in @deposits {
-    deposit.paid_on <= on or deposit.drawn == (old @deposits)[at].drawn
-  } by {
-    prove deposit.paid_on <= on or drawn_from(quote.draws, at) == 0
-  }
-
   @withdrawals[number] = quote.as_withdrawal(surrender, @deposits.size)
-  prove @premium_by(on) == (old self).premium_by(on)
-  prove every day: Date {
-    @allowance_used_by(day)
-      == (old self).allowance_used_by(day) + free_by(@withdrawals[number], @terms.issued_on, day)
-  }
 
-  prove every day: Date {
-    @drawn_in_years_before(day)
-      == (old self).drawn_in_years_before(day)
-        + drawn_before(@withdrawals[number], @terms.issued_on, day)
-  }
-
-  prove if quote.free > 0 { @is_within_allowance(on) }
-  prove every day: Date {
-    if (old self).is_within_allowance(day) { @is_within_allowance(day) }
-  } by {
-    allowance_lasts(self, on, day)
-  }
-
-  // Without a valuation, the withdrawal came out of premium that isn't voided.
-  prove (old self).premium_by(on) <= total_premium(old @deposits)
-  proof worth_without_valuations(old self, on)
-  prove if (old self).is_balanced() { @is_balanced() }
-
-  spec taken = @withdrawals[number]
-  prove every day: Date {
-    @worth_on(day)
-      == (old self).worth_on(day) - taken_after(taken, number, latest_by(@valuations, day), day)
-  }
-
-  prove if (old self).is_sound() { @worth_on(on) == (old self).worth_on(on) - taken.gross.units }
-  prove every day: Date {
-    if (old self).is_sound() {
-      @worth_on(day) >= 0 and (not surrender or day < on or @worth_on(day) == 0)
-    }
-  } by {
-    worth_lasts(old self, on, day)
-  }
-
-  prove every day: Date {
-    if @is_in_order(day) { on <= day and (old self).is_in_order(day) }
-  }
-
-  prove if (old self).draws_only_what_was_paid() { @draws_only_what_was_paid() }
-  prove is_numbered(@deposits, 5_000) == is_numbered(old @deposits, 5_000)
-  prove if is_numbered(old @withdrawals, 5_000) {
-    is_numbered(@withdrawals, if surrender { 5_001 } else { 5_000 })
-  }
-
+  // Why the claims hold is in history_proofs.stet.
+  proof withdrawal_keeps_allowance(old self, self, number, quote.allowance_left)
+  proof withdrawal_lowers_worth(old self, self, number)
+  proof withdrawal_keeps_records(old self, self, number)
   number
 }
 
