@@ -8,9 +8,9 @@ import server/http { Later, Request, Response }
 import server/owned
 import server/verbs { Verbs }
 import ./access { Keeper }
+import ./change_requests
 import ./history { Deposit }
 import ./money { Amount }
-import ./query_names
 import ./retries
 import ./schedules { Schedule }
 import ./storage
@@ -24,8 +24,7 @@ pub fn add_routes(edit router: http.Router<Text>) {
 data NewDeposit is Json { amount: Amount, paid_on: Date? = none, schedule: Schedule? = none }
 
 fn add_deposit(keeper: Keeper, edit tx: Tx, request: Request, body: Later<NewDeposit>) -> Response {
-  query_names.allow_only(request, [])
-  new = body.read()
+  new = change_requests.read(request, body)
   retries.once(edit tx, request, new, same => {
     (number, saved) = storage.update(edit same, keeper, :deposit, (stored, today) => {
       stored.deposit(new.amount, new.paid_on else today, new.schedule, today)
@@ -46,9 +45,7 @@ fn void_deposit(
   raw: http.Body,
   body: Later<NoFields>,
 ) -> Response {
-  query_names.allow_only(request, [])
-  if not raw.bytes.is_empty() { _ = body.read() }
-
+  _ = change_requests.read_optional(request, raw, body, if_empty: NoFields {})
   (_, saved) = storage.update(edit tx, keeper, :void, (stored, _) => stored.void(number))
   http.json(200, json.encode(Listed { number, deposit: format.Flat(saved.deposits[number]) }))
 }

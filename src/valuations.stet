@@ -7,8 +7,8 @@ import server/http { Later, Request, Response }
 import server/owned
 import server/verbs { Verbs }
 import ./access { Keeper }
+import ./change_requests
 import ./money { Value }
-import ./query_names
 import ./retries
 import ./storage
 
@@ -26,8 +26,7 @@ fn add_valuation(
   request: Request,
   body: Later<NewValuation>,
 ) -> Response {
-  query_names.allow_only(request, [])
-  new = body.read()
+  new = change_requests.read(request, body)
   retries.once(edit tx, request, new, same => {
     (number, saved) = storage.update(edit same, keeper, :valuation, (stored, today) => {
       stored.revalue(new.value, new.valued_on else today, today)

@@ -10,9 +10,9 @@ import server/owned
 import server/verbs { Verbs }
 import ./access { Keeper }
 import ./change_log
+import ./change_requests
 import ./history { Wanted, Withdrawal }
 import ./money { Amount, Money }
-import ./query_names
 import ./retries
 import ./storage
 
@@ -23,7 +23,6 @@ pub fn add_routes(edit router: http.Router<Text>) {
 }
 
 data NewWithdrawal is Json { gross: Amount, taken_on: Date? = none }
-data NewSurrender is Json { gross: Money?? = none, taken_on: Date? = none }
 data Listed is Json, Row { number: Int, withdrawal: format.Flat<Withdrawal> }
 
 fn add_withdrawal(
@@ -32,11 +31,20 @@ fn add_withdrawal(
   request: Request,
   body: Later<NewWithdrawal>,
 ) -> Response {
-  query_names.allow_only(request, [])
-  new = body.read()
+  new = change_requests.read(request, body)
   retries.once(edit tx, request, new, same => {
     record(edit same, keeper, :partial(new.gross), new.taken_on)
   })
+}
+
+// `gross` is optional twice over, to tell the two ways of not giving one apart. It's none if it was
+// left out, and `some(none)` if it was null.
+data NewSurrender is Json { gross: Money?? = none, taken_on: Date? = none }
+
+// A null isn't taken for no gross, or a tool that failed to fill it in would lose the check.
+fn NewSurrender.agreed_gross(self) -> Money? {
+  sent = try @gross
+  error.check_field("gross", sent, "can't be null")
 }
 
 fn surrender(
@@ -46,18 +54,8 @@ fn surrender(
   raw: http.Body,
   body: Later<NewSurrender>,
 ) -> Response {
-  query_names.allow_only(request, [])
-
-  // It has no required field.
-  new = if raw.bytes.is_empty() { NewSurrender {} } else { body.read() }
-
-  // A null isn't taken for no gross, or a tool that failed to fill it in would lose the check.
-  agreed: Money? = if new.gross is some(sent) {
-    error.check_field("gross", sent, "can't be null")
-  } else {
-    none
-  }
-
+  new = change_requests.read_optional(request, raw, body, if_empty: NewSurrender {})
+  agreed = new.agreed_gross()
   retries.once(edit tx, request, new, same => {
     record(edit same, keeper, :surrender, new.taken_on, agreed)
   })
