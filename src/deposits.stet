@@ -13,7 +13,7 @@ import ./history { Deposit }
 import ./money { Amount }
 import ./retries
 import ./schedules { Schedule }
-import ./storage
+import ./storage { Outcome }
 
 pub fn add_routes(edit router: http.Router<Text>) {
   router.change("POST /contracts/:id/deposits", add_deposit, key: :ignored)
@@ -27,7 +27,7 @@ fn add_deposit(keeper: Keeper, edit tx: Tx, request: Request, body: Later<NewDep
   new = change_requests.read(request, body)
   retries.once(edit tx, request, new, same => {
     (number, saved) = storage.update(edit same, keeper, :deposit, (stored, today) => {
-      stored.deposit(new.amount, new.paid_on else today, new.schedule, today)
+      Outcome { number: stored.deposit(new.amount, new.paid_on else today, new.schedule, today) }
     })
 
     Listed { number, deposit: format.Flat(saved.deposits[number]) }
@@ -46,7 +46,11 @@ fn void_deposit(
   body: Later<NoFields>,
 ) -> Response {
   _ = change_requests.read_optional(request, raw, body, if_empty: NoFields {})
-  (_, saved) = storage.update(edit tx, keeper, :void, (stored, _) => stored.void(number))
+  (_, saved) = storage.update(edit tx, keeper, :void, (stored, _) => {
+    is_repeat = stored.deposits.get(number) is some(deposit) and deposit.voided
+    Outcome { number: stored.void(number), is_repeat }
+  })
+
   http.json(200, json.encode(Listed { number, deposit: format.Flat(saved.deposits[number]) }))
 }
 

@@ -27,45 +27,37 @@ const not_loaded = History {
   },
 }
 
+// `number` is that of the entry which a change added or voided. A repeat, such as a second void of
+// one deposit, succeeds but changes nothing.
+pub data Outcome { number: Int, is_repeat: Bool = false }
+
 // Locks the contract, calls `change` with its history and today's date, and saves and logs any
-// difference. Returns the entry's number, as `change` does, and the history as it's now stored.
+// difference. Returns the entry's number, and the history as it's now stored.
 pub fn update(
   edit tx: Tx,
   keeper: Keeper,
   kind: change_log.Kind,
-  change: pure fn(edit History, Date) -> Int fails Refusal,
+  change: pure fn(edit History, Date) -> Outcome fails Refusal,
 ) -> (Int, History) {
   key = keeper.history_key()
   loop {
     day = today()
-    ((number, is_new), saved) = db_group.update(
+    (outcome, saved) = db_group.update(
       edit tx,
       key,
       not_loaded,
       stored_in,
       History.adds_up,
-      stored => {
-        before = count_changes(stored)
-        entry = keep_rules(edit stored, day, change)
-        (entry, count_changes(stored) != before)
-      },
+      stored => keep_rules(edit stored, day, change),
     ) catch Refusal(refusal) {
       // If midnight passed before this got the lock, the history may be a day ahead of `day`.
       if today() != day { continue }
       fail refusals.to_error(refusal)
     }
 
-    if is_new { change_log.add(edit tx, keeper, kind, number) }
-    return (number, saved)
+    if not outcome.is_repeat { change_log.add(edit tx, keeper, kind, outcome.number) }
+    return (outcome.number, saved)
   }
-}
-
-// A repeated void succeeds, but adds nothing to this.
-fn count_changes(stored: History) -> Int {
-  stored.deposits.size
-    + stored.deposits.count((_, deposit) => deposit.voided)
-    + stored.withdrawals.size
-    + stored.valuations.size
 }
 
 // `update` makes every change here, so these are proved of each route that calls it, and of any
@@ -73,8 +65,11 @@ fn count_changes(stored: History) -> Int {
 fn keep_rules(
   edit stored: History,
   day: Date,
-  change: pure fn(edit History, Date) -> Int fails Refusal,
-) -> Int {
+  change: pure fn(edit History, Date) -> Outcome fails Refusal,
+) -> Outcome {
+  // So `update` logs a change just if it made a difference.
+  claim if succeeds { result.is_repeat == identical(stored, old stored) }
+
   claim if succeeds
       and (old stored).adds_up()
       and (history.voids_nothing(old stored, stored) or (old stored).is_sound()) {
@@ -99,7 +94,7 @@ fn keep_rules(
 
   // A closed contract never changes, and refuses all but the repeat of a void.
   claim if (old stored).is_closed() { identical(stored, old stored) }
-  claim if (old stored).is_closed() and succeeds { (old stored).is_voided(result) }
+  claim if (old stored).is_closed() and succeeds { (old stored).is_voided(result.number) }
 
   // What a withdrawal cost never changes, and nor does anything that it was priced from.
   claim stored.terms == (old stored).terms

@@ -10,7 +10,7 @@ import ./access { Keeper }
 import ./change_requests
 import ./money { Value }
 import ./retries
-import ./storage
+import ./storage { Outcome }
 
 pub fn add_routes(edit router: http.Router<Text>) {
   router.change("POST /contracts/:id/valuations", add_valuation, key: :ignored)
@@ -29,7 +29,7 @@ fn add_valuation(
   new = change_requests.read(request, body)
   retries.once(edit tx, request, new, same => {
     (number, saved) = storage.update(edit same, keeper, :valuation, (stored, today) => {
-      stored.revalue(new.value, new.valued_on else today, today)
+      Outcome { number: stored.revalue(new.value, new.valued_on else today, today) }
     })
 
     added = saved.valuations[number]

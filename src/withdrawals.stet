@@ -14,7 +14,7 @@ import ./change_requests
 import ./history { Wanted, Withdrawal }
 import ./money { Amount, Money }
 import ./retries
-import ./storage
+import ./storage { Outcome }
 
 pub fn add_routes(edit router: http.Router<Text>) {
   router.change("POST /contracts/:id/withdrawals", add_withdrawal, key: :ignored)
@@ -71,7 +71,7 @@ fn record(
 ) -> Listed {
   kind: change_log.Kind = if wanted is :surrender { :surrender } else { :withdrawal }
   (number, saved) = storage.update(edit tx, keeper, kind, (stored, today) => {
-    stored.withdraw(wanted, taken_on else today, today, agreed)
+    Outcome { number: stored.withdraw(wanted, taken_on else today, today, agreed) }
   })
 
   Listed { number, withdrawal: format.Flat(saved.withdrawals[number]) }
