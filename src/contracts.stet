@@ -9,20 +9,20 @@ import server/http { Created, Staff }
 import server/row
 import server/row_ids { Id }
 import server/verbs { Verbs }
-import ./access { Contracts, Keeper }
+import ./access { Contract, Contracts, Keeper }
 import ./calendar
 import ./money { Money, Rate }
 import ./refusals
 import ./schedules { Schedule }
 import ./storage
 
-pub fn add_routes(edit router: http.Router<Text>) {
+// These two are added apart, since main gives them different limits.
+pub fn add_creating_route(edit router: http.Router<Text>) {
   router.change("POST /contracts", add_contract)
+}
 
-  // The account value takes a whole history, and the longest needs more than the usual 250 ms.
-  router.with(http.Options { cpu: 5s }, group => {
-    group.query("GET /contracts/:id", show_contract)
-  })
+pub fn add_showing_route(edit router: http.Router<Text>) {
+  router.query("GET /contracts/:id", show_contract)
 }
 
 // The administrator's own contract number, which has to fit in a path as it is.
@@ -37,7 +37,7 @@ data NewContract is Json {
   schedule: Schedule,
 }
 
-data Contract is Json, Row {
+data ShownTerms is Json, Row {
   id: Id<Contracts>,
   issued_on: Date,
   free_rate: Rate,
@@ -45,7 +45,7 @@ data Contract is Json, Row {
 }
 
 data Standing {
-  contract: format.Flat<Contract>,
+  terms: format.Flat<ShownTerms>,
   account_value: Money,
   valued_on: Date?,
   needs_valuation: Bool,
@@ -71,8 +71,8 @@ fn show_contract(keeper: Keeper, edit tx: Tx) -> Standing {
   read_contract(edit tx, keeper.contract)
 }
 
-fn read_contract(edit tx: Tx, contract: access.Contract) -> Standing {
-  found = row.required(tx.one<Contract>("select * from {access.terms(contract)}"))
+fn read_contract(edit tx: Tx, contract: Contract) -> Standing {
+  found = row.required(tx.one<ShownTerms>("select * from {access.terms(contract)}"))
   stored = storage.load(edit tx, contract)
   surrendered_on = stored.surrendered_on()
 
@@ -81,7 +81,7 @@ fn read_contract(edit tx: Tx, contract: access.Contract) -> Standing {
   day = surrendered_on else calendar.today()
   value = stored.account_value(day)
   Standing {
-    contract: format.Flat(found),
+    terms: format.Flat(found),
     account_value: value.amount,
     valued_on: value.valued_on,
     needs_valuation: stored.needs_valuation(day),

@@ -33,10 +33,11 @@ claim never uses history.History.quote except [
 fn add_routes(edit router: http.Router<Text>) {
   staff.add_routes(edit router)
   clients.add_routes(edit router)
-  contracts.add_routes(edit router)
+  contracts.add_creating_route(edit router)
 
   // These work through a whole history, and the longest needs more than the usual 250 ms.
   router.with(http.Options { cpu: 5s }, group => {
+    contracts.add_showing_route(edit group)
     deposits.add_routes(edit group)
     withdrawals.add_routes(edit group)
     valuations.add_routes(edit group)
