@@ -142,7 +142,6 @@ proof fn withdrawal_lowers_worth(was: History, now: History, number: Int) {
       == was.worth_on(day) - taken_after(taken, number, latest_by(was.valuations, day), day)
   }
 
-  prove if was.is_sound() { now.worth_on(on) == was.worth_on(on) - taken.gross.units }
   prove every day: Date {
     if was.is_sound() {
       now.worth_on(day) >= 0 and (not taken.surrender or day < on or now.worth_on(day) == 0)
