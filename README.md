@@ -1,42 +1,26 @@
 # Layered Surrender Charges
 
-An HTTP service on Postgres that says what a withdrawal from a deferred annuity would cost. It uses
-the contract year's free allowance first, then draws the deposits oldest first, and prices each by
-its own schedule and completed years. Any earnings come last, and are never charged. It also keeps
-what each contract is worth, quotes and records its full surrender, and lets staff void a deposit. A
-quote is kept until its contract changes. NOTES.md has the choices that were made where SPEC.md is
-silent.
+This is an HTTP service that says what it would cost to take money out of a deferred annuity. It's for
+the staff of an annuity administrator, and for advisers' tools. Staff record each contract's deposits,
+withdrawals and valuations, and the service keeps them in Postgres.
 
-## Running it
+A withdrawal first uses the contract year's free allowance. It then draws on the deposits, oldest
+first. Each deposit is a *layer*, and is charged by its own schedule and the years that it has
+completed. Any earnings come last, and are never charged.
 
-Postgres 14 or later has to be installed, but needn't be running.
+## Your first quote
+
+You need Stet, curl, and Postgres 14 or later, which has to be installed but needn't be running. Start
+the service on a development database, with its first admin:
 
     export ADMIN_NAME=admin ADMIN_PASSWORD=choose-a-long-secret
-    stet run        # serves http://127.0.0.1:8080, on a development database
-    stet release    # or writes a release to out/, which runs on the Postgres that DATABASE_URL names
+    stet run
 
-Set `TIME_ZONE` to an IANA name, such as `America/Los_Angeles`, or it's UTC. That zone's day is
-"today", for a date that's left out and for what counts as the future. With an unknown name the server
-doesn't start. The zones' rules are built in, so build it with a newer Stet if yours change.
-
-Recorded dates never move. So after a move to an earlier zone, a contract with a withdrawal dated
-tomorrow waits for that day: until then it takes no change but a void, and a quote needs an `on`.
-
-Any number of copies can share a database, if they have the same `TIME_ZONE` and their clocks agree.
-Restart them if you edit it by hand, since they keep their quotes in memory. To restore it, follow
-[Backups](#backups).
-
-When you upgrade from a version without valuations, voids or `needs_valuation`, stop its copies first,
-since they would ignore those, and pay out money that isn't there. They won't start again on the
-upgraded database.
-
-Many simultaneous changes to a very long history can delay other contracts' requests.
-
-In another shell, log in, and add a contract with two deposits:
+In another shell, log in, add a contract with two deposits, and ask what withdrawing 12,000 would cost:
 
     TOKEN=$(curl -s 127.0.0.1:8080/login --json '{"name": "admin", "password": "choose-a-long-secret"}' \
       | sed 's/.*"token":"\([^"]*\)".*/\1/')
-    api() { path=$1; shift; curl -s "127.0.0.1:8080$path" -H "Authorization: Bearer $TOKEN" "$@"; echo; }
+    api() { route=$1; shift; curl -s "127.0.0.1:8080$route" -H "Authorization: Bearer $TOKEN" "$@"; echo; }
 
     api /contracts --json '{"id": "A-1", "issued_on": "2019-06-15", "free_rate": 0.10,
       "schedule": [0.07, 0.07, 0.06, 0.06, 0.05, 0.05, 0.04, 0.03]}'
@@ -52,77 +36,193 @@ The quote is:
      {"deposit":2,"paid_on":"2025-05-01","amount":500.00,"completed_years":1,"rate":0.070000,"charge":35.00}],
      "earnings":0.00,"charge":335.00,"net":11665.00}
 
-Record that withdrawal, and make a key for an adviser's tool, which sends it as its bearer token:
+The allowance makes 1,500 of it free. The deposit from 2019 gives 10,000 at 3%, and the one from 2025
+gives 500 at 7%. The charge of 335 comes out of the gross, and `net` is what the customer gets.
 
-    api /contracts/A-1/withdrawals --json '{"gross": 12000, "taken_on": "2026-12-01"}' -H 'Idempotency-Key: w-1'
+## Keeping a contract
+
+These examples go on from the first, in order. A *change* is a deposit, a void, a withdrawal, a
+valuation or a surrender. The service keeps a quote until its contract has a change.
+
+### Giving a tool a key
+
+Make a key for an adviser's tool, which sends it as its bearer token. A key can only ask for quotes.
+
     api /clients --json '{"name": "Planner"}'
     api /clients/1/keys --json '{"label": "live", "password": "choose-a-long-secret"}'
 
 **Any key may ask about any contract,** and from its quotes the holder can work out the contract's
 account value and deposits. Give keys only to those who may know them.
 
-### Account value and surrender
+### Recording a withdrawal
 
-Record what the contract is worth, ask what cashing it all in would pay, and do that:
+Record the withdrawal that was quoted above. The `Idempotency-Key` makes it safe to send again.
+
+    api /contracts/A-1/withdrawals --json '{"gross": 12000, "taken_on": "2026-12-01"}' -H 'Idempotency-Key: w-1'
+
+**A withdrawal can't be undone,** and nothing can then be quoted or recorded for an earlier day. So load
+an old contract's withdrawals in date order, each after the deposits that were paid by then.
+
+### Recording what a contract is worth
+
+A *valuation* says what the contract was worth on a day:
 
     api /contracts/A-1/valuations --json '{"value": 4000, "valued_on": "2026-12-15"}'
-    api /contracts/A-1/surrender-quote
-    api /contracts/A-1/surrender --json '{"gross": 4000}' -H 'Idempotency-Key: s-1'
 
-A day's account value starts from the latest valuation dated by then, or from zero if there's none. Of
-several on one date it takes the last recorded, which is how to correct a mistake. It then adds the
-deposits and subtracts the gross withdrawals that follow the valuation, up to that day. An entry
-follows it if it's dated later, or is dated the same day and recorded later.
+A day's *account value* starts from the latest valuation dated by then, or from zero if there's none. It
+then adds the deposits and subtracts the gross withdrawals that follow the valuation, up to that day. An
+entry follows it if it's dated later, or is dated the same day and recorded later. A valuation never
+changes, so correct one by recording another for the same date. The last that's recorded counts.
 
 **An entry that's dated before a valuation is taken to be in that valuation, whenever it's recorded.**
 So a backdated deposit or withdrawal doesn't move the value from the valuation's day on. If the
 valuation didn't include it, record a corrected one before anything more is paid out. A correction
 also has to include the entries of its own day that have been recorded by then.
 
-**A surrender can't be undone.** It takes the day's whole account value, is listed as the last
-withdrawal with `surrender` true, and closes the contract. Every change or quote then gets
-`surrendered`, except a retry or the repeat of a void. Staff can still read the contract and its lists.
-
-**So send the `gross` that was quoted,** which may be 0.00. If the day's account value differs, the
-surrender is 409 `gross_differs`, after every other refusal, and nothing changes. Without a `gross`, it
-takes whatever the value is.
-
 ### Voiding a deposit
 
-If a check bounces or an amount was mistyped, void the deposit by its number. Had A-1 not been
-surrendered above, this would record its third deposit, and void it:
+If a check bounces or an amount was mistyped, void the deposit by its number. This records a third
+deposit, and voids it:
 
     api /contracts/A-1/deposits --json '{"amount": 50000}'
     api /contracts/A-1/deposits/3/void -X POST
 
-The reply is 200, with the deposit as it's listed, and `voided` true. It then counts as never paid,
-whatever day is asked about. It stays in the list with its number, and still counts toward the 5,000.
-Voiding it again gets the same reply. **It can't be restored,** so record the right deposit afresh,
-under a new `Idempotency-Key`. Like any other, that can't be dated before the latest withdrawal.
+The reply is the deposit as it's listed, with `voided` true. It keeps its number, and counts as never
+paid, whatever day is asked about. Voiding it again gets the same reply. A void is refused if a recorded
+withdrawal depends on the deposit.
+
+**A voided deposit can't be restored,** and a retry of the deposit only gets its first reply. So record
+the right deposit afresh, under a new `Idempotency-Key`.
 
 **A void puts in doubt every valuation that's recorded by then and that its deposit doesn't follow,**
 since only staff know what those included. A quote, a withdrawal or a surrender whose day's value rests
-on one is 409 `needs_valuation`. That comes after the refusals for a date, and ahead of `over_balance`.
-Deposits, valuations and voids are still accepted. To clear it, record a valuation for that one's date
-or later, and no earlier than the latest withdrawal.
+on one is refused with `needs_valuation`. Deposits, valuations and voids are still accepted, and a
+repeated void puts nothing in doubt.
+
+To clear a doubt, record a valuation for the doubted one's date or later, and no earlier than the latest
+withdrawal. That clears it only from the new valuation's date on, so any days before that are still
+refused.
 
 **Record the replacement deposit first, and the valuation last,** dated no earlier than the
 replacement. Otherwise the replacement follows a valuation that may already have it, and can still
 count twice.
 
-A repeated void puts nothing in doubt, nor does one from a version without `needs_valuation`. A
-contract with 5,000 valuations can't get another, so none of them is in doubt.
+### Surrendering a contract
 
-An unknown contract or number is 404. A void is refused with 409, and changes nothing, in two cases:
+Ask what cashing in the whole contract would pay, and then do that:
 
-| `code` | Why |
-|-|-|
-| `deposit_used` | A recorded withdrawal depends on the deposit, and can't be reversed or repriced. It drew from the deposit, or without it would have had less free, or would have been over the account value. What was recorded after that withdrawal doesn't make up for it |
-| `surrendered` | The contract is closed, and the deposit wasn't voided before |
+    api /contracts/A-1/surrender-quote
+    api /contracts/A-1/surrender --json '{"gross": 4000}' -H 'Idempotency-Key: s-1'
+
+**A surrender can't be undone.** It takes the day's whole account value, is listed as the last
+withdrawal with `surrender` true, and closes the contract. Every change or quote then gets
+`surrendered`, except a retry or the repeat of a void. Staff can still read the contract and its lists,
+and its account value is 0.00.
+
+**So send the `gross` that was quoted,** which may be 0.00. If the day's account value differs, the
+surrender is refused, and nothing changes. Without a `gross`, it takes whatever the value is.
+
+## Limits
+
+- A contract can have 5,000 deposits, counting voided ones, 5,000 withdrawals and 5,000 valuations.
+  After 5,000 withdrawals, what's left can only be surrendered.
+- **A 5,000th valuation lifts every doubt, whatever its date, so voided money can then be paid out.**
+  That's because the contract can't get another, and its money would otherwise be stuck.
+- **A valuation that isn't in doubt is taken as true.** So money that isn't there can be paid out if it
+  includes a voided deposit, leaves out a withdrawal that's dated before it, or already includes a
+  deposit that follows it, as a voided deposit's replacement may.
+- A deposit that a withdrawal depends on stays, even if its check bounced, since a charge never changes.
+- A replacement can lose the voided deposit's age, and so cost more to withdraw, since it can't be dated
+  before the latest withdrawal.
+- A contract's terms can't be corrected, and nor can a valuation's date.
+- Premium that was withdrawn free stays in its layer. It's drawn ahead of a later deposit, and so can
+  shield that from its charge.
+- Many simultaneous changes to a very long history can delay other contracts' requests.
+
+## Routes
+
+| Who | Route | Body or query (`?` is optional) |
+|-|-|-|
+| Anyone | `POST /login`, `GET /healthz` | `name`, `password` |
+| Staff or a key | `GET /contracts/:id/quote` | `gross`, `on?` |
+| Staff or a key | `GET /contracts/:id/surrender-quote` | `on?` |
+| Staff | `POST /contracts`, `GET /contracts/:id` | `id`, `issued_on`, `free_rate`, `schedule` |
+| Staff | `POST`, `GET /contracts/:id/deposits` | `amount`, `paid_on?`, `schedule?` |
+| Staff | `POST /contracts/:id/deposits/:number/void` | no body |
+| Staff | `POST`, `GET /contracts/:id/withdrawals` | `gross`, `taken_on?` |
+| Staff | `POST`, `GET /contracts/:id/valuations` | `value`, `valued_on?` |
+| Staff | `POST /contracts/:id/surrender` | `gross?`, `taken_on?`, or no body |
+| Staff | `PUT /password`, `POST /logout` | `old_password`, `new_password` |
+| Admin | `POST`, `GET /staff`, `DELETE /staff/:id` | `name`, `password` |
+| Admin | `POST`, `GET /clients` | `name` |
+| Admin | `POST`, `GET /clients/:id/keys`, `DELETE /clients/:id/keys/:key_id` | `label`, `password` |
+
+- An amount has up to two places, and a rate is a fraction with up to six, so 0.07 is 7%.
+- A schedule lists the rates for 0, 1, 2… completed years, and after its last there's no charge. A
+  deposit without one gets the contract's.
+- A contract is shown with today's `account_value`, even if that's in doubt, as `needs_valuation` then
+  says. It also has the `valued_on` that the value rests on, and `surrendered_on`. Either may be null.
+- A quote's `account_value` is from before its withdrawal.
+- A date that's left out is today. **A null date in a change's body also means today,** but a quote's
+  `on` with no value is 400.
+- Send an `Idempotency-Key` with any change but a void, which ignores it. For a day, the same request
+  under that key gets the first reply, whoever sends it. All staff and admins share the keys for
+  changes, so make each unique across the office. On other routes, each caller has their own.
+- Lists of deposits, withdrawals, valuations and clients take `limit`, and `after` with the last
+  page's `next`.
+
+### Refusals
+
+A refusal has a message in `error`, and only some have a `code`. An unknown contract or deposit is 404,
+with no `code`. A request that can't be read is 400, usually with no `code`, and with a `field` if one
+field is at fault. These are the codes for contracts, quotes and changes:
+
+| Status | `code` | Why |
+|-|-|-|
+| 400 | `unknown_name` | A body, or the query of a quote or a change, has a name that it doesn't take. The name is in `field`. Other routes ignore unknown names in a query |
+| 400 | `odd_key` | The `Idempotency-Key` is empty, or was sent twice |
+| 409 | `key_reused` | The `Idempotency-Key` was used in the last day, for a different request |
+| 409 | `taken` | That contract number is in use |
+| 409 | `surrendered` | The contract is closed |
+| 422 | `in_future` | Nothing can be recorded for a future day, though a quote may be for one |
+| 422 | `before_issue` | The date is before the contract was issued |
+| 409 | `before_last_withdrawal` | The date is before the latest withdrawal |
+| 409 | `before_last_entry` | A surrender or its quote is dated before a valuation, or before a deposit that isn't voided |
+| 409 | `needs_valuation` | The day's value rests on a valuation that's in doubt. This comes after the refusals for a date, and ahead of `over_balance` |
+| 409 | `over_balance` | The gross is more than the day's account value |
+| 409 | `history_full` | The contract has 5,000 entries of that kind |
+| 409 | `gross_differs` | A surrender's `gross` isn't the day's account value. This comes after every other refusal |
+| 409 | `deposit_used` | A recorded withdrawal drew from the deposit that's to be voided, or without it would have had less free or been over the account value. What was recorded after that withdrawal doesn't make up for it |
+
+## Running it in production
+
+`stet release` writes a release to out/, which runs on the Postgres that `DATABASE_URL` names. Any number
+of copies can share a database, if they have the same `TIME_ZONE` and their clocks agree. Restart them
+if you edit the database by hand, since they keep their quotes in memory.
+
+### Time zones
+
+Set `TIME_ZONE` to an IANA name, such as `America/Los_Angeles`, or it's UTC. That zone's day is
+"today", for a date that's left out and for what counts as the future. With an unknown name the server
+doesn't start. The zones' rules are built in, so build it with a newer Stet if yours change.
+
+Recorded dates never move. So after a move to an earlier zone, a contract with a withdrawal dated
+tomorrow waits for that day: until then it takes no change but a void, and a quote needs an `on`.
+
+### Upgrades
+
+**When you upgrade from a version without valuations, voids or `needs_valuation`, stop its copies
+first,** since they would ignore those, and pay out money that isn't there. They won't start again on
+the upgraded database.
+
+A void from a version without `needs_valuation` puts nothing in doubt. An older version also gave a
+larger allowance, so its contracts may have had more free than today's rule allows. If a later deposit
+made up that excess, voiding the deposit brings the excess back.
 
 ### Replacing an admin
 
-An admin can remove any other admin, but not themselves. When one leaves or forgets their password:
+An admin is added only by starting the server with a new ADMIN_NAME. An admin can remove any other
+admin, but not themselves. When one leaves or forgets their password:
 
 1. Unless another admin can log in, restart the server with a new ADMIN_NAME and ADMIN_PASSWORD. Each
    name adds an admin only once, so an old one neither resets a password nor undoes a removal.
@@ -185,161 +285,57 @@ these steps, and let nobody in until the last:
 
 Whatever was recorded after the backup is lost, and has to be recorded again.
 
-### Limits
+## What's proved and what's tested
 
-- A deposit that a withdrawal depends on stays, even if its check bounced, since a charge never changes.
-- A replacement can lose the voided deposit's age, and so cost more to withdraw, since it can't be dated
-  before the latest withdrawal.
-- A contract's terms can't be corrected, and nor can a valuation's date.
-- Premium that was withdrawn free stays in its layer. It's drawn ahead of a later deposit, and so can
-  shield that from its charge.
+The numbers in parentheses are those of the rules in NOTES.md.
 
-## Routes
+### Proved
 
-| Who | Route | Body or query (`?` is optional) |
-|-|-|-|
-| Anyone | `POST /login`, `GET /healthz` | `name`, `password` |
-| Staff or a key | `GET /contracts/:id/quote` | `gross`, `on?` |
-| Staff or a key | `GET /contracts/:id/surrender-quote` | `on?` |
-| Staff | `POST /contracts`, `GET /contracts/:id` | `id`, `issued_on`, `free_rate`, `schedule` |
-| Staff | `POST`, `GET /contracts/:id/deposits` | `amount`, `paid_on?`, `schedule?` |
-| Staff | `POST /contracts/:id/deposits/:number/void` | no body |
-| Staff | `POST`, `GET /contracts/:id/withdrawals` | `gross`, `taken_on?` |
-| Staff | `POST`, `GET /contracts/:id/valuations` | `value`, `valued_on?` |
-| Staff | `POST /contracts/:id/surrender` | `gross?`, `taken_on?`, or no body |
-| Staff | `PUT /password`, `POST /logout` | `old_password`, `new_password` |
-| Admin | `POST`, `GET /staff`, `DELETE /staff/:id` | `name`, `password` |
-| Admin | `POST`, `GET /clients` | `name` |
-| Admin | `POST`, `GET /clients/:id/keys`, `DELETE /clients/:id/keys/:key_id` | `label`, `password` |
+The proofs are about one contract's history in memory. Some hold only of a *sound* history, which is one
+whose totals add up, whose entries are numbered without gaps, and whose account value is never negative.
+It's proved that a new contract is sound, and that every change keeps it so. src/history_spec.stet has
+the whole definition.
 
-- An amount has up to two places, and a rate is a fraction with up to six, so 0.07 is 7%.
-- A schedule lists the rates for 0, 1, 2… completed years, and after its last there's no charge. A
-  deposit without one gets the contract's.
-- A contract is shown with today's `account_value`, the `valued_on` that it rests on,
-  `needs_valuation`, which says whether that valuation is in doubt, and `surrendered_on`. Either date
-  may be null. A quote's `account_value` is from before its withdrawal.
-- A deposit is shown with `voided`, true or false.
-- A *change* is a deposit, a void, a withdrawal, a valuation or a surrender.
-- A date that's left out is today, but an `on` with no value gets 400, with `on` in `field`.
-- A name that a body or a quote's query doesn't take gets 400, with the code `unknown_name` and the name
-  in `field`. So does any name in a change's query.
-- Send an `Idempotency-Key` with any change but a void, which ignores it. For a day, the same request
-  under that key gets the first reply, whoever sends it, and a different one gets `key_reused`. All
-  staff and admins share these keys, so make each unique across the office.
-- Lists of deposits, withdrawals, valuations and clients take `limit`, and `after` with the last
-  page's `next`.
-- A refusal has a `code`. `in_future` and `before_issue` are 422. `over_balance`,
-  `before_last_withdrawal`, `before_last_entry`, `history_full`, `surrendered`, `deposit_used`,
-  `needs_valuation`, `gross_differs`, `key_reused` and `taken` are 409.
-
-## What's checked
-
-The numbers are those of the rules in NOTES.md.
-
-**Proved** of each quote, and each change but a void, including a surrender and its quote
-(src/history.stet):
-- A voided deposit is never drawn, and adds nothing to the allowance or the account value (11). It still
-  counts toward the 5,000 and can put valuations in doubt, and otherwise the rest of this list ignores it.
-- Nothing is quoted or withdrawn on a day whose value rests on a valuation that's in doubt (12).
-- The account value and its `valued_on` are as described above. No more than that value is withdrawn,
-  and a surrender is for exactly all of it (10).
-- A surrender that names a gross is for exactly that (10).
-- The free amount is all that's left of the contract year's allowance, or the whole withdrawal if
-  that's less. The allowance is a share, `free_rate`, of the premium that was paid by the day and wasn't
-  drawn in an earlier contract year. Once the year's free amounts reach it, nothing more is free (1).
-- A deposit is drawn only if every older one is empty or is emptied, and never for more than it holds
-  (2, 6).
+- The free amount is all that's left of the year's allowance, or the whole withdrawal if that's less (1).
+- Deposits are drawn oldest first. Earnings are drawn only after every deposit that was paid by the day,
+  and are never charged (2).
 - The free amount, the draws and the earnings add up exactly to the gross withdrawal (3).
-- Earnings are drawn only if every deposit that was paid by the day is empty or is emptied, and add
-  nothing to the charge (2).
-- Each draw's charge is its amount times its own schedule's rate for its completed years, rounded
-  down to the cent, and the total charge is their sum. Waiting never raises a deposit's rate (4).
-- It's refused for these reasons and no others: the contract is closed, it's dated before the issue or
-  the latest withdrawal, it takes out more than the account value or from one that's in doubt, it's a
-  surrender that's dated before a deposit or a valuation or that names another gross than the account
-  value, or it would be recorded for a future day or as the contract's 5,001st of its kind. A surrender
-  may be the 5,001st withdrawal. A refused change leaves the history alone.
-- A withdrawal closes the contract if it's a surrender, and not otherwise (10).
+- Each draw costs its amount times its own schedule's rate for its completed years, rounded down to the
+  cent, and the charge is their sum (4).
+- A withdrawal is recorded just as it's quoted, and never changes. Each deposit loses just what was drawn
+  from it, which is never more than it holds (6).
+- The account value is worked out as this page says, and no more than that is withdrawn. A surrender
+  takes exactly all of it, and exactly any gross that it names. A closed contract never changes (10).
+- A voided deposit stays on the record, is never drawn, and is never added to the allowance or the
+  account value (11). Nothing is quoted or withdrawn from a valuation that's in doubt (12).
+- On a sound history, a quote or a change never panics, and is refused only for an unknown deposit or
+  for a reason in the table above. A refused change leaves the history alone.
 
-**Proved** of a void on a *sound* history, which the next list defines (src/history_voids.stet):
-- It marks its deposit as voided, notes which valuations had been recorded, and changes nothing else. A
-  repeat or a refusal changes nothing (11, 12).
-- In any quote that's given straight after it, the account value has lost all of that deposit, unless the
-  contract has 5,000 valuations (11, 12, in src/history_proofs.stet).
-- It's refused for these reasons and no others: there's no such deposit, the contract is closed, some
-  of the deposit has been drawn, or a withdrawal since its day needed it, to be within the account value
-  or the allowance. Only what's known to have been recorded before that withdrawal can make up for the
-  deposit. A repeat is never refused (1, 6, 10).
-- Erasing a voided deposit altogether would change no day's account value, premium for the allowance
-  or undrawn premium, nor whether a quote is refused on a day that isn't in doubt (11, in
-  src/history_proofs.stet).
+The proofs don't cover time, memory or the database, or rows that were loaded or edited by hand, which
+may not be sound. They wouldn't notice a new route that wrote rows without `storage.update`. They also
+take each valuation that isn't in doubt as true, which can cost money, as [Limits](#limits) says.
 
-**Proved** of every change that's made through `storage.update`, as all are today (src/storage.stet):
-- A withdrawal is recorded just as it's quoted, and each deposit loses just what was drawn from it (6).
-- A closed contract's history never changes (10).
-- The terms and the earlier withdrawals and valuations stay as they were, and so does each deposit,
-  except that more of it may be drawn, or it may be voided, after which it never changes. No deposit or
-  valuation is added with a date before a recorded withdrawal (6, 11, 12).
-- A *sound* history stays sound, and a new contract's is sound. That means that no day's account value
-  is negative, the deposits have lost just what was neither free nor earnings, any that's drawn was
-  paid by the latest withdrawal's day, no withdrawal is from before the issue, and the entries are
-  numbered without gaps (6, 10).
-- A new contract is within its allowance, and no change puts a year's free amounts over it (1). Of a
-  void, that's proved only if the history is sound and has never been over its allowance. An older
-  version gave a larger allowance, so its contracts may have been over. If a later deposit made up the
-  excess, voiding that deposit brings the excess back.
+### Only tested
 
-**Proved** of a sound history (src/history.stet and src/history_proofs.stet):
-- When it's recorded, a valuation sets its own day's account value, a deposit adds its amount to that,
-  and a withdrawal subtracts its gross. From a surrender's day on, the value is 0.00 (10).
-- An open contract can be surrendered today, unless its issue or an entry that isn't voided is dated
-  later. If today's value is in doubt, it needs a valuation first, and one for today is accepted.
-- With no valuation, a quote's account value is the premium less the withdrawals, and it has no
-  earnings.
-- Every account value, quote and change is answered or refused, without a panic.
+- Each route passes on what it was sent, loads and saves the history faithfully, knows what day it is,
+  and gives the right reply or the right reason for a refusal.
+- A quote is kept until its own contract changes, and no copy gives or refuses one by the history from
+  before a change (5). Only a reply that's already on its way can cross with a commit.
+- Changes that race take turns, a crash leaves one saved whole or not at all, and a retry is recorded
+  once (6, 8).
+- After a void, the quotes that are given match those of a history that never had the deposit, draw for
+  draw (11). This and the rest of the calculation are compared with a plain model, on generated histories.
+- Each caller can use only their own routes, and sessions and keys end when they should (7). An admin
+  always remains, and a removed one can do nothing (9).
+- A stranger can't tell that a contract exists, and a key can't see a detail of a history that no quote
+  depends on.
+- No key or password is stored as it was sent. Neither is logged, and nor is a session token (13).
+- The log has a line for each saved change, removal and revocation.
+- An older database is upgraded and keeps its entries, and the largest history fits in a request's limits.
+- This page's examples and its steps for a restore work.
 
-**Where the proofs stop.** They're about a history in memory, and their totals are defined apart from
-the code, in src/history_spec.stet. They don't cover time or memory, the database, or rows that were
-loaded or edited by hand, which may not be sound. Nor would they notice a new route that wrote rows
-with a statement of its own.
+Two more checks run in the service itself. A change is saved only if the history's totals still add up,
+and the database refuses to rewrite a contract's terms or entries, or to undo a void.
 
-They also take each valuation that isn't in doubt as true (6, 10, 11). So money that isn't there can
-still be paid out if such a valuation includes a voided deposit, leaves out a withdrawal that's dated
-before it, or already includes a deposit that follows it, as a voided deposit's replacement may.
-
-That a quote is never out of date (5) is only tested. All that's proved is that only the two quote
-routes give quotes, and that their replies pass through `storage.read_current`.
-
-**Only tested:**
-- That each route passes on the amount and the date that it was sent, loads and saves the history
-  faithfully, knows what day it is in `TIME_ZONE`, writes its JSON, and gives the right reason for a
-  refusal.
-- That a quote or a change with an unknown name in its query is refused, as is an empty `on`.
-- That a database from before valuations, voids or doubts is upgraded, and keeps its entries.
-- That a void is accepted just if recording the history again without that deposit gives the same
-  withdrawals, and that later quotes that are given match that history's, draw for draw (11). A
-  withdrawal that an older version recorded can hold up more voids than that, as NOTES.md says.
-- That of a void and a withdrawal that needs its deposit, or a surrender, the second sees the first.
-- That a quote is kept until its own contract changes, and that no quote or refusal from before a
-  change is returned, even by another copy of the server (5). The contract is checked again just before
-  each is sent, so only a reply that's already on its way can cross with a commit.
-- That racing withdrawals don't take the same money twice, and that a crash or a lost reply leaves one
-  saved whole or not at all (6).
-- That a change which races a surrender is paid out with it or is refused (10).
-- That a retried change is recorded once, whoever retries it, and through any copy (8).
-- That an admin remains when several remove each other at once, and that a removed one can't log in or
-  save anything more (9).
-- Who may call each route (7), how long sessions and keys last, and a key's limit on quotes.
-- That a stranger can't tell whether a contract exists, that a key can't see a detail of the history
-  which no quote depends on, and that no key or password is stored as it was sent.
-- That no key, session token or password is logged, even one that's put in the wrong place (13).
-- That the log has a line for each saved change, and none for anything else.
-- That the log names each removal and revocation, and that the steps for a restore end the old sessions
-  and shut those out again.
-- That the largest history fits in a request's limits.
-
-The calculation is also tested against a plain model, on generated terms and histories.
-
-**Checked at run time:** each change is saved only if the history's totals still add up, and the
-database refuses to rewrite a contract's terms, a deposit, a withdrawal or a valuation. It also refuses
-to restore a voided deposit, to change what its void put in doubt, or to have one both voided and drawn.
+To run the proofs and the tests, use `stet prove` and `stet test --scripts`. AGENTS.md says where things
+are in the code.

@@ -35,18 +35,18 @@ class Service:
         assert status in (200, 201), (method, path, status, answer)
         return answer
 
-    def log_in(self, name):
+    def log_in(self, name, password=PASSWORD):
         """Returns a caller of the same copy, with a new session."""
         caller = Service(self.port)
-        caller.token = caller.call("POST", "/login", {"name": name, "password": PASSWORD})["token"]
+        caller.token = caller.call("POST", "/login", {"name": name, "password": password})["token"]
         return caller
 
 
 @contextlib.contextmanager
-def running(copy=0, admin="admin", log=None):
+def running(copy=0, admin="admin", password=PASSWORD, log=None):
     """Runs a copy of the program, with the admin logged in."""
     service = Service(int(os.environ["PORT"]) + copy)
-    settings = {"PORT": str(service.port), "ADMIN_NAME": admin, "ADMIN_PASSWORD": PASSWORD}
+    settings = {"PORT": str(service.port), "ADMIN_NAME": admin, "ADMIN_PASSWORD": password}
     program = subprocess.Popen([os.environ["PROGRAM"]], env=os.environ | settings, stderr=log)
     try:
         deadline = time.monotonic() + 60
@@ -57,7 +57,7 @@ def running(copy=0, admin="admin", log=None):
             except ConnectionError:
                 assert program.poll() is None and time.monotonic() < deadline, "it didn't start"
                 time.sleep(0.1)
-        yield service.log_in(admin)
+        yield service.log_in(admin, password)
     finally:
         program.terminate()
         program.wait()
